@@ -1,0 +1,30 @@
+# Notes
+
+## Open questions
+The brief is silent on these. Each says what the app does today.
+
+- **Who is a private reason private from?** From everyone but the two teams in that referral, and the referees once the request has reached them. The asker never reads it.
+- **What if the asker is also an agent or a referee?** On their own request they're only the asker. So an office needs two referees, or the only one's own circular request waits, with its team, until that team resolves it or a second referee is named.
+- **May a referee rule on a request that their own team has handled?** Yes, since a small office may have nobody else. The trail names whoever ruled.
+- **What if a team never answers an offer?** Offers don't expire. The request stays with the team that has it, which can withdraw the offer and try another.
+- **Who may join?** Anyone who can reach the app and confirm an email address. They get no team and no role. share/joining.stet can make it by invitation only.
+
+## Rules that always hold
+1. An open request has exactly one owning team, even if an offer is withdrawn just as it's accepted.
+2. A request stays with its team until an agent of the team that it's offered to accepts it, or a referee assigns it.
+3. Only the team that has a request can offer it, withdraw the offer or resolve it. Only the team that it's offered to can answer.
+4. Offering a request to a team that already held or declined it sends it to the referee. No team gets a request back unless a referee says so.
+5. A referee's assignment can't be passed on, even if the request is resolved and then reopened.
+6. The asker always sees who holds their request, and never sees a private reason.
+7. Nobody sends, cancels or reopens a request in someone else's name, and nobody handles or referees their own.
+8. No request is deleted, and nothing in its trail or its conversation is rewritten.
+9. Only an admin changes the teams, their agents and people's roles.
+
+| Person | Sees | Does |
+|-|-|-|
+| Anyone signed in | The teams. Their own requests, with the trail and the conversation | Sends a request, replies, cancels it, and reopens it once it's resolved |
+| An agent of a team | Each request that the team has held or been offered. The reasons in referrals to or from the team | Replies, resolves, offers and withdraws while the team holds it. Accepts or declines an offer to the team |
+| A referee | Each request that has gone in a circle, with all its reasons. Each team's totals | Picks the team that must finish it |
+| An admin | What a referee sees, and everyone's email address | What a referee does. Sets up teams, and can join any. Gives roles, and invites and disables people |
+
+## Other rules
