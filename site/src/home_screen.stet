@@ -1,0 +1,4 @@
+// The first screen.
+import ./shell { Shell }
+
+view HomeScreen() at "/" in Shell { <h1>"Help desk"</h1> }
