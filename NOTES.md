@@ -28,3 +28,5 @@ The brief is silent on these. Each says what the app does today.
 | An admin | What a referee sees, and everyone's email address | What a referee does. Sets up teams, and can join any. Gives roles, and invites and disables people |
 
 ## Other rules
+- A team can be renamed, but not deleted. No two teams share a name.
+- Someone can be an agent of several teams. Disabling their account takes them out of all of them.

@@ -23,13 +23,32 @@ pub TeamIndexes is store.Indexes<Text, Team> {
   fn add_keys(edit self, _id: Text, team: Team) { @name.add_unique(unicode.name_key(team.name)) }
 }
 
+// Someone's place in a team.
+pub data Agent { since: Moment }
+pub data AgentIndexes { person: store.Index<Text> }
+
+pub AgentIndexes is store.Indexes<(Text, Text), Agent> {
+  fn add_keys(edit self, key: (Text, Text), _agent: Agent) { @person.add(key.1) }
+}
+
 pub type State {
   // By user id. Show these to others, and not email addresses.
   pub names: store.Table<Text, UserName> = store.Table(),
   pub teams: store.Table<Text, Team, store.InMemory, TeamIndexes> = store.Table(),  // by id
+
+  // By team id and user id.
+  pub agents: store.Table<(Text, Text), Agent, store.InMemory, AgentIndexes> = store.Table(),
 }
 
 pub State is store.Tables
+
+pub fn State.agents_of(self, team_id: Str) -> List<Text> {
+  @agents.all().under(team_id).keys().map(key => key.1)
+}
+
+pub fn State.teams_of(self, user_id: Str) -> List<Text> {
+  @agents.all_with_key(it => it.person, user_id).keys().map(key => key.0)
+}
 
 pub const database = saved_state.Database<State>.new()
 
@@ -53,13 +72,14 @@ pub State is saved_state.Stored {
   // nothing is saved.
   fn rules(before: State, after: State, edit tx: saved_state.Tx) {
     // A new table won't compile until it's listed here. Give it a rule, or write `name: _`.
-    State { names, teams } = after
+    State { names, teams, agents } = after
     is_admin = tx.role >= Role.admin.rank()
 
     only_own_name = names.all_changes(before.names, (member_id, _, _) => member_id == tx.user_id)
     tx.guard_rule("only an admin can set someone else's name", only_own_name or is_admin)
 
     teams_by_admin = teams.all_changes(before.teams, (_, _, _) => is_admin)
-    tx.guard_rule("only an admin can change a team", teams_by_admin)
+      and agents.all_changes(before.agents, (_, _, _) => is_admin)
+    tx.guard_rule("only an admin can change a team or its agents", teams_by_admin)
   }
 }

@@ -23,3 +23,10 @@ test "only an admin can change a team" {
   expect is_allowed("ann", Role.admin.rank(), current => current.teams.put(id, team))
   expect not is_allowed("ann", Role.referee.rank(), current => current.teams.put(id, team))
 }
+
+test "only an admin can change a team's agents" {
+  key = ("payroll", "ann")
+  agent = Agent { since: Moment.epoch() }
+  expect is_allowed("ann", Role.admin.rank(), current => current.agents.put(key, agent))
+  expect not is_allowed("ann", Role.referee.rank(), current => current.agents.put(key, agent))
+}

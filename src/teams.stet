@@ -2,13 +2,19 @@
 import calls { Edit }
 import server/backend { Staff, Tx }
 import ./access
-import ./state { Remit, State, Team, TeamName }
+import ./account
+import ./state { Agent, Remit, State, Team, TeamName }
 
 pub data TeamDetails { name: TeamName, remit: Remit }
-pub data ManagedTeam { key id: Text, details: TeamDetails }
+pub data NamedAgent { key id: Text, name: Text }
+pub data ManagedTeam { key id: Text, details: TeamDetails, agents: List<NamedAgent> }
 
 export query list(_: Staff, db: State) -> List<ManagedTeam> {
-  db.teams.all().to_list().map(((id, team)) => ManagedTeam { id, details: details_of(team) })
+  db.teams.all().to_list().map(((id, team)) => ManagedTeam {
+    id,
+    details: details_of(team),
+    agents: db.agents_of(id).map(it => NamedAgent { id: it, name: account.name_of(db, it) }),
+  })
 }
 
 export mutation add(_: Staff, edit db: State, edit tx: Tx, details: TeamDetails) -> Text {
@@ -26,6 +32,22 @@ export mutation update(
   details = change.over(details_of(access.team(db, id)))
   save(edit db, id, details)
   details
+}
+
+export mutation add_agent(_: Staff, edit db: State, edit tx: Tx, id: Text, user_id: Text) {
+  _ = access.team(db, id)
+  member = tx.members.get(user_id) else fail calls.not_found("That person has no account.")
+  if member.disabled { fail calls.invalid("That person's account is disabled.") }
+  if not db.agents.has((id, user_id)) { db.agents.insert((id, user_id), Agent { since: tx.now }) }
+}
+
+export mutation remove_agent(_: Staff, edit db: State, id: Text, user_id: Text) {
+  db.agents.remove((id, user_id))
+}
+
+// Otherwise a team could go on taking requests that nobody can sign in to answer.
+pub fn remove_from_all(edit db: State, user_id: Str) {
+  for team_id in db.teams_of(user_id) { db.agents.remove((team_id, user_id)) }
 }
 
 fn details_of(team: Team) -> TeamDetails { TeamDetails { name: team.name, remit: team.remit } }

@@ -2,6 +2,7 @@ import test_tabs { css }
 import server/scenarios
 import ./account { signed_in }
 import ./main { play }
+import ./people { invited }
 
 test "an admin adds a team and renames it, but no two share a name" with scenarios, test_tabs {
   play(() => {
@@ -18,5 +19,34 @@ test "an admin adds a team and renames it, but no two share a name" with scenari
     tab.type("Name", "Computing")
     tab.click("Save")
     expect tab.texts(css(".team h2")) == ["Payroll", "Computing"]
+  })
+}
+
+test "an admin puts people in a team, and takes one out" with scenarios, test_tabs {
+  play(() => {
+    (admin, _, _) = (signed_in("admin"), invited("ann"), invited("bo"))
+    _ = admin.send(Server.teams.add(TeamDetails { name: "Payroll", remit: "" }))
+    tab = admin.open_tab("/teams")
+    for name in ["ann", "bo"] {
+      tab.type("Agents of Payroll", name)
+      tab.click("{name} ({name}@example.com)")
+    }
+
+    expect admin.send(Server.teams.list())[0].agents.size == 2
+    tab.click(css(".chip-remove[aria-label*=ann]"))
+    expect admin.send(Server.teams.list())[0].agents.map(it => it.name) == ["bo"]
+  })
+}
+
+test "someone who is disabled leaves their teams, and can't be put in one" with scenarios {
+  play(() => {
+    (admin, (_, ann_id)) = (signed_in("admin"), invited("ann"))
+    payroll = admin.send(Server.teams.add(TeamDetails { name: "Payroll", remit: "" }))
+    admin.send(Server.teams.add_agent(payroll, ann_id))
+    admin.send(Server.people.set_disabled(ann_id, true))
+    expect admin.send(Server.teams.list())[0].agents.is_empty()
+    expect admin.send(Server.teams.add_agent(payroll, ann_id)) fails e
+      and e.message == "That person's account is disabled."
+    expect admin.send(Server.teams.add_agent(payroll, "nobody")) fails e and e.kind is :not_found
   })
 }

@@ -1,13 +1,17 @@
 // Where an admin sets up the teams. For anyone else the query is refused.
 import editing { Draft }
 import icons { Icon }
+import text_search
+import widgets/combobox { MultiSelect, Option }
 import widgets/dialog { Dialog }
+import ../../src/people { Person }
 import ../../src/teams { ManagedTeam }
 import ./layout { DialogButtons, Field }
 import ./shell { Shell }
 
 view TeamsScreen() at "/teams" in Shell {
   live all_teams = await Server.teams.list()
+  live everyone = await Server.people.list()
   var is_adding = false
 
   <title>"Teams"</title>
@@ -23,12 +27,12 @@ view TeamsScreen() at "/teams" in Shell {
     </p>
   }
   <div class="cards">
-    for team in @all_teams { <TeamCard team={team}/> }
+    for team in @all_teams { <TeamCard team={team} everyone={@everyone}/> }
   </div>
   if @is_adding { <NewTeamDialog on.close={@is_adding = false}/> }
 }
 
-view TeamCard(team: ManagedTeam) {
+view TeamCard(team: ManagedTeam, everyone: [Person]) {
   var is_editing = false
 
   <article class="card stack team">
@@ -43,10 +47,41 @@ view TeamCard(team: ManagedTeam) {
       </button>
     </div>
     <p class="muted">{team.details.remit}</p>
+    <AgentPicker team={team} everyone={everyone}/>
     if @is_editing {
       <TeamEditor team={team} key={team.id} on.close={@is_editing = false}/>
     }
   </article>
+}
+
+view AgentPicker(team: ManagedTeam, everyone: [Person]) {
+  var search = ""
+  live chosen = team.agents.map(agent => Option { value: agent.id, label: agent.name })
+
+  // Anyone can choose any name, so the options show addresses too.
+  live options = everyone
+    .filter(person => not person.is_disabled)
+    .map(person => Option { value: person.id, label: "{person.name} ({person.email})" })
+    .filter(option => text_search.contains(option.label, @search))
+
+  // This sends only the difference, so it can't undo what another admin has just done.
+  action save(shown: List<Text>, wanted: List<Text>) {
+    queue if running
+
+    for id in wanted.filter(it => not shown.has(it)) { await Server.teams.add_agent(team.id, id) }
+    for id in shown.filter(it => not wanted.has(it)) {
+      await Server.teams.remove_agent(team.id, id)
+    }
+  }
+
+  <MultiSelect
+    aria-label="Agents of {team.details.name}"
+    placeholder="Add an agent"
+    chosen={@chosen}
+    options={@options[..min(@options.size, 50)]}
+    on.search={@search = value}
+    on.change={save(@chosen.map(it => it.value), value.map(it => it.value))}
+  />
 }
 
 view NewTeamDialog(on.close) {
