@@ -30,3 +30,7 @@ The brief is silent on these. Each says what the app does today.
 ## Other rules
 - A team can be renamed, but not deleted. No two teams share a name.
 - Someone can be an agent of several teams. Disabling their account takes them out of all of them.
+- A request is on offer to one team at a time. A withdrawn offer counts as neither held nor declined, so it can be made again.
+- A circular offer never reaches the other team, and can't be taken back. While the referee decides, the request stays with its team.
+- The team that holds a request can resolve it at any time, which ends any offer or wait for the referee.
+- A reopened request goes back to the team that resolved it, with its trail. A canceled one can't be reopened.

@@ -1,0 +1,153 @@
+// Which team holds a request, and how that may change. This is the heart of the help desk. It knows
+// nothing of accounts or the store, and access.stet says who may make each move.
+
+pub type TeamId = Text
+pub type Stage = working | offered(TeamId) | with_referee | resolved | canceled
+
+// What someone asks to do.
+pub type Move =
+  | offer(TeamId)
+  | withdraw
+  | accept
+  | decline
+  | assign(TeamId)
+  | resolve
+  | cancel
+  | reopen
+
+// What came of it. `circled` is an offer that went to the referee instead of the team that it
+// names.
+pub type Event =
+  | offered(TeamId)
+  | circled(TeamId)
+  | withdrawn
+  | accepted(TeamId)
+  | declined(TeamId)
+  | assigned(TeamId)
+  | resolved
+  | canceled
+  | reopened
+
+// `holder` is the team that had the request just before this step.
+pub data Step { event: Event, holder: TeamId, user_id: Text, time: Moment }
+
+// There's one `holder`, and an offer only names a second team. So no order of moves can leave a
+// request with two owners, or with none.
+pub data Custody { holder: TeamId, stage: Stage = :working, steps: List<Step> = [] }
+  where is_possible(holder, stage, steps)
+
+fn is_possible(holder: Str, stage: Stage, steps: [Step]) -> Bool {
+  match stage {
+    :offered(team) => team != holder and not had_turn(steps, team) and not was_assigned(steps)
+    :with_referee => not was_assigned(steps)
+    :working | :resolved | :canceled => true
+  }
+}
+
+fn had_turn(steps: [Step], team: Str) -> Bool {
+  steps.any(step => step.holder == team or (step.event is :declined(other) and other == team))
+}
+
+fn was_assigned(steps: [Step]) -> Bool { steps.any(step => step.event is :assigned(_)) }
+
+pub fn Custody.is_open(self) -> Bool { @stage is :working | :offered(_) | :with_referee }
+
+// Whether a referee has picked the team that must finish it.
+pub fn Custody.is_final(self) -> Bool { was_assigned(@steps) }
+
+pub fn Custody.would_circle(self, team: Str) -> Bool { had_turn(@steps, team) }
+
+// Returns why nobody can make this move now, or none if it can be made.
+pub fn Custody.obstacle(self, move: Move) -> Str? {
+  if move is :offer(team) and team == @holder { return "Your team already holds this request." }
+  obstacles(move, @stage, is_final: @is_final())
+}
+
+// The first row that matches wins.
+table obstacles(move: Move, stage: Stage, is_final: Bool) -> Str? {
+  :reopen             | :resolved     | _    => none
+  _                   | :resolved     | _    => "This request has been resolved."
+  _                   | :canceled     | _    => "This request has been canceled."
+  :reopen             | _             | _    => "This request is still open."
+  :resolve or :cancel | _             | _    => none
+  :offer(_)           | _             | true => "A referee assigned this request, so it can't be passed on."
+  :offer(_)           | :offered(_)   | _    => "This request is already on offer. Withdraw that offer first."
+  :offer(_)           | :with_referee | _    => "This request is waiting for the referee."
+  :offer(_)           | :working      | _    => none
+  :assign(_)          | :with_referee | _    => none
+  :assign(_)          | _             | _    => "This request isn't waiting for a referee."
+  _                   | :offered(_)   | _    => none
+  _                   | _             | _    => "This request isn't on offer."
+}
+
+// Returns the custody as it is once `move` has been made.
+pub fn Custody.after(self, move: Move, user_id: Str, time: Moment) -> Custody {
+  require @obstacle(move) is none
+
+  // A request stays with its team until another accepts it, or a referee assigns it.
+  claim match move {
+    :accept => @stage == :offered(result.holder)
+    :assign(team) => @stage is :with_referee and result.holder == team and result.is_final()
+    else => result.holder == @holder
+  }
+
+  // An offer goes to the referee if that team has held or declined the request, and otherwise to
+  // the team.
+  claim if move is :offer(team) {
+    if any step in @steps { step.holder == team or step.event == :declined(team) } {
+      result.stage is :with_referee
+    } else {
+      result.stage == :offered(team)
+    }
+  }
+
+  // The trail remembers each team that held or declined it.
+  claim result.steps.size == @steps.size + 1
+    and result.steps[..@steps.size] == @steps
+    and result.steps[@steps.size].holder == @holder
+  claim if move is :decline and @stage is :offered(team) {
+    result.steps[@steps.size].event == :declined(team)
+  }
+
+  // The harm: nobody but a referee can land a team with a request that it has already been rid of,
+  // and once a referee has spoken, the asker is never sent anywhere else.
+  claim if result.holder != @holder and move is not :assign(_) {
+    every step in @steps {
+      step.holder != result.holder and step.event != :declined(result.holder)
+    }
+  }
+
+  claim if any step in @steps { step.event is :assigned(_) } {
+    result.holder == @holder and result.stage is :working | :resolved | :canceled
+  }
+
+  event = @event_for(move)
+  var steps = copy @steps
+  steps.push(Step { event, holder: @holder, user_id, time })
+  holder = if event is :accepted(team) | :assigned(team) { team } else { @holder }
+  Custody { holder, stage: stage_after(event), steps }
+}
+
+fn Custody.event_for(self, move: Move) -> Event {
+  match (move, @stage) {
+    (:offer(team), _) => if @would_circle(team) { :circled(team) } else { :offered(team) }
+    (:accept, :offered(team)) => :accepted(team)
+    (:decline, :offered(team)) => :declined(team)
+    (:accept | :decline, _) => panic("only an offer can be answered")
+    (:withdraw, _) => :withdrawn
+    (:assign(team), _) => :assigned(team)
+    (:resolve, _) => :resolved
+    (:cancel, _) => :canceled
+    (:reopen, _) => :reopened
+  }
+}
+
+fn stage_after(event: Event) -> Stage {
+  match event {
+    :offered(team) => :offered(team)
+    :circled(_) => :with_referee
+    :withdrawn | :accepted(_) | :declined(_) | :assigned(_) | :reopened => :working
+    :resolved => :resolved
+    :canceled => :canceled
+  }
+}

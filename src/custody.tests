@@ -1,0 +1,104 @@
+// Returns a request that was sent to team "a", after these moves.
+pub fn played(moves: [Move]) -> Custody {
+  var current = Custody { holder: "a" }
+  for move in moves { current = current.after(move, "someone", Moment.epoch()) }
+  current
+}
+
+test "a request only moves when an offer is accepted" {
+  expect played([:offer("b")]).holder == "a"
+  expect played([:offer("b"), each(Move.decline, Move.withdraw, Move.resolve)]).holder == "a"
+  expect played([:offer("b"), :accept]).holder == "b"
+}
+
+test "an offer to a team that held or declined the request goes to the referee" {
+  circle = played([:offer("b"), :accept, :offer("c"), :accept, :offer(each("a", "b"))])
+  expect circle.stage is :with_referee and circle.holder == "c"
+  expect played([:offer("b"), :decline, :offer("b")]).stage is :with_referee
+  expect played([:offer("b"), :decline, :offer("c"), :accept, :offer("b")]).stage is :with_referee
+}
+
+test "an offer that was withdrawn can be made again" {
+  expect played([:offer("b"), :withdraw, :offer("b")]).stage == :offered("b")
+}
+
+test "reopening a request forgets neither its teams nor its referee" {
+  expect played([:offer("b"), :accept, :resolve, :reopen, :offer("a")]).stage is :with_referee
+  reopened = played([:offer("b"), :decline, :offer("b"), :assign("b"), :resolve, :reopen])
+  expect reopened.obstacle(:offer("c"))
+    == "A referee assigned this request, so it can't be passed on."
+}
+
+test "a canceled request stays canceled" {
+  canceled = played([:offer("b"), :cancel])
+  expect canceled.obstacle(each(Move.accept, Move.reopen, Move.resolve, Move.offer("c")))
+    == "This request has been canceled."
+}
+
+// ## A plain model
+// It remembers what the brief's rules need, and keeps no trail.
+
+type Team = a | b | c
+type Attempt = offer(Team) | withdraw | accept | decline | assign(Team) | resolve | reopen
+
+type Model {
+  holder: Team = :a,
+  offered_to: Team? = none,
+  had_it: List<Team> = [:a],
+  is_disputed: Bool = false,
+  is_final: Bool = false,
+  is_open: Bool = true,
+}
+
+fn Model.allows(self, attempt: Attempt) -> Bool {
+  is_free = @is_open and @offered_to is none and not @is_disputed and not @is_final
+  match attempt {
+    :offer(team) => is_free and team != @holder
+    :withdraw | :accept | :decline => @offered_to is not none
+    :assign(_) => @is_disputed
+    :resolve => @is_open
+    :reopen => not @is_open
+  }
+}
+
+fn Model.apply(edit self, attempt: Attempt) {
+  if @offered_to.take() is some(team) and attempt is :accept | :decline {
+    @had_it.push(team)
+    if attempt is :accept { @holder = team }
+  }
+
+  @is_open = attempt is not :resolve
+  @is_disputed = attempt is :offer(team) and @had_it.has(team)
+  if attempt is :offer(team) and not @is_disputed { @offered_to = team }
+  if attempt is :assign(team) { (@holder, @is_final) = (team, true) }
+}
+
+fn move_for(attempt: Attempt) -> Move {
+  match attempt {
+    :offer(team) => :offer(team.name)
+    :assign(team) => :assign(team.name)
+    :withdraw => :withdraw
+    :accept => :accept
+    :decline => :decline
+    :resolve => :resolve
+    :reopen => :reopen
+  }
+}
+
+fn compare_from(real: Custody, model: Model, moves_left: Int) {
+  expect real.holder == model.holder.name and real.is_open() == model.is_open
+  if moves_left == 0 { return }
+  var attempts: List<Attempt> = [:withdraw, :accept, :decline, :resolve, :reopen]
+  for team in Team.all { attempts.extend([:offer(team), :assign(team)]) }
+  for attempt in attempts {
+    expect (real.obstacle(move_for(attempt)) is none) == model.allows(attempt)
+    if not model.allows(attempt) { continue }
+    var next = copy model
+    next.apply(attempt)
+    compare_from(real.after(move_for(attempt), "someone", Moment.epoch()), next, moves_left - 1)
+  }
+}
+
+test "every run of nine moves among three teams matches the model" {
+  compare_from(Custody { holder: "a" }, Model {}, 9)
+}
