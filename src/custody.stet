@@ -142,7 +142,7 @@ fn Custody.event_for(self, move: Move) -> Event {
   }
 }
 
-fn stage_after(event: Event) -> Stage {
+pub fn stage_after(event: Event) -> Stage {
   match event {
     :offered(team) => :offered(team)
     :circled(_) => :with_referee

@@ -4,7 +4,9 @@ import unicode
 import server/members
 import server/saved_state
 import server/store
+import ./custody { Custody }
 import ./roles { Role }
+import ./rules { Author }
 
 // A form shows the message that follows each `where`.
 pub type UserName = Text
@@ -31,6 +33,19 @@ pub AgentIndexes is store.Indexes<(Text, Text), Agent> {
   fn add_keys(edit self, key: (Text, Text), _agent: Agent) { @person.add(key.1) }
 }
 
+pub type Title = Text
+  where not it.is_blank() and it.char_count() <= 100, "Sum it up in 100 characters or fewer."
+
+// `number` is what people call it by.
+pub data Request {
+  number: Int,
+  asker_id: Text,
+  title: Title,
+  is_urgent: Bool,
+  sent_at: Moment,
+  custody: Custody,
+}
+
 pub type State {
   // By user id. Show these to others, and not email addresses.
   pub names: store.Table<Text, UserName> = store.Table(),
@@ -38,6 +53,7 @@ pub type State {
 
   // By team id and user id.
   pub agents: store.Table<(Text, Text), Agent, store.InMemory, AgentIndexes> = store.Table(),
+  pub requests: store.Table<Text, Request> = store.Table(),  // by id
 }
 
 pub State is store.Tables
@@ -72,7 +88,7 @@ pub State is saved_state.Stored {
   // nothing is saved.
   fn rules(before: State, after: State, edit tx: saved_state.Tx) {
     // A new table won't compile until it's listed here. Give it a rule, or write `name: _`.
-    State { names, teams, agents } = after
+    State { names, teams, agents, requests } = after
     is_admin = tx.role >= Role.admin.rank()
 
     only_own_name = names.all_changes(before.names, (member_id, _, _) => member_id == tx.user_id)
@@ -81,5 +97,60 @@ pub State is saved_state.Stored {
     teams_by_admin = teams.all_changes(before.teams, (_, _, _) => is_admin)
       and agents.all_changes(before.agents, (_, _, _) => is_admin)
     tx.guard_rule("only an admin can change a team or its agents", teams_by_admin)
+
+    author = Author { id: tx.user_id, is_referee: tx.role >= Role.referee.rank() }
+    are_fresh = requests.all_changes(before.requests, (_, earlier, later) => {
+      earlier is not none or (later is some(request) and rules.is_fresh(request, author))
+    })
+
+    kept_are_fresh = tx.keeps_rule("a request starts afresh, in its sender's own name", are_fresh)
+    proved require kept_are_fresh
+
+    are_recorded = all_edits(before, after, (from, to) => rules.is_recorded(from, to, author))
+    kept_are_recorded = tx.keeps_rule(
+      "a request is never removed or rewritten, and its trail records each move",
+      are_recorded,
+    )
+    proved require kept_are_recorded
+
+    stay_assigned =
+      all_edits(before, after, (from, to) => rules.keeps_assignment(from.custody, to.custody))
+    kept_stay_assigned = tx.keeps_rule("a referee's assignment can't be passed on", stay_assigned)
+    proved require kept_stay_assigned
+
+    by_consent = all_edits(before, after, (from, to) => {
+      rules.moves_by_consent(before, from.custody, to.custody, author)
+    })
+
+    kept_by_consent = tx.keeps_rule(
+      "a request only moves when a team accepts it or a referee assigns it",
+      by_consent,
+    )
+    proved require kept_by_consent
+
+    own_moves =
+      all_edits(before, after, (from, to) => rules.is_their_move(before, from, to, author))
+    kept_own_moves = tx.keeps_rule("people only make the moves that are theirs to make", own_moves)
+    proved require kept_own_moves
   }
+
+  fn invariants(before: State, after: State, edit checks: saved_state.Checks) {
+    State { teams, requests, .. } = after
+    are_held = teams.all_changes(before.teams, (_, _, team) => team is not none)
+      and requests.all_new_values(
+        before.requests,
+        request => request.custody.holder,
+        id => teams.has(id),
+      )
+    kept_are_held = checks.keeps_rule("every request is held by a team that exists", are_held)
+    proved require kept_are_held
+  }
+}
+
+// Tests each request that a change has edited. One that it has removed never passes.
+fn all_edits(before: State, after: State, rule: fn(Request, Request) -> Bool) -> Bool {
+  after.requests.all_changes(before.requests, (_, earlier, later) => {
+    from = earlier else return true
+    later is some(to) and rule(from, to)
+  })
 }

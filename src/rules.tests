@@ -1,0 +1,91 @@
+// These break each rule about requests on purpose. The mutations never do, so nothing else would
+// notice if one were weakened.
+import server/saved_state
+import ./custody { Event, Move, Step, played }
+import ./roles { Role }
+import ./state { Agent, Team }
+
+const in_own_name = "a request starts afresh, in its sender's own name"
+const recorded = "a request is never removed or rewritten, and its trail records each move"
+const by_consent = "a request only moves when a team accepts it or a referee assigns it"
+const own_move = "people only make the moves that are theirs to make"
+
+fn request_with(held: Custody) -> Request {
+  Request {
+    number: 1,
+    asker_id: "ann",
+    title: "Help",
+    is_urgent: false,
+    sent_at: Moment.epoch(),
+    custody: held,
+  }
+}
+
+// Returns the rule that's broken if `user_id` turns one request into the other. The teams are "a",
+// "b" and "c", and each has an agent of the same name.
+fn broken_rule(user_id: Str, from: Request?, to: Request?) -> Text? {
+  var before = State {}
+  for id in ["a", "b", "c"] {
+    before.teams.insert(id, Team { name: id, remit: "" })
+    before.agents.insert((id, id), Agent { since: Moment.epoch() })
+    before.agents.insert((id, "ann"), Agent { since: Moment.epoch() })
+  }
+
+  if from is some(request) { before.requests.insert("1", request) }
+  var after = copy before
+  if to is some(request) { after.requests.put("1", request) } else { after.requests.remove("1") }
+  role = if user_id is "referee" | "ann" { Role.referee } else { Role.member }
+  var tx = saved_state.fake_tx(user_id, Moment.epoch(), role.rank())
+  saved_state.run_rules(before, after, edit tx)
+  tx.broken_rule.map(rule => "{rule.text()}")
+}
+
+// Adds a step with none of the usual checks, and returns the rule that this breaks.
+fn forced(moves: [Move], user_id: Str, event: Event, holder: Str) -> Text? {
+  before = played(moves)
+  var steps = copy before.steps
+  steps.push(Step { event, holder: before.holder, user_id, time: Moment.epoch() })
+  after = Custody { holder, stage: stage_after(event), steps }
+  broken_rule(user_id, request_with(before), request_with(after))
+}
+
+test "a request starts in its sender's name, with a real team and no trail" {
+  expect broken_rule("ann", none, request_with(played([]))) is none
+  expect broken_rule("a", none, request_with(played([]))) == in_own_name
+  expect broken_rule("ann", none, request_with(played([:offer("b"), :accept]))) == in_own_name
+  expect broken_rule("ann", none, request_with(Custody { holder: "nobody" }))
+    == "every request is held by a team that exists"
+}
+
+test "a request is never removed or rewritten" {
+  declined = request_with(played([:offer("b"), :decline]))
+  expect broken_rule("ann", declined, none) == recorded
+  expect broken_rule("ann", declined, Request { ..declined, title: "Other" }) == recorded
+  expect broken_rule("a", declined, request_with(played([:offer("b"), :withdraw]))) == recorded
+}
+
+test "a request only moves when a team accepts it or a referee assigns it" {
+  expect forced([:offer("b")], "b", :accepted("b"), "b") is none
+  expect forced([:offer("b")], each("a", "c", "referee"), :accepted("b"), "b") == by_consent
+  expect forced([:offer("b")], "c", :accepted("c"), "c") == by_consent
+  expect forced([:offer("b"), :withdraw], "b", :accepted("b"), "b") == by_consent
+  expect forced([:offer("b"), :accept], "a", :withdrawn, "a") == by_consent
+  expect forced([], "referee", :assigned("b"), "b") == by_consent
+}
+
+test "a referee's assignment can't be passed on" {
+  circle: List<Move> = [:offer("b"), :decline, :offer("b")]
+  expect forced(circle, "referee", :assigned("c"), "c") is none
+  expect forced(circle + [:assign("c")], "referee", :assigned("b"), "b")
+    == "a referee's assignment can't be passed on"
+}
+
+test "people only make the moves that are theirs to make" {
+  expect forced([], each("b", "referee", "ann"), :offered("b"), "a") == own_move
+  expect forced([], each("b", "referee", "ann"), :resolved, "a") == own_move
+  expect forced([:offer("b")], each("a", "c", "ann"), :declined("b"), "a") == own_move
+  expect forced([:offer("b"), :decline, :offer("b")], each("a", "ann"), :assigned("a"), "a")
+    == own_move
+  expect forced([], "a", :canceled, "a") == own_move
+  expect forced([], "ann", :canceled, "a") is none
+}
