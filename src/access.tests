@@ -3,7 +3,9 @@ import server/scenarios { anonymous }
 import server/two_worlds
 import ./account { joined, signed_in }
 import ./main { play }
+import ./office { new_desk }
 import ./people { invited }
+import ./requests
 
 // This fails if a user can see or change what's another's, or use what's only for staff. It finds
 // each export by itself, so keep it when you replace the example. If the app is meant to share
@@ -13,6 +15,8 @@ test "each route keeps users apart" with scenarios {
   access_test.run(play, set_up_users, [
     :shared("/_calls/account/join"),
     :shared("/_calls/reset/*"),
+    :shared("/_calls/directory/teams"),
+    :shared_input("/_calls/requests/send", "team_id"),
   ])
 }
 
@@ -41,6 +45,8 @@ fn set_up_users(name: Str) -> Customer {
   expect signed_out.post("/_calls/sign_out", "").status() == 204
   ((referee, _), (leaver, leaver_id)) =
     (invited("referee-{name}", :referee), invited("left-{name}", :admin))
+  desk = new_desk(admin, "Desk {name}", "agent-{name}")
+  _ = user.send(Server.requests.send(desk.id, "Help {name}", "It's {name}'s problem.", false))
   Customer {
     people: [user],
     staff: [copy admin, copy referee],  // They may see every user's data.

@@ -57,6 +57,15 @@ pub fn Custody.is_final(self) -> Bool { was_assigned(@steps) }
 
 pub fn Custody.would_circle(self, team: Str) -> Bool { had_turn(@steps, team) }
 
+pub fn Custody.has_circled(self) -> Bool { @steps.any(step => step.event is :circled(_)) }
+
+// Each team that has held the request or been offered it. A team may be listed more than once.
+pub fn Custody.teams(self) -> List<TeamId> {
+  // A team that makes an offer is still the holder, or else is the holder in a later step.
+  [copy @holder]
+    + @steps.map(step => if step.event is :offered(team) { copy team } else { copy step.holder })
+}
+
 // Returns why nobody can make this move now, or none if it can be made.
 pub fn Custody.obstacle(self, move: Move) -> Str? {
   if move is :offer(team) and team == @holder { return "Your team already holds this request." }

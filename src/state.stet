@@ -2,6 +2,7 @@
 // synced to a log on disk before the reply is sent.
 import unicode
 import server/members
+import server/private_rows { Private }
 import server/saved_state
 import server/store
 import ./custody { Custody }
@@ -46,6 +47,23 @@ pub data Request {
   custody: Custody,
 }
 
+pub type MessageText = Text
+  where not it.is_blank() and it.char_count() <= 4_000,
+    "Write something, in up to 4,000 characters."
+
+pub type MessageKind = question | reply | resolution | reopening
+
+// Whom a message's author was speaking for.
+pub type Voice = asker | team(Text) | referee
+
+pub data Message {
+  kind: MessageKind,
+  author_id: Text,
+  voice: Voice,
+  text: MessageText,
+  time: Moment,
+}
+
 pub type State {
   // By user id. Show these to others, and not email addresses.
   pub names: store.Table<Text, UserName> = store.Table(),
@@ -54,9 +72,16 @@ pub type State {
   // By team id and user id.
   pub agents: store.Table<(Text, Text), Agent, store.InMemory, AgentIndexes> = store.Table(),
   pub requests: store.Table<Text, Request> = store.Table(),  // by id
+
+  // By request id and message id. Each row's owner is its request.
+  pub messages: store.Table<(Text, Text), Private<Message>> = store.Table(),
 }
 
 pub State is store.Tables
+
+pub fn State.team_name(self, id: Str) -> Text {
+  @teams.get(id)?.name else panic("teams are never removed")
+}
 
 pub fn State.agents_of(self, team_id: Str) -> List<Text> {
   @agents.all().under(team_id).keys().map(key => key.1)
@@ -88,7 +113,7 @@ pub State is saved_state.Stored {
   // nothing is saved.
   fn rules(before: State, after: State, edit tx: saved_state.Tx) {
     // A new table won't compile until it's listed here. Give it a rule, or write `name: _`.
-    State { names, teams, agents, requests } = after
+    State { names, teams, agents, requests, messages } = after
     is_admin = tx.role >= Role.admin.rank()
 
     only_own_name = names.all_changes(before.names, (member_id, _, _) => member_id == tx.user_id)
@@ -97,6 +122,10 @@ pub State is saved_state.Stored {
     teams_by_admin = teams.all_changes(before.teams, (_, _, _) => is_admin)
       and agents.all_changes(before.agents, (_, _, _) => is_admin)
     tx.guard_rule("only an admin can change a team or its agents", teams_by_admin)
+
+    is_kept = messages.all_old_rows(before.messages, _ => false)
+    kept_words = tx.keeps_rule("what has been written is never changed or removed", is_kept)
+    proved require kept_words
 
     author = Author { id: tx.user_id, is_referee: tx.role >= Role.referee.rank() }
     are_fresh = requests.all_changes(before.requests, (_, earlier, later) => {

@@ -1,0 +1,35 @@
+// What the asker and the teams say to each other. The asker reads all of it.
+import server/backend { Tx, User }
+import server/private_rows { Private }
+import ./access
+import ./account
+import ./state { Message, MessageKind, MessageText, State, Voice }
+
+// `on_behalf_of` is a team's name or "Referee", and is none for the asker.
+pub data Post { kind: MessageKind, author: Text, on_behalf_of: Text?, text: Text, time: Moment }
+
+pub fn posts(db: State, user: User, id: Str) -> List<Post> {
+  access.messages(db, user, id).map(message => Post {
+    kind: message.kind,
+    author: account.name_of(db, message.author_id),
+    on_behalf_of: match message.voice {
+      :asker => none
+      :team(team_id) => db.team_name(team_id)
+      :referee => "Referee"
+    },
+    text: message.text,
+    time: message.time,
+  })
+}
+
+pub fn add(
+  edit db: State,
+  edit tx: Tx,
+  id: Str,
+  kind: MessageKind,
+  voice: Voice,
+  text: MessageText,
+) {
+  message = Message { kind, author_id: tx.user_id, voice, text, time: tx.now }
+  db.messages.insert((id, tx.new_id()), Private(id, message))
+}

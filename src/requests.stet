@@ -1,0 +1,40 @@
+// Sending a request, and looking at one.
+import server/backend { Tx, User }
+import ./access
+import ./conversation { Post }
+import ./custody { Custody }
+import ./directory
+import ./state { MessageText, Request, State, Title }
+import ./summary { Summary, summarize }
+
+pub data Details { summary: Summary, posts: List<Post> }
+
+// Returns the new request's id.
+export mutation send(
+  user: User,
+  edit db: State,
+  edit tx: Tx,
+  team_id: Text,
+  title: Title,
+  text: MessageText,
+  is_urgent: Bool,
+) -> Text {
+  directory.check_available(db, team_id, user.id)
+  id = tx.new_id()
+  db.requests.insert(id, Request {
+    number: db.requests.size() + 1,  // Requests are never removed, so this is unused.
+    asker_id: user.id,
+    title,
+    is_urgent,
+    sent_at: tx.now,
+    custody: Custody { holder: team_id },
+  })
+
+  conversation.add(edit db, edit tx, id, :question, :asker, text)
+  id
+}
+
+export query one(user: User, db: State, id: Text) -> Details {
+  request = access.request(db, user, id)
+  Details { summary: summarize(db, id, request), posts: conversation.posts(db, user, id) }
+}

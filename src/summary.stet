@@ -1,0 +1,51 @@
+// A request as a list or a heading shows it.
+import fields
+import ./account
+import ./custody { Custody }
+import ./state { Request, State }
+
+pub type Status = working | offered | with_referee | assigned | resolved | canceled
+
+// `moved_at` is the time of its latest step, and `revision` counts those steps.
+pub data Summary {
+  key id: Text,
+  number: Int,
+  title: Text,
+  asker: Text,
+  is_urgent: Bool,
+  sent_at: Moment,
+  holder: Text,
+  status: Status,
+  offered_to: Text?,
+  moved_at: Moment,
+  revision: Int,
+}
+
+pub Summary is fields.Fields
+
+pub fn summarize(db: State, id: Str, request: Request) -> Summary {
+  held = request.custody
+  Summary {
+    id,
+    number: request.number,
+    title: request.title,
+    asker: account.name_of(db, request.asker_id),
+    is_urgent: request.is_urgent,
+    sent_at: request.sent_at,
+    holder: db.team_name(held.holder),
+    status: status_of(held),
+    offered_to: if held.stage is :offered(team) { db.team_name(team) } else { none },
+    moved_at: held.steps.last()?.time else request.sent_at,
+    revision: held.steps.size,
+  }
+}
+
+fn status_of(held: Custody) -> Status {
+  match held.stage {
+    :working => if held.is_final() { :assigned } else { :working }
+    :offered(_) => :offered
+    :with_referee => :with_referee
+    :resolved => :resolved
+    :canceled => :canceled
+  }
+}
