@@ -31,9 +31,12 @@ The brief is silent on these. Each says what the app does today.
 - A team can be renamed, but not deleted. No two teams share a name.
 - Someone can be an agent of several teams. Disabling their account takes them out of all of them.
 - A request is on offer to one team at a time. A withdrawn offer counts as neither held nor declined, so it can be made again.
-- A circular offer never reaches the other team, and can't be taken back. While the referee decides, the request stays with its team.
+- A circular offer can't be accepted, declined or withdrawn. While the referee decides, the request stays with its team.
 - The team that holds a request can resolve it at any time, which ends any offer or wait for the referee.
 - A reopened request goes back to the team that resolved it, with its trail. A canceled one can't be reopened.
 - A request can only be sent, offered or assigned to a team that has an agent besides the asker. So to retire a team, take out its agents.
 - A team goes on seeing a request after passing it on or declining it, and after an offer to it is withdrawn.
 - Requests are numbered from 1 across the office, so a number shows how many came before it.
+- A referee may pick any team, including the one that holds the request and one that has never seen it.
+- Offering, declining and assigning each need a private reason. Resolving and reopening each need a message.
+- A move that's made from an out-of-date screen is refused, and the person is told what happened first.

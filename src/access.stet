@@ -3,6 +3,7 @@
 import calls
 import server/backend { User }
 import server/private_rows
+import ./custody { Move }
 import ./roles { Role }
 import ./state { Message, Request, State, Team }
 
@@ -37,4 +38,29 @@ pub fn messages(db: State, user: User, id: Str) -> List<Message> {
   _ = request(db, user, id)
   reader = private_rows.read_as(id)
   db.messages.all().under(id).values().filter_map(stored => copy stored.read(reader))
+}
+
+// ## Acting
+
+// Returns why this move isn't the user's to make, or none if it is. Whether the request is at the
+// right stage for it is up to `Custody.obstacle`.
+pub fn refusal(db: State, user: User, saved: Request, move: Move) -> Str? {
+  is_asker = saved.asker_id == user.id
+  match move {
+    :cancel | :reopen => unless(is_asker, "Only the person who asked can do that.")
+    _ if is_asker => "This is your own request, so someone else has to do that."
+    :offer(_) | :withdraw | :resolve => unless(
+      is_agent(db, user, saved.custody.holder),
+      "Only the team that holds this request can do that.",
+    )
+    :accept | :decline => unless(
+      saved.custody.stage is :offered(id) and is_agent(db, user, id),
+      "This request isn't on offer to your team.",
+    )
+    :assign(_) => unless(is_referee(user), "Only a referee can assign a request.")
+  }
+}
+
+fn unless(is_allowed: Bool, why_not: Str) -> Str? {
+  if is_allowed { none } else { why_not }
 }

@@ -1,15 +1,16 @@
+import calls { Seen }
 import server/access_test { Customer }
-import server/scenarios { anonymous }
+import server/scenarios { TestClient, anonymous }
 import server/two_worlds
 import ./account { joined, signed_in }
 import ./main { play }
-import ./office { new_desk }
+import ./moves
+import ./office { Desk, new_desk }
 import ./people { invited }
 import ./requests
 
 // This fails if a user can see or change what's another's, or use what's only for staff. It finds
-// each export by itself, so keep it when you replace the example. If the app is meant to share
-// something, list that here.
+// each export by itself. The list is what this app means to share.
 test "each route keeps users apart" with scenarios {
   set_time_limit(5m)
   access_test.run(play, set_up_users, [
@@ -17,6 +18,7 @@ test "each route keeps users apart" with scenarios {
     :shared("/_calls/reset/*"),
     :shared("/_calls/directory/teams"),
     :shared_input("/_calls/requests/send", "team_id"),
+    :shared_input("/_calls/moves/offer", "team_id"),
   ])
 }
 
@@ -45,13 +47,33 @@ fn set_up_users(name: Str) -> Customer {
   expect signed_out.post("/_calls/sign_out", "").status() == 204
   ((referee, _), (leaver, leaver_id)) =
     (invited("referee-{name}", :referee), invited("left-{name}", :admin))
-  desk = new_desk(admin, "Desk {name}", "agent-{name}")
-  _ = user.send(Server.requests.send(desk.id, "Help {name}", "It's {name}'s problem.", false))
+  first = new_desk(admin, "First {name}", "first-{name}")
+  second = new_desk(admin, "Second {name}", "second-{name}")
+  make_every_move(name, user, first, second, referee)
   Customer {
-    people: [user],
+    people: [user, copy first.agent, copy second.agent],
     staff: [copy admin, copy referee],  // They may see every user's data.
-    staff_only: ["/_calls/people/*", "/_calls/teams/*"],
+    staff_only: ["/_calls/people/*", "/_calls/teams/*", "/_calls/moves/assign"],
     refused: [(signed_out, "/_calls/account/my_name"), (referee, only_for_admins)],
     leavers: [(leaver, admin.new_call(Server.people.set_disabled(leaver_id, true)))],
   }
+}
+
+// This shows the test one working call to each mutation, which it then has strangers try.
+fn make_every_move(name: Str, asker: TestClient, first: Desk, second: Desk, referee: TestClient) {
+  words: Text = "Words from {name}"
+  id = asker.send(Server.requests.send(first.id, words, words, false))
+  first.agent.send(Server.moves.offer(id, Seen.of(0), second.id, words))
+  first.agent.send(Server.moves.withdraw(id, Seen.of(1)))
+  first.agent.send(Server.moves.offer(id, Seen.of(2), second.id, words))
+  second.agent.send(Server.moves.decline(id, Seen.of(3), words))
+  first.agent.send(Server.moves.offer(id, Seen.of(4), second.id, words))
+  referee.send(Server.moves.assign(id, Seen.of(5), second.id, words))
+  second.agent.send(Server.moves.resolve(id, Seen.of(6), words))
+  asker.send(Server.moves.reopen(id, Seen.of(7), words))
+  asker.send(Server.moves.cancel(id, Seen.of(8)))
+
+  other = asker.send(Server.requests.send(first.id, words, words, false))
+  first.agent.send(Server.moves.offer(other, Seen.of(0), second.id, words))
+  second.agent.send(Server.moves.accept(other, Seen.of(1)))
 }

@@ -3,6 +3,7 @@ import calls { Seen }
 import server/scenarios { TestClient }
 import ./account { signed_in }
 import ./main { play }
+import ./moves
 import ./people { invited }
 import ./requests
 import ./summary { Summary }
@@ -54,3 +55,28 @@ pub fn Office.ask(self, title: Str = "Broken badge", is_urgent: Bool = false) ->
 pub fn Office.shown(self, id: Str) -> Summary { @ann.send(Server.requests.one(id)).summary }
 
 pub fn Office.seen(self, id: Str) -> Seen<Int> { Seen.of(@shown(id).revision) }
+
+pub fn Office.offer(self, id: Str, from: Desk, to: Desk, reason: Str = "It's yours.") {
+  from.agent.send(Server.moves.offer(id, @seen(id), to.id, reason))
+}
+
+pub fn Office.decline(self, id: Str, desk: Desk, reason: Str = "It isn't ours.") {
+  desk.agent.send(Server.moves.decline(id, @seen(id), reason))
+}
+
+// One team offers the request, and the other accepts.
+pub fn Office.pass(self, id: Str, from: Desk, to: Desk, reason: Str = "It's yours.") {
+  @offer(id, from, to, reason)
+  to.agent.send(Server.moves.accept(id, @seen(id)))
+}
+
+// The request goes to Payroll and then to Computing, who offer it back to Facilities.
+pub fn Office.go_in_circle(self, id: Str) {
+  @pass(id, @facilities, @payroll, "Her contract has lapsed.")
+  @pass(id, @payroll, @computing, "The nightly sync failed.")
+  @offer(id, @computing, @facilities, "The reader is broken.")
+}
+
+pub fn Office.assign(self, id: Str, to: Desk) {
+  @rita.send(Server.moves.assign(id, @seen(id), to.id, "Finish it."))
+}

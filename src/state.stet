@@ -64,6 +64,12 @@ pub data Message {
   time: Moment,
 }
 
+pub type ReasonText = Text
+  where not it.is_blank() and it.char_count() <= 1_000, "Give a reason, in up to 1,000 characters."
+
+// Why a request was offered, declined or assigned.
+pub data Reason { text: ReasonText }
+
 pub type State {
   // By user id. Show these to others, and not email addresses.
   pub names: store.Table<Text, UserName> = store.Table(),
@@ -75,6 +81,9 @@ pub type State {
 
   // By request id and message id. Each row's owner is its request.
   pub messages: store.Table<(Text, Text), Private<Message>> = store.Table(),
+
+  // By request id and the position of the step that it explains. Its owner is its request too.
+  pub reasons: store.Table<(Text, Int), Private<Reason>> = store.Table(),
 }
 
 pub State is store.Tables
@@ -113,7 +122,7 @@ pub State is saved_state.Stored {
   // nothing is saved.
   fn rules(before: State, after: State, edit tx: saved_state.Tx) {
     // A new table won't compile until it's listed here. Give it a rule, or write `name: _`.
-    State { names, teams, agents, requests, messages } = after
+    State { names, teams, agents, requests, messages, reasons } = after
     is_admin = tx.role >= Role.admin.rank()
 
     only_own_name = names.all_changes(before.names, (member_id, _, _) => member_id == tx.user_id)
@@ -124,6 +133,7 @@ pub State is saved_state.Stored {
     tx.guard_rule("only an admin can change a team or its agents", teams_by_admin)
 
     is_kept = messages.all_old_rows(before.messages, _ => false)
+      and reasons.all_old_rows(before.reasons, _ => false)
     kept_words = tx.keeps_rule("what has been written is never changed or removed", is_kept)
     proved require kept_words
 

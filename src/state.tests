@@ -1,10 +1,21 @@
 // These tests break each rule in `State.rules` on purpose. The mutations never do, so nothing else
 // would notice if a rule were weakened or removed.
 
-// Returns whether the rules let `user_id` make this edit, starting from a State with one team.
+// Returns whether the rules let `user_id` make this edit, starting from a State with a team, a
+// reason and a message.
 fn is_allowed(user_id: Str, role: Int = 0, make_edit: fn(edit State)) -> Bool {
   var before = State {}
   before.teams.insert("payroll", Team { name: "Payroll", remit: "" })
+  before.reasons.insert(("1", 0), Private("1", Reason { text: "Not ours" }))
+  message = Message {
+    kind: :question,
+    author_id: "ann",
+    voice: :asker,
+    text: "Help",
+    time: Moment.epoch(),
+  }
+
+  before.messages.insert(("1", "a"), Private("1", message))
   var after = copy before, tx = saved_state.fake_tx(user_id, Moment.epoch(), role)
   make_edit(edit after)
   saved_state.run_rules(before, after, edit tx)
@@ -29,4 +40,11 @@ test "only an admin can change a team's agents" {
   agent = Agent { since: Moment.epoch() }
   expect is_allowed("ann", Role.admin.rank(), current => current.agents.put(key, agent))
   expect not is_allowed("ann", Role.referee.rank(), current => current.agents.put(key, agent))
+}
+
+test "what has been written is never changed or removed" {
+  other = Private("1", Reason { text: "Something else" })
+  expect is_allowed("ann", current => current.reasons.put(("1", 1), other))
+  expect not is_allowed("ann", current => current.reasons.put(("1", 0), other))
+  expect not is_allowed("ann", Role.admin.rank(), current => current.messages.remove(("1", "a")))
 }

@@ -1,0 +1,132 @@
+// These call the server directly, as anyone could, whatever buttons the page shows.
+import tasks
+import server/scenarios { kill, start }
+import ./office { in_office }
+import ./teams
+
+with scenarios
+
+test "an offered request stays with its team until the other accepts" {
+  in_office(here => {
+    id = here.ask()
+    here.offer(id, here.facilities, here.payroll)
+    expect here.shown(id).holder == "Facilities" and here.shown(id).offered_to == "Payroll"
+    here.decline(id, here.payroll)
+    expect here.shown(id).holder == "Facilities" and here.shown(id).status is :working
+    here.pass(id, here.facilities, here.computing)
+    expect here.shown(id).holder == "Computing" and here.shown(id).status is :working
+  })
+}
+
+test "only the holder offers, withdraws or resolves, and only the other team answers" {
+  in_office(here => {
+    (id, fay, pat) = (here.ask(), here.facilities.agent, here.payroll.agent)
+    here.pass(id, here.facilities, here.computing)
+    expect fay.send(Server.moves.offer(id, here.seen(id), here.payroll.id, "Yours")) fails e
+      and e.message == "Only the team that holds this request can do that."
+
+    here.offer(id, here.computing, here.payroll)
+    seen = here.seen(id)
+    for other in [copy fay, pat, here.ann] {
+      expect other.send(Server.moves.withdraw(id, seen)) fails e and e.kind is :forbidden
+      expect other.send(Server.moves.resolve(id, seen, "Done")) fails e and e.kind is :forbidden
+    }
+
+    for other in [copy fay, here.computing.agent, here.ann] {
+      expect other.send(Server.moves.accept(id, seen)) fails e and e.kind is :forbidden
+      expect other.send(Server.moves.decline(id, seen, "No")) fails e and e.kind is :forbidden
+    }
+
+    expect fay.send(Server.moves.cancel(id, seen)) fails e and e.kind is :forbidden
+    expect here.rita.send(Server.moves.accept(id, seen)) fails e and e.kind is :not_found
+  })
+}
+
+test "a circle goes to the referee, whose assignment outlasts a restart and a reopening" {
+  in_office(here => {
+    (id, pat) = (here.ask(), here.payroll.agent)
+    here.go_in_circle(id)
+    expect here.shown(id).holder == "Computing" and here.shown(id).status is :with_referee
+    expect here.facilities.agent.send(Server.moves.accept(id, here.seen(id))) fails e
+      and e.kind is :forbidden
+    expect pat.send(Server.moves.assign(id, here.seen(id), here.facilities.id, "Theirs")) fails e
+      and e.message == "Only a referee can assign a request."
+
+    here.assign(id, here.payroll)
+    kill()
+    start([])
+    pat.send(Server.moves.resolve(id, here.seen(id), "Done"))
+    expect pat.send(Server.moves.reopen(id, here.seen(id), "Again")) fails e
+      and e.kind is :forbidden
+    here.ann.send(Server.moves.reopen(id, here.seen(id), "It isn't done."))
+    expect here.shown(id).holder == "Payroll" and here.shown(id).status is :assigned
+    expect pat.send(Server.moves.offer(id, here.seen(id), here.computing.id, "Yours")) fails e
+      and e.message == "A referee assigned this request, so it can't be passed on."
+    expect here.rita.send(Server.moves.assign(id, here.seen(id), here.computing.id, "Oops")) fails e
+      and e.message == "This request isn't waiting for a referee."
+  })
+}
+
+test "on their own request, an agent is only the asker" {
+  in_office(here => {
+    here.admin.send(Server.teams.add_agent(here.facilities.id, here.ann_id))
+    id = here.ask()
+    expect here.ann.send(Server.moves.resolve(id, here.seen(id), "Done")) fails e
+      and e.message == "This is your own request, so someone else has to do that."
+  })
+}
+
+test "an agent who is taken out of their team can do no more" {
+  in_office(here => {
+    id = here.ask()
+    here.offer(id, here.facilities, here.payroll)
+    here.admin.send(Server.teams.remove_agent(here.payroll.id, here.payroll.agent_id))
+    expect here.payroll.agent.send(Server.moves.accept(id, here.seen(id))) fails e
+      and e.kind is :not_found
+    here.facilities.agent.send(Server.moves.withdraw(id, here.seen(id)))
+    expect here.offer(id, here.facilities, here.payroll) fails e
+      and e.message == "Payroll has no agent who could take this request."
+  })
+}
+
+test "a late answer to a withdrawn offer isn't taken for an answer to the next" {
+  in_office(here => {
+    id = here.ask()
+    here.offer(id, here.facilities, here.payroll)
+    first_offer = here.seen(id)
+    here.facilities.agent.send(Server.moves.withdraw(id, first_offer))
+    expect here.payroll.agent.send(Server.moves.accept(id, first_offer)) fails e
+      and e.message == "Nothing was changed, because Facilities withdrew the offer first."
+    here.offer(id, here.facilities, here.payroll)
+    expect here.payroll.agent.send(Server.moves.decline(id, first_offer, "No")) fails e
+      and e.code == "changed_elsewhere"
+  })
+}
+
+test "when an offer is withdrawn just as it's accepted, exactly one of the two succeeds" {
+  in_office(here => {
+    simulate(only: [], () => {
+      id = here.ask()
+      here.offer(id, here.facilities, here.payroll)
+      seen = here.seen(id)
+      agents = [here.facilities.agent, here.payroll.agent]
+      attempts = [Server.moves.withdraw(id, seen), Server.moves.accept(id, seen)]
+      won = tasks.map_index(2, i => agents[i].post_call(attempts[i]).status() == 200)
+      expect won[0] != won[1]
+      expect here.shown(id).holder == if won[0] { "Facilities" } else { "Payroll" }
+      expect here.shown(id).status is :working and here.shown(id).revision == 2
+    })
+  })
+}
+
+test "an acceptance is saved once, even if the server crashes or its disk fails" {
+  in_office(here => {
+    id = here.ask()
+    here.offer(id, here.facilities, here.payroll)
+    same_call = here.payroll.agent.with_header("idempotency-key", "accepting")
+    accepting = Server.moves.accept(id, here.seen(id))
+    _ = simulate(() => same_call.post_call(accepting))
+    same_call.send(accepting)
+    expect here.shown(id).holder == "Payroll" and here.shown(id).revision == 2
+  })
+}
