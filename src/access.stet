@@ -18,9 +18,11 @@ fn is_agent(db: State, user: User, team_id: Str) -> Bool { db.agents.has((team_i
 
 // ## Seeing
 
+fn referees(user: User, saved: Request) -> Bool { is_referee(user) and saved.custody.has_circled() }
+
 fn may_see(db: State, user: User, saved: Request) -> Bool {
   saved.asker_id == user.id
-    or (is_referee(user) and saved.custody.has_circled())
+    or referees(user, saved)
     or saved.custody.teams().any(id => is_agent(db, user, id))
 }
 
@@ -38,6 +40,26 @@ pub fn messages(db: State, user: User, id: Str) -> List<Message> {
   _ = request(db, user, id)
   reader = private_rows.read_as(id)
   db.messages.all().under(id).values().filter_map(stored => copy stored.read(reader))
+}
+
+// Returns the private reason for one of a request's steps, if it has one that the user may read.
+pub fn reason(db: State, user: User, id: Str, position: Int) -> Text? {
+  claim if result is not none {
+    db.requests.row(id) is some(found)
+      and found.asker_id != user.id
+      and found.custody.steps.get(position) is some(explained)
+      and (db.agents.has((explained.holder, user.id))
+        or db.agents.has((explained.teams().1, user.id))
+        or (user.role >= Role.referee.rank() and found.custody.has_circled()))
+  }
+
+  saved = try db.requests.get(id)
+  step = try saved.custody.steps.get(position)
+  (from, to) = step.teams()
+  is_party = is_agent(db, user, from) or is_agent(db, user, to) or referees(user, saved)
+  if saved.asker_id == user.id or not is_party { return none }
+  stored = try db.reasons.get((id, position))
+  stored.read(private_rows.read_as(id))?.text
 }
 
 // ## Acting

@@ -5,7 +5,7 @@ import server/two_worlds
 import ./account { joined, signed_in }
 import ./main { play }
 import ./moves
-import ./office { Desk, new_desk }
+import ./office { Desk, new_desk, new_office }
 import ./people { invited }
 import ./requests
 
@@ -34,6 +34,36 @@ test "only an admin can tell what a member's email address is" with scenarios {
       outsiders: [bo, anonymous()],
       () => admin.post_call(Server.people.invite("Ann", "ann@example.com", :member)),
       () => admin.post_call(Server.people.invite("Ann", "amy@example.com", :member)),
+    )
+  })
+}
+
+test "neither the asker nor a third team can tell what a private reason says" with scenarios {
+  set_time_limit(5m)
+  two_worlds.run(play, worlds => {
+    here = new_office()
+    (id, pat) = (here.ask(), here.payroll.agent)
+    here.pass(id, here.facilities, here.payroll)
+    _ = worlds.secretly_either(
+      owner: pat,
+      outsiders: [here.ann, here.facilities.agent, here.rita, anonymous()],
+      () => pat.post_call(Server.moves.offer(id, Seen.of(2), here.computing.id, "She's leaving.")),
+      () => pat.post_call(Server.moves.offer(id, Seen.of(2), here.computing.id, "A bad sync.")),
+    )
+  })
+}
+
+test "nobody else can tell what a request is about" with scenarios {
+  set_time_limit(5m)
+  two_worlds.run(play, worlds => {
+    here = new_office()
+    _ = worlds.secretly_either(
+      owner: here.ann,
+      outsiders: [here.facilities.agent, here.rita, anonymous()],
+      () => here.ann.post_call(
+        Server.requests.send(here.payroll.id, "Debt", "I need a loan.", true)
+      ),
+      () => here.ann.post_call(Server.requests.send(here.payroll.id, "Pens", "Blue ones.", false)),
     )
   })
 }

@@ -31,6 +31,15 @@ pub type Event =
 // `holder` is the team that had the request just before this step.
 pub data Step { event: Event, holder: TeamId, user_id: Text, time: Moment }
 
+// The two teams in a step, which are the same if it isn't a referral.
+pub fn Step.teams(self) -> (Str, Str) {
+  match @event {
+    :offered(team) | :circled(team) | :accepted(team) | :declined(team) | :assigned(team) =>
+      (@holder, team)
+    :withdrawn | :resolved | :canceled | :reopened => (@holder, @holder)
+  }
+}
+
 // There's one `holder`, and an offer only names a second team. So no order of moves can leave a
 // request with two owners, or with none.
 pub data Custody { holder: TeamId, stage: Stage = :working, steps: List<Step> = [] }
@@ -61,9 +70,7 @@ pub fn Custody.has_circled(self) -> Bool { @steps.any(step => step.event is :cir
 
 // Each team that has held the request or been offered it. A team may be listed more than once.
 pub fn Custody.teams(self) -> List<TeamId> {
-  // A team that makes an offer is still the holder, or else is the holder in a later step.
-  [copy @holder]
-    + @steps.map(step => if step.event is :offered(team) { copy team } else { copy step.holder })
+  [copy @holder] + @steps.flat_map(step => [Text(step.teams().0), Text(step.teams().1)])
 }
 
 // Returns why nobody can make this move now, or none if it can be made.

@@ -6,8 +6,9 @@ import ./custody { Custody }
 import ./directory
 import ./state { MessageText, Request, State, Title }
 import ./summary { Summary, summarize }
+import ./trail { Referral }
 
-pub data Details { summary: Summary, posts: List<Post> }
+pub data Details { summary: Summary, posts: List<Post>, referrals: List<Referral> }
 
 // Returns the new request's id.
 export mutation send(
@@ -36,5 +37,9 @@ export mutation send(
 
 export query one(user: User, db: State, id: Text) -> Details {
   request = access.request(db, user, id)
-  Details { summary: summarize(db, id, request), posts: conversation.posts(db, user, id) }
+  Details {
+    summary: summarize(db, id, request),
+    posts: conversation.posts(db, user, id),
+    referrals: trail.referrals(db, user, id, request.custody),
+  }
 }
