@@ -5,7 +5,7 @@ import server/backend { User }
 import server/private_rows
 import ./custody { Move }
 import ./roles { Role }
-import ./state { Message, Request, State, Team }
+import ./state { Message, Request, State, Team, Voice }
 
 // Everyone who is signed in may see every team.
 pub fn team(db: State, id: Str) -> Team {
@@ -85,4 +85,14 @@ pub fn refusal(db: State, user: User, saved: Request, move: Move) -> Str? {
 
 fn unless(is_allowed: Bool, why_not: Str) -> Str? {
   if is_allowed { none } else { why_not }
+}
+
+// Whom the user would speak for in a request's conversation, or none if they can only read it.
+pub fn voice(db: State, user: User, saved: Request) -> Voice? {
+  held = saved.custody
+  if not held.is_open() { return none }
+  if saved.asker_id == user.id { return :asker }
+  if is_agent(db, user, held.holder) { return :team(held.holder) }
+  if held.stage is :offered(id) and is_agent(db, user, id) { return :team(id) }
+  if held.stage is :with_referee and is_referee(user) { :referee } else { none }
 }

@@ -3,6 +3,7 @@ import server/access_test { Customer }
 import server/scenarios { TestClient, anonymous }
 import server/two_worlds
 import ./account { joined, signed_in }
+import ./conversation
 import ./main { play }
 import ./moves
 import ./office { Desk, new_desk, new_office }
@@ -106,4 +107,5 @@ fn make_every_move(name: Str, asker: TestClient, first: Desk, second: Desk, refe
   other = asker.send(Server.requests.send(first.id, words, words, false))
   first.agent.send(Server.moves.offer(other, Seen.of(0), second.id, words))
   second.agent.send(Server.moves.accept(other, Seen.of(1)))
+  asker.send(Server.conversation.reply(other, words))
 }

@@ -8,7 +8,7 @@ import ./state { MessageText, Request, State, Title }
 import ./summary { Summary, summarize }
 import ./trail { Referral }
 
-pub data Details { summary: Summary, posts: List<Post>, referrals: List<Referral> }
+pub data Details { summary: Summary, posts: List<Post>, referrals: List<Referral>, may_reply: Bool }
 
 // Returns the new request's id.
 export mutation send(
@@ -41,5 +41,6 @@ export query one(user: User, db: State, id: Text) -> Details {
     summary: summarize(db, id, request),
     posts: conversation.posts(db, user, id),
     referrals: trail.referrals(db, user, id, request.custody),
+    may_reply: access.voice(db, user, request) is not none,
   }
 }

@@ -5,7 +5,9 @@ import site
 import ./layout { Lobby }
 import ./account_screen
 import ./home_screen
+import ./new_request_screen
 import ./people_screen
+import ./request_screen
 import ./reset_screens
 import ./sign_in { SignInForm }
 import ./teams_screen

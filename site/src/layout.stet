@@ -34,6 +34,11 @@ pub view Lobby(children: view()) in Layout {
 // the div.
 pub view Field(label: Str, ...input) {<div><label>{label} <input .../></label></div>}
 
+// The same for a longer text that has to be filled in.
+pub view LongField(label: Str, ...textarea) {
+  <div><label>{label} <textarea required ...></textarea></label></div>
+}
+
 // The end of a form that's in a dialog.
 pub view DialogButtons(label: Str, on.cancel) {
   <footer>

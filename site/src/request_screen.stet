@@ -1,0 +1,64 @@
+// One request: who holds it, how it got there, and what's been said.
+import icons { Icon }
+import ../../src/requests
+import ../../src/summary { Summary }
+import ./shell { Shell }
+import ./status { Ago, StatusBadge, UrgentBadge, tone }
+import ./thread { Thread }
+
+view RequestScreen(id: Text) at "/requests/{id}" in Shell {
+  live details = await Server.requests.one(id)
+  live request = @details.summary
+
+  <title>"#{@request.number} {@request.title}"</title>
+  <header>
+    <hgroup>
+      <h1>{@request.title}</h1>
+      <p>"#{@request.number} · Sent by {@request.asker} " <Ago time={@request.sent_at}/></p>
+    </hgroup>
+    <div class="row"><UrgentBadge request={@request}/><StatusBadge request={@request}/></div>
+  </header>
+  <div class="holder tone-{tone(@request.status)}">
+    <Holder request={@request}/>
+  </div>
+  <div class="request-columns">
+    <Thread id={id} posts={@details.posts} may_reply={@details.may_reply}/>
+  </div>
+}
+
+view Holder(request: Summary) {
+  <span class="emblem">
+    match request.status {
+      :working => <Icon name={icons.hand_helping}/>
+      :offered => <Icon name={icons.arrow_right_left}/>
+      :with_referee => <Icon name={icons.refresh_cw}/>
+      :assigned => <Icon name={icons.lock}/>
+      :resolved => <Icon name={icons.check}/>
+      :canceled => <Icon name={icons.x}/>
+    }
+  </span>
+  <div role="status">
+    <h2>{headline(request)}</h2>
+    <p>{explanation(request)}</p>
+  </div>
+}
+
+fn headline(request: Summary) -> Text {
+  match request.status {
+    :resolved => "{request.holder} resolved this request"
+    :canceled => "{request.asker} canceled this request"
+    else => "{request.holder} holds this request"
+  }
+}
+
+fn explanation(request: Summary) -> Text {
+  other = request.offered_to else "another team"
+  match request.status {
+    :working => "It's theirs until they resolve it or another team accepts it."
+    :offered => "It's on offer to {other}, and only moves if they accept."
+    :with_referee => "It was going in a circle, so a referee will pick who must finish it."
+    :assigned => "A referee picked them to finish it. It can't be passed on."
+    :resolved => "If it isn't fixed, {request.asker} can reopen it."
+    :canceled => "It was with {request.holder} at the time."
+  }
+}

@@ -1,0 +1,47 @@
+import test_tabs { css }
+import server/scenarios { becomes_true }
+import ./moves
+import ./office { in_office }
+import ./requests
+
+with scenarios
+
+test "someone sends a request, sees who holds it, and gets a reply" with test_tabs {
+  in_office(here => {
+    tab = here.ann.open_tab("/new")
+    tab.click("Payroll")
+    tab.type("What do you need?", "My payslip")
+    tab.type("Details", " ")
+    tab.click("Send request")
+    expect tab.is_visible("Write something, in up to 4,000 characters.")
+    tab.type("Details", "It never came.")
+    tab.click("This is stopping me from working")
+    tab.click("Send request")
+    expect tab.is_visible("Payroll holds this request") and tab.is_visible("Urgent")
+
+    pats_tab = here.payroll.agent.open_tab(tab.address())
+    pats_tab.type("Reply", "Which month?")
+    pats_tab.click("Send reply")
+    expect becomes_true(2s, () => tab.texts(css(".post p")) == ["It never came.", "Which month?"])
+    expect tab.texts(css(".post strong")) == ["ann", "pat"]
+  })
+}
+
+test "only those who have a part to play can reply, and only while the request is open" {
+  in_office(here => {
+    id = here.ask()
+    replying = Server.conversation.reply(id, "Hello")
+    expect here.payroll.agent.send(replying) fails e and e.kind is :not_found
+    here.offer(id, here.facilities, here.payroll)
+    here.payroll.agent.send(replying)
+    here.decline(id, here.payroll)
+    expect here.payroll.agent.send(replying) fails e and e.kind is :forbidden
+    here.offer(id, here.facilities, here.payroll)
+    for person in [here.facilities.agent, here.rita, here.ann] { person.send(replying) }
+    expect here.ann.send(Server.requests.one(id)).posts.map(it => it.on_behalf_of else "asker")
+      == ["asker", "Payroll", "Facilities", "Referee", "asker"]
+
+    here.ann.send(Server.moves.cancel(id, here.seen(id)))
+    expect here.ann.send(replying) fails e and e.message.contains("has been closed")
+  })
+}
