@@ -2,13 +2,27 @@
 import calls
 import server/backend { User }
 import ./access
-import ./state { State }
+import ./custody { Custody }
+import ./state { Request, State }
 
-pub data Choice { key id: Text, name: Text, remit: Text, is_available: Bool }
+// What a team has had to do with one request.
+pub type Turn = untried | holds | held | declined
+
+pub data Choice { key id: Text, name: Text, remit: Text, is_available: Bool, turn: Turn = :untried }
 
 export query teams(user: User, db: State) -> List<Choice> { choices(db, user.id) }
 
-pub fn choices(db: State, asker_id: Str) -> List<Choice> {
+pub fn choices_for(db: State, request: Request) -> List<Choice> {
+  choices(db, request.asker_id).map(it => Choice { ..it, turn: turn_of(request.custody, it.id) })
+}
+
+fn turn_of(held: Custody, team_id: Str) -> Turn {
+  if held.holder == team_id { return :holds }
+  if not held.would_circle(team_id) { return :untried }
+  if held.steps.any(step => step.holder == team_id) { :held } else { :declined }
+}
+
+fn choices(db: State, asker_id: Str) -> List<Choice> {
   db.teams.all_by(it => it.name).to_list().map(((id, team)) => Choice {
     id,
     name: team.name,

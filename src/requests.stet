@@ -2,13 +2,23 @@
 import server/backend { Tx, User }
 import ./access
 import ./conversation { Post }
-import ./custody { Custody }
-import ./directory
+import ./custody { Custody, Move }
+import ./directory { Choice }
 import ./state { MessageText, Request, State, Title }
 import ./summary { Summary, summarize }
 import ./trail { Referral }
 
-pub data Details { summary: Summary, posts: List<Post>, referrals: List<Referral>, may_reply: Bool }
+// A move that the user may make now, in the order of their buttons.
+pub type Action = accept | decline | assign | resolve | offer | withdraw | reopen | cancel
+
+pub data Details {
+  summary: Summary,
+  posts: List<Post>,
+  referrals: List<Referral>,
+  may_reply: Bool,
+  actions: List<Action>,
+  teams: List<Choice>,
+}
 
 // Returns the new request's id.
 export mutation send(
@@ -42,5 +52,26 @@ export query one(user: User, db: State, id: Text) -> Details {
     posts: conversation.posts(db, user, id),
     referrals: trail.referrals(db, user, id, request.custody),
     may_reply: access.voice(db, user, request) is not none,
+    actions: Action.all.filter(it => is_open_to(db, user, request, it)),
+    teams: directory.choices_for(db, request),
+  }
+}
+
+fn is_open_to(db: State, user: User, request: Request, action: Action) -> Bool {
+  move = move_for(action)
+  access.refusal(db, user, request, move) is none and request.custody.obstacle(move) is none
+}
+
+// No team has been chosen yet, so "" stands for any team but the holder.
+fn move_for(action: Action) -> Move {
+  match action {
+    :accept => :accept
+    :decline => :decline
+    :assign => :assign("")
+    :resolve => :resolve
+    :offer => :offer("")
+    :withdraw => :withdraw
+    :reopen => :reopen
+    :cancel => :cancel
   }
 }

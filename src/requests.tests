@@ -1,4 +1,5 @@
-import server/scenarios { anonymous, kill, start }
+import test_tabs { BrowserTab, css }
+import server/scenarios { anonymous, becomes_true, kill, start, wait }
 import ./office { in_office }
 
 with scenarios
@@ -36,5 +37,118 @@ test "a request is saved once, even if it's sent again after the server is kille
     start([])
     expect same_call.send(sending) == id
     expect here.shown(here.ask()).number == 2
+  })
+}
+
+// ## Through the page
+
+fn buttons(tab: BrowserTab) -> List<Text> { tab.texts(css(".actions button")) }
+
+fn give_reason(tab: BrowserTab, button: Str) {
+  tab.type("Private reason", "It isn't ours.")
+  tab.click(button)
+  wait(2s)
+}
+
+test "a request is declined, offered again, assigned, resolved and reopened" with test_tabs {
+  in_office(here => {
+    address: Text = "/requests/{here.ask()}"
+    (ann, fay) = (here.ann.open_tab(address), here.facilities.agent.open_tab(address))
+    expect buttons(ann) == ["Cancel request"]
+    expect buttons(fay) == ["Resolve", "Offer to another team"]
+    fay.click("Offer to another team")
+    fay.click("Payroll")
+    give_reason(fay, "Make the offer")
+    expect buttons(fay) == ["Resolve", "Withdraw offer"]
+    expect ann.is_visible("Facilities holds this request") and ann.is_visible("Offered to Payroll")
+
+    pat = here.payroll.agent.open_tab(address)
+    expect buttons(pat) == ["Accept", "Decline"]
+    pat.click("Decline")
+    give_reason(pat, "Decline it")
+    fay.click("Offer to another team")
+    expect fay.texts(css(".team-picker .badge")) == ["Already declined it"]
+    fay.click("Payroll")
+    give_reason(fay, "Send to the referee")
+    expect buttons(pat).is_empty() and ann.is_visible("Facilities holds this request")
+
+    rita = here.rita.open_tab(address)
+    rita.click("Pick a team")
+    rita.click("Payroll")
+    give_reason(rita, "Assign for good")
+    expect buttons(pat) == ["Resolve"] and ann.is_visible("Payroll holds this request")
+
+    pat.click("Resolve")
+    pat.type("What was done?", "It's fixed.")
+    pat.click("Mark as resolved")
+    wait(2s)
+    expect ann.is_visible("Payroll resolved this request")
+    ann.click("Reopen")
+    ann.type("What's still wrong?", "It broke again.")
+    ann.click("Reopen it")
+    expect becomes_true(2s, () => buttons(pat) == ["Resolve"])
+    expect not ann.received_text().contains("isn't ours")
+  })
+}
+
+test "whoever loses the race between Withdraw and Accept is told so" with test_tabs {
+  in_office(here => {
+    id = here.ask()
+    here.offer(id, here.facilities, here.payroll)
+    fay = here.facilities.agent.open_tab("/requests/{id}")
+    pat = here.payroll.agent.open_tab("/requests/{id}")
+    is_pat_slow = each(true, false)
+    (if is_pat_slow { pat } else { fay }).set_network(:late_request(2s))
+    if is_pat_slow { pat.click("Accept") }
+    fay.click("Withdraw offer")
+    if not is_pat_slow { pat.click("Accept") }
+
+    wait(5s)
+    expect pat.is_visible("Nothing was changed, because Facilities withdrew the offer first.")
+      == is_pat_slow
+    expect fay.is_visible("Nothing was changed, because Payroll accepted this request first.")
+      != is_pat_slow
+    holder = if is_pat_slow { "Facilities" } else { "Payroll" }
+    expect [fay, pat].all(tab => tab.is_visible("{holder} holds this request"))
+  })
+}
+
+test "a dialog that a teammate has overtaken saves nothing, and keeps its typing" with test_tabs {
+  in_office(here => {
+    id = here.ask()
+    tab = here.facilities.agent.open_tab("/requests/{id}")
+    tab.click("Resolve")
+    tab.type("What was done?", "It's fixed.")
+    here.offer(id, here.facilities, here.payroll)
+    wait(2s)
+    tab.click("Mark as resolved")
+    expect tab.has_text(css("dialog"), "has changed since") and here.shown(id).status is :offered
+    expect tab.value("What was done?") == "It's fixed."
+  })
+}
+
+test "an offer is made once, whatever the network does" with test_tabs {
+  in_office(here => {
+    id = here.ask()
+    tab = here.facilities.agent.open_tab("/requests/{id}")
+    tab.click("Offer to another team")
+    tab.click("Payroll")
+    tab.set_network(each(:lost_request(1), :lost_reply(1), :repeat(5s)))
+    give_reason(tab, "Make the offer")
+    wait(45s)
+    expect here.shown(id).revision == 1 and not tab.is_visible("Make the offer")
+  })
+}
+
+test "the asker cancels a request, after being asked if they're sure" with test_tabs {
+  in_office(here => {
+    id = here.ask()
+    tab = here.ann.open_tab("/requests/{id}")
+    tab.click("Cancel request")
+    tab.click("Keep it")
+    expect here.shown(id).status is :working
+    tab.click("Cancel request")
+    tab.click("Cancel it")
+    expect tab.is_visible("ann canceled this request") and not tab.is_visible("Send reply")
   })
 }

@@ -2,6 +2,7 @@
 import icons { Icon }
 import ../../src/requests
 import ../../src/summary { Summary }
+import ./actions { Actions }
 import ./shell { Shell }
 import ./status { Ago, StatusBadge, UrgentBadge, tone }
 import ./thread { Thread }
@@ -20,6 +21,7 @@ view RequestScreen(id: Text) at "/requests/{id}" in Shell {
   </header>
   <div class="holder tone-{tone(@request.status)}">
     <Holder request={@request}/>
+    <Actions details={@details}/>
   </div>
   <div class="request-columns">
     <Thread id={id} posts={@details.posts} may_reply={@details.may_reply}/>

@@ -1,0 +1,117 @@
+// The moves that need a few words, or a choice of team.
+import calls { Seen }
+import widgets/dialog { Dialog }
+import ../../src/directory { Turn }
+import ../../src/moves
+import ../../src/requests { Action, Details }
+import ./layout { DialogButtons, LongField }
+import ./team_picker { TeamPicker }
+
+// The decision starts when a dialog opens. A change from before then is often what brought the
+// button, and shouldn't stop someone who has just filled in the form.
+pub view ActionDialog(choice: Action, details: Details, on.close) {
+  live id = details.summary.id
+  live decision = calls.deciding_on(details.summary.revision)
+
+  match choice {
+    :offer => <OfferDialog details={details} seen={@decision.seen} on.close={on.close()}/>
+    :assign => <AssignDialog details={details} seen={@decision.seen} on.close={on.close()}/>
+    :decline => <DeclineDialog id={@id} seen={@decision.seen} on.close={on.close()}/>
+    :resolve => <ResolveDialog id={@id} seen={@decision.seen} on.close={on.close()}/>
+    :reopen => <ReopenDialog id={@id} seen={@decision.seen} on.close={on.close()}/>
+    :accept | :withdraw | :cancel => {}
+  }
+}
+
+view OfferDialog(details: Details, seen: Seen<Int>, on.close) {
+  var picked_id = ""
+  live others = details.teams.filter(team => team.turn is not :holds)
+  live repeated = @others.first_where(team => team.id == @picked_id and team.turn is not :untried)
+
+  <Dialog aria-label="Offer this request" on.close={on.close()}>
+    <form on.submit={await Server.moves.offer(details.summary.id, seen, form); on.close()}>
+      <hgroup>
+        <h2>"Offer this request"</h2>
+        <p>"It stays with {details.summary.holder} until they accept."</p>
+      </hgroup>
+      <TeamPicker legend="Whose job is it?" choices={@others} on.pick={@picked_id = value}>
+        view note(team) { <TurnBadge turn={team.turn}/> }
+      </TeamPicker>
+      if @repeated is some(team) {
+        <p class="alert warning" role="status">
+          "That would be going in a circle. A referee will decide in place of {team.name}, and may pick your team."
+        </p>
+      }
+      <ReasonField/>
+      <DialogButtons
+        label={if @repeated is none { "Make the offer" } else { "Send to the referee" }}
+        on.cancel={on.close()}
+      />
+    </form>
+  </Dialog>
+}
+
+view AssignDialog(details: Details, seen: Seen<Int>, on.close) {
+  <Dialog aria-label="Settle this request" on.close={on.close()}>
+    <form on.submit={await Server.moves.assign(details.summary.id, seen, form); on.close()}>
+      <hgroup>
+        <h2>"Settle this request"</h2>
+        <p>"This is final. The team can't decline it or pass it on, and you can't change it."</p>
+      </hgroup>
+      <TeamPicker legend="Who must finish it?" choices={details.teams}>
+        view note(team) { <TurnBadge turn={team.turn}/> }
+      </TeamPicker>
+      <ReasonField/>
+      <DialogButtons label="Assign for good" on.cancel={on.close()}/>
+    </form>
+  </Dialog>
+}
+
+view DeclineDialog(id: Str, seen: Seen<Int>, on.close) {
+  <Dialog aria-label="Decline this offer" on.close={on.close()}>
+    <form on.submit={await Server.moves.decline(id, seen, form); on.close()}>
+      <hgroup>
+        <h2>"Decline this offer"</h2>
+        <p>"If it's offered to your team again, it goes to a referee."</p>
+      </hgroup>
+      <ReasonField/>
+      <DialogButtons label="Decline it" on.cancel={on.close()}/>
+    </form>
+  </Dialog>
+}
+
+view ResolveDialog(id: Str, seen: Seen<Int>, on.close) {
+  <Dialog aria-label="Resolve this request" on.close={on.close()}>
+    <form on.submit={await Server.moves.resolve(id, seen, form); on.close()}>
+      <hgroup><h2>"Resolve this request"</h2><p>"The asker will read what you write."</p></hgroup>
+      <LongField label="What was done?" name="text" autofocus/>
+      <DialogButtons label="Mark as resolved" on.cancel={on.close()}/>
+    </form>
+  </Dialog>
+}
+
+view ReopenDialog(id: Str, seen: Seen<Int>, on.close) {
+  <Dialog aria-label="Reopen this request" on.close={on.close()}>
+    <form on.submit={await Server.moves.reopen(id, seen, form); on.close()}>
+      <hgroup><h2>"Reopen this request"</h2><p>"It goes back to the team that resolved it."</p></hgroup>
+      <LongField label="What's still wrong?" name="text" autofocus/>
+      <DialogButtons label="Reopen it" on.cancel={on.close()}/>
+    </form>
+  </Dialog>
+}
+
+view ReasonField() {
+  <div>
+    <LongField label="Private reason" name="reason"/>
+    <small class="muted">"Only the two teams and the referees can read this. The asker can't."</small>
+  </div>
+}
+
+view TurnBadge(turn: Turn) {
+  match turn {
+    :holds => <span class="badge primary">"Holds it now"</span>
+    :held => <span class="badge warning">"Already held it"</span>
+    :declined => <span class="badge warning">"Already declined it"</span>
+    :untried => {}
+  }
+}
