@@ -1,6 +1,6 @@
 @import "stet/look";
 
-@palette { color: #3b4fc4; gray: cool }
+@palette { color: #3b4fc4 }
 
 :root { --font-size: 15px; --radius: 10px }
 
@@ -47,12 +47,50 @@ textarea { min-height: 5.5rem }
 .holder { display: flex; flex-wrap: wrap; align-items: center; gap: 1rem; padding: 1.25rem; border-radius: calc(var(--radius) + 4px); background: var(--tone-soft) }
 .holder > [role=status] { flex: 1 1 14rem }
 .holder > [role=status] h2 { font-size: 1.2rem }
+.holder > [role=status] p { margin-top: 0.125rem }
 .emblem { display: grid; place-items: center; width: 2.75rem; height: 2.75rem; border-radius: 50%; background: var(--tone); color: var(--background) }
 .emblem svg { width: 1.4rem; height: 1.4rem }
 
 /* A request's conversation */
-.request-columns { display: grid; gap: 2.5rem; align-items: start; grid-template-columns: repeat(auto-fit, minmax(min(24rem, 100%), 1fr)) }
+.request-columns { display: grid; margin-top: 2rem; gap: 2.5rem; align-items: start; grid-template-columns: repeat(auto-fit, minmax(min(24rem, 100%), 1fr)) }
 .post { display: grid; gap: 0.75rem; grid-template-columns: auto 1fr; align-items: start }
 .byline { --gap: 0.5rem }
 .post p { margin-top: 0.375rem; padding: 0.625rem 0.875rem; border-radius: 2px var(--radius) var(--radius); background: var(--secondary); white-space: pre-wrap }
 .post.resolution p { background: var(--success-soft) }
+
+/* The trail. An arrow and its row in the list share a color. */
+.arrow, .referral { --line: var(--muted-foreground) }
+:is(.arrow, .referral).accepted { --line: var(--primary-text) }
+:is(.arrow, .referral).waiting { --line: var(--warning) }
+:is(.arrow, .referral).assigned { --line: var(--foreground) }
+:is(.arrow, .referral).in-circle { --line: var(--destructive) }
+
+.trail-drawing { width: 100%; height: auto; max-height: 24rem; overflow: visible; border-radius: var(--radius); background: var(--muted); direction: ltr }
+.trail-drawing text { dominant-baseline: central; fill: var(--foreground); font-size: 14px; font-weight: 600 }
+.arrow path { fill: none; stroke: var(--line); stroke-width: 2; stroke-dasharray: 6 5 }
+.arrow:is(.accepted, .assigned) path { stroke-width: 3; stroke-dasharray: none }
+.arrow :is(polygon, circle) { fill: var(--line) }
+.arrow text { fill: var(--background); font-size: 12px; text-anchor: middle }
+.node circle { fill: var(--card); stroke: var(--input); stroke-width: 1.5 }
+.node .initial { font-size: 17px; text-anchor: middle }
+.node.holds circle { fill: var(--primary); stroke: color-mix(in srgb, var(--primary) 25%, transparent); stroke-width: 10 }
+.node.holds .initial { fill: var(--primary-foreground) }
+.node.holds .name { fill: var(--primary-text) }
+.referee { color: var(--background) }
+.referee > circle { fill: var(--foreground) }
+.referee svg { width: 24px; height: 24px }
+
+.legend { justify-content: center; column-gap: 1.25rem; margin-top: -0.5rem; color: var(--muted-foreground); font-size: 0.8rem }
+.legend span::before { content: ""; display: inline-block; width: 1.25rem; margin-inline-end: 0.375rem; border-top: 2px solid; vertical-align: middle }
+.legend .dashed::before { border-top-style: dashed }
+
+.referrals { display: grid; gap: 1.5rem; margin: 0; padding: 0; list-style: none }
+.referral { display: grid; gap: 0.75rem; grid-template-columns: auto 1fr; margin: 0 }
+.referral > div { display: grid; gap: 0.375rem }
+.referral p { margin: 0 }
+.referral p:not(.reason) { display: flex; flex-wrap: wrap; align-items: baseline; column-gap: 0.5rem }
+.referral p:not(:first-child) strong { font-weight: 400 }
+.marker { display: grid; place-items: center; width: 1.5rem; height: 1.5rem; border-radius: 50%; background: var(--line); color: var(--background); font-size: 0.8rem; font-weight: 600 }
+.reason { display: flex; gap: 0.5rem; padding: 0.5rem 0.75rem; border-radius: var(--radius); background: var(--warning-soft) }
+.reason svg { flex: none; margin-top: 0.2rem; color: var(--warning) }
+.reason q { white-space: pre-wrap; quotes: none }

@@ -1,4 +1,5 @@
-import server/scenarios { TestClient }
+import test_tabs { css }
+import server/scenarios { TestClient, becomes_true }
 import ./moves
 import ./office { in_office, new_desk }
 import ./requests
@@ -56,5 +57,30 @@ test "an offer lapses if the request is resolved first" {
     here.facilities.agent.send(Server.moves.resolve(id, here.seen(id), "Done"))
     here.ann.send(Server.moves.reopen(id, here.seen(id), "It isn't."))
     expect here.ann.send(Server.requests.one(id)).referrals.map(it => it.outcome) == [:lapsed]
+  })
+}
+
+test "the page draws a circle, lists it, and follows the referee's assignment" with test_tabs {
+  in_office(here => {
+    id = here.ask()
+    here.go_in_circle(id)
+    tab = here.payroll.agent.open_tab("/requests/{id}")
+    expect tab.texts(css(".node .name")) == ["Facilities", "Payroll", "Computing"]
+    expect tab.texts(css(".node.holds .name")) == ["Computing"]
+    expect tab.texts(css(".arrow.accepted")) == ["1", "2"]
+    expect tab.texts(css(".arrow.in-circle")) == ["1", "2", "3"]
+    expect tab.texts(css(".reason q")) == ["Her contract has lapsed.", "The nightly sync failed."]
+    expect tab.texts(css(".referral strong")) == [
+      "Facilities offered it to Payroll",
+      "Payroll accepted",
+      "Payroll offered it to Computing",
+      "Computing accepted",
+      "Computing offered it back to Facilities",
+      "That made a circle, so it went to the referee",
+    ]
+
+    here.assign(id, here.payroll)
+    expect becomes_true(2s, () => tab.texts(css(".node.holds .name")) == ["Payroll"])
+    expect tab.texts(css(".arrow.assigned")) == ["4"]
   })
 }

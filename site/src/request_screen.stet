@@ -6,6 +6,7 @@ import ./actions { Actions }
 import ./shell { Shell }
 import ./status { Ago, StatusBadge, UrgentBadge, tone }
 import ./thread { Thread }
+import ./trail_panel { TrailPanel }
 
 view RequestScreen(id: Text) at "/requests/{id}" in Shell {
   live details = await Server.requests.one(id)
@@ -25,6 +26,7 @@ view RequestScreen(id: Text) at "/requests/{id}" in Shell {
   </div>
   <div class="request-columns">
     <Thread id={id} posts={@details.posts} may_reply={@details.may_reply}/>
+    <TrailPanel referrals={@details.referrals} holder={@request.holder}/>
   </div>
 }
 
