@@ -94,3 +94,16 @@ textarea { min-height: 5.5rem }
 .reason { display: flex; gap: 0.5rem; padding: 0.5rem 0.75rem; border-radius: var(--radius); background: var(--warning-soft) }
 .reason svg { flex: none; margin-top: 0.2rem; color: var(--warning) }
 .reason q { white-space: pre-wrap; quotes: none }
+
+/* Lists of requests */
+.cards .card > :not(dialog) { margin: 0 }
+.request-card { position: relative }
+.request-card:hover { border-color: var(--ring) }
+.request-card h3 a { color: inherit; font-size: 1.05rem; text-decoration: none }
+.request-card h3 a::after { content: ""; position: absolute; inset: 0 }
+.route { --gap: 0.375rem; color: var(--muted-foreground); font-size: 0.875rem }
+.route .current { padding: 0.125rem 0.625rem; border-radius: 1rem; background: var(--primary); color: var(--primary-foreground); font-weight: 600 }
+.latest-reply { display: -webkit-box; overflow: hidden; -webkit-box-orient: vertical; -webkit-line-clamp: 2 }
+.request-table input[type=search] { max-width: 20rem }
+.request-table .row { --gap: 0.375rem }
+table small { display: block; font-weight: 400 }

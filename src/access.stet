@@ -5,6 +5,7 @@ import server/backend { User }
 import server/private_rows
 import ./custody { Move }
 import ./roles { Role }
+import ./shelves { Shelf }
 import ./state { Message, Request, State, Team, Voice }
 
 // Everyone who is signed in may see every team.
@@ -13,6 +14,10 @@ pub fn team(db: State, id: Str) -> Team {
 }
 
 pub fn is_referee(user: User) -> Bool { user.role >= Role.referee.rank() }
+
+pub fn check_referee(user: User) {
+  if not is_referee(user) { fail calls.forbidden("That's only for referees.") }
+}
 
 fn is_agent(db: State, user: User, team_id: Str) -> Bool { db.agents.has((team_id, user.id)) }
 
@@ -29,6 +34,27 @@ fn may_see(db: State, user: User, saved: Request) -> Bool {
 pub fn request(db: State, user: User, id: Str) -> Request {
   if db.requests.get(id) is some(saved) and may_see(db, user, saved) { return saved }
   fail calls.not_found("That request doesn't exist, or isn't yours to see.")
+}
+
+pub fn shelf(db: State, user: User, wanted: Shelf, team_id: Str) -> List<(Text, Request)> {
+  db.requests.all_with_key(it => it.shelf, shelf_key(db, user, wanted, team_id)).to_list()
+}
+
+fn shelf_key(db: State, user: User, wanted: Shelf, team_id: Str) -> (Text, Text) {
+  match wanted {
+    :asked | :closed => (wanted.name, user.id)
+    :offered | :held | :handled => {
+      if not is_agent(db, user, team_id) {
+        fail calls.forbidden("That desk is only for its team's agents.")
+      }
+
+      (wanted.name, team_id)
+    }
+    :disputed | :settled => {
+      check_referee(user)
+      (wanted.name, shelves.referees)
+    }
+  }
 }
 
 // Whoever may see a request may read its whole conversation.

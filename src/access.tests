@@ -18,6 +18,7 @@ test "each route keeps users apart" with scenarios {
     :shared("/_calls/account/join"),
     :shared("/_calls/reset/*"),
     :shared("/_calls/directory/teams"),
+    :shared_reply("/_calls/directory/teams_for"),
     :shared_input("/_calls/requests/send", "team_id"),
     :shared_input("/_calls/moves/offer", "team_id"),
   ])

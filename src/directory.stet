@@ -12,7 +12,8 @@ pub data Choice { key id: Text, name: Text, remit: Text, is_available: Bool, tur
 
 export query teams(user: User, db: State) -> List<Choice> { choices(db, user.id) }
 
-pub fn choices_for(db: State, request: Request) -> List<Choice> {
+export query teams_for(user: User, db: State, id: Text) -> List<Choice> {
+  request = access.request(db, user, id)
   choices(db, request.asker_id).map(it => Choice { ..it, turn: turn_of(request.custody, it.id) })
 }
 

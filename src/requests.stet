@@ -3,7 +3,7 @@ import server/backend { Tx, User }
 import ./access
 import ./conversation { Post }
 import ./custody { Custody, Move }
-import ./directory { Choice }
+import ./directory
 import ./state { MessageText, Request, State, Title }
 import ./summary { Summary, summarize }
 import ./trail { Referral }
@@ -17,7 +17,6 @@ pub data Details {
   referrals: List<Referral>,
   may_reply: Bool,
   actions: List<Action>,
-  teams: List<Choice>,
 }
 
 // Returns the new request's id.
@@ -53,7 +52,6 @@ export query one(user: User, db: State, id: Text) -> Details {
     referrals: trail.referrals(db, user, id, request.custody),
     may_reply: access.voice(db, user, request) is not none,
     actions: Action.all.filter(it => is_open_to(db, user, request, it)),
-    teams: directory.choices_for(db, request),
   }
 }
 

@@ -5,6 +5,7 @@ import ./account
 import ./account_mail
 import ./conversation
 import ./directory
+import ./lists
 import ./moves
 import ./people
 import ./requests
@@ -24,6 +25,7 @@ pub fn add(edit router: backend.Router) {
   account.add_routes(edit router)
   conversation.add_routes(edit router)
   directory.add_routes(edit router)
+  lists.add_routes(edit router)
   moves.add_routes(edit router)
   people.add_routes(edit router)
   requests.add_routes(edit router)

@@ -8,6 +8,7 @@ import server/store
 import ./custody { Custody }
 import ./roles { Role }
 import ./rules { Author }
+import ./shelves { Shelves }
 
 // A form shows the message that follows each `where`.
 pub type UserName = Text
@@ -77,7 +78,7 @@ pub type State {
 
   // By team id and user id.
   pub agents: store.Table<(Text, Text), Agent, store.InMemory, AgentIndexes> = store.Table(),
-  pub requests: store.Table<Text, Request> = store.Table(),  // by id
+  pub requests: store.Table<Text, Request, store.InMemory, Shelves> = store.Table(),  // by id
 
   // By request id and message id. Each row's owner is its request.
   pub messages: store.Table<(Text, Text), Private<Message>> = store.Table(),

@@ -25,11 +25,17 @@ pub view ActionDialog(choice: Action, details: Details, on.close) {
 
 view OfferDialog(details: Details, seen: Seen<Int>, on.close) {
   var picked_id = ""
-  live others = details.teams.filter(team => team.turn is not :holds)
+  live choices = Server.directory.teams_for(details.summary.id)
+  live others = (@choices else []).filter(team => team.turn is not :holds)
   live repeated = @others.first_where(team => team.id == @picked_id and team.turn is not :untried)
 
   <Dialog aria-label="Offer this request" on.close={on.close()}>
-    <form on.submit={await Server.moves.offer(details.summary.id, seen, form); on.close()}>
+    <form
+      on.submit={
+        await Server.moves.offer(details.summary.id, seen, form)
+        on.close()
+      }
+    >
       <hgroup>
         <h2>"Offer this request"</h2>
         <p>"It stays with {details.summary.holder} until they accept."</p>
@@ -52,13 +58,20 @@ view OfferDialog(details: Details, seen: Seen<Int>, on.close) {
 }
 
 view AssignDialog(details: Details, seen: Seen<Int>, on.close) {
+  live choices = Server.directory.teams_for(details.summary.id)
+
   <Dialog aria-label="Settle this request" on.close={on.close()}>
-    <form on.submit={await Server.moves.assign(details.summary.id, seen, form); on.close()}>
+    <form
+      on.submit={
+        await Server.moves.assign(details.summary.id, seen, form)
+        on.close()
+      }
+    >
       <hgroup>
         <h2>"Settle this request"</h2>
         <p>"This is final. The team can't decline it or pass it on, and you can't change it."</p>
       </hgroup>
-      <TeamPicker legend="Who must finish it?" choices={details.teams}>
+      <TeamPicker legend="Who must finish it?" choices={@choices else []}>
         view note(team) { <TurnBadge turn={team.turn}/> }
       </TeamPicker>
       <ReasonField/>
@@ -69,7 +82,12 @@ view AssignDialog(details: Details, seen: Seen<Int>, on.close) {
 
 view DeclineDialog(id: Str, seen: Seen<Int>, on.close) {
   <Dialog aria-label="Decline this offer" on.close={on.close()}>
-    <form on.submit={await Server.moves.decline(id, seen, form); on.close()}>
+    <form
+      on.submit={
+        await Server.moves.decline(id, seen, form)
+        on.close()
+      }
+    >
       <hgroup>
         <h2>"Decline this offer"</h2>
         <p>"If it's offered to your team again, it goes to a referee."</p>
@@ -82,7 +100,12 @@ view DeclineDialog(id: Str, seen: Seen<Int>, on.close) {
 
 view ResolveDialog(id: Str, seen: Seen<Int>, on.close) {
   <Dialog aria-label="Resolve this request" on.close={on.close()}>
-    <form on.submit={await Server.moves.resolve(id, seen, form); on.close()}>
+    <form
+      on.submit={
+        await Server.moves.resolve(id, seen, form)
+        on.close()
+      }
+    >
       <hgroup><h2>"Resolve this request"</h2><p>"The asker will read what you write."</p></hgroup>
       <LongField label="What was done?" name="text" autofocus/>
       <DialogButtons label="Mark as resolved" on.cancel={on.close()}/>
@@ -92,8 +115,15 @@ view ResolveDialog(id: Str, seen: Seen<Int>, on.close) {
 
 view ReopenDialog(id: Str, seen: Seen<Int>, on.close) {
   <Dialog aria-label="Reopen this request" on.close={on.close()}>
-    <form on.submit={await Server.moves.reopen(id, seen, form); on.close()}>
-      <hgroup><h2>"Reopen this request"</h2><p>"It goes back to the team that resolved it."</p></hgroup>
+    <form
+      on.submit={
+        await Server.moves.reopen(id, seen, form)
+        on.close()
+      }
+    >
+      <hgroup>
+        <h2>"Reopen this request"</h2><p>"It goes back to the team that resolved it."</p>
+      </hgroup>
       <LongField label="What's still wrong?" name="text" autofocus/>
       <DialogButtons label="Reopen it" on.cancel={on.close()}/>
     </form>
@@ -103,7 +133,9 @@ view ReopenDialog(id: Str, seen: Seen<Int>, on.close) {
 view ReasonField() {
   <div>
     <LongField label="Private reason" name="reason"/>
-    <small class="muted">"Only the two teams and the referees can read this. The asker can't."</small>
+    <small class="muted">
+      "Only the two teams and the referees can read this. The asker can't."
+    </small>
   </div>
 }
 

@@ -27,7 +27,9 @@ pub view Actions(details: Details) {
       </button>
     }
   </div>
-  if @opened is some(choice) { <ActionDialog choice={choice} details={details} on.close={@opened = none}/> }
+  if @opened is some(choice) {
+    <ActionDialog choice={choice} details={details} on.close={@opened = none}/>
+  }
 }
 
 fn confirm_cancel() -> Bool {

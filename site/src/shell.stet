@@ -15,7 +15,7 @@ pub view Shell(children: view()) in Layout {
     <header>
       <a class="brand" href="/"><Icon name={icons.life_buoy}/>"Help desk"</a>
       <nav>
-        <NavLink href="/new"><Icon name={icons.square_pen}/>"New request"</NavLink>
+        <NavLink href="/"><Icon name={icons.send}/>"My requests"</NavLink>
         if @is_admin {
           <NavLink href="/teams"><Icon name={icons.network}/>"Teams"</NavLink>
           <NavLink href="/people"><Icon name={icons.users}/>"People"</NavLink>

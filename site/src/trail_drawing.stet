@@ -37,7 +37,10 @@ view ArrowShape(arrow: Arrow) {
 
   <g class="arrow {arrow.link.outcome.name}" class.in-circle={arrow.link.is_in_circle}>
     <path d={arrow.path}/>
-    <polygon points="4,0 -9,-6 -9,6" transform="translate({arrow.end.text()}) rotate({arrow.heading})"/>
+    <polygon
+      points="4,0 -9,-6 -9,6"
+      transform="translate({arrow.end.text()}) rotate({arrow.heading})"
+    />
     <circle cx={arrow.label.x} cy={arrow.label.y} r="11"/>
     <text x={arrow.label.x} y={arrow.label.y}>
       "{@numbers.first() else 0}"
@@ -56,7 +59,9 @@ view TeamShape(node: Node, is_holder: Bool) {
 
   <g class="node" class.holds={is_holder}>
     <circle cx={node.center.x} cy={node.center.y} r={node_radius}/>
-    <text class="initial" x={node.center.x} y={node.center.y}>{node.team.trim().first_chars(1)}</text>
+    <text class="initial" x={node.center.x} y={node.center.y}>
+      {node.team.trim().first_chars(1)}
+    </text>
     for i, line in @lines key i {
       <text
         class="name"

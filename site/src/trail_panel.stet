@@ -33,7 +33,9 @@ view ReferralRow(referral: Referral) {
 }
 
 view ActLine(words: Str, act: Act) {
-  <p><strong>{words}</strong> <small class="muted">"{act.person}, " <Ago time={act.time}/></small></p>
+  <p>
+    <strong>{words}</strong> <small class="muted">"{act.person}, " <Ago time={act.time}/></small>
+  </p>
   if act.reason is some(reason) { <PrivateReason text={reason}/> }
 }
 

@@ -1,0 +1,85 @@
+// The lists of requests.
+import fields
+import text_search
+import extra/data_table { Query, ServerPage }
+import server/backend { User }
+import ./access
+import ./custody { Custody }
+import ./shelves { Shelf }
+import ./state { State }
+import ./summary { Summary, summarize }
+
+// - `route` is the teams that have held the request, in order.
+// - `reason` explains its latest step, if the user may read that.
+// - `reply` is how its latest message begins, unless that's the asker's own.
+pub data Listed { summary: Summary, route: List<Text>, reason: Text?, reply: Text? }
+
+pub Listed is fields.Fields
+
+// A whole shelf, with the most pressing first. `team_id` only matters for a team's shelves.
+export query all(user: User, db: State, shelf: Shelf, team_id: Text) -> List<Listed> {
+  summaries(db, user, shelf, team_id).sorted_by(priority).map(it => listed(db, user, it))
+}
+
+export query page(
+  user: User,
+  db: State,
+  shelf: Shelf,
+  team_id: Text,
+  query: Query,
+) -> ServerPage<Listed> {
+  words = query.search_words()
+  var found = summaries(db, user, shelf, team_id).filter(it => matches(it, words))
+  order = query.order(if shelf is :held { "priority" } else { "-moved_at" })
+  match order.field {
+    "title" => found.sort_by(it => text_search.fold(it.title))
+    "holder" => found.sort_by(it => text_search.fold(it.holder))
+    "sent_at" => found.sort_by(it => it.number)
+    "moved_at" => found.sort_by(it => it.moved_at)
+    else => found.sort_by(priority)
+  }
+
+  if order.is_descending { found.reverse() }
+  ServerPage {
+    rows: query.page_of(found).rows.map(it => listed(db, user, it)),
+    total: found.size,
+    query,
+  }
+}
+
+fn summaries(db: State, user: User, shelf: Shelf, team_id: Str) -> List<Summary> {
+  access.shelf(db, user, shelf, team_id).map(((id, request)) => summarize(db, id, request))
+}
+
+// A request keeps its place in line when it changes teams.
+fn priority(request: Summary) -> (Bool, Int) { (not request.is_urgent, request.number) }
+
+fn matches(request: Summary, words: [Text]) -> Bool {
+  words.all(word => {
+    text_search.contains("#{request.number} {request.title} {request.asker} {request.holder}", word)
+  })
+}
+
+fn listed(db: State, user: User, request: Summary) -> Listed {
+  held = access.request(db, user, request.id).custody
+  messages = access.messages(db, user, request.id)
+  Listed {
+    summary: request,
+    route: holders(held).map(id => db.team_name(id)),
+    reason: access.reason(db, user, request.id, held.steps.size - 1),
+    reply: if messages.last() is some(last) and last.voice is not :asker {
+      last.text.first_chars(200)
+    } else {
+      none
+    },
+  }
+}
+
+fn holders(held: Custody) -> List<Text> {
+  var ids = List<Text>()
+  for id in held.steps.map(step => copy step.holder) + [copy held.holder] {
+    if ids.last() != id { ids.push(id) }
+  }
+
+  ids
+}
