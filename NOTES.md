@@ -42,3 +42,4 @@ The brief is silent on these. Each says what the app does today.
 - A move that's made from an out-of-date screen is refused, and the person is told what happened first.
 - While a request is open, the team that it's on offer to can reply too, and so can a referee while it waits for one.
 - Open requests are listed urgent first, and then oldest first. A request keeps its place in line when it changes teams.
+- A desk marks a request "Needs a reply" while its latest message is the asker's.

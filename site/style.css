@@ -107,3 +107,5 @@ textarea { min-height: 5.5rem }
 .request-table input[type=search] { max-width: 20rem }
 .request-table .row { --gap: 0.375rem }
 table small { display: block; font-weight: 400 }
+.tabbed { margin-top: 2rem }
+nav .count { margin-inline-start: auto }

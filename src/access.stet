@@ -13,6 +13,7 @@ pub fn team(db: State, id: Str) -> Team {
   db.teams.get(id) else fail calls.not_found("There's no such team.")
 }
 
+pub fn is_admin(user: User) -> Bool { user.role >= Role.admin.rank() }
 pub fn is_referee(user: User) -> Bool { user.role >= Role.referee.rank() }
 
 pub fn check_referee(user: User) {
@@ -38,6 +39,10 @@ pub fn request(db: State, user: User, id: Str) -> Request {
 
 pub fn shelf(db: State, user: User, wanted: Shelf, team_id: Str) -> List<(Text, Request)> {
   db.requests.all_with_key(it => it.shelf, shelf_key(db, user, wanted, team_id)).to_list()
+}
+
+pub fn shelf_size(db: State, user: User, wanted: Shelf, team_id: Str) -> Int {
+  db.requests.count_by(it => it.shelf, shelf_key(db, user, wanted, team_id))
 }
 
 fn shelf_key(db: State, user: User, wanted: Shelf, team_id: Str) -> (Text, Text) {

@@ -1,5 +1,6 @@
 import test_tabs { css }
 import server/scenarios { becomes_true, wait }
+import ./conversation
 import ./moves
 import ./office { in_office }
 import ./requests
@@ -48,5 +49,47 @@ test "a team's shelves are for its agents, and the referees' are for referees" {
     expect here.admin.send(Server.lists.all(:held, here.facilities.id)) fails e
       and e.kind is :forbidden
     expect here.admin.send(Server.lists.all(:asked, here.ann_id)).is_empty()
+  })
+}
+
+test "a desk sorts a team's requests into offers, its own and earlier ones" with test_tabs {
+  in_office(here => {
+    (pat, facilities, payroll) = (here.payroll.agent, here.facilities, here.payroll)
+    (older, newer, urgent) =
+      (here.ask("Older"), here.ask("Newer"), here.ask("Rush", is_urgent: true))
+    (offered, declined, _) = (here.ask("Offered"), here.ask("Declined"), here.ask("Elsewhere"))
+    for id in [newer, copy older, urgent] { here.pass(id, facilities, payroll) }
+    pat.send(Server.conversation.reply(older, "On it."))
+    here.offer(offered, facilities, payroll, "It's about pay.")
+    here.offer(declined, facilities, payroll)
+    here.decline(declined, payroll)
+
+    tab = pat.open_tab("/desks/{payroll.id}")
+    expect tab.texts(css(".request-card h3")) == ["Offered"] and tab.is_visible("1 offer to answer")
+    expect tab.texts(css(".reason q")) == ["It's about pay."]
+    expect tab.texts(css(".row-link")) == ["Rush", "Older", "Newer"]
+    expect tab.texts(css("tbody tr")).map(row => row.contains("Needs a reply"))
+      == [true, false, true]
+    expect tab.texts(css("nav .count")) == ["4"]
+    tab.click("Earlier")
+    expect tab.texts(css(".row-link")) == ["Declined"] and tab.has_text(css("tbody"), "Facilities")
+    tab.visit("/desks/{facilities.id}")
+    expect tab.is_visible("That desk is only for its team's agents.")
+  })
+}
+
+test "a circle waits on the referee's screen, and stays on its team's desk" with test_tabs {
+  in_office(here => {
+    (waiting, settled, _) = (here.ask("Waiting"), here.ask("Over"), here.ask("Ordinary"))
+    here.go_in_circle(waiting)
+    here.go_in_circle(settled)
+    here.assign(settled, here.payroll)
+    tab = here.rita.open_tab("/referee")
+    expect tab.texts(css(".request-card h3")) == ["Waiting"]
+      and tab.texts(css("nav .count")) == ["1"]
+    expect tab.texts(css(".row-link")) == ["Over"]
+    cals_tab = here.computing.agent.open_tab("/desks/{here.computing.id}")
+    expect cals_tab.texts(css(".row-link")) == ["Waiting"]
+      and not cals_tab.has_text(css("nav"), "Referee")
   })
 }

@@ -6,6 +6,7 @@ import ./account_mail
 import ./conversation
 import ./directory
 import ./lists
+import ./menu
 import ./moves
 import ./people
 import ./requests
@@ -26,6 +27,7 @@ pub fn add(edit router: backend.Router) {
   conversation.add_routes(edit router)
   directory.add_routes(edit router)
   lists.add_routes(edit router)
+  menu.add_routes(edit router)
   moves.add_routes(edit router)
   people.add_routes(edit router)
   requests.add_routes(edit router)

@@ -4,9 +4,11 @@ import calls { CallError }
 import site
 import ./layout { Lobby }
 import ./account_screen
+import ./desk_screen
 import ./home_screen
 import ./new_request_screen
 import ./people_screen
+import ./referee_screen
 import ./request_screen
 import ./reset_screens
 import ./sign_in { SignInForm }

@@ -4,7 +4,7 @@ import ../../src/lists { Listed }
 import ./status { Ago, StatusBadge, UrgentBadge }
 import ./trail_panel { PrivateReason }
 
-pub view RequestCards(requests: [Listed], empty: Str) {
+pub view RequestCards(requests: [Listed], empty: Str = "") {
   if requests.is_empty() {
     <p class="empty">{empty}</p>
   } else {

@@ -2,12 +2,11 @@
 import avatar { Avatar }
 import icons { Icon }
 import router
-import ../../src/account
+import ../../src/menu
 import ./layout { Layout }
 
 pub view Shell(children: view()) in Layout {
-  live name = await Server.account.my_name()
-  live is_admin = await Server.account.is_admin()
+  live me = await Server.menu.mine()
 
   task live { await Server.follow_changes() }
 
@@ -16,14 +15,20 @@ pub view Shell(children: view()) in Layout {
       <a class="brand" href="/"><Icon name={icons.life_buoy}/>"Help desk"</a>
       <nav>
         <NavLink href="/"><Icon name={icons.send}/>"My requests"</NavLink>
-        if @is_admin {
+        for desk in @me.desks {
+          <NavLink href="/desks/{desk.id}" count={desk.waiting}><Icon name={icons.inbox}/>{desk.name}</NavLink>
+        }
+        if @me.disputes is some(count) {
+          <NavLink href="/referee" count={count}><Icon name={icons.gavel}/>"Referee"</NavLink>
+        }
+        if @me.is_admin {
           <NavLink href="/teams"><Icon name={icons.network}/>"Teams"</NavLink>
           <NavLink href="/people"><Icon name={icons.users}/>"People"</NavLink>
         }
       </nav>
       <div class="row me">
-        <Avatar name={@name}/>
-        <a href="/account">{@name}</a>
+        <Avatar name={@me.name}/>
+        <a href="/account">{@me.name}</a>
         <button
           class="ghost icon end"
           aria-label="Sign out"
@@ -38,10 +43,11 @@ pub view Shell(children: view()) in Layout {
   </div>
 }
 
-view NavLink(href: Href, children: view()) {
+view NavLink(href: Href, count: Int = 0, children: view()) {
   live is_current = "{href}" == "/{router.segments().join("/")}"
 
   <a href={href} aria-current={if @is_current { "page" }}>
     children()
+    if count > 0 { <span class="badge primary count">{count}</span> }
   </a>
 }
