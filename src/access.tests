@@ -85,7 +85,7 @@ fn set_up_users(name: Str) -> Customer {
   Customer {
     people: [user, copy first.agent, copy second.agent],
     staff: [copy admin, copy referee],  // They may see every user's data.
-    staff_only: ["/_calls/people/*", "/_calls/teams/*", "/_calls/moves/assign"],
+    staff_only: ["/_calls/people/*", "/_calls/teams/*", "/_calls/moves/assign", "/_calls/tally/*"],
     refused: [(signed_out, "/_calls/account/my_name"), (referee, only_for_admins)],
     leavers: [(leaver, admin.new_call(Server.people.set_disabled(leaver_id, true)))],
   }

@@ -1,10 +1,15 @@
 // The requests that have gone in a circle.
+import extra/data_table
+import widgets/tabs
 import ../../src/lists
+import ../../src/tally
 import ./request_cards { RequestCards }
 import ./request_table { RequestTable }
 import ./shell { Shell }
 
-view RefereeScreen() at "/referee" in Shell {
+type History = settled | teams
+
+view RefereeScreen(edit show: History = :settled) at "/referee" in Shell {
   live disputes = await Server.lists.all(:disputed, "")
 
   <title>"Referee"</title>
@@ -15,8 +20,33 @@ view RefereeScreen() at "/referee" in Shell {
     </hgroup>
   </header>
   <RequestCards requests={@disputes} empty="Nothing is waiting for a referee."/>
-  <section>
-    <h2>"Settled"</h2>
-    <RequestTable shelf={:settled} label="Settled requests" empty="No circle has been settled yet."/>
-  </section>
+  <div class="stack tabbed">
+    <tabs.Tabs id="history" aria-label="History" items={History.all} selected={@show} on.select={@show = value}>
+      view label(choice) { if choice is :settled { "Settled" } else { "By team" } }
+    </tabs.Tabs>
+    <tabs.Panel id="history">
+      match @show {
+        :settled => <RequestTable shelf={:settled} label="Settled requests" empty="No circle has been settled yet."/>
+        :teams => <TallyTable/>
+      }
+    </tabs.Panel>
+  </div>
+}
+
+view TallyTable() {
+  live tallies = Server.tally.by_team()
+  live columns = [
+    data_table.column("team", "Team"),
+    data_table.column("holding", "Holding"),
+    data_table.column("resolved", "Resolved"),
+    data_table.column("accepted", "Accepted"),
+    data_table.column("declined", "Declined"),
+    data_table.column("passed_on", "Passed on"),
+    data_table.column("circled", "Sent in a circle"),
+    data_table.column("assigned", "Told to finish"),
+  ]
+  live table = data_table.table(@tallies, row => row.team, @columns, default_sort: "team")
+
+  <data_table.Table table={@table} label="Totals by team"/>
+  if @table.page_count > 1 { <data_table.Footer table={@table}/> }
 }

@@ -1,0 +1,30 @@
+import test_tabs { css }
+import server/scenarios
+import ./moves
+import ./office { in_office }
+
+test "a referee sees each team's totals, and an agent can't" with scenarios, test_tabs {
+  in_office(here => {
+    (circle, declined, done, _) = (here.ask(), here.ask(), here.ask(), here.ask())
+    here.go_in_circle(circle)
+    here.assign(circle, here.payroll)
+    here.offer(declined, here.facilities, here.payroll)
+    here.decline(declined, here.payroll)
+    here.pass(done, here.facilities, here.computing)
+    here.computing.agent.send(Server.moves.resolve(done, here.seen(done), "Done"))
+
+    // A request that's been reopened doesn't count as resolved.
+    here.facilities.agent.send(Server.moves.resolve(declined, here.seen(declined), "Done"))
+    here.ann.send(Server.moves.reopen(declined, here.seen(declined), "It isn't."))
+
+    tab = here.rita.open_tab("/referee")
+    tab.click("By team")
+    expect tab.texts(css("thead th")) == [
+      "Team", "Holding", "Resolved", "Accepted", "Declined", "Passed on", "Sent in a circle",
+      "Told to finish",
+    ]
+    expect tab.texts(css("tbody tr > *")).chunks(8).map(row => row.join(" "))
+      == ["Computing 0 1 2 0 0 1 0", "Facilities 2 0 0 0 2 0 0", "Payroll 1 0 1 1 1 0 1"]
+    expect here.payroll.agent.send(Server.tally.by_team()) fails e and e.kind is :forbidden
+  })
+}
