@@ -4,6 +4,7 @@ import server/backend { Tx, User }
 import server/private_rows { Private }
 import ./access
 import ./account
+import ./notices
 import ./state { Message, MessageKind, MessageText, State, Voice }
 
 // `on_behalf_of` is a team's name or "Referee", and is none for the asker.
@@ -18,6 +19,7 @@ export mutation reply(user: User, edit db: State, edit tx: Tx, id: Text, text: M
   voice = access.voice(db, user, request)
     else fail calls.forbidden("This request is in another team's hands, so you can only read it.")
   add(edit db, edit tx, id, :reply, voice, text)
+  notices.tell_of_reply(db, edit tx, id, request)
 }
 
 pub fn posts(db: State, user: User, id: Str) -> List<Post> {

@@ -5,8 +5,9 @@ import server/backend { Tx, User }
 import server/private_rows { Private }
 import ./access
 import ./conversation
-import ./custody { Custody, Move, Step }
+import ./custody { Custody, Move }
 import ./directory
+import ./notices
 import ./state { MessageText, Reason, ReasonText, Request, State }
 
 export mutation offer(
@@ -18,16 +19,16 @@ export mutation offer(
   team_id: Text,
   reason: ReasonText,
 ) {
-  moved = make(edit db, tx, user, id, seen, :offer(team_id))
+  moved = make(edit db, edit tx, user, id, seen, :offer(team_id))
   explain(edit db, id, moved, reason)
 }
 
 export mutation withdraw(user: User, edit db: State, edit tx: Tx, id: Text, seen: Seen<Int>) {
-  _ = make(edit db, tx, user, id, seen, :withdraw)
+  _ = make(edit db, edit tx, user, id, seen, :withdraw)
 }
 
 export mutation accept(user: User, edit db: State, edit tx: Tx, id: Text, seen: Seen<Int>) {
-  _ = make(edit db, tx, user, id, seen, :accept)
+  _ = make(edit db, edit tx, user, id, seen, :accept)
 }
 
 export mutation decline(
@@ -38,7 +39,7 @@ export mutation decline(
   seen: Seen<Int>,
   reason: ReasonText,
 ) {
-  moved = make(edit db, tx, user, id, seen, :decline)
+  moved = make(edit db, edit tx, user, id, seen, :decline)
   explain(edit db, id, moved, reason)
 }
 
@@ -51,7 +52,7 @@ export mutation assign(
   team_id: Text,
   reason: ReasonText,
 ) {
-  moved = make(edit db, tx, user, id, seen, :assign(team_id))
+  moved = make(edit db, edit tx, user, id, seen, :assign(team_id))
   explain(edit db, id, moved, reason)
 }
 
@@ -63,7 +64,7 @@ export mutation resolve(
   seen: Seen<Int>,
   text: MessageText,
 ) {
-  moved = make(edit db, tx, user, id, seen, :resolve)
+  moved = make(edit db, edit tx, user, id, seen, :resolve)
   conversation.add(edit db, edit tx, id, :resolution, :team(moved.holder), text)
 }
 
@@ -75,16 +76,16 @@ export mutation reopen(
   seen: Seen<Int>,
   text: MessageText,
 ) {
-  _ = make(edit db, tx, user, id, seen, :reopen)
+  _ = make(edit db, edit tx, user, id, seen, :reopen)
   conversation.add(edit db, edit tx, id, :reopening, :asker, text)
 }
 
 export mutation cancel(user: User, edit db: State, edit tx: Tx, id: Text, seen: Seen<Int>) {
-  _ = make(edit db, tx, user, id, seen, :cancel)
+  _ = make(edit db, edit tx, user, id, seen, :cancel)
 }
 
 // Checks a move and saves it. Returns the request's new custody.
-fn make(edit db: State, tx: Tx, user: User, id: Str, seen: Seen<Int>, move: Move) -> Custody {
+fn make(edit db: State, edit tx: Tx, user: User, id: Str, seen: Seen<Int>, move: Move) -> Custody {
   request = access.request(db, user, id)
 
   // This comes before the other refusals, since "you're too late" explains more than they would.
@@ -99,7 +100,9 @@ fn make(edit db: State, tx: Tx, user: User, id: Str, seen: Seen<Int>, move: Move
     else => {}
   }
 
-  db.requests.put(id, Request { ..request, custody: moved })
+  saved = Request { ..request, custody: moved }
+  db.requests.put(id, saved)
+  notices.tell_of_move(db, edit tx, id, saved)
   moved
 }
 
@@ -110,20 +113,5 @@ fn explain(edit db: State, id: Str, moved: Custody, text: ReasonText) {
 
 fn too_late(db: State, held: Custody) -> Text {
   step = held.steps.last() else return "Your screen was out of date, so nothing was changed."
-  "Nothing was changed, because {describe(db, step)} first."
-}
-
-fn describe(db: State, step: Step) -> Text {
-  holder = db.team_name(step.holder)
-  match step.event {
-    :offered(team) => "{holder} offered this request to {db.team_name(team)}"
-    :circled(_) => "{holder} sent this request to the referee"
-    :withdrawn => "{holder} withdrew the offer"
-    :accepted(team) => "{db.team_name(team)} accepted this request"
-    :declined(team) => "{db.team_name(team)} declined this request"
-    :assigned(team) => "a referee assigned this request to {db.team_name(team)}"
-    :resolved => "{holder} resolved this request"
-    :canceled => "this request was canceled"
-    :reopened => "this request was reopened"
-  }
+  "Nothing was changed, because {notices.describe(db, step)} first."
 }

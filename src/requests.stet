@@ -4,6 +4,7 @@ import ./access
 import ./conversation { Post }
 import ./custody { Custody, Move }
 import ./directory
+import ./notices
 import ./state { MessageText, Request, State, Title }
 import ./summary { Summary, summarize }
 import ./trail { Referral }
@@ -31,16 +32,18 @@ export mutation send(
 ) -> Text {
   directory.check_available(db, team_id, user.id)
   id = tx.new_id()
-  db.requests.insert(id, Request {
+  request = Request {
     number: db.requests.size() + 1,  // Requests are never removed, so this is unused.
     asker_id: user.id,
     title,
     is_urgent,
     sent_at: tx.now,
     custody: Custody { holder: team_id },
-  })
+  }
 
+  db.requests.insert(id, request)
   conversation.add(edit db, edit tx, id, :question, :asker, text)
+  notices.tell_of_request(db, edit tx, id, request)
   id
 }
 

@@ -8,6 +8,7 @@ import ./directory
 import ./lists
 import ./menu
 import ./moves
+import ./notices
 import ./people
 import ./requests
 import ./reset
@@ -38,6 +39,7 @@ pub fn add(edit router: backend.Router) {
   backend.add_sign_out(edit router, database)
   router.background(() => account_mail.send_codes(database))
   router.background(() => account_mail.send_links(database))
+  router.background(() => notices.send_queued())
 }
 
 // Says who sent each request.

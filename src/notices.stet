@@ -1,0 +1,105 @@
+// Emails that tell people when a request needs them. Each is queued in the change that causes it.
+// It has the request's number and a link, and nothing that was written in the request.
+import error
+import json { Json }
+import smtp
+import server/backend { Tx }
+import server/jobs
+import server/mail
+import ./custody { Step }
+import ./mail_settings
+import ./roles { Role }
+import ./state { database, Request, State }
+
+data Notice { user_id: Text, request_id: Text, subject: Text }
+Notice is Json { is_saved = true }
+
+data Notices {}
+
+Notices is jobs.Queue {
+  name = "notices"
+  Value = Notice
+}
+
+pub fn tell_of_request(db: State, edit tx: Tx, id: Str, request: Request) {
+  team_id = request.custody.holder
+  tell(edit tx, db.agents_of(team_id), id, request, "new for {db.team_name(team_id)}")
+}
+
+pub fn tell_of_reply(db: State, edit tx: Tx, id: Str, request: Request) {
+  is_askers = tx.user_id == request.asker_id
+  readers: List<Text> = if is_askers {
+    db.agents_of(request.custody.holder)
+  } else {
+    [request.asker_id]
+  }
+
+  tell(edit tx, readers, id, request, "there's a new reply")
+}
+
+pub fn tell_of_move(db: State, edit tx: Tx, id: Str, request: Request) {
+  step = request.custody.steps.last() else return
+  tell(edit tx, audience(db, tx, request.asker_id, step), id, request, describe(db, step))
+}
+
+fn audience(db: State, tx: Tx, asker_id: Text, step: Step) -> List<Text> {
+  match step.event {
+    :offered(team) => db.agents_of(team)
+    :circled(_) => referees(tx) + [asker_id]
+    :withdrawn => []
+    :accepted(_) => db.agents_of(step.holder) + [asker_id]
+    :assigned(team) => db.agents_of(step.holder) + db.agents_of(team) + [asker_id]
+    :resolved => [asker_id]
+    :declined(_) | :canceled | :reopened => db.agents_of(step.holder)
+  }
+}
+
+fn referees(tx: Tx) -> List<Text> {
+  tx.members.list().items.filter(it => it.role >= Role.referee.rank()).map(it => it.id)
+}
+
+pub fn describe(db: State, step: Step) -> Text {
+  holder = db.team_name(step.holder)
+  match step.event {
+    :offered(team) => "{holder} offered this request to {db.team_name(team)}"
+    :circled(_) => "{holder} sent this request to the referee"
+    :withdrawn => "{holder} withdrew the offer"
+    :accepted(team) => "{db.team_name(team)} accepted this request"
+    :declined(team) => "{db.team_name(team)} declined this request"
+    :assigned(team) => "a referee assigned this request to {db.team_name(team)}"
+    :resolved => "{holder} resolved this request"
+    :canceled => "this request was canceled"
+    :reopened => "this request was reopened"
+  }
+}
+
+// Nobody is told of what they did themselves.
+fn tell(edit tx: Tx, user_ids: [Text], request_id: Str, request: Request, news: Str) {
+  subject: Text =
+    "{if request.is_urgent { "Urgent request" } else { "Request" }} #{request.number}: {news}"
+  for user_id in Set.of(user_ids.filter(id => id != tx.user_id)) {
+    Notices {}.add(edit tx, user_id, Notice { user_id, request_id, subject })
+  }
+}
+
+// Sends the notices until the server stops. One that fails is tried again later.
+pub fn send_queued() {
+  Notices {}.run_calls(database, :one_peer, job => send(job.value, job.idempotency_key))
+}
+
+fn send(notice: Notice, key: Str) {
+  member = database.members().get(notice.user_id) else return
+  if member.disabled { return }
+  address =
+    smtp.Address.parse_international(member.name) else fail jobs.give_up(error.other("bad address"))
+  mailer = mail_settings.mailer()
+  link: Href = "{mail_settings.site_url()}/requests/{notice.request_id}"
+  message = smtp.Mail {
+    sender: smtp.Mailbox { name: "Help desk", address: mailer.sender },
+    to: [smtp.Mailbox { name: "", address }],
+    subject: notice.subject,
+    text: "{notice.subject}\n\n{link}\n",
+  }
+
+  with mail.Transport = mailer.relay { jobs.require_sent(mail.try_send(key, message)) }
+}
