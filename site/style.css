@@ -104,8 +104,8 @@ textarea { min-height: 5.5rem }
 .route { --gap: 0.375rem; color: var(--muted-foreground); font-size: 0.875rem }
 .route .current { padding: 0.125rem 0.625rem; border-radius: 1rem; background: var(--primary); color: var(--primary-foreground); font-weight: 600 }
 .latest-reply { display: -webkit-box; overflow: hidden; -webkit-box-orient: vertical; -webkit-line-clamp: 2 }
-.request-table input[type=search] { max-width: 20rem }
-.request-table .row { --gap: 0.375rem }
+.searchable input[type=search] { max-width: 20rem }
+.searchable .row { --gap: 0.375rem }
 table small { display: block; font-weight: 400 }
 .tabbed { margin-top: 2rem }
 nav .count { margin-inline-start: auto }

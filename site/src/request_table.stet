@@ -22,7 +22,7 @@ pub view RequestTable(shelf: Shelf, team_id: Str = "", label: Str, empty: Str) {
   if @found.value?.total == 0 and not @query.is_filtered() and not @found.is_stale {
     <p class="empty">{empty}</p>
   } else {
-    <div class="stack request-table">
+    <div class="stack searchable">
       <data_table.Search table={@table}/>
       <data_table.Table table={@table} label={label}>
         view cell(listed, field) { <Cell listed={listed} field={field} shelf={shelf}/> }
