@@ -34,7 +34,8 @@ The brief is silent on these. Each says what the app does today.
 - A circular offer can't be accepted, declined or withdrawn. While the referee decides, the request stays with its team.
 - The team that holds a request can resolve it at any time, which ends any offer or wait for the referee.
 - A reopened request goes back to the team that resolved it, with its trail. A canceled one can't be reopened.
-- A request can only be sent, offered or assigned to a team that has an agent besides the asker. So to retire a team, take out its agents.
+- A request can only be sent, offered or assigned to a team that has an agent besides the asker. A circular offer goes to the referee either way.
+- To retire a team, take out its agents. It keeps any requests that it holds, and the Teams screen warns of those.
 - A team goes on seeing a request after passing it on or declining it, and after an offer to it is withdrawn.
 - Requests are numbered from 1 across the office, so a number shows how many came before it.
 - A referee may pick any team, including the one that holds the request and one that has never seen it.

@@ -40,6 +40,6 @@ pub fn check_available(db: State, team_id: Str, asker_id: Str) {
 }
 
 // Nobody handles their own request, so the team needs an agent besides the asker.
-fn can_serve(db: State, team_id: Str, asker_id: Str) -> Bool {
+pub fn can_serve(db: State, team_id: Str, asker_id: Str) -> Bool {
   db.agents_of(team_id).any(id => id != asker_id)
 }

@@ -94,10 +94,11 @@ fn make(edit db: State, edit tx: Tx, user: User, id: Str, seen: Seen<Int>, move:
   if request.custody.obstacle(move) is some(why) { fail calls.invalid(why) }
 
   moved = request.custody.after(move, user.id, tx.now)
-  match move {
-    :offer(team_id) | :assign(team_id) => directory.check_available(db, team_id, request.asker_id)
-    :accept => directory.check_available(db, moved.holder, request.asker_id)
-    else => {}
+
+  // A circular offer goes to the referee, so it doesn't matter if its team has no agents left.
+  if moved.stage is :offered(team_id) { directory.check_available(db, team_id, request.asker_id) }
+  if move is :accept | :assign(_) {
+    directory.check_available(db, moved.holder, request.asker_id)
   }
 
   saved = Request { ..request, custody: moved }

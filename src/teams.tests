@@ -2,6 +2,7 @@ import test_tabs { css }
 import server/scenarios
 import ./account { signed_in }
 import ./main { play }
+import ./office { in_office }
 import ./people { invited }
 
 test "an admin adds a team and renames it, but no two share a name" with scenarios, test_tabs {
@@ -48,5 +49,23 @@ test "someone who is disabled leaves their teams, and can't be put in one" with 
     expect admin.send(Server.teams.add_agent(payroll, ann_id)) fails e
       and e.message == "That person's account is disabled."
     expect admin.send(Server.teams.add_agent(payroll, "nobody")) fails e and e.kind is :not_found
+  })
+}
+
+test "a team that loses its last agent keeps its requests, and the admin is warned"
+    with scenarios, test_tabs {
+  in_office(here => {
+    (kept, passed) = (here.ask(), here.ask())
+    here.pass(passed, here.facilities, here.payroll)
+    here.admin.send(Server.people.set_disabled(here.facilities.agent_id, true))
+    expect here.shown(kept).holder == "Facilities"
+    expect here.admin.open_tab("/teams").texts(css(".team .alert"))
+      == ["Add an agent. Nobody here can work on 1 open request."]
+
+    // Offering one back still reaches the referee, who can't leave it with the empty team.
+    here.offer(passed, here.payroll, here.facilities)
+    expect here.shown(passed).status is :with_referee
+    expect here.assign(passed, here.facilities) fails e
+      and e.message == "Facilities has no agent who could take this request."
   })
 }

@@ -1,7 +1,7 @@
 // The moves that need a few words, or a choice of team.
 import calls { Seen }
 import widgets/dialog { Dialog }
-import ../../src/directory { Turn }
+import ../../src/directory { Choice, Turn }
 import ../../src/moves
 import ../../src/requests { Action, Details }
 import ./layout { DialogButtons, LongField }
@@ -26,7 +26,7 @@ pub view ActionDialog(choice: Action, details: Details, on.close) {
 view OfferDialog(details: Details, seen: Seen<Int>, on.close) {
   var picked_id = ""
   live choices = Server.directory.teams_for(details.summary.id)
-  live others = (@choices else []).filter(team => team.turn is not :holds)
+  live others = (@choices else []).filter(team => team.turn is not :holds).map(as_offer)
   live repeated = @others.first_where(team => team.id == @picked_id and team.turn is not :untried)
 
   <Dialog aria-label="Offer this request" on.close={on.close()}>
@@ -55,6 +55,11 @@ view OfferDialog(details: Details, seen: Seen<Int>, on.close) {
       />
     </form>
   </Dialog>
+}
+
+// An offer that would make a circle goes to the referee, so its team needs no agent.
+fn as_offer(team: Choice) -> Choice {
+  Choice { ..team, is_available: team.is_available or team.turn is not :untried }
 }
 
 view AssignDialog(details: Details, seen: Seen<Int>, on.close) {

@@ -48,6 +48,11 @@ view TeamCard(team: ManagedTeam, everyone: [Person]) {
     </div>
     <p class="muted">{team.details.remit}</p>
     <AgentPicker team={team} everyone={everyone}/>
+    if team.stranded > 0 {
+      <p class="alert warning">
+        "Add an agent. Nobody here can work on {team.stranded.with_noun("open request", "open requests")}."
+      </p>
+    }
     if @is_editing {
       <TeamEditor team={team} key={team.id} on.close={@is_editing = false}/>
     }
