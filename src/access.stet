@@ -3,7 +3,7 @@
 import calls
 import server/backend { User }
 import server/private_rows
-import ./custody { Move }
+import ./custody { Custody, Move }
 import ./roles { Role }
 import ./shelves { Shelf }
 import ./state { Message, Request, State, Team, Voice }
@@ -120,9 +120,17 @@ fn unless(is_allowed: Bool, why_not: Str) -> Str? {
 
 // Whom the user would speak for in a request's conversation, or none if they can only read it.
 pub fn voice(db: State, user: User, saved: Request) -> Voice? {
-  held = saved.custody
+  if saved.asker_id == user.id and saved.custody.is_open() { return :asker }
+  duty(db, user, saved.custody)
+}
+
+// Whether the user would be working on this request, if it weren't their own.
+pub fn must_stand_aside(db: State, user: User, saved: Request) -> Bool {
+  saved.asker_id == user.id and duty(db, user, saved.custody) is not none
+}
+
+fn duty(db: State, user: User, held: Custody) -> Voice? {
   if not held.is_open() { return none }
-  if saved.asker_id == user.id { return :asker }
   if is_agent(db, user, held.holder) { return :team(held.holder) }
   if held.stage is :offered(id) and is_agent(db, user, id) { return :team(id) }
   if held.stage is :with_referee and is_referee(user) { :referee } else { none }

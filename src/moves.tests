@@ -1,7 +1,10 @@
 // These call the server directly, as anyone could, whatever buttons the page shows.
 import tasks
+import test_tabs
 import server/scenarios { kill, start }
+import ./lists
 import ./office { in_office }
+import ./people
 import ./teams
 
 with scenarios
@@ -67,12 +70,25 @@ test "a circle goes to the referee, whose assignment outlasts a restart and a re
   })
 }
 
-test "on their own request, an agent is only the asker" {
+test "on their own request, an agent is only the asker" with test_tabs {
   in_office(here => {
     here.admin.send(Server.teams.add_agent(here.facilities.id, here.ann_id))
     id = here.ask()
     expect here.ann.send(Server.moves.resolve(id, here.seen(id), "Done")) fails e
       and e.message == "This is your own request, so someone else has to do that."
+    expect here.ann.open_tab("/requests/{id}")
+      .is_visible("This is your own request, so a colleague has to handle it.")
+  })
+}
+
+test "a referee can't settle their own request, or read its reasons" {
+  in_office(here => {
+    here.admin.send(Server.people.set_role(here.ann_id, :referee))
+    id = here.ask()
+    here.go_in_circle(id)
+    expect here.ann.send(Server.moves.assign(id, here.seen(id), here.payroll.id, "Mine")) fails e
+      and e.message == "This is your own request, so someone else has to do that."
+    expect here.ann.send(Server.lists.all(:disputed, ""))[0].reason is none
   })
 }
 
@@ -115,6 +131,22 @@ test "when an offer is withdrawn just as it's accepted, exactly one of the two s
       expect won[0] != won[1]
       expect here.shown(id).holder == if won[0] { "Facilities" } else { "Payroll" }
       expect here.shown(id).status is :working and here.shown(id).revision == 2
+    })
+  })
+}
+
+test "of two referees who rule at once, only one succeeds" {
+  in_office(here => {
+    id = here.ask()
+    here.go_in_circle(id)
+    referees = [here.rita, here.admin]
+    rulings = [here.payroll, here.facilities].map(
+      desk => Server.moves.assign(id, here.seen(id), desk.id, "Yours")
+    )
+    simulate(only: [], () => {
+      won = tasks.map_index(2, i => referees[i].post_call(rulings[i]).status() == 200)
+      expect won[0] != won[1]
+      expect here.shown(id).holder == if won[0] { "Payroll" } else { "Facilities" }
     })
   })
 }

@@ -17,6 +17,7 @@ pub data Details {
   posts: List<Post>,
   referrals: List<Referral>,
   may_reply: Bool,
+  must_stand_aside: Bool,
   actions: List<Action>,
 }
 
@@ -54,6 +55,7 @@ export query one(user: User, db: State, id: Text) -> Details {
     posts: conversation.posts(db, user, id),
     referrals: trail.referrals(db, user, id, request.custody),
     may_reply: access.voice(db, user, request) is not none,
+    must_stand_aside: access.must_stand_aside(db, user, request),
     actions: Action.all.filter(it => is_open_to(db, user, request, it)),
   }
 }

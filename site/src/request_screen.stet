@@ -24,6 +24,9 @@ view RequestScreen(id: Text) at "/requests/{id}" in Shell {
     <Holder request={@request}/>
     <Actions details={@details}/>
   </div>
+  if @details.must_stand_aside {
+    <p class="alert">"This is your own request, so a colleague has to handle it."</p>
+  }
   <div class="request-columns">
     <Thread id={id} posts={@details.posts} may_reply={@details.may_reply}/>
     <TrailPanel referrals={@details.referrals} holder={@request.holder}/>
