@@ -5,6 +5,7 @@
 :root { --font-size: 15px; --radius: 10px }
 
 main, dialog { overflow-wrap: anywhere }
+main > section { padding-top: 0; border-top: 0 }
 dialog:not(.confirm, .sign-in-again) { width: 34rem }
 
 .me { flex-wrap: nowrap }
@@ -19,6 +20,7 @@ dialog:not(.confirm, .sign-in-again) { width: 34rem }
 .lobby > hgroup svg { width: 3rem; height: 3rem; color: var(--primary-text) }
 .lobby .name { color: var(--foreground); font-size: 1.5rem; font-weight: 700; letter-spacing: -0.02em }
 .sign-in { width: 100%; max-width: 24rem; margin-inline: auto }
+.sign-in button { width: 100% }
 .sign-in h1 { font-size: 1.125rem }
 .signed-out { visibility: hidden }
 .sign-in-again { width: 26rem; border: 0; background: none; box-shadow: none }
@@ -48,6 +50,7 @@ textarea { min-height: 5.5rem }
 .holder > [role=status] { flex: 1 1 14rem }
 .holder > [role=status] h2 { font-size: 1.2rem }
 .holder > [role=status] p { margin-top: 0.125rem }
+.actions button:not(.primary, :hover) { background: var(--card); box-shadow: 0 0 0 1px var(--border) }
 .emblem { display: grid; place-items: center; width: 2.75rem; height: 2.75rem; border-radius: 50%; background: var(--tone); color: var(--background) }
 .emblem svg { width: 1.4rem; height: 1.4rem }
 
@@ -96,8 +99,9 @@ textarea { min-height: 5.5rem }
 .reason q { white-space: pre-wrap; quotes: none }
 
 /* Lists of requests */
-.cards .card > :not(dialog) { margin: 0 }
+.cards .stack > :not(dialog) { margin: 0 }
 .request-card { position: relative }
+.request-card h3 + small { margin-top: 0 }
 .request-card:hover { border-color: var(--ring) }
 .request-card h3 a { color: inherit; font-size: 1.05rem; text-decoration: none }
 .request-card h3 a::after { content: ""; position: absolute; inset: 0 }
@@ -108,4 +112,3 @@ textarea { min-height: 5.5rem }
 .searchable .row { --gap: 0.375rem }
 table small { display: block; font-weight: 400 }
 .tabbed { margin-top: 2rem }
-nav .count { margin-inline-start: auto }

@@ -5,6 +5,14 @@ import ./main { play }
 import ./office { in_office }
 import ./people { invited }
 
+test "the admin of a new help desk is led to set up its teams" with scenarios, test_tabs {
+  play(() => {
+    tab = signed_in("admin").open_tab("/")
+    tab.click("set up the teams")
+    expect tab.address() == "/teams" and tab.has_text(css(".empty"), "Add the teams")
+  })
+}
+
 test "an admin adds a team and renames it, but no two share a name" with scenarios, test_tabs {
   play(() => {
     admin = signed_in("admin")

@@ -2,7 +2,7 @@
 // import that file here.
 import calls { CallError }
 import site
-import ./layout { Lobby }
+import ./layout { Entrance, Lobby }
 import ./account_screen
 import ./desk_screen
 import ./home_screen
@@ -22,7 +22,8 @@ const config = site.Config {}
 view ErrorPage(error: CallError) at else in Lobby {
   // If a session has just ended, the layout is already offering a sign-in.
   if error.kind is :signed_out and not Server.session_ended {
-    <SignInForm/>
+    // Here this takes the Shell's place, so there's no Lobby around it.
+    <Entrance><SignInForm/></Entrance>
   } else {
     <div class="card stack sign-in">
       <h1>{error.message}</h1>

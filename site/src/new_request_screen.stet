@@ -20,6 +20,7 @@ view NewRequestScreen() at "/new" in Shell {
     <form
       class="new-request"
       on.submit={
+        // allow(unchecked-edit): This only adds a request, and no field starts from a saved value.
         id = await Server.requests.send(form)
         router.push("/requests/{id}")
       }

@@ -6,13 +6,12 @@ import ./ring { Arrow, Node, node_radius }
 pub view TrailDrawing(referrals: [Referral], holder: Str) {
   live drawn = ring.lay_out(referrals)
   live has_circled = referrals.any(referral => referral.outcome is :circled)
-
-  // The margins leave room for the teams' names.
-  live reach = (@drawn.radius + 130.0, @drawn.radius + 66.0)
+  live half_width = @drawn.radius + 130.0  // This leaves room for the teams' names.
+  live extent = @drawn.vertical_extent()
 
   <svg
     class="trail-drawing"
-    viewBox="{-@reach.0} {-@reach.1} {2.0 * @reach.0} {2.0 * @reach.1}"
+    viewBox="{-@half_width} {@extent.0} {2.0 * @half_width} {@extent.1 - @extent.0}"
     role="img"
     aria-label="The trail of referrals, with {holder} holding the request"
   >
