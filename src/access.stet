@@ -33,6 +33,11 @@ fn may_see(db: State, user: User, saved: Request) -> Bool {
 }
 
 pub fn request(db: State, user: User, id: Str) -> Request {
+  // The asker can always look, wherever their request has gone.
+  claim if db.requests.row(id) is some(own) and own.asker_id == user.id {
+    succeeds and result == own
+  }
+
   if db.requests.get(id) is some(saved) and may_see(db, user, saved) { return saved }
   fail calls.not_found("That request doesn't exist, or isn't yours to see.")
 }

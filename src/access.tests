@@ -1,16 +1,18 @@
 import calls { Seen }
+import extra/data_table { Query }
 import server/access_test { Customer }
 import server/scenarios { TestClient, anonymous }
 import server/two_worlds
 import ./account { joined, signed_in }
 import ./conversation
+import ./lists
 import ./main { play }
 import ./moves
 import ./office { Desk, new_desk, new_office }
 import ./people { invited }
 import ./requests
 
-// This fails if a user can see or change what's another's, or use what's only for staff. It finds
+// This fails if a user can see or change what's another's, or use what's only for admins. It finds
 // each export by itself. The list is what this app means to share.
 test "each route keeps users apart" with scenarios {
   set_time_limit(5m)
@@ -25,8 +27,7 @@ test "each route keeps users apart" with scenarios {
 }
 
 // The test above lets a `:shared` route send anything. This one plays a scene twice, changing only
-// a secret, and fails if any route then sends an outsider something different. Copy it for each
-// thing that your app hides, such as a private title or a bid.
+// a secret, and fails if any route then sends an outsider something different.
 test "only an admin can tell what a member's email address is" with scenarios {
   set_time_limit(5m)
   two_worlds.run(play, worlds => {
@@ -41,7 +42,7 @@ test "only an admin can tell what a member's email address is" with scenarios {
 }
 
 test "neither the asker nor a third team can tell what a private reason says" with scenarios {
-  set_time_limit(5m)
+  set_time_limit(10m)
   two_worlds.run(play, worlds => {
     here = new_office()
     (id, pat) = (here.ask(), here.payroll.agent)
@@ -52,6 +53,22 @@ test "neither the asker nor a third team can tell what a private reason says" wi
       () => pat.post_call(Server.moves.offer(id, Seen.of(2), here.computing.id, "She's leaving.")),
       () => pat.post_call(Server.moves.offer(id, Seen.of(2), here.computing.id, "A bad sync.")),
     )
+
+    // The test can't make these up, since their id and revision have to agree.
+    seen = here.seen(id)
+    for outsider in [here.ann, here.facilities.agent, here.rita] {
+      expect outsider.send(Server.moves.withdraw(id, seen)) fails _
+      expect outsider.send(Server.moves.decline(id, seen, "No")) fails _
+      expect outsider.send(Server.moves.assign(id, seen, here.payroll.id, "Yours")) fails _
+    }
+
+    for (outsider, shelf) in [(here.ann, Shelf.asked), (here.facilities.agent, Shelf.handled)] {
+      expect outsider.send(Server.lists.all(shelf, here.facilities.id)).size == 1
+      expect outsider.send(Server.lists.page(shelf, here.facilities.id, Query {})).total == 1
+    }
+
+    pat.send(Server.moves.resolve(id, seen, "Done"))
+    here.ann.send(Server.moves.reopen(id, here.seen(id), "Again"))
   })
 }
 
@@ -79,8 +96,11 @@ fn set_up_users(name: Str) -> Customer {
   expect signed_out.post("/_calls/sign_out", "").status() == 204
   ((referee, _), (leaver, leaver_id)) =
     (invited("referee-{name}", :referee), invited("left-{name}", :admin))
-  first = new_desk(admin, "First {name}", "first-{name}")
-  second = new_desk(admin, "Second {name}", "second-{name}")
+
+  // The test takes any text with `name` in it to be private, and teams' names are public.
+  initial = name.first_chars(1)
+  first = new_desk(admin, "First {initial}", "first-{name}")
+  second = new_desk(admin, "Second {initial}", "second-{name}")
   make_every_move(name, user, first, second, referee)
   Customer {
     people: [user, copy first.agent, copy second.agent],

@@ -35,6 +35,13 @@ test "a canceled request stays canceled" {
     == "This request has been canceled."
 }
 
+test "a request can't be on offer to a team that has had it, or after a referee's assignment" {
+  expect is_possible("b", :offered("c"), played([:offer("b"), :accept]).steps)
+  expect not is_possible("b", :offered(each("a", "b")), played([:offer("b"), :accept]).steps)
+  assigned = played([:offer("b"), :decline, :offer("b"), :assign("a")])
+  expect not is_possible("a", each(Stage.offered("c"), Stage.with_referee), assigned.steps)
+}
+
 // ## A plain model
 // It remembers what the brief's rules need, and keeps no trail.
 

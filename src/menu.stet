@@ -14,7 +14,11 @@ export query mine(user: User, db: State) -> Menu {
   Menu {
     name: account.name_of(db, user.id),
     desks: db.teams_of(user.id).map(id => desk_of(db, user, id)),
-    disputes: if access.is_referee(user) { access.shelf_size(db, user, :disputed, "") } else { none },
+    disputes: if access.is_referee(user) {
+      access.shelf_size(db, user, :disputed, "")
+    } else {
+      none
+    },
     is_admin: access.is_admin(user),
   }
 }

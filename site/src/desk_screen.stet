@@ -25,14 +25,32 @@ view DeskScreen(id: Text, edit show: Shelf = :held) at "/desks/{id}" in Shell {
     </section>
   }
   <div class="stack tabbed">
-    <tabs.Tabs id="desk" aria-label="Requests" items={[Shelf.held, Shelf.handled]} selected={@show} on.select={@show = value}>
-      view label(shelf) { if shelf is :held { "Held by us" } else { "Earlier" } }
+    <tabs.Tabs
+      id="desk"
+      aria-label="Requests"
+      items={[Shelf.held, Shelf.handled]}
+      selected={@show}
+      on.select={@show = value}
+    >
+      view label(shelf) {
+        if shelf is :held { "Held by us" } else { "Earlier" }
+      }
     </tabs.Tabs>
     <tabs.Panel id="desk">
       if @show is :held {
-        <RequestTable shelf={:held} team_id={id} label="Open requests" empty="All clear. Your team holds no requests."/>
+        <RequestTable
+          shelf={:held}
+          team_id={id}
+          label="Open requests"
+          empty="All clear. Your team holds no requests."
+        />
       } else {
-        <RequestTable shelf={:handled} team_id={id} label="Earlier requests" empty="Requests that you resolve, decline or pass on will be kept here."/>
+        <RequestTable
+          shelf={:handled}
+          team_id={id}
+          label="Earlier requests"
+          empty="Requests that you resolve, decline or pass on will be kept here."
+        />
       }
     </tabs.Panel>
   </div>

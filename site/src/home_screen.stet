@@ -18,7 +18,11 @@ view HomeScreen() at "/" in Shell {
     <a class="button primary" href="/new"><Icon name={icons.plus}/>"New request"</a>
   </header>
   if @me.is_admin and @all_teams.is_empty() {
-    <p class="alert primary"><span>"Nobody can send a request until you " <a href="/teams">"set up the teams"</a> "."</span></p>
+    <p class="alert primary">
+      <span>
+        "Nobody can send a request until you " <a href="/teams">"set up the teams"</a> "."
+      </span>
+    </p>
   }
   <RequestCards
     requests={@open}

@@ -1,6 +1,6 @@
 // The admins' list of accounts. For anyone else the query is refused, and they get the error page.
-import extra/data_table
 import icons { Icon }
+import extra/data_table
 import widgets/dialog { Dialog }
 import widgets/menus { Menu, MenuItem }
 import widgets/toasts
@@ -26,7 +26,9 @@ view PeopleScreen() at "/people" in Shell {
       <h1>"People"</h1>
       <p>"Referees settle requests that go in circles. Admins are referees too."</p>
     </hgroup>
-    <button class="primary" on.click={@is_inviting = true}><Icon name={icons.plus}/>"Invite someone"</button>
+    <button class="primary" on.click={@is_inviting = true}>
+      <Icon name={icons.plus}/>"Invite someone"
+    </button>
   </header>
   if @everyone.count(person => person.role is not :member and not person.is_disabled) < 2 {
     <p class="alert warning">"Name a second referee, since nobody can settle their own request."</p>
@@ -57,7 +59,12 @@ view Cell(person: Person, field: Str) {
 view PersonMenu(person: Person) {
   fn disable() {
     detail = "They'll be signed out, and taken out of their teams."
-    if await dialog.confirm("Disable {person.name}?", detail: detail, accept: "Disable them", is_destructive: true) {
+    if await dialog.confirm(
+      "Disable {person.name}?",
+      detail: detail,
+      accept: "Disable them",
+      is_destructive: true,
+    ) {
       await Server.people.set_disabled(person.id, true)
     }
   }
@@ -65,7 +72,9 @@ view PersonMenu(person: Person) {
   <Menu class="ghost icon small" aria-label="Change {person.email}">
     view label() { <Icon name={icons.ellipsis}/> }
     for role in Role.all.filter(it => it != person.role) key role {
-      <MenuItem on.click={await Server.people.set_role(person.id, role)}>"Make {role.name}"</MenuItem>
+      <MenuItem on.click={await Server.people.set_role(person.id, role)}>
+        "Make {role.name}"
+      </MenuItem>
     }
     if person.is_disabled {
       <MenuItem on.click={await Server.people.set_disabled(person.id, false)}>"Enable"</MenuItem>

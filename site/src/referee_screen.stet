@@ -16,17 +16,31 @@ view RefereeScreen(edit show: History = :settled) at "/referee" in Shell {
   <header>
     <hgroup>
       <h1>"Going in circles"</h1>
-      <p>"Each was offered to a team that had already held or declined it. Pick who must finish it."</p>
+      <p>
+        "Each was offered to a team that had already held or declined it. Pick who must finish it."
+      </p>
     </hgroup>
   </header>
   <RequestCards requests={@disputes} empty="Nothing is waiting for a referee."/>
   <div class="stack tabbed">
-    <tabs.Tabs id="history" aria-label="History" items={History.all} selected={@show} on.select={@show = value}>
-      view label(choice) { if choice is :settled { "Settled" } else { "By team" } }
+    <tabs.Tabs
+      id="history"
+      aria-label="History"
+      items={History.all}
+      selected={@show}
+      on.select={@show = value}
+    >
+      view label(choice) {
+        if choice is :settled { "Settled" } else { "By team" }
+      }
     </tabs.Tabs>
     <tabs.Panel id="history">
       match @show {
-        :settled => <RequestTable shelf={:settled} label="Settled requests" empty="No circle has been settled yet."/>
+        :settled => <RequestTable
+          shelf={:settled}
+          label="Settled requests"
+          empty="No circle has been settled yet."
+        />
         :teams => <TallyTable/>
       }
     </tabs.Panel>

@@ -16,7 +16,9 @@ pub view Shell(children: view()) in Layout {
       <nav>
         <NavLink href="/"><Icon name={icons.send}/>"My requests"</NavLink>
         for desk in @me.desks {
-          <NavLink href="/desks/{desk.id}" count={desk.waiting}><Icon name={icons.inbox}/>{desk.name}</NavLink>
+          <NavLink href="/desks/{desk.id}" count={desk.waiting}>
+            <Icon name={icons.inbox}/>{desk.name}
+          </NavLink>
         }
         if @me.disputes is some(count) {
           <NavLink href="/referee" count={count}><Icon name={icons.gavel}/>"Referee"</NavLink>
