@@ -93,3 +93,21 @@ test "a circle waits on the referee's screen, and stays on its team's desk" with
       and not cals_tab.has_text(css("nav"), "Referee")
   })
 }
+
+test "a resolved request leaves the desk, and the latest to be closed comes first" with test_tabs {
+  in_office(here => {
+    (fay, first, second, third) =
+      (here.facilities.agent, here.ask("A"), here.ask("B"), here.ask("C"))
+    for id in [second, third, first] {
+      fay.send(Server.moves.resolve(id, here.seen(id), "Done"))
+      wait(10m)
+    }
+
+    tab = fay.open_tab("/desks/{here.facilities.id}")
+    expect tab.is_visible("All clear. Your team holds no requests.")
+      and tab.count(css("nav .count")) == 0
+    tab.click("Earlier")
+    expect tab.texts(css(".row-link")) == ["A", "C", "B"]
+    expect tab.texts(css("tbody time")) == ["10 minutes ago", "20 minutes ago", "30 minutes ago"]
+  })
+}

@@ -50,3 +50,12 @@ test "a reply is mailed to the other side" {
       == ["ann: Urgent request #1: there's a new reply"]
   })
 }
+
+test "a hand-over is mailed to the asker and the old team" {
+  in_office(here => {
+    id = here.ask()
+    here.offer(id, here.facilities, here.payroll)
+    expect mail_after(() => here.payroll.agent.send(Server.moves.accept(id, here.seen(id))))
+      == ["ann", "fay"].map(it => "{it}: Request #1: Payroll accepted this request")
+  })
+}

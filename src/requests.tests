@@ -152,3 +152,18 @@ test "the asker cancels a request, after being asked if they're sure" with test_
     expect tab.is_visible("ann canceled this request") and not tab.is_visible("Send reply")
   })
 }
+
+test "the referee is shown what each team has had to do with a request" with test_tabs {
+  in_office(here => {
+    id = here.ask()
+    here.pass(id, here.facilities, here.payroll)
+    here.offer(id, here.payroll, here.computing)
+    here.decline(id, here.computing)
+    here.offer(id, here.payroll, here.facilities)
+    tab = here.rita.open_tab("/requests/{id}")
+    tab.click("Pick a team")
+    expect tab.texts(css(".team-picker strong")) == ["Computing", "Facilities", "Payroll"]
+    expect tab.texts(css(".team-picker .badge"))
+      == ["Already declined it", "Already held it", "Holds it now"]
+  })
+}
