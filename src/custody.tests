@@ -46,7 +46,7 @@ test "a request can't be on offer to a team that has had it, or after a referee'
 // It remembers what the brief's rules need, and keeps no trail.
 
 type Team = a | b | c
-type Attempt = offer(Team) | withdraw | accept | decline | assign(Team) | resolve | reopen
+type Attempt = offer(Team) | withdraw | accept | decline | assign(Team) | resolve | cancel | reopen
 
 type Model {
   holder: Team = :a,
@@ -55,6 +55,7 @@ type Model {
   is_disputed: Bool = false,
   is_final: Bool = false,
   is_open: Bool = true,
+  is_canceled: Bool = false,
 }
 
 fn Model.allows(self, attempt: Attempt) -> Bool {
@@ -63,8 +64,8 @@ fn Model.allows(self, attempt: Attempt) -> Bool {
     :offer(team) => is_free and team != @holder
     :withdraw | :accept | :decline => @offered_to is not none
     :assign(_) => @is_disputed
-    :resolve => @is_open
-    :reopen => not @is_open
+    :resolve | :cancel => @is_open
+    :reopen => not @is_open and not @is_canceled
   }
 }
 
@@ -74,10 +75,18 @@ fn Model.apply(edit self, attempt: Attempt) {
     if attempt is :accept { @holder = team }
   }
 
-  @is_open = attempt is not :resolve
+  @is_open = attempt is not :resolve | :cancel
+  @is_canceled = attempt is :cancel
   @is_disputed = attempt is :offer(team) and @had_it.has(team)
   if attempt is :offer(team) and not @is_disputed { @offered_to = team }
   if attempt is :assign(team) { (@holder, @is_final) = (team, true) }
+}
+
+fn Model.stage(self) -> Stage {
+  if @is_canceled { return :canceled }
+  if not @is_open { return :resolved }
+  if @is_disputed { return :with_referee }
+  if @offered_to is some(team) { :offered(team.name) } else { :working }
 }
 
 fn move_for(attempt: Attempt) -> Move {
@@ -88,14 +97,16 @@ fn move_for(attempt: Attempt) -> Move {
     :accept => :accept
     :decline => :decline
     :resolve => :resolve
+    :cancel => :cancel
     :reopen => :reopen
   }
 }
 
 fn compare_from(real: Custody, model: Model, moves_left: Int) {
   expect real.holder == model.holder.name and real.is_open() == model.is_open
+  expect real.stage == model.stage() and real.is_final() == model.is_final
   if moves_left == 0 { return }
-  var attempts: List<Attempt> = [:withdraw, :accept, :decline, :resolve, :reopen]
+  var attempts: List<Attempt> = [:withdraw, :accept, :decline, :resolve, :cancel, :reopen]
   for team in Team.all { attempts.extend([:offer(team), :assign(team)]) }
   for attempt in attempts {
     expect (real.obstacle(move_for(attempt)) is none) == model.allows(attempt)
