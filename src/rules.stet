@@ -1,6 +1,6 @@
 // The rules for a change to one request, which `State.rules` applies to every mutation. They
-// deliberately don't use access.stet, so that a mistake there is caught here.
-import ./custody { Custody, stage_after }
+// deliberately don't use access.stet or Custody's methods, so that a mistake there is caught here.
+import ./custody { Custody, Event, Stage, stage_after }
 import ./state { Request, State }
 
 // Who is making a change.
@@ -28,14 +28,19 @@ pub fn moves_by_consent(db: State, before: Custody, after: Custody, author: Auth
   if after.holder == before.holder { return true }
   match before.stage {
     :offered(team) => after.holder == team and db.agents.has((team, author.id))
-    :with_referee => author.is_referee and after.is_final()
+    :with_referee => author.is_referee and was_assigned(after)
     :working | :resolved | :canceled => false
   }
 }
 
 pub fn keeps_assignment(before: Custody, after: Custody) -> Bool {
-  not before.is_final() or (after.is_final() and after.holder == before.holder)
+  if not was_assigned(before) { return true }
+  was_assigned(after)
+    and after.holder == before.holder
+    and after.stage is :working | :resolved | :canceled
 }
+
+fn was_assigned(held: Custody) -> Bool { held.steps.any(step => step.event is :assigned(_)) }
 
 pub fn is_their_move(db: State, before: Request, after: Request, author: Author) -> Bool {
   step = after.custody.steps.last() else return false
@@ -48,4 +53,25 @@ pub fn is_their_move(db: State, before: Request, after: Request, author: Author)
     :assigned(_) => before.custody.stage is :with_referee and author.is_referee
     :canceled | :reopened => false
   }
+}
+
+pub fn is_at_right_stage(before: Custody, after: Custody) -> Bool {
+  after.steps.last() is some(step) and may_follow(before.stage, step.event)
+}
+
+table may_follow(stage: Stage, event: Event) -> Bool {
+  :working               | :offered(_) or :circled(_) => true
+  :offered(_)            | :withdrawn or :accepted(_) or :declined(_) => true
+  :with_referee          | :assigned(_)               => true
+  :resolved              | :reopened                  => true
+  :resolved or :canceled | _                          => false
+  _                      | :resolved or :canceled     => true
+  _                      | _                          => false
+}
+
+pub fn detects_circles(before: Custody, after: Custody) -> Bool {
+  step = after.steps.last() else return false
+  :offered(team) | :circled(team) = step.event else return true
+  has_had_it = before.steps.any(it => it.holder == team or it.event == :declined(team))
+  team != before.holder and (after.stage is :with_referee) == has_had_it
 }

@@ -9,6 +9,13 @@ const in_own_name = "a request starts afresh, in its sender's own name"
 const recorded = "a request is never removed or rewritten, and its trail records each move"
 const by_consent = "a request only moves when a team accepts it or a referee assigns it"
 const own_move = "people only make the moves that are theirs to make"
+const right_stage = "a move is only made at a stage that allows it"
+
+const true_circle =
+  "an offer goes to the referee exactly when its team has held or declined the request"
+
+// After these moves, "a" holds the request and it's waiting for the referee.
+const circle: List<Move> = [:offer("b"), :decline, :offer("b")]
 
 fn request_with(held: Custody) -> Request {
   Request {
@@ -74,7 +81,6 @@ test "a request only moves when a team accepts it or a referee assigns it" {
 }
 
 test "a referee's assignment can't be passed on" {
-  circle: List<Move> = [:offer("b"), :decline, :offer("b")]
   expect forced(circle, "referee", :assigned("c"), "c") is none
   expect forced(circle + [:assign("c")], "referee", :assigned("b"), "b")
     == "a referee's assignment can't be passed on"
@@ -88,4 +94,34 @@ test "people only make the moves that are theirs to make" {
     == own_move
   expect forced([], "a", :canceled, "a") == own_move
   expect forced([], "ann", :canceled, "a") is none
+}
+
+test "a request only leaves the referee when it's assigned or closed" {
+  expect forced(circle, "a", :withdrawn, "a") == right_stage
+  expect forced(circle, "a", each(Event.offered("c"), Event.circled("b")), "a") == right_stage
+  expect forced(circle, "ann", :reopened, "a") == right_stage
+  expect forced(circle, "a", :resolved, "a") is none
+  expect forced(circle, "ann", :canceled, "a") is none
+}
+
+test "a resolved request can only be reopened, and a canceled one stays canceled" {
+  closing = each(Move.resolve, Move.cancel)
+  expect forced([closing], "a", each(Event.offered("b"), Event.withdrawn, Event.resolved), "a")
+    == right_stage
+  expect forced([closing], "ann", :canceled, "a") == right_stage
+  expect forced([:cancel], "ann", :reopened, "a") == right_stage
+  expect forced([:resolve], "ann", :reopened, "a") is none
+}
+
+test "there's one offer at a time, and only an offer can be withdrawn" {
+  expect forced([:offer("b")], "a", :offered("c"), "a") == right_stage
+  expect forced([], "a", :withdrawn, "a") == right_stage
+  expect forced([:offer("b")], "a", :withdrawn, "a") is none
+}
+
+test "only an offer to another team that has had the request is a circle" {
+  expect forced([], "a", :circled("b"), "a") == true_circle
+  expect forced([:offer("b"), :withdraw], "a", :circled(each("a", "b")), "a") == true_circle
+  expect forced([:offer("b"), :decline], "a", :circled("b"), "a") is none
+  expect forced([:offer("b"), :accept], "b", :circled("a"), "b") is none
 }

@@ -171,6 +171,18 @@ pub State is saved_state.Stored {
       all_edits(before, after, (from, to) => rules.is_their_move(before, from, to, author))
     kept_own_moves = tx.keeps_rule("people only make the moves that are theirs to make", own_moves)
     proved require kept_own_moves
+
+    in_order =
+      all_edits(before, after, (from, to) => rules.is_at_right_stage(from.custody, to.custody))
+    kept_in_order = tx.keeps_rule("a move is only made at a stage that allows it", in_order)
+    proved require kept_in_order
+
+    circles = all_edits(before, after, (from, to) => rules.detects_circles(from.custody, to.custody))
+    kept_circles = tx.keeps_rule(
+      "an offer goes to the referee exactly when its team has held or declined the request",
+      circles,
+    )
+    proved require kept_circles
   }
 
   fn invariants(before: State, after: State, edit checks: saved_state.Checks) {
