@@ -158,7 +158,7 @@ fn Custody.event_for(self, move: Move) -> Event {
   }
 }
 
-pub fn stage_after(event: Event) -> Stage {
+fn stage_after(event: Event) -> Stage {
   match event {
     :offered(team) => :offered(team)
     :circled(_) => :with_referee

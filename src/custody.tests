@@ -5,6 +5,14 @@ pub fn played(moves: [Move]) -> Custody {
   current
 }
 
+// Adds a step with none of the usual checks. Returns none if the type itself rules out the result.
+pub fn with_step(before: Custody, event: Event, user_id: Str, holder: Str) -> Custody? {
+  var steps = copy before.steps
+  steps.push(Step { event, holder: before.holder, user_id, time: Moment.epoch() })
+  stage = stage_after(event)
+  if is_possible(holder, stage, steps) { Custody { holder, stage, steps } } else { none }
+}
+
 test "a request only moves when an offer is accepted" {
   expect played([:offer("b")]).holder == "a"
   expect played([:offer("b"), each(Move.decline, Move.withdraw, Move.resolve)]).holder == "a"

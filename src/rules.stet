@@ -1,18 +1,19 @@
 // The rules for a change to one request, which `State.rules` applies to every mutation. They
 // deliberately don't use access.stet or Custody's methods, so that a mistake there is caught here.
-import ./custody { Custody, Event, Stage, stage_after }
+import ./custody { Custody, Event, Stage }
 import ./state { Request, State }
 
-// Who is making a change.
-pub data Author { id: Text, is_referee: Bool }
+// Who is making a change, and when.
+pub data Author { id: Text, is_referee: Bool, now: Moment }
 
 pub fn is_fresh(request: Request, author: Author) -> Bool {
   request.asker_id == author.id
+    and request.sent_at == author.now
     and request.custody.stage is :working
     and request.custody.steps.is_empty()
 }
 
-// Nothing is rewritten, and whatever happens adds one true step to the trail.
+// Nothing is rewritten, and whatever happens adds one step to the trail, which says who and when.
 pub fn is_recorded(before: Request, after: Request, author: Author) -> Bool {
   count = before.custody.steps.size
   step = after.custody.steps.get(count) else return false
@@ -21,7 +22,21 @@ pub fn is_recorded(before: Request, after: Request, author: Author) -> Bool {
     and after.custody.steps[..count] == before.custody.steps
     and step.holder == before.custody.holder
     and step.user_id == author.id
-    and after.custody.stage == stage_after(step.event)
+    and step.time == author.now
+}
+
+// The request ends up just where its new step says that it went.
+pub fn is_true_to_trail(before: Custody, after: Custody) -> Bool {
+  step = after.steps.last() else return false
+  stays = after.holder == before.holder
+  match step.event {
+    :accepted(team) | :assigned(team) => after.holder == team and after.stage is :working
+    :offered(team) => stays and after.stage == :offered(team)
+    :circled(_) => stays and after.stage is :with_referee
+    :withdrawn | :declined(_) | :reopened => stays and after.stage is :working
+    :resolved => stays and after.stage is :resolved
+    :canceled => stays and after.stage is :canceled
+  }
 }
 
 pub fn moves_by_consent(db: State, before: Custody, after: Custody, author: Author) -> Bool {

@@ -1,7 +1,7 @@
 // These break each rule about requests on purpose. The mutations never do, so nothing else would
 // notice if one were weakened.
 import server/saved_state
-import ./custody { Event, Move, Step, played }
+import ./custody { Event, Move, Step, played, with_step }
 import ./roles { Role }
 import ./state { Agent, Team }
 
@@ -13,6 +13,8 @@ const right_stage = "a move is only made at a stage that allows it"
 
 const true_circle =
   "an offer goes to the referee exactly when its team has held or declined the request"
+
+const true_trail = "a request is where its trail says that it went"
 
 // After these moves, "a" holds the request and it's waiting for the referee.
 const circle: List<Move> = [:offer("b"), :decline, :offer("b")]
@@ -50,9 +52,7 @@ fn broken_rule(user_id: Str, from: Request?, to: Request?) -> Text? {
 // Adds a step with none of the usual checks, and returns the rule that this breaks.
 fn forced(moves: [Move], user_id: Str, event: Event, holder: Str) -> Text? {
   before = played(moves)
-  var steps = copy before.steps
-  steps.push(Step { event, holder: before.holder, user_id, time: Moment.epoch() })
-  after = Custody { holder, stage: stage_after(event), steps }
+  after = with_step(before, event, user_id, holder) else panic("Custody's own `where` forbids that")
   broken_rule(user_id, request_with(before), request_with(after))
 }
 
@@ -124,4 +124,51 @@ test "only an offer to another team that has had the request is a circle" {
   expect forced([:offer("b"), :withdraw], "a", :circled(each("a", "b")), "a") == true_circle
   expect forced([:offer("b"), :decline], "a", :circled("b"), "a") is none
   expect forced([:offer("b"), :accept], "b", :circled("a"), "b") is none
+}
+
+test "the trail can't name one team while another holds the request" {
+  expect forced([:offer("b")], "b", :accepted("b"), "a") == true_trail
+  expect forced(circle, "referee", :assigned("b"), each("a", "c")) == true_trail
+}
+
+test "the trail can't say one thing while the request is left at another stage" {
+  (moves, user_id, event, holder): (List<Move>, Str, Event, Str) = each(
+    ([], "a", :offered("b"), "a"),
+    ([], "a", :resolved, "a"),
+    ([], "ann", :canceled, "a"),
+    ([:resolve], "ann", :reopened, "a"),
+    ([:offer("b")], "a", :withdrawn, "a"),
+    ([:offer("b")], "b", :declined("b"), "a"),
+    ([:offer("b")], "b", :accepted("b"), "b"),
+  )
+  honest =
+    with_step(played(moves), event, user_id, holder) else panic("each of these is a fair move")
+  stage = each(Stage.working, Stage.offered("c"), Stage.resolved, Stage.canceled)
+  expect broken_rule(
+    user_id,
+    request_with(played(moves)),
+    request_with(Custody { ..honest, stage }),
+  ) == if stage == honest.stage { none } else { true_trail }
+}
+
+test "a step has its true author, team and time, and a request its true date" {
+  honest = Step { event: :resolved, holder: "a", user_id: "a", time: Moment.epoch() }
+  later = Moment.epoch() + 1h
+  step = each(
+    Step { ..honest, user_id: "b" },
+    Step { ..honest, holder: "b" },
+    Step { ..honest, time: later },
+  )
+  fresh = request_with(played([]))
+  expect broken_rule("a", fresh, request_with(Custody {
+    holder: "a",
+    stage: :resolved,
+    steps: [step],
+  })) == recorded
+
+  expect broken_rule("ann", none, Request { ..fresh, sent_at: later }) == in_own_name
+}
+
+test "every offer is to a team that exists" {
+  expect forced([], "a", :offered("nobody"), "a") == "every offer is to a team that exists"
 }

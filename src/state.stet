@@ -137,7 +137,7 @@ pub State is saved_state.Stored {
     kept_words = tx.keeps_rule("what has been written is never changed or removed", is_kept)
     proved require kept_words
 
-    author = Author { id: tx.user_id, is_referee: tx.role >= Role.referee.rank() }
+    author = Author { id: tx.user_id, is_referee: tx.role >= Role.referee.rank(), now: tx.now }
     are_fresh = requests.all_changes(before.requests, (_, earlier, later) => {
       earlier is not none or (later is some(request) and rules.is_fresh(request, author))
     })
@@ -183,6 +183,10 @@ pub State is saved_state.Stored {
       circles,
     )
     proved require kept_circles
+
+    are_true = all_edits(before, after, (from, to) => rules.is_true_to_trail(from.custody, to.custody))
+    kept_are_true = tx.keeps_rule("a request is where its trail says that it went", are_true)
+    proved require kept_are_true
   }
 
   fn invariants(before: State, after: State, edit checks: saved_state.Checks) {
@@ -195,6 +199,14 @@ pub State is saved_state.Stored {
       )
     kept_are_held = checks.keeps_rule("every request is held by a team that exists", are_held)
     proved require kept_are_held
+
+    are_real = requests.all_new_values(
+      before.requests,
+      request => request.custody.stage,
+      stage => if stage is :offered(id) { teams.has(id) } else { true },
+    )
+    kept_are_real = checks.keeps_rule("every offer is to a team that exists", are_real)
+    proved require kept_are_real
   }
 }
 
