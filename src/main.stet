@@ -17,8 +17,9 @@ import ./people
 import ./routes
 import ./state { database }
 
-// Only these functions can look inside a private row, and each has a claim about whom it reads for.
-claim never uses private_rows.read_as except [access.messages, access.reason]
+// Only these functions can look inside a private row. The first two each have a claim about whom
+// they read for, and the rules return nothing.
+claim never uses private_rows.read_as except [access.messages, access.reason, state.State.rules]
 
 fn main() {
   system.private_file_modes()  // so that this machine's other users can't read what it saves

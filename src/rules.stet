@@ -1,7 +1,7 @@
 // The rules for a change to one request, which `State.rules` applies to every mutation. They
 // deliberately don't use access.stet or Custody's methods, so that a mistake there is caught here.
 import ./custody { Custody, Event, Stage }
-import ./state { Request, State }
+import ./state { Message, Request, State, Voice }
 
 // Who is making a change, and when.
 pub data Author { id: Text, is_referee: Bool, now: Moment }
@@ -89,4 +89,35 @@ pub fn detects_circles(before: Custody, after: Custody) -> Bool {
   :offered(team) | :circled(team) = step.event else return true
   has_had_it = before.steps.any(it => it.holder == team or it.event == :declined(team))
   team != before.holder and (after.stage is :with_referee) == has_had_it
+}
+
+// ## Messages
+// `id` is the request that a new message is filed under.
+
+pub fn may_post(before: State, after: State, id: Str, message: Message, author: Author) -> Bool {
+  request = after.requests.get(id) else return false
+  earlier = before.requests.get(id)
+  was_resolved = earlier?.custody.stage == :resolved
+  is_right_kind = match message.kind {
+    :question => earlier is none
+    :reply => earlier?.custody.stage is some(:working | :offered(_) | :with_referee)
+    :resolution => not was_resolved and request.custody.stage is :resolved
+    :reopening => was_resolved and request.custody.stage is :working
+  }
+
+  is_right_kind
+    and message.author_id == author.id
+    and message.time == author.now
+    and speaks_for(before, request, message.voice, author)
+}
+
+fn speaks_for(db: State, request: Request, voice: Voice, author: Author) -> Bool {
+  if author.id == request.asker_id { return voice is :asker }
+  held = request.custody
+  match voice {
+    :asker => false
+    :team(team) =>
+      (team == held.holder or held.stage == :offered(team)) and db.agents.has((team, author.id))
+    :referee => held.stage is :with_referee and author.is_referee
+  }
 }

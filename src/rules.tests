@@ -1,9 +1,10 @@
 // These break each rule about requests on purpose. The mutations never do, so nothing else would
 // notice if one were weakened.
+import server/private_rows { Private }
 import server/saved_state
 import ./custody { Event, Move, Step, played, with_step }
 import ./roles { Role }
-import ./state { Agent, Team }
+import ./state { Agent, MessageKind, Team }
 
 const in_own_name = "a request starts afresh, in its sender's own name"
 const recorded = "a request is never removed or rewritten, and its trail records each move"
@@ -15,6 +16,7 @@ const true_circle =
   "an offer goes to the referee exactly when its team has held or declined the request"
 
 const true_trail = "a request is where its trail says that it went"
+const own_words = "people only write as themselves, where they have a part to play"
 
 // After these moves, "a" holds the request and it's waiting for the referee.
 const circle: List<Move> = [:offer("b"), :decline, :offer("b")]
@@ -30,9 +32,15 @@ fn request_with(held: Custody) -> Request {
   }
 }
 
-// Returns the rule that's broken if `user_id` turns one request into the other. The teams are "a",
-// "b" and "c", and each has an agent of the same name.
+// Returns the rule that's broken if `user_id` turns one request into the other.
 fn broken_rule(user_id: Str, from: Request?, to: Request?) -> Text? {
+  broken_by_writing(user_id, from, to, _ => {})
+}
+
+// The same, where `write` saves the change's words. The request's id is "1". The teams are "a", "b"
+// and "c", and each has an agent of the same name. Ann, who asked, is in all three and is a
+// referee.
+fn broken_by_writing(user_id: Str, from: Request?, to: Request?, write: fn(edit State)) -> Text? {
   var before = State {}
   for id in ["a", "b", "c"] {
     before.teams.insert(id, Team { name: id, remit: "" })
@@ -43,6 +51,7 @@ fn broken_rule(user_id: Str, from: Request?, to: Request?) -> Text? {
   if from is some(request) { before.requests.insert("1", request) }
   var after = copy before
   if to is some(request) { after.requests.put("1", request) } else { after.requests.remove("1") }
+  write(edit after)
   role = if user_id is "referee" | "ann" { Role.referee } else { Role.member }
   var tx = saved_state.fake_tx(user_id, Moment.epoch(), role.rank())
   saved_state.run_rules(before, after, edit tx)
@@ -171,4 +180,86 @@ test "a step has its true author, team and time, and a request its true date" {
 
 test "every offer is to a team that exists" {
   expect forced([], "a", :offered("nobody"), "a") == "every offer is to a team that exists"
+}
+
+// ## Messages
+
+fn message_by(author_id: Str, kind: MessageKind, voice: Voice) -> Message {
+  Message { kind, author_id, voice, text: "Hello", time: Moment.epoch() }
+}
+
+// Returns the rule that's broken if a message's author saves it after these moves, while adding any
+// `step` to the trail.
+fn posted(moves: [Move], message: Message, step: Event? = none) -> Text? {
+  before = played(moves)
+  after = if step is some(event) {
+    with_step(before, event, message.author_id, before.holder)
+  } else {
+    before
+  }
+
+  broken_by_writing(message.author_id, request_with(before), after.map(request_with), db => {
+    db.messages.insert(("1", "new"), Private("1", message))
+  })
+}
+
+// Tries a reply from each person in each voice, and lists those that the rules allow.
+fn repliers(moves: [Move]) -> List<Text> {
+  voices: List<(Text, Voice)> = [
+    ("asker", :asker), ("a", :team("a")), ("b", :team("b")), ("referee", :referee),
+  ]
+  var allowed = List<Text>()
+  for person in ["ann", "a", "b", "referee", "stranger"] {
+    for (name, voice) in voices {
+      broken = posted(moves, message_by(person, :reply, voice))
+      if broken is none { allowed.push("{person} for {name}") } else { expect broken == own_words }
+    }
+  }
+
+  allowed
+}
+
+test "a reply speaks for its author's own part in an open request" {
+  expect repliers([]) == ["ann for asker", "a for a"]
+  expect repliers([:offer("b")]) == ["ann for asker", "a for a", "b for b"]
+  expect repliers([:offer("b"), each(Move.decline, Move.withdraw)]) == ["ann for asker", "a for a"]
+  expect repliers([:offer("b"), :accept]) == ["ann for asker", "b for b"]
+  expect repliers(circle) == ["ann for asker", "a for a", "referee for referee"]
+  expect repliers(circle + [:assign("b")]) == ["ann for asker", "b for b"]
+  expect repliers([each(Move.resolve, Move.cancel)]).is_empty()
+}
+
+test "a message has its true author and time, and belongs to the request that it's filed under" {
+  (fresh, honest) = (request_with(played([])), message_by("a", :reply, :team("a")))
+  (id, owner, message) = each(
+    ("1", "1", Message { ..honest, author_id: "ann" }),
+    ("1", "1", Message { ..honest, time: Moment.epoch() + 1h }),
+    ("1", "2", honest),
+    ("2", "2", honest),
+  )
+  expect broken_by_writing(
+    "a",
+    fresh,
+    fresh,
+    db => db.messages.insert((id, "new"), Private(owner, message)),
+  ) == own_words
+}
+
+test "a question, a resolution or a reopening only comes with what it announces" {
+  question = message_by("ann", :question, :asker)
+  expect broken_by_writing(
+    "ann",
+    none,
+    request_with(played([])),
+    db => db.messages.insert(("1", "new"), Private("1", question)),
+  ) is none
+  expect posted([], question) == own_words
+
+  resolution = message_by("a", :resolution, :team("a"))
+  expect posted([], resolution, step: :resolved) is none
+  expect posted([], resolution) == own_words and posted([:resolve], resolution) == own_words
+
+  reopening = message_by("ann", :reopening, :asker)
+  expect posted([:resolve], reopening, step: :reopened) is none
+  expect posted([], reopening) == own_words and posted([:resolve], reopening) == own_words
 }

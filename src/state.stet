@@ -177,16 +177,28 @@ pub State is saved_state.Stored {
     kept_in_order = tx.keeps_rule("a move is only made at a stage that allows it", in_order)
     proved require kept_in_order
 
-    circles = all_edits(before, after, (from, to) => rules.detects_circles(from.custody, to.custody))
+    circles =
+      all_edits(before, after, (from, to) => rules.detects_circles(from.custody, to.custody))
     kept_circles = tx.keeps_rule(
       "an offer goes to the referee exactly when its team has held or declined the request",
       circles,
     )
     proved require kept_circles
 
-    are_true = all_edits(before, after, (from, to) => rules.is_true_to_trail(from.custody, to.custody))
+    are_true =
+      all_edits(before, after, (from, to) => rules.is_true_to_trail(from.custody, to.custody))
     kept_are_true = tx.keeps_rule("a request is where its trail says that it went", are_true)
     proved require kept_are_true
+
+    own_words = messages.all_changes(before.messages, (key, _, added) => {
+      added is some(stored)
+        and stored.read(private_rows.read_as(key.0)) is some(message)
+        and rules.may_post(before, after, key.0, message, author)
+    })
+
+    kept_own_words =
+      tx.keeps_rule("people only write as themselves, where they have a part to play", own_words)
+    proved require kept_own_words
   }
 
   fn invariants(before: State, after: State, edit checks: saved_state.Checks) {

@@ -1,9 +1,13 @@
 // These tests break each rule in `State.rules` on purpose. The mutations never do, so nothing else
 // would notice if a rule were weakened or removed.
 
-// Returns whether the rules let `user_id` make this edit, starting from a State with a team, a
-// reason and a message.
 fn is_allowed(user_id: Str, role: Int = 0, make_edit: fn(edit State)) -> Bool {
+  broken_rule(user_id, role, make_edit) is none
+}
+
+// Returns the first rule that's broken if `user_id` makes this edit, starting from a State with a
+// team, a reason and a message.
+fn broken_rule(user_id: Str, role: Int, make_edit: fn(edit State)) -> Text? {
   var before = State {}
   before.teams.insert("payroll", Team { name: "Payroll", remit: "" })
   before.reasons.insert(("1", 0), Private("1", Reason { text: "Not ours" }))
@@ -19,7 +23,7 @@ fn is_allowed(user_id: Str, role: Int = 0, make_edit: fn(edit State)) -> Bool {
   var after = copy before, tx = saved_state.fake_tx(user_id, Moment.epoch(), role)
   make_edit(edit after)
   saved_state.run_rules(before, after, edit tx)
-  tx.broken_rule is none  // It's an Error, whose text() is the rule's message, or else its name.
+  tx.broken_rule.map(rule => "{rule.text()}")
 }
 
 test "only an admin can set someone else's name" {
@@ -45,6 +49,9 @@ test "only an admin can change a team's agents" {
 test "what has been written is never changed or removed" {
   other = Private("1", Reason { text: "Something else" })
   expect is_allowed("ann", current => current.reasons.put(("1", 1), other))
-  expect not is_allowed("ann", current => current.reasons.put(("1", 0), other))
-  expect not is_allowed("ann", Role.admin.rank(), current => current.messages.remove(("1", "a")))
+  (rule, role) =
+    ("what has been written is never changed or removed", each(Role.member, Role.admin).rank())
+  expect broken_rule("ann", role, current => current.reasons.put(("1", 0), other)) == rule
+  expect broken_rule("ann", role, current => current.reasons.remove(("1", 0))) == rule
+  expect broken_rule("ann", role, current => current.messages.remove(("1", "a"))) == rule
 }
