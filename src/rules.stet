@@ -91,8 +91,8 @@ pub fn detects_circles(before: Custody, after: Custody) -> Bool {
   team != before.holder and (after.stage is :with_referee) == has_had_it
 }
 
-// ## Messages
-// `id` is the request that a new message is filed under.
+// ## Messages and reasons
+// `id` is the request that they're filed under.
 
 pub fn may_post(before: State, after: State, id: Str, message: Message, author: Author) -> Bool {
   request = after.requests.get(id) else return false
@@ -119,5 +119,25 @@ fn speaks_for(db: State, request: Request, voice: Voice, author: Author) -> Bool
     :team(team) =>
       (team == held.holder or held.stage == :offered(team)) and db.agents.has((team, author.id))
     :referee => held.stage is :with_referee and author.is_referee
+  }
+}
+
+// A reason is shown as the words of whoever made its step, so it can't be added afterward.
+pub fn explains_new_step(before: State, after: State, id: Str, position: Int) -> Bool {
+  before.requests.get(id)?.custody.steps.size == position
+    and after.requests.get(id) is some(request)
+    and request.custody.steps.get(position) is some(step)
+    and step.event is :offered(_) | :circled(_) | :declined(_) | :assigned(_)
+}
+
+// `held` is the custody that the change has left the request in.
+pub fn comes_with_words(before: State, after: State, id: Str, held: Custody) -> Bool {
+  has_message = after.messages.count_under(id) > before.messages.count_under(id)
+  step = held.steps.last() else return has_message
+  match step.event {
+    :offered(_) | :circled(_) | :declined(_) | :assigned(_) =>
+      after.reasons.has((id, held.steps.size - 1))
+    :resolved | :reopened => has_message
+    :withdrawn | :accepted(_) | :canceled => true
   }
 }

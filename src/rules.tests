@@ -4,7 +4,7 @@ import server/private_rows { Private }
 import server/saved_state
 import ./custody { Event, Move, Step, played, with_step }
 import ./roles { Role }
-import ./state { Agent, MessageKind, Team }
+import ./state { Agent, MessageKind, Reason, Team }
 
 const in_own_name = "a request starts afresh, in its sender's own name"
 const recorded = "a request is never removed or rewritten, and its trail records each move"
@@ -17,6 +17,8 @@ const true_circle =
 
 const true_trail = "a request is where its trail says that it went"
 const own_words = "people only write as themselves, where they have a part to play"
+const own_reason = "a reason is only saved with the step that it explains"
+const explained = "whatever needs a reason or a message is saved with one"
 
 // After these moves, "a" holds the request and it's waiting for the referee.
 const circle: List<Move> = [:offer("b"), :decline, :offer("b")]
@@ -34,12 +36,33 @@ fn request_with(held: Custody) -> Request {
 
 // Returns the rule that's broken if `user_id` turns one request into the other.
 fn broken_rule(user_id: Str, from: Request?, to: Request?) -> Text? {
-  broken_by_writing(user_id, from, to, _ => {})
+  broken_by_writing(user_id, from, to, db => {
+    if to is some(request) { add_words(edit db, user_id, request.custody) }
+  })
 }
 
-// The same, where `write` saves the change's words. The request's id is "1". The teams are "a", "b"
-// and "c", and each has an agent of the same name. Ann, who asked, is in all three and is a
-// referee.
+// Saves the reason or the message that goes with a request's latest step.
+fn add_words(edit db: State, user_id: Str, held: Custody) {
+  match held.steps.last()?.event {
+    none => add_message(edit db, message_by(user_id, :question, :asker))
+    some(:reopened) => add_message(edit db, message_by(user_id, :reopening, :asker))
+    some(:resolved) => add_message(edit db, message_by(user_id, :resolution, :team(held.holder)))
+    some(:withdrawn | :accepted(_) | :canceled) => {}
+    some(_) => add_reason(edit db, held.steps.size - 1)
+  }
+}
+
+fn add_message(edit db: State, message: Message) {
+  db.messages.insert(("1", "new"), Private("1", message))
+}
+
+fn add_reason(edit db: State, position: Int, id: Str = "1", owner: Str = "1") {
+  db.reasons.insert((id, position), Private(owner, Reason { text: "Not ours" }))
+}
+
+// Like `broken_rule`, but `write` saves the change's words. The request's id is "1". The teams are
+// "a", "b" and "c", and each has an agent of the same name. Ann, who asked, is in all three and is
+// a referee.
 fn broken_by_writing(user_id: Str, from: Request?, to: Request?, write: fn(edit State)) -> Text? {
   var before = State {}
   for id in ["a", "b", "c"] {
@@ -198,9 +221,12 @@ fn posted(moves: [Move], message: Message, step: Event? = none) -> Text? {
     before
   }
 
-  broken_by_writing(message.author_id, request_with(before), after.map(request_with), db => {
-    db.messages.insert(("1", "new"), Private("1", message))
-  })
+  broken_by_writing(
+    message.author_id,
+    request_with(before),
+    after.map(request_with),
+    db => add_message(edit db, message),
+  )
 }
 
 // Tries a reply from each person in each voice, and lists those that the rules allow.
@@ -251,7 +277,7 @@ test "a question, a resolution or a reopening only comes with what it announces"
     "ann",
     none,
     request_with(played([])),
-    db => db.messages.insert(("1", "new"), Private("1", question)),
+    db => add_message(edit db, question),
   ) is none
   expect posted([], question) == own_words
 
@@ -262,4 +288,36 @@ test "a question, a resolution or a reopening only comes with what it announces"
   reopening = message_by("ann", :reopening, :asker)
   expect posted([:resolve], reopening, step: :reopened) is none
   expect posted([], reopening) == own_words and posted([:resolve], reopening) == own_words
+}
+
+// ## Reasons
+
+test "a reason is only saved with the step that it explains" {
+  fresh = request_with(played([]))
+  offered = with_step(played([]), :offered("b"), "a", "a").map(request_with)
+  expect broken_by_writing("a", fresh, offered, db => add_reason(edit db, 0)) is none
+  expect broken_by_writing("a", fresh, offered, db => add_reason(edit db, 1)) == own_reason
+  expect broken_by_writing("a", fresh, offered, db => add_reason(edit db, 0, owner: "2"))
+    == own_reason
+  expect broken_by_writing("a", fresh, offered, db => add_reason(edit db, 0, "2", "2"))
+    == own_reason
+  expect broken_by_writing("b", offered, offered, db => add_reason(edit db, 0)) == own_reason
+  expect broken_by_writing("b", offered, offered, db => add_reason(edit db, 1)) == own_reason
+
+  canceled = with_step(played([]), :canceled, "ann", "a").map(request_with)
+  expect broken_by_writing("ann", fresh, canceled, db => add_reason(edit db, 0)) == own_reason
+}
+
+test "whatever needs a reason or a message is saved with one" {
+  expect broken_by_writing("ann", none, request_with(played([])), _ => {}) == explained
+  (moves, user_id, event): (List<Move>, Str, Event) = each(
+    ([], "a", :offered("b")),
+    ([:offer("b")], "b", :declined("b")),
+    ([:offer("b"), :decline], "a", :circled("b")),
+    (circle, "referee", :assigned("a")),
+    ([], "a", :resolved),
+    ([:resolve], "ann", :reopened),
+  )
+  after = with_step(played(moves), event, user_id, "a").map(request_with)
+  expect broken_by_writing(user_id, request_with(played(moves)), after, _ => {}) == explained
 }

@@ -199,6 +199,22 @@ pub State is saved_state.Stored {
     kept_own_words =
       tx.keeps_rule("people only write as themselves, where they have a part to play", own_words)
     proved require kept_own_words
+
+    own_reasons = reasons.all_changes(before.reasons, (key, _, added) => {
+      added?.owner == key.0 and rules.explains_new_step(before, after, key.0, key.1)
+    })
+
+    kept_own_reasons =
+      tx.keeps_rule("a reason is only saved with the step that it explains", own_reasons)
+    proved require kept_own_reasons
+
+    are_explained = requests.all_changes(before.requests, (id, _, later) => {
+      later is some(request) and rules.comes_with_words(before, after, id, request.custody)
+    })
+
+    kept_are_explained =
+      tx.keeps_rule("whatever needs a reason or a message is saved with one", are_explained)
+    proved require kept_are_explained
   }
 
   fn invariants(before: State, after: State, edit checks: saved_state.Checks) {

@@ -48,7 +48,6 @@ test "only an admin can change a team's agents" {
 
 test "what has been written is never changed or removed" {
   other = Private("1", Reason { text: "Something else" })
-  expect is_allowed("ann", current => current.reasons.put(("1", 1), other))
   (rule, role) =
     ("what has been written is never changed or removed", each(Role.member, Role.admin).rank())
   expect broken_rule("ann", role, current => current.reasons.put(("1", 0), other)) == rule
