@@ -130,7 +130,8 @@ pub State is saved_state.Stored {
 
     teams_by_admin = teams.all_changes(before.teams, (_, _, _) => is_admin)
       and agents.all_changes(before.agents, (_, _, _) => is_admin)
-    tx.guard_rule("only an admin can change a team or its agents", teams_by_admin)
+    kept_teams = tx.keeps_rule("only an admin can change a team or its agents", teams_by_admin)
+    proved require kept_teams
 
     is_kept = messages.all_old_rows(before.messages, _ => false)
       and reasons.all_old_rows(before.reasons, _ => false)
