@@ -41,5 +41,7 @@ pub fn check_available(db: State, team_id: Str, asker_id: Str) {
 
 // Nobody handles their own request, so the team needs an agent besides the asker.
 pub fn can_serve(db: State, team_id: Str, asker_id: Str) -> Bool {
+  claim if any agent: Text { db.agents.has((team_id, agent)) and agent != asker_id } { result }
+
   db.agents_of(team_id).any(id => id != asker_id)
 }

@@ -13,13 +13,19 @@ import server/http
 import server/private_rows
 import server/saved_state
 import ./access
+import ./custody
+import ./moves
 import ./people
+import ./race
 import ./routes
 import ./state { database }
 
 // Only these functions can look inside a private row. The first two each have a claim about whom
 // they read for, and the rules return nothing.
 claim never uses private_rows.read_as except [access.messages, access.reason, state.State.rules]
+
+// So a mutation that's added later can't make a move without the check for an out-of-date screen.
+claim never uses custody.Custody.after except [moves.make]
 
 fn main() {
   system.private_file_modes()  // so that this machine's other users can't read what it saves

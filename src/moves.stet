@@ -5,10 +5,22 @@ import server/backend { Tx, User }
 import server/private_rows { Private }
 import ./access
 import ./conversation
-import ./custody { Custody, Move }
+import ./custody { Custody, Event, Move }
 import ./directory
 import ./notices
+import ./roles { Role }
 import ./state { MessageText, Reason, ReasonText, Request, State }
+
+// What a change added to a request's trail. It's none unless that was one step, which came straight
+// after those that the person had seen. So a claim that names it rules out an out-of-date screen.
+spec fn added(before: State, after: State, id: Str, seen: Seen<Int>) -> Event? {
+  (from, to) = ((try before.requests.row(id)).custody, (try after.requests.row(id)).custody)
+  if from.steps.size == seen.value and to.steps.size == seen.value + 1 {
+    to.steps.last()?.event
+  } else {
+    none
+  }
+}
 
 export mutation offer(
   user: User,
@@ -19,15 +31,23 @@ export mutation offer(
   team_id: Text,
   reason: ReasonText,
 ) {
+  claim if succeeds {
+    added(old db, db, id, seen) is some(:offered(to) | :circled(to)) and to == team_id
+  }
+
   moved = make(edit db, edit tx, user, id, seen, :offer(team_id))
   explain(edit db, id, moved, reason)
 }
 
 export mutation withdraw(user: User, edit db: State, edit tx: Tx, id: Text, seen: Seen<Int>) {
+  claim if succeeds { added(old db, db, id, seen) == :withdrawn }
+
   _ = make(edit db, edit tx, user, id, seen, :withdraw)
 }
 
 export mutation accept(user: User, edit db: State, edit tx: Tx, id: Text, seen: Seen<Int>) {
+  claim if succeeds { added(old db, db, id, seen) is some(:accepted(_)) }
+
   _ = make(edit db, edit tx, user, id, seen, :accept)
 }
 
@@ -39,6 +59,8 @@ export mutation decline(
   seen: Seen<Int>,
   reason: ReasonText,
 ) {
+  claim if succeeds { added(old db, db, id, seen) is some(:declined(_)) }
+
   moved = make(edit db, edit tx, user, id, seen, :decline)
   explain(edit db, id, moved, reason)
 }
@@ -52,6 +74,8 @@ export mutation assign(
   team_id: Text,
   reason: ReasonText,
 ) {
+  claim if succeeds { added(old db, db, id, seen) == :assigned(team_id) }
+
   moved = make(edit db, edit tx, user, id, seen, :assign(team_id))
   explain(edit db, id, moved, reason)
 }
@@ -64,6 +88,8 @@ export mutation resolve(
   seen: Seen<Int>,
   text: MessageText,
 ) {
+  claim if succeeds { added(old db, db, id, seen) == :resolved }
+
   moved = make(edit db, edit tx, user, id, seen, :resolve)
   conversation.add(edit db, edit tx, id, :resolution, :team(moved.holder), text)
 }
@@ -76,16 +102,36 @@ export mutation reopen(
   seen: Seen<Int>,
   text: MessageText,
 ) {
+  claim if succeeds { added(old db, db, id, seen) == :reopened }
+
   _ = make(edit db, edit tx, user, id, seen, :reopen)
   conversation.add(edit db, edit tx, id, :reopening, :asker, text)
 }
 
 export mutation cancel(user: User, edit db: State, edit tx: Tx, id: Text, seen: Seen<Int>) {
+  claim if succeeds { added(old db, db, id, seen) == :canceled }
+
   _ = make(edit db, edit tx, user, id, seen, :cancel)
 }
 
 // Checks a move and saves it. Returns the request's new custody.
 fn make(edit db: State, edit tx: Tx, user: User, id: Str, seen: Seen<Int>, move: Move) -> Custody {
+  claim if fails { identical(db, old db) }
+  claim if succeeds {
+    (old db).requests.row(id) is some(was)
+      and was.custody.steps.size == seen.value
+      and was.custody.obstacle(move) is none
+      and result == was.custody.after(move, user.id, (old tx).now)
+      and db.requests.row(id) == Request { ..was, custody: result }
+  }
+
+  // A server that refused everything would keep every rule, so this says that it doesn't.
+  claim if (old db).requests.row(id) is some(was)
+      and was.custody.steps.size == seen.value
+      and is_fair(old db, user, was, move) {
+    succeeds
+  }
+
   request = access.request(db, user, id)
 
   // This comes before the other refusals, since "you're too late" explains more than they would.
@@ -105,6 +151,37 @@ fn make(edit db: State, edit tx: Tx, user: User, id: Str, seen: Seen<Int>, move:
   db.requests.put(id, saved)
   notices.tell_of_move(db, edit tx, id, saved)
   moved
+}
+
+// The moves that NOTES.md allows. This deliberately doesn't use access.stet or `Custody.obstacle`.
+spec fn is_fair(db: State, user: User, request: Request, move: Move) -> Bool {
+  (held, latest) = (request.custody, request.custody.steps.last()?.event)
+  is_open = held.stage is not :resolved | :canceled
+  if user.id == request.asker_id {
+    return (move is :cancel and is_open) or (move is :reopen and held.stage is :resolved)
+  }
+
+  holds_it = db.agents.has((held.holder, user.id))
+  match (move, held.stage) {
+    (:resolve, _) => holds_it and is_open
+    (:withdraw, :offered(_)) => holds_it
+    (:offer(team), :working) => holds_it
+      and team != held.holder
+      and held.steps.all(step => step.event is not :assigned(_))
+      and (is_staffed(db, team, request)
+        or held.steps.any(step => step.holder == team or step.event == :declined(team)))
+    (:accept | :decline, :offered(team)) =>
+      latest == :offered(team) and db.teams.has(team) and db.agents.has((team, user.id))
+    (:assign(team), :with_referee) => latest is some(:circled(_))
+      and user.role >= Role.referee.rank()
+      and is_staffed(db, team, request)
+    else => false
+  }
+}
+
+spec fn is_staffed(db: State, team: Str, request: Request) -> Bool {
+  db.teams.has(team)
+    and any agent: Text { db.agents.has((team, agent)) and agent != request.asker_id }
 }
 
 // Saves the private reason for the latest step.
