@@ -7,6 +7,7 @@ import ./custody { Custody, Move }
 import ./roles { Role }
 import ./shelves { Shelf }
 import ./state { Message, Request, State, Team, Voice }
+import ./visibility { sees_reason, sees_request }
 
 // Everyone who is signed in may see every team.
 pub fn team(db: State, id: Str) -> Team {
@@ -37,6 +38,9 @@ pub fn request(db: State, user: User, id: Str) -> Request {
   claim if db.requests.row(id) is some(own) and own.asker_id == user.id {
     succeeds and result == own
   }
+
+  claim succeeds == (db.requests.row(id) is some(found) and sees_request(db, user, found))
+  claim if succeeds { db.requests.row(id) == result }
 
   if db.requests.get(id) is some(saved) and may_see(db, user, saved) { return saved }
   fail calls.not_found("That request doesn't exist, or isn't yours to see.")
@@ -69,8 +73,17 @@ fn shelf_key(db: State, user: User, wanted: Shelf, team_id: Str) -> (Text, Text)
 
 // Whoever may see a request may read its whole conversation.
 pub fn messages(db: State, user: User, id: Str) -> List<Message> {
+  claim succeeds == (db.requests.row(id) is some(saved) and sees_request(db, user, saved))
+
+  // None of them is from another request.
   claim if succeeds {
-    db.requests.row(id) is some(saved) and may_see(db, user, saved)
+    every message in result {
+      any key: (Text, Text) {
+        key.0 == id
+          and db.messages.row(key) is some(row)
+          and row.read(private_rows.read_as(id)) == message
+      }
+    }
   }
 
   _ = request(db, user, id)
@@ -80,13 +93,10 @@ pub fn messages(db: State, user: User, id: Str) -> List<Message> {
 
 // Returns the private reason for one of a request's steps, if it has one that the user may read.
 pub fn reason(db: State, user: User, id: Str, position: Int) -> Text? {
-  claim if result is not none {
-    db.requests.row(id) is some(found)
-      and found.asker_id != user.id
-      and found.custody.steps.get(position) is some(explained)
-      and (db.agents.has((explained.holder, user.id))
-        or db.agents.has((explained.teams().1, user.id))
-        or (user.role >= Role.referee.rank() and found.custody.has_circled()))
+  claim (result is not none)
+    == (sees_reason(db, user, id, position) and db.reasons.row((id, position))?.owner == id)
+  claim if result is some(text) {
+    db.reasons.row((id, position)) is some(row) and row.read(private_rows.read_as(id))?.text == text
   }
 
   saved = try db.requests.get(id)

@@ -1,0 +1,35 @@
+// Who may see what, as NOTES.md has it. Only claims use these. They deliberately call nothing from
+// access.stet or custody.stet, so that loosening the code can't loosen its claims too.
+import server/backend { User }
+import ./custody { Step }
+import ./roles { Role }
+import ./state { Request, State }
+
+pub spec fn sees_request(db: State, user: User, request: Request) -> Bool {
+  request.asker_id == user.id
+    or db.agents.has((request.custody.holder, user.id))
+    or any step in request.custody.steps { is_party_to(db, user, step) }
+    or referees(user, request)
+}
+
+pub spec fn sees_reason(db: State, user: User, id: Str, position: Int) -> Bool {
+  db.requests.row(id) is some(request)
+    and request.asker_id != user.id
+    and request.custody.steps.get(position) is some(step)
+    and (is_party_to(db, user, step) or referees(user, request))
+}
+
+spec fn is_party_to(db: State, user: User, step: Step) -> Bool {
+  db.agents.has((step.holder, user.id))
+    or (step.event is :offered(team)
+        | :circled(team)
+        | :accepted(team)
+        | :declined(team)
+        | :assigned(team)
+      and db.agents.has((team, user.id)))
+}
+
+spec fn referees(user: User, request: Request) -> Bool {
+  user.role >= Role.referee.rank()
+    and any step in request.custody.steps { step.event is :circled(_) }
+}
