@@ -7,7 +7,7 @@ import ./custody { Custody, Move }
 import ./roles { Role }
 import ./shelves { Shelf }
 import ./state { Message, Request, State, Team, Voice }
-import ./visibility { sees_reason, sees_request }
+import ./visibility { is_due_on, sees_reason, sees_request, sees_shelf }
 
 // Everyone who is signed in may see every team.
 pub fn team(db: State, id: Str) -> Team {
@@ -47,10 +47,30 @@ pub fn request(db: State, user: User, id: Str) -> Request {
 }
 
 pub fn shelf(db: State, user: User, wanted: Shelf, team_id: Str) -> List<(Text, Request)> {
+  claim succeeds == sees_shelf(db, user, wanted, team_id)
+
+  // No request drops off its asker's lists, its holder's desk or the referees' queue.
+  claim if succeeds {
+    every id: Text {
+      if db.requests.row(id) is some(saved) and is_due_on(user, saved, wanted, team_id) {
+        any found in result { found.0 == id }
+      }
+    }
+  }
+
+  // A list shows nobody a request that they couldn't open.
+  claim if succeeds {
+    every found in result {
+      db.requests.row(found.0) == found.1 and sees_request(db, user, found.1)
+    }
+  }
+
   db.requests.all_with_key(it => it.shelf, shelf_key(db, user, wanted, team_id)).to_list()
 }
 
 pub fn shelf_size(db: State, user: User, wanted: Shelf, team_id: Str) -> Int {
+  claim succeeds == sees_shelf(db, user, wanted, team_id)
+
   db.requests.count_by(it => it.shelf, shelf_key(db, user, wanted, team_id))
 }
 

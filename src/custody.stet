@@ -70,7 +70,13 @@ pub fn Custody.has_circled(self) -> Bool { @steps.any(step => step.event is :cir
 
 // Each team that has held the request or been offered it. A team may be listed more than once.
 pub fn Custody.teams(self) -> List<TeamId> {
+  claim every team: TeamId { result.has(team) == @involves(team) }
+
   [copy @holder] + @steps.flat_map(step => [Text(step.teams().0), Text(step.teams().1)])
+}
+
+pub spec fn Custody.involves(self, team: Str) -> Bool {
+  team == @holder or any step in @steps { step.teams().0 == team or step.teams().1 == team }
 }
 
 // Returns why nobody can make this move now, or none if it can be made.

@@ -1,6 +1,7 @@
 // The lists that a request appears in. They're an index, so they can't disagree with its custody.
 import server/store
 import ./state { Request }
+import ./custody { Custody }
 
 pub type Shelf =
   | asked     // an asker's open requests
@@ -18,9 +19,21 @@ pub const referees = ""
 
 pub Shelves is store.Indexes<Text, Request> {
   fn add_keys(edit self, _id: Text, request: Request) {
+    // The claims on `access.shelf` rest on this.
+    claim every key: (Text, Text) {
+      @shelf.has(key) == ((old @shelf).has(key) or is_shelved(request, key))
+    }
+
     held = request.custody
     @place(if held.is_open() { :asked } else { :closed }, request.asker_id)
-    for team_id in Set.of(held.teams()) {
+    spec without_desks = @shelf
+    team_ids = Set.of(held.teams())
+    for team_id in team_ids {
+      invariant every key: (Text, Text) {
+        @shelf.has(key)
+          == (without_desks.has(key) or (is_on_desk(held, key) and not _rest.has(key.1)))
+      }
+
       if held.stage == :offered(team_id) {
         @place(:offered, team_id)
       } else {
@@ -35,3 +48,19 @@ pub Shelves is store.Indexes<Text, Request> {
 }
 
 fn Shelves.place(edit self, shelf: Shelf, owner: Str) { @shelf.add((shelf.name, owner)) }
+
+spec fn is_shelved(request: Request, key: (Text, Text)) -> Bool {
+  held = request.custody
+  (key.1 == request.asker_id and key.0 == if held.is_open() { "asked" } else { "closed" })
+    or is_on_desk(held, key)
+    or (key.1 == referees
+      and held.has_circled()
+      and key.0 == if held.stage is :with_referee { "disputed" } else { "settled" })
+}
+
+spec fn is_on_desk(held: Custody, key: (Text, Text)) -> Bool {
+  (shelf, team_id) = key
+  if not held.involves(team_id) { return false }
+  if held.stage == :offered(team_id) { return shelf == "offered" }
+  shelf == if held.is_open() and held.holder == team_id { "held" } else { "handled" }
+}

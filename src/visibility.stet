@@ -3,6 +3,7 @@
 import server/backend { User }
 import ./custody { Step }
 import ./roles { Role }
+import ./shelves { Shelf }
 import ./state { Request, State }
 
 pub spec fn sees_request(db: State, user: User, request: Request) -> Bool {
@@ -17,6 +18,28 @@ pub spec fn sees_reason(db: State, user: User, id: Str, position: Int) -> Bool {
     and request.asker_id != user.id
     and request.custody.steps.get(position) is some(step)
     and (is_party_to(db, user, step) or referees(user, request))
+}
+
+pub spec fn sees_shelf(db: State, user: User, shelf: Shelf, team_id: Str) -> Bool {
+  match shelf {
+    :asked | :closed => true
+    :offered | :held | :handled => db.agents.has((team_id, user.id))
+    :disputed | :settled => user.role >= Role.referee.rank()
+  }
+}
+
+// Whether someone is relying on this shelf to find the request.
+pub spec fn is_due_on(user: User, request: Request, shelf: Shelf, team_id: Str) -> Bool {
+  held = request.custody
+  is_closed = held.stage is :resolved | :canceled
+  match shelf {
+    :asked => request.asker_id == user.id and not is_closed
+    :closed => request.asker_id == user.id and is_closed
+    :held => held.holder == team_id and not is_closed
+    :offered => held.stage == :offered(team_id) and held.steps.last()?.event == :offered(team_id)
+    :disputed => held.stage is :with_referee and held.steps.last()?.event is some(:circled(_))
+    :handled | :settled => false
+  }
 }
 
 spec fn is_party_to(db: State, user: User, step: Step) -> Bool {
