@@ -8,6 +8,7 @@ import ./custody { Custody }
 import ./shelves { Shelf }
 import ./state { State }
 import ./summary { Summary, summarize }
+import ./visibility { is_due_on, sees_request, sees_shelf }
 
 // - `route` is the teams that have held the request, in order.
 // - `reason` explains its latest step, if the user may read that.
@@ -18,6 +19,15 @@ pub Listed is fields.Fields
 
 // A whole shelf, with the most pressing first. `team_id` only matters for a team's shelves.
 export query all(user: User, db: State, shelf: Shelf, team_id: Text) -> List<Listed> {
+  claim succeeds == sees_shelf(db, user, shelf, team_id)
+  claim if succeeds {
+    every row in result { may_list(db, user, row.summary) }
+  }
+
+  claim if succeeds {
+    misses_none(db, user, shelf, team_id, result.map(it => it.summary))
+  }
+
   summaries(db, user, shelf, team_id).sorted_by(priority).map(it => listed(db, user, it))
 }
 
@@ -28,6 +38,11 @@ export query page(
   team_id: Text,
   query: Query,
 ) -> ServerPage<Listed> {
+  claim if succeeds { sees_shelf(db, user, shelf, team_id) }
+  claim if succeeds {
+    every row in result.rows { may_list(db, user, row.summary) }
+  }
+
   words = query.search_words()
   var found = summaries(db, user, shelf, team_id).filter(it => matches(it, words))
   order = query.order(if shelf is :held { "priority" } else { "-moved_at" })
@@ -40,6 +55,8 @@ export query page(
   }
 
   if order.is_descending { found.reverse() }
+  prove every row in found { may_list(db, user, row) }
+  prove every row in query.page_of(found).rows { may_list(db, user, row) }
   ServerPage {
     rows: query.page_of(found).rows.map(it => listed(db, user, it)),
     total: found.size,
@@ -47,7 +64,27 @@ export query page(
   }
 }
 
+// Each row is of a request that the user may see, and names the team that holds it.
+spec fn may_list(db: State, user: User, row: Summary) -> Bool {
+  db.requests.row(row.id) is some(saved) and sees_request(db, user, saved) and row.is_current(db)
+}
+
+spec fn misses_none(db: State, user: User, shelf: Shelf, team_id: Str, rows: [Summary]) -> Bool {
+  every id: Text {
+    if db.requests.row(id) is some(saved) and is_due_on(user, saved, shelf, team_id) {
+      any row in rows { row.id == id }
+    }
+  }
+}
+
 fn summaries(db: State, user: User, shelf: Shelf, team_id: Str) -> List<Summary> {
+  claim succeeds == sees_shelf(db, user, shelf, team_id)
+  claim if succeeds {
+    every row in result { may_list(db, user, row) }
+  }
+
+  claim if succeeds { misses_none(db, user, shelf, team_id, result) }
+
   access.shelf(db, user, shelf, team_id).map(((id, request)) => summarize(db, id, request))
 }
 
@@ -61,6 +98,9 @@ fn matches(request: Summary, words: [Text]) -> Bool {
 }
 
 fn listed(db: State, user: User, request: Summary) -> Listed {
+  claim succeeds == (db.requests.row(request.id) is some(saved) and sees_request(db, user, saved))
+  claim if succeeds { result.summary == request }
+
   held = access.request(db, user, request.id).custody
   messages = access.messages(db, user, request.id)
   Listed {

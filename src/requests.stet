@@ -8,6 +8,7 @@ import ./notices
 import ./state { MessageText, Request, State, Title }
 import ./summary { Summary, summarize }
 import ./trail { Referral }
+import ./visibility { sees_request }
 
 // A move that the user may make now, in the order of their buttons.
 pub type Action = accept | decline | assign | resolve | offer | withdraw | reopen | cancel
@@ -49,6 +50,14 @@ export mutation send(
 }
 
 export query one(user: User, db: State, id: Text) -> Details {
+  claim succeeds == (db.requests.row(id) is some(found) and sees_request(db, user, found))
+  claim if succeeds { result.summary.id == id and result.summary.is_current(db) }
+
+  // The asker always sees who holds it.
+  claim if db.requests.row(id) is some(own) and own.asker_id == user.id {
+    succeeds and db.teams.row(own.custody.holder)?.name == result.summary.holder
+  }
+
   request = access.request(db, user, id)
   Details {
     summary: summarize(db, id, request),

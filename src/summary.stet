@@ -23,6 +23,13 @@ pub data Summary {
 
 pub Summary is fields.Fields
 
+// Whether this names the team that holds its request now, and has the revision that a move needs.
+pub spec fn Summary.is_current(self, db: State) -> Bool {
+  db.requests.row(@id) is some(request)
+    and db.teams.row(request.custody.holder)?.name == @holder
+    and request.custody.steps.size == @revision
+}
+
 pub fn summarize(db: State, id: Str, request: Request) -> Summary {
   held = request.custody
   Summary {
