@@ -38,23 +38,12 @@ export query page(
   team_id: Text,
   query: Query,
 ) -> ServerPage<Listed> {
-  claim if succeeds { sees_shelf(db, user, shelf, team_id) }
+  claim succeeds == sees_shelf(db, user, shelf, team_id)
   claim if succeeds {
     every row in result.rows { may_list(db, user, row.summary) }
   }
 
-  words = query.search_words()
-  var found = summaries(db, user, shelf, team_id).filter(it => matches(it, words))
-  order = query.order(if shelf is :held { "priority" } else { "-moved_at" })
-  match order.field {
-    "title" => found.sort_by(it => text_search.fold(it.title))
-    "holder" => found.sort_by(it => text_search.fold(it.holder))
-    "sent_at" => found.sort_by(it => it.number)
-    "moved_at" => found.sort_by(it => it.moved_at)
-    else => found.sort_by(priority)
-  }
-
-  if order.is_descending { found.reverse() }
+  found = search_and_sort(summaries(db, user, shelf, team_id), shelf, query)
   prove every row in found { may_list(db, user, row) }
   prove every row in query.page_of(found).rows { may_list(db, user, row) }
   ServerPage {
@@ -86,6 +75,25 @@ fn summaries(db: State, user: User, shelf: Shelf, team_id: Str) -> List<Summary>
   claim if succeeds { misses_none(db, user, shelf, team_id, result) }
 
   access.shelf(db, user, shelf, team_id).map(((id, request)) => summarize(db, id, request))
+}
+
+// This isn't given the State, so neither a search nor an order can depend on a private reason.
+fn search_and_sort(rows: [Summary], shelf: Shelf, query: Query) -> List<Summary> {
+  claim every row in result { rows.has(row) }
+
+  words = query.search_words()
+  var found = rows.filter(it => matches(it, words))
+  order = query.order(if shelf is :held { "priority" } else { "-moved_at" })
+  match order.field {
+    "title" => found.sort_by(it => text_search.fold(it.title))
+    "holder" => found.sort_by(it => text_search.fold(it.holder))
+    "sent_at" => found.sort_by(it => it.number)
+    "moved_at" => found.sort_by(it => it.moved_at)
+    else => found.sort_by(priority)
+  }
+
+  if order.is_descending { found.reverse() }
+  found
 }
 
 // A request keeps its place in line when it changes teams.

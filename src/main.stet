@@ -14,15 +14,21 @@ import server/private_rows
 import server/saved_state
 import ./access
 import ./custody
+import ./lists
 import ./moves
 import ./people
+import ./privacy
 import ./race
+import ./requests
 import ./routes
 import ./state { database }
 
 // Only these functions can look inside a private row. The first two each have a claim about whom
 // they read for, and the rules return nothing.
 claim never uses private_rows.read_as except [access.messages, access.reason, state.State.rules]
+
+// privacy.stet has a proof for each of these, so write one there before adding another.
+claim never uses access.reason except [requests.one, lists.all, lists.page]
 
 // So a mutation that's added later can't make a move without the check for an out-of-date screen.
 claim never uses custody.Custody.after except [moves.make]

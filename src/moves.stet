@@ -35,6 +35,9 @@ export mutation offer(
     added(old db, db, id, seen) is some(:offered(to) | :circled(to)) and to == team_id
   }
 
+  // The asker reads the conversation, so a reason must never be copied there.
+  claim identical(db.messages, old db.messages)
+
   moved = make(edit db, edit tx, user, id, seen, :offer(team_id))
   explain(edit db, id, moved, reason)
 }
@@ -60,6 +63,7 @@ export mutation decline(
   reason: ReasonText,
 ) {
   claim if succeeds { added(old db, db, id, seen) is some(:declined(_)) }
+  claim identical(db.messages, old db.messages)
 
   moved = make(edit db, edit tx, user, id, seen, :decline)
   explain(edit db, id, moved, reason)
@@ -75,6 +79,7 @@ export mutation assign(
   reason: ReasonText,
 ) {
   claim if succeeds { added(old db, db, id, seen) == :assigned(team_id) }
+  claim identical(db.messages, old db.messages)
 
   moved = make(edit db, edit tx, user, id, seen, :assign(team_id))
   explain(edit db, id, moved, reason)

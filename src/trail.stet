@@ -2,7 +2,7 @@
 import server/backend { User }
 import ./access
 import ./account
-import ./custody { Custody, Event }
+import ./custody { Custody, Event, Step }
 import ./state { State }
 
 // An offer has `lapsed` if the request was closed before anyone answered.
@@ -22,13 +22,53 @@ pub data Referral {
   is_in_circle: Bool = false,
 }
 
+// A step with names in place of its ids.
+data NamedStep { event: Event, from: Text, to: Text, person: Text, time: Moment }
+
 pub fn referrals(db: State, user: User, id: Str, held: Custody) -> List<Referral> {
+  pair_up(held.steps.map(step => named(db, step)), readable_reasons(db, user, id, held))
+}
+
+fn readable_reasons(db: State, user: User, id: Str, held: Custody) -> List<Text?> {
+  claim result.size == held.steps.size
+  claim every position in 0..result.size {
+    result[position] == access.reason(db, user, id, position)
+  }
+
+  List.filled_by(held.steps.size, position => access.reason(db, user, id, position))
+}
+
+// A trail depends only on people's and teams' names, and on the reasons that its reader is given.
+pub proof fn same_referrals(one: State, other: State, user: User, id: Str, held: Custody) {
+  require identical(one.names, other.names) and identical(one.teams, other.teams)
+  require every position in 0..held.steps.size {
+    access.reason(one, user, id, position) == access.reason(other, user, id, position)
+  }
+
+  claim if referrals(one, user, id, held) returns first {
+    if referrals(other, user, id, held) returns second { identical(first, second) }
+  }
+
+  prove identical(readable_reasons(one, user, id, held), readable_reasons(other, user, id, held))
+}
+
+fn named(db: State, step: Step) -> NamedStep {
+  NamedStep {
+    event: step.event,
+    from: db.team_name(step.teams().0),
+    to: db.team_name(step.teams().1),
+    person: account.name_of(db, step.user_id),
+    time: step.time,
+  }
+}
+
+// This isn't given the State, so privacy.stet's proof doesn't have to look inside its loop.
+fn pair_up(steps: [NamedStep], reasons: [Text?]) -> List<Referral> {
   var found = List<Referral>()
-  for position, step in held.steps {
-    reason = access.reason(db, user, id, position)
-    act = Act { person: account.name_of(db, step.user_id), time: step.time, reason }
-    if opening(step.event) is some((team, outcome)) {
-      (from, to) = (db.team_name(step.holder), db.team_name(team))
+  for position, step in steps {
+    act = Act { person: step.person, time: step.time, reason: reasons[position] }
+    if opening(step.event) is some(outcome) {
+      NamedStep { from, to, .. } = step
       found.push(Referral { number: found.size + 1, from, to, outcome, made: act })
       if outcome is :circled { mark_circle(edit found, to) }
     } else if found.last()?.outcome == :waiting {
@@ -41,14 +81,12 @@ pub fn referrals(db: State, user: User, id: Str, held: Custody) -> List<Referral
   found
 }
 
-// The team and first outcome of the referral that this event begins, if it begins one.
-fn opening(event: Event) -> (Text, Outcome)? {
-  match event {
-    :offered(team) => (team, :waiting)
-    :circled(team) => (team, :circled)
-    :assigned(team) => (team, :assigned)
-    else => none
-  }
+// The first outcome of the referral that this event begins, if it begins one.
+table opening(event: Event) -> Outcome? {
+  :offered(_)  => :waiting
+  :circled(_)  => :circled
+  :assigned(_) => :assigned
+  else         => none
 }
 
 table ending(event: Event) -> Outcome {
