@@ -87,6 +87,32 @@ test "nobody else can tell what a request is about" with scenarios {
   })
 }
 
+test "only the referees and those involved can tell that a request has circled" with scenarios {
+  set_time_limit(10m)
+  two_worlds.run(play, worlds => {
+    here = new_office()
+    (id, fay, cal) = (here.ask(), here.facilities.agent, here.computing.agent)
+    here.offer(id, here.facilities, here.payroll)
+    here.decline(id, here.payroll)
+    _ = worlds.secretly_either(
+      owner: fay,
+      outsiders: [copy cal, anonymous()],
+      () => fay.post_call(Server.moves.offer(id, Seen.of(2), here.payroll.id, "It's yours.")),
+      () => fay.post_call(Server.conversation.reply(id, "We'll do it.")),
+    )
+
+    // In one world it's now disputed, and once it's resolved it's settled.
+    for shelf in [Shelf.disputed, Shelf.settled] {
+      if shelf is :settled { fay.send(Server.moves.resolve(id, here.seen(id), "Done")) }
+      expect cal.send(Server.lists.all(shelf, "")) fails e and e.kind is :forbidden
+      expect cal.send(Server.lists.page(shelf, "", Query {})) fails e and e.kind is :forbidden
+      expect anonymous().send(Server.lists.all(shelf, "")) fails e and e.kind is :signed_out
+      expect anonymous().send(Server.lists.page(shelf, "", Query {})) fails e
+        and e.kind is :signed_out
+    }
+  })
+}
+
 const only_for_admins = "/_calls/people/* /_calls/teams/*"
 
 // This is called for each of two users, on one server. If the test can't make an export work, it
@@ -102,6 +128,7 @@ fn set_up_users(name: Str) -> Customer {
   first = new_desk(admin, "First {initial}", "first-{name}")
   second = new_desk(admin, "Second {initial}", "second-{name}")
   make_every_move(name, user, first, second, referee)
+  read_every_shelf(name, user, first, second, referee)
   Customer {
     people: [user, copy first.agent, copy second.agent],
     staff: [copy admin, copy referee],  // They may see every user's data.
@@ -129,4 +156,26 @@ fn make_every_move(name: Str, asker: TestClient, first: Desk, second: Desk, refe
   first.agent.send(Server.moves.offer(other, Seen.of(0), second.id, words))
   second.agent.send(Server.moves.accept(other, Seen.of(1)))
   asker.send(Server.conversation.reply(other, words))
+}
+
+// This shows it a working read of each shelf. `make_every_move` has filled all but two of them.
+fn read_every_shelf(name: Str, asker: TestClient, first: Desk, second: Desk, referee: TestClient) {
+  words: Text = "Dispute of {name}"
+  id = asker.send(Server.requests.send(first.id, words, words, false))
+  first.agent.send(Server.moves.offer(id, Seen.of(0), second.id, words))
+  second.agent.send(Server.moves.decline(id, Seen.of(1), words))
+  first.agent.send(Server.moves.offer(id, Seen.of(2), second.id, words))
+  on_offer = asker.send(Server.requests.send(first.id, words, words, false))
+  first.agent.send(Server.moves.offer(on_offer, Seen.of(0), second.id, words))
+
+  for shelf in Shelf.all {
+    reader = match shelf {
+      :asked | :closed => asker
+      :offered | :held | :handled => second.agent
+      :disputed | :settled => referee
+    }
+
+    expect not reader.send(Server.lists.all(shelf, second.id)).is_empty()
+    expect reader.send(Server.lists.page(shelf, second.id, Query {})).total > 0
+  }
 }
