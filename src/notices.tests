@@ -5,15 +5,23 @@ import ./office { in_office }
 
 with scenarios
 
-// Returns each person who is mailed because of `act`, with their mail's first line.
+// Returns each person who is mailed because of `act`, with their mail's news.
 fn mail_after(act: fn()) -> List<Text> {
   wait(10s)
   since = checkpoint()
   act()
   wait(10s)
   ["admin", "ann", "cal", "fay", "pat", "rita"].flat_map(name => {
-    since.outgoing_calls("MAIL {name}@example.com").map(sent => "{name}: {sent.body.lines()[0]}")
+    since.outgoing_calls("MAIL {name}@example.com").map(sent => "{name}: {news_in(sent.body)}")
   })
+}
+
+// A mail has one line of news and a link. Anything more might be a title, a message or a reason.
+fn news_in(body: Str) -> Text {
+  lines = body.trim().lines()
+  expect lines.size == 3 and lines[1].is_empty()
+  expect lines[2].starts_with("https://app.example/requests/") and not lines[2].has(' ')
+  lines[0]
 }
 
 test "each move is mailed to those who need to know, without its private reason" {
@@ -57,5 +65,18 @@ test "a hand-over is mailed to the asker and the old team" {
     here.offer(id, here.facilities, here.payroll)
     expect mail_after(() => here.payroll.agent.send(Server.moves.accept(id, here.seen(id))))
       == ["ann", "fay"].map(it => "{it}: Request #1: Payroll accepted this request")
+  })
+}
+
+test "the team is told when the asker reopens or cancels, and nobody of a withdrawal" {
+  in_office(here => {
+    (id, fay) = (here.ask(), here.facilities.agent)
+    here.offer(id, here.facilities, here.payroll)
+    expect mail_after(() => fay.send(Server.moves.withdraw(id, here.seen(id)))).is_empty()
+    fay.send(Server.moves.resolve(id, here.seen(id), "It's done."))
+    expect mail_after(() => here.ann.send(Server.moves.reopen(id, here.seen(id), "It isn't.")))
+      == ["fay: Request #1: this request was reopened"]
+    expect mail_after(() => here.ann.send(Server.moves.cancel(id, here.seen(id))))
+      == ["fay: Request #1: this request was canceled"]
   })
 }
