@@ -53,10 +53,19 @@ test "a request can't be on offer to a team that has had it, or after a referee'
 // ## A plain model
 // It remembers what the brief's rules need, and keeps no trail.
 
-type Team = a | b | c
-type Attempt = offer(Team) | withdraw | accept | decline | assign(Team) | resolve | cancel | reopen
+pub type Team = a | b | c
 
-type Model {
+pub type Attempt =
+  | offer(Team)
+  | withdraw
+  | accept
+  | decline
+  | assign(Team)
+  | resolve
+  | cancel
+  | reopen
+
+pub data Model {
   holder: Team = :a,
   offered_to: Team? = none,
   had_it: List<Team> = [:a],
@@ -66,7 +75,7 @@ type Model {
   is_canceled: Bool = false,
 }
 
-fn Model.allows(self, attempt: Attempt) -> Bool {
+pub fn Model.allows(self, attempt: Attempt) -> Bool {
   is_free = @is_open and @offered_to is none and not @is_disputed and not @is_final
   match attempt {
     :offer(team) => is_free and team != @holder
@@ -77,7 +86,7 @@ fn Model.allows(self, attempt: Attempt) -> Bool {
   }
 }
 
-fn Model.apply(edit self, attempt: Attempt) {
+pub fn Model.apply(edit self, attempt: Attempt) {
   if @offered_to.take() is some(team) and attempt is :accept | :decline {
     @had_it.push(team)
     if attempt is :accept { @holder = team }
@@ -110,13 +119,17 @@ fn move_for(attempt: Attempt) -> Move {
   }
 }
 
+pub fn every_attempt() -> List<Attempt> {
+  var attempts: List<Attempt> = [:withdraw, :accept, :decline, :resolve, :cancel, :reopen]
+  for team in Team.all { attempts.extend([:offer(team), :assign(team)]) }
+  attempts
+}
+
 fn compare_from(real: Custody, model: Model, moves_left: Int) {
   expect real.holder == model.holder.name and real.is_open() == model.is_open
   expect real.stage == model.stage() and real.is_final() == model.is_final
   if moves_left == 0 { return }
-  var attempts: List<Attempt> = [:withdraw, :accept, :decline, :resolve, :cancel, :reopen]
-  for team in Team.all { attempts.extend([:offer(team), :assign(team)]) }
-  for attempt in attempts {
+  for attempt in every_attempt() {
     expect (real.obstacle(move_for(attempt)) is none) == model.allows(attempt)
     if not model.allows(attempt) { continue }
     var next = copy model

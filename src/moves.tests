@@ -2,9 +2,12 @@
 import tasks
 import test_tabs
 import server/scenarios { kill, start }
+import ./custody { Attempt, Model, Team, every_attempt }
 import ./lists
-import ./office { in_office }
+import ./office { Desk, Office, in_office }
 import ./people
+import ./requests
+import ./tally
 import ./teams
 
 with scenarios
@@ -160,5 +163,59 @@ test "an acceptance is saved once, even if the server crashes or its disk fails"
     _ = simulate(() => same_call.post_call(accepting))
     same_call.send(accepting)
     expect here.shown(id).holder == "Payroll" and here.shown(id).revision == 2
+  })
+}
+
+// ## The server against custody.tests' model
+// The proofs are about calls that return, so this is what would notice a panic.
+
+fn desk_of(here: Office, team: Team) -> Desk {
+  [here.facilities, here.payroll, here.computing][Int(team)]
+}
+
+fn name_of(team: Team) -> Text { ["Facilities", "Payroll", "Computing"][Int(team)] }
+
+// Has the right person make a move that the model allows.
+fn carry_out(here: Office, id: Str, model: Model, attempt: Attempt) {
+  holder = desk_of(here, model.holder).agent
+  other = desk_of(here, model.offered_to else model.holder).agent
+  seen = here.seen(id)
+  match attempt {
+    :offer(team) => holder.send(Server.moves.offer(id, seen, desk_of(here, team).id, "Yours"))
+    :withdraw => holder.send(Server.moves.withdraw(id, seen))
+    :accept => other.send(Server.moves.accept(id, seen))
+    :decline => other.send(Server.moves.decline(id, seen, "Not ours"))
+    :assign(team) => here.assign(id, desk_of(here, team))
+    :resolve => holder.send(Server.moves.resolve(id, seen, "Done"))
+    :cancel => here.ann.send(Server.moves.cancel(id, seen))
+    :reopen => here.ann.send(Server.moves.reopen(id, seen, "Again"))
+  }
+}
+
+fn compare_screens(here: Office, id: Str, model: Model) {
+  shown = here.shown(id)
+  expect shown.holder == name_of(model.holder) and shown.offered_to == model.offered_to.map(name_of)
+  expect desk_of(here, model.holder).agent.send(Server.requests.one(id)).summary == shown
+  own = here.ann.send(Server.lists.all(if model.is_open { :asked } else { :closed }, ""))
+  expect own.map(it => it.summary) == [shown] and own[0].route.last() == shown.holder
+  expect here.rita.send(Server.lists.all(:disputed, "")).is_empty() != model.is_disputed
+  holding = here.rita.send(Server.tally.by_team()).filter(it => it.holding > 0).map(it => it.team)
+  expect holding == if model.is_open { [shown.holder] } else { [] }
+}
+
+test "after any run of moves, everyone is shown the same holder" (picks: [u8; 12]) {
+  set_time_limit(120s)
+  in_office(here => {
+    id = here.ask()
+    var model = Model {}
+    for position, pick in picks {
+      // Nothing can follow a cancellation, so that's only tried last.
+      allowed = every_attempt()
+        .filter(it => model.allows(it) and (it is not :cancel or position == picks.size - 1))
+      attempt = allowed[Int(pick) % allowed.size]
+      carry_out(here, id, model, attempt)
+      model.apply(attempt)
+      compare_screens(here, id, model)
+    }
   })
 }
