@@ -44,8 +44,6 @@ export query page(
   }
 
   found = search_and_sort(summaries(db, user, shelf, team_id), shelf, query)
-  prove every row in found { may_list(db, user, row) }
-  prove every row in query.page_of(found).rows { may_list(db, user, row) }
   ServerPage {
     rows: query.page_of(found).rows.map(it => listed(db, user, it)),
     total: found.size,

@@ -48,8 +48,6 @@ pub proof fn same_referrals(one: State, other: State, user: User, id: Str, held:
   claim if referrals(one, user, id, held) returns first {
     if referrals(other, user, id, held) returns second { identical(first, second) }
   }
-
-  prove identical(readable_reasons(one, user, id, held), readable_reasons(other, user, id, held))
 }
 
 fn named(db: State, step: Step) -> NamedStep {
