@@ -13,11 +13,11 @@ The brief is silent on these. Each says what the app does today.
 1. An open request has exactly one owning team, even if an offer is withdrawn just as it's accepted.
 2. A request stays with its team until an agent of the team that it's offered to accepts it, or a referee assigns it.
 3. Only the team that has a request can offer it, withdraw the offer or resolve it. Only the team that it's offered to can answer.
-4. Offering a request to a team that already held or declined it sends it to the referee. No team gets a request back unless a referee says so.
+4. Offering a request to a team that already held or declined it sends it to the referee, where it stays until it's assigned or closed. No team gets a request back unless a referee says so.
 5. A referee's assignment can't be passed on, even if the request is resolved and then reopened.
 6. The asker always sees who holds their request, and never sees a private reason.
-7. Nobody sends, cancels or reopens a request in someone else's name, and nobody handles or referees their own.
-8. No request is deleted, and nothing in its trail or its conversation is rewritten.
+7. Nobody sends, cancels or reopens a request, or writes a message, in someone else's name or another team's, and nobody handles or referees their own.
+8. No request is deleted, and nothing in its trail or its conversation is rewritten. The trail only says what happened.
 9. Only an admin changes the teams, their agents and people's roles.
 
 | Person | Sees | Does |

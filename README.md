@@ -17,37 +17,67 @@ Nobody can handle their own request, so trying it takes at least two accounts. A
 
 ## What's proved
 
-`stet prove` shows that no mutation can break these. The server also checks them before it saves any change.
+`stet prove` shows that no mutation can break these, including one that's added later. The server also checks them before it saves any change (src/state.stet, src/rules.stet).
 
-- Every request has exactly one owning team, and that team exists.
+- Every request has exactly one owning team. That team exists, and so does any that it's on offer to.
 - A request only changes hands when an agent of the team that it's offered to accepts, or when a referee assigns one that's waiting for them.
-- Once a referee has assigned a request, it never changes hands again.
-- Only the holding team offers, withdraws or resolves, only the team that has the offer answers it, and only the asker cancels or reopens. The asker makes no other move.
+- An offer goes to the referee exactly when its team has already held or declined the request. The request then waits until it's assigned, resolved or canceled.
+- Once a referee has assigned a request, it's never offered and never changes hands again.
+- There's one offer at a time. A resolved request can only be reopened, and a canceled one stays canceled.
+- A request is sent in its asker's own name. Only the holding team offers, withdraws or resolves, only the team that has the offer answers it, and only the asker cancels or reopens. The asker makes no other move.
+- Each move adds one step to the trail, which truly says who made it, when, and where it left the request.
+- A message has its true author and time. It speaks for the asker, for the author's own team if that holds the request or has the offer, or for a referee while the request waits for one. The asker only speaks as the asker, and nobody replies to a closed request.
+- Each offer, decline and assignment is saved with a reason, and no reason is added at any other time. Sending, resolving and reopening each save a message.
 - No request, step of its trail, message or reason is ever removed or rewritten.
+- Only an admin changes a team or its agents.
 
-These are proved of the function that decides. That the queries and mutations use it rightly is only tested.
+These are proved of today's mutations (src/moves.stet, src/race.stet).
 
-- An offer goes to the referee exactly when its team has already held or declined the request. So only a referee can give a team such a request (`Custody.after`).
-- The asker can always fetch their own request (`access.request`).
-- The asker is never given a private reason, even if they're an agent or a referee (`access.reason`). The compiler checks that only this function and `access.messages` can open a private row.
+- A move from an out-of-date screen is refused. One that succeeds is the move that was asked for.
+- If a withdrawal and an acceptance of the same offer race, the first succeeds, the second is refused, and the request ends up with the winner's team.
+- `moves.make`, which every move goes through, never refuses an up-to-date move that NOTES.md allows.
+- Offering, declining and assigning put nothing in the conversation, where the asker would read it.
 
-The proofs take Stet's store on trust.
+These are proved of what the queries send (`requests.one`, `lists.all` and `lists.page`). src/visibility.stet says who may see what, apart from the code that decides it.
+
+- The asker can always open their request. Its screen, and its row in any list, are sent the name of the team that holds it.
+- A request opens for its asker, the agents of the teams on its trail, and the referees once it has circled, and for nobody else. The same goes for its messages (`access.messages`).
+- A team's lists open only for its agents, and the referees' only for referees. No list shows a request that its reader couldn't open.
+- A whole list misses none of an asker's requests, of those that a team holds or has on offer to it, or of those that wait for a referee. Searching, sorting and paging are only tested.
+- A private reason makes no difference to any reply, order or refusal, unless the reader is in one of its two teams, or is a referee and the request has circled. It never does for the asker, even if they're one of those.
+
+The compiler checks that no other query can reach a reason, that only `access.messages`, `access.reason` and the store's rules can open a private row, and that no change skips its proof.
+
+### Where the proofs stop
+
+- They take Stet's store and sign-in on trust, including that changes are made one at a time.
+- They're about calls that return, so they don't rule out a panic.
+- The rules are about changes. Of rows that an older build saved, a start only checks that the holding and offered teams exist.
+- They end at the server's reply, and say nothing of the page, of email or of timing.
+
+## What's only checked at run time
+
+Before it saves a change, the server checks that only an admin sets someone else's name, and that no two teams share a name.
 
 ## What's only tested
 
 `stet test` covers these, mostly by running the real page and server as several people.
 
-- That each permitted move is accepted. Every run of nine moves among three teams is compared with a plain model.
-- That of a withdrawal and an acceptance that race, exactly one succeeds and the other person is told why. Out-of-date screens, lost replies, crashes and restarts are tried too.
-- Which teams and referees see a request, and which of them read each reason.
-- That only admins change teams and roles. For teams, that's also checked on every change.
-- Everything on the page, including the drawing, the lists and the totals, and who gets which email.
+- That each of the store's rules refuses a bad change, since one that allowed too much would be proved too.
+- That moves work from end to end, with no panic. Every run of nine moves among three teams is compared with a plain model, and so are generated runs of twelve on the real server.
+- That whoever loses a race is told why. Lost replies, crashes and restarts are tried too.
+- That the other routes, such as the menu, the team picker and the totals, show outsiders nothing private.
+- That only admins change roles and accounts, or see email addresses.
+- That a request can't go to a team where nobody could work on it.
+- That a message or a reason is saved as it was typed, and is shown beside the right author or referral.
+- Everything on the page, including the drawing, the lists and the totals.
+- Who gets which email, and that it has only a line of news and a link.
 
 It hasn't been measured with a large history. A list reads all of its requests to show one page, and the referees' totals read every request.
 
 ## Reading the code
 
-Start at src/custody.stet, which says how a request moves. src/state.stet and src/rules.stet have the saved data and its rules, and src/access.stet says who may see and do what. The other files in src/ export what the screens in site/src/ call. site/src/ring.stet lays out the drawing.
+Start at src/custody.stet, which says how a request moves. src/state.stet and src/rules.stet have the saved data and its rules, and src/access.stet says who may see and do what. src/visibility.stet, src/privacy.stet and src/race.stet are only for proofs. The other files in src/ export what the screens in site/src/ call. site/src/ring.stet lays out the drawing.
 
 The page uses Stet's look, data tables, dialogs, menus, tabs, toasts, multi-select, avatars and icons. It leaves out these parts:
 
