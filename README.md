@@ -46,13 +46,14 @@ These are proved of what the queries send (`requests.one`, `lists.all` and `list
 - A whole list misses none of an asker's requests, of those that a team holds or has on offer to it, or of those that wait for a referee. Searching, sorting and paging are only tested.
 - A private reason makes no difference to any reply, order or refusal, unless the reader is in one of its two teams, or is a referee and the request has circled. It never does for the asker, even if they're one of those.
 
-The compiler checks that no other query can reach a reason, that only `access.messages`, `access.reason` and the store's rules can open a private row, and that no change skips its proof.
+The compiler checks that no other query calls `access.reason`, that only `access.messages`, `access.reason` and the store's rules can open a private row, and that no change skips its proof.
 
 ### Where the proofs stop
 
 - They take Stet's store and sign-in on trust, including that changes are made one at a time.
 - They're about calls that return, so they don't rule out a panic.
 - The rules are about changes. Of rows that an older build saved, a start only checks that the holding and offered teams exist.
+- That an offer or a circle can be answered, and is listed, assumes that it's the trail's latest step. The rules keep that true of every change.
 - They end at the server's reply, and say nothing of the page, of email or of timing.
 
 ## What's only checked at run time

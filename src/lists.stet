@@ -21,7 +21,9 @@ pub Listed is fields.Fields
 export query all(user: User, db: State, shelf: Shelf, team_id: Text) -> List<Listed> {
   claim succeeds == sees_shelf(db, user, shelf, team_id)
   claim if succeeds {
-    every row in result { may_list(db, user, row.summary) }
+    every row in result {
+      may_list(db, user, row.summary) and row.route.last() == row.summary.holder
+    }
   }
 
   claim if succeeds {
@@ -40,7 +42,9 @@ export query page(
 ) -> ServerPage<Listed> {
   claim succeeds == sees_shelf(db, user, shelf, team_id)
   claim if succeeds {
-    every row in result.rows { may_list(db, user, row.summary) }
+    every row in result.rows {
+      may_list(db, user, row.summary) and row.route.last() == row.summary.holder
+    }
   }
 
   found = search_and_sort(summaries(db, user, shelf, team_id), shelf, query)
@@ -107,6 +111,9 @@ fn listed(db: State, user: User, request: Summary) -> Listed {
   claim succeeds == (db.requests.row(request.id) is some(saved) and sees_request(db, user, saved))
   claim if succeeds { result.summary == request }
 
+  // A card names the holder by the end of its route.
+  claim if succeeds and request.is_current(db) { result.route.last() == request.holder }
+
   held = access.request(db, user, request.id).custody
   messages = access.messages(db, user, request.id)
   Listed {
@@ -122,8 +129,13 @@ fn listed(db: State, user: User, request: Summary) -> Listed {
 }
 
 fn holders(held: Custody) -> List<Text> {
+  claim result.last() == held.holder
+
   var ids = List<Text>()
-  for id in held.steps.map(step => copy step.holder) + [copy held.holder] {
+  with_repeats = held.steps.map(step => copy step.holder) + [copy held.holder]
+  for done, id in with_repeats {
+    invariant ids.last() == with_repeats[..done].last()
+
     if ids.last() != id { ids.push(id) }
   }
 
