@@ -1,0 +1,96 @@
+#!/usr/bin/env python3
+# Has one account pile up data on the built server, and checks that the screens still open promptly.
+import http.client
+import json
+import os
+import re
+import subprocess
+import threading
+import time
+from concurrent.futures import ThreadPoolExecutor
+from pathlib import Path
+
+PASSWORD = "a-long-password"
+LOG = Path("server.log")
+per_thread = threading.local()
+
+
+class Person:
+    def __init__(self, email):
+        self.cookie = ""
+        response, _ = self.post("account/sign_in", email=email, password=PASSWORD)
+        self.cookie = response.getheader("set-cookie").split(";")[0]
+        self.id = response.getheader("stet-signed-in")
+
+    def post(self, export, **arguments):
+        if not hasattr(per_thread, "connection"):
+            per_thread.connection = http.client.HTTPConnection("127.0.0.1", os.environ["PORT"], 60)
+        headers = {"content-type": "application/json", "cookie": self.cookie}
+        body = json.dumps(arguments, ensure_ascii=False).encode()
+        per_thread.connection.request("POST", f"/_calls/{export}", body, headers)
+        response = per_thread.connection.getresponse()
+        answer = response.read()
+        assert response.status == 200, f"{export} got {response.status}: {answer}"
+        return response, json.loads(answer)
+
+    def call(self, export, **arguments):
+        return self.post(export, **arguments)[1]
+
+    def repeat(self, times, export, **arguments):
+        with ThreadPoolExecutor(32) as pool:
+            list(pool.map(lambda _: self.call(export, **arguments), range(times)))
+
+    # Each of these reads takes under a tenth of a second on an idle machine.
+    def read(self, export, **arguments):
+        start = time.monotonic()
+        answer = self.call(export, **arguments)
+        seconds = time.monotonic() - start
+        assert seconds < 5, f"{export} took {seconds:.1f} s"
+        return answer
+
+
+def invite(admin, email):
+    admin.call("people/invite", name="Eve", email=email, role="member")
+    for _ in range(300):
+        if link := re.search(r"/reset#([\w.~-]+)", LOG.read_text()):
+            admin.call("reset/set_password", code=link[1], password=PASSWORD)
+            return Person(email)
+        time.sleep(0.1)
+    raise AssertionError("no invitation was mailed")
+
+
+def first_page(search=""):
+    return {"search": search, "filter": "", "sort": "", "page": 1, "page_size": 25}
+
+
+def check_long_conversation(asker, agent, team_id):
+    id = asker.call("requests/send", team_id=team_id, title="Help", text="Help", is_urgent=False)
+    asker.repeat(10_000, "conversation/reply", id=id, text="😀" * 4_000)
+
+    desk = agent.read("lists/page", shelf="held", team_id=team_id, query=first_page())
+    assert [row["summary"]["id"] for row in desk["rows"]] == [id]
+    assert asker.read("lists/all", shelf="asked", team_id="") == desk["rows"]
+    assert asker.read("requests/one", id=id)["summary"]["holder"] == "Facilities"
+
+
+def main():
+    settings = {"ADMIN_EMAIL": "admin@example.com", "ADMIN_PASSWORD": PASSWORD, "SMTP": "log"}
+    server = subprocess.Popen(
+        os.environ["PROGRAM"],
+        env=os.environ | settings | {"DATA": "data"},
+        stdout=subprocess.PIPE,
+        stderr=LOG.open("w"),
+    )
+    try:
+        assert server.stdout.readline().startswith(b"ready"), LOG.read_text()
+        admin = Person("admin@example.com")
+        asker = invite(admin, "eve@example.com")
+        team_id = admin.call("teams/add", details={"name": "Facilities", "remit": ""})
+        admin.call("teams/add_agent", id=team_id, user_id=admin.id)
+        check_long_conversation(asker, admin, team_id)
+    finally:
+        server.terminate()
+        server.wait()
+
+
+main()
