@@ -91,9 +91,14 @@ fn shelf_key(db: State, user: User, wanted: Shelf, team_id: Str) -> (Text, Text)
   }
 }
 
+pub const messages_per_page = 100
+
 // Whoever may see a request may read its whole conversation.
 pub fn messages(db: State, user: User, id: Str) -> List<Message> {
   claim succeeds == (db.requests.row(id) is some(saved) and sees_request(db, user, saved))
+
+  // Anyone can make a conversation as long as they like, so no query gets all of one.
+  claim if succeeds { result.size <= messages_per_page }
 
   // None of them is from another request.
   claim if succeeds {
