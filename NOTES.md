@@ -42,6 +42,7 @@ The brief is silent on these. Each says what the app does today.
 - Offering, declining and assigning each need a private reason. Resolving and reopening each need a message.
 - A move that's made from an out-of-date screen is refused, and the person is told what happened first.
 - While a request is open, the team that it's on offer to can reply too, and so can a referee while it waits for one.
+- A request's screen shows the latest 100 messages, and pages back through the rest.
 - Open requests are listed urgent first, and then oldest first. A request keeps its place in line when it changes teams.
 - A desk marks a request "Needs a reply" while its latest message is the asker's.
 - Email tells a team of new requests, offers, answers and the asker's replies, the referees of each circle, and the asker of each reply, hand-over, circle and resolution. It has a number and a link, and never a title, a message or a reason.

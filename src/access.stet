@@ -93,8 +93,16 @@ fn shelf_key(db: State, user: User, wanted: Shelf, team_id: Str) -> (Text, Text)
 
 pub const messages_per_page = 100
 
-// Whoever may see a request may read its whole conversation.
-pub fn messages(db: State, user: User, id: Str) -> List<Message> {
+// Whoever may see a request may read its conversation. This returns the latest `count` messages
+// with their ids, newest first. If `before` is a message's id, it starts from the one before that.
+pub fn messages(
+  db: State,
+  user: User,
+  id: Str,
+  count: Int,
+  before: Text? = none,
+) -> List<(Text, Message)> {
+  proved require count <= messages_per_page
   claim succeeds == (db.requests.row(id) is some(saved) and sees_request(db, user, saved))
 
   // Anyone can make a conversation as long as they like, so no query gets all of one.
@@ -102,18 +110,21 @@ pub fn messages(db: State, user: User, id: Str) -> List<Message> {
 
   // None of them is from another request.
   claim if succeeds {
-    every message in result {
-      any key: (Text, Text) {
-        key.0 == id
-          and db.messages.row(key) is some(row)
-          and row.read(private_rows.read_as(id)) == message
-      }
+    every found in result {
+      db.messages.row((id, found.0)) is some(row) and row.read(private_rows.read_as(id)) == found.1
     }
   }
 
   _ = request(db, user, id)
   reader = private_rows.read_as(id)
-  db.messages.all().under(id).values().filter_map(stored => copy stored.read(reader))
+  var walk = db.messages.all().under(id)
+  if before is some(message_id) { walk = walk.before((id, message_id)) }
+  rows = walk.reversed().limit(count).to_list()
+  prove every (key, stored) in rows {
+    key.0 == id and identical(db.messages.row(key), some(stored))
+  }
+
+  rows.filter_map(((key, stored)) => some((copy key.1, copy (try stored.read(reader)))))
 }
 
 // Returns the private reason for one of a request's steps, if it has one that the user may read.

@@ -8,7 +8,14 @@ import ./notices
 import ./state { Message, MessageKind, MessageText, State, Voice }
 
 // `on_behalf_of` is a team's name or "Referee", and is none for the asker.
-pub data Post { kind: MessageKind, author: Text, on_behalf_of: Text?, text: Text, time: Moment }
+pub data Post {
+  key id: Text,
+  kind: MessageKind,
+  author: Text,
+  on_behalf_of: Text?,
+  text: Text,
+  time: Moment,
+}
 
 export mutation reply(user: User, edit db: State, edit tx: Tx, id: Text, text: MessageText) {
   request = access.request(db, user, id)
@@ -22,8 +29,11 @@ export mutation reply(user: User, edit db: State, edit tx: Tx, id: Text, text: M
   notices.tell_of_reply(db, edit tx, id, request)
 }
 
-pub fn posts(db: State, user: User, id: Str) -> List<Post> {
-  access.messages(db, user, id).map(message => Post {
+// One page of the conversation, oldest first. It's the last page, unless `before` is a post's id.
+pub fn posts(db: State, user: User, id: Str, before: Text?) -> List<Post> {
+  newest_first = access.messages(db, user, id, access.messages_per_page, before)
+  newest_first.reversed().map(((message_id, message)) => Post {
+    id: message_id,
     kind: message.kind,
     author: account.name_of(db, message.author_id),
     on_behalf_of: match message.voice {

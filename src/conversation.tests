@@ -3,6 +3,7 @@ import server/scenarios { becomes_true }
 import ./moves
 import ./office { in_office }
 import ./requests
+import ./lists
 
 with scenarios
 
@@ -43,5 +44,33 @@ test "only those who have a part to play can reply, and only while the request i
 
     here.ann.send(Server.moves.cancel(id, here.seen(id)))
     expect here.ann.send(replying) fails e and e.message.contains("has been closed")
+  })
+}
+
+test "a long conversation is read a page at a time, and none of it is skipped" with test_tabs {
+  set_time_limit(120s)
+  in_office(here => {
+    id = here.ask()
+    var said: List<Text> = ["It won't open the door."]
+    for number in 1..=200 {
+      here.ann.send(Server.conversation.reply(id, "Reply {number}"))
+      said.push("Reply {number}")
+    }
+
+    tab = here.facilities.agent.open_tab("/requests/{id}")
+    expect tab.texts(css(".post p")) == said[101..] and not tab.is_visible("Latest messages")
+    tab.type("Reply", "I've read it all.")
+    tab.click("Earlier messages")
+    expect tab.texts(css(".post p")) == said[1..101]
+    tab.click("Earlier messages")
+    expect tab.texts(css(".post p")) == said[..1] and not tab.is_visible("Earlier messages")
+    tab.click("Latest messages")
+    expect tab.texts(css(".post p")) == said[101..]
+
+    // A reply that's sent from an earlier page is shown too, and so is it on the asker's card.
+    tab.click("Earlier messages")
+    tab.click("Send reply")
+    expect tab.texts(css(".post p")).last() == "I've read it all."
+    expect here.ann.send(Server.lists.all(:asked, ""))[0].reply == "I've read it all."
   })
 }

@@ -115,12 +115,12 @@ fn listed(db: State, user: User, request: Summary) -> Listed {
   claim if succeeds and request.is_current(db) { result.route.last() == request.holder }
 
   held = access.request(db, user, request.id).custody
-  messages = access.messages(db, user, request.id)
+  latest = access.messages(db, user, request.id, 1)
   Listed {
     summary: request,
     route: holders(held).map(id => db.team_name(id)),
     reason: access.reason(db, user, request.id, held.steps.size - 1),
-    reply: if messages.last() is some(last) and last.voice is not :asker {
+    reply: if latest.first() is some((_, last)) and last.voice is not :asker {
       last.text.first_chars(200)
     } else {
       none

@@ -30,14 +30,19 @@ fn outcome<T, E>(query: fn() -> T fails E) -> Outcome<T, E> {
   :replied(query() catch refusal { return :refused(refusal) })
 }
 
-pub fn request_keeps_secret(edit db: State, user: User, id: Text, secret: Secret) -> ProofOnly<Bool>
-    fails nothing {
+pub fn request_keeps_secret(
+  edit db: State,
+  user: User,
+  id: Text,
+  post_id: Text?,
+  secret: Secret,
+) -> ProofOnly<Bool> fails nothing {
   claim result
 
   spec may_read = sees_reason(db, user, secret.id, secret.position)
-  before = outcome(() => requests.one(user, db, id))
+  before = outcome(() => requests.one(user, db, id, post_id))
   secret.rewrite(edit db)
-  after = outcome(() => requests.one(user, db, id))
+  after = outcome(() => requests.one(user, db, id, post_id))
   proof {
     if not may_read and db.requests.row(id) is some(request) {
       trail.same_referrals(old db, db, user, id, request.custody)

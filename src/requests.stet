@@ -49,7 +49,8 @@ export mutation send(
   id
 }
 
-export query one(user: User, db: State, id: Text) -> Details {
+// `before` chooses the page of its conversation, as in `conversation.posts`.
+export query one(user: User, db: State, id: Text, before: Text? = none) -> Details {
   claim succeeds == (db.requests.row(id) is some(found) and sees_request(db, user, found))
   claim if succeeds { result.summary.id == id and result.summary.is_current(db) }
 
@@ -61,7 +62,7 @@ export query one(user: User, db: State, id: Text) -> Details {
   request = access.request(db, user, id)
   Details {
     summary: summarize(db, id, request),
-    posts: conversation.posts(db, user, id),
+    posts: conversation.posts(db, user, id, before),
     referrals: trail.referrals(db, user, id, request.custody),
     may_reply: access.voice(db, user, request) is not none,
     must_stand_aside: access.must_stand_aside(db, user, request),

@@ -8,8 +8,8 @@ import ./status { Ago, StatusBadge, UrgentBadge, tone }
 import ./thread { Thread }
 import ./trail_panel { TrailPanel }
 
-view RequestScreen(id: Text) at "/requests/{id}" in Shell {
-  live details = await Server.requests.one(id)
+view RequestScreen(id: Text, edit before: Text? = none) at "/requests/{id}" in Shell {
+  live details = await Server.requests.one(id, @before)
   live request = @details.summary
 
   <title>"#{@request.number} {@request.title}"</title>
@@ -28,7 +28,7 @@ view RequestScreen(id: Text) at "/requests/{id}" in Shell {
     <p class="alert">"This is your own request, so a colleague has to handle it."</p>
   }
   <div class="request-columns">
-    <Thread id={id} posts={@details.posts} may_reply={@details.may_reply}/>
+    <Thread id={id} posts={@details.posts} may_reply={@details.may_reply} before={edit @before}/>
     <TrailPanel referrals={@details.referrals} holder={@request.holder}/>
   </div>
 }

@@ -4,15 +4,23 @@ import ../../src/conversation { Post }
 import ./layout { LongField }
 import ./status { Ago }
 
-pub view Thread(id: Str, posts: [Post], may_reply: Bool) {
-  <section class="stack thread" aria-label="Conversation">
+// `posts` is the page that ends just before the post whose id is `before`, or else the last page.
+pub view Thread(id: Str, posts: [Post], may_reply: Bool, edit before: Text?) {
+  <section class="stack thread" aria-label="Conversation" tabindex="-1">
     <h2>"Conversation"</h2>
-    for i, post in posts key i { <PostCard post={post}/> }
+    if posts.first() is some(first) and first.kind is not :question {
+      <button on.click={@before = first.id}>"Earlier messages"</button>
+    }
+    for post in posts { <PostCard post={post}/> }
+    if @before is not none {
+      <button on.click={@before = none}>"Latest messages"</button>
+    }
     if may_reply {
       <form
         on.submit={
           await Server.conversation.reply(id, form)
           form.reset()
+          @before = none
         }
       >
         <LongField label="Reply" name="text"/>
