@@ -73,6 +73,18 @@ def check_long_conversation(asker, agent, team_id):
     assert asker.read("requests/one", id=id)["summary"]["holder"] == "Facilities"
 
 
+def check_long_search(asker, team_id):
+    title = "".join(chr(ord("一") + i) for i in range(100))
+    asker.repeat(5_000, "requests/send", team_id=team_id, title=title, text="Help", is_urgent=False)
+
+    # Every word is in every title, so no row is ruled out early.
+    words = [title[start:end] for start in range(100) for end in range(start + 1, 101)]
+    found = asker.read("lists/page", shelf="asked", team_id="", query=first_page(" ".join(words)))
+    assert found["total"] == 5_000
+    found = asker.read("lists/page", shelf="asked", team_id="", query=first_page("e" * 1_900_000))
+    assert found["total"] == 0
+
+
 def main():
     settings = {"ADMIN_EMAIL": "admin@example.com", "ADMIN_PASSWORD": PASSWORD, "SMTP": "log"}
     server = subprocess.Popen(
@@ -88,6 +100,7 @@ def main():
         team_id = admin.call("teams/add", details={"name": "Facilities", "remit": ""})
         admin.call("teams/add_agent", id=team_id, user_id=admin.id)
         check_long_conversation(asker, admin, team_id)
+        check_long_search(asker, team_id)
     finally:
         server.terminate()
         server.wait()
