@@ -17,6 +17,11 @@ pub data Listed { summary: Summary, route: List<Text>, reason: Text?, reply: Tex
 
 pub Listed is fields.Fields
 
+// Each word of a search is compared with every row. This has room for a title and an asker's name.
+const max_search_length = 250
+
+type Search = Text where it.char_count() <= max_search_length
+
 // A whole shelf, with the most pressing first. `team_id` only matters for a team's shelves.
 export query all(user: User, db: State, shelf: Shelf, team_id: Text) -> List<Listed> {
   claim succeeds == sees_shelf(db, user, shelf, team_id)
@@ -83,8 +88,7 @@ fn summaries(db: State, user: User, shelf: Shelf, team_id: Str) -> List<Summary>
 fn search_and_sort(rows: [Summary], shelf: Shelf, query: Query) -> List<Summary> {
   claim every row in result { rows.has(row) }
 
-  words = query.search_words()
-  var found = rows.filter(it => matches(it, words))
+  var found = matching(rows, query.search)
   order = query.order(if shelf is :held { "priority" } else { "-moved_at" })
   match order.field {
     "title" => found.sort_by(it => text_search.fold(it.title))
@@ -100,6 +104,11 @@ fn search_and_sort(rows: [Summary], shelf: Shelf, query: Query) -> List<Summary>
 
 // A request keeps its place in line when it changes teams.
 fn priority(request: Summary) -> (Bool, Int) { (not request.is_urgent, request.number) }
+
+fn matching(rows: [Summary], search: Search) -> List<Summary> {
+  words = Query { search }.search_words()
+  rows.filter(it => matches(it, words))
+}
 
 fn matches(request: Summary, words: [Text]) -> Bool {
   words.all(word => {
