@@ -44,6 +44,7 @@ The brief is silent on these. Each says what the app does today.
 - While a request is open, the team that it's on offer to can reply too, and so can a referee while it waits for one.
 - A request's screen shows the latest 100 messages, and pages back through the rest.
 - Open requests are listed urgent first, and then oldest first. A request keeps its place in line when it changes teams.
+- A search finds the requests that have all its words in their number, title, asker or team. Only its first 500 bytes count, which is more than any title has.
 - A desk marks a request "Needs a reply" while its latest message is the asker's.
 - Email tells a team of new requests, offers, answers and the asker's replies, the referees of each circle, and the asker of each reply, hand-over, circle and resolution. It has a number and a link, and never a title, a message or a reason.
 - People can change their own name. A trail shows people and teams by the names that they have now.

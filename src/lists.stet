@@ -17,10 +17,10 @@ pub data Listed { summary: Summary, route: List<Text>, reason: Text?, reply: Tex
 
 pub Listed is fields.Fields
 
-// Each word of a search is compared with every row. This has room for a title and an asker's name.
-const max_search_length = 250
+// Each word of a search is compared with every row. This has room for any title.
+const max_search_bytes = 500
 
-type Search = Text where it.char_count() <= max_search_length
+type Search = Text where it.size <= max_search_bytes
 
 // A whole shelf, with the most pressing first. `team_id` only matters for a team's shelves.
 export query all(user: User, db: State, shelf: Shelf, team_id: Text) -> List<Listed> {
@@ -88,7 +88,7 @@ fn summaries(db: State, user: User, shelf: Shelf, team_id: Str) -> List<Summary>
 fn search_and_sort(rows: [Summary], shelf: Shelf, query: Query) -> List<Summary> {
   claim every row in result { rows.has(row) }
 
-  var found = matching(rows, query.search)
+  var found = matching(rows, query.search.first_bytes(max_search_bytes))
   order = query.order(if shelf is :held { "priority" } else { "-moved_at" })
   match order.field {
     "title" => found.sort_by(it => text_search.fold(it.title))
@@ -110,10 +110,11 @@ fn matching(rows: [Summary], search: Search) -> List<Summary> {
   rows.filter(it => matches(it, words))
 }
 
+// `words` have already been folded.
 fn matches(request: Summary, words: [Text]) -> Bool {
-  words.all(word => {
-    text_search.contains("#{request.number} {request.title} {request.asker} {request.holder}", word)
-  })
+  if words.is_empty() { return true }
+  text = text_search.fold("#{request.number} {request.title} {request.asker} {request.holder}")
+  words.all(word => text.contains(word))
 }
 
 fn listed(db: State, user: User, request: Summary) -> Listed {

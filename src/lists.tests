@@ -38,6 +38,20 @@ test "a shelf is sorted and paged as a whole" {
   })
 }
 
+test "a search needs all of its words, in any order, case or accent" {
+  in_office(here => {
+    longest = "É".repeat(100)
+    for title in ["Café door", "Office door", copy longest] { _ = here.ask(title) }
+    (search, wanted) = each(
+      ("DOOR cafe", "Café door"),
+      ("ÓFFICE", "Office door"),
+      ("{longest} ann facilities #3", copy longest),
+    )
+    found = here.ann.send(Server.lists.page(:asked, "", Query { search }))
+    expect found.rows.map(it => it.summary.title) == [wanted]
+  })
+}
+
 test "a team's shelves are for its agents, and the referees' are for referees" {
   in_office(here => {
     for shelf in [Shelf.offered, Shelf.held, Shelf.handled, Shelf.disputed, Shelf.settled] {
