@@ -1,8 +1,12 @@
 import test_tabs { css }
+import server/backend { fake_user }
+import server/private_rows { Private }
 import server/scenarios { TestClient, becomes_true }
+import ./custody { played }
 import ./moves
 import ./office { in_office, new_desk }
 import ./requests
+import ./state { Agent, Reason, Request, Team }
 import ./teams
 
 with scenarios
@@ -83,4 +87,30 @@ test "the page draws a circle, lists it, and follows the referee's assignment" w
     expect becomes_true(2s, () => tab.texts(css(".node.holds .name")) == ["Payroll"])
     expect tab.texts(css(".arrow.assigned")) == ["4"]
   })
+}
+
+// Nothing limits how often an offer is made and withdrawn.
+test "a very long trail is shown within the time that the server allows a call" {
+  set_time_limit(30s)
+  var db = State {}, steps = List<Step>()
+  for id in ["a", "b"] { db.teams.insert(id, Team { name: id, remit: "" }) }
+  db.agents.insert(("a", "fay"), Agent { since: Moment.epoch() })
+  for _ in 0..15_000 {
+    db.reasons.insert(("1", steps.size), Private("1", Reason { text: "Yours" }))
+    steps.extend(played([:offer("b"), :withdraw]).steps)
+  }
+
+  db.requests.insert("1", Request {
+    number: 1,
+    asker_id: "ann",
+    title: "Help",
+    is_urgent: false,
+    sent_at: Moment.epoch(),
+    custody: Custody { holder: "a", steps },
+  })
+
+  reader = each("ann", "fay")
+  shown = requests.one(fake_user(reader), db, "1").referrals
+  expect shown.size == 15_000
+  expect shown.all(it => (it.made.reason is none) == (reader == "ann"))
 }
