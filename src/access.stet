@@ -135,13 +135,18 @@ pub fn reason(db: State, user: User, id: Str, position: Int) -> Text? {
     db.reasons.row((id, position)) is some(row) and row.read(private_rows.read_as(id))?.text == text
   }
 
-  saved = try db.requests.get(id)
-  step = try saved.custody.steps.get(position)
-  (from, to) = step.teams()
-  is_party = is_agent(db, user, from) or is_agent(db, user, to) or referees(user, saved)
-  if saved.asker_id == user.id or not is_party { return none }
+  // This is called for each step of a trail, so it mustn't copy the request, as `get` would.
+  may_read = try db.requests.read(id, saved => may_read_reason(db, user, saved, position))
+  if not may_read { return none }
   stored = try db.reasons.get((id, position))
   stored.read(private_rows.read_as(id))?.text
+}
+
+fn may_read_reason(db: State, user: User, saved: Request, position: Int) -> Bool {
+  step = saved.custody.steps.get(position) else return false
+  (from, to) = step.teams()
+  saved.asker_id != user.id
+    and (is_agent(db, user, from) or is_agent(db, user, to) or referees(user, saved))
 }
 
 // ## Acting
