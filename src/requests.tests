@@ -127,6 +127,28 @@ test "a dialog that a teammate has overtaken saves nothing, and keeps its typing
   })
 }
 
+// A dialog hears a click outside it as the same event.
+test "a stray Escape doesn't throw away what's been typed in a dialog" with test_tabs {
+  in_office(here => {
+    tab = here.facilities.agent.open_tab("/requests/{here.ask()}")
+    (button, field) =
+      each(("Resolve", "What was done?"), ("Offer to another team", "Private reason"))
+    tab.click(button)
+    tab.press("escape")
+    expect tab.count(css("dialog")) == 0
+
+    tab.click(button)
+    tab.type(field, "Ten minutes' work")
+    tab.press("escape")
+    expect tab.count(css("dialog textarea")) == 1
+    tab.click("Keep writing")
+    expect tab.value(field) == "Ten minutes' work"
+    tab.press("escape")
+    tab.click("Discard it")
+    expect tab.count(css("dialog")) == 0
+  })
+}
+
 test "an offer is made once, whatever the network does" with test_tabs {
   in_office(here => {
     id = here.ask()
