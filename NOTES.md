@@ -41,6 +41,7 @@ The brief is silent on these. Each says what the app does today.
 - A referee may pick any team, including the one that holds the request and one that has never seen it.
 - Offering, declining and assigning each need a private reason. Resolving and reopening each need a message.
 - A move that's made from an out-of-date screen is refused, and the person is told what happened first.
+- Once something has been entered in a dialog, Escape or a click outside asks before discarding it. Its Cancel button doesn't ask.
 - While a request is open, the team that it's on offer to can reply too, and so can a referee while it waits for one.
 - A request's screen shows the latest 100 messages, and pages back through the rest.
 - Open requests are listed urgent first, and then oldest first. A request keeps its place in line when it changes teams.

@@ -1,10 +1,9 @@
 // The moves that need a few words, or a choice of team.
 import calls { Seen }
-import widgets/dialog { Dialog }
 import ../../src/directory { Choice, Turn }
 import ../../src/moves
 import ../../src/requests { Action, Details }
-import ./layout { DialogButtons, LongField }
+import ./layout { DialogButtons, FormDialog, LongField }
 import ./team_picker { TeamPicker }
 
 // The decision starts when a dialog opens. A change from before then is often what brought the
@@ -29,7 +28,7 @@ view OfferDialog(details: Details, seen: Seen<Int>, on.close) {
   live others = (@choices else []).filter(team => team.turn is not :holds).map(as_offer)
   live repeated = @others.first_where(team => team.id == @picked_id and team.turn is not :untried)
 
-  <Dialog aria-label="Offer this request" on.close={on.close()}>
+  <FormDialog label="Offer this request" on.close={on.close()}>
     <form
       on.submit={
         await Server.moves.offer(details.summary.id, seen, form)
@@ -54,7 +53,7 @@ view OfferDialog(details: Details, seen: Seen<Int>, on.close) {
         on.cancel={on.close()}
       />
     </form>
-  </Dialog>
+  </FormDialog>
 }
 
 // An offer that would make a circle goes to the referee, so its team needs no agent.
@@ -65,7 +64,7 @@ fn as_offer(team: Choice) -> Choice {
 view AssignDialog(details: Details, seen: Seen<Int>, on.close) {
   live choices = Server.directory.teams_for(details.summary.id)
 
-  <Dialog aria-label="Settle this request" on.close={on.close()}>
+  <FormDialog label="Settle this request" on.close={on.close()}>
     <form
       on.submit={
         await Server.moves.assign(details.summary.id, seen, form)
@@ -82,11 +81,11 @@ view AssignDialog(details: Details, seen: Seen<Int>, on.close) {
       <ReasonField/>
       <DialogButtons label="Assign for good" on.cancel={on.close()}/>
     </form>
-  </Dialog>
+  </FormDialog>
 }
 
 view DeclineDialog(id: Str, seen: Seen<Int>, on.close) {
-  <Dialog aria-label="Decline this offer" on.close={on.close()}>
+  <FormDialog label="Decline this offer" on.close={on.close()}>
     <form
       on.submit={
         await Server.moves.decline(id, seen, form)
@@ -100,11 +99,11 @@ view DeclineDialog(id: Str, seen: Seen<Int>, on.close) {
       <ReasonField/>
       <DialogButtons label="Decline it" on.cancel={on.close()}/>
     </form>
-  </Dialog>
+  </FormDialog>
 }
 
 view ResolveDialog(id: Str, seen: Seen<Int>, on.close) {
-  <Dialog aria-label="Resolve this request" on.close={on.close()}>
+  <FormDialog label="Resolve this request" on.close={on.close()}>
     <form
       on.submit={
         await Server.moves.resolve(id, seen, form)
@@ -115,11 +114,11 @@ view ResolveDialog(id: Str, seen: Seen<Int>, on.close) {
       <LongField label="What was done?" name="text" autofocus/>
       <DialogButtons label="Mark as resolved" on.cancel={on.close()}/>
     </form>
-  </Dialog>
+  </FormDialog>
 }
 
 view ReopenDialog(id: Str, seen: Seen<Int>, on.close) {
-  <Dialog aria-label="Reopen this request" on.close={on.close()}>
+  <FormDialog label="Reopen this request" on.close={on.close()}>
     <form
       on.submit={
         await Server.moves.reopen(id, seen, form)
@@ -132,7 +131,7 @@ view ReopenDialog(id: Str, seen: Seen<Int>, on.close) {
       <LongField label="What's still wrong?" name="text" autofocus/>
       <DialogButtons label="Reopen it" on.cancel={on.close()}/>
     </form>
-  </Dialog>
+  </FormDialog>
 }
 
 view ReasonField() {

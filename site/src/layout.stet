@@ -41,6 +41,28 @@ pub view LongField(label: Str, ...textarea) {
   <div><label>{label} <textarea required ...></textarea></label></div>
 }
 
+// Escape or a click outside may be a slip, so this asks before it throws away any typing.
+pub view FormDialog(label: Str, on.close, children: view()) {
+  var has_typing = false
+
+  <dialog.Dialog
+    aria-label={label}
+    on.input={@has_typing = true}
+    on.close={if not @has_typing or await confirm_discard() { await on.close() }}
+  >
+    children()
+  </dialog.Dialog>
+}
+
+fn confirm_discard() -> Bool {
+  await dialog.confirm(
+    "Discard what you've entered?",
+    accept: "Discard it",
+    decline: "Keep writing",
+    is_destructive: true,
+  )
+}
+
 // The end of a form that's in a dialog.
 pub view DialogButtons(label: Str, on.cancel) {
   <footer>

@@ -1,12 +1,12 @@
 // The admins' list of accounts. For anyone else the query is refused, and they get the error page.
 import icons { Icon }
 import extra/data_table
-import widgets/dialog { Dialog }
+import widgets/dialog
 import widgets/menus { Menu, MenuItem }
 import widgets/toasts
 import ../../src/people { Person }
 import ../../src/roles { Role }
-import ./layout { DialogButtons, Field }
+import ./layout { DialogButtons, Field, FormDialog }
 import ./shell { Shell }
 
 view PeopleScreen() at "/people" in Shell {
@@ -88,7 +88,7 @@ view PersonMenu(person: Person) {
 }
 
 view InviteDialog(on.close) {
-  <Dialog aria-label="Send an invitation" on.close={on.close()}>
+  <FormDialog label="Send an invitation" on.close={on.close()}>
     <form
       on.submit={
         await Server.people.invite(form)
@@ -108,5 +108,5 @@ view InviteDialog(on.close) {
       <p class="muted">"An admin can demote or disable any other admin, including you."</p>
       <DialogButtons label="Invite" on.cancel={on.close()}/>
     </form>
-  </Dialog>
+  </FormDialog>
 }

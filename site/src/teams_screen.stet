@@ -3,10 +3,9 @@ import editing { Draft }
 import icons { Icon }
 import text_search
 import widgets/combobox { MultiSelect, Option }
-import widgets/dialog { Dialog }
 import ../../src/people { Person }
 import ../../src/teams { ManagedTeam }
-import ./layout { DialogButtons, Field }
+import ./layout { DialogButtons, Field, FormDialog }
 import ./shell { Shell }
 
 view TeamsScreen() at "/teams" in Shell {
@@ -90,7 +89,7 @@ view AgentPicker(team: ManagedTeam, everyone: [Person]) {
 }
 
 view NewTeamDialog(on.close) {
-  <Dialog aria-label="Add a team" on.close={on.close()}>
+  <FormDialog label="Add a team" on.close={on.close()}>
     <form
       on.submit={
         _ = await Server.teams.add(form)
@@ -102,13 +101,13 @@ view NewTeamDialog(on.close) {
       <Field label="What it handles" name="remit" placeholder="Desks, doors, heating and parking"/>
       <DialogButtons label="Add team" on.cancel={on.close()}/>
     </form>
-  </Dialog>
+  </FormDialog>
 }
 
 view TeamEditor(team: ManagedTeam, on.close) {
   var draft = Draft.of(team.details)
 
-  <Dialog aria-label="Edit the team" on.close={on.close()}>
+  <FormDialog label="Edit the team" on.close={on.close()}>
     <form
       edits={edit @draft}
       key={team.id}
@@ -122,5 +121,5 @@ view TeamEditor(team: ManagedTeam, on.close) {
       <Field label="What it handles" value={edit @draft.remit}/>
       <DialogButtons label="Save" on.cancel={on.close()}/>
     </form>
-  </Dialog>
+  </FormDialog>
 }
