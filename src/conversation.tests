@@ -2,6 +2,7 @@ import test_tabs { css }
 import server/scenarios { becomes_true }
 import ./moves
 import ./office { in_office }
+import ./people { invited }
 import ./requests
 import ./lists
 
@@ -72,5 +73,22 @@ test "a long conversation is read a page at a time, and none of it is skipped" w
     tab.click("Send reply")
     expect tab.texts(css(".post p")).last() == "I've read it all."
     expect here.ann.send(Server.lists.all(:asked, ""))[0].reply == "I've read it all."
+  })
+}
+
+test "the note under a reply names everyone who may come to read it" with test_tabs {
+  in_office(here => {
+    id = here.ask()
+    note = here.ann.open_tab("/requests/{id}").texts(css(".thread form small")).join("")
+    here.go_in_circle(id)
+    (person, kind) = each(
+      (here.ann, "asker"),
+      (here.facilities.agent, "team on the trail"),
+      (here.rita, "referees"),
+      (here.admin, "admins"),
+      (invited("bo").0, "colleagues"),
+    )
+    can_read = person.post_call(Server.requests.one(id)).status() == 200
+    expect note.contains(kind) == can_read
   })
 }
