@@ -25,7 +25,9 @@ pub view Thread(id: Str, posts: [Post], may_reply: Bool, edit before: Text?) {
       >
         <LongField label="Reply" name="text"/>
         <div class="row">
-          <small class="muted">"The asker and every team on the trail can read this."</small>
+          <small class="muted">
+            "The asker and every team on the trail can read this. So can the referees and admins, if it goes in a circle."
+          </small>
           <button class="end">"Send reply"</button>
         </div>
       </form>
