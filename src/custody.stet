@@ -105,6 +105,7 @@ table obstacles(move: Move, stage: Stage, is_final: Bool) -> Str? {
 // Returns the custody as it is once `move` has been made.
 pub fn Custody.after(self, move: Move, user_id: Str, time: Moment) -> Custody {
   require @obstacle(move) is none
+  claim never panics
 
   // A request stays with its team until another accepts it, or a referee assigns it.
   claim match move {

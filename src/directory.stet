@@ -41,7 +41,9 @@ pub fn check_available(db: State, team_id: Str, asker_id: Str) {
 
 // Nobody handles their own request, so the team needs an agent besides the asker.
 pub fn can_serve(db: State, team_id: Str, asker_id: Str) -> Bool {
-  claim if any agent: Text { db.agents.has((team_id, agent)) and agent != asker_id } { result }
+  claim result == any agent: Text { db.agents.has((team_id, agent)) and agent != asker_id }
 
-  db.agents_of(team_id).any(id => id != asker_id)
+  agents = db.agents_of(team_id)
+  prove every id in agents { db.agents.has((team_id, id)) }
+  agents.any(id => id != asker_id)
 }

@@ -137,6 +137,11 @@ fn make(edit db: State, edit tx: Tx, user: User, id: Str, seen: Seen<Int>, move:
     succeeds
   }
 
+  // A request doesn't go to a team that's empty, or has only its asker.
+  claim if succeeds and move is :offer(team) | :assign(team) and result.stage is not :with_referee {
+    (old db).requests.row(id) is some(was) and is_staffed(old db, team, was)
+  }
+
   request = access.request(db, user, id)
 
   // This comes before the other refusals, since "you're too late" explains more than they would.

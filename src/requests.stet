@@ -32,6 +32,10 @@ export mutation send(
   text: MessageText,
   is_urgent: Bool,
 ) -> Text {
+  claim if succeeds {
+    any agent: Text { (old db).agents.has((team_id, agent)) and agent != user.id }
+  }
+
   directory.check_available(db, team_id, user.id)
   id = tx.new_id()
   request = Request {

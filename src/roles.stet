@@ -9,6 +9,10 @@ pub table Role.rank(self) -> Int {
   :admin   => 5
 }
 
+// The rules and the access claims compare ranks too, so they'd share a mistake here. A new account
+// has rank 0.
+claim 0 == Role.member.rank() and 0 < Role.referee.rank() < Role.admin.rank()
+
 pub fn with_rank(rank: Int) -> Role {
   Role.all.filter(role => role.rank() <= rank).max_by(role => role.rank()) else :member
 }

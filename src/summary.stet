@@ -23,11 +23,19 @@ pub data Summary {
 
 pub Summary is fields.Fields
 
-// Whether this names the team that holds its request now, and has the revision that a move needs.
+// Whether this says who holds its request now and how it stands, and has the revision that a move
+// needs.
 pub spec fn Summary.is_current(self, db: State) -> Bool {
   db.requests.row(@id) is some(request)
     and db.teams.row(request.custody.holder)?.name == @holder
     and request.custody.steps.size == @revision
+    and match request.custody.stage {
+      :working => @status is :working | :assigned
+      :offered(team) => @status is :offered and db.teams.row(team)?.name == @offered_to
+      :with_referee => @status is :with_referee
+      :resolved => @status is :resolved
+      :canceled => @status is :canceled
+    }
 }
 
 pub fn summarize(db: State, id: Str, request: Request) -> Summary {
