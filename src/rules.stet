@@ -39,6 +39,16 @@ pub fn is_true_to_trail(before: Custody, after: Custody) -> Bool {
   }
 }
 
+// The claims that an offer or a circle is listed, and can be answered, assume this.
+pub fn waits_on_latest_step(held: Custody) -> Bool {
+  latest = held.steps.last()?.event
+  match held.stage {
+    :offered(team) => latest == :offered(team)
+    :with_referee => latest is some(:circled(_))
+    :working | :resolved | :canceled => true
+  }
+}
+
 pub fn moves_by_consent(db: State, before: Custody, after: Custody, author: Author) -> Bool {
   if after.holder == before.holder { return true }
   match before.stage {

@@ -205,6 +205,13 @@ test "every offer is to a team that exists" {
   expect forced([], "a", :offered("nobody"), "a") == "every offer is to a team that exists"
 }
 
+test "an offer or a circle that's waiting is its trail's latest step" {
+  held = each(played([:offer("b")]), played(circle))
+  expect waits_on_latest_step(held)
+  expect not waits_on_latest_step(Custody { ..held, steps: [] })
+  expect not waits_on_latest_step(Custody { ..held, stage: :offered("c") })
+}
+
 // ## Messages
 
 fn message_by(author_id: Str, kind: MessageKind, voice: Voice) -> Message {

@@ -126,7 +126,9 @@ pub State is saved_state.Stored {
     is_admin = tx.role >= Role.admin.rank()
 
     only_own_name = names.all_changes(before.names, (member_id, _, _) => member_id == tx.user_id)
-    tx.guard_rule("only an admin can set someone else's name", only_own_name or is_admin)
+    kept_names =
+      tx.keeps_rule("only an admin can set someone else's name", only_own_name or is_admin)
+    proved require kept_names
 
     teams_by_admin = teams.all_changes(before.teams, (_, _, _) => is_admin)
       and agents.all_changes(before.agents, (_, _, _) => is_admin)
@@ -236,6 +238,17 @@ pub State is saved_state.Stored {
     )
     kept_are_real = checks.keeps_rule("every offer is to a team that exists", are_real)
     proved require kept_are_real
+
+    are_answerable = requests.all_new_values(
+      before.requests,
+      request => request.custody,
+      rules.waits_on_latest_step,
+    )
+    kept_are_answerable = checks.keeps_rule(
+      "an offer or a circle that's waiting is its trail's latest step",
+      are_answerable,
+    )
+    proved require kept_are_answerable
   }
 }
 
