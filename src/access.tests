@@ -1,6 +1,7 @@
 import calls { Seen }
 import extra/data_table { Query }
 import server/access_test { Customer }
+import server/request_search
 import server/scenarios { TestClient, anonymous }
 import server/two_worlds
 import ./account { joined, signed_in }
@@ -111,6 +112,12 @@ test "only the referees and those involved can tell that a request has circled" 
         and e.kind is :signed_out
     }
   })
+}
+
+// The proofs don't rule out a panic. Each seed takes a minute, so this has just one.
+test "no generated call gets a 500 or breaks a rule" with scenarios {
+  set_time_limit(10m)
+  request_search.run(play, 1, set_up_users)
 }
 
 const only_for_admins = "/_calls/people/* /_calls/teams/*"
