@@ -1,12 +1,19 @@
 # Notes
 
 ## Open questions
-The brief is silent on these. Each says what the app does today.
+The brief is silent on these. Each says what the app does today. Please settle the first three before a release.
 
+- **May two people have the same name?** Yes, and only admins see addresses. So a stranger can join under a colleague's name and ask Payroll to change "my" bank details, and Payroll can't tell. Someone can also rename themselves on old trails. The alternatives are to show agents the asker's address, or to have only admins set names.
+- **How much may one account send?** Any amount, and nothing can be deleted. A script filled a 512 MB server in about 30 seconds, after which other people's new requests were refused. Each of its replies also mailed the whole team. The alternatives are a daily quota, and joining by invitation only.
+- **Should a team go on reading a request that it no longer has a part in?** It does, including what's written later. So a pay dispute that's offered to Facilities by mistake, and withdrawn at once, stays open to them for good. The alternative is to show them only what was written until then.
 - **Who is a private reason private from?** From everyone but the two teams in that referral, and the referees once the request has reached them. The asker never reads it.
 - **What if the asker is also an agent or a referee?** On their own request they're only the asker. So an office needs two referees, or the only one's own circular request waits, with its team, until that team resolves it or a second referee is named.
 - **May a referee rule on a request that their own team has handled?** Yes, since a small office may have nobody else. The trail names whoever ruled.
-- **What if a team never answers an offer?** Offers don't expire. The request stays with the team that has it, which can withdraw the offer and try another.
+- **What if a team never answers an offer?** Offers don't expire. The request stays with the team that has it, which can withdraw the offer and try another. So a team that ignores every offer is never brought before a referee. The alternative is to count a few days' silence as declining.
+- **Should a circle go back to the referee if it's resolved before the ruling, and then reopened?** It doesn't. It stays with its team, and the referees see it under Settled. Only that team can send it to them again, and the asker can't.
+- **Does someone who has only been invited count as an agent or a referee?** Yes. So a request can be sent, or assigned for good, to a team in which nobody can sign in yet, and the admins get no warning. The alternative is to count them once they've accepted.
+- **May an agent of both teams accept their own offer?** Yes. The alternative is to require a second person.
+- **If a team that's weighing an offer asks a question, is it mailed the answer?** No, and nor is a referee. The asker's replies are only mailed to the team that holds the request.
 - **Who may join?** Anyone who can reach the app and confirm an email address. They get no team and no role. share/joining.stet can make it by invitation only.
 
 ## Rules that always hold
@@ -36,7 +43,6 @@ The brief is silent on these. Each says what the app does today.
 - A reopened request goes back to the team that resolved it, with its trail. A canceled one can't be reopened.
 - A request can only be sent, offered or assigned to a team that has an agent besides the asker. A circular offer goes to the referee either way.
 - To retire a team, take out its agents. It keeps any requests that it holds, and the Teams screen warns of those.
-- A team goes on seeing a request after passing it on or declining it, and after an offer to it is withdrawn.
 - Requests are numbered from 1 across the office, so a number shows how many came before it.
 - A referee may pick any team, including the one that holds the request and one that has never seen it.
 - Offering, declining and assigning each need a private reason. Resolving and reopening each need a message.

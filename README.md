@@ -24,41 +24,43 @@ Nobody can handle their own request, so trying it takes at least two accounts. A
 - An offer goes to the referee exactly when its team has already held or declined the request. The request then waits until it's assigned, resolved or canceled.
 - Once a referee has assigned a request, it's never offered and never changes hands again.
 - There's one offer at a time. A resolved request can only be reopened, and a canceled one stays canceled.
-- A request is sent in its asker's own name. Only the holding team offers, withdraws or resolves, only the team that has the offer answers it, and only the asker cancels or reopens. The asker makes no other move.
+- A request's asker is the account that sent it. Only the holding team offers, withdraws or resolves, only the team that has the offer answers it, and only the asker cancels or reopens. The asker makes no other move.
 - Each move adds one step to the trail, which truly says who made it, when, and where it left the request.
-- A message has its true author and time. It speaks for the asker, for the author's own team if that holds the request or has the offer, or for a referee while the request waits for one. The asker only speaks as the asker, and nobody replies to a closed request.
+- A message is saved with the account that wrote it, and the true time. It speaks for the asker, for the author's own team if that holds the request or has the offer, or for a referee while the request waits for one. The asker only speaks as the asker, and nobody replies to a closed request.
 - Each offer, decline and assignment is saved with a reason, and no reason is added at any other time. Sending, resolving and reopening each save a message.
 - No request, step of its trail, message or reason is ever removed or rewritten.
-- Only an admin changes a team or its agents.
+- Only an admin changes a team or its agents, or sets someone else's name.
 
-These are proved of today's mutations (src/moves.stet, src/race.stet).
+These are proved of today's mutations (src/moves.stet, src/requests.stet, src/race.stet).
 
 - A move from an out-of-date screen is refused. One that succeeds is the move that was asked for.
 - If a withdrawal and an acceptance of the same offer race, the first succeeds, the second is refused, and the request ends up with the winner's team.
 - `moves.make`, which every move goes through, never refuses an up-to-date move that NOTES.md allows.
+- A request is only sent, put on offer or assigned to a team that has an agent besides the asker. That agent may only have been invited.
 - Offering, declining and assigning put nothing in the conversation, where the asker would read it.
 
 These are proved of what the queries send (`requests.one`, `lists.all` and `lists.page`). src/visibility.stet says who may see what, apart from the code that decides it.
 
-- The asker can always open their request. Its screen, and its row in any list, are sent the name of the team that holds it.
-- A request opens for its asker, the agents of the teams on its trail, and the referees once it has circled, and for nobody else. The same goes for its messages (`access.messages`).
+- The asker can always open their request. Its screen, and its row in any list, are sent the name of the team that holds it, any team that it's on offer to, and whether it's open, with the referee, resolved or canceled.
+- A request opens for its asker, the agents of the teams on its trail, and the referees once it has circled, and for nobody else. The same goes for its messages, which `access.messages` gives out at most 100 at a time.
 - A team's lists open only for its agents, and the referees' only for referees. No list shows a request that its reader couldn't open.
 - A whole list misses none of an asker's requests, of those that a team holds or has on offer to it, or of those that wait for a referee. Searching, sorting and paging are only tested.
 - A private reason makes no difference to any reply, order or refusal, unless the reader is in one of its two teams, or is a referee and the request has circled. It never does for the asker, even if they're one of those.
 
-The compiler checks that no other query calls `access.reason`, that only `access.messages`, `access.reason` and the store's rules can open a private row, and that no change skips its proof.
+The compiler checks that no other query calls `access.reason`, that only `access.messages`, `access.reason` and the store's rules can open a private row, that no change skips its proof, and that no screen uses Stet's Dialog without the layout's question about discarding.
 
 ### Where the proofs stop
 
 - They take Stet's store and sign-in on trust, including that changes are made one at a time.
-- They're about calls that return, so they don't rule out a panic.
-- The rules are about changes. Of rows that an older build saved, a start only checks that the holding and offered teams exist.
-- That an offer or a circle can be answered, and is listed, assumes that it's the trail's latest step. The rules keep that true of every change.
+- They're about calls that return, so they don't rule out a panic, or running out of memory or time. Only `Custody.after`, which works out a move, is proved not to panic.
+- They know people by their accounts. The screens show names, and anyone can choose any name.
+- Any code can compare a private row with a guess, by `==`. None does today, but a new query that did would need its own proof in src/privacy.stet, and nothing would ask for one.
+- The rules are about changes. Of rows that an older build saved, a start only checks that the holding and offered teams exist, and that a waiting offer or circle is the trail's latest step.
 - They end at the server's reply, and say nothing of the page, of email or of timing.
 
 ## What's only checked at run time
 
-Before it saves a change, the server checks that only an admin sets someone else's name, and that no two teams share a name.
+Before it saves a change, the server checks that no two teams share a name.
 
 ## What's only tested
 
@@ -69,12 +71,15 @@ Before it saves a change, the server checks that only an admin sets someone else
 - That whoever loses a race is told why. Lost replies, crashes and restarts are tried too.
 - That the other routes, such as the menu, the team picker and the totals, show outsiders nothing private.
 - That only admins change roles and accounts, or see email addresses.
-- That a request can't go to a team where nobody could work on it.
+- That generated calls get no 500. They don't reach some of the changes to accounts and agents.
+- That a screen is sent the right buttons, the right referrals, whether a referee's assignment is in force, and each page of the conversation whole and in order.
 - That a message or a reason is saved as it was typed, and is shown beside the right author or referral.
 - Everything on the page, including the drawing, the lists and the totals.
 - Who gets which email, and that it has only a line of news and a link.
 
-It hasn't been measured with a large history. A list reads all of its requests to show one page, and the referees' totals read every request.
+test/largest_inputs.py, which needs Python 3.9, checks that the built server still answers after 10,000 of the longest replies, and to the longest search.
+
+A list reads all of its requests to show one page, and the referees' totals read every request. With 50,000 requests in one team's history, a page of it took 0.12 s and the totals 0.02 s. An open screen repeats that work after each save.
 
 ## Reading the code
 
