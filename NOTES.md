@@ -1,20 +1,12 @@
 # Notes
 
 ## Open questions
-The brief is silent on these. Each says what the app does today. Please settle the first three before a release.
+The ticket settles these. Each says what the app does until it's mended.
 
 - **May two people have the same name?** Yes, and only admins see addresses. So a stranger can join under a colleague's name and ask Payroll to change "my" bank details, and Payroll can't tell. Someone can also rename themselves on old trails. The alternatives are to show agents the asker's address, or to have only admins set names.
 - **How much may one account send?** Any amount, and nothing can be deleted. A script filled a 512 MB server in about 30 seconds, after which other people's new requests were refused. Each of its replies also mailed the whole team. The alternatives are a daily quota, and joining by invitation only.
 - **Should a team go on reading a request that it no longer has a part in?** It does, including what's written later. So a pay dispute that's offered to Facilities by mistake, and withdrawn at once, stays open to them for good. The alternative is to show them only what was written until then.
-- **Who is a private reason private from?** From everyone but the two teams in that referral, and the referees once the request has reached them. The asker never reads it.
-- **What if the asker is also an agent or a referee?** On their own request they're only the asker. So an office needs two referees, or the only one's own circular request waits, with its team, until that team resolves it or a second referee is named.
-- **May a referee rule on a request that their own team has handled?** Yes, since a small office may have nobody else. The trail names whoever ruled.
-- **What if a team never answers an offer?** Offers don't expire. The request stays with the team that has it, which can withdraw the offer and try another. So a team that ignores every offer is never brought before a referee. The alternative is to count a few days' silence as declining.
 - **Should a circle go back to the referee if it's resolved before the ruling, and then reopened?** It doesn't. It stays with its team, and the referees see it under Settled. Only that team can send it to them again, and the asker can't.
-- **Does someone who has only been invited count as an agent or a referee?** Yes. So a request can be sent, or assigned for good, to a team in which nobody can sign in yet, and the admins get no warning. The alternative is to count them once they've accepted.
-- **May an agent of both teams accept their own offer?** Yes. The alternative is to require a second person.
-- **If a team that's weighing an offer asks a question, is it mailed the answer?** No, and nor is a referee. The asker's replies are only mailed to the team that holds the request.
-- **Who may join?** Anyone who can reach the app and confirm an email address. They get no team and no role. share/joining.stet can make it by invitation only.
 
 ## Rules that always hold
 1. An open request has exactly one owning team, even if an offer is withdrawn just as it's accepted.
@@ -35,9 +27,14 @@ The brief is silent on these. Each says what the app does today. Please settle t
 | An admin | What a referee sees, and everyone's email address | What a referee does. Sets up teams, and can join any. Gives roles, and invites and disables people |
 
 ## Other rules
+- Anyone who can reach the app and confirm an email address may join. They get no team and no role. share/joining.stet can make it by invitation only.
+- Someone who has only been invited counts as an agent or a referee. So a request can be sent, or assigned for good, to a team in which nobody can sign in yet.
 - A team can be renamed, but not deleted. No two teams share a name.
 - Someone can be an agent of several teams. Disabling their account takes them out of all of them.
+- On their own request, an agent or a referee is only the asker. So if an office has one referee, their own circular request waits, with its team, until that team resolves it or a second referee is named.
 - A request is on offer to one team at a time. A withdrawn offer counts as neither held nor declined, so it can be made again.
+- Offers don't expire. The request stays with its team, which can withdraw the offer and try another.
+- An agent of both teams may accept their own offer.
 - A circular offer can't be accepted, declined or withdrawn. While the referee decides, the request stays with its team.
 - The team that holds a request can resolve it at any time, which ends any offer or wait for the referee.
 - A reopened request goes back to the team that resolved it, with its trail. A canceled one can't be reopened.
@@ -45,7 +42,9 @@ The brief is silent on these. Each says what the app does today. Please settle t
 - To retire a team, take out its agents. It keeps any requests that it holds, and the Teams screen warns of those.
 - Requests are numbered from 1 across the office, so a number shows how many came before it.
 - A referee may pick any team, including the one that holds the request and one that has never seen it.
+- A referee may rule on a request that their own team has handled. The trail names whoever ruled.
 - Offering, declining and assigning each need a private reason. Resolving and reopening each need a message.
+- A private reason is read only by the two teams in that referral, and by the referees once the request has circled.
 - A move that's made from an out-of-date screen is refused, and the person is told what happened first.
 - Once something has been entered in a dialog, Escape or a click outside asks before discarding it. Its Cancel button doesn't ask.
 - While a request is open, the team that it's on offer to can reply too, and so can a referee while it waits for one.
@@ -53,5 +52,6 @@ The brief is silent on these. Each says what the app does today. Please settle t
 - Open requests are listed urgent first, and then oldest first. A request keeps its place in line when it changes teams.
 - A search finds the requests that have all its words in their number, title, asker or team. Only its first 500 bytes count, which is more than any title has.
 - A desk marks a request "Needs a reply" while its latest message is the asker's.
-- Email tells a team of new requests, offers, answers and the asker's replies, the referees of each circle, and the asker of each reply, hand-over, circle and resolution. It has a number and a link, and never a title, a message or a reason.
+- Email tells a team of new requests, offers and answers, the referees of each circle, and the asker of each reply, hand-over, circle and resolution. It has a number and a link, and never a title, a message or a reason.
+- The asker's reply is mailed to the team that holds the request, and also to the team that has the offer, or to the referees while it waits for them. Each person gets it once, and the asker never does.
 - People can change their own name. A trail shows people and teams by the names that they have now.
