@@ -6,7 +6,7 @@ import smtp
 import server/backend { Tx }
 import server/jobs
 import server/mail
-import ./custody { Step }
+import ./custody { Custody, Step }
 import ./mail_settings
 import ./roles { Role }
 import ./state { database, Request, State }
@@ -29,12 +29,23 @@ pub fn tell_of_request(db: State, edit tx: Tx, id: Str, request: Request) {
 pub fn tell_of_reply(db: State, edit tx: Tx, id: Str, request: Request) {
   is_askers = tx.user_id == request.asker_id
   readers: List<Text> = if is_askers {
-    db.agents_of(request.custody.holder)
+    handlers(db, tx, request.custody)
   } else {
     [request.asker_id]
   }
 
   tell(edit tx, readers, id, request, "there's a new reply")
+}
+
+// Everyone who may be waiting for the asker's answer.
+fn handlers(db: State, tx: Tx, held: Custody) -> List<Text> {
+  deciders: List<Text> = match held.stage {
+    :offered(team) => db.agents_of(team)
+    :with_referee => referees(tx)
+    :working | :resolved | :canceled => []
+  }
+
+  db.agents_of(held.holder) + deciders
 }
 
 pub fn tell_of_move(db: State, edit tx: Tx, id: Str, request: Request) {

@@ -2,6 +2,8 @@ import server/scenarios { checkpoint, wait }
 import ./conversation
 import ./moves
 import ./office { in_office }
+import ./people
+import ./teams
 
 with scenarios
 
@@ -57,6 +59,52 @@ test "a reply is mailed to the other side" {
     expect mail_after(() => here.facilities.agent.send(replying))
       == ["ann: Urgent request #1: there's a new reply"]
   })
+}
+
+test "the asker's reply is also mailed to the team that has the offer" {
+  in_office(here => {
+    id = here.ask()
+    replying = Server.conversation.reply(id, "Hello")
+    here.offer(id, here.facilities, here.payroll)
+    expect mail_after(() => here.ann.send(replying)) == told_of_reply(["fay", "pat"])
+    expect mail_after(() => here.payroll.agent.send(replying)) == told_of_reply(["ann"])
+    here.payroll.agent.send(Server.moves.accept(id, here.seen(id)))
+    expect mail_after(() => here.ann.send(replying)) == told_of_reply(["pat"])
+  })
+}
+
+test "the asker's reply is also mailed to the referees while it waits for them" {
+  in_office(here => {
+    id = here.ask()
+    replying = Server.conversation.reply(id, "Hello")
+    here.offer(id, here.facilities, here.payroll)
+    here.decline(id, here.payroll)
+    here.offer(id, here.facilities, here.payroll)
+    expect mail_after(() => here.ann.send(replying)) == told_of_reply(["admin", "fay", "rita"])
+    here.assign(id, here.payroll)
+    expect mail_after(() => here.ann.send(replying)) == told_of_reply(["pat"])
+  })
+}
+
+test "a reply is mailed once to someone who has two parts, and never to its asker" {
+  in_office(here => {
+    for user_id in [here.ann_id, here.facilities.agent_id] {
+      here.admin.send(Server.teams.add_agent(here.payroll.id, user_id))
+      here.admin.send(Server.people.set_role(user_id, :referee))
+    }
+
+    id = here.ask()
+    replying = Server.conversation.reply(id, "Hello")
+    here.offer(id, here.facilities, here.payroll)
+    expect mail_after(() => here.ann.send(replying)) == told_of_reply(["fay", "pat"])
+    here.decline(id, here.payroll)
+    here.offer(id, here.facilities, here.payroll)
+    expect mail_after(() => here.ann.send(replying)) == told_of_reply(["admin", "fay", "rita"])
+  })
+}
+
+fn told_of_reply(names: [Str]) -> List<Text> {
+  names.map(name => "{name}: Request #1: there's a new reply")
 }
 
 test "a hand-over is mailed to the asker and the old team" {
