@@ -1,6 +1,6 @@
 // These call the server directly, as anyone could, whatever buttons the page shows.
 import tasks
-import test_tabs
+import test_tabs { css }
 import server/scenarios { kill, start }
 import ./custody { Attempt, Model, Team, every_attempt }
 import ./lists
@@ -70,6 +70,50 @@ test "a circle goes to the referee, whose assignment outlasts a restart and a re
       and e.message == "A referee assigned this request, so it can't be passed on."
     expect here.rita.send(Server.moves.assign(id, here.seen(id), here.computing.id, "Oops")) fails e
       and e.message == "This request isn't waiting for a referee."
+  })
+}
+
+test "a team can't dodge the referee by resolving a request that's then reopened" with test_tabs {
+  in_office(here => {
+    id = here.ask()
+    here.dispute(id)
+    for round in 1..=2 {
+      here.resolve(id, here.facilities)
+      here.reopen(id)
+      if round == 2 {
+        kill()
+        start([])
+      }
+
+      expect here.offer(id, here.facilities, here.computing) fails e
+        and e.message == "This request is waiting for the referee."
+      expect here.rita.send(Server.lists.all(:disputed, "")).map(it => it.summary.id) == [id]
+      expect here.rita.send(Server.lists.all(:settled, "")).is_empty()
+      tab = here.ann.open_tab("/requests/{id}")
+      expect tab.is_visible("Facilities holds this request") and tab.is_visible("Referee deciding")
+      expect tab.count(css(".referral")) == 2 and here.shown(id).revision == 3 + 2 * round
+      expect here.rita.send(Server.tally.by_team()).sum(it => it.circled) == 1
+      tab.close()
+    }
+
+    here.assign(id, here.payroll)
+    here.resolve(id, here.payroll)
+    here.reopen(id)
+    expect here.shown(id).holder == "Payroll" and here.shown(id).status is :assigned
+    expect here.rita.send(Server.lists.all(:disputed, "")).is_empty()
+  })
+}
+
+test "a request that was resolved while on offer is reopened with no offer and no circle" {
+  in_office(here => {
+    id = here.ask()
+    here.offer(id, here.facilities, here.payroll)
+    here.resolve(id, here.facilities)
+    here.reopen(id)
+    shown = here.shown(id)
+    expect shown.holder == "Facilities" and shown.status is :working and shown.offered_to is none
+    here.offer(id, here.facilities, here.payroll)
+    expect here.shown(id).offered_to == "Payroll"
   })
 }
 

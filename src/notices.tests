@@ -77,9 +77,7 @@ test "the asker's reply is also mailed to the referees while it waits for them" 
   in_office(here => {
     id = here.ask()
     replying = Server.conversation.reply(id, "Hello")
-    here.offer(id, here.facilities, here.payroll)
-    here.decline(id, here.payroll)
-    here.offer(id, here.facilities, here.payroll)
+    here.dispute(id)
     expect mail_after(() => here.ann.send(replying)) == told_of_reply(["admin", "fay", "rita"])
     here.assign(id, here.payroll)
     expect mail_after(() => here.ann.send(replying)) == told_of_reply(["pat"])
@@ -126,5 +124,18 @@ test "the team is told when the asker reopens or cancels, and nobody of a withdr
       == ["fay: Request #1: this request was reopened"]
     expect mail_after(() => here.ann.send(Server.moves.cancel(id, here.seen(id))))
       == ["fay: Request #1: this request was canceled"]
+  })
+}
+
+test "the referees are told of a reopening only if it puts the request back before them" {
+  in_office(here => {
+    id = here.ask()
+    here.dispute(id)
+    here.resolve(id, here.facilities)
+    expect mail_after(() => here.reopen(id))
+      == ["admin", "fay", "rita"].map(it => "{it}: Request #1: this request was reopened")
+    here.assign(id, here.payroll)
+    here.resolve(id, here.payroll)
+    expect mail_after(() => here.reopen(id)) == ["pat: Request #1: this request was reopened"]
   })
 }

@@ -77,6 +77,19 @@ pub fn Office.go_in_circle(self, id: Str) {
   @offer(id, @computing, @facilities, "The reader is broken.")
 }
 
+// Payroll declines the request, and Facilities, who still hold it, offer it to them again.
+pub fn Office.dispute(self, id: Str) {
+  @offer(id, @facilities, @payroll)
+  @decline(id, @payroll)
+  @offer(id, @facilities, @payroll)
+}
+
 pub fn Office.assign(self, id: Str, to: Desk) {
   @rita.send(Server.moves.assign(id, @seen(id), to.id, "Finish it."))
 }
+
+pub fn Office.resolve(self, id: Str, desk: Desk) {
+  desk.agent.send(Server.moves.resolve(id, @seen(id), "done"))
+}
+
+pub fn Office.reopen(self, id: Str) { @ann.send(Server.moves.reopen(id, @seen(id), "again")) }
