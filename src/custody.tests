@@ -70,6 +70,7 @@ pub data Model {
   offered_to: Team? = none,
   had_it: List<Team> = [:a],
   is_disputed: Bool = false,
+  has_circled: Bool = false,
   is_final: Bool = false,
   is_open: Bool = true,
   is_canceled: Bool = false,
@@ -94,9 +95,12 @@ pub fn Model.apply(edit self, attempt: Attempt) {
 
   @is_open = attempt is not :resolve | :cancel
   @is_canceled = attempt is :cancel
-  @is_disputed = attempt is :offer(team) and @had_it.has(team)
-  if attempt is :offer(team) and not @is_disputed { @offered_to = team }
+  if attempt is :offer(team) {
+    if @had_it.has(team) { @has_circled = true } else { @offered_to = team }
+  }
+
   if attempt is :assign(team) { (@holder, @is_final) = (team, true) }
+  @is_disputed = @is_open and @has_circled and not @is_final
 }
 
 fn Model.stage(self) -> Stage {

@@ -101,6 +101,29 @@ pub fn detects_circles(before: Custody, after: Custody) -> Bool {
   team != before.holder and (after.stage is :with_referee) == has_had_it
 }
 
+// Once a request has circled, only a referee lets a team get on with it. One that an older build
+// reopened may have escaped already, and is left as it is.
+pub fn stays_refereed(before: Custody, after: Custody) -> Bool {
+  has_escaped(before) or not has_escaped(after)
+}
+
+fn has_escaped(held: Custody) -> Bool {
+  if not has_circled(held) or was_assigned(held) { return false }
+  match held.stage {
+    :working | :offered(_) => true
+    :with_referee => not waits_on_latest_step(held)
+    :resolved => not was_resolved_while_waiting(held)
+    :canceled => false
+  }
+}
+
+fn has_circled(held: Custody) -> Bool { held.steps.any(step => step.event is :circled(_)) }
+
+// `held` has been resolved, so its last step is the resolution.
+fn was_resolved_while_waiting(held: Custody) -> Bool {
+  held.steps.get(held.steps.size - 2)?.event is some(:circled(_))
+}
+
 // ## Messages and reasons
 // `id` is the request that they're filed under.
 

@@ -188,6 +188,14 @@ pub State is saved_state.Stored {
     )
     proved require kept_circles
 
+    stay_refereed =
+      all_edits(before, after, (from, to) => rules.stays_refereed(from.custody, to.custody))
+    kept_stay_refereed = tx.keeps_rule(
+      "an open request that has circled is waiting for a referee or assigned by one",
+      stay_refereed,
+    )
+    proved require kept_stay_refereed
+
     are_true =
       all_edits(before, after, (from, to) => rules.is_true_to_trail(from.custody, to.custody))
     kept_are_true = tx.keeps_rule("a request is where its trail says that it went", are_true)
