@@ -6,13 +6,12 @@ The ticket settles these. Each says what the app does until it's mended.
 - **May two people have the same name?** Yes, and only admins see addresses. So a stranger can join under a colleague's name and ask Payroll to change "my" bank details, and Payroll can't tell. Someone can also rename themselves on old trails. The alternatives are to show agents the asker's address, or to have only admins set names.
 - **How much may one account send?** Any amount, and nothing can be deleted. A script filled a 512 MB server in about 30 seconds, after which other people's new requests were refused. Each of its replies also mailed the whole team. The alternatives are a daily quota, and joining by invitation only.
 - **Should a team go on reading a request that it no longer has a part in?** It does, including what's written later. So a pay dispute that's offered to Facilities by mistake, and withdrawn at once, stays open to them for good. The alternative is to show them only what was written until then.
-- **Should a circle go back to the referee if it's resolved before the ruling, and then reopened?** It doesn't. It stays with its team, and the referees see it under Settled. Only that team can send it to them again, and the asker can't.
 
 ## Rules that always hold
 1. An open request has exactly one owning team, even if an offer is withdrawn just as it's accepted.
 2. A request stays with its team until an agent of the team that it's offered to accepts it, or a referee assigns it.
 3. Only the team that has a request can offer it, withdraw the offer or resolve it. Only the team that it's offered to can answer.
-4. Offering a request to a team that already held or declined it sends it to the referee, where it stays until it's assigned or closed. No team gets a request back unless a referee says so.
+4. Offering a request to a team that already held or declined it sends it to the referee, where it stays until it's assigned or closed. No team gets a request back unless a referee says so. Once a request has gone in a circle, whenever it's open it's either waiting for a referee or assigned by one, unless it was reopened before this rule came in.
 5. A referee's assignment can't be passed on, even if the request is resolved and then reopened.
 6. The asker always sees who holds their request, and never sees a private reason.
 7. Nobody sends, cancels or reopens a request, or writes a message, in someone else's name or another team's, and nobody handles or referees their own.
@@ -38,6 +37,7 @@ The ticket settles these. Each says what the app does until it's mended.
 - A circular offer can't be accepted, declined or withdrawn. While the referee decides, the request stays with its team.
 - The team that holds a request can resolve it at any time, which ends any offer or wait for the referee.
 - A reopened request goes back to the team that resolved it, with its trail. A canceled one can't be reopened.
+- If it was resolved while it waited for a referee, reopening puts it back before the referees, and mails them as well as its team. The trail gains only the reopening. One that an older build reopened stays free of the referees, even if it's resolved and reopened again, until it next circles.
 - A request can only be sent, offered or assigned to a team that has an agent besides the asker. A circular offer goes to the referee either way.
 - To retire a team, take out its agents. It keeps any requests that it holds, and the Teams screen warns of those.
 - Requests are numbered from 1 across the office, so a number shows how many came before it.

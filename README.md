@@ -22,6 +22,7 @@ Nobody can handle their own request, so trying it takes at least two accounts. A
 - Every request has exactly one owning team. That team exists, and so does any that it's on offer to.
 - A request only changes hands when an agent of the team that it's offered to accepts, or when a referee assigns one that's waiting for them.
 - An offer goes to the referee exactly when its team has already held or declined the request. The request then waits until it's assigned, resolved or canceled.
+- A reopened request goes to the referee exactly when it was resolved while waiting for one. So an open request that has circled is waiting for a referee or assigned by one, unless an older build had already reopened it.
 - Once a referee has assigned a request, it's never offered and never changes hands again.
 - There's one offer at a time. A resolved request can only be reopened, and a canceled one stays canceled.
 - A request's asker is the account that sent it. Only the holding team offers, withdraws or resolves, only the team that has the offer answers it, and only the asker cancels or reopens. The asker makes no other move.

@@ -16,7 +16,7 @@ pub type Move =
   | reopen
 
 // What came of it. `circled` is an offer that went to the referee instead of the team that it
-// names.
+// names. `reopened_for_referee` reopens a request that was resolved while it waited for one.
 pub type Event =
   | offered(TeamId)
   | circled(TeamId)
@@ -27,6 +27,7 @@ pub type Event =
   | resolved
   | canceled
   | reopened
+  | reopened_for_referee
 
 // `holder` is the team that had the request just before this step.
 pub data Step { event: Event, holder: TeamId, user_id: Text, time: Moment }
@@ -36,7 +37,7 @@ pub fn Step.teams(self) -> (Str, Str) {
   match @event {
     :offered(team) | :circled(team) | :accepted(team) | :declined(team) | :assigned(team) =>
       (@holder, team)
-    :withdrawn | :resolved | :canceled | :reopened => (@holder, @holder)
+    :withdrawn | :resolved | :canceled | :reopened | :reopened_for_referee => (@holder, @holder)
   }
 }
 
@@ -161,14 +162,21 @@ fn Custody.event_for(self, move: Move) -> Event {
     (:assign(team), _) => :assigned(team)
     (:resolve, _) => :resolved
     (:cancel, _) => :canceled
-    (:reopen, _) => :reopened
+    (:reopen, _) => if @was_resolved_in_dispute() { :reopened_for_referee } else { :reopened }
   }
+}
+
+// It isn't enough that a circle has had no ruling. An older build reopened such requests without
+// the referee, and those stay free.
+fn Custody.was_resolved_in_dispute(self) -> Bool {
+  before_resolving = @steps.get(@steps.size - 2) else return false
+  @has_circled() and not @is_final() and stage_after(before_resolving.event) is :with_referee
 }
 
 fn stage_after(event: Event) -> Stage {
   match event {
     :offered(team) => :offered(team)
-    :circled(_) => :with_referee
+    :circled(_) | :reopened_for_referee => :with_referee
     :withdrawn | :accepted(_) | :declined(_) | :assigned(_) | :reopened => :working
     :resolved => :resolved
     :canceled => :canceled

@@ -1,6 +1,6 @@
 // Returns a request that was sent to team "a", after these moves.
-pub fn played(moves: [Move]) -> Custody {
-  var current = Custody { holder: "a" }
+pub fn played(moves: [Move], from: Custody = Custody { holder: "a" }) -> Custody {
+  var current = copy from
   for move in moves { current = current.after(move, "someone", Moment.epoch()) }
   current
 }
@@ -35,6 +35,14 @@ test "reopening a request forgets neither its teams nor its referee" {
   reopened = played([:offer("b"), :decline, :offer("b"), :assign("b"), :resolve, :reopen])
   expect reopened.obstacle(:offer("c"))
     == "A referee assigned this request, so it can't be passed on."
+}
+
+test "a circle that an older build reopened stays free, until it circles again" {
+  resolved = played([:offer("b"), :decline, :offer("b"), :resolve])
+  freed = with_step(resolved, :reopened, "someone", "a") else panic("that's what it saved")
+  expect freed.obstacle(:offer("c")) is none
+  expect played([:resolve, :reopen], from: freed).stage is :working
+  expect played([:offer("b"), :resolve, :reopen], from: freed).stage is :with_referee
 }
 
 test "a canceled request stays canceled" {

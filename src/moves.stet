@@ -107,7 +107,9 @@ export mutation reopen(
   seen: Seen<Int>,
   text: MessageText,
 ) {
-  claim if succeeds { added(old db, db, id, seen) == :reopened }
+  claim if succeeds {
+    added(old db, db, id, seen) is some(:reopened | :reopened_for_referee)
+  }
 
   _ = make(edit db, edit tx, user, id, seen, :reopen)
   conversation.add(edit db, edit tx, id, :reopening, :asker, text)
@@ -182,7 +184,7 @@ spec fn is_fair(db: State, user: User, request: Request, move: Move) -> Bool {
         or held.steps.any(step => step.holder == team or step.event == :declined(team)))
     (:accept | :decline, :offered(team)) =>
       latest == :offered(team) and db.teams.has(team) and db.agents.has((team, user.id))
-    (:assign(team), :with_referee) => latest is some(:circled(_))
+    (:assign(team), :with_referee) => held.steps.any(step => step.event is :circled(_))
       and user.role >= Role.referee.rank()
       and is_staffed(db, team, request)
     else => false

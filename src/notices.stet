@@ -62,6 +62,7 @@ fn audience(db: State, tx: Tx, asker_id: Text, step: Step) -> List<Text> {
     :assigned(team) => db.agents_of(step.holder) + db.agents_of(team) + [asker_id]
     :resolved => [asker_id]
     :declined(_) | :canceled | :reopened => db.agents_of(step.holder)
+    :reopened_for_referee => db.agents_of(step.holder) + referees(tx)
   }
 }
 
@@ -80,7 +81,7 @@ pub fn describe(db: State, step: Step) -> Text {
     :assigned(team) => "a referee assigned this request to {db.team_name(team)}"
     :resolved => "{holder} resolved this request"
     :canceled => "this request was canceled"
-    :reopened => "this request was reopened"
+    :reopened | :reopened_for_referee => "this request was reopened"
   }
 }
 

@@ -32,7 +32,7 @@ pub fn is_true_to_trail(before: Custody, after: Custody) -> Bool {
   match step.event {
     :accepted(team) | :assigned(team) => after.holder == team and after.stage is :working
     :offered(team) => stays and after.stage == :offered(team)
-    :circled(_) => stays and after.stage is :with_referee
+    :circled(_) | :reopened_for_referee => stays and after.stage is :with_referee
     :withdrawn | :declined(_) | :reopened => stays and after.stage is :working
     :resolved => stays and after.stage is :resolved
     :canceled => stays and after.stage is :canceled
@@ -44,7 +44,7 @@ pub fn waits_on_latest_step(held: Custody) -> Bool {
   latest = held.steps.last()?.event
   match held.stage {
     :offered(team) => latest == :offered(team)
-    :with_referee => latest is some(:circled(_))
+    :with_referee => has_circled(held) and latest is some(:circled(_) | :reopened_for_referee)
     :working | :resolved | :canceled => true
   }
 }
@@ -69,14 +69,17 @@ fn was_assigned(held: Custody) -> Bool { held.steps.any(step => step.event is :a
 
 pub fn is_their_move(db: State, before: Request, after: Request, author: Author) -> Bool {
   step = after.custody.steps.last() else return false
-  if author.id == before.asker_id { return step.event is :canceled | :reopened }
+  if author.id == before.asker_id {
+    return step.event is :canceled | :reopened | :reopened_for_referee
+  }
+
   match step.event {
     :offered(_) | :circled(_) | :withdrawn | :resolved =>
       db.agents.has((before.custody.holder, author.id))
     :accepted(team) | :declined(team) =>
       before.custody.stage == :offered(team) and db.agents.has((team, author.id))
     :assigned(_) => before.custody.stage is :with_referee and author.is_referee
-    :canceled | :reopened => false
+    :canceled | :reopened | :reopened_for_referee => false
   }
 }
 
@@ -85,13 +88,13 @@ pub fn is_at_right_stage(before: Custody, after: Custody) -> Bool {
 }
 
 table may_follow(stage: Stage, event: Event) -> Bool {
-  :working               | :offered(_) or :circled(_) => true
+  :working               | :offered(_) or :circled(_)         => true
   :offered(_)            | :withdrawn or :accepted(_) or :declined(_) => true
-  :with_referee          | :assigned(_)               => true
-  :resolved              | :reopened                  => true
-  :resolved or :canceled | _                          => false
-  _                      | :resolved or :canceled     => true
-  _                      | _                          => false
+  :with_referee          | :assigned(_)                       => true
+  :resolved              | :reopened or :reopened_for_referee => true
+  :resolved or :canceled | _                                  => false
+  _                      | :resolved or :canceled             => true
+  _                      | _                                  => false
 }
 
 pub fn detects_circles(before: Custody, after: Custody) -> Bool {
@@ -99,6 +102,12 @@ pub fn detects_circles(before: Custody, after: Custody) -> Bool {
   :offered(team) | :circled(team) = step.event else return true
   has_had_it = before.steps.any(it => it.holder == team or it.event == :declined(team))
   team != before.holder and (after.stage is :with_referee) == has_had_it
+}
+
+pub fn resumes_disputes(before: Custody, after: Custody) -> Bool {
+  before.stage is not :resolved
+    or (after.stage is :with_referee)
+      == (was_resolved_while_waiting(before) and not was_assigned(before))
 }
 
 // Once a request has circled, only a referee lets a team get on with it. One that an older build
@@ -121,7 +130,8 @@ fn has_circled(held: Custody) -> Bool { held.steps.any(step => step.event is :ci
 
 // `held` has been resolved, so its last step is the resolution.
 fn was_resolved_while_waiting(held: Custody) -> Bool {
-  held.steps.get(held.steps.size - 2)?.event is some(:circled(_))
+  has_circled(held)
+    and held.steps.get(held.steps.size - 2)?.event is some(:circled(_) | :reopened_for_referee)
 }
 
 // ## Messages and reasons
@@ -135,7 +145,7 @@ pub fn may_post(before: State, after: State, id: Str, message: Message, author: 
     :question => earlier is none
     :reply => earlier?.custody.stage is some(:working | :offered(_) | :with_referee)
     :resolution => not was_resolved and request.custody.stage is :resolved
-    :reopening => was_resolved and request.custody.stage is :working
+    :reopening => was_resolved and request.custody.stage is :working | :with_referee
   }
 
   is_right_kind
@@ -170,7 +180,7 @@ pub fn comes_with_words(before: State, after: State, id: Str, held: Custody) -> 
   match step.event {
     :offered(_) | :circled(_) | :declined(_) | :assigned(_) =>
       after.reasons.has((id, held.steps.size - 1))
-    :resolved | :reopened => has_message
+    :resolved | :reopened | :reopened_for_referee => has_message
     :withdrawn | :accepted(_) | :canceled => true
   }
 }

@@ -45,7 +45,8 @@ fn broken_rule(user_id: Str, from: Request?, to: Request?) -> Text? {
 fn add_words(edit db: State, user_id: Str, held: Custody) {
   match held.steps.last()?.event {
     none => add_message(edit db, message_by(user_id, :question, :asker))
-    some(:reopened) => add_message(edit db, message_by(user_id, :reopening, :asker))
+    some(:reopened | :reopened_for_referee) =>
+      add_message(edit db, message_by(user_id, :reopening, :asker))
     some(:resolved) => add_message(edit db, message_by(user_id, :resolution, :team(held.holder)))
     some(:withdrawn | :accepted(_) | :canceled) => {}
     some(_) => add_reason(edit db, held.steps.size - 1)
@@ -143,6 +144,16 @@ test "a resolved request can only be reopened, and a canceled one stays canceled
   expect forced([closing], "ann", :canceled, "a") == right_stage
   expect forced([:cancel], "ann", :reopened, "a") == right_stage
   expect forced([:resolve], "ann", :reopened, "a") is none
+}
+
+test "a reopening goes to the referee if the request was waiting for one, and only then" {
+  waited = each(circle + [:resolve], circle + [:resolve, :reopen, :resolve])
+  expect forced(waited, "ann", :reopened_for_referee, "a") is none
+  expect forced(waited, each("a", "referee"), :reopened_for_referee, "a") == own_move
+  expect forced(waited, "ann", :reopened, "a")
+    == "an open request that has circled is waiting for a referee or assigned by one"
+  expect forced([:resolve], "ann", :reopened_for_referee, "a")
+    == "a reopened request goes to the referee exactly when it was resolved while waiting for one"
 }
 
 test "there's one offer at a time, and only an offer can be withdrawn" {

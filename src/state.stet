@@ -196,6 +196,13 @@ pub State is saved_state.Stored {
     )
     proved require kept_stay_refereed
 
+    resumed = all_edits(before, after, (from, to) => rules.resumes_disputes(from.custody, to.custody))
+    kept_resumed = tx.keeps_rule(
+      "a reopened request goes to the referee exactly when it was resolved while waiting for one",
+      resumed,
+    )
+    proved require kept_resumed
+
     are_true =
       all_edits(before, after, (from, to) => rules.is_true_to_trail(from.custody, to.custody))
     kept_are_true = tx.keeps_rule("a request is where its trail says that it went", are_true)

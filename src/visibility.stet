@@ -37,7 +37,7 @@ pub spec fn is_due_on(user: User, request: Request, shelf: Shelf, team_id: Str) 
     :closed => request.asker_id == user.id and is_closed
     :held => held.holder == team_id and not is_closed
     :offered => held.stage == :offered(team_id) and held.steps.last()?.event == :offered(team_id)
-    :disputed => held.stage is :with_referee and held.steps.last()?.event is some(:circled(_))
+    :disputed => held.stage is :with_referee and any step in held.steps { step.event is :circled(_) }
     :handled | :settled => false
   }
 }
