@@ -1,10 +1,12 @@
 import test_tabs { css }
-import server/scenarios { becomes_true }
+import extra/data_table { Query }
+import server/scenarios { TestClient, becomes_true, move_clock }
 import ./moves
-import ./office { in_office }
+import ./office { Office, in_office }
 import ./people { invited }
 import ./requests
 import ./lists
+import ./teams
 
 with scenarios
 
@@ -90,5 +92,107 @@ test "the note under a reply names everyone who may come to read it" with test_t
     )
     can_read = person.post_call(Server.requests.one(id)).status() == 200
     expect note.contains(kind) == can_read
+  })
+}
+
+// ## What a team reads once it's rid of a request
+
+const cut_off = "Later messages aren't shown to your team"
+
+// The messages on someone's screen, and then the line about later ones if that's there.
+fn read_by(person: TestClient, id: Str) -> List<Text> {
+  tab = person.open_tab("/requests/{id}")
+  shown = tab.texts(css(".thread p"))
+  expect not tab.is_visible("Earlier messages") and not tab.is_visible("Latest messages")
+  tab.close()
+  shown
+}
+
+fn send_one(here: Office, team_id: Str) -> Text {
+  here.ann.send(Server.requests.send(team_id, "My pay", "one", false))
+}
+
+test "a team that has handed a request over reads nothing that's written later" with test_tabs {
+  set_time_limit(120s)
+  in_office(here => {
+    (id, fay, pat) = (send_one(here, here.facilities.id), here.facilities.agent, here.payroll.agent)
+    here.offer(id, here.facilities, here.payroll)
+    here.ann.send(Server.conversation.reply(id, "two"))
+    pat.send(Server.moves.accept(id, here.seen(id)))
+    here.ann.send(Server.conversation.reply(id, "three"))
+    expect read_by(fay, id) == ["one", "two", cut_off]
+    expect fay.send(Server.requests.one(id)).summary.holder == "Payroll"
+
+    (bo, bo_id) = invited("bo")
+    for desk in [here.facilities, here.payroll] {
+      here.admin.send(Server.teams.add_agent(desk.id, bo_id))
+    }
+
+    for person in [pat, here.ann, bo] { expect read_by(person, id) == ["one", "two", "three"] }
+    for _ in 0..150 { here.ann.send(Server.conversation.reply(id, "more")) }
+    expect read_by(fay, id) == ["one", "two", cut_off]
+
+    // Nor does it help to ask for the page that ends at a hidden message.
+    hidden_id = copy pat.send(Server.requests.one(id)).posts[99].id
+    expect fay.send(Server.requests.one(id, hidden_id)) == fay.send(Server.requests.one(id))
+  })
+}
+
+test "a team reads a request while it has the offer, and no further" with test_tabs {
+  in_office(here => {
+    (id, fay, pat) = (send_one(here, here.payroll.id), here.facilities.agent, here.payroll.agent)
+    here.offer(id, here.payroll, here.facilities)
+    pat.send(Server.moves.withdraw(id, here.seen(id)))
+    expect read_by(fay, id) == ["one", cut_off]
+    here.ann.send(Server.conversation.reply(id, "two"))
+    expect read_by(fay, id) == ["one", cut_off]
+    here.offer(id, here.payroll, here.facilities)
+    expect read_by(fay, id) == ["one", "two"]
+    here.resolve(id, here.payroll)
+    expect read_by(fay, id) == ["one", "two", cut_off]
+    expect read_by(pat, id) == ["one", "two", "done"]
+  })
+}
+
+test "being named in a circle lets a team read no more, until it's assigned" with test_tabs {
+  in_office(here => {
+    (id, pat) = (send_one(here, here.facilities.id), here.payroll.agent)
+    here.offer(id, here.facilities, here.payroll)
+    here.decline(id, here.payroll)
+    here.ann.send(Server.conversation.reply(id, "two"))
+    here.offer(id, here.facilities, here.payroll)
+    here.ann.send(Server.conversation.reply(id, "three"))
+    expect read_by(pat, id) == ["one", cut_off]
+    expect read_by(here.rita, id) == ["one", "two", "three"]
+    here.assign(id, here.payroll)
+    expect read_by(pat, id) == ["one", "two", "three"]
+  })
+}
+
+test "a team's lists show the latest message that it may read" {
+  in_office(here => {
+    (id, fay) = (here.ask(), here.facilities.agent)
+    fay.send(Server.conversation.reply(id, "We'll ask Payroll."))
+    here.pass(id, here.facilities, here.payroll)
+    for writer in [here.payroll.agent, here.ann] {
+      writer.send(Server.conversation.reply(id, "It's 40,000."))
+      rows = fay.send(Server.lists.all(:handled, here.facilities.id))
+      expect rows[0].reply == "We'll ask Payroll."
+      expect fay.send(Server.lists.page(:handled, here.facilities.id, Query {})).rows == rows
+    }
+  })
+}
+
+// After a small step back the store's time stands still, so the move and the replies tie.
+test "what a team reads doesn't depend on the clock" with test_tabs {
+  in_office(here => {
+    (id, step_back) = (send_one(here, here.facilities.id), each(20s, 10m))
+    here.offer(id, here.facilities, here.payroll)
+    here.ann.send(Server.conversation.reply(id, "two"))
+    move_clock(0s - step_back)
+    here.payroll.agent.send(Server.moves.accept(id, here.seen(id)))
+    move_clock(0s - step_back)
+    here.ann.send(Server.conversation.reply(id, "three"))
+    expect read_by(here.facilities.agent, id) == ["one", "two", cut_off]
   })
 }
