@@ -27,7 +27,7 @@ Nobody can handle their own request, so trying it takes at least two accounts. A
 - There's one offer at a time. A resolved request can only be reopened, and a canceled one stays canceled.
 - A request's asker is the account that sent it. Only the holding team offers, withdraws or resolves, only the team that has the offer answers it, and only the asker cancels or reopens. The asker makes no other move.
 - Each move adds one step to the trail, which truly says who made it, when, and where it left the request.
-- A message is saved with the account that wrote it, and the true time. It speaks for the asker, for the author's own team if that holds the request or has the offer, or for a referee while the request waits for one. The asker only speaks as the asker, and nobody replies to a closed request.
+- A message is saved with the account that wrote it, the true time, and its true place among the trail's steps. It speaks for the asker, for the author's own team if that holds the request or has the offer, or for a referee while the request waits for one. The asker only speaks as the asker, and nobody replies to a closed request.
 - Each offer, decline and assignment is saved with a reason, and no reason is added at any other time. Sending, resolving and reopening each save a message.
 - No request, step of its trail, message or reason is ever removed or rewritten.
 - Only an admin changes a team or its agents, or sets someone else's name.

@@ -151,6 +151,7 @@ pub fn may_post(before: State, after: State, id: Str, message: Message, author: 
   is_right_kind
     and message.author_id == author.id
     and message.time == author.now
+    and message.revision == request.custody.steps.size
     and speaks_for(before, request, message.voice, author)
 }
 

@@ -54,7 +54,8 @@ fn add_words(edit db: State, user_id: Str, held: Custody) {
 }
 
 fn add_message(edit db: State, message: Message) {
-  db.messages.insert(("1", "new"), Private("1", message))
+  revision = db.requests.get("1")?.custody.steps.size
+  db.messages.insert(("1", "new"), Private("1", Message { ..message, revision }))
 }
 
 fn add_reason(edit db: State, position: Int, id: Str = "1", owner: Str = "1") {
@@ -273,11 +274,14 @@ test "a reply speaks for its author's own part in an open request" {
   expect repliers([each(Move.resolve, Move.cancel)]).is_empty()
 }
 
-test "a message has its true author and time, and belongs to the request that it's filed under" {
-  (fresh, honest) = (request_with(played([])), message_by("a", :reply, :team("a")))
+test "a message has its true author, time and revision, and is filed under its own request" {
+  fresh = request_with(played([]))
+  honest = Message { ..message_by("a", :reply, :team("a")), revision: 0 }
   (id, owner, message) = each(
     ("1", "1", Message { ..honest, author_id: "ann" }),
     ("1", "1", Message { ..honest, time: Moment.epoch() + 1h }),
+    ("1", "1", Message { ..honest, revision: 1 }),
+    ("1", "1", Message { ..honest, revision: none }),
     ("1", "2", honest),
     ("2", "2", honest),
   )

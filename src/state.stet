@@ -57,12 +57,15 @@ pub type MessageKind = question | reply | resolution | reopening
 // Whom a message's author was speaking for.
 pub type Voice = asker | team(Text) | referee
 
+// `revision` is how many steps the trail had once the message was saved, so a resolution comes after
+// its own step. Unlike a time, it can't tie or go back. It's none if an older build saved it.
 pub data Message {
   kind: MessageKind,
   author_id: Text,
   voice: Voice,
   text: MessageText,
   time: Moment,
+  revision: Int? = none,
 }
 
 pub type ReasonText = Text
