@@ -7,7 +7,7 @@ import ./custody { Custody, Move }
 import ./roles { Role }
 import ./shelves { Shelf }
 import ./state { Message, Request, State, Team, Voice }
-import ./visibility { is_due_on, sees_reason, sees_request, sees_shelf }
+import ./visibility { is_due_on, sees_message, sees_reason, sees_request, sees_shelf }
 
 // Everyone who is signed in may see every team.
 pub fn team(db: State, id: Str) -> Team {
@@ -107,6 +107,11 @@ pub fn messages(
 
   // Anyone can make a conversation as long as they like, so no query gets all of one.
   claim if succeeds { result.size <= messages_per_page }
+
+  // Nobody gets what was written after their part in the request last ended.
+  claim if succeeds and db.requests.row(id) is some(saved) {
+    every found in result { sees_message(db, user, saved, found.1) }
+  }
 
   // None of them is from another request.
   claim if succeeds {

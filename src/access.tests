@@ -73,6 +73,23 @@ test "neither the asker nor a third team can tell what a private reason says" wi
   })
 }
 
+test "a team that's rid of a request can't tell whether more has been written" with scenarios {
+  set_time_limit(10m)
+  two_worlds.run(play, worlds => {
+    here = new_office()
+    (id, fay, pat) = (here.ask(), here.facilities.agent, here.payroll.agent)
+    here.pass(id, here.facilities, here.payroll)
+    _ = worlds.secretly(
+      owner: pat,
+      outsiders: [copy fay],
+      () => pat.post_call(Server.conversation.reply(id, "You earn 40,000.")),
+    )
+
+    expect fay.send(Server.lists.all(:handled, here.facilities.id)).size == 1
+    expect fay.send(Server.lists.page(:handled, here.facilities.id, Query {})).total == 1
+  })
+}
+
 test "nobody else can tell what a request is about" with scenarios {
   set_time_limit(5m)
   two_worlds.run(play, worlds => {

@@ -2,6 +2,7 @@
 import tasks
 import test_tabs { css }
 import server/scenarios { kill, start }
+import ./conversation { Post }
 import ./custody { Attempt, Model, Team, every_attempt }
 import ./lists
 import ./office { Desk, Office, in_office }
@@ -260,6 +261,33 @@ test "after any run of moves, everyone is shown the same holder" (picks: [u8; 12
       carry_out(here, id, model, attempt)
       model.apply(attempt)
       compare_screens(here, id, model)
+    }
+  })
+}
+
+test "after any run of moves, a team reads what was written until its part last ended" (
+  picks: [u8; 12],
+) {
+  set_time_limit(120s)
+  in_office(here => {
+    id = here.ask()
+    var model = Model {}
+    var readable = Map<Team, List<Post>>()
+    for pick in picks {
+      allowed = every_attempt().filter(it => model.allows(it) and it is not :cancel)
+      attempt = allowed[Int(pick) % allowed.size]
+      carry_out(here, id, model, attempt)
+      model.apply(attempt)
+      if model.is_open { here.ann.send(Server.conversation.reply(id, "Hello")) }
+      parts = Team.all.filter(team => team == model.holder or team == model.offered_to)
+      for team in parts {
+        readable[team] = here.ann.send(Server.requests.one(id)).posts
+      }
+
+      for team, posts in readable {
+        shown = desk_of(here, team).agent.send(Server.requests.one(id))
+        expect shown.posts == posts
+      }
     }
   })
 }

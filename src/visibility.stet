@@ -1,16 +1,29 @@
 // Who may see what, as NOTES.md has it. Only claims use these. They deliberately call nothing from
 // access.stet or custody.stet, so that loosening the code can't loosen its claims too.
 import server/backend { User }
-import ./custody { Step }
+import ./custody { Custody, Step }
 import ./roles { Role }
 import ./shelves { Shelf }
-import ./state { Request, State }
+import ./state { Message, Request, State }
 
 pub spec fn sees_request(db: State, user: User, request: Request) -> Bool {
   request.asker_id == user.id
     or db.agents.has((request.custody.holder, user.id))
     or any step in request.custody.steps { is_party_to(db, user, step) }
     or referees(user, request)
+}
+
+pub spec fn sees_every_message(db: State, user: User, request: Request) -> Bool {
+  request.asker_id == user.id
+    or referees(user, request)
+    or had_part(db, user, request.custody, request.custody.steps.size)
+}
+
+pub spec fn sees_message(db: State, user: User, request: Request, message: Message) -> Bool {
+  sees_every_message(db, user, request)
+    or any position in 0..request.custody.steps.size {
+      had_part(db, user, request.custody, position) and came_before(message, request.custody, position)
+    }
 }
 
 pub spec fn sees_reason(db: State, user: User, id: Str, position: Int) -> Bool {
@@ -40,6 +53,18 @@ pub spec fn is_due_on(user: User, request: Request, shelf: Shelf, team_id: Str) 
     :disputed => held.stage is :with_referee and any step in held.steps { step.event is :circled(_) }
     :handled | :settled => false
   }
+}
+
+// Whether a team of the user's held the request, or had it on offer, after this many steps.
+spec fn had_part(db: State, user: User, held: Custody, count: Int) -> Bool {
+  holder = if count < held.steps.size { held.steps[count].holder } else { held.holder }
+  db.agents.has((holder, user.id))
+    or (count > 0 and held.steps[count - 1].event is :offered(team) and db.agents.has((team, user.id)))
+}
+
+spec fn came_before(message: Message, held: Custody, position: Int) -> Bool {
+  if message.revision is some(count) { return count <= position }
+  message.kind is :question or message.time < held.steps[position].time
 }
 
 spec fn is_party_to(db: State, user: User, step: Step) -> Bool {
