@@ -5,7 +5,6 @@ The ticket settles these. Each says what the app does until it's mended.
 
 - **May two people have the same name?** Yes, and only admins see addresses. So a stranger can join under a colleague's name and ask Payroll to change "my" bank details, and Payroll can't tell. Someone can also rename themselves on old trails. The alternatives are to show agents the asker's address, or to have only admins set names.
 - **How much may one account send?** Any amount, and nothing can be deleted. A script filled a 512 MB server in about 30 seconds, after which other people's new requests were refused. Each of its replies also mailed the whole team. The alternatives are a daily quota, and joining by invitation only.
-- **Should a team go on reading a request that it no longer has a part in?** It does, including what's written later. So a pay dispute that's offered to Facilities by mistake, and withdrawn at once, stays open to them for good. The alternative is to show them only what was written until then.
 
 ## Rules that always hold
 1. An open request has exactly one owning team, even if an offer is withdrawn just as it's accepted.
@@ -17,12 +16,13 @@ The ticket settles these. Each says what the app does until it's mended.
 7. Nobody sends, cancels or reopens a request, or writes a message, in someone else's name or another team's, and nobody handles or referees their own.
 8. No request is deleted, and nothing in its trail or its conversation is rewritten. The trail only says what happened.
 9. Only an admin changes the teams, their agents and people's roles.
+10. Nothing written in a conversation after a team's part last ended is shown to anyone on account of being in that team. A team *has a part* while it's the holder, even of a closed request, or has the offer. Being named in a circular offer gives none.
 
 | Person | Sees | Does |
 |-|-|-|
 | Anyone signed in | The teams. Their own requests, with the trail and the conversation | Sends a request, replies, cancels it, and reopens it once it's resolved |
-| An agent of a team | Each request that the team has held or been offered. The reasons in referrals to or from the team | Replies, resolves, offers and withdraws while the team holds it. Accepts or declines an offer to the team |
-| A referee | Each request that has gone in a circle, with all its reasons. Each team's totals | Picks the team that must finish it |
+| An agent of a team | Each request that the team has held or been offered, with its trail. The whole conversation while the team has a part, and otherwise what was written before that last ended. The reasons in referrals to or from the team | Replies, resolves, offers and withdraws while the team holds it. Accepts or declines an offer to the team |
+| A referee | Each request that has gone in a circle, with its whole conversation and all its reasons. Each team's totals | Picks the team that must finish it |
 | An admin | What a referee sees, and everyone's email address | What a referee does. Sets up teams, and can join any. Gives roles, and invites and disables people |
 
 ## Other rules
@@ -48,7 +48,10 @@ The ticket settles these. Each says what the app does until it's mended.
 - A move that's made from an out-of-date screen is refused, and the person is told what happened first.
 - Once something has been entered in a dialog, Escape or a click outside asks before discarding it. Its Cancel button doesn't ask.
 - While a request is open, the team that it's on offer to can reply too, and so can a referee while it waits for one.
-- A request's screen shows the latest 100 messages, and pages back through the rest.
+- A request's screen shows the latest 100 messages that its reader may read, and pages back through the rest. Someone in several teams reads what any of them may.
+- Whoever can't read the whole conversation is told "Later messages aren't shown to your team", whether or not there are any. Hidden messages make no difference to their lists, marks or paging.
+- A resolution that ends an offer comes after that offer, so the team that had the offer doesn't read it.
+- A message that an older build saved is placed by its time. One from the very millisecond in which a team's part ended is hidden from that team, unless it's the question.
 - Open requests are listed urgent first, and then oldest first. A request keeps its place in line when it changes teams.
 - A search finds the requests that have all its words in their number, title, asker or team. Only its first 500 bytes count, which is more than any title has.
 - A desk marks a request "Needs a reply" while its latest message is the asker's.

@@ -2,12 +2,14 @@
 // test the user themselves.
 import calls
 import server/backend { User }
-import server/private_rows
+import server/private_rows { Private, Reader }
 import ./custody { Custody, Move }
 import ./roles { Role }
 import ./shelves { Shelf }
 import ./state { Message, Request, State, Team, Voice }
-import ./visibility { is_due_on, sees_message, sees_reason, sees_request, sees_shelf }
+import ./visibility {
+  had_part, is_due_on, sees_every_message, sees_message, sees_reason, sees_request, sees_shelf,
+}
 
 // Everyone who is signed in may see every team.
 pub fn team(db: State, id: Str) -> Team {
@@ -93,8 +95,8 @@ fn shelf_key(db: State, user: User, wanted: Shelf, team_id: Str) -> (Text, Text)
 
 pub const messages_per_page = 100
 
-// Whoever may see a request may read its conversation. This returns the latest `count` messages
-// with their ids, newest first. If `before` is a message's id, it starts from the one before that.
+// Returns the latest `count` messages that the user may read, with their ids, newest first. If
+// `before` is a message's id, it starts from the one before that.
 pub fn messages(
   db: State,
   user: User,
@@ -120,16 +122,104 @@ pub fn messages(
     }
   }
 
-  _ = request(db, user, id)
+  opened = request(db, user, id)
   reader = private_rows.read_as(id)
-  var walk = db.messages.all().under(id)
-  if before is some(message_id) { walk = walk.before((id, message_id)) }
-  rows = walk.reversed().limit(count).to_list()
-  prove every (key, stored) in rows {
-    key.0 == id and identical(db.messages.row(key), some(stored))
+  var end = first_hidden(db, user, id, opened, reader)
+  if before is some(message_id) { end = min(message_id, end else message_id) }
+  rows = latest_rows(db, id, count, end)
+  rows.filter_map(((key, stored)) => some((copy key.1, copy (try stored.read(reader)))))
+}
+
+fn latest_rows(
+  db: State,
+  id: Str,
+  count: Int,
+  end: Text?,
+) -> List<((Text, Text), Private<Message>)> {
+  claim result.size <= max(count, 0)
+  claim every (key, stored) in result {
+    key.0 == id
+      and identical(db.messages.row(key), some(stored))
+      and if end is some(message_id) { key.1 < message_id }
   }
 
-  rows.filter_map(((key, stored)) => some((copy key.1, copy (try stored.read(reader)))))
+  var walk = db.messages.all().under(id)
+  if end is some(message_id) { walk = walk.before((id, message_id)) }
+  walk.reversed().limit(count).to_list()
+}
+
+// Returns the id of the first of a request's messages that the user may not read.
+fn first_hidden(db: State, user: User, id: Str, saved: Request, reader: Reader) -> Text? {
+  claim every key: (Text, Text) {
+    if key.0 == id and (if result is some(end) { key.1 < end }) {
+      not hides(db, user, saved, key, reader)
+    }
+  }
+
+  claim if result is some(end) { hides(db, user, saved, (id, end), reader) }
+
+  if reads_everything(db, user, saved) { return none }
+  last = last_part(db, user, saved.custody)
+  for row in db.messages.all().under(id) {
+    invariant every key: (Text, Text) {
+      if key.0 == id and not _rest.rows_left().has(key) { not hides(db, user, saved, key, reader) }
+    }
+
+    is_hidden = row.read(stored => {
+      stored.read(reader) is some(message)
+        and not (last is some(position) and is_before_step(message, saved.custody, position))
+    })
+
+    if is_hidden { return row.key().1 }
+  }
+
+  none
+}
+
+spec fn hides(db: State, user: User, saved: Request, key: (Text, Text), reader: Reader) -> Bool {
+  db.messages.row(key) is some(stored)
+    and stored.read(reader) is some(message)
+    and not sees_message(db, user, saved, message)
+}
+
+// An older build's messages only have their times. One that ties with the step may have come after
+// it, unless it's the question.
+fn is_before_step(message: Message, held: Custody, position: Int) -> Bool {
+  match message.revision {
+    some(revision) => revision <= position
+    none => message.kind is :question or message.time < held.steps[position].time
+  }
+}
+
+pub fn reads_everything(db: State, user: User, saved: Request) -> Bool {
+  claim result == sees_every_message(db, user, saved)
+
+  saved.asker_id == user.id
+    or referees(user, saved)
+    or has_part(db, user, saved.custody, saved.custody.steps.size)
+}
+
+// Returns the latest revision at which one of the user's teams had a part. That's also the position
+// of the step that ended it, if one has.
+fn last_part(db: State, user: User, held: Custody) -> Int? {
+  claim if result is some(last) {
+    0 <= last <= held.steps.size and had_part(db, user, held, last)
+  }
+
+  claim every later in (result else -1) + 1..=held.steps.size {
+    not had_part(db, user, held, later)
+  }
+
+  for revision in reverse 0..=held.steps.size {
+    if has_part(db, user, held, revision) { return revision }
+  }
+
+  none
+}
+
+fn has_part(db: State, user: User, held: Custody, revision: Int) -> Bool {
+  is_agent(db, user, held.steps.get(revision)?.holder else held.holder)
+    or (held.steps.get(revision - 1)?.event is some(:offered(id)) and is_agent(db, user, id))
 }
 
 // Returns the private reason for one of a request's steps, if it has one that the user may read.

@@ -85,6 +85,17 @@ test "a team that's rid of a request can't tell whether more has been written" w
       () => pat.post_call(Server.conversation.reply(id, "You earn 40,000.")),
     )
 
+    seen = here.seen(id)
+    for move in [
+      Server.moves.withdraw(id, seen),
+      Server.moves.decline(id, seen, "No"),
+      Server.moves.assign(id, seen, here.facilities.id, "Ours"),
+      Server.moves.reopen(id, seen, "Again"),
+      Server.moves.cancel(id, seen),
+    ] {
+      expect fay.send(move) fails e and e.kind is :forbidden
+    }
+
     expect fay.send(Server.lists.all(:handled, here.facilities.id)).size == 1
     expect fay.send(Server.lists.page(:handled, here.facilities.id, Query {})).total == 1
   })

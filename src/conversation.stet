@@ -54,7 +54,8 @@ pub fn add(
   voice: Voice,
   text: MessageText,
 ) {
-  revision = db.requests.read(id, request => request.custody.steps.size) else panic("a request is saved before its messages")
+  revision = db.requests.read(id, request => request.custody.steps.size)
+    else panic("a request is saved before its messages")
   message = Message { kind, author_id: tx.user_id, voice, text, time: tx.now, revision }
   db.messages.insert((id, tx.new_id()), Private(id, message))
 }

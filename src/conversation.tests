@@ -1,11 +1,15 @@
 import test_tabs { css }
 import extra/data_table { Query }
+import server/backend { fake_user }
 import server/scenarios { TestClient, becomes_true, move_clock }
+import ./custody { played }
 import ./moves
 import ./office { Office, in_office }
 import ./people { invited }
 import ./requests
 import ./lists
+import ./rules { request_with }
+import ./state { Agent }
 import ./teams
 
 with scenarios
@@ -85,7 +89,8 @@ test "the note under a reply names everyone who may come to read it" with test_t
     here.go_in_circle(id)
     (person, kind) = each(
       (here.ann, "asker"),
-      (here.facilities.agent, "team on the trail"),
+      (here.facilities.agent, "team that holds the request"),
+      (here.payroll.agent, "has the offer, now or later"),
       (here.rita, "referees"),
       (here.admin, "admins"),
       (invited("bo").0, "colleagues"),
@@ -195,4 +200,27 @@ test "what a team reads doesn't depend on the clock" with test_tabs {
     here.ann.send(Server.conversation.reply(id, "three"))
     expect read_by(here.facilities.agent, id) == ["one", "two", cut_off]
   })
+}
+
+// Team "a" offers the request to "b" at minute 0, and resolves it at minute `ended`.
+test "messages that an older build saved are told apart by their times, and a tie is hidden" {
+  (ended, readable): (Int, List<Text>) = each((2, ["0", "1"]), (1, ["0"]), (0, ["0"]))
+  var db = State {}, held = played([:offer("b"), :resolve, :reopen])
+  for edit step in held.steps[1..] { step.time += 1m * ended }
+  for id in ["a", "b"] { db.agents.insert((id, id), Agent { since: Moment.epoch() }) }
+  db.requests.insert("1", request_with(held))
+
+  // The last is this build's, after the clock was set back.
+  saved: List<(MessageKind, Int, Int?)> = [
+    (:question, 0, none), (:reply, min(1, ended), none), (:resolution, ended, none),
+    (:reopening, ended, none), (:reply, ended + 1, none), (:reply, 0, 3),
+  ]
+  for number, (kind, minute, revision) in saved {
+    time = Moment.epoch() + 1m * minute
+    message = Message { kind, author_id: "ann", voice: :asker, text: "Hello", time, revision }
+    db.messages.insert(("1", "{number}"), Private("1", message))
+  }
+
+  expect posts(db, fake_user("b"), "1", none).map(it => it.id) == readable
+  expect posts(db, fake_user(each("a", "ann")), "1", none).size == saved.size
 }

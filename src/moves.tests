@@ -286,7 +286,7 @@ test "after any run of moves, a team reads what was written until its part last 
 
       for team, posts in readable {
         shown = desk_of(here, team).agent.send(Server.requests.one(id))
-        expect shown.posts == posts
+        expect shown.posts == posts and shown.hides_later_posts != parts.has(team)
       }
     }
   })

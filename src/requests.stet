@@ -8,7 +8,7 @@ import ./notices
 import ./state { MessageText, Request, State, Title }
 import ./summary { Summary, summarize }
 import ./trail { Referral }
-import ./visibility { sees_request }
+import ./visibility { sees_every_message, sees_request }
 
 // A move that the user may make now, in the order of their buttons.
 pub type Action = accept | decline | assign | resolve | offer | withdraw | reopen | cancel
@@ -16,6 +16,7 @@ pub type Action = accept | decline | assign | resolve | offer | withdraw | reope
 pub data Details {
   summary: Summary,
   posts: List<Post>,
+  hides_later_posts: Bool,
   referrals: List<Referral>,
   may_reply: Bool,
   must_stand_aside: Bool,
@@ -58,6 +59,10 @@ export query one(user: User, db: State, id: Text, before: Text? = none) -> Detai
   claim succeeds == (db.requests.row(id) is some(found) and sees_request(db, user, found))
   claim if succeeds { result.summary.id == id and result.summary.is_current(db) }
 
+  claim if succeeds and db.requests.row(id) is some(saved) {
+    result.hides_later_posts != sees_every_message(db, user, saved)
+  }
+
   // The asker always sees who holds it.
   claim if db.requests.row(id) is some(own) and own.asker_id == user.id {
     succeeds and db.teams.row(own.custody.holder)?.name == result.summary.holder
@@ -67,6 +72,7 @@ export query one(user: User, db: State, id: Text, before: Text? = none) -> Detai
   Details {
     summary: summarize(db, id, request),
     posts: conversation.posts(db, user, id, before),
+    hides_later_posts: not access.reads_everything(db, user, request),
     referrals: trail.referrals(db, user, id, request.custody),
     may_reply: access.voice(db, user, request) is not none,
     must_stand_aside: access.must_stand_aside(db, user, request),

@@ -23,7 +23,7 @@ const explained = "whatever needs a reason or a message is saved with one"
 // After these moves, "a" holds the request and it's waiting for the referee.
 const circle: List<Move> = [:offer("b"), :decline, :offer("b")]
 
-fn request_with(held: Custody) -> Request {
+pub fn request_with(held: Custody) -> Request {
   Request {
     number: 1,
     asker_id: "ann",

@@ -57,8 +57,8 @@ pub type MessageKind = question | reply | resolution | reopening
 // Whom a message's author was speaking for.
 pub type Voice = asker | team(Text) | referee
 
-// `revision` is how many steps the trail had once the message was saved, so a resolution comes after
-// its own step. Unlike a time, it can't tie or go back. It's none if an older build saved it.
+// `revision` is how many steps the trail had once the message was saved, so a resolution comes
+// after its own step. Unlike a time, it can't tie or go back. It's none if an older build saved it.
 pub data Message {
   kind: MessageKind,
   author_id: Text,
@@ -199,7 +199,8 @@ pub State is saved_state.Stored {
     )
     proved require kept_stay_refereed
 
-    resumed = all_edits(before, after, (from, to) => rules.resumes_disputes(from.custody, to.custody))
+    resumed =
+      all_edits(before, after, (from, to) => rules.resumes_disputes(from.custody, to.custody))
     kept_resumed = tx.keeps_rule(
       "a reopened request goes to the referee exactly when it was resolved while waiting for one",
       resumed,

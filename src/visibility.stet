@@ -20,10 +20,10 @@ pub spec fn sees_every_message(db: State, user: User, request: Request) -> Bool 
 }
 
 pub spec fn sees_message(db: State, user: User, request: Request, message: Message) -> Bool {
-  sees_every_message(db, user, request)
-    or any position in 0..request.custody.steps.size {
-      had_part(db, user, request.custody, position) and came_before(message, request.custody, position)
-    }
+  sees_every_message(db, user, request) or any position in 0..request.custody.steps.size {
+    ended_last_part(db, user, request.custody, position)
+      and came_before(message, request.custody, position)
+  }
 }
 
 pub spec fn sees_reason(db: State, user: User, id: Str, position: Int) -> Bool {
@@ -50,16 +50,24 @@ pub spec fn is_due_on(user: User, request: Request, shelf: Shelf, team_id: Str) 
     :closed => request.asker_id == user.id and is_closed
     :held => held.holder == team_id and not is_closed
     :offered => held.stage == :offered(team_id) and held.steps.last()?.event == :offered(team_id)
-    :disputed => held.stage is :with_referee and any step in held.steps { step.event is :circled(_) }
+    :disputed => held.stage is :with_referee
+      and any step in held.steps { step.event is :circled(_) }
     :handled | :settled => false
   }
 }
 
 // Whether a team of the user's held the request, or had it on offer, after this many steps.
-spec fn had_part(db: State, user: User, held: Custody, count: Int) -> Bool {
+pub spec fn had_part(db: State, user: User, held: Custody, count: Int) -> Bool {
   holder = if count < held.steps.size { held.steps[count].holder } else { held.holder }
   db.agents.has((holder, user.id))
-    or (count > 0 and held.steps[count - 1].event is :offered(team) and db.agents.has((team, user.id)))
+    or (count > 0
+      and held.steps[count - 1].event is :offered(team)
+      and db.agents.has((team, user.id)))
+}
+
+spec fn ended_last_part(db: State, user: User, held: Custody, position: Int) -> Bool {
+  had_part(db, user, held, position)
+    and every count in position + 1..=held.steps.size { not had_part(db, user, held, count) }
 }
 
 spec fn came_before(message: Message, held: Custody, position: Int) -> Bool {

@@ -28,7 +28,13 @@ view RequestScreen(id: Text, edit before: Text? = none) at "/requests/{id}" in S
     <p class="alert">"This is your own request, so a colleague has to handle it."</p>
   }
   <div class="request-columns">
-    <Thread id={id} posts={@details.posts} may_reply={@details.may_reply} before={edit @before}/>
+    <Thread
+      id={id}
+      posts={@details.posts}
+      hides_later_posts={@details.hides_later_posts}
+      may_reply={@details.may_reply}
+      before={edit @before}
+    />
     <TrailPanel referrals={@details.referrals} holder={@request.holder}/>
   </div>
 }

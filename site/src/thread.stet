@@ -5,7 +5,13 @@ import ./layout { LongField }
 import ./status { Ago }
 
 // `posts` is the page that ends just before the post whose id is `before`, or else the last page.
-pub view Thread(id: Str, posts: [Post], may_reply: Bool, edit before: Text?) {
+pub view Thread(
+  id: Str,
+  posts: [Post],
+  hides_later_posts: Bool,
+  may_reply: Bool,
+  edit before: Text?,
+) {
   <section class="stack thread" aria-label="Conversation" tabindex="-1">
     <h2>"Conversation"</h2>
     if posts.first() is some(first) and first.kind is not :question {
@@ -14,6 +20,9 @@ pub view Thread(id: Str, posts: [Post], may_reply: Bool, edit before: Text?) {
     for post in posts { <PostCard post={post}/> }
     if @before is not none {
       <button on.click={@before = none}>"Latest messages"</button>
+    }
+    if hides_later_posts {
+      <p class="alert">"Later messages aren't shown to your team"</p>
     }
     if may_reply {
       <form
@@ -26,7 +35,7 @@ pub view Thread(id: Str, posts: [Post], may_reply: Bool, edit before: Text?) {
         <LongField label="Reply" name="text"/>
         <div class="row">
           <small class="muted">
-            "The asker and every team on the trail can read this. So can the referees and admins, if it goes in a circle."
+            "The asker can read this, as can any team that holds the request or has the offer, now or later. So can the referees and admins, if it goes in a circle."
           </small>
           <button class="end">"Send reply"</button>
         </div>
