@@ -1,5 +1,7 @@
+import calls { Edit }
 import test_tabs { BrowserTab, css }
 import server/scenarios { anonymous, becomes_true, kill, start, wait }
+import ./account { joined }
 import ./office { in_office }
 
 with scenarios
@@ -48,6 +50,39 @@ fn give_reason(tab: BrowserTab, button: Str) {
   tab.type("Private reason", "It isn't ours.")
   tab.click(button)
   wait(2s)
+}
+
+test "two askers of the same name are told apart by their addresses" with test_tabs {
+  in_office(here => {
+    for name in ["sam", "sam2"] {
+      sam = joined(name)
+      _ = sam.send(Server.account.rename(Edit.of(name, "Sam")))
+      id = sam.send(Server.requests.send(here.payroll.id, "My bank", "It's changed.", false))
+      here.payroll.agent.send(Server.conversation.reply(id, "To which?"))
+      for reader in [here.payroll.agent, sam] {
+        tab = reader.open_tab("/requests/{id}")
+        expect tab.has_text(css("hgroup"), "Sent by Sam ({name}@example.com)")
+        expect not tab.received_text().replace("{name}@example.com", "").contains("@example.com")
+      }
+    }
+  })
+}
+
+test "the asker's address is shown to everyone who may open the request, and only to them"
+    with test_tabs {
+  in_office(here => {
+    id = here.ask()
+    here.dispute(id)
+    (person, may_open) = each(
+      (here.facilities.agent, true),
+      (here.payroll.agent, true),
+      (here.rita, true),
+      (here.computing.agent, false),
+    )
+    tab = person.open_tab("/requests/{id}")
+    expect tab.is_visible("ann@example.com") == may_open
+    expect tab.received_text().contains("ann@example.com") == may_open
+  })
 }
 
 test "a request is declined, offered again, assigned, resolved and reopened" with test_tabs {
