@@ -3,7 +3,6 @@
 ## Open questions
 The ticket settles these. Each says what the app does until it's mended.
 
-- **May two people have the same name?** Yes, and only admins see addresses. So a stranger can join under a colleague's name and ask Payroll to change "my" bank details, and Payroll can't tell. Someone can also rename themselves on old trails. The alternatives are to show agents the asker's address, or to have only admins set names.
 - **How much may one account send?** Any amount, and nothing can be deleted. A script filled a 512 MB server in about 30 seconds, after which other people's new requests were refused. Each of its replies also mailed the whole team. The alternatives are a daily quota, and joining by invitation only.
 
 ## Rules that always hold
@@ -57,4 +56,5 @@ The ticket settles these. Each says what the app does until it's mended.
 - A desk marks a request "Needs a reply" while its latest message is the asker's.
 - Email tells a team of new requests, offers and answers, the referees of each circle, and the asker of each reply, hand-over, circle and resolution. It has a number and a link, and never a title, a message or a reason.
 - The asker's reply is mailed to the team that holds the request, and also to the team that has the offer, or to the referees while it waits for them. Each person gets it once, and the asker never does.
-- People can change their own name. A trail shows people and teams by the names that they have now.
+- People can change their own name, and names needn't be unique. A trail shows people and teams by the names that they have now.
+- A request's screen shows the email address of the asker's account beside their name, to everyone who may open it. No other address is shown there.

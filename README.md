@@ -45,6 +45,7 @@ These are proved of what the queries send (`requests.one`, `lists.all` and `list
 - The asker can always open their request. Its screen, and its row in any list, are sent the name of the team that holds it, any team that it's on offer to, and whether it's open, with the referee, resolved or canceled.
 - A request opens for its asker, the agents of the teams on its trail, and the referees once it has circled, and for nobody else.
 - `access.messages`, through which every query reads messages, gives out at most 100 at a time, and only to those people. Someone who is only there for their teams gets none that was written after the last of those teams' parts ended. Their screen is told that later messages are hidden exactly when none of those teams has a part.
+- `access.asker_address`, which the screen's second query returns, gives the address of the asker's own account, to exactly those who may open the request.
 - A team's lists open only for its agents, and the referees' only for referees. No list shows a request that its reader couldn't open.
 - A whole list misses none of an asker's requests, of those that a team holds or has on offer to it, or of those that wait for a referee. Searching, sorting and paging are only tested.
 - A private reason makes no difference to any reply, order or refusal, unless the reader is in one of its two teams, or is a referee and the request has circled. It never does for the asker, even if they're one of those.
@@ -55,7 +56,7 @@ The compiler checks that no other query calls `access.reason`, that only `access
 
 - They take Stet's store and sign-in on trust, including that changes are made one at a time.
 - They're about calls that return, so they don't rule out a panic, or running out of memory or time. Only `Custody.after`, which works out a move, is proved not to panic.
-- They know people by their accounts. The screens show names, and anyone can choose any name.
+- They know people by their accounts. Anyone can choose any name, and only the asker's is shown with an address.
 - Any code can compare a private row with a guess, by `==`. None does today, but a new query that did would need its own proof in src/privacy.stet, and nothing would ask for one.
 - Messages that an older build saved are placed by their times. If the clock was set back just after a team's part ended, one of those can pass for an earlier message.
 - The rules are about changes. Of rows that an older build saved, a start only checks that the holding and offered teams exist, and that a waiting offer or circle is the trail's latest step.
@@ -74,7 +75,7 @@ Before it saves a change, the server checks that no two teams share a name.
 - That a team is sent all the messages that it may read, and that hidden ones make no difference to any other reply.
 - That whoever loses a race is told why. Lost replies, crashes and restarts are tried too.
 - That the other routes, such as the menu, the team picker and the totals, show outsiders nothing private.
-- That only admins change roles and accounts, or see email addresses.
+- That only admins change roles and accounts, or see any email address but an asker's.
 - That generated calls get no 500. They don't reach some of the changes to accounts and agents.
 - That a screen is sent the right buttons, the right referrals, whether a referee's assignment is in force, and each page of the conversation whole and in order.
 - That a message or a reason is saved as it was typed, and is shown beside the right author or referral.

@@ -2,6 +2,7 @@
 // test the user themselves.
 import calls
 import server/backend { User }
+import server/members { Members }
 import server/private_rows { Private, Reader }
 import ./custody { Custody, Move }
 import ./roles { Role }
@@ -46,6 +47,16 @@ pub fn request(db: State, user: User, id: Str) -> Request {
 
   if db.requests.get(id) is some(saved) and may_see(db, user, saved) { return saved }
   fail calls.not_found("That request doesn't exist, or isn't yours to see.")
+}
+
+pub fn asker_address(db: State, accounts: Members, user: User, id: Str) -> Text {
+  claim succeeds == (db.requests.row(id) is some(found) and sees_request(db, user, found))
+  claim if succeeds and db.requests.row(id) is some(found) {
+    accounts.get(found.asker_id)?.name == result
+  }
+
+  accounts.get(request(db, user, id).asker_id)?.name
+    else panic("only an unused account is ever removed")
 }
 
 pub fn shelf(db: State, user: User, wanted: Shelf, team_id: Str) -> List<(Text, Request)> {

@@ -5,7 +5,7 @@ import ./conversation { Post }
 import ./custody { Custody, Move }
 import ./directory
 import ./notices
-import ./state { MessageText, Request, State, Title }
+import ./state { database, MessageText, Request, State, Title }
 import ./summary { Summary, summarize }
 import ./trail { Referral }
 import ./visibility { sees_every_message, sees_request }
@@ -78,6 +78,12 @@ export query one(user: User, db: State, id: Text, before: Text? = none) -> Detai
     must_stand_aside: access.must_stand_aside(db, user, request),
     actions: Action.all.filter(it => is_open_to(db, user, request, it)),
   }
+}
+
+// Anyone can take any name, but this is an address that they've shown is theirs. It isn't part of
+// `one`, since a query that takes `db` can't read the accounts.
+export query asker_address(user: User, id: Text) -> Text {
+  access.asker_address(database.state(), database.members(), user, id)
 }
 
 fn is_open_to(db: State, user: User, request: Request, action: Action) -> Bool {

@@ -59,10 +59,13 @@ test "two askers of the same name are told apart by their addresses" with test_t
       _ = sam.send(Server.account.rename(Edit.of(name, "Sam")))
       id = sam.send(Server.requests.send(here.payroll.id, "My bank", "It's changed.", false))
       here.payroll.agent.send(Server.conversation.reply(id, "To which?"))
-      for reader in [here.payroll.agent, sam] {
-        tab = reader.open_tab("/requests/{id}")
+      (pats_tab, sams_tab) =
+        (here.payroll.agent.open_tab("/requests/{id}"), sam.open_tab("/requests/{id}"))
+
+      // Pat's browser has rightly been sent both addresses by the end.
+      for (tab, text) in [(pats_tab, pats_tab.screen()), (sams_tab, sams_tab.received_text())] {
         expect tab.has_text(css("hgroup"), "Sent by Sam ({name}@example.com)")
-        expect not tab.received_text().replace("{name}@example.com", "").contains("@example.com")
+        expect not text.replace("{name}@example.com", "").contains("@example.com")
       }
     }
   })

@@ -10,13 +10,19 @@ import ./trail_panel { TrailPanel }
 
 view RequestScreen(id: Text, edit before: Text? = none) at "/requests/{id}" in Shell {
   live details = await Server.requests.one(id, @before)
+  live asker_address = await Server.requests.asker_address(id)
   live request = @details.summary
 
   <title>"#{@request.number} {@request.title}"</title>
   <header>
     <hgroup>
       <h1>{@request.title}</h1>
-      <p>"#{@request.number} · Sent by {@request.asker} " <Ago time={@request.sent_at}/></p>
+      <p>
+        // Without `bdi`, a name could turn the address around with a right-to-left override.
+        "#{@request.number} · Sent by " <bdi>{@request.asker}</bdi>
+        " (" <strong dir="ltr">{@asker_address}</strong> ") "
+        <Ago time={@request.sent_at}/>
+      </p>
     </hgroup>
     <div class="row"><UrgentBadge request={@request}/><StatusBadge request={@request}/></div>
   </header>
