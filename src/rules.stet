@@ -166,6 +166,11 @@ fn speaks_for(db: State, request: Request, voice: Voice, author: Author) -> Bool
   }
 }
 
+// How much of its author's allowance a message uses. A request is counted by its question.
+pub fn cost(message: Message) -> Int {
+  if message.voice is :asker and message.kind is :question | :reply { 1 } else { 0 }
+}
+
 // A reason is shown as the words of whoever made its step, so it can't be added afterward.
 pub fn explains_new_step(before: State, after: State, id: Str, position: Int) -> Bool {
   before.requests.get(id)?.custody.steps.size == position

@@ -1,5 +1,6 @@
 // These break each rule about requests on purpose. The mutations never do, so nothing else would
 // notice if one were weakened.
+import time
 import server/private_rows { Private }
 import server/saved_state
 import ./custody { Event, Move, Step, played, with_step }
@@ -19,6 +20,8 @@ const true_trail = "a request is where its trail says that it went"
 const own_words = "people only write as themselves, where they have a part to play"
 const own_reason = "a reason is only saved with the step that it explains"
 const explained = "whatever needs a reason or a message is saved with one"
+
+const today = time.date(Moment.epoch())
 
 // After these moves, "a" holds the request and it's waiting for the referee.
 const circle: List<Move> = [:offer("b"), :decline, :offer("b")]
@@ -56,6 +59,9 @@ fn add_words(edit db: State, user_id: Str, held: Custody) {
 fn add_message(edit db: State, message: Message) {
   revision = db.requests.get("1")?.custody.steps.size
   db.messages.insert(("1", "new"), Private("1", Message { ..message, revision }))
+  if message.voice is :asker and message.kind is :question | :reply {
+    db.usage.put((message.author_id, today), 1)
+  }
 }
 
 fn add_reason(edit db: State, position: Int, id: Str = "1", owner: Str = "1") {
@@ -342,4 +348,40 @@ test "whatever needs a reason or a message is saved with one" {
   )
   after = with_step(played(moves), event, user_id, "a").map(request_with)
   expect broken_by_writing(user_id, request_with(played(moves)), after, _ => {}) == explained
+}
+
+// ## The allowance
+
+// Returns the rule that's broken if Ann, who has used `used` today, makes this edit.
+fn broken_after_using(used: Int, make_edit: fn(edit State)) -> Text? {
+  var before = State {}
+  before.requests.insert("1", request_with(played([])))
+  before.usage.insert(("ann", today), used)
+  var after = copy before, tx = saved_state.fake_tx("ann", Moment.epoch())
+  make_edit(edit after)
+  saved_state.run_rules(before, after, edit tx)
+  tx.broken_rule.map(rule => "{rule.text()}")
+}
+
+fn broken_by_reply(used: Int, then_used: Int) -> Text? {
+  broken_after_using(used, db => {
+    add_message(edit db, message_by("ann", :reply, :asker))
+    db.usage.put(("ann", today), then_used)
+  })
+}
+
+test "an allowance counts just what its own account sends that day" {
+  counted = "each request and asker's reply uses one of its sender's allowance, and nothing else changes that"
+  tomorrow = time.date(Moment.epoch() + 24h)
+  expect broken_by_reply(5, 6) is none
+  expect broken_by_reply(5, each(1, 5, 7)) == counted
+  expect broken_after_using(5, db => db.usage.remove(("ann", today))) == counted
+  expect broken_after_using(5, db => db.usage.put(("ann", today), 6)) == counted
+  expect broken_after_using(5, db => db.usage.put(("ann", tomorrow), 1)) == counted
+  expect broken_after_using(5, db => db.usage.put(("bo", today), 1)) == counted
+}
+
+test "nobody uses more than 200 in a day" {
+  expect broken_by_reply(199, 200) is none
+  expect broken_by_reply(200, 201) == "nobody uses more than 200 in a day"
 }

@@ -1,5 +1,6 @@
 // What the server saves, and the rules that it follows. Rows are held in memory, and each change is
 // synced to a log on disk before the reply is sent.
+import time
 import unicode
 import server/members
 import server/private_rows { Private }
@@ -88,6 +89,9 @@ pub type State {
 
   // By request id and the position of the step that it explains. Its owner is its request too.
   pub reasons: store.Table<(Text, Int), Private<Reason>> = store.Table(),
+
+  // How much of an allowance has been used, by user id and day in UTC.
+  pub usage: store.Table<(Text, time.Date), Int> = store.Table(),
 }
 
 pub State is store.Tables
@@ -125,7 +129,7 @@ pub State is saved_state.Stored {
   // nothing is saved.
   fn rules(before: State, after: State, edit tx: saved_state.Tx) {
     // A new table won't compile until it's listed here. Give it a rule, or write `name: _`.
-    State { names, teams, agents, requests, messages, reasons } = after
+    State { names, teams, agents, requests, messages, reasons, usage } = after
     is_admin = tx.role >= Role.admin.rank()
 
     only_own_name = names.all_changes(before.names, (member_id, _, _) => member_id == tx.user_id)
@@ -237,6 +241,27 @@ pub State is saved_state.Stored {
     kept_are_explained =
       tx.keeps_rule("whatever needs a reason or a message is saved with one", are_explained)
     proved require kept_are_explained
+
+    today = (copy tx.user_id, time.date(tx.now))
+    sent = messages.total_change(before.messages, stored => {
+      if stored.read(private_rows.read_as(stored.owner)) is some(message) {
+        rules.cost(message)
+      } else {
+        0
+      }
+    })
+
+    is_counted = i128(usage.get(today) else 0) - i128(before.usage.get(today) else 0) == sent
+      and usage.all_changes(before.usage, (key, _, _) => key == today)
+    kept_is_counted = tx.keeps_rule(
+      "each request and asker's reply uses one of its sender's allowance, and nothing else changes that",
+      is_counted,
+    )
+    proved require kept_is_counted
+
+    is_within_allowance = usage.all_new_values(before.usage, used => used, used => used <= 200)
+    kept_allowance = tx.keeps_rule("nobody uses more than 200 in a day", is_within_allowance)
+    proved require kept_allowance
   }
 
   fn invariants(before: State, after: State, edit checks: saved_state.Checks) {
