@@ -1,9 +1,7 @@
 # Notes
 
 ## Open questions
-The ticket settles these. Each says what the app does until it's mended.
-
-- **How much may one account send?** Any amount, and nothing can be deleted. A script filled a 512 MB server in about 30 seconds, after which other people's new requests were refused. Each of its replies also mailed the whole team. The alternatives are a daily quota, and joining by invitation only.
+None.
 
 ## Rules that always hold
 1. An open request has exactly one owning team, even if an offer is withdrawn just as it's accepted.
@@ -16,6 +14,7 @@ The ticket settles these. Each says what the app does until it's mended.
 8. No request is deleted, and nothing in its trail or its conversation is rewritten. The trail only says what happened.
 9. Only an admin changes the teams, their agents and people's roles.
 10. Nothing written in a conversation after a team's part last ended is shown to anyone on account of being in that team. A team *has a part* while it's the holder, even of a closed request, or has the offer. Being named in a circular offer gives none.
+11. Nobody exceeds their allowance, even by sending several things at once. An account has 200 for each calendar day in UTC. Each request that it sends uses one, and so does each reply on a request of its own, whatever its role.
 
 | Person | Sees | Does |
 |-|-|-|
@@ -39,6 +38,8 @@ The ticket settles these. Each says what the app does until it's mended.
 - If it was resolved while it waited for a referee, reopening puts it back before the referees, and mails them as well as its team. The trail gains only the reopening. One that an older build reopened stays free of the referees, even if it's resolved and reopened again, until it next circles.
 - A request can only be sent, offered or assigned to a team that has an agent besides the asker. A circular offer goes to the referee either way.
 - To retire a team, take out its agents. It keeps any requests that it holds, and the Teams screen warns of those.
+- Beyond the allowance, a request or a reply is refused with "You've reached today's limit of 200 requests and replies." Nothing is saved or mailed, and what was typed stays in the form.
+- A refused attempt uses none of the allowance, and a restart gives none back. Canceling, reopening and work on other people's requests are never counted or limited.
 - Requests are numbered from 1 across the office, so a number shows how many came before it.
 - A referee may pick any team, including the one that holds the request and one that has never seen it.
 - A referee may rule on a request that their own team has handled. The trail names whoever ruled.

@@ -2,7 +2,7 @@
 
 An internal help desk. You send a request to whichever team seems right, and it stays with them until they resolve it or another team accepts it. You always see who holds it, and a drawing of where it's been. If it's offered to a team that already held or declined it, a referee picks the team that must finish the job.
 
-[NOTES.md](NOTES.md) says who may see and do what, and lists the open questions.
+[NOTES.md](NOTES.md) says who may see and do what.
 
 ## Starting it
 
@@ -30,6 +30,7 @@ Nobody can handle their own request, so trying it takes at least two accounts. A
 - A message is saved with the account that wrote it, the true time, and its true place among the trail's steps. It speaks for the asker, for the author's own team if that holds the request or has the offer, or for a referee while the request waits for one. The asker only speaks as the asker, and nobody replies to a closed request.
 - Each offer, decline and assignment is saved with a reason, and no reason is added at any other time. Sending, resolving and reopening each save a message.
 - No request, step of its trail, message or reason is ever removed or rewritten.
+- Each request, and each reply by its asker, adds one to that account's count for the day in UTC. Nothing else changes a count, and none goes over 200.
 - Only an admin changes a team or its agents, or sets someone else's name.
 
 These are proved of today's mutations (src/moves.stet, src/requests.stet, src/race.stet).
@@ -73,6 +74,7 @@ Before it saves a change, the server checks that no two teams share a name.
 - That each of the store's rules refuses a bad change, since one that allowed too much would be proved too.
 - That moves work from end to end, with no panic. Every run of nine moves among three teams is compared with a plain model, and so are generated runs of twelve on the real server.
 - That a team is sent all the messages that it may read, and that hidden ones make no difference to any other reply.
+- That a request or a reply goes through while its sender has some allowance left, and what they're told once they haven't.
 - That whoever loses a race is told why. Lost replies, crashes and restarts are tried too.
 - That the other routes, such as the menu, the team picker and the totals, show outsiders nothing private.
 - That only admins change roles and accounts, or see any email address but an asker's.
@@ -82,7 +84,7 @@ Before it saves a change, the server checks that no two teams share a name.
 - Everything on the page, including the drawing, the lists and the totals.
 - Who gets which email, and that it has only a line of news and a link.
 
-test/largest_inputs.py, which needs Python 3.9, checks that the built server still answers after 10,000 of the longest replies, and to the longest search.
+test/largest_inputs.py, which needs Python 3.9, checks that the built server still answers after 10,000 of the longest replies, also for a team that has handed that request over, and to the longest search of 5,000 requests. It also sends 1,000 requests from one account, 32 at a time, of which just 200 may be saved.
 
 A list reads all of its requests to show one page, and the referees' totals read every request. With 50,000 requests in one team's history, a page of it took 0.12 s and the totals 0.02 s. An open screen repeats that work after each save.
 

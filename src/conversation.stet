@@ -4,6 +4,7 @@ import server/backend { Tx, User }
 import server/private_rows { Private }
 import ./access
 import ./account
+import ./allowance
 import ./notices
 import ./state { Message, MessageKind, MessageText, State, Voice }
 
@@ -25,6 +26,7 @@ export mutation reply(user: User, edit db: State, edit tx: Tx, id: Text, text: M
 
   voice = access.voice(db, user, request)
     else fail calls.forbidden("This request is in another team's hands, so you can only read it.")
+  if voice is :asker { allowance.spend(edit db, tx) }
   add(edit db, edit tx, id, :reply, voice, text)
   notices.tell_of_reply(db, edit tx, id, request)
 }

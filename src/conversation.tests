@@ -60,7 +60,7 @@ test "a long conversation is read a page at a time, and none of it is skipped" w
     id = here.ask()
     var said: List<Text> = ["It won't open the door."]
     for number in 1..=200 {
-      here.ann.send(Server.conversation.reply(id, "Reply {number}"))
+      here.facilities.agent.send(Server.conversation.reply(id, "Reply {number}"))
       said.push("Reply {number}")
     }
 

@@ -1,6 +1,7 @@
 // Sending a request, and looking at one.
 import server/backend { Tx, User }
 import ./access
+import ./allowance
 import ./conversation { Post }
 import ./custody { Custody, Move }
 import ./directory
@@ -38,6 +39,7 @@ export mutation send(
   }
 
   directory.check_available(db, team_id, user.id)
+  allowance.spend(edit db, tx)
   id = tx.new_id()
   request = Request {
     number: db.requests.size() + 1,  // Requests are never removed, so this is unused.

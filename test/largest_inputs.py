@@ -1,5 +1,5 @@
 #!/usr/bin/env python3
-# Has one account pile up data on the built server, and checks that the screens still open promptly.
+# Piles up data on the built server, and checks that the screens still open promptly.
 import http.client
 import json
 import os
@@ -10,6 +10,7 @@ import time
 from concurrent.futures import ThreadPoolExecutor
 from pathlib import Path
 
+ALLOWANCE = 200
 PASSWORD = "a-long-password"
 LOG = Path("server.log")
 per_thread = threading.local()
@@ -50,13 +51,20 @@ class Person:
 
 
 def invite(admin, email):
+    logged = len(LOG.read_text())
     admin.call("people/invite", name="Eve", email=email, role="member")
     for _ in range(300):
-        if link := re.search(r"/reset#([\w.~-]+)", LOG.read_text()):
+        if link := re.search(r"/reset#([\w.~-]+)", LOG.read_text()[logged:]):
             admin.call("reset/set_password", code=link[1], password=PASSWORD)
             return Person(email)
         time.sleep(0.1)
     raise AssertionError("no invitation was mailed")
+
+
+def add_team(admin, name, agent):
+    team_id = admin.call("teams/add", details={"name": name, "remit": ""})
+    admin.call("teams/add_agent", id=team_id, user_id=agent.id)
+    return team_id
 
 
 def first_page(search=""):
@@ -65,24 +73,52 @@ def first_page(search=""):
 
 def check_long_conversation(asker, agent, team_id):
     id = asker.call("requests/send", team_id=team_id, title="Help", text="Help", is_urgent=False)
-    asker.repeat(10_000, "conversation/reply", id=id, text="😀" * 4_000)
+    agent.repeat(10_000, "conversation/reply", id=id, text="😀" * 4_000)
 
     desk = agent.read("lists/page", shelf="held", team_id=team_id, query=first_page())
     assert [row["summary"]["id"] for row in desk["rows"]] == [id]
     assert asker.read("lists/all", shelf="asked", team_id="") == desk["rows"]
     assert asker.read("requests/one", id=id)["summary"]["holder"] == "Facilities"
+    return id
 
 
-def check_long_search(asker, team_id):
+def check_long_handover(id, agent, team_id, next_agent, next_team_id):
+    last_page = agent.read("requests/one", id=id)["posts"]
+    agent.call("moves/offer", id=id, seen=0, team_id=next_team_id, reason="Yours")
+    next_agent.call("moves/accept", id=id, seen=1)
+    next_agent.repeat(10_000, "conversation/reply", id=id, text="Later")
+
+    assert agent.read("requests/one", id=id)["posts"] == last_page
+    desk = agent.read("lists/page", shelf="handled", team_id=team_id, query=first_page())
+    assert [row["reply"] for row in desk["rows"]] == ["😀" * 200]
+
+
+def check_long_search(askers, agent, team_id):
     title = "".join(chr(ord("一") + i) for i in range(100))
-    asker.repeat(5_000, "requests/send", team_id=team_id, title=title, text="Help", is_urgent=False)
+    request = {"team_id": team_id, "title": title, "text": "Help", "is_urgent": False}
+    for asker in askers:
+        asker.repeat(ALLOWANCE, "requests/send", **request)
 
     # Every word is in every title, so no row is ruled out early.
     words = [title[start:end] for start in range(100) for end in range(start + 1, 101)]
-    found = asker.read("lists/page", shelf="asked", team_id="", query=first_page(" ".join(words)))
+    desk = {"shelf": "held", "team_id": team_id}
+    found = agent.read("lists/page", **desk, query=first_page(" ".join(words)))
     assert found["total"] == 5_000
-    found = asker.read("lists/page", shelf="asked", team_id="", query=first_page("e" * 1_900_000))
+    found = agent.read("lists/page", **desk, query=first_page("e" * 1_900_000))
     assert found["total"] == 0
+
+
+def check_flood(asker, team_id):
+    def is_saved(_):
+        try:
+            asker.call("requests/send", team_id=team_id, title="Help", text="😀" * 4_000, is_urgent=False)
+        except AssertionError as refusal:
+            assert "limit of 200 requests and replies" in str(refusal)
+            return False
+        return True
+
+    with ThreadPoolExecutor(32) as pool:
+        assert sum(pool.map(is_saved, range(1_000))) == ALLOWANCE
 
 
 def main():
@@ -96,11 +132,13 @@ def main():
     try:
         assert server.stdout.readline().startswith(b"ready"), LOG.read_text()
         admin = Person("admin@example.com")
-        asker = invite(admin, "eve@example.com")
-        team_id = admin.call("teams/add", details={"name": "Facilities", "remit": ""})
-        admin.call("teams/add_agent", id=team_id, user_id=admin.id)
-        check_long_conversation(asker, admin, team_id)
-        check_long_search(asker, team_id)
+        asker, flooder, pat = [invite(admin, f"{it}@example.com") for it in ["ann", "eve", "pat"]]
+        crowd = [invite(admin, f"asker{i}@example.com") for i in range(5_000 // ALLOWANCE)]
+        facilities, payroll = add_team(admin, "Facilities", admin), add_team(admin, "Payroll", pat)
+        id = check_long_conversation(asker, admin, facilities)
+        check_long_handover(id, admin, facilities, pat, payroll)
+        check_flood(flooder, payroll)
+        check_long_search(crowd, admin, facilities)
     finally:
         server.terminate()
         server.wait()
