@@ -60,7 +60,7 @@ The compiler checks that no other query calls `access.reason`, that only `access
 - They know people by their accounts. Anyone can choose any name, and only the asker's is shown with an address.
 - Any code can compare a private row with a guess, by `==`. None does today, but a new query that did would need its own proof in src/privacy.stet, and nothing would ask for one.
 - Messages that an older build saved are placed by their times. If the clock was set back just after a team's part ended, one of those can pass for an earlier message.
-- The rules are about changes. Of rows that an older build saved, a start only checks that the holding and offered teams exist, and that a waiting offer or circle is the trail's latest step.
+- The rules are about changes. Of rows that an older build saved, a start only checks that the holding and offered teams exist, and that a waiting offer or circle is the trail's latest step, or was reopened by it.
 - They end at the server's reply, and say nothing of the page, of email or of timing.
 
 ## What's only checked at run time
@@ -86,7 +86,7 @@ Before it saves a change, the server checks that no two teams share a name.
 
 test/largest_inputs.py, which needs Python 3.9, checks that the built server still answers after 10,000 of the longest replies, also for a team that has handed that request over, and to the longest search of 5,000 requests. It also sends 1,000 requests from one account, 32 at a time, of which just 200 may be saved.
 
-A list reads all of its requests to show one page, and the referees' totals read every request. With 50,000 requests in one team's history, a page of it took 0.12 s and the totals 0.02 s. An open screen repeats that work after each save.
+A list reads all of its requests to show one page, and the referees' totals read every request. With 50,000 requests in one team's history, a page of it took 0.12 s and the totals 0.02 s. For a team that no longer has a part, finding where a conversation stops goes through the messages that it may read, which took 0.01 s for 50,000. An open screen repeats that work after each save.
 
 ## Reading the code
 
@@ -101,6 +101,8 @@ The page uses Stet's look, data tables, dialogs, menus, tabs, toasts, multi-sele
 
 ## Putting it online
 Stet's pages are experimental, and `stet doc KNOWN.pages` lists their known bugs.
+
+Take a backup before upgrading from a build that has no daily allowance. The new build opens the old data, but once it has saved a message, the old build won't start.
 
 For a hosting service, run `stet release --verify --target x86_64-linux-gnu` and then `stet deploy docker`, which adds a Dockerfile and out/backup. Ship everything in out/, and give it these settings. `stet doc DEPLOY BACKUPS` has the rest.
 - HOST=0.0.0.0 serves other machines, and PORT is 8080 by default. HOSTS lists the names that people call it by, separated by commas, such as notes.example.com or a router's nas.lan or nas.fritz.box. The server refuses any other, apart from an address or a local name such as localhost.

@@ -118,7 +118,7 @@ pub fn messages(
   proved require count <= messages_per_page
   claim succeeds == (db.requests.row(id) is some(saved) and sees_request(db, user, saved))
 
-  // Anyone can make a conversation as long as they like, so no query gets all of one.
+  // Nothing limits how long a conversation gets, so no query gets all of one.
   claim if succeeds { result.size <= messages_per_page }
 
   // Nobody gets what was written after their part in the request last ended.
