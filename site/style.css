@@ -40,6 +40,9 @@ textarea { min-height: 5.5rem }
 .team-picker input { margin-top: 0.2rem }
 .team-picker label > span { display: grid; gap: 0.25rem; justify-items: start }
 
+/* Office hours */
+.zone { max-width: 22rem }
+
 /* Who holds a request */
 .tone-primary { --tone: var(--primary-text); --tone-soft: var(--selected) }
 .tone-warning { --tone: var(--warning); --tone-soft: var(--warning-soft) }

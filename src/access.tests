@@ -148,7 +148,7 @@ test "no generated call gets a 500 or breaks a rule" with scenarios {
   request_search.run(play, 1, set_up_users)
 }
 
-const only_for_admins = "/_calls/people/* /_calls/teams/*"
+const only_for_admins = "/_calls/people/* /_calls/teams/* /_calls/time_zone/*"
 
 // This is called for each of two users, on one server. If the test can't make an export work, it
 // prints a line to add here, and a release waits for that.
@@ -167,7 +167,10 @@ fn set_up_users(name: Str) -> Customer {
   Customer {
     people: [user, copy first.agent, copy second.agent],
     staff: [copy admin, copy referee],  // They may see every user's data.
-    staff_only: ["/_calls/people/*", "/_calls/teams/*", "/_calls/moves/assign", "/_calls/tally/*"],
+    staff_only: [
+      "/_calls/people/*", "/_calls/teams/*", "/_calls/time_zone/*", "/_calls/moves/assign",
+      "/_calls/tally/*",
+    ],
     refused: [(signed_out, "/_calls/account/my_name"), (referee, only_for_admins)],
     leavers: [(leaver, admin.new_call(Server.people.set_disabled(leaver_id, true)))],
   }

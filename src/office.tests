@@ -1,5 +1,5 @@
 // The office that scenes are set in.
-import calls { Seen }
+import calls { Edit, Seen }
 import server/scenarios { TestClient }
 import ./account { signed_in }
 import ./main { play }
@@ -8,6 +8,7 @@ import ./people { invited }
 import ./requests
 import ./summary { Summary }
 import ./teams { TeamDetails }
+import ./time_zone
 
 // A team with one agent.
 pub data Desk { id: Text, agent: TestClient, agent_id: Text }
@@ -93,3 +94,8 @@ pub fn Office.resolve(self, id: Str, desk: Desk) {
 }
 
 pub fn Office.reopen(self, id: Str) { @ann.send(Server.moves.reopen(id, @seen(id), "again")) }
+
+pub fn Office.set_zone(self, name: Str) {
+  was = @admin.send(Server.time_zone.current())
+  _ = @admin.send(Server.time_zone.set(Edit<Text?>.of(was, Text(name))))
+}

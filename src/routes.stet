@@ -15,6 +15,7 @@ import ./reset
 import ./state { database }
 import ./tally
 import ./teams
+import ./time_zone
 
 // To limit how fast one user can call the server, add `calls_per_tenant` (`stet doc OVERLOAD`).
 pub fn config() -> http.Config {
@@ -36,6 +37,7 @@ pub fn add(edit router: backend.Router) {
   reset.add_routes(edit router)
   tally.add_routes(edit router)
   teams.add_routes(edit router)
+  time_zone.add_routes(edit router)
   backend.add_sign_out(edit router, database)
   router.background(() => account_mail.send_codes(database))
   router.background(() => account_mail.send_links(database))

@@ -92,6 +92,9 @@ pub type State {
 
   // How much of an allowance has been used, by user id and day in UTC.
   pub usage: store.Table<(Text, time.Date), Int> = store.Table(),
+
+  // The name of the time zone that office hours are in.
+  pub zone: Text = "UTC",
 }
 
 pub State is store.Tables
@@ -129,7 +132,7 @@ pub State is saved_state.Stored {
   // nothing is saved.
   fn rules(before: State, after: State, edit tx: saved_state.Tx) {
     // A new table won't compile until it's listed here. Give it a rule, or write `name: _`.
-    State { names, teams, agents, requests, messages, reasons, usage } = after
+    State { names, teams, agents, requests, messages, reasons, usage, zone } = after
     is_admin = tx.role >= Role.admin.rank()
 
     only_own_name = names.all_changes(before.names, (member_id, _, _) => member_id == tx.user_id)
@@ -141,6 +144,10 @@ pub State is saved_state.Stored {
       and agents.all_changes(before.agents, (_, _, _) => is_admin)
     kept_teams = tx.keeps_rule("only an admin can change a team or its agents", teams_by_admin)
     proved require kept_teams
+
+    kept_zone =
+      tx.keeps_rule("only an admin can set the time zone", zone == before.zone or is_admin)
+    proved require kept_zone
 
     is_kept = messages.all_old_rows(before.messages, _ => false)
       and reasons.all_old_rows(before.reasons, _ => false)

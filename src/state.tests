@@ -46,6 +46,11 @@ test "only an admin can change a team's agents" {
   expect not is_allowed("ann", Role.referee.rank(), current => current.agents.put(key, agent))
 }
 
+test "only an admin can set the time zone" {
+  expect is_allowed("ann", Role.admin.rank(), current => { current.zone = "Asia/Tokyo" })
+  expect not is_allowed("ann", Role.referee.rank(), current => { current.zone = "Asia/Tokyo" })
+}
+
 test "what has been written is never changed or removed" {
   other = Private("1", Reason { text: "Something else" })
   (rule, role) =

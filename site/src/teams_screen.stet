@@ -5,12 +5,16 @@ import text_search
 import widgets/combobox { MultiSelect, Option }
 import ../../src/people { Person }
 import ../../src/teams { ManagedTeam }
+import ../../src/time_zone
 import ./layout { DialogButtons, Field, FormDialog }
 import ./shell { Shell }
+import ./zone_form { ZoneForm }
 
 view TeamsScreen() at "/teams" in Shell {
   live all_teams = await Server.teams.list()
   live everyone = await Server.people.list()
+  live zone = await Server.time_zone.current()
+  live zones = await Server.time_zone.choices()
   var is_adding = false
 
   <title>"Teams"</title>
@@ -28,6 +32,15 @@ view TeamsScreen() at "/teams" in Shell {
   <div class="cards">
     for team in @all_teams { <TeamCard team={team} everyone={@everyone}/> }
   </div>
+  <section>
+    <hgroup>
+      <h2>"Office hours"</h2>
+      <p>
+        "Deadlines count 09:00 to 17:00, Monday to Friday, holidays included. Changing the zone moves no deadline that's already set."
+      </p>
+    </hgroup>
+    <ZoneForm zone={@zone} choices={@zones}/>
+  </section>
   if @is_adding { <NewTeamDialog on.close={@is_adding = false}/> }
 }
 
