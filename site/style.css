@@ -40,7 +40,9 @@ textarea { min-height: 5.5rem }
 .team-picker input { margin-top: 0.2rem }
 .team-picker label > span { display: grid; gap: 0.25rem; justify-items: start }
 
-/* Office hours */
+/* Office hours and deadlines */
+small.deadline { display: flex; gap: 0.375rem; margin-top: 0.25rem; color: var(--muted-foreground) }
+.deadline svg { flex: none; margin-top: 0.15em }
 .zone { max-width: 22rem }
 
 /* Who holds a request */

@@ -29,8 +29,9 @@ pub type Event =
   | reopened
   | reopened_for_referee
 
-// `holder` is the team that had the request just before this step.
-pub data Step { event: Event, holder: TeamId, user_id: Text, time: Moment }
+// `holder` is the team that had the request just before this step. Only an offer has a `due`, and
+// not one that an older build saved.
+pub data Step { event: Event, holder: TeamId, user_id: Text, time: Moment, due: Moment? = none }
 
 // The two teams in a step, which are the same if it isn't a referral.
 pub fn Step.teams(self) -> (Str, Str) {
@@ -69,6 +70,11 @@ pub fn Custody.would_circle(self, team: Str) -> Bool { had_turn(@steps, team) }
 
 pub fn Custody.has_circled(self) -> Bool { @steps.any(step => step.event is :circled(_)) }
 
+// The deadline of the offer that's waiting, if there is one.
+pub fn Custody.offer_due(self) -> Moment? {
+  if @stage is :offered(_) { @steps.last()?.due } else { none }
+}
+
 // Each team that has held the request or been offered it. A team may be listed more than once.
 pub fn Custody.teams(self) -> List<TeamId> {
   claim every team: TeamId { result.has(team) == @involves(team) }
@@ -103,8 +109,8 @@ table obstacles(move: Move, stage: Stage, is_final: Bool) -> Str? {
   _                   | _             | _    => "This request isn't on offer."
 }
 
-// Returns the custody as it is once `move` has been made.
-pub fn Custody.after(self, move: Move, user_id: Str, time: Moment) -> Custody {
+// Returns the custody as it is once `move` has been made. `due` is an offer's deadline.
+pub fn Custody.after(self, move: Move, user_id: Str, time: Moment, due: Moment) -> Custody {
   require @obstacle(move) is none
   claim never panics
 
@@ -147,7 +153,8 @@ pub fn Custody.after(self, move: Move, user_id: Str, time: Moment) -> Custody {
 
   event = @event_for(move)
   var steps = copy @steps
-  steps.push(Step { event, holder: @holder, user_id, time })
+  offer_due = if event is :offered(_) { some(due) } else { none }
+  steps.push(Step { event, holder: @holder, user_id, time, due: offer_due })
   holder = if event is :accepted(team) | :assigned(team) { team } else { @holder }
   Custody { holder, stage: stage_after(event), steps }
 }

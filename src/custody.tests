@@ -1,14 +1,21 @@
+// Moves are made at the epoch, which is the start of a Thursday, so this is their deadline.
+pub const friday_at_five = Moment.epoch() + 41h
+
 // Returns a request that was sent to team "a", after these moves.
 pub fn played(moves: [Move], from: Custody = Custody { holder: "a" }) -> Custody {
   var current = copy from
-  for move in moves { current = current.after(move, "someone", Moment.epoch()) }
+  for move in moves {
+    current = current.after(move, "someone", Moment.epoch(), friday_at_five)
+  }
+
   current
 }
 
 // Adds a step with none of the usual checks. Returns none if the type itself rules out the result.
 pub fn with_step(before: Custody, event: Event, user_id: Str, holder: Str) -> Custody? {
   var steps = copy before.steps
-  steps.push(Step { event, holder: before.holder, user_id, time: Moment.epoch() })
+  due = if event is :offered(_) { some(friday_at_five) } else { none }
+  steps.push(Step { event, holder: before.holder, user_id, time: Moment.epoch(), due })
   stage = stage_after(event)
   if is_possible(holder, stage, steps) { Custody { holder, stage, steps } } else { none }
 }
@@ -146,7 +153,8 @@ fn compare_from(real: Custody, model: Model, moves_left: Int) {
     if not model.allows(attempt) { continue }
     var next = copy model
     next.apply(attempt)
-    compare_from(real.after(move_for(attempt), "someone", Moment.epoch()), next, moves_left - 1)
+    moved = real.after(move_for(attempt), "someone", Moment.epoch(), friday_at_five)
+    compare_from(moved, next, moves_left - 1)
   }
 }
 

@@ -5,6 +5,7 @@ import extra/data_table { Query, ServerPage }
 import server/backend { User }
 import ./access
 import ./custody { Custody }
+import ./office_hours
 import ./shelves { Shelf }
 import ./state { State }
 import ./summary { Summary, summarize }
@@ -81,7 +82,8 @@ fn summaries(db: State, user: User, shelf: Shelf, team_id: Str) -> List<Summary>
 
   claim if succeeds { misses_none(db, user, shelf, team_id, result) }
 
-  access.shelf(db, user, shelf, team_id).map(((id, request)) => summarize(db, id, request))
+  office = office_hours.zone_named(db.zone)
+  access.shelf(db, user, shelf, team_id).map(((id, request)) => summarize(db, id, request, office))
 }
 
 // This isn't given the State, so neither a search nor an order can depend on a private reason.

@@ -8,6 +8,7 @@ import ./conversation
 import ./custody { Custody, Event, Move }
 import ./directory
 import ./notices
+import ./office_hours
 import ./roles { Role }
 import ./state { MessageText, Reason, ReasonText, Request, State }
 
@@ -128,7 +129,7 @@ fn make(edit db: State, edit tx: Tx, user: User, id: Str, seen: Seen<Int>, move:
     (old db).requests.row(id) is some(was)
       and was.custody.steps.size == seen.value
       and was.custody.obstacle(move) is none
-      and result == was.custody.after(move, user.id, (old tx).now)
+      and result == was.custody.after(move, user.id, (old tx).now, office_hours.deadline((old db).zone, (old tx).now, was.is_urgent))
       and db.requests.row(id) == Request { ..was, custody: result }
   }
 
@@ -151,7 +152,8 @@ fn make(edit db: State, edit tx: Tx, user: User, id: Str, seen: Seen<Int>, move:
   if access.refusal(db, user, request, move) is some(why) { fail calls.forbidden(why) }
   if request.custody.obstacle(move) is some(why) { fail calls.invalid(why) }
 
-  moved = request.custody.after(move, user.id, tx.now)
+  due = office_hours.deadline(db.zone, tx.now, request.is_urgent)
+  moved = request.custody.after(move, user.id, tx.now, due)
 
   // A circular offer goes to the referee, so it doesn't matter if its team has no agents left.
   if moved.stage is :offered(team_id) { directory.check_available(db, team_id, request.asker_id) }

@@ -1,9 +1,10 @@
 // The office that scenes are set in.
 import calls { Edit, Seen }
-import server/scenarios { TestClient }
+import server/scenarios { TestClient, checkpoint, wait }
 import ./account { signed_in }
 import ./main { play }
 import ./moves
+import ./office_hours { march }
 import ./people { invited }
 import ./requests
 import ./summary { Summary }
@@ -98,4 +99,12 @@ pub fn Office.reopen(self, id: Str) { @ann.send(Server.moves.reopen(id, @seen(id
 pub fn Office.set_zone(self, name: Str) {
   was = @admin.send(Server.time_zone.current())
   _ = @admin.send(Server.time_zone.set(Edit<Text?>.of(was, Text(name))))
+}
+
+// Lets time pass until this day of March 2027 and this time in UTC. A scene starts just after 09:00
+// on Monday the 1st.
+pub fn wait_until(day: Int, clock: Str) {
+  left = Duration.from_ms(march(day, clock).ms() - checkpoint().at)
+  expect left >= 0s
+  wait(left)
 }

@@ -6,6 +6,7 @@ import ./conversation { Post }
 import ./custody { Custody, Move }
 import ./directory
 import ./notices
+import ./office_hours
 import ./state { database, MessageText, Request, State, Title }
 import ./summary { Summary, summarize }
 import ./trail { Referral }
@@ -72,7 +73,7 @@ export query one(user: User, db: State, id: Text, before: Text? = none) -> Detai
 
   request = access.request(db, user, id)
   Details {
-    summary: summarize(db, id, request),
+    summary: summarize(db, id, request, office_hours.zone_named(db.zone)),
     posts: conversation.posts(db, user, id, before),
     hides_later_posts: not access.reads_everything(db, user, request),
     referrals: trail.referrals(db, user, id, request.custody),

@@ -1,6 +1,7 @@
 // The rules for a change to one request, which `State.rules` applies to every mutation. They
 // deliberately don't use access.stet or Custody's methods, so that a mistake there is caught here.
 import ./custody { Custody, Event, Stage }
+import ./office_hours
 import ./state { Message, Request, State, Voice }
 
 // Who is making a change, and when.
@@ -132,6 +133,22 @@ fn has_circled(held: Custody) -> Bool { held.steps.any(step => step.event is :ci
 fn was_resolved_while_waiting(held: Custody) -> Bool {
   has_circled(held)
     and held.steps.get(held.steps.size - 2)?.event is some(:circled(_) | :reopened_for_referee)
+}
+
+// ## Clocks
+
+// The deadline of a clock that this change starts.
+fn fresh_due(db: State, request: Request, author: Author) -> Moment {
+  office_hours.deadline(db.zone, author.now, request.is_urgent)
+}
+
+pub fn times_offers(db: State, after: Request, author: Author) -> Bool {
+  step = after.custody.steps.last() else return false
+  if step.event is :offered(_) {
+    step.due == fresh_due(db, after, author)
+  } else {
+    step.due is none
+  }
 }
 
 // ## Messages and reasons

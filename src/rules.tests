@@ -3,7 +3,7 @@
 import time
 import server/private_rows { Private }
 import server/saved_state
-import ./custody { Event, Move, Step, played, with_step }
+import ./custody { Event, Move, Step, friday_at_five, played, with_step }
 import ./roles { Role }
 import ./state { Agent, MessageKind, Reason, Team }
 
@@ -228,6 +228,17 @@ test "an offer or a circle that's waiting is its trail's latest step" {
   expect waits_on_latest_step(held)
   expect not waits_on_latest_step(Custody { ..held, steps: [] })
   expect not waits_on_latest_step(Custody { ..held, stage: :offered("c") })
+}
+
+// ## Clocks
+
+test "an offer is saved with its deadline" {
+  var offered = with_step(played([]), :offered("b"), "a", "a") else panic("that's a fair move")
+  due: Moment? =
+    each(none, some(friday_at_five - 1ms), some(friday_at_five), some(friday_at_five + 1ms))
+  offered.steps[0].due = due
+  expect broken_rule("a", request_with(played([])), request_with(offered))
+    == if due == friday_at_five { none } else { "an offer is saved with its deadline" }
 }
 
 // ## Messages

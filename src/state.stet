@@ -223,6 +223,10 @@ pub State is saved_state.Stored {
     kept_are_true = tx.keeps_rule("a request is where its trail says that it went", are_true)
     proved require kept_are_true
 
+    are_timed = all_edits(before, after, (_, to) => rules.times_offers(before, to, author))
+    kept_are_timed = tx.keeps_rule("an offer is saved with its deadline", are_timed)
+    proved require kept_are_timed
+
     own_words = messages.all_changes(before.messages, (key, _, added) => {
       added is some(stored)
         and stored.read(private_rows.read_as(key.0)) is some(message)

@@ -1,7 +1,9 @@
 // A request as a list or a heading shows it.
 import fields
+import zone { Zone }
 import ./account
 import ./custody { Custody }
+import ./office_hours { Deadline, in_words }
 import ./state { Request, State }
 
 pub type Status = working | offered | with_referee | assigned | resolved | canceled
@@ -17,6 +19,7 @@ pub data Summary {
   holder: Text,
   status: Status,
   offered_to: Text?,
+  offer_due: Deadline?,
   moved_at: Moment,
   revision: Int,
 }
@@ -38,7 +41,7 @@ pub spec fn Summary.is_current(self, db: State) -> Bool {
     }
 }
 
-pub fn summarize(db: State, id: Str, request: Request) -> Summary {
+pub fn summarize(db: State, id: Str, request: Request, office: Zone) -> Summary {
   held = request.custody
   Summary {
     id,
@@ -50,6 +53,7 @@ pub fn summarize(db: State, id: Str, request: Request) -> Summary {
     holder: db.team_name(held.holder),
     status: status_of(held),
     offered_to: if held.stage is :offered(team) { db.team_name(team) } else { none },
+    offer_due: held.offer_due().map(due => in_words(office, due)),
     moved_at: held.steps.last()?.time else request.sent_at,
     revision: held.steps.size,
   }

@@ -1,8 +1,10 @@
 // Turns a request's steps into referrals, each of which is an offer together with what came of it.
+import zone { Zone }
 import server/backend { User }
 import ./access
 import ./account
 import ./custody { Custody, Event, Step }
+import ./office_hours { Deadline, in_words }
 import ./state { State }
 
 // An offer has `lapsed` if the request was closed before anyone answered.
@@ -18,15 +20,17 @@ pub data Referral {
   to: Text,
   outcome: Outcome,
   made: Act,
+  due: Deadline? = none,
   answered: Act? = none,
   is_in_circle: Bool = false,
 }
 
 // A step with names in place of its ids.
-data NamedStep { event: Event, from: Text, to: Text, person: Text, time: Moment }
+data NamedStep { event: Event, from: Text, to: Text, person: Text, time: Moment, due: Deadline? }
 
 pub fn referrals(db: State, user: User, id: Str, held: Custody) -> List<Referral> {
-  pair_up(held.steps.map(step => named(db, step)), readable_reasons(db, user, id, held))
+  office = office_hours.zone_named(db.zone)
+  pair_up(held.steps.map(step => named(db, step, office)), readable_reasons(db, user, id, held))
 }
 
 fn readable_reasons(db: State, user: User, id: Str, held: Custody) -> List<Text?> {
@@ -38,9 +42,11 @@ fn readable_reasons(db: State, user: User, id: Str, held: Custody) -> List<Text?
   List.filled_by(held.steps.size, position => access.reason(db, user, id, position))
 }
 
-// A trail depends only on people's and teams' names, and on the reasons that its reader is given.
+// A trail depends only on people's and teams' names, the time zone, and the reasons that its reader
+// is given.
 pub proof fn same_referrals(one: State, other: State, user: User, id: Str, held: Custody) {
   require identical(one.names, other.names) and identical(one.teams, other.teams)
+  require one.zone == other.zone
   require every position in 0..held.steps.size {
     access.reason(one, user, id, position) == access.reason(other, user, id, position)
   }
@@ -50,13 +56,14 @@ pub proof fn same_referrals(one: State, other: State, user: User, id: Str, held:
   }
 }
 
-fn named(db: State, step: Step) -> NamedStep {
+fn named(db: State, step: Step, office: Zone) -> NamedStep {
   NamedStep {
     event: step.event,
     from: db.team_name(step.teams().0),
     to: db.team_name(step.teams().1),
     person: account.name_of(db, step.user_id),
     time: step.time,
+    due: step.due.map(due => in_words(office, due)),
   }
 }
 
@@ -66,8 +73,8 @@ fn pair_up(steps: [NamedStep], reasons: [Text?]) -> List<Referral> {
   for position, step in steps {
     act = Act { person: step.person, time: step.time, reason: reasons[position] }
     if opening(step.event) is some(outcome) {
-      NamedStep { from, to, .. } = step
-      found.push(Referral { number: found.size + 1, from, to, outcome, made: act })
+      NamedStep { from, to, due, .. } = step
+      found.push(Referral { number: found.size + 1, from, to, outcome, made: act, due })
       if outcome is :circled { mark_circle(edit found, to) }
     } else if found.last()?.outcome == :waiting {
       edit offer = found[found.size - 1]

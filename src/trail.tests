@@ -4,7 +4,7 @@ import server/private_rows { Private }
 import server/scenarios { TestClient, becomes_true }
 import ./custody { played }
 import ./moves
-import ./office { in_office, new_desk }
+import ./office { in_office, new_desk, wait_until }
 import ./requests
 import ./state { Agent, Reason, Request, Team }
 import ./teams
@@ -113,4 +113,28 @@ test "a very long trail is shown within the time that the server allows a call" 
   shown = requests.one(fake_user(reader), db, "1").referrals
   expect shown.size == 15_000
   expect shown.all(it => (it.made.reason is none) == (reader == "ann"))
+}
+
+test "whoever sees an offer sees its deadline, in the office's zone" with test_tabs {
+  in_office(here => {
+    id = here.ask(is_urgent: true)
+    wait_until(1, "10:00")
+    here.offer(id, here.facilities, here.payroll)
+    (zone, due) = each(("UTC", "14:00"), ("Asia/Tokyo", "23:00"))
+    here.set_zone(zone)
+    for (person, address) in [
+      (here.ann, "/"),
+      (here.ann, "/requests/{id}"),
+      (here.facilities.agent, "/desks/{here.facilities.id}"),
+      (here.payroll.agent, "/desks/{here.payroll.id}"),
+    ] {
+      tab = person.open_tab(address)
+      expect tab.is_visible("Offer expires Mon 1 Mar 2027, {due} {zone}")
+      tab.close()
+    }
+
+    here.decline(id, here.payroll)
+    tab = here.payroll.agent.open_tab("/requests/{id}")
+    expect tab.texts(css(".deadline")) == ["Deadline: Mon 1 Mar 2027, {due} {zone}"]
+  })
 }

@@ -1,7 +1,7 @@
 // Requests as cards, for the short lists that need someone's attention.
 import icons { Icon }
 import ../../src/lists { Listed }
-import ./status { Ago, StatusBadge, UrgentBadge }
+import ./status { Ago, Deadlines, StatusBadge, UrgentBadge }
 import ./trail_panel { PrivateReason }
 
 pub view RequestCards(requests: [Listed], empty: Str = "") {
@@ -36,6 +36,7 @@ view RequestCard(listed: Listed) {
       if @request.status is not :working { <StatusBadge request={@request}/> }
       <UrgentBadge request={@request}/>
     </div>
+    <Deadlines request={@request}/>
     if listed.reason is some(reason) {
       <PrivateReason text={reason}/>
     } else if listed.reply is some(reply) {

@@ -4,7 +4,7 @@ import ../../src/requests
 import ../../src/summary { Summary }
 import ./actions { Actions }
 import ./shell { Shell }
-import ./status { Ago, StatusBadge, UrgentBadge, tone }
+import ./status { Ago, Deadlines, StatusBadge, UrgentBadge, tone }
 import ./thread { Thread }
 import ./trail_panel { TrailPanel }
 
@@ -59,6 +59,7 @@ view Holder(request: Summary) {
   <div role="status">
     <h2>{headline(request)}</h2>
     <p>{explanation(request)}</p>
+    <Deadlines request={request}/>
   </div>
 }
 

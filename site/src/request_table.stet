@@ -3,7 +3,7 @@ import calls
 import extra/data_table { Column, Query }
 import ../../src/lists { Listed }
 import ../../src/shelves { Shelf }
-import ./status { Ago, StatusBadge, UrgentBadge }
+import ./status { Ago, Deadlines, StatusBadge, UrgentBadge }
 
 pub view RequestTable(shelf: Shelf, team_id: Str = "", label: Str, empty: Str) {
   var query = Query {}
@@ -48,10 +48,13 @@ view Cell(listed: Listed, field: Str, shelf: Shelf) {
       <small class="muted">"#{@request.number} · {@request.asker}"</small>
     </div>
     "holder" => "{@request.holder}"
-    "status" => <div class="row">
-      <StatusBadge request={@request}/>
-      <UrgentBadge request={@request}/>
-      if shelf is :held and listed.reply is none { <span class="badge">"Needs a reply"</span> }
+    "status" => <div>
+      <div class="row">
+        <StatusBadge request={@request}/>
+        <UrgentBadge request={@request}/>
+        if shelf is :held and listed.reply is none { <span class="badge">"Needs a reply"</span> }
+      </div>
+      <Deadlines request={@request}/>
     </div>
     "sent_at" => <Ago time={@request.sent_at}/>
     else => <Ago time={@request.moved_at}/>

@@ -1,6 +1,7 @@
 // How a request's status is worded and colored.
 import icons { Icon }
 import widgets/relative_time { RelativeTime }
+import ../../src/office_hours { Deadline }
 import ../../src/summary { Status, Summary }
 
 pub table tone(status: Status) -> Literal {
@@ -28,6 +29,14 @@ pub view UrgentBadge(request: Summary) {
   if request.is_urgent and request.status is not :resolved | :canceled {
     <span class="badge danger"><Icon name={icons.zap}/>"Urgent"</span>
   }
+}
+
+pub view Deadlines(request: Summary) {
+  if request.offer_due is some(due) { <DeadlineLine label="Offer expires" due={due}/> }
+}
+
+pub view DeadlineLine(label: Str, due: Deadline) {
+  <small class="deadline"><Icon name={icons.clock}/>"{label} {due.words}"</small>
 }
 
 pub view Ago(time: Moment) { <RelativeTime at={time} is_past={true}/> }

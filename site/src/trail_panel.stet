@@ -1,7 +1,7 @@
 // A request's trail of referrals, as a drawing and as a numbered list.
 import icons { Icon }
 import ../../src/trail { Act, Referral }
-import ./status { Ago }
+import ./status { Ago, DeadlineLine }
 import ./trail_drawing { TrailDrawing }
 
 pub view TrailPanel(referrals: [Referral], holder: Str) {
@@ -23,6 +23,7 @@ view ReferralRow(referral: Referral) {
     <span class="marker">{referral.number}</span>
     <div>
       <ActLine words={proposal(referral)} act={referral.made}/>
+      if referral.due is some(due) { <DeadlineLine label="Deadline:" due={due}/> }
       if referral.answered is some(answer) {
         <ActLine words={result_of(referral)} act={answer}/>
       } else {
