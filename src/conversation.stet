@@ -5,6 +5,7 @@ import server/private_rows { Private }
 import ./access
 import ./account
 import ./allowance
+import ./clocks
 import ./notices
 import ./state { Message, MessageKind, MessageText, State, Voice }
 
@@ -19,7 +20,7 @@ pub data Post {
 }
 
 export mutation reply(user: User, edit db: State, edit tx: Tx, id: Text, text: MessageText) {
-  request = access.request(db, user, id)
+  request = access.request(db, user, id).as_of(tx.now)
   if not request.custody.is_open() {
     fail calls.invalid("This request has been closed, so your reply wasn't sent.")
   }
@@ -27,6 +28,7 @@ export mutation reply(user: User, edit db: State, edit tx: Tx, id: Text, text: M
   voice = access.voice(db, user, request)
     else fail calls.forbidden("This request is in another team's hands, so you can only read it.")
   if voice is :asker { allowance.spend(edit db, tx) }
+  clocks.catch_up(edit db, edit tx, id)
   add(edit db, edit tx, id, :reply, voice, text)
   notices.tell_of_reply(db, edit tx, id, request)
 }

@@ -16,13 +16,15 @@ pub type Move =
   | reopen
 
 // What came of it. `circled` is an offer that went to the referee instead of the team that it
-// names. `reopened_for_referee` reopens a request that was resolved while it waited for one.
+// names. `reopened_for_referee` reopens a request that was resolved while it waited for one. An
+// offer that has `expired` is nobody's move, so its step has no user.
 pub type Event =
   | offered(TeamId)
   | circled(TeamId)
   | withdrawn
   | accepted(TeamId)
   | declined(TeamId)
+  | expired(TeamId)
   | assigned(TeamId)
   | resolved
   | canceled
@@ -36,8 +38,12 @@ pub data Step { event: Event, holder: TeamId, user_id: Text, time: Moment, due: 
 // The two teams in a step, which are the same if it isn't a referral.
 pub fn Step.teams(self) -> (Str, Str) {
   match @event {
-    :offered(team) | :circled(team) | :accepted(team) | :declined(team) | :assigned(team) =>
-      (@holder, team)
+    :offered(team)
+      | :circled(team)
+      | :accepted(team)
+      | :declined(team)
+      | :expired(team)
+      | :assigned(team) => (@holder, team)
     :withdrawn | :resolved | :canceled | :reopened | :reopened_for_referee => (@holder, @holder)
   }
 }
@@ -56,7 +62,10 @@ fn is_possible(holder: Str, stage: Stage, steps: [Step]) -> Bool {
 }
 
 fn had_turn(steps: [Step], team: Str) -> Bool {
-  steps.any(step => step.holder == team or (step.event is :declined(other) and other == team))
+  steps.any(
+    step => step.holder == team
+      or (step.event is :declined(other) | :expired(other) and other == team)
+  )
 }
 
 fn was_assigned(steps: [Step]) -> Bool { steps.any(step => step.event is :assigned(_)) }
@@ -73,6 +82,17 @@ pub fn Custody.has_circled(self) -> Bool { @steps.any(step => step.event is :cir
 // The deadline of the offer that's waiting, if there is one.
 pub fn Custody.offer_due(self) -> Moment? {
   if @stage is :offered(_) { @steps.last()?.due } else { none }
+}
+
+pub fn Custody.has_run_out(self, now: Moment) -> Bool { @offer_due() is some(due) and due <= now }
+
+// Returns the custody as it is at `now`, by when its offer may have expired.
+pub fn Custody.as_of(self, now: Moment) -> Custody {
+  (:offered(team), some(due)) = (@stage, @offer_due()) else return self
+  if now < due { return self }
+  var steps = copy @steps
+  steps.push(Step { event: :expired(team), holder: @holder, user_id: "", time: due })
+  Custody { holder: @holder, stage: :working, steps }
 }
 
 // Each team that has held the request or been offered it. A team may be listed more than once.
@@ -121,10 +141,12 @@ pub fn Custody.after(self, move: Move, user_id: Str, time: Moment, due: Moment) 
     else => result.holder == @holder
   }
 
-  // An offer goes to the referee if that team has held or declined the request, and otherwise to
-  // the team.
+  // An offer goes to the referee if that team has held the request, declined it or let it expire,
+  // and otherwise to the team.
   claim if move is :offer(team) {
-    if any step in @steps { step.holder == team or step.event == :declined(team) } {
+    if any step in @steps {
+      step.holder == team or step.event == :declined(team) or step.event == :expired(team)
+    } {
       result.stage is :with_referee
     } else {
       result.stage == :offered(team)
@@ -143,7 +165,9 @@ pub fn Custody.after(self, move: Move, user_id: Str, time: Moment, due: Moment) 
   // and once a referee has spoken, the asker is never sent anywhere else.
   claim if result.holder != @holder and move is not :assign(_) {
     every step in @steps {
-      step.holder != result.holder and step.event != :declined(result.holder)
+      step.holder != result.holder
+        and step.event != :declined(result.holder)
+        and step.event != :expired(result.holder)
     }
   }
 
@@ -184,7 +208,7 @@ fn stage_after(event: Event) -> Stage {
   match event {
     :offered(team) => :offered(team)
     :circled(_) | :reopened_for_referee => :with_referee
-    :withdrawn | :accepted(_) | :declined(_) | :assigned(_) | :reopened => :working
+    :withdrawn | :accepted(_) | :declined(_) | :expired(_) | :assigned(_) | :reopened => :working
     :resolved => :resolved
     :canceled => :canceled
   }

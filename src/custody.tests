@@ -37,6 +37,16 @@ test "an offer that was withdrawn can be made again" {
   expect played([:offer("b"), :withdraw, :offer("b")]).stage == :offered("b")
 }
 
+test "an offer expires at its deadline and no sooner, and the request stays put" {
+  offered = played([:offer("b")])
+  expect offered.as_of(friday_at_five - 1ms) == offered
+  expired = offered.as_of(friday_at_five + each(0ms, 1ms, 1_000_000h))
+  expect expired.holder == "a" and expired.stage is :working
+  expect expired.steps[1..]
+    == [Step { event: :expired("b"), holder: "a", user_id: "", time: friday_at_five }]
+  expect expired.as_of(friday_at_five + 1h) == expired
+}
+
 test "reopening a request forgets neither its teams nor its referee" {
   expect played([:offer("b"), :accept, :resolve, :reopen, :offer("a")]).stage is :with_referee
   reopened = played([:offer("b"), :decline, :offer("b"), :assign("b"), :resolve, :reopen])
@@ -75,6 +85,7 @@ pub type Attempt =
   | withdraw
   | accept
   | decline
+  | let_expire
   | assign(Team)
   | resolve
   | cancel
@@ -95,7 +106,7 @@ pub fn Model.allows(self, attempt: Attempt) -> Bool {
   is_free = @is_open and @offered_to is none and not @is_disputed and not @is_final
   match attempt {
     :offer(team) => is_free and team != @holder
-    :withdraw | :accept | :decline => @offered_to is not none
+    :withdraw | :accept | :decline | :let_expire => @offered_to is not none
     :assign(_) => @is_disputed
     :resolve | :cancel => @is_open
     :reopen => not @is_open and not @is_canceled
@@ -103,7 +114,7 @@ pub fn Model.allows(self, attempt: Attempt) -> Bool {
 }
 
 pub fn Model.apply(edit self, attempt: Attempt) {
-  if @offered_to.take() is some(team) and attempt is :accept | :decline {
+  if @offered_to.take() is some(team) and attempt is :accept | :decline | :let_expire {
     @had_it.push(team)
     if attempt is :accept { @holder = team }
   }
@@ -125,8 +136,9 @@ fn Model.stage(self) -> Stage {
   if @offered_to is some(team) { :offered(team.name) } else { :working }
 }
 
-fn move_for(attempt: Attempt) -> Move {
+fn move_for(attempt: Attempt) -> Move? {
   match attempt {
+    :let_expire => none
     :offer(team) => :offer(team.name)
     :assign(team) => :assign(team.name)
     :withdraw => :withdraw
@@ -139,9 +151,21 @@ fn move_for(attempt: Attempt) -> Move {
 }
 
 pub fn every_attempt() -> List<Attempt> {
-  var attempts: List<Attempt> = [:withdraw, :accept, :decline, :resolve, :cancel, :reopen]
+  var attempts: List<Attempt> = [
+    :withdraw, :accept, :decline, :let_expire, :resolve, :cancel, :reopen,
+  ]
   for team in Team.all { attempts.extend([:offer(team), :assign(team)]) }
   attempts
+}
+
+// Returns none if the attempt is refused, or changes nothing.
+fn try_out(real: Custody, attempt: Attempt) -> Custody? {
+  if move_for(attempt) is some(move) {
+    return if real.obstacle(move) is none { played([move], from: real) } else { none }
+  }
+
+  later = real.as_of(friday_at_five)
+  if later == real { none } else { later }
 }
 
 fn compare_from(real: Custody, model: Model, moves_left: Int) {
@@ -149,11 +173,11 @@ fn compare_from(real: Custody, model: Model, moves_left: Int) {
   expect real.stage == model.stage() and real.is_final() == model.is_final
   if moves_left == 0 { return }
   for attempt in every_attempt() {
-    expect (real.obstacle(move_for(attempt)) is none) == model.allows(attempt)
-    if not model.allows(attempt) { continue }
+    tried = try_out(real, attempt)
+    expect (tried is not none) == model.allows(attempt)
+    moved = tried else continue
     var next = copy model
     next.apply(attempt)
-    moved = real.after(move_for(attempt), "someone", Moment.epoch(), friday_at_five)
     compare_from(moved, next, moves_left - 1)
   }
 }

@@ -6,7 +6,7 @@ import ./custody { Custody }
 import ./state { Request, State }
 
 // What a team has had to do with one request.
-pub type Turn = untried | holds | held | declined
+pub type Turn = untried | holds | held | declined | let_expire
 
 pub data Choice { key id: Text, name: Text, remit: Text, is_available: Bool, turn: Turn = :untried }
 
@@ -20,7 +20,8 @@ export query teams_for(user: User, db: State, id: Text) -> List<Choice> {
 fn turn_of(held: Custody, team_id: Str) -> Turn {
   if held.holder == team_id { return :holds }
   if not held.would_circle(team_id) { return :untried }
-  if held.steps.any(step => step.holder == team_id) { :held } else { :declined }
+  if held.steps.any(step => step.holder == team_id) { return :held }
+  if held.steps.any(step => step.event == :expired(team_id)) { :let_expire } else { :declined }
 }
 
 fn choices(db: State, asker_id: Str) -> List<Choice> {

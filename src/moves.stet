@@ -4,23 +4,30 @@ import calls { Seen }
 import server/backend { Tx, User }
 import server/private_rows { Private }
 import ./access
+import ./clocks
 import ./conversation
 import ./custody { Custody, Event, Move }
 import ./directory
 import ./notices
 import ./office_hours
 import ./roles { Role }
+import ./rules { standing }
 import ./state { MessageText, Reason, ReasonText, Request, State }
 
-// What a change added to a request's trail. It's none unless that was one step, which came straight
+// What a person added to a request's trail. It's none unless that was one step, which came straight
 // after those that the person had seen. So a claim that names it rules out an out-of-date screen.
-spec fn added(before: State, after: State, id: Str, seen: Seen<Int>) -> Event? {
-  (from, to) = ((try before.requests.row(id)).custody, (try after.requests.row(id)).custody)
+spec fn added(before: State, after: State, tx: Tx, id: Str, seen: Seen<Int>) -> Event? {
+  (from, to) = ((try current(before, tx, id)).custody, (try after.requests.row(id)).custody)
   if from.steps.size == seen.value and to.steps.size == seen.value + 1 {
     to.steps.last()?.event
   } else {
     none
   }
+}
+
+// The request as a change finds it, once any offer whose deadline has come has expired.
+spec fn current(db: State, tx: Tx, id: Str) -> Request? {
+  standing(try db.requests.row(id), tx.now)
 }
 
 export mutation offer(
@@ -33,7 +40,7 @@ export mutation offer(
   reason: ReasonText,
 ) {
   claim if succeeds {
-    added(old db, db, id, seen) is some(:offered(to) | :circled(to)) and to == team_id
+    added(old db, db, old tx, id, seen) is some(:offered(to) | :circled(to)) and to == team_id
   }
 
   // The asker reads the conversation, so a reason must never be copied there.
@@ -44,13 +51,13 @@ export mutation offer(
 }
 
 export mutation withdraw(user: User, edit db: State, edit tx: Tx, id: Text, seen: Seen<Int>) {
-  claim if succeeds { added(old db, db, id, seen) == :withdrawn }
+  claim if succeeds { added(old db, db, old tx, id, seen) == :withdrawn }
 
   _ = make(edit db, edit tx, user, id, seen, :withdraw)
 }
 
 export mutation accept(user: User, edit db: State, edit tx: Tx, id: Text, seen: Seen<Int>) {
-  claim if succeeds { added(old db, db, id, seen) is some(:accepted(_)) }
+  claim if succeeds { added(old db, db, old tx, id, seen) is some(:accepted(_)) }
 
   _ = make(edit db, edit tx, user, id, seen, :accept)
 }
@@ -63,7 +70,7 @@ export mutation decline(
   seen: Seen<Int>,
   reason: ReasonText,
 ) {
-  claim if succeeds { added(old db, db, id, seen) is some(:declined(_)) }
+  claim if succeeds { added(old db, db, old tx, id, seen) is some(:declined(_)) }
   claim identical(db.messages, old db.messages)
 
   moved = make(edit db, edit tx, user, id, seen, :decline)
@@ -79,7 +86,7 @@ export mutation assign(
   team_id: Text,
   reason: ReasonText,
 ) {
-  claim if succeeds { added(old db, db, id, seen) == :assigned(team_id) }
+  claim if succeeds { added(old db, db, old tx, id, seen) == :assigned(team_id) }
   claim identical(db.messages, old db.messages)
 
   moved = make(edit db, edit tx, user, id, seen, :assign(team_id))
@@ -94,7 +101,7 @@ export mutation resolve(
   seen: Seen<Int>,
   text: MessageText,
 ) {
-  claim if succeeds { added(old db, db, id, seen) == :resolved }
+  claim if succeeds { added(old db, db, old tx, id, seen) == :resolved }
 
   moved = make(edit db, edit tx, user, id, seen, :resolve)
   conversation.add(edit db, edit tx, id, :resolution, :team(moved.holder), text)
@@ -109,7 +116,7 @@ export mutation reopen(
   text: MessageText,
 ) {
   claim if succeeds {
-    added(old db, db, id, seen) is some(:reopened | :reopened_for_referee)
+    added(old db, db, old tx, id, seen) is some(:reopened | :reopened_for_referee)
   }
 
   _ = make(edit db, edit tx, user, id, seen, :reopen)
@@ -117,7 +124,7 @@ export mutation reopen(
 }
 
 export mutation cancel(user: User, edit db: State, edit tx: Tx, id: Text, seen: Seen<Int>) {
-  claim if succeeds { added(old db, db, id, seen) == :canceled }
+  claim if succeeds { added(old db, db, old tx, id, seen) == :canceled }
 
   _ = make(edit db, edit tx, user, id, seen, :cancel)
 }
@@ -126,15 +133,20 @@ export mutation cancel(user: User, edit db: State, edit tx: Tx, id: Text, seen: 
 fn make(edit db: State, edit tx: Tx, user: User, id: Str, seen: Seen<Int>, move: Move) -> Custody {
   claim if fails { identical(db, old db) }
   claim if succeeds {
-    (old db).requests.row(id) is some(was)
+    current(old db, old tx, id) is some(was)
       and was.custody.steps.size == seen.value
       and was.custody.obstacle(move) is none
-      and result == was.custody.after(move, user.id, (old tx).now, office_hours.deadline((old db).zone, (old tx).now, was.is_urgent))
+      and result == was.custody.after(
+        move,
+        user.id,
+        (old tx).now,
+        office_hours.deadline((old db).zone, (old tx).now, was.is_urgent),
+      )
       and db.requests.row(id) == Request { ..was, custody: result }
   }
 
   // A server that refused everything would keep every rule, so this says that it doesn't.
-  claim if (old db).requests.row(id) is some(was)
+  claim if current(old db, old tx, id) is some(was)
       and was.custody.steps.size == seen.value
       and is_fair(old db, user, was, move) {
     succeeds
@@ -145,7 +157,7 @@ fn make(edit db: State, edit tx: Tx, user: User, id: Str, seen: Seen<Int>, move:
     (old db).requests.row(id) is some(was) and is_staffed(old db, team, was)
   }
 
-  request = access.request(db, user, id)
+  request = access.request(db, user, id).as_of(tx.now)
 
   // This comes before the other refusals, since "you're too late" explains more than they would.
   seen.check_unchanged(request.custody.steps.size, message: too_late(db, request.custody))
@@ -161,6 +173,7 @@ fn make(edit db: State, edit tx: Tx, user: User, id: Str, seen: Seen<Int>, move:
     directory.check_available(db, moved.holder, request.asker_id)
   }
 
+  clocks.catch_up(edit db, edit tx, id)
   saved = Request { ..request, custody: moved }
   db.requests.put(id, saved)
   notices.tell_of_move(db, edit tx, id, saved)
@@ -183,7 +196,11 @@ spec fn is_fair(db: State, user: User, request: Request, move: Move) -> Bool {
       and team != held.holder
       and held.steps.all(step => step.event is not :assigned(_))
       and (is_staffed(db, team, request)
-        or held.steps.any(step => step.holder == team or step.event == :declined(team)))
+        or held.steps.any(
+          step => step.holder == team
+            or step.event == :declined(team)
+            or step.event == :expired(team)
+        ))
     (:accept | :decline, :offered(team)) =>
       latest == :offered(team) and db.teams.has(team) and db.agents.has((team, user.id))
     (:assign(team), :with_referee) => held.steps.any(step => step.event is :circled(_))

@@ -1,7 +1,7 @@
 // These call the server directly, as anyone could, whatever buttons the page shows.
 import tasks
 import test_tabs { css }
-import server/scenarios { kill, start }
+import server/scenarios { day, kill, start, wait }
 import ./conversation { Post }
 import ./custody { Attempt, Model, Team, every_attempt }
 import ./lists
@@ -230,6 +230,7 @@ fn carry_out(here: Office, id: Str, model: Model, attempt: Attempt) {
     :withdraw => holder.send(Server.moves.withdraw(id, seen))
     :accept => other.send(Server.moves.accept(id, seen))
     :decline => other.send(Server.moves.decline(id, seen, "Not ours"))
+    :let_expire => wait(day * 4)
     :assign(team) => here.assign(id, desk_of(here, team))
     :resolve => holder.send(Server.moves.resolve(id, seen, "Done"))
     :cancel => here.ann.send(Server.moves.cancel(id, seen))

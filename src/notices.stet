@@ -50,7 +50,13 @@ fn handlers(db: State, tx: Tx, held: Custody) -> List<Text> {
 
 pub fn tell_of_move(db: State, edit tx: Tx, id: Str, request: Request) {
   step = request.custody.steps.last() else return
-  tell(edit tx, audience(db, tx, request.asker_id, step), id, request, describe(db, step))
+  readers = audience(db, tx, request.asker_id, step)
+  if step.event is :expired(team) {
+    news: Text = "the offer expired, as {db.team_name(team)} didn't answer in time"
+    tell_all(edit tx, readers, id, request, news)
+  } else {
+    tell(edit tx, readers, id, request, describe(db, step))
+  }
 }
 
 fn audience(db: State, tx: Tx, asker_id: Text, step: Step) -> List<Text> {
@@ -58,6 +64,7 @@ fn audience(db: State, tx: Tx, asker_id: Text, step: Step) -> List<Text> {
     :offered(team) => db.agents_of(team)
     :circled(_) => referees(tx) + [asker_id]
     :withdrawn => []
+    :expired(team) => db.agents_of(step.holder) + db.agents_of(team)
     :accepted(_) => db.agents_of(step.holder) + [asker_id]
     :assigned(team) => db.agents_of(step.holder) + db.agents_of(team) + [asker_id]
     :resolved => [asker_id]
@@ -78,6 +85,7 @@ pub fn describe(db: State, step: Step) -> Text {
     :withdrawn => "{holder} withdrew the offer"
     :accepted(team) => "{db.team_name(team)} accepted this request"
     :declined(team) => "{db.team_name(team)} declined this request"
+    :expired(_) => "the offer expired"
     :assigned(team) => "a referee assigned this request to {db.team_name(team)}"
     :resolved => "{holder} resolved this request"
     :canceled => "this request was canceled"
@@ -87,9 +95,14 @@ pub fn describe(db: State, step: Step) -> Text {
 
 // Nobody is told of what they did themselves.
 fn tell(edit tx: Tx, user_ids: [Text], request_id: Str, request: Request, news: Str) {
+  tell_all(edit tx, user_ids.filter(id => id != tx.user_id), request_id, request, news)
+}
+
+// What a clock did is news even to the person whose change happened to save it.
+fn tell_all(edit tx: Tx, user_ids: [Text], request_id: Str, request: Request, news: Str) {
   subject: Text =
     "{if request.is_urgent { "Urgent request" } else { "Request" }} #{request.number}: {news}"
-  for user_id in Set.of(user_ids.filter(id => id != tx.user_id)) {
+  for user_id in Set.of(user_ids) {
     Notices {}.add(edit tx, user_id, Notice { user_id, request_id, subject })
   }
 }

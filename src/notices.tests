@@ -1,4 +1,4 @@
-import server/scenarios { checkpoint, wait }
+import server/scenarios { Checkpoint, checkpoint, wait }
 import ./conversation
 import ./moves
 import ./office { in_office }
@@ -8,10 +8,14 @@ import ./teams
 with scenarios
 
 // Returns each person who is mailed because of `act`, with their mail's news.
-fn mail_after(act: fn()) -> List<Text> {
+pub fn mail_after(act: fn()) -> List<Text> {
   wait(10s)
   since = checkpoint()
   act()
+  mail_since(since)
+}
+
+pub fn mail_since(since: Checkpoint) -> List<Text> {
   wait(10s)
   ["admin", "ann", "cal", "fay", "pat", "rita"].flat_map(name => {
     since.outgoing_calls("MAIL {name}@example.com").map(sent => "{name}: {news_in(sent.body)}")

@@ -2,17 +2,19 @@
 import calls { Edit, Seen }
 import server/scenarios { TestClient, checkpoint, wait }
 import ./account { signed_in }
+import ./conversation
 import ./main { play }
 import ./moves
 import ./office_hours { march }
 import ./people { invited }
 import ./requests
 import ./summary { Summary }
+import ./tally { Tally }
 import ./teams { TeamDetails }
 import ./time_zone
 
 // A team with one agent.
-pub data Desk { id: Text, agent: TestClient, agent_id: Text }
+pub data Desk { id: Text, name: Text, agent: TestClient, agent_id: Text }
 
 // Ann is in no team, and Rita is a referee. The agents are Fay, Pat and Cal.
 pub data Office {
@@ -45,7 +47,7 @@ pub fn new_desk(admin: TestClient, name: Str, agent_name: Str) -> Desk {
   id = admin.send(Server.teams.add(TeamDetails { name, remit: "" }))
   (agent, agent_id) = invited(agent_name)
   admin.send(Server.teams.add_agent(id, agent_id))
-  Desk { id, agent, agent_id }
+  Desk { id, name, agent, agent_id }
 }
 
 // Ann sends a request to Facilities.
@@ -95,6 +97,14 @@ pub fn Office.resolve(self, id: Str, desk: Desk) {
 }
 
 pub fn Office.reopen(self, id: Str) { @ann.send(Server.moves.reopen(id, @seen(id), "again")) }
+
+pub fn Office.reply(self, id: Str, person: TestClient, text: Str = "Hello") {
+  person.send(Server.conversation.reply(id, text))
+}
+
+pub fn Office.totals(self, desk: Desk) -> Tally {
+  copy (@rita.send(Server.tally.by_team()).first_where(it => it.team == desk.name) else panic("not listed"))
+}
 
 pub fn Office.set_zone(self, name: Str) {
   was = @admin.send(Server.time_zone.current())

@@ -1,6 +1,6 @@
 // The rules for a change to one request, which `State.rules` applies to every mutation. They
 // deliberately don't use access.stet or Custody's methods, so that a mistake there is caught here.
-import ./custody { Custody, Event, Stage }
+import ./custody { Custody, Event, Stage, Step }
 import ./office_hours
 import ./state { Message, Request, State, Voice }
 
@@ -16,10 +16,11 @@ pub fn is_fresh(request: Request, author: Author) -> Bool {
 
 // Nothing is rewritten, and whatever happens adds one step to the trail, which says who and when.
 pub fn is_recorded(before: Request, after: Request, author: Author) -> Bool {
+  if after != (Request { ..before, custody: after.custody }) { return false }
+  if after.custody == before.custody { return true }
   count = before.custody.steps.size
   step = after.custody.steps.get(count) else return false
-  after == Request { ..before, custody: after.custody }
-    and after.custody.steps.size == count + 1
+  after.custody.steps.size == count + 1
     and after.custody.steps[..count] == before.custody.steps
     and step.holder == before.custody.holder
     and step.user_id == author.id
@@ -34,7 +35,7 @@ pub fn is_true_to_trail(before: Custody, after: Custody) -> Bool {
     :accepted(team) | :assigned(team) => after.holder == team and after.stage is :working
     :offered(team) => stays and after.stage == :offered(team)
     :circled(_) | :reopened_for_referee => stays and after.stage is :with_referee
-    :withdrawn | :declined(_) | :reopened => stays and after.stage is :working
+    :withdrawn | :declined(_) | :expired(_) | :reopened => stays and after.stage is :working
     :resolved => stays and after.stage is :resolved
     :canceled => stays and after.stage is :canceled
   }
@@ -80,7 +81,7 @@ pub fn is_their_move(db: State, before: Request, after: Request, author: Author)
     :accepted(team) | :declined(team) =>
       before.custody.stage == :offered(team) and db.agents.has((team, author.id))
     :assigned(_) => before.custody.stage is :with_referee and author.is_referee
-    :canceled | :reopened | :reopened_for_referee => false
+    :expired(_) | :canceled | :reopened | :reopened_for_referee => false
   }
 }
 
@@ -101,7 +102,9 @@ table may_follow(stage: Stage, event: Event) -> Bool {
 pub fn detects_circles(before: Custody, after: Custody) -> Bool {
   step = after.steps.last() else return false
   :offered(team) | :circled(team) = step.event else return true
-  has_had_it = before.steps.any(it => it.holder == team or it.event == :declined(team))
+  has_had_it = before.steps.any(
+    it => it.holder == team or it.event == :declined(team) or it.event == :expired(team)
+  )
   team != before.holder and (after.stage is :with_referee) == has_had_it
 }
 
@@ -137,6 +140,30 @@ fn was_resolved_while_waiting(held: Custody) -> Bool {
 
 // ## Clocks
 
+fn has_run_out(held: Custody, now: Moment) -> Bool {
+  held.stage is :offered(_) and held.steps.last()?.due is some(due) and due <= now
+}
+
+// What a saved request has become by `now`, if nobody has touched it.
+pub fn standing(saved: Request, now: Moment) -> Request {
+  held = saved.custody
+  if held.stage is :offered(team) and held.steps.last()?.due is some(due) and due <= now {
+    var steps = copy held.steps
+    steps.push(Step { event: :expired(team), holder: held.holder, user_id: "", time: due })
+    return Request { ..saved, custody: Custody { holder: held.holder, stage: :working, steps } }
+  }
+
+  saved
+}
+
+// The other rules start from `standing`. This one doesn't, so that it would catch a mistake there.
+pub fn keeps_deadline(before: Custody, after: Custody, now: Moment) -> Bool {
+  added = after.steps[min(before.steps.size, after.steps.size)..]
+  if not has_run_out(before, now) { return added.all(step => step.event is not :expired(_)) }
+  after.holder == before.holder
+    and added.all(step => step.event is not :accepted(_) | :declined(_) | :withdrawn)
+}
+
 // The deadline of a clock that this change starts.
 fn fresh_due(db: State, request: Request, author: Author) -> Moment {
   office_hours.deadline(db.zone, author.now, request.is_urgent)
@@ -166,6 +193,7 @@ pub fn may_post(before: State, after: State, id: Str, message: Message, author: 
   }
 
   is_right_kind
+    and not has_run_out(request.custody, author.now)
     and message.author_id == author.id
     and message.time == author.now
     and message.revision == request.custody.steps.size
@@ -190,7 +218,8 @@ pub fn cost(message: Message) -> Int {
 
 // A reason is shown as the words of whoever made its step, so it can't be added afterward.
 pub fn explains_new_step(before: State, after: State, id: Str, position: Int) -> Bool {
-  before.requests.get(id)?.custody.steps.size == position
+  before.requests.get(id)?.custody.steps.size is some(count)
+    and count <= position
     and after.requests.get(id) is some(request)
     and request.custody.steps.get(position) is some(step)
     and step.event is :offered(_) | :circled(_) | :declined(_) | :assigned(_)
@@ -204,6 +233,6 @@ pub fn comes_with_words(before: State, after: State, id: Str, held: Custody) -> 
     :offered(_) | :circled(_) | :declined(_) | :assigned(_) =>
       after.reasons.has((id, held.steps.size - 1))
     :resolved | :reopened | :reopened_for_referee => has_message
-    :withdrawn | :accepted(_) | :canceled => true
+    :withdrawn | :accepted(_) | :expired(_) | :canceled => true
   }
 }

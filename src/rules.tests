@@ -51,7 +51,7 @@ fn add_words(edit db: State, user_id: Str, held: Custody) {
     some(:reopened | :reopened_for_referee) =>
       add_message(edit db, message_by(user_id, :reopening, :asker))
     some(:resolved) => add_message(edit db, message_by(user_id, :resolution, :team(held.holder)))
-    some(:withdrawn | :accepted(_) | :canceled) => {}
+    some(:withdrawn | :accepted(_) | :expired(_) | :canceled) => {}
     some(_) => add_reason(edit db, held.steps.size - 1)
   }
 }
@@ -71,7 +71,13 @@ fn add_reason(edit db: State, position: Int, id: Str = "1", owner: Str = "1") {
 // Like `broken_rule`, but `write` saves the change's words. The request's id is "1". The teams are
 // "a", "b" and "c", and each has an agent of the same name. Ann, who asked, is in all three and is
 // a referee.
-fn broken_by_writing(user_id: Str, from: Request?, to: Request?, write: fn(edit State)) -> Text? {
+fn broken_by_writing(
+  user_id: Str,
+  from: Request?,
+  to: Request?,
+  write: fn(edit State),
+  now: Moment = Moment.epoch(),
+) -> Text? {
   var before = State {}
   for id in ["a", "b", "c"] {
     before.teams.insert(id, Team { name: id, remit: "" })
@@ -84,7 +90,7 @@ fn broken_by_writing(user_id: Str, from: Request?, to: Request?, write: fn(edit 
   if to is some(request) { after.requests.put("1", request) } else { after.requests.remove("1") }
   write(edit after)
   role = if user_id is "referee" | "ann" { Role.referee } else { Role.member }
-  var tx = saved_state.fake_tx(user_id, Moment.epoch(), role.rank())
+  var tx = saved_state.fake_tx(user_id, now, role.rank())
   saved_state.run_rules(before, after, edit tx)
   tx.broken_rule.map(rule => "{rule.text()}")
 }
@@ -239,6 +245,50 @@ test "an offer is saved with its deadline" {
   offered.steps[0].due = due
   expect broken_rule("a", request_with(played([])), request_with(offered))
     == if due == friday_at_five { none } else { "an offer is saved with its deadline" }
+}
+
+const on_time = "no offer expires before its deadline, or is answered or withdrawn from then on"
+
+// Returns the rule that's broken if the offer from "a" to "b" is turned into `to` at this time.
+fn broken_at(now: Moment, user_id: Str, to: Custody) -> Text? {
+  broken_by_writing(
+    user_id,
+    request_with(played([:offer("b")])),
+    request_with(to),
+    _ => {},
+    now: now,
+  )
+}
+
+test "an offer doesn't expire before its deadline, and its expiry is dated then" {
+  expired = played([:offer("b")]).as_of(friday_at_five)
+  expect broken_at(friday_at_five + each(0ms, 1h), "", expired) is none
+  expect broken_at(friday_at_five - 1ms, each("", "a"), expired) == on_time
+
+  var misdated = copy expired
+  misdated.steps[1].time += 1h
+  expect broken_at(friday_at_five + 1h, "", misdated) == recorded
+}
+
+test "an offer isn't answered or withdrawn from its deadline on" {
+  (user_id, move) = each(("b", Move.accept), ("b", Move.decline), ("a", Move.withdraw))
+  late = played([:offer("b")]).after(move, user_id, friday_at_five, friday_at_five)
+  expect broken_at(friday_at_five, user_id, late) == on_time
+}
+
+test "an offer whose deadline has come expires before anything else happens" {
+  (offered, now) = (played([:offer("b")]), friday_at_five)
+  expect broken_at(now, "ann", offered.as_of(now).after(:cancel, "ann", now, now)) is none
+  expect broken_at(now, "ann", offered.after(:cancel, "ann", now, now)) == recorded
+
+  reply = Message { ..message_by("a", :reply, :team("a")), time: now }
+  expect broken_by_writing(
+    "a",
+    request_with(offered),
+    request_with(offered),
+    db => add_message(edit db, reply),
+    now: now,
+  ) == own_words
 }
 
 // ## Messages

@@ -13,7 +13,8 @@ pub type Shelf =
   | settled   // went in a circle, and is no longer waiting
 
 // A key is a shelf's name and whose shelf it is: an asker's id, a team's id, or `referees`.
-pub data Shelves { shelf: store.Index<(Text, Text)> }
+// `alarm` is when clocks.stet next has something to do for the request.
+pub data Shelves { shelf: store.Index<(Text, Text)>, alarm: store.Due }
 
 pub const referees = ""
 
@@ -25,6 +26,7 @@ pub Shelves is store.Indexes<Text, Request> {
     }
 
     held = request.custody
+    @alarm.add(held.offer_due())
     @place(if held.is_open() { :asked } else { :closed }, request.asker_id)
     spec without_desks = @shelf
     team_ids = Set.of(held.teams())

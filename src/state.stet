@@ -49,6 +49,11 @@ pub data Request {
   custody: Custody,
 }
 
+// The request as it stands at `now`, whether or not clocks.stet has saved that yet.
+pub fn Request.as_of(self, now: Moment) -> Request {
+  Request { ..self, custody: @custody.as_of(now) }
+}
+
 pub type MessageText = Text
   where not it.is_blank() and it.char_count() <= 4_000,
     "Write something, in up to 4,000 characters."
@@ -162,19 +167,35 @@ pub State is saved_state.Stored {
     kept_are_fresh = tx.keeps_rule("a request starts afresh, in its sender's own name", are_fresh)
     proved require kept_are_fresh
 
-    are_recorded = all_edits(before, after, (from, to) => rules.is_recorded(from, to, author))
+    on_time = requests.all_changes(before.requests, (_, earlier, later) => {
+      (some(from), some(to)) = (earlier, later) else return true
+      rules.keeps_deadline(from.custody, to.custody, author.now)
+    })
+
+    kept_on_time = tx.keeps_rule(
+      "no offer expires before its deadline, or is answered or withdrawn from then on",
+      on_time,
+    )
+    proved require kept_on_time
+
+    are_recorded =
+      all_edits(before, after, author, (from, to) => rules.is_recorded(from, to, author))
     kept_are_recorded = tx.keeps_rule(
       "a request is never removed or rewritten, and its trail records each move",
       are_recorded,
     )
     proved require kept_are_recorded
 
-    stay_assigned =
-      all_edits(before, after, (from, to) => rules.keeps_assignment(from.custody, to.custody))
+    stay_assigned = all_moves(
+      before,
+      after,
+      author,
+      (from, to) => rules.keeps_assignment(from.custody, to.custody),
+    )
     kept_stay_assigned = tx.keeps_rule("a referee's assignment can't be passed on", stay_assigned)
     proved require kept_stay_assigned
 
-    by_consent = all_edits(before, after, (from, to) => {
+    by_consent = all_moves(before, after, author, (from, to) => {
       rules.moves_by_consent(before, from.custody, to.custody, author)
     })
 
@@ -185,17 +206,25 @@ pub State is saved_state.Stored {
     proved require kept_by_consent
 
     own_moves =
-      all_edits(before, after, (from, to) => rules.is_their_move(before, from, to, author))
+      all_moves(before, after, author, (from, to) => rules.is_their_move(before, from, to, author))
     kept_own_moves = tx.keeps_rule("people only make the moves that are theirs to make", own_moves)
     proved require kept_own_moves
 
-    in_order =
-      all_edits(before, after, (from, to) => rules.is_at_right_stage(from.custody, to.custody))
+    in_order = all_moves(
+      before,
+      after,
+      author,
+      (from, to) => rules.is_at_right_stage(from.custody, to.custody),
+    )
     kept_in_order = tx.keeps_rule("a move is only made at a stage that allows it", in_order)
     proved require kept_in_order
 
-    circles =
-      all_edits(before, after, (from, to) => rules.detects_circles(from.custody, to.custody))
+    circles = all_moves(
+      before,
+      after,
+      author,
+      (from, to) => rules.detects_circles(from.custody, to.custody),
+    )
     kept_circles = tx.keeps_rule(
       "an offer goes to the referee exactly when its team has held or declined the request",
       circles,
@@ -203,27 +232,35 @@ pub State is saved_state.Stored {
     proved require kept_circles
 
     stay_refereed =
-      all_edits(before, after, (from, to) => rules.stays_refereed(from.custody, to.custody))
+      all_moves(before, after, author, (from, to) => rules.stays_refereed(from.custody, to.custody))
     kept_stay_refereed = tx.keeps_rule(
       "an open request that has circled is waiting for a referee or assigned by one",
       stay_refereed,
     )
     proved require kept_stay_refereed
 
-    resumed =
-      all_edits(before, after, (from, to) => rules.resumes_disputes(from.custody, to.custody))
+    resumed = all_moves(
+      before,
+      after,
+      author,
+      (from, to) => rules.resumes_disputes(from.custody, to.custody),
+    )
     kept_resumed = tx.keeps_rule(
       "a reopened request goes to the referee exactly when it was resolved while waiting for one",
       resumed,
     )
     proved require kept_resumed
 
-    are_true =
-      all_edits(before, after, (from, to) => rules.is_true_to_trail(from.custody, to.custody))
+    are_true = all_moves(
+      before,
+      after,
+      author,
+      (from, to) => rules.is_true_to_trail(from.custody, to.custody),
+    )
     kept_are_true = tx.keeps_rule("a request is where its trail says that it went", are_true)
     proved require kept_are_true
 
-    are_timed = all_edits(before, after, (_, to) => rules.times_offers(before, to, author))
+    are_timed = all_moves(before, after, author, (_, to) => rules.times_offers(before, to, author))
     kept_are_timed = tx.keeps_rule("an offer is saved with its deadline", are_timed)
     proved require kept_are_timed
 
@@ -307,10 +344,26 @@ pub State is saved_state.Stored {
   }
 }
 
-// Tests each request that a change has edited. One that it has removed never passes.
-fn all_edits(before: State, after: State, rule: fn(Request, Request) -> Bool) -> Bool {
+// Tests each request that a change has edited. One that it has removed never passes. An offer whose
+// deadline has come has to expire first, so `rule` starts from there.
+fn all_edits(
+  before: State,
+  after: State,
+  author: Author,
+  rule: fn(Request, Request) -> Bool,
+) -> Bool {
   after.requests.all_changes(before.requests, (_, earlier, later) => {
     from = earlier else return true
-    later is some(to) and rule(from, to)
+    later is some(to) and rule(rules.standing(from, author.now), to)
   })
+}
+
+// Like `all_edits`, but only for the requests that someone has moved.
+fn all_moves(
+  before: State,
+  after: State,
+  author: Author,
+  rule: fn(Request, Request) -> Bool,
+) -> Bool {
+  all_edits(before, after, author, (from, to) => to.custody == from.custody or rule(from, to))
 }

@@ -11,6 +11,7 @@ pub data Tally {
   resolved: Int = 0,
   accepted: Int = 0,
   declined: Int = 0,
+  let_expire: Int = 0,
   passed_on: Int = 0,
   circled: Int = 0,
   assigned: Int = 0,
@@ -39,6 +40,7 @@ fn count(edit tallies: Map<Text, Tally>, step: Step) {
       tallies[step.holder].passed_on += 1
     }
     :declined(team) => tallies[team].declined += 1
+    :expired(team) => tallies[team].let_expire += 1
     :circled(_) => tallies[step.holder].circled += 1
     :assigned(team) => tallies[team].assigned += 1
     else => {}

@@ -8,10 +8,11 @@ import ./office_hours { Deadline, in_words }
 import ./state { State }
 
 // An offer has `lapsed` if the request was closed before anyone answered.
-pub type Outcome = waiting | accepted | declined | withdrawn | lapsed | circled | assigned
+pub type Outcome = waiting | accepted | declined | expired | withdrawn | lapsed | circled | assigned
 
-// `reason` is none if there isn't one, or if it's private from this user.
-pub data Act { person: Text, time: Moment, reason: Text? }
+// `person` is none for an expiry. `reason` is none if there isn't one, or if it's private from this
+// user.
+pub data Act { person: Text?, time: Moment, reason: Text? }
 
 // `from` and `to` are teams' names, which are unique. `number` counts from 1.
 pub data Referral {
@@ -26,7 +27,7 @@ pub data Referral {
 }
 
 // A step with names in place of its ids.
-data NamedStep { event: Event, from: Text, to: Text, person: Text, time: Moment, due: Deadline? }
+data NamedStep { event: Event, from: Text, to: Text, person: Text?, time: Moment, due: Deadline? }
 
 pub fn referrals(db: State, user: User, id: Str, held: Custody) -> List<Referral> {
   office = office_hours.zone_named(db.zone)
@@ -61,7 +62,7 @@ fn named(db: State, step: Step, office: Zone) -> NamedStep {
     event: step.event,
     from: db.team_name(step.teams().0),
     to: db.team_name(step.teams().1),
-    person: account.name_of(db, step.user_id),
+    person: if step.event is :expired(_) { none } else { account.name_of(db, step.user_id) },
     time: step.time,
     due: step.due.map(due => in_words(office, due)),
   }
@@ -97,18 +98,19 @@ table opening(event: Event) -> Outcome? {
 table ending(event: Event) -> Outcome {
   :accepted(_) => :accepted
   :declined(_) => :declined
+  :expired(_)  => :expired
   :withdrawn   => :withdrawn
   else         => :lapsed
 }
 
-// Marks the referrals from the last one back to where `team` passed the request on or declined it.
-// Offers that led nowhere in between aren't part of the circle.
+// Marks the referrals from the last one back to where `team` passed the request on, declined it or
+// let it expire. Offers that led nowhere in between aren't part of the circle.
 fn mark_circle(edit found: List<Referral>, team: Str) {
   found[found.size - 1].is_in_circle = true
   for i in reverse 0..found.size {
     edit referral = found[i]
     is_start = (referral.outcome is :accepted and referral.from == team)
-      or (referral.outcome is :declined and referral.to == team)
+      or (referral.outcome is :declined | :expired and referral.to == team)
     if is_start or referral.outcome is :accepted { referral.is_in_circle = true }
     if is_start { return }
   }

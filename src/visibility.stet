@@ -81,6 +81,7 @@ spec fn is_party_to(db: State, user: User, step: Step) -> Bool {
         | :circled(team)
         | :accepted(team)
         | :declined(team)
+        | :expired(team)
         | :assigned(team)
       and db.agents.has((team, user.id)))
 }

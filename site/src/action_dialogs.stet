@@ -148,6 +148,7 @@ view TurnBadge(turn: Turn) {
     :holds => <span class="badge primary">"Holds it now"</span>
     :held => <span class="badge warning">"Already held it"</span>
     :declined => <span class="badge warning">"Already declined it"</span>
+    :let_expire => <span class="badge warning">"Already let it expire"</span>
     :untried => {}
   }
 }

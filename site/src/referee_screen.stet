@@ -55,6 +55,7 @@ view TallyTable() {
     data_table.column("resolved", "Resolved"),
     data_table.column("accepted", "Accepted"),
     data_table.column("declined", "Declined"),
+    data_table.column("let_expire", "Let expire"),
     data_table.column("passed_on", "Passed on"),
     data_table.column("circled", "Sent in a circle"),
     data_table.column("assigned", "Told to finish"),

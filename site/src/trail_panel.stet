@@ -35,7 +35,11 @@ view ReferralRow(referral: Referral) {
 
 view ActLine(words: Str, act: Act) {
   <p>
-    <strong>{words}</strong> <small class="muted">"{act.person}, " <Ago time={act.time}/></small>
+    <strong>{words}</strong>
+    <small class="muted">
+      if act.person is some(person) { "{person}, " }
+      <Ago time={act.time}/>
+    </small>
   </p>
   if act.reason is some(reason) { <PrivateReason text={reason}/> }
 }
@@ -61,6 +65,7 @@ fn result_of(referral: Referral) -> Text {
     :waiting => "Waiting for an answer"
     :accepted => "{referral.to} accepted"
     :declined => "{referral.to} declined"
+    :expired => "{referral.to} didn't answer in time"
     :withdrawn => "{referral.from} withdrew the offer"
     :lapsed => "It was closed before they answered"
     :circled => "That made a circle, so it went to the referee"

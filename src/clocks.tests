@@ -1,0 +1,134 @@
+import calls { Seen }
+import tasks
+import test_tabs { css }
+import server/scenarios { checkpoint, kill, move_clock, start, wait }
+import ./conversation
+import ./moves
+import ./notices { mail_after, mail_since }
+import ./office { Office, in_office, wait_until }
+import ./office_hours { march }
+import ./requests
+import ./tally
+
+with scenarios
+
+// ## Offers expire
+
+const expiry = "the offer expired, as Payroll didn't answer in time"
+
+// Ann sends an urgent request, and Facilities replies and offers it to Payroll.
+fn urgent_offer(here: Office) -> Text {
+  id = here.ask(is_urgent: true)
+  here.reply(id, here.facilities.agent)
+  here.offer(id, here.facilities, here.payroll)
+  id
+}
+
+test "an offer that isn't answered in time expires, and counts as declined" with test_tabs {
+  in_office(here => {
+    wait_until(1, "10:00")
+    (first, second, pat) = (urgent_offer(here), urgent_offer(here), here.payroll.agent)
+    wait_until(1, "13:00")
+    for id in [copy first, copy second] { here.reply(id, pat) }
+    wait_until(1, "13:59:59")
+    pat.send(Server.moves.accept(first, Seen.of(1)))
+    since = checkpoint()
+    wait_until(1, "14:00:01")
+    expect pat.send(Server.moves.accept(second, Seen.of(1))) fails e
+      and e.message == "Nothing was changed, because the offer expired first."
+    expect here.shown(first).holder == "Payroll" and here.shown(second).holder == "Facilities"
+    expect mail_since(since).filter(it => it.contains("#2"))
+      == ["fay", "pat"].map(it => "{it}: Urgent request #2: {expiry}")
+    totals = here.totals(here.payroll)
+    expect totals.let_expire == 1 and totals.declined == 0
+
+    wait(10m)
+    tab = here.facilities.agent.open_tab("/requests/{second}")
+    expect tab.texts(css(".referral strong"))
+      == ["Facilities offered it to Payroll", "Payroll didn't answer in time"]
+    expect tab.texts(css(".referral p small")) == ["fay, 4 hours ago", "10 minutes ago"]
+    expect tab.count(css(".reason")) == 1
+
+    tab.click("Offer to another team")
+    expect tab.texts(css(".team-picker .badge")) == ["Already let it expire"]
+    tab.click("Payroll")
+    tab.type("Private reason", "It's still yours.")
+    tab.click("Send to the referee")
+    expect here.shown(second).status is :with_referee
+    expect tab.texts(css(".arrow.in-circle")) == ["1", "2"]
+  })
+}
+
+test "an offer expires at its deadline, and once, even if the server was down" {
+  in_office(here => {
+    wait_until(1, "10:00")
+    (fay, pat) = (here.facilities.agent, here.payroll.agent)
+    id = here.ann.send(Server.requests.send(here.facilities.id, "My pay", "one", true))
+    here.offer(id, here.facilities, here.payroll)
+    due = here.shown(id).offer_due?.at
+    expect due is some(at) and march(1, "14:00") <= at < march(1, "14:00:01")
+    wait_until(1, "13:00")
+    since = checkpoint()
+    kill()
+    wait(2h)
+    start([])
+    here.reply(id, here.ann, "two")
+
+    for _ in 0..2 {
+      shown = pat.send(Server.requests.one(id))
+      expect shown.posts.map(it => it.text) == ["one"] and shown.hides_later_posts
+      expect here.reply(id, pat) fails e and e.kind is :forbidden
+      for seen in [Seen.of(1), Seen.of(2)] {
+        expect pat.send(Server.moves.accept(id, seen)) fails _
+        expect pat.send(Server.moves.decline(id, seen, "No")) fails _
+        expect fay.send(Server.moves.withdraw(id, seen)) fails _
+      }
+
+      expect shown.referrals.map(it => it.answered?.time) == [due] and shown.summary.revision == 2
+      expect mail_since(since).filter(it => it.contains(expiry))
+        == ["fay", "pat"].map(it => "{it}: Urgent request #1: {expiry}")
+      kill()
+      start([])
+    }
+  })
+}
+
+// The job takes up to two seconds to notice that the clock has jumped.
+test "a change that comes before the job saves the expiry itself, and both teams are mailed" {
+  in_office(here => {
+    (id, fay) = (urgent_offer(here), here.facilities.agent)
+    act = each("reply", "offer", "resolve")
+    mailed = mail_after(() => {
+      move_clock(5h)
+      match act {
+        "reply" => here.reply(id, fay)
+        "offer" => fay.send(Server.moves.offer(id, Seen.of(2), here.computing.id, "Yours"))
+        else => fay.send(Server.moves.resolve(id, Seen.of(2), "Done"))
+      }
+    })
+
+    expect mailed.filter(it => it.contains(expiry))
+      == ["fay", "pat"].map(it => "{it}: Urgent request #1: {expiry}")
+    shown = here.payroll.agent.send(Server.requests.one(id))
+    expect shown.referrals[0].outcome is :expired and shown.posts.size == 2
+  })
+}
+
+test "when an offer is accepted just as it expires, it's one or the other" {
+  in_office(here => {
+    id = urgent_offer(here)
+    due = here.shown(id).offer_due?.at else panic("an offer has a deadline")
+    wait(Duration.from_ms(due.ms() - checkpoint().at) - each(0ms, 1ms, 2ms, 5ms, 20ms))
+    simulate(only: [], () => {
+      people = [here.payroll.agent, here.ann]
+      attempts = [Server.moves.accept(id, Seen.of(1)), Server.conversation.reply(id, "Hello")]
+      won = tasks.map_index(2, i => people[i].post_call(attempts[i]).status() == 200)
+      wait(5s)
+      shown = here.ann.send(Server.requests.one(id))
+      expect won[1] and shown.summary.revision == 2
+      expect shown.summary.holder == if won[0] { "Payroll" } else { "Facilities" }
+      expect shown.referrals[0].outcome == if won[0] { :accepted } else { :expired }
+      expect (shown.summary.moved_at < due) == won[0]
+    })
+  })
+}
