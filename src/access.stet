@@ -6,6 +6,7 @@ import server/members { Members }
 import server/private_rows { Private, Reader }
 import ./custody { Custody, Move }
 import ./roles { Role }
+import ./rules { standing }
 import ./shelves { Shelf }
 import ./state { Message, Request, State, Team, Voice }
 import ./visibility {
@@ -59,13 +60,14 @@ pub fn asker_address(db: State, accounts: Members, user: User, id: Str) -> Text 
     else panic("only an unused account is ever removed")
 }
 
-pub fn shelf(db: State, user: User, wanted: Shelf, team_id: Str) -> List<(Text, Request)> {
+// Returns the requests on a shelf, as they stand at `now`.
+pub fn shelf(db: State, user: User, wanted: Shelf, team_id: Str, now: Moment) -> List<(Text, Request)> {
   claim succeeds == sees_shelf(db, user, wanted, team_id)
 
   // No request drops off its asker's lists, its holder's desk or the referees' queue.
   claim if succeeds {
     every id: Text {
-      if db.requests.row(id) is some(saved) and is_due_on(user, saved, wanted, team_id) {
+      if db.requests.row(id) is some(saved) and is_due_on(user, standing(saved, now), wanted, team_id) {
         any found in result { found.0 == id }
       }
     }
@@ -74,16 +76,29 @@ pub fn shelf(db: State, user: User, wanted: Shelf, team_id: Str) -> List<(Text, 
   // A list shows nobody a request that they couldn't open.
   claim if succeeds {
     every found in result {
-      db.requests.row(found.0) == found.1 and sees_request(db, user, found.1)
+      db.requests.row(found.0) is some(saved) and found.1 == standing(saved, now) and sees_request(db, user, saved)
     }
   }
 
-  db.requests.all_with_key(it => it.shelf, shelf_key(db, user, wanted, team_id)).to_list()
+  var rows = filed(db, shelf_key(db, user, wanted, team_id))
+
+  // An offer that has expired is still filed as an offer until that has been saved.
+  if wanted is :offered { rows = rows.filter(row => not row.1.custody.has_run_out(now)) }
+  if wanted is :handled {
+    rows += filed(db, (Shelf.offered.name, team_id)).filter(row => row.1.custody.has_run_out(now))
+  }
+
+  rows.map(((id, saved)) => (copy id, saved.as_of(now)))
 }
 
-pub fn shelf_size(db: State, user: User, wanted: Shelf, team_id: Str) -> Int {
+fn filed(db: State, key: (Text, Text)) -> List<(Text, Request)> {
+  db.requests.all_with_key(it => it.shelf, key).to_list()
+}
+
+pub fn shelf_size(db: State, user: User, wanted: Shelf, team_id: Str, now: Moment) -> Int {
   claim succeeds == sees_shelf(db, user, wanted, team_id)
 
+  if wanted is :offered { return shelf(db, user, wanted, team_id, now).size }
   db.requests.count_by(it => it.shelf, shelf_key(db, user, wanted, team_id))
 }
 

@@ -1,8 +1,11 @@
 import calls { Seen }
 import tasks
 import test_tabs { css }
-import server/scenarios { checkpoint, kill, move_clock, start, wait }
+import server/scenarios { checkpoint, kill, move_clock, set_disk_fault, start, wait }
 import ./conversation
+import ./directory
+import ./lists
+import ./menu
 import ./moves
 import ./notices { mail_after, mail_since }
 import ./office { Office, in_office, wait_until }
@@ -111,6 +114,32 @@ test "a change that comes before the job saves the expiry itself, and both teams
       == ["fay", "pat"].map(it => "{it}: Urgent request #1: {expiry}")
     shown = here.payroll.agent.send(Server.requests.one(id))
     expect shown.referrals[0].outcome is :expired and shown.posts.size == 2
+  })
+}
+
+test "an offer is shown as expired even while that can't be saved" {
+  in_office(here => {
+    (id, pat, payroll) = (urgent_offer(here), here.payroll.agent, here.payroll.id)
+    wait(1m)
+    set_disk_fault(:full)
+    wait(5h)
+    shown = pat.send(Server.requests.one(id))
+    expect shown.summary.status is :working and shown.referrals[0].outcome is :expired
+    expect shown.hides_later_posts and not shown.may_reply and shown.actions.is_empty()
+    expect pat.send(Server.lists.all(:offered, payroll)).is_empty()
+    earlier = pat.send(Server.lists.all(:handled, payroll))
+    expect earlier.map(it => it.summary) == [shown.summary] and earlier[0].reason is none
+    expect pat.send(Server.menu.desk(payroll)).waiting == 0
+    expect pat.send(Server.directory.teams_for(id)).any(it => it.turn is :let_expire)
+    expect here.totals(here.payroll).let_expire == 1
+
+    // Saving it then makes no difference, apart from the mail.
+    since = checkpoint()
+    set_disk_fault(:ok)
+    wait(2m)
+    expect mail_since(since) == ["fay", "pat"].map(it => "{it}: Urgent request #1: {expiry}")
+    expect pat.send(Server.requests.one(id)) == shown
+    expect pat.send(Server.lists.all(:handled, payroll)) == earlier
   })
 }
 

@@ -1,6 +1,6 @@
 // The teams that a request can go to.
 import calls
-import server/backend { User }
+import server/backend { Now, User }
 import ./access
 import ./custody { Custody }
 import ./state { Request, State }
@@ -12,8 +12,8 @@ pub data Choice { key id: Text, name: Text, remit: Text, is_available: Bool, tur
 
 export query teams(user: User, db: State) -> List<Choice> { choices(db, user.id) }
 
-export query teams_for(user: User, db: State, id: Text) -> List<Choice> {
-  request = access.request(db, user, id)
+export query teams_for(user: User, db: State, now: Now, id: Text) -> List<Choice> {
+  request = access.request(db, user, id).as_of(now)
   choices(db, request.asker_id).map(it => Choice { ..it, turn: turn_of(request.custody, it.id) })
 }
 

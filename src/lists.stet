@@ -2,10 +2,11 @@
 import fields
 import text_search
 import extra/data_table { Query, ServerPage }
-import server/backend { User }
+import server/backend { Now, User }
 import ./access
 import ./custody { Custody }
 import ./office_hours
+import ./rules { standing }
 import ./shelves { Shelf }
 import ./state { State }
 import ./summary { Summary, summarize }
@@ -24,24 +25,25 @@ const max_search_bytes = 500
 type Search = Text where it.size <= max_search_bytes
 
 // A whole shelf, with the most pressing first. `team_id` only matters for a team's shelves.
-export query all(user: User, db: State, shelf: Shelf, team_id: Text) -> List<Listed> {
+export query all(user: User, db: State, now: Now, shelf: Shelf, team_id: Text) -> List<Listed> {
   claim succeeds == sees_shelf(db, user, shelf, team_id)
   claim if succeeds {
     every row in result {
-      may_list(db, user, row.summary) and row.route.last() == row.summary.holder
+      may_list(db, user, now, row.summary) and row.route.last() == row.summary.holder
     }
   }
 
   claim if succeeds {
-    misses_none(db, user, shelf, team_id, result.map(it => it.summary))
+    misses_none(db, user, now, shelf, team_id, result.map(it => it.summary))
   }
 
-  summaries(db, user, shelf, team_id).sorted_by(priority).map(it => listed(db, user, it))
+  summaries(db, user, now, shelf, team_id).sorted_by(priority).map(it => listed(db, user, now, it))
 }
 
 export query page(
   user: User,
   db: State,
+  now: Now,
   shelf: Shelf,
   team_id: Text,
   query: Query,
@@ -49,41 +51,52 @@ export query page(
   claim succeeds == sees_shelf(db, user, shelf, team_id)
   claim if succeeds {
     every row in result.rows {
-      may_list(db, user, row.summary) and row.route.last() == row.summary.holder
+      may_list(db, user, now, row.summary) and row.route.last() == row.summary.holder
     }
   }
 
-  found = search_and_sort(summaries(db, user, shelf, team_id), shelf, query)
+  found = search_and_sort(summaries(db, user, now, shelf, team_id), shelf, query)
   ServerPage {
-    rows: query.page_of(found).rows.map(it => listed(db, user, it)),
+    rows: query.page_of(found).rows.map(it => listed(db, user, now, it)),
     total: found.size,
     query,
   }
 }
 
 // Each row is of a request that the user may see, and names the team that holds it.
-spec fn may_list(db: State, user: User, row: Summary) -> Bool {
-  db.requests.row(row.id) is some(saved) and sees_request(db, user, saved) and row.is_current(db)
+spec fn may_list(db: State, user: User, now: Moment, row: Summary) -> Bool {
+  db.requests.row(row.id) is some(saved)
+    and sees_request(db, user, saved)
+    and row.is_current(db, now)
 }
 
-spec fn misses_none(db: State, user: User, shelf: Shelf, team_id: Str, rows: [Summary]) -> Bool {
+spec fn misses_none(
+  db: State,
+  user: User,
+  now: Moment,
+  shelf: Shelf,
+  team_id: Str,
+  rows: [Summary],
+) -> Bool {
   every id: Text {
-    if db.requests.row(id) is some(saved) and is_due_on(user, saved, shelf, team_id) {
+    if db.requests.row(id) is some(saved)
+        and is_due_on(user, standing(saved, now), shelf, team_id) {
       any row in rows { row.id == id }
     }
   }
 }
 
-fn summaries(db: State, user: User, shelf: Shelf, team_id: Str) -> List<Summary> {
+fn summaries(db: State, user: User, now: Moment, shelf: Shelf, team_id: Str) -> List<Summary> {
   claim succeeds == sees_shelf(db, user, shelf, team_id)
   claim if succeeds {
-    every row in result { may_list(db, user, row) }
+    every row in result { may_list(db, user, now, row) }
   }
 
-  claim if succeeds { misses_none(db, user, shelf, team_id, result) }
+  claim if succeeds { misses_none(db, user, now, shelf, team_id, result) }
 
   office = office_hours.zone_named(db.zone)
-  access.shelf(db, user, shelf, team_id).map(((id, request)) => summarize(db, id, request, office))
+  access.shelf(db, user, shelf, team_id, now)
+    .map(((id, request)) => summarize(db, id, request, office))
 }
 
 // This isn't given the State, so neither a search nor an order can depend on a private reason.
@@ -119,14 +132,14 @@ fn matches(request: Summary, words: [Text]) -> Bool {
   words.all(word => text.contains(word))
 }
 
-fn listed(db: State, user: User, request: Summary) -> Listed {
+fn listed(db: State, user: User, now: Moment, request: Summary) -> Listed {
   claim succeeds == (db.requests.row(request.id) is some(saved) and sees_request(db, user, saved))
   claim if succeeds { result.summary == request }
 
   // A card names the holder by the end of its route.
-  claim if succeeds and request.is_current(db) { result.route.last() == request.holder }
+  claim if succeeds and request.is_current(db, now) { result.route.last() == request.holder }
 
-  held = access.request(db, user, request.id).custody
+  held = access.request(db, user, request.id).custody.as_of(now)
   latest = access.messages(db, user, request.id, 1)
   Listed {
     summary: request,

@@ -1,5 +1,5 @@
 // Where a user can go, and how much is waiting for them there.
-import server/backend { User }
+import server/backend { Now, User }
 import ./access
 import ./account
 import ./state { State }
@@ -10,12 +10,12 @@ pub data MenuDesk { key id: Text, name: Text, waiting: Int }
 // `disputes` is none for anyone but a referee.
 pub data Menu { name: Text, desks: List<MenuDesk>, disputes: Int?, is_admin: Bool }
 
-export query mine(user: User, db: State) -> Menu {
+export query mine(user: User, db: State, now: Now) -> Menu {
   Menu {
     name: account.name_of(db, user.id),
-    desks: db.teams_of(user.id).map(id => desk_of(db, user, id)),
+    desks: db.teams_of(user.id).map(id => desk_of(db, user, id, now)),
     disputes: if access.is_referee(user) {
-      access.shelf_size(db, user, :disputed, "")
+      access.shelf_size(db, user, :disputed, "", now)
     } else {
       none
     },
@@ -23,9 +23,9 @@ export query mine(user: User, db: State) -> Menu {
   }
 }
 
-export query desk(user: User, db: State, id: Text) -> MenuDesk { desk_of(db, user, id) }
+export query desk(user: User, db: State, now: Now, id: Text) -> MenuDesk { desk_of(db, user, id, now) }
 
-fn desk_of(db: State, user: User, id: Str) -> MenuDesk {
-  waiting = access.shelf_size(db, user, :held, id) + access.shelf_size(db, user, :offered, id)
+fn desk_of(db: State, user: User, id: Str, now: Moment) -> MenuDesk {
+  waiting = access.shelf_size(db, user, :held, id, now) + access.shelf_size(db, user, :offered, id, now)
   MenuDesk { id, name: db.team_name(id), waiting }
 }

@@ -3,7 +3,7 @@
 //
 // There's a function here for each query that main.stet lets reach `access.reason`.
 import extra/data_table { Query }
-import server/backend { User }
+import server/backend { Now, User }
 import server/private_rows { Private }
 import ./lists
 import ./requests
@@ -33,6 +33,7 @@ fn outcome<T, E>(query: fn() -> T fails E) -> Outcome<T, E> {
 pub fn request_keeps_secret(
   edit db: State,
   user: User,
+  now: Now,
   id: Text,
   post_id: Text?,
   secret: Secret,
@@ -40,12 +41,12 @@ pub fn request_keeps_secret(
   claim result
 
   spec may_read = sees_reason(db, user, secret.id, secret.position)
-  before = outcome(() => requests.one(user, db, id, post_id))
+  before = outcome(() => requests.one(user, db, now, id, post_id))
   secret.rewrite(edit db)
-  after = outcome(() => requests.one(user, db, id, post_id))
+  after = outcome(() => requests.one(user, db, now, id, post_id))
   proof {
     if not may_read and db.requests.row(id) is some(request) {
-      trail.same_referrals(old db, db, user, id, request.custody)
+      trail.same_referrals(old db, db, user, id, request.custody.as_of(now))
     }
   }
 
@@ -61,6 +62,7 @@ pub fn request_keeps_secret(
 pub fn list_keeps_secret(
   edit db: State,
   user: User,
+  now: Now,
   shelf: Shelf,
   team_id: Text,
   secret: Secret,
@@ -68,15 +70,16 @@ pub fn list_keeps_secret(
   claim result
 
   spec may_read = sees_reason(db, user, secret.id, secret.position)
-  before = outcome(() => lists.all(user, db, shelf, team_id))
+  before = outcome(() => lists.all(user, db, now, shelf, team_id))
   secret.rewrite(edit db)
-  after = outcome(() => lists.all(user, db, shelf, team_id))
+  after = outcome(() => lists.all(user, db, now, shelf, team_id))
   proof_only(may_read or identical(before, after))
 }
 
 pub fn page_keeps_secret(
   edit db: State,
   user: User,
+  now: Now,
   shelf: Shelf,
   team_id: Text,
   query: Query,
@@ -85,8 +88,8 @@ pub fn page_keeps_secret(
   claim result
 
   spec may_read = sees_reason(db, user, secret.id, secret.position)
-  before = outcome(() => lists.page(user, db, shelf, team_id, query))
+  before = outcome(() => lists.page(user, db, now, shelf, team_id, query))
   secret.rewrite(edit db)
-  after = outcome(() => lists.page(user, db, shelf, team_id, query))
+  after = outcome(() => lists.page(user, db, now, shelf, team_id, query))
   proof_only(may_read or identical(before, after))
 }

@@ -1,5 +1,5 @@
 // Sending a request, and looking at one.
-import server/backend { Tx, User }
+import server/backend { Now, Tx, User }
 import ./access
 import ./allowance
 import ./conversation { Post }
@@ -7,6 +7,7 @@ import ./custody { Custody, Move }
 import ./directory
 import ./notices
 import ./office_hours
+import ./rules { standing }
 import ./state { database, MessageText, Request, State, Title }
 import ./summary { Summary, summarize }
 import ./trail { Referral }
@@ -58,12 +59,14 @@ export mutation send(
 }
 
 // `before` chooses the page of its conversation, as in `conversation.posts`.
-export query one(user: User, db: State, id: Text, before: Text? = none) -> Details {
+export query one(user: User, db: State, now: Now, id: Text, before: Text? = none) -> Details {
   claim succeeds == (db.requests.row(id) is some(found) and sees_request(db, user, found))
-  claim if succeeds { result.summary.id == id and result.summary.is_current(db) }
+  claim if succeeds {
+    result.summary.id == id and result.summary.is_current(db, now)
+  }
 
   claim if succeeds and db.requests.row(id) is some(saved) {
-    result.hides_later_posts != sees_every_message(db, user, saved)
+    result.hides_later_posts != sees_every_message(db, user, standing(saved, now))
   }
 
   // The asker always sees who holds it.
@@ -71,7 +74,7 @@ export query one(user: User, db: State, id: Text, before: Text? = none) -> Detai
     succeeds and db.teams.row(own.custody.holder)?.name == result.summary.holder
   }
 
-  request = access.request(db, user, id)
+  request = access.request(db, user, id).as_of(now)
   Details {
     summary: summarize(db, id, request, office_hours.zone_named(db.zone)),
     posts: conversation.posts(db, user, id, before),

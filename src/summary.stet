@@ -4,6 +4,7 @@ import zone { Zone }
 import ./account
 import ./custody { Custody }
 import ./office_hours { Deadline, in_words }
+import ./rules { standing }
 import ./state { Request, State }
 
 pub type Status = working | offered | with_referee | assigned | resolved | canceled
@@ -28,9 +29,10 @@ pub Summary is fields.Fields
 
 // Whether this says who holds its request now and how it stands, and has the revision that a move
 // needs.
-pub spec fn Summary.is_current(self, db: State) -> Bool {
-  db.requests.row(@id) is some(request)
-    and db.teams.row(request.custody.holder)?.name == @holder
+pub spec fn Summary.is_current(self, db: State, now: Moment) -> Bool {
+  saved = db.requests.row(@id) else return false
+  request = standing(saved, now)
+  db.teams.row(request.custody.holder)?.name == @holder
     and request.custody.steps.size == @revision
     and match request.custody.stage {
       :working => @status is :working | :assigned

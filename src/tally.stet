@@ -1,6 +1,6 @@
 // Each team's totals, which show the referees where the passing around happens.
 import fields
-import server/backend { User }
+import server/backend { Now, User }
 import ./access
 import ./custody { Step }
 import ./state { State }
@@ -20,11 +20,11 @@ pub data Tally {
 pub Tally is fields.Fields
 
 // This counts every request, including those that a referee can't open.
-export query by_team(user: User, db: State) -> List<Tally> {
+export query by_team(user: User, db: State, now: Now) -> List<Tally> {
   access.check_referee(user)
   var tallies = Map.of(db.teams.all().to_list(), ((id, team)) => (id, Tally { team: team.name }))
   for row in db.requests.all() {
-    held = row.value().custody
+    held = row.value().custody.as_of(now)
     if held.is_open() { tallies[held.holder].holding += 1 }
     if held.stage is :resolved { tallies[held.holder].resolved += 1 }
     for step in held.steps { count(edit tallies, step) }

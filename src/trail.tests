@@ -110,7 +110,7 @@ test "a very long trail is shown within the time that the server allows a call" 
   })
 
   reader = each("ann", "fay")
-  shown = requests.one(fake_user(reader), db, "1").referrals
+  shown = requests.one(fake_user(reader), db, Moment.epoch(), "1").referrals
   expect shown.size == 15_000
   expect shown.all(it => (it.made.reason is none) == (reader == "ann"))
 }
