@@ -161,3 +161,44 @@ test "when an offer is accepted just as it expires, it's one or the other" {
     })
   })
 }
+
+// ## The holder owes the asker an answer
+
+const silence = "an answer from Facilities is overdue"
+
+test "the holder and the asker are mailed once for each missed deadline" {
+  in_office(here => {
+    id = here.ask(is_urgent: true)
+    told = ["ann", "fay"].map(it => "{it}: Urgent request #1: {silence}")
+    expect mail_after(() => wait_until(1, "12:59")).is_empty()
+    expect mail_after(() => wait_until(1, "13:01")) == told
+
+    here.reply(id, here.ann)
+    kill()
+    start([])
+    expect mail_after(() => wait_until(2, "09:00")).is_empty()
+    here.reply(id, here.facilities.agent)
+    expect mail_after(() => wait_until(3, "09:00")).is_empty()
+    here.reply(id, here.ann)
+    expect mail_after(() => wait_until(3, "13:01")) == told
+  })
+}
+
+test "a missed deadline is mailed once, even if a change comes before the job" {
+  in_office(here => {
+    id = here.ask(is_urgent: true)
+    act = each("answer", "nudge", "offer", "resolve")
+    mailed = mail_after(() => {
+      move_clock(5h)
+      match act {
+        "answer" => here.reply(id, here.facilities.agent)
+        "nudge" => here.reply(id, here.ann)
+        "offer" => here.offer(id, here.facilities, here.payroll)
+        else => here.resolve(id, here.facilities)
+      }
+    })
+
+    expect mailed.filter(it => it.contains(silence))
+      == ["ann", "fay"].map(it => "{it}: Urgent request #1: {silence}")
+  })
+}

@@ -7,7 +7,7 @@ import ./account
 import ./allowance
 import ./clocks
 import ./notices
-import ./state { Message, MessageKind, MessageText, State, Voice }
+import ./state { Message, MessageKind, MessageText, Request, State, Voice }
 
 // `on_behalf_of` is a team's name or "Referee", and is none for the asker.
 pub data Post {
@@ -29,6 +29,8 @@ export mutation reply(user: User, edit db: State, edit tx: Tx, id: Text, text: M
     else fail calls.forbidden("This request is in another team's hands, so you can only read it.")
   if voice is :asker { allowance.spend(edit db, tx) }
   clocks.catch_up(edit db, edit tx, id)
+  owed = clocks.after_reply(request, voice, db.zone, tx.now)
+  if owed != request.owed { db.requests.put(id, Request { ..request, owed }) }
   add(edit db, edit tx, id, :reply, voice, text)
   notices.tell_of_reply(db, edit tx, id, request)
 }

@@ -142,7 +142,8 @@ fn make(edit db: State, edit tx: Tx, user: User, id: Str, seen: Seen<Int>, move:
         (old tx).now,
         office_hours.deadline((old db).zone, (old tx).now, was.is_urgent),
       )
-      and db.requests.row(id) == Request { ..was, custody: result }
+      and db.requests.row(id) is some(saved)
+      and saved == Request { ..was, custody: result, owed: saved.owed }
   }
 
   // A server that refused everything would keep every rule, so this says that it doesn't.
@@ -174,7 +175,8 @@ fn make(edit db: State, edit tx: Tx, user: User, id: Str, seen: Seen<Int>, move:
   }
 
   clocks.catch_up(edit db, edit tx, id)
-  saved = Request { ..request, custody: moved }
+  owed = clocks.after_move(request.owed, move, moved.stage, due)
+  saved = Request { ..request, custody: moved, owed }
   db.requests.put(id, saved)
   notices.tell_of_move(db, edit tx, id, saved)
   moved

@@ -48,6 +48,12 @@ fn handlers(db: State, tx: Tx, held: Custody) -> List<Text> {
   db.agents_of(held.holder) + deciders
 }
 
+pub fn tell_of_silence(db: State, edit tx: Tx, id: Str, request: Request) {
+  holder = request.custody.holder
+  news: Text = "an answer from {db.team_name(holder)} is overdue"
+  tell_all(edit tx, db.agents_of(holder) + [copy request.asker_id], id, request, news)
+}
+
 pub fn tell_of_move(db: State, edit tx: Tx, id: Str, request: Request) {
   step = request.custody.steps.last() else return
   readers = audience(db, tx, request.asker_id, step)

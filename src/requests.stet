@@ -8,7 +8,7 @@ import ./directory
 import ./notices
 import ./office_hours
 import ./rules { standing }
-import ./state { database, MessageText, Request, State, Title }
+import ./state { database, MessageText, Owed, Request, State, Title }
 import ./summary { Summary, summarize }
 import ./trail { Referral }
 import ./visibility { sees_every_message, sees_request }
@@ -50,6 +50,7 @@ export mutation send(
     is_urgent,
     sent_at: tx.now,
     custody: Custody { holder: team_id },
+    owed: Owed { due: office_hours.deadline(db.zone, tx.now, is_urgent) },
   }
 
   db.requests.insert(id, request)

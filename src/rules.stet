@@ -2,7 +2,7 @@
 // deliberately don't use access.stet or Custody's methods, so that a mistake there is caught here.
 import ./custody { Custody, Event, Stage, Step }
 import ./office_hours
-import ./state { Message, Request, State, Voice }
+import ./state { Message, Owed, Request, State, Voice }
 
 // Who is making a change, and when.
 pub data Author { id: Text, is_referee: Bool, now: Moment }
@@ -16,7 +16,7 @@ pub fn is_fresh(request: Request, author: Author) -> Bool {
 
 // Nothing is rewritten, and whatever happens adds one step to the trail, which says who and when.
 pub fn is_recorded(before: Request, after: Request, author: Author) -> Bool {
-  if after != (Request { ..before, custody: after.custody }) { return false }
+  if after != (Request { ..before, custody: after.custody, owed: after.owed }) { return false }
   if after.custody == before.custody { return true }
   count = before.custody.steps.size
   step = after.custody.steps.get(count) else return false
@@ -147,13 +147,23 @@ fn has_run_out(held: Custody, now: Moment) -> Bool {
 // What a saved request has become by `now`, if nobody has touched it.
 pub fn standing(saved: Request, now: Moment) -> Request {
   held = saved.custody
+  owed = if saved.owed?.due is some(due) and due <= now {
+    some(Owed { due, is_missed: true })
+  } else {
+    saved.owed
+  }
+
   if held.stage is :offered(team) and held.steps.last()?.due is some(due) and due <= now {
     var steps = copy held.steps
     steps.push(Step { event: :expired(team), holder: held.holder, user_id: "", time: due })
-    return Request { ..saved, custody: Custody { holder: held.holder, stage: :working, steps } }
+    return Request {
+      ..saved,
+      custody: Custody { holder: held.holder, stage: :working, steps },
+      owed,
+    }
   }
 
-  saved
+  Request { ..saved, owed }
 }
 
 // The other rules start from `standing`. This one doesn't, so that it would catch a mistake there.
@@ -176,6 +186,48 @@ pub fn times_offers(db: State, after: Request, author: Author) -> Bool {
   } else {
     step.due is none
   }
+}
+
+// With no move, only a reply changes the holder's clock, and `clocks_replies` says how.
+pub fn clocks_moves(before: State, after: State, id: Str, author: Author) -> Bool {
+  request = after.requests.get(id) else return false
+  fresh = Owed { due: fresh_due(before, request, author) }
+  earlier = before.requests.get(id) else return request.owed == fresh
+  was = standing(earlier, author.now)
+  if request.custody == was.custody {
+    return request.owed == was.owed
+      or after.messages.count_under(id) > before.messages.count_under(id)
+  }
+
+  step = request.custody.steps.last() else return false
+  match step.event {
+    :accepted(_) | :assigned(_) | :reopened => request.owed == fresh
+    :circled(_) | :reopened_for_referee | :resolved | :canceled => request.owed is none
+    :offered(_) | :withdrawn | :declined(_) | :expired(_) => request.owed == was.owed
+  }
+}
+
+pub fn clocks_replies(
+  before: State,
+  after: State,
+  id: Str,
+  message: Message,
+  author: Author,
+) -> Bool {
+  if message.kind is not :reply { return true }
+  (some(earlier), some(request)) =
+    (before.requests.get(id), after.requests.get(id)) else return false
+  was = standing(earlier, author.now)
+  if message.voice == :team(was.custody.holder) { return request.owed is none }
+  if message.voice is :asker and was.owed is none and was.custody.stage is not :with_referee {
+    return request.owed == (Owed { due: fresh_due(before, request, author) })
+  }
+
+  request.owed == was.owed
+}
+
+pub fn is_timed_needlessly(request: Request) -> Bool {
+  request.owed is not none and request.custody.stage is :with_referee | :resolved | :canceled
 }
 
 // ## Messages and reasons
@@ -227,6 +279,7 @@ pub fn explains_new_step(before: State, after: State, id: Str, position: Int) ->
 
 // `held` is the custody that the change has left the request in.
 pub fn comes_with_words(before: State, after: State, id: Str, held: Custody) -> Bool {
+  if before.requests.get(id)?.custody.steps.size == held.steps.size { return true }
   has_message = after.messages.count_under(id) > before.messages.count_under(id)
   step = held.steps.last() else return has_message
   match step.event {

@@ -5,7 +5,7 @@ import server/private_rows { Private }
 import server/saved_state
 import ./custody { Event, Move, Step, friday_at_five, played, with_step }
 import ./roles { Role }
-import ./state { Agent, MessageKind, Reason, Team }
+import ./state { Agent, MessageKind, Owed, Reason, Team }
 
 const in_own_name = "a request starts afresh, in its sender's own name"
 const recorded = "a request is never removed or rewritten, and its trail records each move"
@@ -26,6 +26,7 @@ const today = time.date(Moment.epoch())
 // After these moves, "a" holds the request and it's waiting for the referee.
 const circle: List<Move> = [:offer("b"), :decline, :offer("b")]
 
+// Its holder's clock is running wherever one may.
 pub fn request_with(held: Custody) -> Request {
   Request {
     number: 1,
@@ -34,6 +35,7 @@ pub fn request_with(held: Custody) -> Request {
     is_urgent: false,
     sent_at: Moment.epoch(),
     custody: held,
+    owed: if held.stage is :working | :offered(_) { Owed { due: friday_at_five } } else { none },
   }
 }
 
@@ -253,8 +255,8 @@ const on_time = "no offer expires before its deadline, or is answered or withdra
 fn broken_at(now: Moment, user_id: Str, to: Custody) -> Text? {
   broken_by_writing(
     user_id,
-    request_with(played([:offer("b")])),
-    request_with(to),
+    Request { ..request_with(played([:offer("b")])), owed: none },
+    Request { ..request_with(to), owed: none },
     _ => {},
     now: now,
   )
@@ -291,6 +293,73 @@ test "an offer whose deadline has come expires before anything else happens" {
   ) == own_words
 }
 
+const clocked = "the holder's clock starts and stops just when it should"
+
+// No clock, one that's been running for a while, and one that starts at the epoch.
+const clocks: List<(Text, Owed?)> = [
+  ("none", none),
+  ("running", Owed { due: Moment.epoch() + 10h }),
+  ("fresh", Owed { due: friday_at_five }),
+]
+
+// Lists the clocks that the rules let a change leave a request with.
+fn allowed_clocks(user_id: Str, from: Request?, to: Custody, write: fn(edit State)) -> List<Text> {
+  clocks.filter_map(((name, owed)) => {
+    broken = broken_by_writing(user_id, from, Request { ..request_with(to), owed }, write)
+    expect broken is none or broken == clocked
+    if broken is none { some(copy name) } else { none }
+  })
+}
+
+test "each move starts the holder's clock afresh, stops it or leaves it alone" {
+  (moves, user_id, move, wanted): (List<Move>, Str, Move, Str) = each(
+    ([], "a", :offer("b"), "running"),
+    ([:offer("b")], "a", :withdraw, "running"),
+    ([:offer("b")], "b", :decline, "running"),
+    ([:offer("b")], "b", :accept, "fresh"),
+    (circle, "referee", :assign("a"), "fresh"),
+    ([:resolve], "ann", :reopen, "fresh"),
+    ([:offer("b"), :decline], "a", :offer("b"), "none"),
+    (circle + [:resolve], "ann", :reopen, "none"),
+    ([], "a", :resolve, "none"),
+    ([], "ann", :cancel, "none"),
+  )
+  var from = request_with(played(moves))
+  if from.owed is not none { from.owed = clocks[1].1 }
+  to = from.custody.after(move, user_id, Moment.epoch(), friday_at_five)
+  expect allowed_clocks(user_id, from, to, db => add_words(edit db, user_id, to)) == [wanted]
+}
+
+test "a new request has a fresh clock, which nothing but a move or a reply changes" {
+  held = played([])
+  expect allowed_clocks("ann", none, held, db => add_words(edit db, "ann", held)) == ["fresh"]
+  running = Request { ..request_with(held), owed: clocks[1].1 }
+  expect allowed_clocks(each("a", "ann", ""), running, held, _ => {}) == ["running"]
+
+  early = Request { ..running, owed: Owed { due: Moment.epoch() + 10h, is_missed: true } }
+  expect broken_by_writing("", running, early, _ => {}) == clocked
+}
+
+test "the holder's reply stops its clock, and the asker's starts one if none is running" {
+  (moves, was, user_id, voice, wanted): (List<Move>, Size, Str, Voice, Str) = each(
+    ([], 1, "a", :team("a"), "none"),
+    ([], 0, "ann", :asker, "fresh"),
+    ([], 1, "ann", :asker, "running"),
+    ([:offer("b")], 1, "b", :team("b"), "running"),
+    ([:offer("b")], 0, "b", :team("b"), "none"),
+    (circle, 0, "ann", :asker, "none"),
+  )
+  from = Request { ..request_with(played(moves)), owed: clocks[was].1 }
+  reply = message_by(user_id, :reply, voice)
+  expect allowed_clocks(user_id, from, from.custody, db => add_message(edit db, reply)) == [wanted]
+}
+
+test "no clock runs on a request that's closed or waiting for a referee" {
+  stopped = request_with(played(each(circle, [:resolve], [:cancel])))
+  expect not is_timed_needlessly(stopped)
+  expect is_timed_needlessly(Request { ..stopped, owed: clocks[1].1 })
+}
+
 // ## Messages
 
 fn message_by(author_id: Str, kind: MessageKind, voice: Voice) -> Message {
@@ -307,10 +376,13 @@ fn posted(moves: [Move], message: Message, step: Event? = none) -> Text? {
     before
   }
 
+  is_answer = message.voice == :team(before.holder)
   broken_by_writing(
     message.author_id,
     request_with(before),
-    after.map(request_with),
+    after
+      .map(request_with)
+      .map(it => Request { ..it, owed: if is_answer { none } else { it.owed } }),
     db => add_message(edit db, message),
   )
 }

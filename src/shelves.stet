@@ -26,7 +26,7 @@ pub Shelves is store.Indexes<Text, Request> {
     }
 
     held = request.custody
-    @alarm.add(held.offer_due())
+    @alarm.add(request.alarm())
     @place(if held.is_open() { :asked } else { :closed }, request.asker_id)
     spec without_desks = @shelf
     team_ids = Set.of(held.teams())

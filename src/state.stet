@@ -39,6 +39,10 @@ pub AgentIndexes is store.Indexes<(Text, Text), Agent> {
 pub type Title = Text
   where not it.is_blank() and it.char_count() <= 100, "Sum it up in 100 characters or fewer."
 
+// The clock that runs while the holder owes the asker an answer. `is_missed` is set when its
+// deadline comes, so that this is only mailed once.
+pub data Owed { due: Moment, is_missed: Bool = false }
+
 // `number` is what people call it by.
 pub data Request {
   number: Int,
@@ -47,11 +51,22 @@ pub data Request {
   is_urgent: Bool,
   sent_at: Moment,
   custody: Custody,
+  owed: Owed? = none,
 }
+
+pub fn Request.is_overdue(self, now: Moment) -> Bool { @owed is some(owed) and owed.due <= now }
 
 // The request as it stands at `now`, whether or not clocks.stet has saved that yet.
 pub fn Request.as_of(self, now: Moment) -> Request {
-  Request { ..self, custody: @custody.as_of(now) }
+  owed = @owed.map(it => Owed { due: it.due, is_missed: it.is_missed or it.due <= now })
+  Request { ..self, custody: @custody.as_of(now), owed }
+}
+
+// When `as_of` next makes a difference.
+pub fn Request.alarm(self) -> Moment? {
+  owed = @owed else return @custody.offer_due()
+  if owed.is_missed { return @custody.offer_due() }
+  min(owed.due, @custody.offer_due() else owed.due)
 }
 
 pub type MessageText = Text
@@ -290,6 +305,16 @@ pub State is saved_state.Stored {
       tx.keeps_rule("whatever needs a reason or a message is saved with one", are_explained)
     proved require kept_are_explained
 
+    is_clocked = requests.all_changes(before.requests, (id, _, _) => rules.clocks_moves(before, after, id, author))
+      and messages.all_changes(before.messages, (key, _, added) => {
+        added is some(stored)
+          and stored.read(private_rows.read_as(key.0)) is some(message)
+          and rules.clocks_replies(before, after, key.0, message, author)
+      })
+
+    kept_is_clocked = tx.keeps_rule("the holder's clock starts and stops just when it should", is_clocked)
+    proved require kept_is_clocked
+
     today = (copy tx.user_id, time.date(tx.now))
     sent = messages.total_change(before.messages, stored => {
       if stored.read(private_rows.read_as(stored.owner)) is some(message) {
@@ -341,6 +366,10 @@ pub State is saved_state.Stored {
       are_answerable,
     )
     proved require kept_are_answerable
+
+    are_owed = requests.all_new_values(before.requests, rules.is_timed_needlessly, it => not it)
+    kept_are_owed = checks.keeps_rule("no clock runs on a request that's closed or waiting for a referee", are_owed)
+    proved require kept_are_owed
   }
 }
 
