@@ -225,6 +225,12 @@ pub fn reads_everything(db: State, user: User, saved: Request) -> Bool {
     or has_part(db, user, saved.custody, saved.custody.steps.size)
 }
 
+// The holder's deadline, if its clock is running and the user may know that.
+pub fn answer_due(db: State, user: User, saved: Request) -> Moment? {
+  owed = try saved.owed
+  if reads_everything(db, user, saved) { owed.due } else { none }
+}
+
 // Returns the latest revision at which one of the user's teams had a part. That's also the position
 // of the step that ended it, if one has.
 fn last_part(db: State, user: User, held: Custody) -> Int? {

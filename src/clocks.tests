@@ -1,8 +1,12 @@
 import calls { Seen }
 import tasks
 import test_tabs { css }
+import extra/data_table { Query }
+import server/backend { fake_user }
+import server/saved_state
 import server/scenarios { checkpoint, kill, move_clock, set_disk_fault, start, wait }
 import ./conversation
+import ./custody { played }
 import ./directory
 import ./lists
 import ./menu
@@ -11,6 +15,8 @@ import ./notices { mail_after, mail_since }
 import ./office { Office, in_office, wait_until }
 import ./office_hours { march }
 import ./requests
+import ./rules { request_with }
+import ./state { Agent, Team }
 import ./tally
 
 with scenarios
@@ -165,6 +171,141 @@ test "when an offer is accepted just as it expires, it's one or the other" {
 // ## The holder owes the asker an answer
 
 const silence = "an answer from Facilities is overdue"
+
+test "a deadline counts office hours, and stays put when the zone is changed" {
+  in_office(here => {
+    // A scene starts just after nine, when a day's hours would no longer run out at five.
+    move_clock(0s - 10m)
+    var ids: List<Text> = [here.ask()]
+    for (day, clock, is_urgent) in [(1, "10:00", false), (5, "15:00", true), (6, "12:00", true)] {
+      wait_until(day, clock)
+      ids.push(here.ask(is_urgent: is_urgent))
+    }
+
+    expect ids.filter_map(id => here.due(id)) == [
+      "Tue 2 Mar 2027, 17:00 UTC",
+      "Wed 3 Mar 2027, 10:00 UTC",
+      "Mon 8 Mar 2027, 11:00 UTC",
+      "Mon 8 Mar 2027, 13:00 UTC",
+    ]
+
+    moments = ids.map(id => here.shown(id).answer_due?.at)
+    here.set_zone("America/New_York")
+    expect ids.map(id => here.shown(id).answer_due?.at) == moments
+    expect here.due(ids[0]) == "Tue 2 Mar 2027, 12:00 America/New_York"
+
+    wait_until(12, "20:00")
+    due = here.shown(here.ask()).answer_due else panic("a new request has a deadline")
+    expect due.words == "Tue 16 Mar 2027, 15:00 America/New_York"
+    expect march(16, "19:00") <= due.at < march(16, "19:00:01")
+  })
+}
+
+test "a request is overdue from its deadline until its team replies" with test_tabs {
+  in_office(here => {
+    (fay, _, id) = (here.facilities.agent, here.ask("Other"), here.ask(is_urgent: true))
+    wait_until(1, "11:00")
+    here.reply(id, here.ann)
+    here.offer(id, here.facilities, here.payroll)
+    here.reply(id, here.payroll.agent)
+    wait_until(1, "12:00")
+    fay.send(Server.moves.withdraw(id, here.seen(id)))
+    wait_until(1, "12:59:50")
+    tabs = [
+      here.ann.open_tab("/"),
+      here.ann.open_tab("/requests/{id}"),
+      fay.open_tab("/desks/{here.facilities.id}"),
+    ]
+    wait_until(1, "12:59:59")
+    expect not here.shown(id).is_overdue
+    expect tabs.all(
+      tab => tab.is_visible("Answer due Mon 1 Mar 2027, 13:00 UTC")
+        and not tab.is_visible("Overdue")
+    )
+
+    wait_until(1, "13:00:05")
+    for tab in tabs {
+      expect tab.count(css(".badge", text: "Overdue")) == 1
+      expect tab.is_visible("Answer was due Mon 1 Mar 2027, 13:00 UTC")
+      tab.close()
+    }
+
+    expect here.rita.send(Server.requests.one(id)) fails e and e.kind is :not_found
+    wait_until(1, "14:00")
+    here.reply(id, fay)
+    expect not here.shown(id).is_overdue and here.due(id) is none
+    wait_until(1, "15:00")
+    here.reply(id, here.ann)
+    expect here.due(id) == "Tue 2 Mar 2027, 11:00 UTC"
+  })
+}
+
+test "being overdue doesn't move a request up a list" {
+  in_office(here => {
+    (first, second) = (here.ask(), here.ask())
+    here.reply(first, here.facilities.agent)
+    wait_until(4, "09:00")
+    desk = here.facilities.agent.send(Server.lists.page(:held, here.facilities.id, Query {})).rows
+    for rows in [desk, here.ann.send(Server.lists.all(:asked, ""))] {
+      expect rows.map(it => (copy it.summary.id, it.summary.is_overdue))
+        == [(copy first, false), (copy second, true)]
+    }
+  })
+}
+
+test "a team that accepts gets a fresh clock, which the old team can't see" with test_tabs {
+  in_office(here => {
+    (id, fay, pat) = (here.ask(is_urgent: true), here.facilities.agent, here.payroll.agent)
+    here.offer(id, here.facilities, here.payroll)
+    wait_until(1, "12:00")
+    pat.send(Server.moves.accept(id, here.seen(id)))
+    wait_until(1, "13:00:05")
+    expect here.due(id) == "Mon 1 Mar 2027, 16:00 UTC" and not here.shown(id).is_overdue
+
+    wait_until(1, "16:00:01")
+    for person in [here.ann, copy pat] {
+      expect person.open_tab("/requests/{id}").is_visible("Overdue")
+    }
+
+    for address in ["/requests/{id}", "/desks/{here.facilities.id}?show=handled"] {
+      screen = fay.open_tab(address).screen()
+      expect screen.contains("Broken badge")
+        and not screen.contains("Overdue")
+        and not screen.contains("16:00")
+    }
+
+    (one, list) = (Server.requests.one(id), Server.lists.all(:handled, here.facilities.id))
+    unanswered = (fay.send(one), fay.send(list))
+    here.reply(id, pat)
+    expect (fay.send(one), fay.send(list)) == unanswered
+  })
+}
+
+// An older build's rows are read with no `owed` and no `due`.
+test "nothing that an older build saved is timed until something starts a clock" {
+  var db = State {}, held = played([:offer("b")])
+  held.steps[0].due = none
+  for id in ["a", "b"] {
+    db.teams.insert(id, Team { name: id, remit: "" })
+    db.agents.insert((id, id), Agent { since: Moment.epoch() })
+  }
+
+  db.requests.insert("1", Request { ..request_with(held), owed: none })
+  ann = fake_user("ann")
+  shown = requests.one(ann, db, march(15, "10:00"), "1").summary
+  expect shown.status is :offered and shown.offer_due is none and shown.answer_due is none
+  expect not shown.is_overdue
+
+  var replying = saved_state.fake_tx("ann", march(15, "10:00"))
+  conversation.reply(ann, edit db, edit replying, "1", "Any news?")
+  expect not requests.one(ann, db, march(17, "10:00") - 1ms, "1").summary.is_overdue
+  expect requests.one(ann, db, march(17, "10:00"), "1").summary.is_overdue
+
+  var accepting = saved_state.fake_tx("b", march(18, "10:00"))
+  expect requests.one(ann, db, accepting.now, "1").summary.is_overdue
+  moves.accept(fake_user("b"), edit db, edit accepting, "1", Seen.of(1))
+  expect requests.one(ann, db, accepting.now, "1").summary.holder == "b"
+}
 
 test "the holder and the asker are mailed once for each missed deadline" {
   in_office(here => {

@@ -63,11 +63,13 @@ export query page(
   }
 }
 
-// Each row is of a request that the user may see, and names the team that holds it.
+// Each row is of a request that the user may see, names the team that holds it, and has no deadline
+// or mark that they may not see.
 spec fn may_list(db: State, user: User, now: Moment, row: Summary) -> Bool {
   db.requests.row(row.id) is some(saved)
     and sees_request(db, user, saved)
     and row.is_current(db, now)
+    and row.is_timed_for(db, user, now)
 }
 
 spec fn misses_none(
@@ -96,7 +98,7 @@ fn summaries(db: State, user: User, now: Moment, shelf: Shelf, team_id: Str) -> 
 
   office = office_hours.zone_named(db.zone)
   access.shelf(db, user, shelf, team_id, now)
-    .map(((id, request)) => summarize(db, id, request, office))
+    .map(((id, request)) => summarize(db, user, now, id, request, office))
 }
 
 // This isn't given the State, so neither a search nor an order can depend on a private reason.

@@ -58,6 +58,9 @@ pub fn Office.ask(self, title: Str = "Broken badge", is_urgent: Bool = false) ->
 // The request as Ann sees it.
 pub fn Office.shown(self, id: Str) -> Summary { @ann.send(Server.requests.one(id)).summary }
 
+// The holder's deadline, in the words that Ann is shown.
+pub fn Office.due(self, id: Str) -> Text? { @shown(id).answer_due?.words }
+
 pub fn Office.seen(self, id: Str) -> Seen<Int> { Seen.of(@shown(id).revision) }
 
 pub fn Office.offer(self, id: Str, from: Desk, to: Desk, reason: Str = "It's yours.") {

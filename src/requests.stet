@@ -63,7 +63,7 @@ export mutation send(
 export query one(user: User, db: State, now: Now, id: Text, before: Text? = none) -> Details {
   claim succeeds == (db.requests.row(id) is some(found) and sees_request(db, user, found))
   claim if succeeds {
-    result.summary.id == id and result.summary.is_current(db, now)
+    result.summary.id == id and result.summary.is_current(db, now) and result.summary.is_timed_for(db, user, now)
   }
 
   claim if succeeds and db.requests.row(id) is some(saved) {
@@ -77,7 +77,7 @@ export query one(user: User, db: State, now: Now, id: Text, before: Text? = none
 
   request = access.request(db, user, id).as_of(now)
   Details {
-    summary: summarize(db, id, request, office_hours.zone_named(db.zone)),
+    summary: summarize(db, user, now, id, request, office_hours.zone_named(db.zone)),
     posts: conversation.posts(db, user, id, before),
     hides_later_posts: not access.reads_everything(db, user, request),
     referrals: trail.referrals(db, user, id, request.custody),

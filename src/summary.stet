@@ -1,15 +1,19 @@
 // A request as a list or a heading shows it.
 import fields
 import zone { Zone }
+import server/backend { User }
+import ./access
 import ./account
 import ./custody { Custody }
 import ./office_hours { Deadline, in_words }
 import ./rules { standing }
 import ./state { Request, State }
+import ./visibility { sees_every_message }
 
 pub type Status = working | offered | with_referee | assigned | resolved | canceled
 
-// `moved_at` is the time of its latest step, and `revision` counts those steps.
+// `moved_at` is the time of its latest step, and `revision` counts those steps. `answer_due` and
+// `is_overdue` give away who wrote last, so they're only for those who read the whole conversation.
 pub data Summary {
   key id: Text,
   number: Int,
@@ -21,6 +25,8 @@ pub data Summary {
   status: Status,
   offered_to: Text?,
   offer_due: Deadline?,
+  answer_due: Deadline?,
+  is_overdue: Bool,
   moved_at: Moment,
   revision: Int,
 }
@@ -43,8 +49,17 @@ pub spec fn Summary.is_current(self, db: State, now: Moment) -> Bool {
     }
 }
 
-pub fn summarize(db: State, id: Str, request: Request, office: Zone) -> Summary {
+// Whether this has its request's true deadline and mark if the user may see those, and else neither.
+pub spec fn Summary.is_timed_for(self, db: State, user: User, now: Moment) -> Bool {
+  saved = db.requests.row(@id) else return false
+  due = if sees_every_message(db, user, standing(saved, now)) { saved.owed?.due } else { none }
+  @answer_due?.at == due and @is_overdue == (due is some(at) and at <= now)
+}
+
+// `request` is as it stands at `now`.
+pub fn summarize(db: State, user: User, now: Moment, id: Str, request: Request, office: Zone) -> Summary {
   held = request.custody
+  due = access.answer_due(db, user, request)
   Summary {
     id,
     number: request.number,
@@ -55,7 +70,9 @@ pub fn summarize(db: State, id: Str, request: Request, office: Zone) -> Summary 
     holder: db.team_name(held.holder),
     status: status_of(held),
     offered_to: if held.stage is :offered(team) { db.team_name(team) } else { none },
-    offer_due: held.offer_due().map(due => in_words(office, due)),
+    offer_due: held.offer_due().map(at => in_words(office, at)),
+    answer_due: due.map(at => in_words(office, at)),
+    is_overdue: due is not none and request.is_overdue(now),
     moved_at: held.steps.last()?.time else request.sent_at,
     revision: held.steps.size,
   }

@@ -1,7 +1,7 @@
 // Requests as cards, for the short lists that need someone's attention.
 import icons { Icon }
 import ../../src/lists { Listed }
-import ./status { Ago, Deadlines, StatusBadge, UrgentBadge }
+import ./status { Ago, Deadlines, OverdueBadge, StatusBadge, UrgentBadge }
 import ./trail_panel { PrivateReason }
 
 pub view RequestCards(requests: [Listed], empty: Str = "") {
@@ -35,6 +35,7 @@ view RequestCard(listed: Listed) {
       }
       if @request.status is not :working { <StatusBadge request={@request}/> }
       <UrgentBadge request={@request}/>
+      <OverdueBadge request={@request}/>
     </div>
     <Deadlines request={@request}/>
     if listed.reason is some(reason) {

@@ -4,7 +4,7 @@ import ../../src/requests
 import ../../src/summary { Summary }
 import ./actions { Actions }
 import ./shell { Shell }
-import ./status { Ago, Deadlines, StatusBadge, UrgentBadge, tone }
+import ./status { Ago, Deadlines, OverdueBadge, StatusBadge, UrgentBadge, tone }
 import ./thread { Thread }
 import ./trail_panel { TrailPanel }
 
@@ -24,7 +24,11 @@ view RequestScreen(id: Text, edit before: Text? = none) at "/requests/{id}" in S
         <Ago time={@request.sent_at}/>
       </p>
     </hgroup>
-    <div class="row"><UrgentBadge request={@request}/><StatusBadge request={@request}/></div>
+    <div class="row">
+      <OverdueBadge request={@request}/>
+      <UrgentBadge request={@request}/>
+      <StatusBadge request={@request}/>
+    </div>
   </header>
   <div class="holder tone-{tone(@request.status)}">
     <Holder request={@request}/>

@@ -3,7 +3,7 @@ import calls
 import extra/data_table { Column, Query }
 import ../../src/lists { Listed }
 import ../../src/shelves { Shelf }
-import ./status { Ago, Deadlines, StatusBadge, UrgentBadge }
+import ./status { Ago, Deadlines, OverdueBadge, StatusBadge, UrgentBadge }
 
 pub view RequestTable(shelf: Shelf, team_id: Str = "", label: Str, empty: Str) {
   var query = Query {}
@@ -52,6 +52,7 @@ view Cell(listed: Listed, field: Str, shelf: Shelf) {
       <div class="row">
         <StatusBadge request={@request}/>
         <UrgentBadge request={@request}/>
+        <OverdueBadge request={@request}/>
         if shelf is :held and listed.reply is none { <span class="badge">"Needs a reply"</span> }
       </div>
       <Deadlines request={@request}/>

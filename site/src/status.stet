@@ -31,7 +31,16 @@ pub view UrgentBadge(request: Summary) {
   }
 }
 
+pub view OverdueBadge(request: Summary) {
+  if request.is_overdue {
+    <span class="badge danger"><Icon name={icons.alarm_clock}/>"Overdue"</span>
+  }
+}
+
 pub view Deadlines(request: Summary) {
+  if request.answer_due is some(due) {
+    <DeadlineLine label={if request.is_overdue { "Answer was due" } else { "Answer due" }} due={due}/>
+  }
   if request.offer_due is some(due) { <DeadlineLine label="Offer expires" due={due}/> }
 }
 
