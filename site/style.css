@@ -70,13 +70,14 @@ small.deadline { display: flex; gap: 0.375rem; margin-top: 0.25rem; color: var(-
 .arrow, .referral { --line: var(--muted-foreground) }
 :is(.arrow, .referral).accepted { --line: var(--primary-text) }
 :is(.arrow, .referral).waiting { --line: var(--warning) }
-:is(.arrow, .referral).assigned { --line: var(--foreground) }
+:is(.arrow, .referral):is(.called, .assigned) { --line: var(--foreground) }
 :is(.arrow, .referral).in-circle { --line: var(--destructive) }
 
 .trail-drawing { width: 100%; height: auto; max-height: 24rem; overflow: visible; border-radius: var(--radius); background: var(--muted); direction: ltr }
 .trail-drawing text { dominant-baseline: central; fill: var(--foreground); font-size: 14px; font-weight: 600 }
 .arrow path { fill: none; stroke: var(--line); stroke-width: 2; stroke-dasharray: 6 5 }
 .arrow:is(.accepted, .assigned) path { stroke-width: 3; stroke-dasharray: none }
+.arrow.called path { stroke-dasharray: 2 4 }
 .arrow :is(polygon, circle) { fill: var(--line) }
 .arrow text { fill: var(--background); font-size: 12px; text-anchor: middle }
 .node circle { fill: var(--card); stroke: var(--input); stroke-width: 1.5 }
@@ -91,6 +92,7 @@ small.deadline { display: flex; gap: 0.375rem; margin-top: 0.25rem; color: var(-
 .legend { justify-content: center; column-gap: 1.25rem; margin-top: -0.5rem; color: var(--muted-foreground); font-size: 0.8rem }
 .legend span::before { content: ""; display: inline-block; width: 1.25rem; margin-inline-end: 0.375rem; border-top: 2px solid; vertical-align: middle }
 .legend .dashed::before { border-top-style: dashed }
+.legend .dotted::before { border-top-style: dotted }
 
 .referrals { display: grid; gap: 1.5rem; margin: 0; padding: 0; list-style: none }
 .referral { display: grid; gap: 0.75rem; grid-template-columns: auto 1fr; margin: 0 }

@@ -29,7 +29,9 @@ fn is_agent(db: State, user: User, team_id: Str) -> Bool { db.agents.has((team_i
 
 // ## Seeing
 
-fn referees(user: User, saved: Request) -> Bool { is_referee(user) and saved.custody.has_circled() }
+fn referees(user: User, saved: Request) -> Bool {
+  is_referee(user) and saved.custody.reached_referee()
+}
 
 fn may_see(db: State, user: User, saved: Request) -> Bool {
   saved.asker_id == user.id
@@ -61,13 +63,20 @@ pub fn asker_address(db: State, accounts: Members, user: User, id: Str) -> Text 
 }
 
 // Returns the requests on a shelf, as they stand at `now`.
-pub fn shelf(db: State, user: User, wanted: Shelf, team_id: Str, now: Moment) -> List<(Text, Request)> {
+pub fn shelf(
+  db: State,
+  user: User,
+  wanted: Shelf,
+  team_id: Str,
+  now: Moment,
+) -> List<(Text, Request)> {
   claim succeeds == sees_shelf(db, user, wanted, team_id)
 
   // No request drops off its asker's lists, its holder's desk or the referees' queue.
   claim if succeeds {
     every id: Text {
-      if db.requests.row(id) is some(saved) and is_due_on(user, standing(saved, now), wanted, team_id) {
+      if db.requests.row(id) is some(saved)
+          and is_due_on(user, standing(saved, now), wanted, team_id) {
         any found in result { found.0 == id }
       }
     }
@@ -76,14 +85,19 @@ pub fn shelf(db: State, user: User, wanted: Shelf, team_id: Str, now: Moment) ->
   // A list shows nobody a request that they couldn't open.
   claim if succeeds {
     every found in result {
-      db.requests.row(found.0) is some(saved) and found.1 == standing(saved, now) and sees_request(db, user, saved)
+      db.requests.row(found.0) is some(saved)
+        and found.1 == standing(saved, now)
+        and sees_request(db, user, saved)
     }
   }
 
   var rows = filed(db, shelf_key(db, user, wanted, team_id))
 
   // An offer that has expired is still filed as an offer until that has been saved.
-  if wanted is :offered { rows = rows.filter(row => not row.1.custody.has_run_out(now)) }
+  if wanted is :offered {
+    rows = rows.filter(row => not row.1.custody.has_run_out(now))
+  }
+
   if wanted is :handled {
     rows += filed(db, (Shelf.offered.name, team_id)).filter(row => row.1.custody.has_run_out(now))
   }
@@ -279,11 +293,11 @@ fn may_read_reason(db: State, user: User, saved: Request, position: Int) -> Bool
 // ## Acting
 
 // Returns why this move isn't the user's to make, or none if it is. Whether the request is at the
-// right stage for it is up to `Custody.obstacle`.
+// right stage for it is up to `Request.obstacle`.
 pub fn refusal(db: State, user: User, saved: Request, move: Move) -> Str? {
   is_asker = saved.asker_id == user.id
   match move {
-    :cancel | :reopen => unless(is_asker, "Only the person who asked can do that.")
+    :call_referee | :cancel | :reopen => unless(is_asker, "Only the person who asked can do that.")
     _ if is_asker => "This is your own request, so someone else has to do that."
     :offer(_) | :withdraw | :resolve => unless(
       is_agent(db, user, saved.custody.holder),

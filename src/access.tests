@@ -2,7 +2,7 @@ import calls { Seen }
 import extra/data_table { Query }
 import server/access_test { Customer }
 import server/request_search
-import server/scenarios { TestClient, anonymous }
+import server/scenarios { TestClient, anonymous, day, move_clock }
 import server/two_worlds
 import ./account { joined, signed_in }
 import ./conversation
@@ -91,6 +91,7 @@ test "a team that's rid of a request can't tell whether more has been written" w
       Server.moves.decline(id, seen, "No"),
       Server.moves.assign(id, seen, here.facilities.id, "Ours"),
       Server.moves.reopen(id, seen, "Again"),
+      Server.moves.call_referee(id, seen),
       Server.moves.cancel(id, seen),
     ] {
       expect fay.send(move) fails e and e.kind is :forbidden
@@ -163,6 +164,7 @@ fn set_up_users(name: Str) -> Customer {
   first = new_desk(admin, "First {initial}", "first-{name}")
   second = new_desk(admin, "Second {initial}", "second-{name}")
   make_every_move(name, user, first, second, referee)
+  call_referee(name, user, first)
   read_every_shelf(name, user, first, second, referee)
   Customer {
     people: [user, copy first.agent, copy second.agent],
@@ -194,6 +196,13 @@ fn make_every_move(name: Str, asker: TestClient, first: Desk, second: Desk, refe
   first.agent.send(Server.moves.offer(other, Seen.of(0), second.id, words))
   second.agent.send(Server.moves.accept(other, Seen.of(1)))
   asker.send(Server.conversation.reply(other, words))
+}
+
+fn call_referee(name: Str, asker: TestClient, first: Desk) {
+  words: Text = "Unanswered words from {name}"
+  id = asker.send(Server.requests.send(first.id, words, words, true))
+  move_clock(day)
+  asker.send(Server.moves.call_referee(id, Seen.of(0)))
 }
 
 // This shows it a working read of each shelf. `make_every_move` has filled all but two of them.

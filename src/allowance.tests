@@ -67,6 +67,17 @@ test "canceling, reopening and refused attempts use none of the allowance" {
   })
 }
 
+test "calling the referee needs no allowance" {
+  set_time_limit(120s)
+  in_office(here => {
+    id = here.ask(is_urgent: true)
+    _ = use_up(here, here.ann, 199)
+    wait(5h)
+    here.call_referee(id)
+    expect here.shown(id).status is :with_referee
+  })
+}
+
 test "every role has the allowance, but not for work on other people's requests" {
   set_time_limit(120s)
   in_office(here => {

@@ -4,7 +4,7 @@ import test_tabs { css }
 import extra/data_table { Query }
 import server/backend { fake_user }
 import server/saved_state
-import server/scenarios { checkpoint, kill, move_clock, set_disk_fault, start, wait }
+import server/scenarios { TestClient, checkpoint, kill, move_clock, set_disk_fault, start, wait }
 import ./conversation
 import ./custody { played }
 import ./directory
@@ -341,5 +341,118 @@ test "a missed deadline is mailed once, even if a change comes before the job" {
 
     expect mailed.filter(it => it.contains(silence))
       == ["ann", "fay"].map(it => "{it}: Urgent request #1: {silence}")
+  })
+}
+
+// ## The asker can call the referee
+
+const too_soon = "This request isn't overdue, so you can't call the referee."
+
+fn may_call(person: TestClient, id: Str) -> Bool {
+  person.send(Server.requests.one(id)).actions.has(:call_referee)
+}
+
+test "only its asker calls the referee, and only while a request is overdue" {
+  in_office(here => {
+    (id, fay) = (here.ask(is_urgent: true), here.facilities.agent)
+    wait_until(1, "12:59:59")
+    expect not may_call(here.ann, id)
+    expect here.call_referee(id) fails e and e.message == too_soon
+
+    wait_until(1, "13:30")
+    calling = Server.moves.call_referee(id, here.seen(id))
+    expect may_call(here.ann, id) and not may_call(fay, id)
+    expect fay.send(calling) fails e and e.message == "Only the person who asked can do that."
+    expect here.rita.send(calling) fails e and e.kind is :not_found
+
+    wait_until(1, "14:00")
+    here.reply(id, fay)
+    expect here.ann.send(calling) fails e and e.message == too_soon
+  })
+}
+
+// Facilities offers an urgent request to Payroll at 12:00, and by 13:00 it's overdue.
+fn overdue_offer(here: Office) -> Text {
+  id = here.ask(is_urgent: true)
+  wait_until(1, "12:00")
+  here.offer(id, here.facilities, here.payroll, "A secret")
+  here.reply(id, here.payroll.agent)
+  wait_until(1, "13:00:01")
+  id
+}
+
+test "a call ends the offer and puts the request before the referees" {
+  in_office(here => {
+    (id, pat) = (overdue_offer(here), here.payroll.agent)
+    expect mail_after(() => here.call_referee(id))
+      == ["admin", "fay", "rita"].map(it => "{it}: Urgent request #1: the asker called the referee")
+    shown = here.shown(id)
+    expect shown.holder == "Facilities" and shown.status is :with_referee and not shown.is_overdue
+    expect here.rita.send(Server.lists.all(:disputed, "")).map(it => it.summary.id) == [id]
+    expect pat.send(Server.moves.accept(id, Seen.of(1))) fails e
+      and e.message == "Nothing was changed, because the asker called the referee first."
+    expect pat.send(Server.moves.accept(id, here.seen(id))) fails e and e.kind is :forbidden
+
+    for person in [here.ann, here.rita] { here.reply(id, person) }
+    (anns, ritas) =
+      (here.ann.send(Server.requests.one(id)), here.rita.send(Server.requests.one(id)))
+    expect ritas.posts == anns.posts and ritas.posts.size == 4
+    expect pat.send(Server.requests.one(id)).posts.size == 2
+    expect ritas.referrals[0].made.reason == "A secret" and anns.referrals[0].made.reason is none
+
+    expect mail_after(() => wait_until(4, "09:00")).is_empty()
+    expect here.rita.send(Server.tally.by_team())
+      .all(it => it.circled + it.declined + it.let_expire == 0)
+
+    here.resolve(id, here.facilities)
+    expect here.rita.send(Server.lists.all(:settled, "")).size == 1
+    here.reopen(id)
+    expect here.shown(id).status is :with_referee and here.due(id) is none
+  })
+}
+
+test "a call is confirmed first, and no screen takes it for a circle" with test_tabs {
+  in_office(here => {
+    id = overdue_offer(here)
+    tab = here.ann.open_tab("/requests/{id}")
+    tab.click("Call the referee")
+    expect tab.has_text(css("dialog"), "Referees and admins will read the whole conversation.")
+    tab.click("Keep waiting")
+    expect here.shown(id).status is :offered
+    tab.click("Call the referee")
+    tab.click("Call them")
+    expect tab.texts(css(".referral strong")) == [
+      "Facilities offered it to Payroll",
+      "The referee was called before they answered",
+      "ann called the referee, as Facilities hadn't answered in time",
+      "That left it for the referee to assign",
+    ]
+    expect tab.texts(css(".arrow.called")) == ["2"] and tab.count(css(".in-circle")) == 0
+    expect not tab.is_visible("Call the referee") and not tab.is_visible("Overdue")
+
+    for (person, address) in [
+      (here.ann, "/"),
+      (here.ann, "/requests/{id}"),
+      (here.rita, "/referee"),
+      (here.rita, "/requests/{id}"),
+    ] {
+      screen = person.open_tab(address).screen()
+      expect screen.contains("Referee deciding") and not screen.lower_ascii().contains("circl")
+    }
+  })
+}
+
+test "when the referee is called just as an offer is accepted, exactly one of the two succeeds" {
+  in_office(here => {
+    id = overdue_offer(here)
+    people = [here.ann, here.payroll.agent]
+    attempts = [Server.moves.call_referee(id, Seen.of(1)), Server.moves.accept(id, Seen.of(1))]
+    simulate(only: [], () => {
+      won = tasks.map_index(2, i => people[i].post_call(attempts[i]).status() == 200)
+      expect won[0] != won[1]
+      shown = here.shown(id)
+      expect shown.holder == if won[0] { "Facilities" } else { "Payroll" }
+      expect shown.status == if won[0] { :with_referee } else { :working }
+    })
   })
 }

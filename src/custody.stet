@@ -10,6 +10,7 @@ pub type Move =
   | withdraw
   | accept
   | decline
+  | call_referee
   | assign(TeamId)
   | resolve
   | cancel
@@ -30,6 +31,7 @@ pub type Event =
   | canceled
   | reopened
   | reopened_for_referee
+  | called_referee
 
 // `holder` is the team that had the request just before this step. Only an offer has a `due`, and
 // not one that an older build saved.
@@ -44,7 +46,8 @@ pub fn Step.teams(self) -> (Str, Str) {
       | :declined(team)
       | :expired(team)
       | :assigned(team) => (@holder, team)
-    :withdrawn | :resolved | :canceled | :reopened | :reopened_for_referee => (@holder, @holder)
+    :withdrawn | :called_referee | :resolved | :canceled | :reopened | :reopened_for_referee =>
+      (@holder, @holder)
   }
 }
 
@@ -77,7 +80,9 @@ pub fn Custody.is_final(self) -> Bool { was_assigned(@steps) }
 
 pub fn Custody.would_circle(self, team: Str) -> Bool { had_turn(@steps, team) }
 
-pub fn Custody.has_circled(self) -> Bool { @steps.any(step => step.event is :circled(_)) }
+pub fn Custody.reached_referee(self) -> Bool {
+  @steps.any(step => step.event is :circled(_) | :called_referee)
+}
 
 // The deadline of the offer that's waiting, if there is one.
 pub fn Custody.offer_due(self) -> Moment? {
@@ -119,6 +124,9 @@ table obstacles(move: Move, stage: Stage, is_final: Bool) -> Str? {
   _                   | :canceled     | _    => "This request has been canceled."
   :reopen             | _             | _    => "This request is still open."
   :resolve or :cancel | _             | _    => none
+  :call_referee       | _             | true => "A referee has already assigned this request."
+  :call_referee       | :with_referee | _    => "This request is waiting for the referee."
+  :call_referee       | _             | _    => none
   :offer(_)           | _             | true => "A referee assigned this request, so it can't be passed on."
   :offer(_)           | :offered(_)   | _    => "This request is already on offer. Withdraw that offer first."
   :offer(_)           | :with_referee | _    => "This request is waiting for the referee."
@@ -190,6 +198,7 @@ fn Custody.event_for(self, move: Move) -> Event {
     (:decline, :offered(team)) => :declined(team)
     (:accept | :decline, _) => panic("only an offer can be answered")
     (:withdraw, _) => :withdrawn
+    (:call_referee, _) => :called_referee
     (:assign(team), _) => :assigned(team)
     (:resolve, _) => :resolved
     (:cancel, _) => :canceled
@@ -201,13 +210,13 @@ fn Custody.event_for(self, move: Move) -> Event {
 // the referee, and those stay free.
 fn Custody.was_resolved_in_dispute(self) -> Bool {
   before_resolving = @steps.get(@steps.size - 2) else return false
-  @has_circled() and not @is_final() and stage_after(before_resolving.event) is :with_referee
+  @reached_referee() and not @is_final() and stage_after(before_resolving.event) is :with_referee
 }
 
 fn stage_after(event: Event) -> Stage {
   match event {
     :offered(team) => :offered(team)
-    :circled(_) | :reopened_for_referee => :with_referee
+    :circled(_) | :called_referee | :reopened_for_referee => :with_referee
     :withdrawn | :accepted(_) | :declined(_) | :expired(_) | :assigned(_) | :reopened => :working
     :resolved => :resolved
     :canceled => :canceled

@@ -86,6 +86,7 @@ pub type Attempt =
   | accept
   | decline
   | let_expire
+  | call_referee
   | assign(Team)
   | resolve
   | cancel
@@ -96,17 +97,20 @@ pub data Model {
   offered_to: Team? = none,
   had_it: List<Team> = [:a],
   is_disputed: Bool = false,
-  has_circled: Bool = false,
+  reached_referee: Bool = false,
   is_final: Bool = false,
   is_open: Bool = true,
   is_canceled: Bool = false,
+  is_overdue: Bool = false,
 }
 
+// A call needs `is_overdue` as well, which a Custody knows nothing of.
 pub fn Model.allows(self, attempt: Attempt) -> Bool {
   is_free = @is_open and @offered_to is none and not @is_disputed and not @is_final
   match attempt {
     :offer(team) => is_free and team != @holder
     :withdraw | :accept | :decline | :let_expire => @offered_to is not none
+    :call_referee => @is_open and not @is_disputed and not @is_final
     :assign(_) => @is_disputed
     :resolve | :cancel => @is_open
     :reopen => not @is_open and not @is_canceled
@@ -122,11 +126,16 @@ pub fn Model.apply(edit self, attempt: Attempt) {
   @is_open = attempt is not :resolve | :cancel
   @is_canceled = attempt is :cancel
   if attempt is :offer(team) {
-    if @had_it.has(team) { @has_circled = true } else { @offered_to = team }
+    if @had_it.has(team) { @reached_referee = true } else { @offered_to = team }
   }
 
+  if attempt is :call_referee { @reached_referee = true }
   if attempt is :assign(team) { (@holder, @is_final) = (team, true) }
-  @is_disputed = @is_open and @has_circled and not @is_final
+  @is_disputed = @is_open and @reached_referee and not @is_final
+
+  // The holder never replies here, so its clock is older than any offer's.
+  if attempt is :let_expire { @is_overdue = true }
+  if attempt is :accept or @is_disputed or not @is_open { @is_overdue = false }
 }
 
 fn Model.stage(self) -> Stage {
@@ -141,6 +150,7 @@ fn move_for(attempt: Attempt) -> Move? {
     :let_expire => none
     :offer(team) => :offer(team.name)
     :assign(team) => :assign(team.name)
+    :call_referee => :call_referee
     :withdraw => :withdraw
     :accept => :accept
     :decline => :decline
@@ -152,7 +162,7 @@ fn move_for(attempt: Attempt) -> Move? {
 
 pub fn every_attempt() -> List<Attempt> {
   var attempts: List<Attempt> = [
-    :withdraw, :accept, :decline, :let_expire, :resolve, :cancel, :reopen,
+    :withdraw, :accept, :decline, :let_expire, :call_referee, :resolve, :cancel, :reopen,
   ]
   for team in Team.all { attempts.extend([:offer(team), :assign(team)]) }
   attempts

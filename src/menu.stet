@@ -23,9 +23,12 @@ export query mine(user: User, db: State, now: Now) -> Menu {
   }
 }
 
-export query desk(user: User, db: State, now: Now, id: Text) -> MenuDesk { desk_of(db, user, id, now) }
+export query desk(user: User, db: State, now: Now, id: Text) -> MenuDesk {
+  desk_of(db, user, id, now)
+}
 
 fn desk_of(db: State, user: User, id: Str, now: Moment) -> MenuDesk {
-  waiting = access.shelf_size(db, user, :held, id, now) + access.shelf_size(db, user, :offered, id, now)
+  waiting =
+    access.shelf_size(db, user, :held, id, now) + access.shelf_size(db, user, :offered, id, now)
   MenuDesk { id, name: db.team_name(id), waiting }
 }

@@ -77,6 +77,12 @@ export mutation decline(
   explain(edit db, id, moved, reason)
 }
 
+export mutation call_referee(user: User, edit db: State, edit tx: Tx, id: Text, seen: Seen<Int>) {
+  claim if succeeds { added(old db, db, old tx, id, seen) == :called_referee }
+
+  _ = make(edit db, edit tx, user, id, seen, :call_referee)
+}
+
 export mutation assign(
   user: User,
   edit db: State,
@@ -135,7 +141,7 @@ fn make(edit db: State, edit tx: Tx, user: User, id: Str, seen: Seen<Int>, move:
   claim if succeeds {
     current(old db, old tx, id) is some(was)
       and was.custody.steps.size == seen.value
-      and was.custody.obstacle(move) is none
+      and was.obstacle(move, (old tx).now) is none
       and result == was.custody.after(
         move,
         user.id,
@@ -149,7 +155,7 @@ fn make(edit db: State, edit tx: Tx, user: User, id: Str, seen: Seen<Int>, move:
   // A server that refused everything would keep every rule, so this says that it doesn't.
   claim if current(old db, old tx, id) is some(was)
       and was.custody.steps.size == seen.value
-      and is_fair(old db, user, was, move) {
+      and is_fair(old db, user, was, move, (old tx).now) {
     succeeds
   }
 
@@ -163,7 +169,7 @@ fn make(edit db: State, edit tx: Tx, user: User, id: Str, seen: Seen<Int>, move:
   // This comes before the other refusals, since "you're too late" explains more than they would.
   seen.check_unchanged(request.custody.steps.size, message: too_late(db, request.custody))
   if access.refusal(db, user, request, move) is some(why) { fail calls.forbidden(why) }
-  if request.custody.obstacle(move) is some(why) { fail calls.invalid(why) }
+  if request.obstacle(move, tx.now) is some(why) { fail calls.invalid(why) }
 
   due = office_hours.deadline(db.zone, tx.now, request.is_urgent)
   moved = request.custody.after(move, user.id, tx.now, due)
@@ -182,12 +188,18 @@ fn make(edit db: State, edit tx: Tx, user: User, id: Str, seen: Seen<Int>, move:
   moved
 }
 
-// The moves that NOTES.md allows. This deliberately doesn't use access.stet or `Custody.obstacle`.
-spec fn is_fair(db: State, user: User, request: Request, move: Move) -> Bool {
+// The moves that NOTES.md allows. This deliberately doesn't use access.stet or `Request.obstacle`.
+spec fn is_fair(db: State, user: User, request: Request, move: Move, now: Moment) -> Bool {
   (held, latest) = (request.custody, request.custody.steps.last()?.event)
   is_open = held.stage is not :resolved | :canceled
   if user.id == request.asker_id {
-    return (move is :cancel and is_open) or (move is :reopen and held.stage is :resolved)
+    may_call = request.owed?.due is some(due)
+      and due <= now
+      and held.stage is :working | :offered(_)
+      and held.steps.all(step => step.event is not :assigned(_))
+    return (move is :call_referee and may_call)
+      or (move is :cancel and is_open)
+      or (move is :reopen and held.stage is :resolved)
   }
 
   holds_it = db.agents.has((held.holder, user.id))
@@ -205,7 +217,9 @@ spec fn is_fair(db: State, user: User, request: Request, move: Move) -> Bool {
         ))
     (:accept | :decline, :offered(team)) =>
       latest == :offered(team) and db.teams.has(team) and db.agents.has((team, user.id))
-    (:assign(team), :with_referee) => held.steps.any(step => step.event is :circled(_))
+    (:assign(team), :with_referee) => held.steps.any(
+      step => step.event is :circled(_) | :called_referee
+    )
       and user.role >= Role.referee.rank()
       and is_staffed(db, team, request)
     else => false

@@ -220,6 +220,10 @@ fn desk_of(here: Office, team: Team) -> Desk {
 
 fn name_of(team: Team) -> Text { ["Facilities", "Payroll", "Computing"][Int(team)] }
 
+fn possible(model: Model) -> List<Attempt> {
+  every_attempt().filter(it => model.allows(it) and (it is not :call_referee or model.is_overdue))
+}
+
 // Has the right person make a move that the model allows.
 fn carry_out(here: Office, id: Str, model: Model, attempt: Attempt) {
   holder = desk_of(here, model.holder).agent
@@ -231,6 +235,7 @@ fn carry_out(here: Office, id: Str, model: Model, attempt: Attempt) {
     :accept => other.send(Server.moves.accept(id, seen))
     :decline => other.send(Server.moves.decline(id, seen, "Not ours"))
     :let_expire => wait(day * 4)
+    :call_referee => here.call_referee(id)
     :assign(team) => here.assign(id, desk_of(here, team))
     :resolve => holder.send(Server.moves.resolve(id, seen, "Done"))
     :cancel => here.ann.send(Server.moves.cancel(id, seen))
@@ -241,6 +246,8 @@ fn carry_out(here: Office, id: Str, model: Model, attempt: Attempt) {
 fn compare_screens(here: Office, id: Str, model: Model) {
   shown = here.shown(id)
   expect shown.holder == name_of(model.holder) and shown.offered_to == model.offered_to.map(name_of)
+  expect shown.is_overdue == model.is_overdue
+  expect (shown.answer_due is not none) == (model.is_open and not model.is_disputed)
   expect desk_of(here, model.holder).agent.send(Server.requests.one(id)).summary == shown
   own = here.ann.send(Server.lists.all(if model.is_open { :asked } else { :closed }, ""))
   expect own.map(it => it.summary) == [shown] and own[0].route.last() == shown.holder
@@ -256,8 +263,7 @@ test "after any run of moves, everyone is shown the same holder" (picks: [u8; 12
     var model = Model {}
     for position, pick in picks {
       // Nothing can follow a cancellation, so that's only tried last.
-      allowed = every_attempt()
-        .filter(it => model.allows(it) and (it is not :cancel or position == picks.size - 1))
+      allowed = possible(model).filter(it => it is not :cancel or position == picks.size - 1)
       attempt = allowed[Int(pick) % allowed.size]
       carry_out(here, id, model, attempt)
       model.apply(attempt)
@@ -275,7 +281,7 @@ test "after any run of moves, a team reads what was written until its part last 
     var model = Model {}
     var readable = Map<Team, List<Post>>()
     for pick in picks {
-      allowed = every_attempt().filter(it => model.allows(it) and it is not :cancel)
+      allowed = possible(model).filter(it => it is not :cancel)
       attempt = allowed[Int(pick) % allowed.size]
       carry_out(here, id, model, attempt)
       model.apply(attempt)

@@ -75,7 +75,7 @@ fn audience(db: State, tx: Tx, asker_id: Text, step: Step) -> List<Text> {
     :assigned(team) => db.agents_of(step.holder) + db.agents_of(team) + [asker_id]
     :resolved => [asker_id]
     :declined(_) | :canceled | :reopened => db.agents_of(step.holder)
-    :reopened_for_referee => db.agents_of(step.holder) + referees(tx)
+    :called_referee | :reopened_for_referee => db.agents_of(step.holder) + referees(tx)
   }
 }
 
@@ -88,6 +88,7 @@ pub fn describe(db: State, step: Step) -> Text {
   match step.event {
     :offered(team) => "{holder} offered this request to {db.team_name(team)}"
     :circled(_) => "{holder} sent this request to the referee"
+    :called_referee => "the asker called the referee"
     :withdrawn => "{holder} withdrew the offer"
     :accepted(team) => "{db.team_name(team)} accepted this request"
     :declined(team) => "{db.team_name(team)} declined this request"

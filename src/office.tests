@@ -91,6 +91,8 @@ pub fn Office.dispute(self, id: Str) {
   @offer(id, @facilities, @payroll)
 }
 
+pub fn Office.call_referee(self, id: Str) { @ann.send(Server.moves.call_referee(id, @seen(id))) }
+
 pub fn Office.assign(self, id: Str, to: Desk) {
   @rita.send(Server.moves.assign(id, @seen(id), to.id, "Finish it."))
 }
@@ -106,7 +108,8 @@ pub fn Office.reply(self, id: Str, person: TestClient, text: Str = "Hello") {
 }
 
 pub fn Office.totals(self, desk: Desk) -> Tally {
-  copy (@rita.send(Server.tally.by_team()).first_where(it => it.team == desk.name) else panic("not listed"))
+  copy (@rita.send(Server.tally.by_team()).first_where(it => it.team == desk.name)
+    else panic("not listed"))
 }
 
 pub fn Office.set_zone(self, name: Str) {

@@ -14,7 +14,16 @@ import ./trail { Referral }
 import ./visibility { sees_every_message, sees_request }
 
 // A move that the user may make now, in the order of their buttons.
-pub type Action = accept | decline | assign | resolve | offer | withdraw | reopen | cancel
+pub type Action =
+  | accept
+  | decline
+  | assign
+  | resolve
+  | offer
+  | withdraw
+  | reopen
+  | call_referee
+  | cancel
 
 pub data Details {
   summary: Summary,
@@ -63,7 +72,9 @@ export mutation send(
 export query one(user: User, db: State, now: Now, id: Text, before: Text? = none) -> Details {
   claim succeeds == (db.requests.row(id) is some(found) and sees_request(db, user, found))
   claim if succeeds {
-    result.summary.id == id and result.summary.is_current(db, now) and result.summary.is_timed_for(db, user, now)
+    result.summary.id == id
+      and result.summary.is_current(db, now)
+      and result.summary.is_timed_for(db, user, now)
   }
 
   claim if succeeds and db.requests.row(id) is some(saved) {
@@ -83,7 +94,7 @@ export query one(user: User, db: State, now: Now, id: Text, before: Text? = none
     referrals: trail.referrals(db, user, id, request.custody),
     may_reply: access.voice(db, user, request) is not none,
     must_stand_aside: access.must_stand_aside(db, user, request),
-    actions: Action.all.filter(it => is_open_to(db, user, request, it)),
+    actions: Action.all.filter(it => is_open_to(db, user, now, request, it)),
   }
 }
 
@@ -93,9 +104,9 @@ export query asker_address(user: User, id: Text) -> Text {
   access.asker_address(database.state(), database.members(), user, id)
 }
 
-fn is_open_to(db: State, user: User, request: Request, action: Action) -> Bool {
+fn is_open_to(db: State, user: User, now: Moment, request: Request, action: Action) -> Bool {
   move = move_for(action)
-  access.refusal(db, user, request, move) is none and request.custody.obstacle(move) is none
+  access.refusal(db, user, request, move) is none and request.obstacle(move, now) is none
 }
 
 // No team has been chosen yet, so "" stands for any team but the holder.
@@ -108,6 +119,7 @@ fn move_for(action: Action) -> Move {
     :offer => :offer("")
     :withdraw => :withdraw
     :reopen => :reopen
+    :call_referee => :call_referee
     :cancel => :cancel
   }
 }

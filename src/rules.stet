@@ -34,19 +34,20 @@ pub fn is_true_to_trail(before: Custody, after: Custody) -> Bool {
   match step.event {
     :accepted(team) | :assigned(team) => after.holder == team and after.stage is :working
     :offered(team) => stays and after.stage == :offered(team)
-    :circled(_) | :reopened_for_referee => stays and after.stage is :with_referee
+    :circled(_) | :called_referee | :reopened_for_referee => stays and after.stage is :with_referee
     :withdrawn | :declined(_) | :expired(_) | :reopened => stays and after.stage is :working
     :resolved => stays and after.stage is :resolved
     :canceled => stays and after.stage is :canceled
   }
 }
 
-// The claims that an offer or a circle is listed, and can be answered, assume this.
+// The claims that an offer or a dispute is listed, and can be answered, assume this.
 pub fn waits_on_latest_step(held: Custody) -> Bool {
   latest = held.steps.last()?.event
   match held.stage {
     :offered(team) => latest == :offered(team)
-    :with_referee => has_circled(held) and latest is some(:circled(_) | :reopened_for_referee)
+    :with_referee => reached_referee(held)
+      and latest is some(:circled(_) | :called_referee | :reopened_for_referee)
     :working | :resolved | :canceled => true
   }
 }
@@ -72,7 +73,7 @@ fn was_assigned(held: Custody) -> Bool { held.steps.any(step => step.event is :a
 pub fn is_their_move(db: State, before: Request, after: Request, author: Author) -> Bool {
   step = after.custody.steps.last() else return false
   if author.id == before.asker_id {
-    return step.event is :canceled | :reopened | :reopened_for_referee
+    return step.event is :called_referee | :canceled | :reopened | :reopened_for_referee
   }
 
   match step.event {
@@ -81,7 +82,7 @@ pub fn is_their_move(db: State, before: Request, after: Request, author: Author)
     :accepted(team) | :declined(team) =>
       before.custody.stage == :offered(team) and db.agents.has((team, author.id))
     :assigned(_) => before.custody.stage is :with_referee and author.is_referee
-    :expired(_) | :canceled | :reopened | :reopened_for_referee => false
+    :expired(_) | :called_referee | :canceled | :reopened | :reopened_for_referee => false
   }
 }
 
@@ -90,13 +91,14 @@ pub fn is_at_right_stage(before: Custody, after: Custody) -> Bool {
 }
 
 table may_follow(stage: Stage, event: Event) -> Bool {
-  :working               | :offered(_) or :circled(_)         => true
-  :offered(_)            | :withdrawn or :accepted(_) or :declined(_) => true
-  :with_referee          | :assigned(_)                       => true
-  :resolved              | :reopened or :reopened_for_referee => true
-  :resolved or :canceled | _                                  => false
-  _                      | :resolved or :canceled             => true
-  _                      | _                                  => false
+  :working                | :offered(_) or :circled(_)         => true
+  :offered(_)             | :withdrawn or :accepted(_) or :declined(_) => true
+  :working or :offered(_) | :called_referee                    => true
+  :with_referee           | :assigned(_)                       => true
+  :resolved               | :reopened or :reopened_for_referee => true
+  :resolved or :canceled  | _                                  => false
+  _                       | :resolved or :canceled             => true
+  _                       | _                                  => false
 }
 
 pub fn detects_circles(before: Custody, after: Custody) -> Bool {
@@ -108,20 +110,30 @@ pub fn detects_circles(before: Custody, after: Custody) -> Bool {
   team != before.holder and (after.stage is :with_referee) == has_had_it
 }
 
+pub fn reaches_referee_fairly(before: Request, after: Request, author: Author) -> Bool {
+  match after.custody.steps.last()?.event {
+    some(:circled(_)) => true
+    some(:called_referee) =>
+      author.id == before.asker_id and before.owed?.due is some(due) and due <= author.now
+    else => reached_referee(before.custody)
+      or (not reached_referee(after.custody) and after.custody.stage is not :with_referee)
+  }
+}
+
 pub fn resumes_disputes(before: Custody, after: Custody) -> Bool {
   before.stage is not :resolved
     or (after.stage is :with_referee)
       == (was_resolved_while_waiting(before) and not was_assigned(before))
 }
 
-// Once a request has circled, only a referee lets a team get on with it. One that an older build
-// reopened may have escaped already, and is left as it is.
+// Once a request has reached the referees, only a referee lets a team get on with it. One that an
+// older build reopened may have escaped already, and is left as it is.
 pub fn stays_refereed(before: Custody, after: Custody) -> Bool {
   has_escaped(before) or not has_escaped(after)
 }
 
 fn has_escaped(held: Custody) -> Bool {
-  if not has_circled(held) or was_assigned(held) { return false }
+  if not reached_referee(held) or was_assigned(held) { return false }
   match held.stage {
     :working | :offered(_) => true
     :with_referee => not waits_on_latest_step(held)
@@ -130,12 +142,15 @@ fn has_escaped(held: Custody) -> Bool {
   }
 }
 
-fn has_circled(held: Custody) -> Bool { held.steps.any(step => step.event is :circled(_)) }
+fn reached_referee(held: Custody) -> Bool {
+  held.steps.any(step => step.event is :circled(_) | :called_referee)
+}
 
 // `held` has been resolved, so its last step is the resolution.
 fn was_resolved_while_waiting(held: Custody) -> Bool {
-  has_circled(held)
-    and held.steps.get(held.steps.size - 2)?.event is some(:circled(_) | :reopened_for_referee)
+  reached_referee(held)
+    and held.steps.get(held.steps.size - 2)?.event
+      is some(:circled(_) | :called_referee | :reopened_for_referee)
 }
 
 // ## Clocks
@@ -202,7 +217,8 @@ pub fn clocks_moves(before: State, after: State, id: Str, author: Author) -> Boo
   step = request.custody.steps.last() else return false
   match step.event {
     :accepted(_) | :assigned(_) | :reopened => request.owed == fresh
-    :circled(_) | :reopened_for_referee | :resolved | :canceled => request.owed is none
+    :circled(_) | :called_referee | :reopened_for_referee | :resolved | :canceled =>
+      request.owed is none
     :offered(_) | :withdrawn | :declined(_) | :expired(_) => request.owed == was.owed
   }
 }
@@ -286,6 +302,6 @@ pub fn comes_with_words(before: State, after: State, id: Str, held: Custody) -> 
     :offered(_) | :circled(_) | :declined(_) | :assigned(_) =>
       after.reasons.has((id, held.steps.size - 1))
     :resolved | :reopened | :reopened_for_referee => has_message
-    :withdrawn | :accepted(_) | :expired(_) | :canceled => true
+    :withdrawn | :accepted(_) | :expired(_) | :called_referee | :canceled => true
   }
 }

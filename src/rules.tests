@@ -13,8 +13,7 @@ const by_consent = "a request only moves when a team accepts it or a referee ass
 const own_move = "people only make the moves that are theirs to make"
 const right_stage = "a move is only made at a stage that allows it"
 
-const true_circle =
-  "an offer goes to the referee exactly when its team has held or declined the request"
+const true_circle = "an offer goes to the referee exactly when its team has already had its turn"
 
 const true_trail = "a request is where its trail says that it went"
 const own_words = "people only write as themselves, where they have a part to play"
@@ -53,7 +52,7 @@ fn add_words(edit db: State, user_id: Str, held: Custody) {
     some(:reopened | :reopened_for_referee) =>
       add_message(edit db, message_by(user_id, :reopening, :asker))
     some(:resolved) => add_message(edit db, message_by(user_id, :resolution, :team(held.holder)))
-    some(:withdrawn | :accepted(_) | :expired(_) | :canceled) => {}
+    some(:withdrawn | :accepted(_) | :expired(_) | :called_referee | :canceled) => {}
     some(_) => add_reason(edit db, held.steps.size - 1)
   }
 }
@@ -166,7 +165,7 @@ test "a reopening goes to the referee if the request was waiting for one, and on
   expect forced(waited, "ann", :reopened_for_referee, "a") is none
   expect forced(waited, each("a", "referee"), :reopened_for_referee, "a") == own_move
   expect forced(waited, "ann", :reopened, "a")
-    == "an open request that has circled is waiting for a referee or assigned by one"
+    == "an open request that has reached the referees is waiting for one or assigned by one"
   expect forced([:resolve], "ann", :reopened_for_referee, "a")
     == "a reopened request goes to the referee exactly when it was resolved while waiting for one"
 }
@@ -352,6 +351,23 @@ test "the holder's reply stops its clock, and the asker's starts one if none is 
   from = Request { ..request_with(played(moves)), owed: clocks[was].1 }
   reply = message_by(user_id, :reply, voice)
   expect allowed_clocks(user_id, from, from.custody, db => add_message(edit db, reply)) == [wanted]
+}
+
+// Returns the rule that's broken if the referee is called when the holder's deadline is `left`
+// away.
+fn broken_by_call(moves: [Move], user_id: Str, left: Duration?) -> Text? {
+  owed = left.map(it => Owed { due: Moment.epoch() + it })
+  called = with_step(played(moves), :called_referee, user_id, "a").map(request_with)
+  broken_rule(user_id, Request { ..request_with(played(moves)), owed }, called)
+}
+
+test "only its asker calls the referee, and only while a request is overdue" {
+  moves: List<Move> = each([], [:offer("b")])
+  expect broken_by_call(moves, "ann", 0s) is none
+  expect broken_by_call(moves, each("a", "b", "referee", ""), 0s) == own_move
+  expect broken_by_call(moves, "ann", each(none, some(1ms)))
+    == "a request only reaches the referees by a circle, or its asker's call while it's overdue"
+  expect broken_by_call(each(circle, [:resolve], [:cancel]), "ann", 0s) == right_stage
 }
 
 test "no clock runs on a request that's closed or waiting for a referee" {

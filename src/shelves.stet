@@ -10,7 +10,7 @@ pub type Shelf =
   | held      // open, and held by a team
   | handled   // anything else whose trail a team is on
   | disputed  // waiting for a referee
-  | settled   // went in a circle, and is no longer waiting
+  | settled   // reached the referees, and is no longer waiting
 
 // A key is a shelf's name and whose shelf it is: an asker's id, a team's id, or `referees`.
 // `alarm` is when clocks.stet next has something to do for the request.
@@ -43,7 +43,7 @@ pub Shelves is store.Indexes<Text, Request> {
       }
     }
 
-    if held.has_circled() {
+    if held.reached_referee() {
       @place(if held.stage is :with_referee { :disputed } else { :settled }, referees)
     }
   }
@@ -56,7 +56,7 @@ spec fn is_shelved(request: Request, key: (Text, Text)) -> Bool {
   (key.1 == request.asker_id and key.0 == if held.is_open() { "asked" } else { "closed" })
     or is_on_desk(held, key)
     or (key.1 == referees
-      and held.has_circled()
+      and held.reached_referee()
       and key.0 == if held.stage is :with_referee { "disputed" } else { "settled" })
 }
 

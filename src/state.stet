@@ -6,7 +6,7 @@ import server/members
 import server/private_rows { Private }
 import server/saved_state
 import server/store
-import ./custody { Custody }
+import ./custody { Custody, Move }
 import ./roles { Role }
 import ./rules { Author }
 import ./shelves { Shelves }
@@ -55,6 +55,16 @@ pub data Request {
 }
 
 pub fn Request.is_overdue(self, now: Moment) -> Bool { @owed is some(owed) and owed.due <= now }
+
+// Returns why nobody can make this move at `now`, or none if it can be made.
+pub fn Request.obstacle(self, move: Move, now: Moment) -> Str? {
+  if @custody.obstacle(move) is some(why) { return why }
+  if move is :call_referee and not @is_overdue(now) {
+    return "This request isn't overdue, so you can't call the referee."
+  }
+
+  none
+}
 
 // The request as it stands at `now`, whether or not clocks.stet has saved that yet.
 pub fn Request.as_of(self, now: Moment) -> Request {
@@ -241,7 +251,7 @@ pub State is saved_state.Stored {
       (from, to) => rules.detects_circles(from.custody, to.custody),
     )
     kept_circles = tx.keeps_rule(
-      "an offer goes to the referee exactly when its team has held or declined the request",
+      "an offer goes to the referee exactly when its team has already had its turn",
       circles,
     )
     proved require kept_circles
@@ -249,7 +259,7 @@ pub State is saved_state.Stored {
     stay_refereed =
       all_moves(before, after, author, (from, to) => rules.stays_refereed(from.custody, to.custody))
     kept_stay_refereed = tx.keeps_rule(
-      "an open request that has circled is waiting for a referee or assigned by one",
+      "an open request that has reached the referees is waiting for one or assigned by one",
       stay_refereed,
     )
     proved require kept_stay_refereed
@@ -265,6 +275,14 @@ pub State is saved_state.Stored {
       resumed,
     )
     proved require kept_resumed
+
+    are_fair =
+      all_moves(before, after, author, (from, to) => rules.reaches_referee_fairly(from, to, author))
+    kept_are_fair = tx.keeps_rule(
+      "a request only reaches the referees by a circle, or its asker's call while it's overdue",
+      are_fair,
+    )
+    proved require kept_are_fair
 
     are_true = all_moves(
       before,
@@ -305,14 +323,18 @@ pub State is saved_state.Stored {
       tx.keeps_rule("whatever needs a reason or a message is saved with one", are_explained)
     proved require kept_are_explained
 
-    is_clocked = requests.all_changes(before.requests, (id, _, _) => rules.clocks_moves(before, after, id, author))
+    is_clocked = requests.all_changes(
+      before.requests,
+      (id, _, _) => rules.clocks_moves(before, after, id, author),
+    )
       and messages.all_changes(before.messages, (key, _, added) => {
         added is some(stored)
           and stored.read(private_rows.read_as(key.0)) is some(message)
           and rules.clocks_replies(before, after, key.0, message, author)
       })
 
-    kept_is_clocked = tx.keeps_rule("the holder's clock starts and stops just when it should", is_clocked)
+    kept_is_clocked =
+      tx.keeps_rule("the holder's clock starts and stops just when it should", is_clocked)
     proved require kept_is_clocked
 
     today = (copy tx.user_id, time.date(tx.now))
@@ -362,13 +384,16 @@ pub State is saved_state.Stored {
       rules.waits_on_latest_step,
     )
     kept_are_answerable = checks.keeps_rule(
-      "an offer or a circle that's waiting is its trail's latest step",
+      "an offer, a circle or a call that's waiting is its trail's latest step",
       are_answerable,
     )
     proved require kept_are_answerable
 
     are_owed = requests.all_new_values(before.requests, rules.is_timed_needlessly, it => not it)
-    kept_are_owed = checks.keeps_rule("no clock runs on a request that's closed or waiting for a referee", are_owed)
+    kept_are_owed = checks.keeps_rule(
+      "no clock runs on a request that's closed or waiting for a referee",
+      are_owed,
+    )
     proved require kept_are_owed
   }
 }

@@ -49,7 +49,8 @@ pub spec fn Summary.is_current(self, db: State, now: Moment) -> Bool {
     }
 }
 
-// Whether this has its request's true deadline and mark if the user may see those, and else neither.
+// Whether this has its request's true deadline and mark if the user may see those, and else
+// neither.
 pub spec fn Summary.is_timed_for(self, db: State, user: User, now: Moment) -> Bool {
   saved = db.requests.row(@id) else return false
   due = if sees_every_message(db, user, standing(saved, now)) { saved.owed?.due } else { none }
@@ -57,7 +58,14 @@ pub spec fn Summary.is_timed_for(self, db: State, user: User, now: Moment) -> Bo
 }
 
 // `request` is as it stands at `now`.
-pub fn summarize(db: State, user: User, now: Moment, id: Str, request: Request, office: Zone) -> Summary {
+pub fn summarize(
+  db: State,
+  user: User,
+  now: Moment,
+  id: Str,
+  request: Request,
+  office: Zone,
+) -> Summary {
   held = request.custody
   due = access.answer_due(db, user, request)
   Summary {

@@ -7,8 +7,19 @@ import ./custody { Custody, Event, Step }
 import ./office_hours { Deadline, in_words }
 import ./state { State }
 
-// An offer has `lapsed` if the request was closed before anyone answered.
-pub type Outcome = waiting | accepted | declined | expired | withdrawn | lapsed | circled | assigned
+// An offer has `lapsed` if the request was closed before anyone answered, and was `cut_short` if
+// the asker called the referee. That call is a referral of its own, from the holder to the holder.
+pub type Outcome =
+  | waiting
+  | accepted
+  | declined
+  | expired
+  | withdrawn
+  | lapsed
+  | cut_short
+  | circled
+  | called
+  | assigned
 
 // `person` is none for an expiry. `reason` is none if there isn't one, or if it's private from this
 // user.
@@ -73,14 +84,16 @@ fn pair_up(steps: [NamedStep], reasons: [Text?]) -> List<Referral> {
   var found = List<Referral>()
   for position, step in steps {
     act = Act { person: step.person, time: step.time, reason: reasons[position] }
+    if found.last()?.outcome == :waiting {
+      edit offer = found[found.size - 1]
+      offer.outcome = ending(step.event)
+      offer.answered = act
+    }
+
     if opening(step.event) is some(outcome) {
       NamedStep { from, to, due, .. } = step
       found.push(Referral { number: found.size + 1, from, to, outcome, made: act, due })
       if outcome is :circled { mark_circle(edit found, to) }
-    } else if found.last()?.outcome == :waiting {
-      edit offer = found[found.size - 1]
-      offer.outcome = ending(step.event)
-      offer.answered = act
     }
   }
 
@@ -89,18 +102,20 @@ fn pair_up(steps: [NamedStep], reasons: [Text?]) -> List<Referral> {
 
 // The first outcome of the referral that this event begins, if it begins one.
 table opening(event: Event) -> Outcome? {
-  :offered(_)  => :waiting
-  :circled(_)  => :circled
-  :assigned(_) => :assigned
-  else         => none
+  :offered(_)     => :waiting
+  :circled(_)     => :circled
+  :called_referee => :called
+  :assigned(_)    => :assigned
+  else            => none
 }
 
 table ending(event: Event) -> Outcome {
-  :accepted(_) => :accepted
-  :declined(_) => :declined
-  :expired(_)  => :expired
-  :withdrawn   => :withdrawn
-  else         => :lapsed
+  :accepted(_)    => :accepted
+  :declined(_)    => :declined
+  :expired(_)     => :expired
+  :withdrawn      => :withdrawn
+  :called_referee => :cut_short
+  else            => :lapsed
 }
 
 // Marks the referrals from the last one back to where `team` passed the request on, declined it or

@@ -51,7 +51,7 @@ pub spec fn is_due_on(user: User, request: Request, shelf: Shelf, team_id: Str) 
     :held => held.holder == team_id and not is_closed
     :offered => held.stage == :offered(team_id) and held.steps.last()?.event == :offered(team_id)
     :disputed => held.stage is :with_referee
-      and any step in held.steps { step.event is :circled(_) }
+      and any step in held.steps { step.event is :circled(_) | :called_referee }
     :handled | :settled => false
   }
 }
@@ -88,5 +88,5 @@ spec fn is_party_to(db: State, user: User, step: Step) -> Bool {
 
 spec fn referees(user: User, request: Request) -> Bool {
   user.role >= Role.referee.rank()
-    and any step in request.custody.steps { step.event is :circled(_) }
+    and any step in request.custody.steps { step.event is :circled(_) | :called_referee }
 }

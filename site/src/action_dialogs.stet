@@ -18,7 +18,7 @@ pub view ActionDialog(choice: Action, details: Details, on.close) {
     :decline => <DeclineDialog id={@id} seen={@decision.seen} on.close={on.close()}/>
     :resolve => <ResolveDialog id={@id} seen={@decision.seen} on.close={on.close()}/>
     :reopen => <ReopenDialog id={@id} seen={@decision.seen} on.close={on.close()}/>
-    :accept | :withdraw | :cancel => {}
+    :accept | :withdraw | :call_referee | :cancel => {}
   }
 }
 
@@ -138,7 +138,7 @@ view ReasonField() {
   <div>
     <LongField label="Private reason" name="reason"/>
     <small class="muted">
-      "Only the two teams and the referees can read this. The asker can't."
+      "Only the two teams can read this, and the referees and admins if it ever reaches a referee. The asker can't."
     </small>
   </div>
 }

@@ -15,6 +15,9 @@ pub view Actions(details: Details) {
     match wanted {
       :accept => await Server.moves.accept(@id, @decision.seen)
       :withdraw => await Server.moves.withdraw(@id, @decision.seen)
+      :call_referee => if await confirm_call() {
+        await Server.moves.call_referee(@id, @decision.seen)
+      }
       :cancel => if await confirm_cancel() { await Server.moves.cancel(@id, @decision.seen) }
       :offer | :decline | :assign | :resolve | :reopen => @opened = wanted
     }
@@ -30,6 +33,15 @@ pub view Actions(details: Details) {
   if @opened is some(choice) {
     <ActionDialog choice={choice} details={details} on.close={@opened = none}/>
   }
+}
+
+fn confirm_call() -> Bool {
+  await dialog.confirm(
+    "Call the referee?",
+    detail: "Referees and admins will read the whole conversation. Any offer ends, and a referee picks the team that must finish it.",
+    accept: "Call them",
+    decline: "Keep waiting",
+  )
 }
 
 fn confirm_cancel() -> Bool {
@@ -51,6 +63,7 @@ view ActionLabel(choice: Action) {
     :offer => { <Icon name={icons.forward}/> "Offer to another team" }
     :withdraw => { <Icon name={icons.undo_2}/> "Withdraw offer" }
     :reopen => { <Icon name={icons.rotate_ccw}/> "Reopen" }
+    :call_referee => { <Icon name={icons.gavel}/> "Call the referee" }
     :cancel => "Cancel request"
   }
 }

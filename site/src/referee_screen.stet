@@ -1,4 +1,4 @@
-// The requests that have gone in a circle.
+// The requests that have reached the referees.
 import extra/data_table
 import widgets/tabs
 import ../../src/lists
@@ -15,9 +15,9 @@ view RefereeScreen(edit show: History = :settled) at "/referee" in Shell {
   <title>"Referee"</title>
   <header>
     <hgroup>
-      <h1>"Going in circles"</h1>
+      <h1>"Waiting for a referee"</h1>
       <p>
-        "Each was offered to a team that had already held or declined it. Pick who must finish it."
+        "Each was offered to a team that had already had its turn, or its asker called you when no answer came in time. Pick who must finish it."
       </p>
     </hgroup>
   </header>
@@ -39,7 +39,7 @@ view RefereeScreen(edit show: History = :settled) at "/referee" in Shell {
         :settled => <RequestTable
           shelf={:settled}
           label="Settled requests"
-          empty="No circle has been settled yet."
+          empty="Nothing has been settled yet."
         />
         :teams => <TallyTable/>
       }

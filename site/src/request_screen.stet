@@ -31,7 +31,7 @@ view RequestScreen(id: Text, edit before: Text? = none) at "/requests/{id}" in S
     </div>
   </header>
   <div class="holder tone-{tone(@request.status)}">
-    <Holder request={@request}/>
+    <Holder request={@request} was_called={@details.referrals.last()?.outcome == :called}/>
     <Actions details={@details}/>
   </div>
   if @details.must_stand_aside {
@@ -49,11 +49,12 @@ view RequestScreen(id: Text, edit before: Text? = none) at "/requests/{id}" in S
   </div>
 }
 
-view Holder(request: Summary) {
+view Holder(request: Summary, was_called: Bool) {
   <span class="emblem">
     match request.status {
       :working => <Icon name={icons.hand_helping}/>
       :offered => <Icon name={icons.arrow_right_left}/>
+      :with_referee if was_called => <Icon name={icons.gavel}/>
       :with_referee => <Icon name={icons.refresh_cw}/>
       :assigned => <Icon name={icons.lock}/>
       :resolved => <Icon name={icons.check}/>
@@ -62,7 +63,7 @@ view Holder(request: Summary) {
   </span>
   <div role="status">
     <h2>{headline(request)}</h2>
-    <p>{explanation(request)}</p>
+    <p>{explanation(request, was_called)}</p>
     <Deadlines request={request}/>
   </div>
 }
@@ -75,11 +76,13 @@ fn headline(request: Summary) -> Text {
   }
 }
 
-fn explanation(request: Summary) -> Text {
+fn explanation(request: Summary, was_called: Bool) -> Text {
   other = request.offered_to else "another team"
   match request.status {
     :working => "It's theirs until they resolve it or another team accepts it."
     :offered => "It's on offer to {other}, and only moves if they accept."
+    :with_referee if was_called =>
+      "{request.asker} called the referee, who will pick who must finish it."
     :with_referee => "It was going in a circle, so a referee will pick who must finish it."
     :assigned => "A referee picked them to finish it. It can't be passed on."
     :resolved => "If it isn't fixed, {request.asker} can reopen it."

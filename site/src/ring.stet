@@ -41,7 +41,12 @@ pub fn lay_out(referrals: [Referral]) -> Ring {
   }
 
   for link in links_in(referrals, teams) {
-    arrow = if link.outcome is :assigned { drawn.spoke(link) } else { drawn.arc(link) }
+    arrow = match link.outcome {
+      :assigned => drawn.spoke(link)
+      :called => drawn.call(link)
+      else => drawn.arc(link)
+    }
+
     drawn.arrows.push(arrow)
   }
 
@@ -89,6 +94,24 @@ fn Ring.spoke(self, link: Link) -> Arrow {
   (start, end) = (origin.toward(angle, node_radius), origin.toward(angle, @radius - clearance))
   label = origin.toward(angle, @radius * 0.45)
   Arrow { link, path: "M {start.text()} L {end.text()}", end, heading: degrees(angle), label }
+}
+
+// An arrow to the referee. It bends aside, to leave room for an assignment to the same team.
+fn Ring.call(self, link: Link) -> Arrow {
+  Node { center, angle, .. } = @nodes[link.from]
+  bend = origin.toward(angle, @radius / 2.0).toward(angle + half_turn / 2.0, 2.0 * lane_width)
+  start = center.toward(center.angle_to(bend), clearance)
+  end = origin.toward(origin.angle_to(bend), clearance)
+  Arrow {
+    link,
+    path: "M {start.text()} Q {bend.text()} {end.text()}",
+    end,
+    heading: degrees(bend.angle_to(end)),
+    label: Point {
+      x: (start.x + end.x) / 4.0 + bend.x / 2.0,
+      y: (start.y + end.y) / 4.0 + bend.y / 2.0,
+    },
+  }
 }
 
 // Part of the circle that passes through both teams and bows away from the center.

@@ -21,6 +21,13 @@ test "there and back again is drawn as the two halves of the ring" {
   ]
 }
 
+test "a call points at the referee, clear of an assignment to the same team" {
+  drawn = lay_out(trail_of([("a", "a", :called), ("a", "a", :assigned)]))
+  [call, assignment] = drawn.arrows else panic("each has an arrow")
+  expect call.end.toward(call.heading * half_turn / 180.0, clearance).distance_to(origin) < 1.0
+  expect call.label.distance_to(assignment.label) > 22.0  // Each label is that wide.
+}
+
 test "offers that repeat one another share an arrow" {
   drawn = lay_out(trail_of([("a", "b", :withdrawn), ("a", "b", :withdrawn), ("a", "b", :waiting)]))
   expect drawn.arrows.map(it => it.link.numbers.size) == [2, 1]

@@ -39,7 +39,10 @@ pub view OverdueBadge(request: Summary) {
 
 pub view Deadlines(request: Summary) {
   if request.answer_due is some(due) {
-    <DeadlineLine label={if request.is_overdue { "Answer was due" } else { "Answer due" }} due={due}/>
+    <DeadlineLine
+      label={if request.is_overdue { "Answer was due" } else { "Answer due" }}
+      due={due}
+    />
   }
   if request.offer_due is some(due) { <DeadlineLine label="Offer expires" due={due}/> }
 }

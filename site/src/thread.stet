@@ -35,7 +35,7 @@ pub view Thread(
         <LongField label="Reply" name="text"/>
         <div class="row">
           <small class="muted">
-            "The asker can read this, as can any team that holds the request or has the offer, now or later. So can the referees and admins, if it goes in a circle."
+            "The asker can read this, as can any team that holds the request or has the offer, now or later. So can the referees and admins, if it's ever sent to a referee or the asker calls one."
           </small>
           <button class="end">"Send reply"</button>
         </div>

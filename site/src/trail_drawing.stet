@@ -6,6 +6,7 @@ import ./ring { Arrow, Node, node_radius }
 pub view TrailDrawing(referrals: [Referral], holder: Str) {
   live drawn = ring.lay_out(referrals)
   live has_circled = referrals.any(referral => referral.outcome is :circled)
+  live was_called = referrals.any(referral => referral.outcome is :called)
   live half_width = @drawn.radius + 130.0  // This leaves room for the teams' names.
   live extent = @drawn.vertical_extent()
 
@@ -17,7 +18,7 @@ pub view TrailDrawing(referrals: [Referral], holder: Str) {
   >
     for i, arrow in @drawn.arrows key i { <ArrowShape arrow={arrow}/> }
     for node in @drawn.nodes { <TeamShape node={node} is_holder={node.team == holder}/> }
-    if @has_circled {
+    if @has_circled or @was_called {
       <g class="referee">
         <circle r={node_radius}/>
         <g transform="translate(-12 -12)"><Icon name={icons.gavel} width="24" height="24"/></g>
@@ -27,6 +28,7 @@ pub view TrailDrawing(referrals: [Referral], holder: Str) {
   <div class="row legend" aria-hidden="true">
     <span>"Changed hands"</span>
     <span class="dashed">"Only offered"</span>
+    if @was_called { <span class="dotted">"Called the referee"</span> }
     if @has_circled { <span class="danger">"The circle"</span> }
   </div>
 }

@@ -55,6 +55,7 @@ pub view PrivateReason(text: Str) {
 fn proposal(referral: Referral) -> Text {
   match referral.outcome {
     :assigned => "The referee assigned it to {referral.to}"
+    :called => "{referral.made.person else "The asker"} called the referee, as {referral.from} hadn't answered in time"
     :circled => "{referral.from} offered it back to {referral.to}"
     else => "{referral.from} offered it to {referral.to}"
   }
@@ -68,6 +69,8 @@ fn result_of(referral: Referral) -> Text {
     :expired => "{referral.to} didn't answer in time"
     :withdrawn => "{referral.from} withdrew the offer"
     :lapsed => "It was closed before they answered"
+    :cut_short => "The referee was called before they answered"
+    :called => "That left it for the referee to assign"
     :circled => "That made a circle, so it went to the referee"
     :assigned => "It can't be passed on"
   }
