@@ -76,7 +76,7 @@ pub fn shelf(
   claim if succeeds {
     every id: Text {
       if db.requests.row(id) is some(saved)
-          and is_due_on(user, standing(saved, now), wanted, team_id) {
+          and is_due_on(user, standing(saved, now), wanted, team_id, now) {
         any found in result { found.0 == id }
       }
     }
@@ -92,6 +92,7 @@ pub fn shelf(
   }
 
   var rows = filed(db, shelf_key(db, user, wanted, team_id))
+  if wanted is :overdue { rows = rows.filter(row => row.1.is_overdue(now)) }
 
   // An offer that has expired is still filed as an offer until that has been saved.
   if wanted is :offered {
@@ -112,7 +113,7 @@ fn filed(db: State, key: (Text, Text)) -> List<(Text, Request)> {
 pub fn shelf_size(db: State, user: User, wanted: Shelf, team_id: Str, now: Moment) -> Int {
   claim succeeds == sees_shelf(db, user, wanted, team_id)
 
-  if wanted is :offered { return shelf(db, user, wanted, team_id, now).size }
+  if wanted is :offered | :handled | :overdue { return shelf(db, user, wanted, team_id, now).size }
   db.requests.count_by(it => it.shelf, shelf_key(db, user, wanted, team_id))
 }
 
@@ -126,7 +127,7 @@ fn shelf_key(db: State, user: User, wanted: Shelf, team_id: Str) -> (Text, Text)
 
       (wanted.name, team_id)
     }
-    :disputed | :settled => {
+    :disputed | :settled | :overdue => {
       check_referee(user)
       (wanted.name, shelves.referees)
     }

@@ -60,6 +60,7 @@ test "neither the asker nor a third team can tell what a private reason says" wi
     for outsider in [here.ann, here.facilities.agent, here.rita] {
       expect outsider.send(Server.moves.withdraw(id, seen)) fails _
       expect outsider.send(Server.moves.decline(id, seen, "No")) fails _
+      expect outsider.send(Server.moves.call_referee(id, seen)) fails _
       expect outsider.send(Server.moves.assign(id, seen, here.payroll.id, "Yours")) fails _
     }
 
@@ -164,7 +165,7 @@ fn set_up_users(name: Str) -> Customer {
   first = new_desk(admin, "First {initial}", "first-{name}")
   second = new_desk(admin, "Second {initial}", "second-{name}")
   make_every_move(name, user, first, second, referee)
-  call_referee(name, user, first)
+  keep_silent(name, user, first, referee)
   read_every_shelf(name, user, first, second, referee)
   Customer {
     people: [user, copy first.agent, copy second.agent],
@@ -198,14 +199,17 @@ fn make_every_move(name: Str, asker: TestClient, first: Desk, second: Desk, refe
   asker.send(Server.conversation.reply(other, words))
 }
 
-fn call_referee(name: Str, asker: TestClient, first: Desk) {
+// This leaves a request that's assigned and overdue.
+fn keep_silent(name: Str, asker: TestClient, first: Desk, referee: TestClient) {
   words: Text = "Unanswered words from {name}"
   id = asker.send(Server.requests.send(first.id, words, words, true))
   move_clock(day)
   asker.send(Server.moves.call_referee(id, Seen.of(0)))
+  referee.send(Server.moves.assign(id, Seen.of(1), first.id, words))
+  move_clock(day)
 }
 
-// This shows it a working read of each shelf. `make_every_move` has filled all but two of them.
+// This shows it a working read of each shelf. The two above have filled all but two of them.
 fn read_every_shelf(name: Str, asker: TestClient, first: Desk, second: Desk, referee: TestClient) {
   words: Text = "Dispute of {name}"
   id = asker.send(Server.requests.send(first.id, words, words, false))
@@ -219,7 +223,7 @@ fn read_every_shelf(name: Str, asker: TestClient, first: Desk, second: Desk, ref
     reader = match shelf {
       :asked | :closed => asker
       :offered | :held | :handled => second.agent
-      :disputed | :settled => referee
+      :disputed | :settled | :overdue => referee
     }
 
     expect not reader.send(Server.lists.all(shelf, second.id)).is_empty()

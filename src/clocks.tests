@@ -231,9 +231,11 @@ test "a request is overdue from its deadline until its team replies" with test_t
     }
 
     expect here.rita.send(Server.requests.one(id)) fails e and e.kind is :not_found
+    expect here.totals(here.facilities).overdue == 1 and here.totals(here.payroll).overdue == 0
     wait_until(1, "14:00")
     here.reply(id, fay)
     expect not here.shown(id).is_overdue and here.due(id) is none
+    expect here.totals(here.facilities).overdue == 0
     wait_until(1, "15:00")
     here.reply(id, here.ann)
     expect here.due(id) == "Tue 2 Mar 2027, 11:00 UTC"
@@ -455,4 +457,42 @@ test "when the referee is called just as an offer is accepted, exactly one of th
       expect shown.status == if won[0] { :with_referee } else { :working }
     })
   })
+}
+
+// ## Referees see who's silent
+
+test "referees see the assigned requests that are overdue, earliest deadline first" with test_tabs {
+  in_office(here => {
+    (urgent, ordinary) = (here.ask("Urgent one", is_urgent: true), here.ask("Ordinary one"))
+    (_, waiting) =
+      (here.ask("Never assigned", is_urgent: true), here.ask("Waiting", is_urgent: true))
+    for id in [copy urgent, copy ordinary, waiting] { here.dispute(id) }
+    wait_until(1, "09:30")
+    here.assign(ordinary, here.payroll)
+    wait_until(2, "09:00")
+    here.assign(urgent, here.payroll)
+    wait_until(2, "12:59:59")
+    expect overdue_titles(here).is_empty()
+    wait_until(2, "13:00:01")
+    expect overdue_titles(here) == ["Urgent one"] and here.shown(urgent).holder == "Payroll"
+    expect here.shown(urgent).is_overdue and not may_call(here.ann, urgent)
+    expect here.call_referee(urgent) fails e
+      and e.message == "A referee has already assigned this request."
+
+    here.reply(urgent, here.payroll.agent)
+    expect overdue_titles(here).is_empty()
+    wait_until(2, "15:00")
+    here.reply(urgent, here.ann)
+    wait_until(3, "12:00")
+    tab = here.rita.open_tab("/referee")
+    expect tab.texts(css("section .request-card h3")) == ["Ordinary one", "Urgent one"]
+    expect tab.texts(css("section .deadline"))
+      == ["09:30", "11:00"].map(it => "Answer was due Wed 3 Mar 2027, {it} UTC")
+    expect tab.texts(css("nav .count")) == ["1"] and tab.count(css(".row-link")) == 2
+    expect here.rita.send(Server.tally.by_team()).map(it => it.overdue) == [1, 2, 0]
+  })
+}
+
+fn overdue_titles(here: Office) -> List<Text> {
+  here.rita.send(Server.lists.all(:overdue, "")).map(it => it.summary.title)
 }

@@ -37,7 +37,9 @@ export query all(user: User, db: State, now: Now, shelf: Shelf, team_id: Text) -
     misses_none(db, user, now, shelf, team_id, result.map(it => it.summary))
   }
 
-  summaries(db, user, now, shelf, team_id).sorted_by(priority).map(it => listed(db, user, now, it))
+  found = summaries(db, user, now, shelf, team_id)
+  sorted = if shelf is :overdue { found.sorted_by(lateness) } else { found.sorted_by(priority) }
+  sorted.map(it => listed(db, user, now, it))
 }
 
 export query page(
@@ -82,7 +84,7 @@ spec fn misses_none(
 ) -> Bool {
   every id: Text {
     if db.requests.row(id) is some(saved)
-        and is_due_on(user, standing(saved, now), shelf, team_id) {
+        and is_due_on(user, standing(saved, now), shelf, team_id, now) {
       any row in rows { row.id == id }
     }
   }
@@ -121,6 +123,13 @@ fn search_and_sort(rows: [Summary], shelf: Shelf, query: Query) -> List<Summary>
 
 // A request keeps its place in line when it changes teams.
 fn priority(request: Summary) -> (Bool, Int) { (not request.is_urgent, request.number) }
+
+fn lateness(request: Summary) -> (Moment, Int) {
+  (
+    request.answer_due?.at else panic("a referee sees an overdue request's deadline"),
+    request.number,
+  )
+}
 
 fn matching(rows: [Summary], search: Search) -> List<Summary> {
   words = Query { search }.search_words()

@@ -54,7 +54,14 @@ test "a search needs all of its words, in any order, case or accent" {
 
 test "a team's shelves are for its agents, and the referees' are for referees" {
   in_office(here => {
-    for shelf in [Shelf.offered, Shelf.held, Shelf.handled, Shelf.disputed, Shelf.settled] {
+    for shelf in [
+      Shelf.offered,
+      Shelf.held,
+      Shelf.handled,
+      Shelf.disputed,
+      Shelf.settled,
+      Shelf.overdue,
+    ] {
       expect here.payroll.agent.send(Server.lists.all(shelf, here.facilities.id)) fails e
         and e.kind is :forbidden
     }

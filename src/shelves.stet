@@ -11,6 +11,7 @@ pub type Shelf =
   | handled   // anything else whose trail a team is on
   | disputed  // waiting for a referee
   | settled   // reached the referees, and is no longer waiting
+  | overdue   // assigned, and overdue. It's filed here for as long as its holder's clock runs.
 
 // A key is a shelf's name and whose shelf it is: an asker's id, a team's id, or `referees`.
 // `alarm` is when clocks.stet next has something to do for the request.
@@ -45,6 +46,7 @@ pub Shelves is store.Indexes<Text, Request> {
 
     if held.reached_referee() {
       @place(if held.stage is :with_referee { :disputed } else { :settled }, referees)
+      if held.is_final() and request.owed is not none { @place(:overdue, referees) }
     }
   }
 }
@@ -57,7 +59,8 @@ spec fn is_shelved(request: Request, key: (Text, Text)) -> Bool {
     or is_on_desk(held, key)
     or (key.1 == referees
       and held.reached_referee()
-      and key.0 == if held.stage is :with_referee { "disputed" } else { "settled" })
+      and (key.0 == (if held.stage is :with_referee { "disputed" } else { "settled" })
+        or (key.0 == "overdue" and held.is_final() and request.owed is not none)))
 }
 
 spec fn is_on_desk(held: Custody, key: (Text, Text)) -> Bool {

@@ -8,6 +8,7 @@ import ./state { State }
 pub data Tally {
   team: Text,
   holding: Int = 0,
+  overdue: Int = 0,
   resolved: Int = 0,
   accepted: Int = 0,
   declined: Int = 0,
@@ -24,8 +25,10 @@ export query by_team(user: User, db: State, now: Now) -> List<Tally> {
   access.check_referee(user)
   var tallies = Map.of(db.teams.all().to_list(), ((id, team)) => (id, Tally { team: team.name }))
   for row in db.requests.all() {
-    held = row.value().custody.as_of(now)
+    request = row.value().as_of(now)
+    held = request.custody
     if held.is_open() { tallies[held.holder].holding += 1 }
+    if request.is_overdue(now) { tallies[held.holder].overdue += 1 }
     if held.stage is :resolved { tallies[held.holder].resolved += 1 }
     for step in held.steps { count(edit tallies, step) }
   }

@@ -20,11 +20,14 @@ test "a referee sees each team's totals, and an agent can't" with scenarios, tes
     tab = here.rita.open_tab("/referee")
     tab.click("By team")
     expect tab.texts(css("thead th")) == [
-      "Team", "Holding", "Resolved", "Accepted", "Declined", "Let expire", "Passed on",
-      "Sent in a circle", "Told to finish",
+      "Team", "Holding", "Overdue now", "Resolved", "Accepted", "Declined", "Let expire",
+      "Passed on", "Sent in a circle", "Told to finish",
     ]
-    expect tab.texts(css("tbody tr > *")).chunks(9).map(row => row.join(" "))
-      == ["Computing 0 1 2 0 0 0 1 0", "Facilities 2 0 0 0 0 2 0 0", "Payroll 1 0 1 1 0 1 0 1"]
+    expect tab.texts(css("tbody tr > *")).chunks(10).map(row => row.join(" ")) == [
+      "Computing 0 0 1 2 0 0 0 1 0",
+      "Facilities 2 0 0 0 0 0 2 0 0",
+      "Payroll 1 0 0 1 1 0 1 0 1",
+    ]
     expect here.payroll.agent.send(Server.tally.by_team()) fails e and e.kind is :forbidden
   })
 }

@@ -37,12 +37,12 @@ pub spec fn sees_shelf(db: State, user: User, shelf: Shelf, team_id: Str) -> Boo
   match shelf {
     :asked | :closed => true
     :offered | :held | :handled => db.agents.has((team_id, user.id))
-    :disputed | :settled => user.role >= Role.referee.rank()
+    :disputed | :settled | :overdue => user.role >= Role.referee.rank()
   }
 }
 
 // Whether someone is relying on this shelf to find the request.
-pub spec fn is_due_on(user: User, request: Request, shelf: Shelf, team_id: Str) -> Bool {
+pub spec fn is_due_on(user: User, request: Request, shelf: Shelf, team_id: Str, now: Moment) -> Bool {
   held = request.custody
   is_closed = held.stage is :resolved | :canceled
   match shelf {
@@ -52,6 +52,10 @@ pub spec fn is_due_on(user: User, request: Request, shelf: Shelf, team_id: Str) 
     :offered => held.stage == :offered(team_id) and held.steps.last()?.event == :offered(team_id)
     :disputed => held.stage is :with_referee
       and any step in held.steps { step.event is :circled(_) | :called_referee }
+    :overdue => request.owed?.due is some(due)
+      and due <= now
+      and any step in held.steps { step.event is :circled(_) | :called_referee }
+      and any step in held.steps { step.event is :assigned(_) }
     :handled | :settled => false
   }
 }

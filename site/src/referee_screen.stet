@@ -11,6 +11,7 @@ type History = settled | teams
 
 view RefereeScreen(edit show: History = :settled) at "/referee" in Shell {
   live disputes = await Server.lists.all(:disputed, "")
+  live overdue = await Server.lists.all(:overdue, "")
 
   <title>"Referee"</title>
   <header>
@@ -22,6 +23,15 @@ view RefereeScreen(edit show: History = :settled) at "/referee" in Shell {
     </hgroup>
   </header>
   <RequestCards requests={@disputes} empty="Nothing is waiting for a referee."/>
+  if not @overdue.is_empty() {
+    <section aria-label="Assigned and overdue">
+      <hgroup>
+        <h2>"Assigned and overdue"</h2>
+        <p>"These stay with their teams, who owe the asker an answer."</p>
+      </hgroup>
+      <RequestCards requests={@overdue}/>
+    </section>
+  }
   <div class="stack tabbed">
     <tabs.Tabs
       id="history"
@@ -52,6 +62,7 @@ view TallyTable() {
   live columns = [
     data_table.column("team", "Team"),
     data_table.column("holding", "Holding"),
+    data_table.column("overdue", "Overdue now"),
     data_table.column("resolved", "Resolved"),
     data_table.column("accepted", "Accepted"),
     data_table.column("declined", "Declined"),
