@@ -1,4 +1,4 @@
-import calls { Seen }
+import calls { Edit, Seen }
 import extra/data_table { Query }
 import server/access_test { Customer }
 import server/request_search
@@ -12,6 +12,7 @@ import ./moves
 import ./office { Desk, new_desk, new_office }
 import ./people { invited }
 import ./requests
+import ./time_zone
 
 // This fails if a user can see or change what's another's, or use what's only for admins. It finds
 // each export by itself. The list is what this app means to share.
@@ -35,10 +36,16 @@ test "only an admin can tell the email address of someone who has asked nothing"
     (admin, (bo, _)) = (signed_in("admin"), invited("bo"))
     _ = worlds.secretly_either(
       owner: admin,
-      outsiders: [bo, anonymous()],
+      outsiders: [copy bo, anonymous()],
       () => admin.post_call(Server.people.invite("Ann", "ann@example.com", :member)),
       () => admin.post_call(Server.people.invite("Ann", "amy@example.com", :member)),
     )
+
+    setting = Server.time_zone.set(Edit<Text?>.of("UTC", "Europe/Paris"))
+    for outsider in [copy bo, anonymous()] { expect outsider.send(setting) fails _ }
+    _ = admin.send(setting)
+    expect bo.send(Server.lists.all(:asked, "")).is_empty()
+    expect bo.send(Server.lists.page(:asked, "", Query {})).total == 0
   })
 }
 
@@ -71,6 +78,11 @@ test "neither the asker nor a third team can tell what a private reason says" wi
 
     pat.send(Server.moves.resolve(id, seen, "Done"))
     here.ann.send(Server.moves.reopen(id, here.seen(id), "Again"))
+
+    // Only this other request is overdue, since a call rightly shows the referee its reasons.
+    ignored = here.ask(is_urgent: true)
+    move_clock(5h)
+    here.call_referee(ignored)
   })
 }
 
@@ -86,6 +98,8 @@ test "a team that's rid of a request can't tell whether more has been written" w
       () => pat.post_call(Server.conversation.reply(id, "You earn 40,000.")),
     )
 
+    // In the world without that reply, the request is now overdue.
+    move_clock(day * 3)
     seen = here.seen(id)
     for move in [
       Server.moves.withdraw(id, seen),

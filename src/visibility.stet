@@ -42,7 +42,13 @@ pub spec fn sees_shelf(db: State, user: User, shelf: Shelf, team_id: Str) -> Boo
 }
 
 // Whether someone is relying on this shelf to find the request.
-pub spec fn is_due_on(user: User, request: Request, shelf: Shelf, team_id: Str, now: Moment) -> Bool {
+pub spec fn is_due_on(
+  user: User,
+  request: Request,
+  shelf: Shelf,
+  team_id: Str,
+  now: Moment,
+) -> Bool {
   held = request.custody
   is_closed = held.stage is :resolved | :canceled
   match shelf {
