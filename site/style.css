@@ -43,7 +43,8 @@ textarea { min-height: 5.5rem }
 /* Office hours and deadlines */
 small.deadline { display: flex; gap: 0.375rem; margin-top: 0.25rem; color: var(--muted-foreground) }
 .deadline svg { flex: none; margin-top: 0.15em }
-.zone { max-width: 22rem }
+.zone { justify-items: start }
+.zone input { width: 18rem }
 
 /* Who holds a request */
 .tone-primary { --tone: var(--primary-text); --tone-soft: var(--selected) }
@@ -118,4 +119,6 @@ small.deadline { display: flex; gap: 0.375rem; margin-top: 0.25rem; color: var(-
 .searchable input[type=search] { max-width: 20rem }
 .searchable .row { --gap: 0.375rem }
 table small { display: block; font-weight: 400 }
+.totals thead :is(th, button) { height: auto; padding-block: 0.125rem; white-space: normal; overflow-wrap: normal }
+.totals thead th:not(:first-child) button { text-align: end }
 .tabbed { margin-top: 2rem }

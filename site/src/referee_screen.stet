@@ -73,6 +73,6 @@ view TallyTable() {
   ]
   live table = data_table.table(@tallies, row => row.team, @columns, default_sort: "team")
 
-  <data_table.Table table={@table} label="Totals by team"/>
+  <div class="totals"><data_table.Table table={@table} label="Totals by team"/></div>
   if @table.page_count > 1 { <data_table.Footer table={@table}/> }
 }

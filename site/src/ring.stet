@@ -55,7 +55,7 @@ pub fn lay_out(referrals: [Referral]) -> Ring {
 
 // The highest and lowest y to show. The margins leave room for names, and for the bow of an arrow.
 pub fn Ring.vertical_extent(self) -> (F64, F64) {
-  var top = 0.0, bottom = 0.0
+  var top = -44.0, bottom = 44.0  // A lone team leaves the referee at the edge.
   for (y, margin) in @nodes.map(it => (it.center.y, 72.0)) + @arrows.map(it => (it.label.y, 44.0)) {
     top = min(top, y - margin)
     bottom = max(bottom, y + margin)

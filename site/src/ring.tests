@@ -26,6 +26,7 @@ test "a call points at the referee, clear of an assignment to the same team" {
   [call, assignment] = drawn.arrows else panic("each has an arrow")
   expect call.end.toward(call.heading * half_turn / 180.0, clearance).distance_to(origin) < 1.0
   expect call.label.distance_to(assignment.label) > 22.0  // Each label is that wide.
+  expect drawn.vertical_extent().0 < -node_radius
 }
 
 test "offers that repeat one another share an arrow" {

@@ -30,7 +30,7 @@ pub view ZoneForm(zone: Str, choices: [Text]) {
         on.search={@search = value.replace("_", " ")}
       />
     </label>
-    <footer><button>"Save time zone"</button></footer>
+    <button>"Save time zone"</button>
   </form>
 }
 
