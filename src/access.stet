@@ -6,7 +6,6 @@ import server/members { Members }
 import server/private_rows { Private, Reader }
 import ./custody { Custody, Move }
 import ./roles { Role }
-import ./rules { standing }
 import ./shelves { Shelf }
 import ./state { Message, Request, State, Team, Voice }
 import ./visibility {
@@ -62,7 +61,7 @@ pub fn asker_address(db: State, accounts: Members, user: User, id: Str) -> Text 
     else panic("only an unused account is ever removed")
 }
 
-// Returns the requests on a shelf, as they stand at `now`.
+// Returns the requests that are on a shelf at `now`, as they were saved.
 pub fn shelf(
   db: State,
   user: User,
@@ -76,7 +75,7 @@ pub fn shelf(
   claim if succeeds {
     every id: Text {
       if db.requests.row(id) is some(saved)
-          and is_due_on(user, standing(saved, now), wanted, team_id, now) {
+          and is_due_on(user, saved, wanted, team_id, now) {
         any found in result { found.0 == id }
       }
     }
@@ -85,25 +84,21 @@ pub fn shelf(
   // A list shows nobody a request that they couldn't open.
   claim if succeeds {
     every found in result {
-      db.requests.row(found.0) is some(saved)
-        and found.1 == standing(saved, now)
-        and sees_request(db, user, saved)
+      db.requests.row(found.0) == found.1 and sees_request(db, user, found.1)
     }
   }
 
   var rows = filed(db, shelf_key(db, user, wanted, team_id))
-  if wanted is :overdue { rows = rows.filter(row => row.1.is_overdue(now)) }
+  match wanted {
+    :overdue => rows.retain(row => row.1.is_overdue(now))
 
-  // An offer that has expired is still filed as an offer until that has been saved.
-  if wanted is :offered {
-    rows = rows.filter(row => not row.1.custody.has_run_out(now))
+    // An offer that has expired is still filed as an offer until that has been saved.
+    :offered => rows.retain(row => not row.1.custody.has_run_out(now))
+    :handled => rows.append(filed(db, (Shelf.offered.name, team_id)).filter(row => row.1.custody.has_run_out(now)))
+    :asked | :closed | :held | :disputed | :settled => {}
   }
 
-  if wanted is :handled {
-    rows += filed(db, (Shelf.offered.name, team_id)).filter(row => row.1.custody.has_run_out(now))
-  }
-
-  rows.map(((id, saved)) => (copy id, saved.as_of(now)))
+  rows
 }
 
 fn filed(db: State, key: (Text, Text)) -> List<(Text, Request)> {

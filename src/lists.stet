@@ -6,7 +6,6 @@ import server/backend { Now, User }
 import ./access
 import ./custody { Custody }
 import ./office_hours
-import ./rules { standing }
 import ./shelves { Shelf }
 import ./state { State }
 import ./summary { Summary, summarize }
@@ -83,8 +82,7 @@ spec fn misses_none(
   rows: [Summary],
 ) -> Bool {
   every id: Text {
-    if db.requests.row(id) is some(saved)
-        and is_due_on(user, standing(saved, now), shelf, team_id, now) {
+    if db.requests.row(id) is some(saved) and is_due_on(user, saved, shelf, team_id, now) {
       any row in rows { row.id == id }
     }
   }

@@ -7,11 +7,10 @@ import ./custody { Custody, Move }
 import ./directory
 import ./notices
 import ./office_hours
-import ./rules { standing }
 import ./state { database, MessageText, Owed, Request, State, Title }
 import ./summary { Summary, summarize }
 import ./trail { Referral }
-import ./visibility { sees_every_message, sees_request }
+import ./visibility { sees_every_message_at, sees_request }
 
 // A move that the user may make now, in the order of their buttons.
 pub type Action =
@@ -78,7 +77,7 @@ export query one(user: User, db: State, now: Now, id: Text, before: Text? = none
   }
 
   claim if succeeds and db.requests.row(id) is some(saved) {
-    result.hides_later_posts != sees_every_message(db, user, standing(saved, now))
+    result.hides_later_posts != sees_every_message_at(db, user, saved, now)
   }
 
   // The asker always sees who holds it.

@@ -6,9 +6,8 @@ import ./access
 import ./account
 import ./custody { Custody }
 import ./office_hours { Deadline, in_words }
-import ./rules { standing }
 import ./state { Request, State }
-import ./visibility { sees_every_message }
+import ./visibility { has_expired, sees_every_message_at }
 
 pub type Status = working | offered | with_referee | assigned | resolved | canceled
 
@@ -37,11 +36,12 @@ pub Summary is fields.Fields
 // needs.
 pub spec fn Summary.is_current(self, db: State, now: Moment) -> Bool {
   saved = db.requests.row(@id) else return false
-  request = standing(saved, now)
-  db.teams.row(request.custody.holder)?.name == @holder
-    and request.custody.steps.size == @revision
-    and match request.custody.stage {
+  is_expired = has_expired(saved.custody, now)
+  db.teams.row(saved.custody.holder)?.name == @holder
+    and @revision == saved.custody.steps.size + (if is_expired { 1 } else { 0 })
+    and match saved.custody.stage {
       :working => @status is :working | :assigned
+      :offered(_) if is_expired => @status is :working
       :offered(team) => @status is :offered and db.teams.row(team)?.name == @offered_to
       :with_referee => @status is :with_referee
       :resolved => @status is :resolved
@@ -53,12 +53,20 @@ pub spec fn Summary.is_current(self, db: State, now: Moment) -> Bool {
 // neither.
 pub spec fn Summary.is_timed_for(self, db: State, user: User, now: Moment) -> Bool {
   saved = db.requests.row(@id) else return false
-  due = if sees_every_message(db, user, standing(saved, now)) { saved.owed?.due } else { none }
+  due = if sees_every_message_at(db, user, saved, now) { saved.owed?.due } else { none }
   @answer_due?.at == due and @is_overdue == (due is some(at) and at <= now)
 }
 
-// `request` is as it stands at `now`.
-pub fn summarize(
+pub fn summarize(db: State, user: User, now: Moment, id: Str, saved: Request, office: Zone) -> Summary {
+  // `as_of` makes a copy, which would slow a long list.
+  if saved.custody.has_run_out(now) {
+    describe(db, user, now, id, saved.as_of(now), office)
+  } else {
+    describe(db, user, now, id, saved, office)
+  }
+}
+
+fn describe(
   db: State,
   user: User,
   now: Moment,

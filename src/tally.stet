@@ -25,7 +25,8 @@ export query by_team(user: User, db: State, now: Now) -> List<Tally> {
   access.check_referee(user)
   var tallies = Map.of(db.teams.all().to_list(), ((id, team)) => (id, Tally { team: team.name }))
   for row in db.requests.all() {
-    request = row.value().as_of(now)
+    var request = row.value()
+    if request.custody.has_run_out(now) { request = request.as_of(now) }
     held = request.custody
     if held.is_open() { tallies[held.holder].holding += 1 }
     if request.is_overdue(now) { tallies[held.holder].overdue += 1 }

@@ -19,6 +19,16 @@ pub spec fn sees_every_message(db: State, user: User, request: Request) -> Bool 
     or had_part(db, user, request.custody, request.custody.steps.size)
 }
 
+// The same for a saved request, whose offer may have expired since.
+pub spec fn sees_every_message_at(db: State, user: User, saved: Request, now: Moment) -> Bool {
+  if not has_expired(saved.custody, now) { return sees_every_message(db, user, saved) }
+  saved.asker_id == user.id or referees(user, saved) or db.agents.has((saved.custody.holder, user.id))
+}
+
+pub spec fn has_expired(held: Custody, now: Moment) -> Bool {
+  held.stage is :offered(_) and held.steps.last()?.due is some(due) and due <= now
+}
+
 pub spec fn sees_message(db: State, user: User, request: Request, message: Message) -> Bool {
   sees_every_message(db, user, request) or any position in 0..request.custody.steps.size {
     ended_last_part(db, user, request.custody, position)
@@ -55,7 +65,7 @@ pub spec fn is_due_on(
     :asked => request.asker_id == user.id and not is_closed
     :closed => request.asker_id == user.id and is_closed
     :held => held.holder == team_id and not is_closed
-    :offered => held.stage == :offered(team_id) and held.steps.last()?.event == :offered(team_id)
+    :offered => held.stage == :offered(team_id) and held.steps.last()?.event == :offered(team_id) and not has_expired(held, now)
     :disputed => held.stage is :with_referee
       and any step in held.steps { step.event is :circled(_) | :called_referee }
     :overdue => request.owed?.due is some(due)
