@@ -74,8 +74,7 @@ pub fn shelf(
   // No request drops off its asker's lists, its holder's desk or the referees' queue.
   claim if succeeds {
     every id: Text {
-      if db.requests.row(id) is some(saved)
-          and is_due_on(user, saved, wanted, team_id, now) {
+      if db.requests.row(id) is some(saved) and is_due_on(user, saved, wanted, team_id, now) {
         any found in result { found.0 == id }
       }
     }
@@ -94,7 +93,9 @@ pub fn shelf(
 
     // An offer that has expired is still filed as an offer until that has been saved.
     :offered => rows.retain(row => not row.1.custody.has_run_out(now))
-    :handled => rows.append(filed(db, (Shelf.offered.name, team_id)).filter(row => row.1.custody.has_run_out(now)))
+    :handled => rows.append(
+      filed(db, (Shelf.offered.name, team_id)).filter(row => row.1.custody.has_run_out(now))
+    )
     :asked | :closed | :held | :disputed | :settled => {}
   }
 

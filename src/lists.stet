@@ -36,9 +36,11 @@ export query all(user: User, db: State, now: Now, shelf: Shelf, team_id: Text) -
     misses_none(db, user, now, shelf, team_id, result.map(it => it.summary))
   }
 
-  found = summaries(db, user, now, shelf, team_id)
-  sorted = if shelf is :overdue { found.sorted_by(lateness) } else { found.sorted_by(priority) }
-  sorted.map(it => listed(db, user, now, it))
+  sorted = in_order(summaries(db, user, now, shelf, team_id), shelf)
+  prove misses_none(db, user, now, shelf, team_id, sorted)
+  rows = sorted.map(it => listed(db, user, now, it))
+  prove rows.map(it => it.summary) == sorted
+  rows
 }
 
 export query page(
@@ -101,6 +103,22 @@ fn summaries(db: State, user: User, now: Moment, shelf: Shelf, team_id: Str) -> 
     .map(((id, request)) => summarize(db, user, now, id, request, office))
 }
 
+// A shelf's summaries don't depend on the private reasons.
+pub proof fn same_summaries(
+  one: State,
+  other: State,
+  user: User,
+  now: Moment,
+  shelf: Shelf,
+  team_id: Str,
+) {
+  require identical(one, State { ..other, reasons: one.reasons })
+
+  claim if summaries(one, user, now, shelf, team_id) returns first {
+    if summaries(other, user, now, shelf, team_id) returns second { identical(first, second) }
+  }
+}
+
 // This isn't given the State, so neither a search nor an order can depend on a private reason.
 fn search_and_sort(rows: [Summary], shelf: Shelf, query: Query) -> List<Summary> {
   claim every row in result { rows.has(row) }
@@ -117,6 +135,13 @@ fn search_and_sort(rows: [Summary], shelf: Shelf, query: Query) -> List<Summary>
 
   if order.is_descending { found.reverse() }
   found
+}
+
+fn in_order(take rows: List<Summary>, shelf: Shelf) -> List<Summary> {
+  claim every row in result { (old rows).has(row) }
+  claim every row in old rows { result.has(row) }
+
+  if shelf is :overdue { rows.sorted_by(lateness) } else { rows.sorted_by(priority) }
 }
 
 // A request keeps its place in line when it changes teams.
@@ -159,6 +184,22 @@ fn listed(db: State, user: User, now: Moment, request: Summary) -> Listed {
     } else {
       none
     },
+  }
+}
+
+// A row depends on no private reason but those that its reader is given.
+pub proof fn same_rows(one: State, other: State, user: User, now: Moment) {
+  require identical(one, State { ..other, reasons: one.reasons })
+  require every id: Text {
+    every position: Int {
+      access.reason(one, user, id, position) == access.reason(other, user, id, position)
+    }
+  }
+
+  claim every row: Summary {
+    if listed(one, user, now, row) returns first {
+      if listed(other, user, now, row) returns second { identical(first, second) }
+    }
   }
 }
 

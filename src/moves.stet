@@ -153,7 +153,8 @@ fn make(edit db: State, edit tx: Tx, user: User, id: Str, seen: Seen<Int>, move:
   }
 
   // A server that refused everything would keep every rule, so this says that it doesn't.
-  claim if current(old db, old tx, id) is some(was)
+  claim if (old db).requests.row(id) is some(saved)
+      and standing(saved, (old tx).now) returns was
       and was.custody.steps.size == seen.value
       and is_fair(old db, user, was, move, (old tx).now) {
     succeeds
@@ -209,20 +210,19 @@ spec fn is_fair(db: State, user: User, request: Request, move: Move, now: Moment
     (:offer(team), :working) => holds_it
       and team != held.holder
       and held.steps.all(step => step.event is not :assigned(_))
-      and (is_staffed(db, team, request)
-        or held.steps.any(
-          step => step.holder == team
-            or step.event == :declined(team)
-            or step.event == :expired(team)
-        ))
+      and (is_staffed(db, team, request) or had_turn(held, team))
     (:accept | :decline, :offered(team)) =>
       latest == :offered(team) and db.teams.has(team) and db.agents.has((team, user.id))
-    (:assign(team), :with_referee) => held.steps.any(
-      step => step.event is :circled(_) | :called_referee
-    )
-      and user.role >= Role.referee.rank()
+    (:assign(team), :with_referee) => user.role >= Role.referee.rank()
+      and held.steps.any(step => step.event is :circled(_) | :called_referee)
       and is_staffed(db, team, request)
     else => false
+  }
+}
+
+spec fn had_turn(held: Custody, team: Str) -> Bool {
+  any step in held.steps {
+    step.holder == team or step.event == :declined(team) or step.event == :expired(team)
   }
 }
 

@@ -47,6 +47,7 @@ pub fn request_keeps_secret(
   proof {
     if not may_read and db.requests.row(id) is some(request) {
       trail.same_referrals(old db, db, user, id, request.custody.as_of(now))
+      requests.same_actions(old db, db, user, now, request.as_of(now))
     }
   }
 
@@ -73,6 +74,11 @@ pub fn list_keeps_secret(
   before = outcome(() => lists.all(user, db, now, shelf, team_id))
   secret.rewrite(edit db)
   after = outcome(() => lists.all(user, db, now, shelf, team_id))
+  proof {
+    lists.same_summaries(old db, db, user, now, shelf, team_id)
+    if not may_read { lists.same_rows(old db, db, user, now) }
+  }
+
   proof_only(may_read or identical(before, after))
 }
 
@@ -91,5 +97,10 @@ pub fn page_keeps_secret(
   before = outcome(() => lists.page(user, db, now, shelf, team_id, query))
   secret.rewrite(edit db)
   after = outcome(() => lists.page(user, db, now, shelf, team_id, query))
+  proof {
+    lists.same_summaries(old db, db, user, now, shelf, team_id)
+    if not may_read { lists.same_rows(old db, db, user, now) }
+  }
+
   proof_only(may_read or identical(before, after))
 }

@@ -93,7 +93,7 @@ export query one(user: User, db: State, now: Now, id: Text, before: Text? = none
     referrals: trail.referrals(db, user, id, request.custody),
     may_reply: access.voice(db, user, request) is not none,
     must_stand_aside: access.must_stand_aside(db, user, request),
-    actions: Action.all.filter(it => is_open_to(db, user, now, request, it)),
+    actions: actions(db, user, now, request),
   }
 }
 
@@ -101,6 +101,21 @@ export query one(user: User, db: State, now: Now, id: Text, before: Text? = none
 // `one`, since a query that takes `db` can't read the accounts.
 export query asker_address(user: User, id: Text) -> Text {
   access.asker_address(database.state(), database.members(), user, id)
+}
+
+fn actions(db: State, user: User, now: Moment, request: Request) -> List<Action> {
+  Action.all.filter(it => is_open_to(db, user, now, request, it))
+}
+
+// Of all the tables, someone's buttons depend only on who is in which team.
+pub proof fn same_actions(one: State, other: State, user: User, now: Moment, request: Request) {
+  require identical(one.agents, other.agents)
+
+  claim identical(actions(one, user, now, request), actions(other, user, now, request))
+
+  prove every action: Action {
+    is_open_to(one, user, now, request, action) == is_open_to(other, user, now, request, action)
+  }
 }
 
 fn is_open_to(db: State, user: User, now: Moment, request: Request, action: Action) -> Bool {

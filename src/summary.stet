@@ -57,7 +57,14 @@ pub spec fn Summary.is_timed_for(self, db: State, user: User, now: Moment) -> Bo
   @answer_due?.at == due and @is_overdue == (due is some(at) and at <= now)
 }
 
-pub fn summarize(db: State, user: User, now: Moment, id: Str, saved: Request, office: Zone) -> Summary {
+pub fn summarize(
+  db: State,
+  user: User,
+  now: Moment,
+  id: Str,
+  saved: Request,
+  office: Zone,
+) -> Summary {
   // `as_of` makes a copy, which would slow a long list.
   if saved.custody.has_run_out(now) {
     describe(db, user, now, id, saved.as_of(now), office)

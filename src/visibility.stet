@@ -22,7 +22,9 @@ pub spec fn sees_every_message(db: State, user: User, request: Request) -> Bool 
 // The same for a saved request, whose offer may have expired since.
 pub spec fn sees_every_message_at(db: State, user: User, saved: Request, now: Moment) -> Bool {
   if not has_expired(saved.custody, now) { return sees_every_message(db, user, saved) }
-  saved.asker_id == user.id or referees(user, saved) or db.agents.has((saved.custody.holder, user.id))
+  saved.asker_id == user.id
+    or referees(user, saved)
+    or db.agents.has((saved.custody.holder, user.id))
 }
 
 pub spec fn has_expired(held: Custody, now: Moment) -> Bool {
@@ -65,7 +67,9 @@ pub spec fn is_due_on(
     :asked => request.asker_id == user.id and not is_closed
     :closed => request.asker_id == user.id and is_closed
     :held => held.holder == team_id and not is_closed
-    :offered => held.stage == :offered(team_id) and held.steps.last()?.event == :offered(team_id) and not has_expired(held, now)
+    :offered => held.stage == :offered(team_id)
+      and held.steps.last()?.event == :offered(team_id)
+      and not has_expired(held, now)
     :disputed => held.stage is :with_referee
       and any step in held.steps { step.event is :circled(_) | :called_referee }
     :overdue => request.owed?.due is some(due)
