@@ -2,6 +2,8 @@
 
 An internal help desk. You send a request to whichever team seems right, and it stays with them until they resolve it or another team accepts it. You always see who holds it, and a drawing of where it's been. If it's offered to a team that already held or declined it, a referee picks the team that must finish the job.
 
+Silence is timed. A team has 16 office hours, or 4 if the request is urgent, to answer an offer or the asker. An offer that isn't answered by then expires, which counts as declining it. A request that isn't answered is marked overdue, and its asker can call the referee unless one has already assigned it. Office hours are 09:00 to 17:00, Monday to Friday. **Holidays are ordinary days,** so the clocks run through them.
+
 [NOTES.md](NOTES.md) says who may see and do what.
 
 ## Starting it
@@ -11,45 +13,52 @@ An internal help desk. You send a request to whichever team seems right, and it 
 That needs Node 22.15 or later. Open http://127.0.0.1:8081 and sign in. Then:
 
 1. Under **People**, invite your colleagues, or let them join. Make one a referee. Until mail is set up, the server prints each invitation, code and notice.
-2. Under **Teams**, add each team and its agents.
+2. Under **Teams**, add each team and its agents, and set the office's time zone. It's UTC until you do.
 
 Nobody can handle their own request, so trying it takes at least two accounts. Admins are referees too, can put themselves in any team, and can demote or disable each other.
 
 ## What's proved
 
-`stet prove` shows that no mutation can break these, including one that's added later. The server also checks them before it saves any change (src/state.stet, src/rules.stet).
+`stet prove` shows that no mutation or job can break these, including one that's added later. The server also checks them before it saves any change (src/state.stet, src/rules.stet).
 
 - Every request has exactly one owning team. That team exists, and so does any that it's on offer to.
 - A request only changes hands when an agent of the team that it's offered to accepts, or when a referee assigns one that's waiting for them.
-- An offer goes to the referee exactly when its team has already held or declined the request. The request then waits until it's assigned, resolved or canceled.
-- A reopened request goes to the referee exactly when it was resolved while waiting for one. So an open request that has circled is waiting for a referee or assigned by one, unless an older build had already reopened it.
-- Once a referee has assigned a request, it's never offered and never changes hands again.
+- An offer goes to the referee exactly when its team has already held the request, declined it or let an offer of it expire. The request then waits until it's assigned, resolved or canceled.
+- A request first reaches the referees only by such a circle, or by its own asker's call once the holder's deadline has come.
+- A reopened request goes to the referee exactly when it was resolved while waiting for one. So an open request that has reached the referees is waiting for a referee or assigned by one, unless an older build had already reopened it.
+- Once a referee has assigned a request, it's never offered, never changes hands and never waits for a referee again.
+- Each new offer is saved with a deadline, which never moves. It doesn't expire before then, and can't be accepted, declined or withdrawn from then on. Its expiry is then saved, dated at the deadline, before any other move or message. The request stays open, with its holder.
+- The holder's clock starts and stops just as NOTES.md says, and its deadline doesn't move meanwhile. None runs on a request that's closed or waiting for a referee.
+- Each deadline is what `office_hours.deadline` gives for the time, the zone and the urgency. Counting the office hours is only tested.
 - There's one offer at a time. A resolved request can only be reopened, and a canceled one stays canceled.
-- A request's asker is the account that sent it. Only the holding team offers, withdraws or resolves, only the team that has the offer answers it, and only the asker cancels or reopens. The asker makes no other move.
+- A request's asker is the account that sent it. Only the holding team offers, withdraws or resolves, only the team that has the offer answers it, and only the asker cancels, reopens or calls the referee. The asker makes no other move.
 - Each move adds one step to the trail, which truly says who made it, when, and where it left the request.
 - A message is saved with the account that wrote it, the true time, and its true place among the trail's steps. It speaks for the asker, for the author's own team if that holds the request or has the offer, or for a referee while the request waits for one. The asker only speaks as the asker, and nobody replies to a closed request.
 - Each offer, decline and assignment is saved with a reason, and no reason is added at any other time. Sending, resolving and reopening each save a message.
 - No request, step of its trail, message or reason is ever removed or rewritten.
 - Each request, and each reply by its asker, adds one to that account's count for the day in UTC. Nothing else changes a count, and none goes over 200.
-- Only an admin changes a team or its agents, or sets someone else's name.
+- Only an admin changes a team, its agents or the time zone, or sets someone else's name.
 
-These are proved of today's mutations (src/moves.stet, src/requests.stet, src/race.stet).
+These are proved of today's mutations and job (src/moves.stet, src/requests.stet, src/clocks.stet, src/race.stet).
 
 - A move from an out-of-date screen is refused. One that succeeds is the move that was asked for.
-- If a withdrawal and an acceptance of the same offer race, the first succeeds, the second is refused, and the request ends up with the winner's team.
+- If a withdrawal and an acceptance of the same offer race before its deadline, the first succeeds, the second is refused, and the request ends up with the winner's team. The same goes for an acceptance and the asker's call on an overdue request.
+- If an acceptance races the offer's expiry, it succeeds exactly when it's made before the deadline and the expiry hasn't been saved. The request ends up with the new team if so, and otherwise with the old.
+- The job that acts on deadlines changes no request's holder, and closes none.
 - `moves.make`, which every move goes through, never refuses an up-to-date move that NOTES.md allows.
 - A request is only sent, put on offer or assigned to a team that has an agent besides the asker. That agent may only have been invited.
 - Offering, declining and assigning put nothing in the conversation, where the asker would read it.
 
 These are proved of what the queries send (`requests.one`, `lists.all` and `lists.page`). src/visibility.stet says who may see what, apart from the code that decides it.
 
-- The asker can always open their request. Its screen, and its row in any list, are sent the name of the team that holds it, any team that it's on offer to, and whether it's open, with the referee, resolved or canceled.
-- A request opens for its asker, the agents of the teams on its trail, and the referees once it has circled, and for nobody else.
+- The asker can always open their request. Its screen, and its row in any list, are sent the name of the team that holds it, any team that it's on offer to, and whether it's open, with the referee, resolved or canceled. An offer is over from its deadline, whether or not that's been saved.
+- A screen or a row has the holder's deadline, and is marked overdue from then on, exactly when that clock is running and its reader may read the whole conversation. Putting a deadline into words is only tested.
+- A request opens for its asker, the agents of the teams on its trail, and the referees once it has reached them, and for nobody else.
 - `access.messages`, through which every query reads messages, gives out at most 100 at a time, and only to those people. Someone who is only there for their teams gets none that was written after the last of those teams' parts ended. Their screen is told that later messages are hidden exactly when none of those teams has a part.
 - `access.asker_address`, which the screen's second query returns, gives the address of the asker's own account, to exactly those who may open the request.
 - A team's lists open only for its agents, and the referees' only for referees. No list shows a request that its reader couldn't open.
-- A whole list misses none of an asker's requests, of those that a team holds or has on offer to it, or of those that wait for a referee. Searching, sorting and paging are only tested.
-- A private reason makes no difference to any reply, order or refusal, unless the reader is in one of its two teams, or is a referee and the request has circled. It never does for the asker, even if they're one of those.
+- A whole list misses none of an asker's requests, of those that a team holds or has on offer to it, of those that wait for a referee, or of those that are assigned and overdue. Searching, sorting and paging are only tested.
+- A private reason makes no difference to any reply, order or refusal, unless the reader is in one of its two teams, or is a referee and the request has reached them. It never does for the asker, even if they're one of those.
 
 The compiler checks that no other query calls `access.reason`, that only `access.messages`, `access.reason` and the store's rules can open a private row, that no change skips its proof, and that no screen uses Stet's Dialog without the layout's question about discarding.
 
@@ -60,8 +69,9 @@ The compiler checks that no other query calls `access.reason`, that only `access
 - They know people by their accounts. Anyone can choose any name, and only the asker's is shown with an address.
 - Any code can compare a private row with a guess, by `==`. None does today, but a new query that did would need its own proof in src/privacy.stet, and nothing would ask for one.
 - Messages that an older build saved are placed by their times. If the clock was set back just after a team's part ended, one of those can pass for an earlier message.
-- The rules are about changes. Of rows that an older build saved, a start only checks that the holding and offered teams exist, and that a waiting offer or circle is the trail's latest step, or was reopened by it.
-- They end at the server's reply, and say nothing of the page, of email or of timing.
+- The rules are about changes. Of rows that an older build saved, a start only checks that the holding and offered teams exist, that a waiting offer, circle or call is the trail's latest step, or was reopened by it, and that no clock runs where none should.
+- They go by the server's clock. If that's set back, an offer whose expiry was shown but not yet saved is open again.
+- They end at the server's reply, and say nothing of the page, of email or of how soon the job runs.
 
 ## What's only checked at run time
 
@@ -72,8 +82,10 @@ Before it saves a change, the server checks that no two teams share a name.
 `stet test` covers these, mostly by running the real page and server as several people.
 
 - That each of the store's rules refuses a bad change, since one that allowed too much would be proved too.
-- That moves work from end to end, with no panic. Every run of nine moves among three teams is compared with a plain model, and so are generated runs of twelve on the real server.
-- That a team is sent all the messages that it may read, and that hidden ones make no difference to any other reply.
+- That moves work from end to end, with no panic. Every run of nine moves, calls and expiries among three teams is compared with a plain model, and so are generated runs of twelve on the real server.
+- That office hours are counted rightly. Deadlines in generated zones and years are compared with a plain model, and so is one on each day of a year in four zones.
+- That an unknown time zone is refused, and that the referees' overdue list has no other requests.
+- That a team is sent all the messages that it may read, and that hidden ones, and the holder's clock, make no difference to any other reply.
 - That a request or a reply goes through while its sender has some allowance left, and what they're told once they haven't.
 - That whoever loses a race is told why. Lost replies, crashes and restarts are tried too.
 - That the other routes, such as the menu, the team picker and the totals, show outsiders nothing private.
@@ -82,17 +94,17 @@ Before it saves a change, the server checks that no two teams share a name.
 - That a screen is sent the right buttons, the right referrals, whether a referee's assignment is in force, and each page of the conversation whole and in order.
 - That a message or a reason is saved as it was typed, and is shown beside the right author or referral.
 - Everything on the page, including the drawing, the lists and the totals.
-- Who gets which email, and that it has only a line of news and a link.
+- Who gets which email, that each expiry and missed deadline is mailed once, also after a restart, and that a mail has only a line of news and a link.
 
 test/largest_inputs.py, which needs Python 3.9, checks that the built server still answers after 10,000 of the longest replies, also for a team that has handed that request over, and to the longest search of 5,000 requests. It also sends 1,000 requests from one account, 32 at a time, of which just 200 may be saved.
 
-A list reads all of its requests to show one page, and the referees' totals read every request. With 50,000 requests in one team's history, a page of it took 0.12 s and the totals 0.02 s. For a team that no longer has a part, finding where a conversation stops goes through the messages that it may read, which took 0.01 s for 50,000. An open screen repeats that work after each save.
+A list reads all of its requests to show one page, and the referees' totals read every request. With 50,000 requests waiting for one team's answer, a page of them took 0.10 s and the totals 0.01 s. For a team that no longer has a part, finding where a conversation stops goes through the messages that it may read, which took 0.01 s for 50,000. An open screen repeats that work after each save, and every two seconds, since a deadline may have passed. When 50,000 deadlines passed while the server was down, it showed them at once, and had queued and logged their mail within 30 s.
 
 ## Reading the code
 
-Start at src/custody.stet, which says how a request moves. src/state.stet and src/rules.stet have the saved data and its rules, and src/access.stet says who may see and do what. src/visibility.stet, src/privacy.stet and src/race.stet are only for proofs. The other files in src/ export what the screens in site/src/ call. site/src/ring.stet lays out the drawing.
+Start at src/custody.stet, which says how a request moves. src/office_hours.stet works out deadlines, and src/clocks.stet acts on them. src/state.stet and src/rules.stet have the saved data and its rules, and src/access.stet says who may see and do what. src/visibility.stet, src/privacy.stet and src/race.stet are only for proofs. The other files in src/ export what the screens in site/src/ call. site/src/ring.stet lays out the drawing.
 
-The page uses Stet's look, data tables, dialogs, menus, tabs, toasts, multi-select, avatars and icons. It leaves out these parts:
+The page uses Stet's look, data tables, dialogs, menus, tabs, toasts, multi-select, searchable select, avatars and icons. It leaves out these parts:
 
 - **extra/zoomable,** since the drawing has a handful of teams and fits its column.
 - **extra/sortable,** since a request can't be dragged to a team. That team has to accept it.
@@ -102,7 +114,7 @@ The page uses Stet's look, data tables, dialogs, menus, tabs, toasts, multi-sele
 ## Putting it online
 Stet's pages are experimental, and `stet doc KNOWN.pages` lists their known bugs.
 
-Take a backup before upgrading from a build that has no daily allowance. The new build opens the old data, but once it has saved a message, the old build won't start.
+Take a backup before upgrading from a build that has no deadlines. The new build opens the old data, but the old build won't start on what the new one has saved. Set the time zone straight away, since a deadline that was counted in UTC stays as it is. The zones' rules are built in, so rebuild with a newer Stet if your country changes its clocks.
 
 For a hosting service, run `stet release --verify --target x86_64-linux-gnu` and then `stet deploy docker`, which adds a Dockerfile and out/backup. Ship everything in out/, and give it these settings. `stet doc DEPLOY BACKUPS` has the rest.
 - HOST=0.0.0.0 serves other machines, and PORT is 8080 by default. HOSTS lists the names that people call it by, separated by commas, such as notes.example.com or a router's nas.lan or nas.fritz.box. The server refuses any other, apart from an address or a local name such as localhost.

@@ -417,6 +417,7 @@ test "a call is confirmed first, and no screen takes it for a circle" with test_
   in_office(here => {
     id = overdue_offer(here)
     tab = here.ann.open_tab("/requests/{id}")
+    expect tab.has_text(css(".thread form small"), "or the asker calls one")
     tab.click("Call the referee")
     expect tab.has_text(css("dialog"), "Referees and admins will read the whole conversation.")
     tab.click("Keep waiting")
