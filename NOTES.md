@@ -18,6 +18,8 @@ None.
 12. No offer expires before its deadline, or is accepted, declined or withdrawn from then on, even if the server was down.
 13. A request first *reaches the referees* only by a circle, or by its own asker's call while it's overdue. An assigned one never waits for them again.
 14. No clock ever changes who holds a request, or closes it.
+15. A search finds each request on its list that has all of its words in the number, title, asker or team, whatever the messages say. A list with no search has all of its requests, and no excerpts.
+16. An excerpt is the true words of one of that request's messages, beside the name of whoever wrote it.
 
 | Person | Sees | Does |
 |-|-|-|
@@ -51,16 +53,23 @@ None.
 - Once something has been entered in a dialog, Escape or a click outside asks before discarding it. Its Cancel button doesn't ask.
 - While a request is open, the team that it's on offer to can reply too, and so can a referee while it waits for one.
 - A request's screen shows the latest 100 messages that its reader may read, and pages back through the rest. Someone in several teams reads what any of them may.
-- Whoever can't read the whole conversation is told "Later messages aren't shown to your team", whether or not there are any. Hidden messages make no difference to their lists, marks or paging.
+- Whoever can't read the whole conversation is told "Later messages aren't shown to your team", whether or not there are any. Hidden messages make no difference to their lists, searches, excerpts, marks or paging.
 - A resolution that ends an offer comes after that offer, so the team that had the offer doesn't read it.
 - A message that an older build saved is placed by its time. One from the very millisecond in which a team's part ended is hidden from that team, unless it's the question.
 - Open requests are listed urgent first, and then oldest first. A request keeps its place in line when it changes teams.
-- A search finds the requests that have all its words in their number, title, asker or team. Only its first 500 bytes count, which is more than any title has.
 - A desk marks a request "Needs a reply" while its latest message is the asker's.
 - Email tells a team of new requests, offers and answers, the referees of each circle, and the asker of each reply, hand-over, circle and resolution. It has a number and a link, and never a title, a message or a reason.
 - The asker's reply is mailed to the team that holds the request, and also to the team that has the offer, or to the referees while it waits for them. Each person gets it once, and the asker never does.
 - People can change their own name, and names needn't be unique. A trail shows people and teams by the names that they have now.
 - A request's screen shows the email address of the asker's account beside their name, to everyone who may open it. No other address is shown there.
+
+### Searching
+- A list's box says "Search requests and messages". A request is found when each word is in its number, title, asker or team, or in one of its messages, however far back. Different words may be in different places, but no word runs from one message into the next.
+- Only the messages that the searcher may read are searched, by rule 10. So a team doesn't find a request by what was written after its part last ended, even in its "Earlier" list.
+- Case and accents are ignored, and part of a word is enough. Only a search's first 500 bytes count, which is more than any title has. The names of messages' authors aren't searched, and nor are private reasons.
+- Finds are counted and paged together, in the order that the list has with no search.
+- If the number, title, asker and team lack some of the words, the row has an excerpt from the latest readable message that has any of those. That's its author's name, and up to 120 characters as they were typed.
+- An excerpt is centered on the first of those words that its message has, or begins with that word if it's too long to fit. A "…" shows where the message goes on, and isn't one of the 120.
 
 ### Deadlines
 - A team gets 16 office hours, or 4 if the request is urgent. Office hours are 09:00 to 17:00, Monday to Friday, in the office's time zone, which is UTC until an admin sets it. Holidays are ordinary days.
