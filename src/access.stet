@@ -1,6 +1,7 @@
 // Who may see and do what. Queries and mutations get their rows from these functions, and don't
 // test the user themselves.
 import calls
+import text_search
 import server/backend { User }
 import server/members { Members }
 import server/private_rows { Private, Reader }
@@ -183,6 +184,32 @@ fn latest_rows(
   var walk = db.messages.all().under(id)
   if end is some(message_id) { walk = walk.before((id, message_id)) }
   walk.reversed().limit(count).to_list()
+}
+
+// If each of the folded `words` is in a message that the user may read, returns the latest such
+// message that has any of them.
+pub fn find_message(db: State, user: User, id: Str, words: [Text]) -> Message? {
+  claim succeeds == (db.requests.row(id) is some(saved) and sees_request(db, user, saved))
+  claim if succeeds and result is some(message) and db.requests.row(id) is some(saved) {
+    sees_message(db, user, saved, message)
+  }
+
+  opened = request(db, user, id)
+  reader = private_rows.read_as(id)
+  var walk = db.messages.all().under(id)
+  if first_hidden(db, user, id, opened, reader) is some(end) { walk = walk.before((id, end)) }
+  var unfound = words.list(), latest: Message? = none
+  for row in walk.reversed() {
+    stored = row.value()
+    message = stored.read(reader) else continue
+    text = text_search.fold(message.text)
+    count = unfound.size
+    unfound.retain(word => not text.contains(word))
+    if latest is none and unfound.size < count { latest = copy message }
+    if unfound.is_empty() { return latest }
+  }
+
+  none
 }
 
 // Returns the id of the first of a request's messages that the user may not read.

@@ -6,6 +6,7 @@ import server/backend { Now, User }
 import ./access
 import ./custody { Custody }
 import ./office_hours
+import ./search
 import ./shelves { Shelf }
 import ./state { State }
 import ./summary { Summary, summarize }
@@ -17,11 +18,6 @@ import ./visibility { is_due_on, sees_request, sees_shelf }
 pub data Listed { summary: Summary, route: List<Text>, reason: Text?, reply: Text? }
 
 pub Listed is fields.Fields
-
-// Each word of a search is compared with every row. This has room for any title.
-const max_search_bytes = 500
-
-type Search = Text where it.size <= max_search_bytes
 
 // A whole shelf, with the most pressing first. `team_id` only matters for a team's shelves.
 export query all(user: User, db: State, now: Now, shelf: Shelf, team_id: Text) -> List<Listed> {
@@ -58,7 +54,10 @@ export query page(
     }
   }
 
-  found = search_and_sort(summaries(db, user, now, shelf, team_id), shelf, query)
+  words = search.words_of(query)
+  matching =
+    summaries(db, user, now, shelf, team_id).filter(it => search.finds(db, user, it, words))
+  found = in_chosen_order(matching, shelf, query)
   ServerPage {
     rows: query.page_of(found).rows.map(it => listed(db, user, now, it)),
     total: found.size,
@@ -119,11 +118,11 @@ pub proof fn same_summaries(
   }
 }
 
-// This isn't given the State, so neither a search nor an order can depend on a private reason.
-fn search_and_sort(rows: [Summary], shelf: Shelf, query: Query) -> List<Summary> {
-  claim every row in result { rows.has(row) }
+// This isn't given the State, so an order can't depend on a private reason.
+fn in_chosen_order(take rows: List<Summary>, shelf: Shelf, query: Query) -> List<Summary> {
+  claim every row in result { (old rows).has(row) }
 
-  var found = matching(rows, query.search.first_bytes(max_search_bytes))
+  var found = rows
   order = query.order(if shelf is :held { "priority" } else { "-moved_at" })
   match order.field {
     "title" => found.sort_by(it => text_search.fold(it.title))
@@ -152,18 +151,6 @@ fn lateness(request: Summary) -> (Moment, Int) {
     request.answer_due?.at else panic("a referee sees an overdue request's deadline"),
     request.number,
   )
-}
-
-fn matching(rows: [Summary], search: Search) -> List<Summary> {
-  words = Query { search }.search_words()
-  rows.filter(it => matches(it, words))
-}
-
-// `words` have already been folded.
-fn matches(request: Summary, words: [Text]) -> Bool {
-  if words.is_empty() { return true }
-  text = text_search.fold("#{request.number} {request.title} {request.asker} {request.holder}")
-  words.all(word => text.contains(word))
 }
 
 fn listed(db: State, user: User, now: Moment, request: Summary) -> Listed {
