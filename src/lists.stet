@@ -5,6 +5,7 @@ import extra/data_table { Query, ServerPage }
 import server/backend { Now, User }
 import ./access
 import ./custody { Custody }
+import ./excerpt { Excerpt }
 import ./office_hours
 import ./search
 import ./shelves { Shelf }
@@ -15,7 +16,14 @@ import ./visibility { is_due_on, sees_request, sees_shelf }
 // - `route` is the teams that have held the request, in order.
 // - `reason` explains its latest step, if the user may read that.
 // - `reply` is how its latest message begins, unless that's the asker's own.
-pub data Listed { summary: Summary, route: List<Text>, reason: Text?, reply: Text? }
+// - `excerpt` shows why a search found it, if that took its messages.
+pub data Listed {
+  summary: Summary,
+  route: List<Text>,
+  reason: Text?,
+  reply: Text?,
+  excerpt: Excerpt? = none,
+}
 
 pub Listed is fields.Fields
 
@@ -59,7 +67,10 @@ export query page(
     summaries(db, user, now, shelf, team_id).filter(it => search.finds(db, user, it, words))
   found = in_chosen_order(matching, shelf, query)
   ServerPage {
-    rows: query.page_of(found).rows.map(it => listed(db, user, now, it)),
+    rows: query.page_of(found).rows.map(it => Listed {
+      ..listed(db, user, now, it),
+      excerpt: search.excerpt_for(db, user, it, words),
+    }),
     total: found.size,
     query,
   }

@@ -1,8 +1,10 @@
-// Which requests a list's search finds.
+// Which requests a list's search finds, and why.
 import text_search
 import extra/data_table { Query }
 import server/backend { User }
 import ./access
+import ./account
+import ./excerpt { Excerpt }
 import ./state { State }
 import ./summary { Summary }
 
@@ -17,6 +19,14 @@ pub fn words_of(query: Query) -> List<Text> {
 pub fn finds(db: State, user: User, request: Summary, words: [Text]) -> Bool {
   lacked = lacked_by(request, words)
   lacked.is_empty() or access.find_message(db, user, request.id, lacked) is not none
+}
+
+// Returns none if it was found without its messages.
+pub fn excerpt_for(db: State, user: User, request: Summary, words: [Text]) -> Excerpt? {
+  lacked = lacked_by(request, words)
+  if lacked.is_empty() { return none }
+  message = try access.find_message(db, user, request.id, lacked)
+  excerpt.of(account.name_of(db, message.author_id), message.text, lacked)
 }
 
 // The words that aren't in a request's number, title, asker or team.

@@ -1,9 +1,14 @@
+import server/backend { fake_user }
+import server/private_rows { Private }
 import server/scenarios { TestClient, wait }
-import ./lists
+import ./custody { played }
+import ./lists { Listed }
 import ./moves
 import ./office { Office, in_office }
 import ./requests
+import ./rules { request_with }
 import ./shelves { Shelf }
+import ./state { Agent, Message, Request, Team }
 import ./teams
 
 with scenarios
@@ -11,11 +16,14 @@ with scenarios
 // One person's view of one list.
 data Searcher { person: TestClient, shelf: Shelf, team_id: Text = "" }
 
-// Each row's title.
+// Each row's title, and then any excerpt.
 fn Searcher.search(self, search: Str) -> List<Text> {
   found = @person.send(Server.lists.page(@shelf, @team_id, Query { search }))
   expect found.total == found.rows.size
-  found.rows.map(row => copy row.summary.title)
+  found.rows.map(row => match row.excerpt {
+    some(cut) => "{row.summary.title} | {cut.author}: {cut.text}"
+    none => copy row.summary.title
+  })
 }
 
 const vpn = "Can't work from home"
@@ -37,10 +45,17 @@ test "a search looks in the question, the replies, the resolution and a reopenin
       Searcher { person: cal, shelf: :handled, team_id: here.computing.id },
       Searcher { person: here.ann, shelf: :closed },
     ] {
-      for search in ["error 809", "CAFE", "rout", "home 809", "809 4500"] {
-        expect list.search(search) == [vpn]
+      for search in ["error 809", "home 809", "computing vpn"] {
+        expect list.search(search) == ["{vpn} | ann: The VPN shows Error 809."]
       }
 
+      expect list.search("CAFE") == ["{vpn} | cal: Try the café's network."]
+      for search in ["rout", "809 4500"] {
+        expect list.search(search) == ["{vpn} | cal: Opened port 4500 on the router."]
+      }
+
+      // The reply has "work" too, but the title doesn't lack that.
+      expect list.search("work 809") == ["{vpn} | ann: The VPN shows Error 809."]
       for search in ["", "home", "computing home"] { expect list.search(search) == [vpn] }
       for search in ["809 printer", "809.try", "network.the", "cal"] {
         expect list.search(search).is_empty()
@@ -49,7 +64,7 @@ test "a search looks in the question, the replies, the resolution and a reopenin
 
     here.ann.send(Server.moves.reopen(id, here.seen(id), "Now it says 809 again."))
     held = Searcher { person: cal, shelf: :held, team_id: here.computing.id }
-    expect held.search("again") == [vpn]
+    expect held.search("809") == ["{vpn} | ann: Now it says 809 again."]
   })
 }
 
@@ -59,7 +74,7 @@ test "a search goes back further than a page of the conversation" {
     here.reply(id, fay, "It's a ZX-41.")
     for number in 2..=150 { here.reply(id, fay, "Reply {number}") }
     held = Searcher { person: fay, shelf: :held, team_id: here.facilities.id }
-    expect held.search("zx-41") == ["Badge"]
+    expect held.search("zx-41") == ["Badge | fay: It's a ZX-41."]
   })
 }
 
@@ -67,7 +82,7 @@ test "only a search's first 500 bytes count" {
   in_office(here => {
     _ = here.ask("Badge")
     list = Searcher { person: here.ann, shelf: :asked }
-    expect list.search("{" ".repeat(496)}doorbell") == ["Badge"]
+    expect list.search("{" ".repeat(496)}doorbell") == ["Badge | ann: It won't open the door."]
     expect list.search("{" ".repeat(495)}doorbell").is_empty()
   })
 }
@@ -80,13 +95,13 @@ test "private reasons aren't searched, even for those who may read them" {
     )
     here.pass(id, facilities, payroll, "Contract lapsed")
     held = Searcher { person: payroll.agent, shelf: :held, team_id: payroll.id }
-    expect held.search("turnstile") == ["My badge"]
+    expect held.search("turnstile") == ["My badge | ann: The turnstile rejects it."]
     expect held.search("lapsed").is_empty()
 
     here.offer(id, payroll, facilities)
     here.assign(id, payroll)
     settled = Searcher { person: here.rita, shelf: :settled }
-    expect settled.search("turnstile") == ["My badge"]
+    expect settled.search("turnstile") == ["My badge | ann: The turnstile rejects it."]
     expect settled.search("lapsed").is_empty()
   })
 }
@@ -99,14 +114,14 @@ test "a team finds nothing by what was written after its part ended" {
     payroll.agent.send(Server.moves.accept(id, here.seen(id)))
     here.reply(id, payroll.agent, "Your salary is 40,000.")
     earlier = Searcher { person: facilities.agent, shelf: :handled, team_id: facilities.id }
-    expect earlier.search("salary") == ["Badge"]
+    expect earlier.search("salary") == ["Badge | ann: My salary is late too."]
     for search in ["40,000", "late 40,000", "badge 40,000"] {
       expect earlier.search(search).is_empty()
     }
 
     // Someone in both teams reads everything, from either desk.
     here.admin.send(Server.teams.add_agent(payroll.id, facilities.agent_id))
-    expect earlier.search("40,000") == ["Badge"]
+    expect earlier.search("40,000") == ["Badge | pat: Your salary is 40,000."]
   })
 }
 
@@ -123,7 +138,50 @@ test "a team whose offer has ended searches no further than it reads" {
 
     if here.shown(id).status is not :resolved { here.reply(id, here.facilities.agent, "done") }
     earlier = Searcher { person: payroll.agent, shelf: :handled, team_id: payroll.id }
-    expect earlier.search("door") == ["Badge"]
+    expect earlier.search("door") == ["Badge | ann: It won't open the door."]
     expect earlier.search("done").is_empty()
   })
+}
+
+// The previous version saved just what this one does. These are older still, with no `revision`.
+test "requests that were already saved are counted, paged and ordered with the rest" {
+  var db = State {}
+  db.teams.insert("a", Team { name: "Facilities", remit: "" })
+  db.agents.insert(("a", "fay"), Agent { since: Moment.epoch() })
+  for number in 1..=30 {
+    id: Text = "{number}"
+    title: Text = if number == 12 { "Toner" } else { "Help" }
+    text: Text = if number is 3 | 12 | 20 { "No paper." } else { "No toner." }
+    db.requests.insert(id, Request {
+      ..request_with(played([])),
+      number,
+      title,
+      is_urgent: number % 7 == 0,
+    })
+
+    question = Message {
+      kind: :question,
+      author_id: "ann",
+      voice: :asker,
+      text,
+      time: Moment.epoch(),
+    }
+
+    db.messages.insert((id, "1"), Private(id, question))
+  }
+
+  sort = each("", "title", "-sent_at")
+  pages = [
+    Query { sort, page_size: 30 },
+    Query { sort, search: "toner" },
+    Query { sort, search: "toner", page: 2 },
+  ].map(query => lists.page(fake_user("fay"), db, Moment.epoch(), :held, "a", query))
+  expect pages.map(it => (it.total, it.rows.size)) == [(30, 30), (28, 25), (28, 3)]
+  found = pages[1].rows + pages[2].rows
+  expect found.map(it => Listed { ..it, excerpt: none })
+    == pages[0].rows.filter(it => it.summary.number is not 3 | 20)
+  expect found
+      .filter(it => it.excerpt?.text != "No toner.")
+      .map(it => (it.summary.number, it.excerpt is none))
+    == [(12, true)]
 }
