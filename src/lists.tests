@@ -22,9 +22,9 @@ test "the asker's first screen says who holds each request, as it changes" with 
       == ["With Facilities", "Offered to Payroll", "Urgent", "Facilities", "With Computing"]
     expect tab.texts(css(".row-link")) == ["Permit"] and tab.count(css(".reason")) == 0
 
-    tab.type("Search", "nothing like it")
+    tab.type("Search requests and messages", "nothing like it")
     expect becomes_true(2s, () => tab.count(css(".row-link")) == 0)
-    tab.type("Search", "#3")
+    tab.type("Search requests and messages", "#3")
     expect becomes_true(2s, () => tab.texts(css(".row-link")) == ["Permit"])
   })
 }

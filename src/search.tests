@@ -1,6 +1,7 @@
+import test_tabs { css }
 import server/backend { fake_user }
 import server/private_rows { Private }
-import server/scenarios { TestClient, wait }
+import server/scenarios { TestClient, becomes_true, wait }
 import ./custody { played }
 import ./lists { Listed }
 import ./moves
@@ -184,4 +185,46 @@ test "requests that were already saved are counted, paged and ordered with the r
       .filter(it => it.excerpt?.text != "No toner.")
       .map(it => (it.summary.number, it.excerpt is none))
     == [(12, true)]
+}
+
+// ## On the page
+
+const box = "Search requests and messages"
+
+test "each list with a search box shows why a request was found" with test_tabs {
+  in_office(here => {
+    (id, fay, desk) = (here.ask("Badge"), here.facilities.agent, "/desks/{here.facilities.id}")
+    here.dispute(id)
+    here.assign(id, here.facilities)
+    (person, address, is_resolved) = each(
+      (copy fay, copy desk, false),
+      (copy fay, "{desk}?show=handled", true),
+      (here.ann, "/", true),
+      (here.rita, "/referee", false),
+    )
+    if is_resolved { here.resolve(id, here.facilities) }
+    tab = person.open_tab(address)
+    plain = tab.texts(css("tbody tr"))
+    expect tab.attribute(box, "placeholder") == box
+    tab.type(box, "door")
+    expect becomes_true(2s, () => tab.texts(css(".excerpt")) == ["ann: It won't open the door."])
+    expect tab.texts(css(".row-link")) == ["Badge"] and tab.count(css(".start-cut, .end-cut")) == 0
+    tab.type(box, "badge")
+    expect becomes_true(2s, () => tab.texts(css("tbody tr")) == plain)
+  })
+}
+
+test "an excerpt is a short piece of the message, shown as it was typed" with test_tabs {
+  in_office(here => {
+    (id, fay) = (here.ask(), here.facilities.agent)
+    here.reply(id, fay, "{"a".repeat(1_997)}Zürich{"b".repeat(1_997)}")
+    here.reply(id, fay, "<b>toner</b>")
+    tab = fay.open_tab("/desks/{here.facilities.id}")
+    tab.type(box, "zurich")
+    middle = "{"a".repeat(57)}Zürich{"b".repeat(57)}"
+    expect becomes_true(2s, () => tab.texts(css(".excerpt .start-cut.end-cut")) == [copy middle])
+    tab.type(box, "toner")
+    expect becomes_true(2s, () => tab.texts(css(".excerpt")) == ["fay: <b>toner</b>"])
+    expect tab.count(css("tbody b")) == 0
+  })
 }

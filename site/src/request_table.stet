@@ -1,6 +1,7 @@
 // A shelf of requests as a table, which the server searches, sorts and pages.
 import calls
 import extra/data_table { Column, Query }
+import ../../src/excerpt { Excerpt }
 import ../../src/lists { Listed }
 import ../../src/shelves { Shelf }
 import ./status { Ago, Deadlines, OverdueBadge, StatusBadge, UrgentBadge }
@@ -23,7 +24,7 @@ pub view RequestTable(shelf: Shelf, team_id: Str = "", label: Str, empty: Str) {
     <p class="empty">{empty}</p>
   } else {
     <div class="stack searchable">
-      <data_table.Search table={@table}/>
+      <data_table.Search table={@table} label="Search requests and messages"/>
       <data_table.Table table={@table} label={label}>
         view cell(listed, field) { <Cell listed={listed} field={field} shelf={shelf}/> }
       </data_table.Table>
@@ -46,6 +47,7 @@ view Cell(listed: Listed, field: Str, shelf: Shelf) {
     "title" => <div>
       <a class="row-link" href="/requests/{@request.id}">{@request.title}</a>
       <small class="muted">"#{@request.number} · {@request.asker}"</small>
+      if listed.excerpt is some(excerpt) { <ExcerptLine excerpt={excerpt}/> }
     </div>
     "holder" => "{@request.holder}"
     "status" => <div>
@@ -60,4 +62,14 @@ view Cell(listed: Listed, field: Str, shelf: Shelf) {
     "sent_at" => <Ago time={@request.sent_at}/>
     else => <Ago time={@request.moved_at}/>
   }
+}
+
+view ExcerptLine(excerpt: Excerpt) {
+  <p class="excerpt">
+    <bdi>{excerpt.author}</bdi>
+    ": "
+    <q dir="auto" class.start-cut={excerpt.is_start_cut} class.end-cut={excerpt.is_end_cut}>
+      {excerpt.text}
+    </q>
+  </p>
 }
