@@ -114,6 +114,12 @@ test "a team that's rid of a request can't tell whether more has been written" w
 
     expect fay.send(Server.lists.all(:handled, here.facilities.id)).size == 1
     expect fay.send(Server.lists.page(:handled, here.facilities.id, Query {})).total == 1
+
+    // The number is only in the hidden reply, and a full stop is in the question too.
+    for (search, total) in [("40,000", 0), (".", 1)] {
+      expect fay.send(Server.lists.page(:handled, here.facilities.id, Query { search })).total
+        == total
+    }
   })
 }
 

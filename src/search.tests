@@ -187,6 +187,67 @@ test "requests that were already saved are counted, paged and ordered with the r
     == [(12, true)]
 }
 
+// ## Against a plain model
+
+type Word = red | green | blue
+
+// These fit in an excerpt, and in a search's 500 bytes.
+type Words = List<Word> where it.size <= 3
+
+data Said { by_ann: Bool, words: Words }
+
+// Team "a" hands the request to "b" between its early messages and its late ones.
+data Saved { title: Word, early: List<Said>, late: List<Said> }
+
+fn spaced(words: [Word]) -> Text { "({words.map(it => it.name).join(" ")})" }
+
+test "a search agrees with a plain model" (requests: List<Saved>, typed: Words) {
+  var db = State {}
+  for id in ["a", "b"] {
+    db.teams.insert(id, Team { name: id.upper_ascii(), remit: "" })
+    db.agents.insert((id, id), Agent { since: Moment.epoch() })
+  }
+
+  for (id, name) in [("ann", "Ann"), ("bo", "Red")] { db.names.insert(id, name) }
+  for number, saved in requests {
+    id = number.zero_pad(4)
+    request = request_with(played([:offer("b"), :accept]))
+    db.requests.insert(id, Request { ..request, number, title: saved.title.name })
+    for position, said in saved.early + saved.late {
+      message = Message {
+        kind: :reply,
+        author_id: if said.by_ann { "ann" } else { "bo" },
+        voice: :asker,
+        text: spaced(said.words),
+        time: Moment.epoch(),
+        revision: if position < saved.early.size { 1 } else { 2 },
+      }
+
+      db.messages.insert((id, position.zero_pad(4)), Private(id, message))
+    }
+  }
+
+  for (team, shelf) in [("a", Shelf.handled), ("b", Shelf.held)] {
+    var wanted = List<(Int, (Text, Text)?)>()
+    for number, saved in requests {
+      readable = if team == "a" { copy saved.early } else { saved.early + saved.late }
+      lacked = typed.filter(word => word != saved.title)
+      if not lacked.all(word => readable.any(it => it.words.has(word))) { continue }
+      latest = readable.last_where(it => lacked.any(word => it.words.has(word)))
+      wanted.push(
+        (number, latest.map(it => (Text(if it.by_ann { "Ann" } else { "Red" }), spaced(it.words))))
+      )
+    }
+
+    query = Query { search: typed.map(it => it.name).join(" "), sort: "sent_at", page_size: 1_000 }
+    found = lists.page(fake_user(team), db, Moment.epoch(), shelf, team, query)
+    expect found.total == wanted.size
+    expect found.rows.map(
+      it => (it.summary.number, it.excerpt.map(cut => (copy cut.author, copy cut.text)))
+    ) == wanted
+  }
+}
+
 // ## On the page
 
 const box = "Search requests and messages"
