@@ -10,7 +10,8 @@ import ./roles { Role }
 import ./shelves { Shelf }
 import ./state { Message, Request, State, Team, Voice }
 import ./visibility {
-  had_part, is_due_on, sees_every_message, sees_message, sees_reason, sees_request, sees_shelf,
+  had_part, is_due_on, is_said, readable, sees_every_message, sees_message, sees_reason,
+  sees_request, sees_shelf,
 }
 
 // Everyone who is signed in may see every team.
@@ -190,8 +191,21 @@ fn latest_rows(
 // message that has any of them.
 pub fn find_message(db: State, user: User, id: Str, words: [Text]) -> Message? {
   claim succeeds == (db.requests.row(id) is some(saved) and sees_request(db, user, saved))
-  claim if succeeds and result is some(message) and db.requests.row(id) is some(saved) {
-    sees_message(db, user, saved, message)
+  claim if succeeds and result is some(message) {
+    any message_id: Text { readable(db, user, (id, message_id)) == message }
+  }
+
+  // A hidden message supplies none of the words.
+  claim if succeeds and result is not none {
+    every word in words { is_said(db, user, id, word) }
+  }
+
+  // Whoever reads the whole conversation misses none of it.
+  claim if db.requests.row(id) is some(saved)
+      and sees_request(db, user, saved)
+      and sees_every_message(db, user, saved)
+      and not words.is_empty() {
+    if every word in words { is_said(db, user, id, word) } { succeeds and result is not none }
   }
 
   opened = request(db, user, id)
@@ -200,8 +214,26 @@ pub fn find_message(db: State, user: User, id: Str, words: [Text]) -> Message? {
   if first_hidden(db, user, id, opened, reader) is some(end) { walk = walk.before((id, end)) }
   var unfound = words.list(), latest: Message? = none
   for row in walk.reversed() {
+    invariant every word in words { unfound.has(word) or is_said(db, user, id, word) }
+    invariant (words.is_empty() or not unfound.is_empty())
+      and (latest is not none or unfound.size == words.size)
+    invariant every word in unfound { words.has(word) }
+    invariant every key: (Text, Text) {
+      if sees_every_message(db, user, opened)
+          and key.0 == id
+          and not _rest.rows_left().has(key)
+          and readable(db, user, key) is some(done) {
+        every word in unfound { not text_search.fold(done.text).contains(word) }
+      }
+    }
+
+    invariant if latest is some(found) {
+      any message_id: Text { readable(db, user, (id, message_id)) == found }
+    }
+
     stored = row.value()
     message = stored.read(reader) else continue
+    prove readable(db, user, (id, row.key().1)) == message
     text = text_search.fold(message.text)
     count = unfound.size
     unfound.retain(word => not text.contains(word))

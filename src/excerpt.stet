@@ -8,6 +8,9 @@ pub data Excerpt { author: Text, text: Text, is_start_cut: Bool, is_end_cut: Boo
 
 // Centers on the first of `words` that the message has, or begins with it if it's too long to fit.
 pub fn of(author: Str, message: Str, words: [Text]) -> Excerpt {
+  claim result.author == author and message.contains(result.text)
+  claim result.text.char_count() <= 120
+
   word = words.filter_map(it => text_search.find_all(message, it).first()).first()
     else panic("a message is only found by a word that it has")
   room = max(0, max_characters - message[word.start..word.end].char_count())

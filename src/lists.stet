@@ -22,7 +22,7 @@ pub data Listed {
   route: List<Text>,
   reason: Text?,
   reply: Text?,
-  excerpt: Excerpt? = none,
+  excerpt: Excerpt?,
 }
 
 pub Listed is fields.Fields
@@ -42,7 +42,7 @@ export query all(user: User, db: State, now: Now, shelf: Shelf, team_id: Text) -
 
   sorted = in_order(summaries(db, user, now, shelf, team_id), shelf)
   prove misses_none(db, user, now, shelf, team_id, sorted)
-  rows = sorted.map(it => listed(db, user, now, it))
+  rows = sorted.map(it => listed(db, user, now, it, []))
   prove rows.map(it => it.summary) == sorted
   rows
 }
@@ -62,15 +62,19 @@ export query page(
     }
   }
 
+  // A message that the user may not read never finds a request, and is never quoted.
+  claim if succeeds {
+    every row in result.rows {
+      search.has_words(db, user, row.summary, search.words_of(query))
+        and search.may_show(db, user, row.summary, search.words_of(query), row.excerpt)
+    }
+  }
+
   words = search.words_of(query)
-  matching =
-    summaries(db, user, now, shelf, team_id).filter(it => search.finds(db, user, it, words))
+  matching = search.matching(db, user, summaries(db, user, now, shelf, team_id), words)
   found = in_chosen_order(matching, shelf, query)
   ServerPage {
-    rows: query.page_of(found).rows.map(it => Listed {
-      ..listed(db, user, now, it),
-      excerpt: search.excerpt_for(db, user, it, words),
-    }),
+    rows: query.page_of(found).rows.map(it => listed(db, user, now, it, words)),
     total: found.size,
     query,
   }
@@ -132,6 +136,7 @@ pub proof fn same_summaries(
 // This isn't given the State, so an order can't depend on a private reason.
 fn in_chosen_order(take rows: List<Summary>, shelf: Shelf, query: Query) -> List<Summary> {
   claim every row in result { (old rows).has(row) }
+  claim every row in old rows { result.has(row) }
 
   var found = rows
   order = query.order(if shelf is :held { "priority" } else { "-moved_at" })
@@ -164,9 +169,10 @@ fn lateness(request: Summary) -> (Moment, Int) {
   )
 }
 
-fn listed(db: State, user: User, now: Moment, request: Summary) -> Listed {
+fn listed(db: State, user: User, now: Moment, request: Summary, words: [Text]) -> Listed {
   claim succeeds == (db.requests.row(request.id) is some(saved) and sees_request(db, user, saved))
   claim if succeeds { result.summary == request }
+  claim if succeeds { search.may_show(db, user, request, words, result.excerpt) }
 
   // A card names the holder by the end of its route.
   claim if succeeds and request.is_current(db, now) { result.route.last() == request.holder }
@@ -182,11 +188,12 @@ fn listed(db: State, user: User, now: Moment, request: Summary) -> Listed {
     } else {
       none
     },
+    excerpt: search.excerpt_for(db, user, request, words),
   }
 }
 
 // A row depends on no private reason but those that its reader is given.
-pub proof fn same_rows(one: State, other: State, user: User, now: Moment) {
+pub proof fn same_rows(one: State, other: State, user: User, now: Moment, words: [Text]) {
   require identical(one, State { ..other, reasons: one.reasons })
   require every id: Text {
     every position: Int {
@@ -195,8 +202,8 @@ pub proof fn same_rows(one: State, other: State, user: User, now: Moment) {
   }
 
   claim every row: Summary {
-    if listed(one, user, now, row) returns first {
-      if listed(other, user, now, row) returns second { identical(first, second) }
+    if listed(one, user, now, row, words) returns first {
+      if listed(other, user, now, row, words) returns second { identical(first, second) }
     }
   }
 }

@@ -25,7 +25,13 @@ import ./state { database }
 
 // Only these functions can look inside a private row. The first three each have a claim about whom
 // they read for, and the rules return nothing.
-claim never uses private_rows.read_as except [access.messages, access.find_message, access.reason, state.State.rules]
+claim never uses private_rows.read_as except [
+  access.messages,
+  access.find_message,
+  access.reason,
+  state.State.rules,
+]
+
 claim never uses private_rows.Private.read_for_index
 
 // privacy.stet has a proof for each of these, so write one there before adding another.

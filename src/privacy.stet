@@ -7,6 +7,7 @@ import server/backend { Now, User }
 import server/private_rows { Private }
 import ./lists
 import ./requests
+import ./search
 import ./shelves { Shelf }
 import ./state { Reason, State }
 import ./trail
@@ -76,7 +77,7 @@ pub fn list_keeps_secret(
   after = outcome(() => lists.all(user, db, now, shelf, team_id))
   proof {
     lists.same_summaries(old db, db, user, now, shelf, team_id)
-    if not may_read { lists.same_rows(old db, db, user, now) }
+    if not may_read { lists.same_rows(old db, db, user, now, []) }
   }
 
   proof_only(may_read or identical(before, after))
@@ -98,8 +99,11 @@ pub fn page_keeps_secret(
   secret.rewrite(edit db)
   after = outcome(() => lists.page(user, db, now, shelf, team_id, query))
   proof {
+    search.same_finds(old db, db, user, search.words_of(query))
     lists.same_summaries(old db, db, user, now, shelf, team_id)
-    if not may_read { lists.same_rows(old db, db, user, now) }
+    if not may_read {
+      lists.same_rows(old db, db, user, now, search.words_of(query))
+    }
   }
 
   proof_only(may_read or identical(before, after))

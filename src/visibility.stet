@@ -1,6 +1,8 @@
 // Who may see what, as NOTES.md has it. Only claims use these. They deliberately call nothing from
 // access.stet or custody.stet, so that loosening the code can't loosen its claims too.
+import text_search
 import server/backend { User }
+import server/private_rows
 import ./custody { Custody, Step }
 import ./roles { Role }
 import ./shelves { Shelf }
@@ -35,6 +37,26 @@ pub spec fn sees_message(db: State, user: User, request: Request, message: Messa
   sees_every_message(db, user, request) or any position in 0..request.custody.steps.size {
     ended_last_part(db, user, request.custody, position)
       and came_before(message, request.custody, position)
+  }
+}
+
+// The saved message that has this key, if the user may read it.
+pub spec fn readable(db: State, user: User, key: (Text, Text)) -> Message? {
+  request = try db.requests.row(key.0)
+  stored = try db.messages.row(key)
+  message = try stored.read(private_rows.read_as(key.0))
+  if sees_request(db, user, request) and sees_message(db, user, request, message) {
+    copy message
+  } else {
+    none
+  }
+}
+
+// Whether a folded word is in one of a request's messages that the user may read.
+pub spec fn is_said(db: State, user: User, id: Str, word: Str) -> Bool {
+  any message_id: Text {
+    readable(db, user, (id, message_id)) is some(message)
+      and text_search.fold(message.text).contains(word)
   }
 }
 
