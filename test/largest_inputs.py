@@ -8,6 +8,7 @@ import subprocess
 import threading
 import time
 from concurrent.futures import ThreadPoolExecutor
+from contextlib import contextmanager
 from pathlib import Path
 
 ALLOWANCE = 200
@@ -92,6 +93,14 @@ def check_long_handover(id, agent, team_id, next_agent, next_team_id):
     desk = agent.read("lists/page", shelf="handled", team_id=team_id, query=first_page())
     assert [row["reply"] for row in desk["rows"]] == ["😀" * 200]
 
+    # The first of these goes through 160 MB, so it has the server's own limit of 10 s.
+    later = first_page("later")
+    assert agent.call("lists/page", shelf="handled", team_id=team_id, query=later)["total"] == 0
+    desk = next_agent.read("lists/page", shelf="held", team_id=next_team_id, query=later)
+    assert [row["excerpt"]["text"] for row in desk["rows"]] == ["Later"]
+    desk = next_agent.read("lists/page", shelf="held", team_id=next_team_id, query=first_page("😀"))
+    assert [row["excerpt"]["text"] for row in desk["rows"]] == ["😀" * 120]
+
 
 def check_long_search(askers, agent, team_id):
     title = "".join(chr(ord("一") + i) for i in range(100))
@@ -121,7 +130,9 @@ def check_flood(asker, team_id):
         assert sum(pool.map(is_saved, range(1_000))) == ALLOWANCE
 
 
-def main():
+# Gives its admin.
+@contextmanager
+def running_server():
     settings = {"ADMIN_EMAIL": "admin@example.com", "ADMIN_PASSWORD": PASSWORD, "SMTP": "log"}
     server = subprocess.Popen(
         os.environ["PROGRAM"],
@@ -131,7 +142,14 @@ def main():
     )
     try:
         assert server.stdout.readline().startswith(b"ready"), LOG.read_text()
-        admin = Person("admin@example.com")
+        yield Person("admin@example.com")
+    finally:
+        server.terminate()
+        server.wait()
+
+
+def main():
+    with running_server() as admin:
         asker, flooder, pat = [invite(admin, f"{it}@example.com") for it in ["ann", "eve", "pat"]]
         crowd = [invite(admin, f"asker{i}@example.com") for i in range(5_000 // ALLOWANCE)]
         facilities, payroll = add_team(admin, "Facilities", admin), add_team(admin, "Payroll", pat)
@@ -139,9 +157,7 @@ def main():
         check_long_handover(id, admin, facilities, pat, payroll)
         check_flood(flooder, payroll)
         check_long_search(crowd, admin, facilities)
-    finally:
-        server.terminate()
-        server.wait()
 
 
-main()
+if __name__ == "__main__":
+    main()
