@@ -4,6 +4,8 @@ An internal help desk. You send a request to whichever team seems right, and it 
 
 Silence is timed. A team has 16 office hours, or 4 if the request is urgent, to answer an offer or the asker. An offer that isn't answered by then expires, which counts as declining it. A request that isn't answered is marked overdue, and its asker can call the referee unless one has already assigned it. Office hours are 09:00 to 17:00, Monday to Friday. **Holidays are ordinary days,** so the clocks run through them.
 
+A list's search looks in its requests' conversations too, and shows an excerpt of the message that it found. It only looks in what the searcher may read.
+
 [NOTES.md](NOTES.md) says who may see and do what.
 
 ## Starting it
@@ -54,13 +56,16 @@ These are proved of what the queries send (`requests.one`, `lists.all` and `list
 - The asker can always open their request. Its screen, and its row in any list, are sent the name of the team that holds it, any team that it's on offer to, and whether it's open, with the referee, resolved or canceled. An offer is over from its deadline, whether or not that's been saved.
 - A screen or a row has the holder's deadline, and is marked overdue from then on, exactly when that clock is running and its reader may read the whole conversation. Putting a deadline into words is only tested.
 - A request opens for its asker, the agents of the teams on its trail, and the referees once it has reached them, and for nobody else.
-- `access.messages`, through which every query reads messages, gives out at most 100 at a time, and only to those people. Someone who is only there for their teams gets none that was written after the last of those teams' parts ended. Their screen is told that later messages are hidden exactly when none of those teams has a part.
+- `access.messages`, through which everything but a search reads messages, gives out at most 100 at a time, and only to those people. Someone who is only there for their teams gets none that was written after the last of those teams' parts ended. Their screen is told that later messages are hidden exactly when none of those teams has a part.
 - `access.asker_address`, which the screen's second query returns, gives the address of the asker's own account, to exactly those who may open the request.
 - A team's lists open only for its agents, and the referees' only for referees. No list shows a request that its reader couldn't open.
-- A whole list misses none of an asker's requests, of those that a team holds or has on offer to it, of those that wait for a referee, or of those that are assigned and overdue. Searching, sorting and paging are only tested.
+- A whole list misses none of an asker's requests, of those that a team holds or has on offer to it, of those that wait for a referee, or of those that are assigned and overdue. Sorting and paging are only tested.
+- Each row that a search gives has every word in its number, title, asker or team, or within one of its messages that the searcher may read. So no hidden message finds a request.
+- `search.matching`, which picks a search's rows, keeps every request that has all the words in its number, title, asker or team, and the whole list if there are no words. `access.find_message`, which it asks about the others, misses no message for someone who may read the whole conversation. That such a find is then listed is only tested.
+- An excerpt is an unbroken piece, of at most 120 characters, of one of that request's messages that the searcher may read. It comes with the name of the account that wrote that message. A row only has one if its number, title, asker and team lack a word.
 - A private reason makes no difference to any reply, order or refusal, unless the reader is in one of its two teams, or is a referee and the request has reached them. It never does for the asker, even if they're one of those.
 
-The compiler checks that no other query calls `access.reason`, that only `access.messages`, `access.reason` and the store's rules can open a private row, that no change skips its proof, and that no screen uses Stet's Dialog without the layout's question about discarding.
+The compiler checks that no other query calls `access.reason`, that only `access.messages`, `access.find_message`, `access.reason` and the store's rules can open a private row, that no change skips its proof, and that no screen uses Stet's Dialog without the layout's question about discarding.
 
 ### Where the proofs stop
 
@@ -86,6 +91,7 @@ Before it saves a change, the server checks that no two teams share a name.
 - That office hours are counted rightly. Deadlines in generated zones and years are compared with a plain model, and so is one on each day of a year in four zones.
 - That an unknown time zone is refused, and that the referees' overdue list has no other requests.
 - That a team is sent all the messages that it may read, and that hidden ones, and the holder's clock, make no difference to any other reply.
+- That a search finds all that it should, ignores case and accents, and stops at 500 bytes. That a row has an excerpt when it needs one, from the latest message that will do, and with the word in it. Generated searches are compared with a plain model, for the holder and for a former team.
 - That a request or a reply goes through while its sender has some allowance left, and what they're told once they haven't.
 - That whoever loses a race is told why. Lost replies, crashes and restarts are tried too.
 - That the other routes, such as the menu, the team picker and the totals, show outsiders nothing private.
@@ -96,13 +102,15 @@ Before it saves a change, the server checks that no two teams share a name.
 - Everything on the page, including the drawing, the lists and the totals.
 - Who gets which email, that each expiry and missed deadline is mailed once, also after a restart, and that a mail has only a line of news and a link.
 
-test/largest_inputs.py, which needs Python 3.9, checks that the built server still answers after 10,000 of the longest replies, also for a team that has handed that request over, and to the longest search of 5,000 requests. It also sends 1,000 requests from one account, 32 at a time, of which just 200 may be saved.
+test/largest_inputs.py, which needs Python 3.9, checks that the built server still answers after 10,000 of the longest replies, also for a team that has handed that request over, and to a search of those replies and the longest search of 5,000 requests. It also sends 1,000 requests from one account, 32 at a time, of which just 200 may be saved.
 
 A list reads all of its requests to show one page, and the referees' totals read every request. With 50,000 requests waiting for one team's answer, a page of them took 0.10 s and the totals 0.01 s. For a team that no longer has a part, finding where a conversation stops goes through the messages that it may read, which took 0.01 s for 50,000. An open screen repeats that work after each save, and every two seconds, since a deadline may have passed. When 50,000 deadlines passed while the server was down, it showed them at once, and had queued and logged their mail within 30 s.
 
+**Searching a list of 20,000 requests that each have five messages of 200 characters takes 0.15 s,** against 0.03 s with no search. With 500 bytes of short words it takes 0.7 s. slow/search_time.py measures those. There's no index, so the time grows with the text in the list, and an open screen repeats its search as it does its other queries. A conversation of 10,000 replies of 4,000 emoji, which is 160 MB, took 1 to 4 s, and the server ends any call with an error after 10 s.
+
 ## Reading the code
 
-Start at src/custody.stet, which says how a request moves. src/office_hours.stet works out deadlines, and src/clocks.stet acts on them. src/state.stet and src/rules.stet have the saved data and its rules, and src/access.stet says who may see and do what. src/visibility.stet, src/privacy.stet and src/race.stet are only for proofs. The other files in src/ export what the screens in site/src/ call. site/src/ring.stet lays out the drawing.
+Start at src/custody.stet, which says how a request moves. src/office_hours.stet works out deadlines, and src/clocks.stet acts on them. src/state.stet and src/rules.stet have the saved data and its rules, and src/access.stet says who may see and do what. src/search.stet says what a search finds, and src/excerpt.stet cuts its excerpts. src/visibility.stet, src/privacy.stet and src/race.stet are only for proofs. The other files in src/ export what the screens in site/src/ call. site/src/ring.stet lays out the drawing.
 
 The page uses Stet's look, data tables, dialogs, menus, tabs, toasts, multi-select, searchable select, avatars and icons. It leaves out these parts:
 
