@@ -12,9 +12,12 @@ import ./visibility { is_said, readable, sees_request }
 // Each word of a search is compared with every row and message. This has room for any title.
 const max_search_bytes = 500
 
+type Search = Text where it.size <= max_search_bytes
+
 // The words that count, folded as the functions below need them.
 pub fn words_of(query: Query) -> List<Text> {
-  Query { search: query.search.first_bytes(max_search_bytes) }.search_words()
+  search: Search = query.search.first_bytes(max_search_bytes)
+  Query { search }.search_words()
 }
 
 pub fn matching(db: State, user: User, rows: [Summary], words: [Text]) -> List<Summary> {
