@@ -233,6 +233,9 @@ pub fn find_message(db: State, user: User, id: Str, words: [Text]) -> Message? {
 
     stored = row.value()
     message = stored.read(reader) else continue
+    prove row.key().0 == id and identical(db.messages.row(row.key()), some(stored))
+    prove not hides(db, user, opened, row.key(), reader)
+    prove sees_message(db, user, opened, message)
     prove readable(db, user, (id, row.key().1)) == message
     text = text_search.fold(message.text)
     count = unfound.size
