@@ -30,7 +30,7 @@ Nobody can handle their own request, so trying it takes at least two accounts. A
 - A reopened request goes to the referee exactly when it was resolved while waiting for one. So an open request that has reached the referees is waiting for a referee or assigned by one, unless an older build had already reopened it.
 - Once a referee has assigned a request, it's never offered, never changes hands and never waits for a referee again.
 - Each new offer is saved with a deadline, which never moves. It doesn't expire before then, and can't be accepted, declined or withdrawn from then on. Its expiry is then saved, dated at the deadline, before any other move or message. The request stays open, with its holder.
-- The holder's clock starts and stops just as NOTES.md says, and its deadline doesn't move meanwhile. None runs on a request that's closed or waiting for a referee.
+- The clock for answering the asker, or *holder's clock*, starts and stops just as NOTES.md says, and its deadline doesn't move meanwhile. None runs on a request that's closed or waiting for a referee.
 - Each deadline is what `office_hours.deadline` gives for the time, the zone and the urgency. Counting the office hours is only tested.
 - There's one offer at a time. A resolved request can only be reopened, and a canceled one stays canceled.
 - A request's asker is the account that sent it. Only the holding team offers, withdraws or resolves, only the team that has the offer answers it, and only the asker cancels, reopens or calls the referee. The asker makes no other move.
@@ -41,42 +41,47 @@ Nobody can handle their own request, so trying it takes at least two accounts. A
 - Each request, and each reply by its asker, adds one to that account's count for the day in UTC. Nothing else changes a count, and none goes over 200.
 - Only an admin changes a team, its agents or the time zone, or sets someone else's name.
 
-These are proved of today's mutations and job (src/moves.stet, src/requests.stet, src/clocks.stet, src/race.stet).
+These are proved of today's mutations and job, but not of any that's added later (src/moves.stet, src/requests.stet, src/clocks.stet, src/race.stet).
 
-- A move from an out-of-date screen is refused. One that succeeds is the move that was asked for.
+- A move is refused if the trail has changed since the person looked. A new reply doesn't count as a change. A move that succeeds is the one that was asked for.
 - If a withdrawal and an acceptance of the same offer race before its deadline, the first succeeds, the second is refused, and the request ends up with the winner's team. The same goes for an acceptance and the asker's call on an overdue request.
 - If an acceptance races the offer's expiry, it succeeds exactly when it's made before the deadline and the expiry hasn't been saved. The request ends up with the new team if so, and otherwise with the old.
 - The job that acts on deadlines changes no request's holder, and closes none.
-- `moves.make`, which every move goes through, never refuses an up-to-date move that NOTES.md allows.
+- The check that every move goes through (`moves.make`) never refuses an up-to-date move that NOTES.md allows.
 - A request is only sent, put on offer or assigned to a team that has an agent besides the asker. That agent may only have been invited.
 - Offering, declining and assigning put nothing in the conversation, where the asker would read it.
 
-These are proved of what the queries send (`requests.one`, `lists.all` and `lists.page`). src/visibility.stet says who may see what, apart from the code that decides it.
+These are proved of what the server sends to a request's screen and to the lists (src/requests.stet, src/lists.stet, src/search.stet, src/access.stet). The claims go by src/visibility.stet, which says who may see what without using the code that they check.
 
-- The asker can always open their request. Its screen, and its row in any list, are sent the name of the team that holds it, any team that it's on offer to, and whether it's open, with the referee, resolved or canceled. An offer is over from its deadline, whether or not that's been saved.
-- A screen or a row has the holder's deadline, and is marked overdue from then on, exactly when that clock is running and its reader may read the whole conversation. Putting a deadline into words is only tested.
-- A request opens for its asker, the agents of the teams on its trail, and the referees once it has reached them, and for nobody else.
-- `access.messages`, through which everything but a search reads messages, gives out at most 100 at a time, and only to those people. Someone who is only there for their teams gets none that was written after the last of those teams' parts ended. Their screen is told that later messages are hidden exactly when none of those teams has a part.
-- `access.asker_address`, which the screen's second query returns, gives the address of the asker's own account, to exactly those who may open the request.
+- A request opens for its asker, the agents of the teams on its trail, and the referees once it has reached them, and for nobody else. Those same people are given the address of its asker's account.
+- A request's screen, and its row in any list, are sent the name of the team that holds it, any team that it's on offer to, and whether it's open, with the referee, resolved or canceled. An offer is over from its deadline, whether or not that's been saved.
+- While the holder's clock runs, its deadline is sent to those who may read the whole conversation, and to nobody else. From that deadline on, they see the request marked overdue. Putting a deadline into words is only tested.
+- Messages are only read out for someone who may open the request, at most 100 at a time. Someone who is only there for their teams gets none that was written after those teams last held the request or had the offer. Their screen says that later messages are hidden exactly when none of those teams holds it or has the offer now.
+- A private reason makes no difference to what a screen or a list is sent, or to whether it's refused, unless the reader is in one of the reason's two teams, or is a referee and the request has reached them. It never does for the asker, even if they're one of those.
 - A team's lists open only for its agents, and the referees' only for referees. No list shows a request that its reader couldn't open.
-- A whole list misses none of an asker's requests, of those that a team holds or has on offer to it, of those that wait for a referee, or of those that are assigned and overdue. Sorting and paging are only tested.
-- Each row that a search gives has every word in its number, title, asker or team, or within one of its messages that the searcher may read. So no hidden message finds a request.
-- `search.matching`, which picks a search's rows, keeps every request that has all the words in its number, title, asker or team, and the whole list if there are no words. `access.find_message`, which it asks about the others, misses no message for someone who may read the whole conversation. That such a find is then listed is only tested.
-- An excerpt is an unbroken piece, of at most 120 characters, of one of that request's messages that the searcher may read. It comes with the name of the account that wrote that message. A row only has one if its number, title, asker and team lack a word.
-- A private reason makes no difference to any reply, order or refusal, unless the reader is in one of its two teams, or is a referee and the request has reached them. It never does for the asker, even if they're one of those.
+- The lists of cards miss no request. Those are an asker's open requests, the offers that a team has to answer, the requests that wait for a referee, and those that are assigned and overdue. **That the four lists with a search box miss none is only tested,** with a search or without. Those are "Held by us", "Earlier", "Closed" and "Settled".
+- A search only gives rows that have each of its words in the number, title, asker or team, or in a message that the searcher may read. So no hidden message finds a request. Splitting the search into words is only tested.
+- A search's filter never drops a row that has all the words in its number, title, asker or team. Its look through a conversation misses no message, for someone who may read all of it.
+- An excerpt is an unbroken piece, of at most 120 characters, of one of that request's messages that the searcher may read. It comes with the current name of the account that wrote that message. A row only has one if its number, title, asker and team lack a word.
 
-The compiler checks that no other query calls `access.reason`, that only `access.messages`, `access.find_message`, `access.reason` and the store's rules can open a private row, that no change skips its proof, and that no screen uses Stet's Dialog without the layout's question about discarding.
+The compiler also checks these:
+
+- Saved messages and reasons are only opened by the store's rules and by `access.messages`, `access.find_message` and `access.reason`.
+- Only a request's screen and the lists ask for a private reason.
+- No change skips its proof.
+- Every dialog that uses Stet's Dialog goes through the layout, which asks before discarding what's been typed.
 
 ### Where the proofs stop
 
 - They take Stet's store and sign-in on trust, including that changes are made one at a time.
 - They're about calls that return, so they don't rule out a panic, or running out of memory or time. Only `Custody.after`, which works out a move, is proved not to panic.
-- They know people by their accounts. Anyone can choose any name, and only the asker's is shown with an address.
+- They know people by their accounts. Anyone can choose any name, and only the asker's is shown with an address. So the name beside an excerpt doesn't show that an agent wrote it.
+- They go by who is in each team now. An admin can join any team, and then read whatever it may.
 - Any code can compare a private row with a guess, by `==`. None does today, but a new query that did would need its own proof in src/privacy.stet, and nothing would ask for one.
 - Messages that an older build saved are placed by their times. If the clock was set back just after a team's part ended, one of those can pass for an earlier message.
-- The rules are about changes. Of rows that an older build saved, a start only checks that the holding and offered teams exist, that a waiting offer, circle or call is the trail's latest step, or was reopened by it, and that no clock runs where none should.
+- The rules are about changes, so they don't vouch for what an older build saved. At startup, the server only checks that each request's teams exist, that whatever it's waiting for matches its trail's latest step, and that no clock runs where none should.
 - They go by the server's clock. If that's set back, an offer whose expiry was shown but not yet saved is open again.
-- They end at the server's reply, and say nothing of the page, of email or of how soon the job runs.
+- They end at what the server sends, and say nothing of the page, of email or of how soon the job runs.
 
 ## What's only checked at run time
 
@@ -90,13 +95,14 @@ Before it saves a change, the server checks that no two teams share a name.
 - That moves work from end to end, with no panic. Every run of nine moves, calls and expiries among three teams is compared with a plain model, and so are generated runs of twelve on the real server.
 - That office hours are counted rightly. Deadlines in generated zones and years are compared with a plain model, and so is one on each day of a year in four zones.
 - That an unknown time zone is refused, and that the referees' overdue list has no other requests.
-- That a team is sent all the messages that it may read, and that hidden ones, and the holder's clock, make no difference to any other reply.
+- That a team is sent all the messages that it may read, and that hidden ones, and the holder's clock, make no difference to anything else that it's sent.
 - That a search finds all that it should, ignores case and accents, and stops at 500 bytes. That a row has an excerpt when it needs one, from the latest message that will do, and with the word in it. Generated searches are compared with a plain model, for the holder and for a former team.
 - That a request or a reply goes through while its sender has some allowance left, and what they're told once they haven't.
 - That whoever loses a race is told why. Lost replies, crashes and restarts are tried too.
 - That the other routes, such as the menu, the team picker and the totals, show outsiders nothing private.
 - That only admins change roles and accounts, or see any email address but an asker's.
 - That generated calls get no 500. They don't reach some of the changes to accounts and agents.
+- That each list is in the right order, and is counted and paged rightly. That a row has its request's own number, title and asker.
 - That a screen is sent the right buttons, the right referrals, whether a referee's assignment is in force, and each page of the conversation whole and in order.
 - That a message or a reason is saved as it was typed, and is shown beside the right author or referral.
 - Everything on the page, including the drawing, the lists and the totals.
@@ -106,7 +112,7 @@ test/largest_inputs.py, which needs Python 3.9, checks that the built server sti
 
 A list reads all of its requests to show one page, and the referees' totals read every request. With 50,000 requests waiting for one team's answer, a page of them took 0.10 s and the totals 0.01 s. For a team that no longer has a part, finding where a conversation stops goes through the messages that it may read, which took 0.01 s for 50,000. An open screen repeats that work after each save, and every two seconds, since a deadline may have passed. When 50,000 deadlines passed while the server was down, it showed them at once, and had queued and logged their mail within 30 s.
 
-**Searching a list of 20,000 requests that each have five messages of 200 characters takes 0.15 s,** against 0.03 s with no search. With 500 bytes of short words it takes 0.7 s. slow/search_time.py measures those. There's no index, so the time grows with the text in the list, and an open screen repeats its search as it does its other queries. A conversation of 10,000 replies of 4,000 emoji, which is 160 MB, took 1 to 4 s, and the server ends any call with an error after 10 s.
+**Searching a list of 20,000 requests that each have five messages of 200 characters takes 0.15 s,** against 0.03 s with no search. With 500 bytes of short words it takes 0.7 s. slow/search_time.py measures those. There's no index, so the time grows with the text in the list, and an open screen repeats its search as it does its other queries. A conversation of 10,000 replies of 4,000 emoji, which is 160 MB, took 1 to 4 s, and the server ends a search with an error after 30 s.
 
 ## Reading the code
 
