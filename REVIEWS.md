@@ -27,3 +27,27 @@ Each of these was seen. None breaks NOTES.md or README.md, but each could hurt s
 8. **A new reply doesn't make a screen out of date.** A resolution from before the asker's "Wait, do not close it" was still accepted. The asker can reopen the request.
 9. **Back forgets a search.** After opening one result and going back, the box is empty and the list is whole. So someone who compares several old fixes has to type the search for each.
 10. **An expired offer can come back.** With the disk full, an offer was shown as expired. Once the clock was set back an hour, it was open again, and was accepted.
+
+## 2027-01-08, at 61533fb
+
+**No bug was found.** This review looked where the one above didn't.
+
+### What was tried
+- **People who have several parts.** 20,000 random steps on the built server, with overlapping teams and changing roles, were compared with a model that was written for this review. Each refusal, conversation and private reason agreed, and so did the totals, the pages of every list but the overdue one, and who got each of 6,535 mails. No deadline passed in those runs.
+- **Upgrades.** Data from the builds at 6cb773f and 681a856, with requests at seven stages, opened, hid the right messages and could be worked on. Going back was refused, and lost nothing.
+- **The data folder.** The server refused a log that was cut in half, corrupted, emptied or removed, a folder that another server was using, and a missing one under DATA_THERE. It worked through a link.
+- **Admins.** Two who demoted each other at once, 100 times, always left one, as did two who disabled each other. Inviting an address that has an account changed nothing, even in capitals.
+- **Odd text in mail.** Team names with a line break, a NUL, emoji or an encoded header added no header and stopped no notice. Invitations and codes were sent to addresses with accents.
+- **The page, in Chromium.** A private reason that was left half typed didn't reach the next person at that browser. Also signing out or changing accounts in another tab, Back during a confirmation, repeated Escapes, typing or reloading during a slow send, 35 s offline, a last page that empties, paging with a reply half written, and being taken out of a team while reading.
+
+Backups weren't tried, since this machine lacks the tools for `stet deploy docker`. `stet release` passed, but its `--verify` couldn't run either.
+
+### For the owner to decide
+Each of these was seen, and they're numbered on from those above.
+
+11. **Resolving wipes out a missed deadline.** Facilities let a request go overdue, and then resolved it with "done". When Ann reopened it, she couldn't call the referee until another 16 office hours had passed. After three rounds of that, nothing in the trail's list or in Facilities' totals showed a missed deadline.
+12. **Notices are dropped if mail is broken for over three days.** With a wrong MAIL_FROM for 48 hours, an urgent request's "new" and "overdue" notices all came once it was mended. After 80 hours, none did. Neither README.md nor NOTES.md gives that limit.
+13. **One Backspace too many takes an agent out of a team.** On the Teams screen, typing four letters in a team's box and pressing Backspace five times removed its last-listed agent at once, with no question. Holding the key down is safe.
+14. **A dialog that has been overtaken doesn't say by what.** It says "this has changed since you opened it", and only the dimmed screen behind it shows how, though NOTES.md says that the person is told what happened. A second press then acts on the new state. An agent of both Payroll and Computing began to decline for Payroll, the offer was moved to Computing, and their second press declined it for Computing. The dialog names neither team.
+15. **A request whose asker has been disabled looks like any other.** It stayed open and went overdue. Its team is shown no sign that the asker can no longer reply or reopen it.
+16. **A crowded drawing can mislead.** With twelve teams, a hand-over's arrow ran behind a team that had declined, which then seemed to have passed the request on. "Gebäudemanagement-Nord" and "Gebäudemanagement-Süd" were both drawn as "Gebäudemanage…". The list under the drawing names them in full.
