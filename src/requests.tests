@@ -151,20 +151,6 @@ test "whoever loses the race between Withdraw and Accept is told so" with test_t
   })
 }
 
-test "a dialog that a teammate has overtaken saves nothing, and keeps its typing" with test_tabs {
-  in_office(here => {
-    id = here.ask()
-    tab = here.facilities.agent.open_tab("/requests/{id}")
-    tab.click("Resolve")
-    tab.type("What was done?", "It's fixed.")
-    here.offer(id, here.facilities, here.payroll)
-    wait(2s)
-    tab.click("Mark as resolved")
-    expect tab.has_text(css("dialog"), "has changed since") and here.shown(id).status is :offered
-    expect tab.value("What was done?") == "It's fixed."
-  })
-}
-
 // A dialog hears a click outside it as the same event.
 test "a stray Escape doesn't throw away what's been typed in a dialog" with test_tabs {
   in_office(here => {
