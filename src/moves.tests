@@ -214,18 +214,18 @@ test "an acceptance is saved once, even if the server crashes or its disk fails"
 // ## The server against custody.tests' model
 // The proofs are about calls that return, so this is what would notice a panic.
 
-fn desk_of(here: Office, team: Team) -> Desk {
+pub fn desk_of(here: Office, team: Team) -> Desk {
   [here.facilities, here.payroll, here.computing][Int(team)]
 }
 
-fn name_of(team: Team) -> Text { ["Facilities", "Payroll", "Computing"][Int(team)] }
+pub fn name_of(team: Team) -> Text { ["Facilities", "Payroll", "Computing"][Int(team)] }
 
-fn possible(model: Model) -> List<Attempt> {
+pub fn possible(model: Model) -> List<Attempt> {
   every_attempt().filter(it => model.allows(it) and (it is not :call_referee or model.is_overdue))
 }
 
 // Has the right person make a move that the model allows.
-fn carry_out(here: Office, id: Str, model: Model, attempt: Attempt) {
+pub fn carry_out(here: Office, id: Str, model: Model, attempt: Attempt) {
   holder = desk_of(here, model.holder).agent
   other = desk_of(here, model.offered_to else model.holder).agent
   seen = here.seen(id)

@@ -1,8 +1,10 @@
 // What a dialog or a confirmation does when the request has moved on since it opened.
-import test_tabs { css }
+import test_tabs { BrowserTab, css }
 import server/scenarios { wait }
-import ./moves
-import ./office { in_office }
+import ./custody { Attempt, Model, Team }
+import ./moves { carry_out, desk_of, name_of, possible }
+import ./office { Office, in_office }
+import ./people { id_of }
 import ./requests
 import ./teams
 
@@ -91,5 +93,84 @@ test "a confirmation that has been overtaken says how, and the next one goes thr
     tab.click(button)
     tab.click(answer)
     expect here.shown(id).status is :canceled | :with_referee
+  })
+}
+
+// ## Every dialog, overtaken in every way
+
+table Dialog | opener: Str             | field: Str {
+  decline    | "Decline"               | "Private reason"
+  offer      | "Offer to another team" | "Private reason"
+  resolve    | "Resolve"               | "What was done?"
+  assign     | "Pick a team"           | "Private reason"
+  reopen     | "Reopen"                | "What's still wrong?"
+}
+
+// The moves that bring a dialog's button, and then the move that it makes.
+fn moves_of(dialog: Dialog) -> (List<Attempt>, Attempt) {
+  match dialog {
+    :decline => ([:offer(:b)], :decline)
+    :offer => ([], :offer(:b))
+    :resolve => ([], :resolve)
+    :assign => ([:offer(:b), :decline, :offer(:b)], :assign(:b))
+    :reopen => ([:resolve], :reopen)
+  }
+}
+
+fn acting_team(model: Model, dialog: Dialog) -> Team? {
+  match dialog {
+    :decline => model.offered_to
+    :offer | :resolve => model.holder
+    :assign | :reopen => none
+  }
+}
+
+// The offer's button changes its words if that would make a circle.
+fn submit(tab: BrowserTab) { tab.click(css("dialog button.primary")) }
+
+// Rita is in every team, so only the dialog stands between her and another team's move.
+test "after any two moves, a dialog says what happened, and only acts for the team that it names" {
+  set_time_limit(5m)
+  in_office(here => {
+    for team in Team.all {
+      here.admin.send(Server.teams.add_agent(desk_of(here, team).id, id_of(here.admin, "rita")))
+    }
+
+    (id, dialog) = (here.ask(), Dialog.all[each(0..Dialog.all.size)])
+    (lead_up, wanted) = moves_of(dialog)
+    var model = Model {}
+    for attempt in lead_up {
+      carry_out(here, id, model, attempt)
+      model.apply(attempt)
+    }
+
+    (named, opened_at) = (acting_team(model, dialog), here.seen(id))
+    tab = (if dialog is :reopen { here.ann } else { here.rita }).open_tab("/requests/{id}")
+    tab.click(dialog.opener)
+    if dialog is :offer | :assign { tab.click("Payroll") }
+    tab.type(dialog.field, "My words")
+    for is_pressed in [each(false, true), true] {
+      allowed = possible(model)
+      if allowed.is_empty() { return }
+      attempt = allowed[each(0..allowed.size)]
+      carry_out(here, id, model, attempt)
+      model.apply(attempt)
+      if not is_pressed { continue }
+
+      wait(3s)
+      revision = here.shown(id).revision
+      submit(tab)
+      expect here.shown(id).revision == revision and tab.value(dialog.field) == "My words"
+
+      // Those are the words that the loser of a race gets.
+      expect here.ann.send(Server.moves.cancel(id, opened_at)) fails e
+        and tab.texts(css("dialog .form-error")) == [copy e.message]
+      if named is some(team) { expect tab.has_text(css("dialog h2"), name_of(team)) }
+    }
+
+    revision = here.shown(id).revision
+    submit(tab)
+    goes_through = model.allows(wanted) and acting_team(model, dialog) == named
+    expect here.shown(id).revision == revision + if goes_through { 1 } else { 0 }
   })
 }
