@@ -20,6 +20,7 @@ None.
 14. No clock ever changes who holds a request, or closes it.
 15. A search finds each request on its list that has all of its words in the number, title, asker or team, whatever the messages say. A list with no search has all of its requests, and no excerpts.
 16. An excerpt is the true words of one of that request's messages, beside the name of whoever wrote it.
+17. A dialog never acts for any team but the one that it names.
 
 | Person | Sees | Does |
 |-|-|-|
@@ -49,7 +50,8 @@ None.
 - A referee may rule on a request that their own team has handled. The trail names whoever ruled.
 - Offering, declining and assigning each need a private reason. Resolving and reopening each need a message.
 - A private reason is read only by the two teams in that referral, and by the referees once the request has reached them.
-- A move that's made from an out-of-date screen is refused, and the person is told what happened first.
+- A move that's made from an out-of-date screen, dialog or confirmation is refused, and the person is told the latest step, as in "Nothing was changed, because Facilities offered this request to Payroll first." What was typed stays, and a further press may go through.
+- The dialogs for declining, offering and resolving name the team whose move it was when they opened. While that move is another team's, every press is refused in those same words.
 - Once something has been entered in a dialog, Escape or a click outside asks before discarding it. Its Cancel button doesn't ask.
 - While a request is open, the team that it's on offer to can reply too, and so can a referee while it waits for one.
 - A request's screen shows the latest 100 messages that its reader may read, and pages back through the rest. Someone in several teams reads what any of them may.

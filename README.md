@@ -44,6 +44,7 @@ Nobody can handle their own request, so trying it takes at least two accounts. A
 These are proved of today's mutations and job, but not of any that's added later (src/moves.stet, src/requests.stet, src/clocks.stet, src/race.stet).
 
 - A move is refused if the trail has changed since the person looked. A new reply doesn't count as a change. A move that succeeds is the one that was asked for.
+- A decline, an offer or a resolution that names the team it's for is never saved for another, and the page always names one. That it's the team in the dialog's heading is only tested.
 - If a withdrawal and an acceptance of the same offer race before its deadline, the first succeeds, the second is refused, and the request ends up with the winner's team. The same goes for an acceptance and the asker's call on an overdue request.
 - If an acceptance races the offer's expiry, it succeeds exactly when it's made before the deadline and the expiry hasn't been saved. The request ends up with the new team if so, and otherwise with the old.
 - The job that acts on deadlines changes no request's holder, and closes none.
@@ -98,7 +99,7 @@ Before it saves a change, the server checks that no two teams share a name.
 - That a team is sent all the messages that it may read, and that hidden ones, and the holder's clock, make no difference to anything else that it's sent.
 - That a search finds all that it should, ignores case and accents, and stops at 500 bytes. That a row has an excerpt when it needs one, from the latest message that will do, and with the word in it. Generated searches are compared with a plain model, for the holder and for a former team.
 - That a request or a reply goes through while its sender has some allowance left, and what they're told once they haven't.
-- That whoever loses a race is told why. Lost replies, crashes and restarts are tried too.
+- That whoever loses a race is told why, as is someone whose dialog or confirmation is overtaken. Each dialog is overtaken by every pair of moves. Lost replies, crashes and restarts are tried too.
 - That the other routes, such as the menu, the team picker and the totals, show outsiders nothing private.
 - That only admins change roles and accounts, or see any email address but an asker's.
 - That generated calls get no 500. They don't reach some of the changes to accounts and agents.

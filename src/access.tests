@@ -205,11 +205,11 @@ fn make_every_move(name: Str, asker: TestClient, first: Desk, second: Desk, refe
   id = asker.send(Server.requests.send(first.id, words, words, false))
   first.agent.send(Server.moves.offer(id, Seen.of(0), second.id, words))
   first.agent.send(Server.moves.withdraw(id, Seen.of(1)))
-  first.agent.send(Server.moves.offer(id, Seen.of(2), second.id, words))
-  second.agent.send(Server.moves.decline(id, Seen.of(3), words))
+  first.agent.send(Server.moves.offer(id, Seen.of(2), second.id, words, first.id))
+  second.agent.send(Server.moves.decline(id, Seen.of(3), words, second.id))
   first.agent.send(Server.moves.offer(id, Seen.of(4), second.id, words))
   referee.send(Server.moves.assign(id, Seen.of(5), second.id, words))
-  second.agent.send(Server.moves.resolve(id, Seen.of(6), words))
+  second.agent.send(Server.moves.resolve(id, Seen.of(6), words, second.id))
   asker.send(Server.moves.reopen(id, Seen.of(7), words))
   asker.send(Server.moves.cancel(id, Seen.of(8)))
 

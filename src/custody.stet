@@ -80,6 +80,11 @@ pub fn Custody.is_final(self) -> Bool { was_assigned(@steps) }
 
 pub fn Custody.would_circle(self, team: Str) -> Bool { had_turn(@steps, team) }
 
+// Whether a team's move would be made for this one.
+pub fn Custody.is_move_of(self, team: Str, move: Move) -> Bool {
+  if move is :accept | :decline { @stage == :offered(team) } else { @holder == team }
+}
+
 pub fn Custody.reached_referee(self) -> Bool {
   @steps.any(step => step.event is :circled(_) | :called_referee)
 }

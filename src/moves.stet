@@ -1,5 +1,8 @@
 // The mutations that move a request. Each takes the revision that the person was looking at, so of
 // two that race, such as a withdrawal and an acceptance, the second is refused and told why.
+//
+// A dialog goes on to a later revision once it has said what happened, by when the move may be
+// another team's. So it also gives the team that it names, as `for_team`.
 import calls { Seen }
 import server/backend { Tx, User }
 import server/private_rows { Private }
@@ -30,6 +33,13 @@ spec fn current(db: State, tx: Tx, id: Str) -> Request? {
   standing(try db.requests.row(id), tx.now)
 }
 
+// The team that a request's latest step was made for, if that was an offer, a decline or a
+// resolution.
+spec fn acted_for(db: State, id: Str) -> Text? {
+  step = try db.requests.row(id)?.custody.steps.last()
+  if step.event is :declined(team) { team } else { step.holder }
+}
+
 export mutation offer(
   user: User,
   edit db: State,
@@ -38,15 +48,18 @@ export mutation offer(
   seen: Seen<Int>,
   team_id: Text,
   reason: ReasonText,
+  for_team: Text? = none,
 ) {
   claim if succeeds {
     added(old db, db, old tx, id, seen) is some(:offered(to) | :circled(to)) and to == team_id
   }
 
+  claim if succeeds and for_team is not none { acted_for(db, id) == for_team }
+
   // The asker reads the conversation, so a reason must never be copied there.
   claim identical(db.messages, old db.messages)
 
-  moved = make(edit db, edit tx, user, id, seen, :offer(team_id))
+  moved = make(edit db, edit tx, user, id, seen, :offer(team_id), for_team: for_team)
   explain(edit db, id, moved, reason)
 }
 
@@ -69,11 +82,13 @@ export mutation decline(
   id: Text,
   seen: Seen<Int>,
   reason: ReasonText,
+  for_team: Text? = none,
 ) {
   claim if succeeds { added(old db, db, old tx, id, seen) is some(:declined(_)) }
+  claim if succeeds and for_team is not none { acted_for(db, id) == for_team }
   claim identical(db.messages, old db.messages)
 
-  moved = make(edit db, edit tx, user, id, seen, :decline)
+  moved = make(edit db, edit tx, user, id, seen, :decline, for_team: for_team)
   explain(edit db, id, moved, reason)
 }
 
@@ -106,10 +121,12 @@ export mutation resolve(
   id: Text,
   seen: Seen<Int>,
   text: MessageText,
+  for_team: Text? = none,
 ) {
   claim if succeeds { added(old db, db, old tx, id, seen) == :resolved }
+  claim if succeeds and for_team is not none { acted_for(db, id) == for_team }
 
-  moved = make(edit db, edit tx, user, id, seen, :resolve)
+  moved = make(edit db, edit tx, user, id, seen, :resolve, for_team: for_team)
   conversation.add(edit db, edit tx, id, :resolution, :team(moved.holder), text)
 }
 
@@ -136,7 +153,15 @@ export mutation cancel(user: User, edit db: State, edit tx: Tx, id: Text, seen: 
 }
 
 // Checks a move and saves it. Returns the request's new custody.
-fn make(edit db: State, edit tx: Tx, user: User, id: Str, seen: Seen<Int>, move: Move) -> Custody {
+fn make(
+  edit db: State,
+  edit tx: Tx,
+  user: User,
+  id: Str,
+  seen: Seen<Int>,
+  move: Move,
+  for_team: Text? = none,
+) -> Custody {
   claim if fails { identical(db, old db) }
   claim if succeeds {
     current(old db, old tx, id) is some(was)
@@ -156,7 +181,14 @@ fn make(edit db: State, edit tx: Tx, user: User, id: Str, seen: Seen<Int>, move:
   claim if (old db).requests.row(id) is some(saved)
       and standing(saved, (old tx).now) returns was
       and was.custody.steps.size == seen.value
-      and is_fair(old db, user, was, move, (old tx).now) {
+      and is_fair(old db, user, was, move, (old tx).now)
+      and (if for_team is some(team) {
+        if move is :accept | :decline {
+          was.custody.stage == :offered(team)
+        } else {
+          was.custody.holder == team
+        }
+      }) {
     succeeds
   }
 
@@ -169,6 +201,10 @@ fn make(edit db: State, edit tx: Tx, user: User, id: Str, seen: Seen<Int>, move:
 
   // This comes before the other refusals, since "you're too late" explains more than they would.
   seen.check_unchanged(request.custody.steps.size, message: too_late(db, request.custody))
+  if for_team is some(team) and not request.custody.is_move_of(team, move) {
+    fail calls.invalid(too_late(db, request.custody))
+  }
+
   if access.refusal(db, user, request, move) is some(why) { fail calls.forbidden(why) }
   if request.obstacle(move, tx.now) is some(why) { fail calls.invalid(why) }
 
@@ -236,7 +272,7 @@ fn explain(edit db: State, id: Str, moved: Custody, text: ReasonText) {
   db.reasons.insert((id, moved.steps.size - 1), Private(id, Reason { text }))
 }
 
-fn too_late(db: State, held: Custody) -> Text {
+pub fn too_late(db: State, held: Custody) -> Text {
   step = held.steps.last() else return "Your screen was out of date, so nothing was changed."
   "Nothing was changed, because {notices.describe(db, step)} first."
 }

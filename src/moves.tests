@@ -167,6 +167,29 @@ test "a late answer to a withdrawn offer isn't taken for an answer to the next" 
   })
 }
 
+test "a move that names one team isn't made for another, even by an agent of both" {
+  in_office(here => {
+    (id, fay, other) = (here.ask(), here.facilities.agent, here.computing.id)
+    for desk in [here.payroll, here.computing] {
+      here.admin.send(Server.teams.add_agent(desk.id, here.facilities.agent_id))
+    }
+
+    expect fay.send(Server.moves.offer(id, here.seen(id), here.payroll.id, "Yours", other)) fails _
+    here.offer(id, here.facilities, here.payroll)
+    for move in [
+      Server.moves.decline(id, here.seen(id), "No", other),
+      Server.moves.decline(id, here.seen(id), "No", here.facilities.id),
+      Server.moves.resolve(id, here.seen(id), "Done", here.payroll.id),
+    ] {
+      expect fay.send(move) fails e
+        and e.message
+          == "Nothing was changed, because Facilities offered this request to Payroll first."
+    }
+
+    expect here.shown(id).revision == 1
+  })
+}
+
 test "when an offer is withdrawn just as it's accepted, exactly one of the two succeeds" {
   in_office(here => {
     simulate(only: [], () => {

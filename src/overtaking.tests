@@ -1,6 +1,6 @@
 // What a dialog or a confirmation does when the request has moved on since it opened.
 import test_tabs { BrowserTab, css }
-import server/scenarios { wait }
+import server/scenarios { day, move_clock, wait }
 import ./custody { Attempt, Model, Team }
 import ./moves { carry_out, desk_of, name_of, possible }
 import ./office { Office, in_office }
@@ -50,13 +50,37 @@ test "a dialog that a teammate has overtaken says how, keeps its typing, and the
     tab.click("Resolve")
     tab.type("What was done?", "It's fixed.")
     here.offer(id, here.facilities, here.payroll)
-    wait(2s)
+    wait(each(0s, 2s))
     tab.click("Mark as resolved")
     expect tab.texts(css("dialog .form-error")) == [offered_to_payroll]
     expect here.shown(id).status is :offered and tab.value("What was done?") == "It's fixed."
     tab.click("Mark as resolved")
     expect here.shown(id).status is :resolved
     expect here.ann.send(Server.requests.one(id)).posts.last()?.text == "It's fixed."
+  })
+}
+
+test "a press that's overtaken on its way is told so once, unless there's more to tell" {
+  in_office(here => {
+    id = here.ask()
+    tab = here.facilities.agent.open_tab("/requests/{id}")
+    tab.click("Resolve")
+    tab.type("What was done?", "It's fixed.")
+    tab.set_network(:late_request(5s))
+    tab.click("Mark as resolved")
+    here.offer(id, here.facilities, here.payroll)
+    wait(20s)
+    tab.set_network(:ok)
+    expect tab.texts(css("dialog .form-error")) == [offered_to_payroll]
+    if each(false, true) {
+      here.decline(id, here.payroll)
+      tab.click("Mark as resolved")
+      expect tab.texts(css("dialog .form-error"))
+        == ["Nothing was changed, because Payroll declined this request first."]
+    }
+
+    tab.click("Mark as resolved")
+    expect here.shown(id).status is :resolved
   })
 }
 
@@ -87,12 +111,27 @@ test "a confirmation that has been overtaken says how, and the next one goes thr
     tab = here.ann.open_tab("/requests/{id}")
     tab.click(button)
     here.offer(id, here.facilities, here.payroll)
-    wait(2s)
+    wait(each(0s, 2s))
     tab.click(answer)
-    expect tab.is_visible(offered_to_payroll) and here.shown(id).status is :offered
+    expect tab.has_text(css("[role=alert]"), offered_to_payroll)
+    expect here.shown(id).status is :offered
     tab.click(button)
     tab.click(answer)
     expect here.shown(id).status is :canceled | :with_referee
+  })
+}
+
+test "a button that has been overtaken says how too" {
+  in_office(here => {
+    id = here.ask()
+    here.offer(id, here.facilities, here.computing)
+    tab = here.facilities.agent.open_tab("/requests/{id}")
+    here.facilities.agent.send(Server.moves.withdraw(id, here.seen(id)))
+    here.offer(id, here.facilities, here.payroll)
+    wait(2s)
+    tab.click("Withdraw offer")
+    expect tab.has_text(css("[role=alert]"), offered_to_payroll)
+    expect here.shown(id).status is :offered
   })
 }
 
@@ -153,7 +192,9 @@ test "after any two moves, a dialog says what happened, and only acts for the te
       allowed = possible(model)
       if allowed.is_empty() { return }
       attempt = allowed[each(0..allowed.size)]
-      carry_out(here, id, model, attempt)
+
+      // A wait would have the open tab ask for news every two seconds.
+      if attempt is :let_expire { move_clock(day * 4) } else { carry_out(here, id, model, attempt) }
       model.apply(attempt)
       if not is_pressed { continue }
 

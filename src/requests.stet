@@ -5,6 +5,7 @@ import ./allowance
 import ./conversation { Post }
 import ./custody { Custody, Move }
 import ./directory
+import ./moves
 import ./notices
 import ./office_hours
 import ./state { database, MessageText, Owed, Request, State, Title }
@@ -24,8 +25,12 @@ pub type Action =
   | call_referee
   | cancel
 
+// `too_late` is what to tell someone whom the latest step has overtaken.
 pub data Details {
   summary: Summary,
+  holder_id: Text,
+  offered_to_id: Text?,
+  too_late: Text,
   posts: List<Post>,
   hides_later_posts: Bool,
   referrals: List<Referral>,
@@ -88,6 +93,9 @@ export query one(user: User, db: State, now: Now, id: Text, before: Text? = none
   request = access.request(db, user, id).as_of(now)
   Details {
     summary: summarize(db, user, now, id, request, office_hours.zone_named(db.zone)),
+    holder_id: request.custody.holder,
+    offered_to_id: if request.custody.stage is :offered(team) { team } else { none },
+    too_late: moves.too_late(db, request.custody),
     posts: conversation.posts(db, user, id, before),
     hides_later_posts: not access.reads_everything(db, user, request),
     referrals: trail.referrals(db, user, id, request.custody),

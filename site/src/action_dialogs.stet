@@ -1,43 +1,80 @@
 // The moves that need a few words, or a choice of team.
-import calls { Seen }
+import calls { CallError, Seen }
 import ../../src/directory { Choice, Turn }
 import ../../src/moves
 import ../../src/requests { Action, Details }
 import ./layout { DialogButtons, FormDialog, LongField }
 import ./team_picker { TeamPicker }
 
-// The decision starts when a dialog opens. A change from before then is often what brought the
-// button, and shouldn't stop someone who has just filled in the form.
+// The team that a dialog names and acts for.
+data Actor { id: Text, name: Text }
+
+// A dialog goes by the request as it was when it opened, until it has said what happened since. A
+// change from before then is often what brought the button, and shouldn't stop anyone.
+helper deciding(details: Details) {
+  var revision = details.summary.revision
+  var last_told = ""
+
+  // allow(unchecked-edit): No refresh changes this until the person has been told what it brought.
+  pub live seen = Seen.of(@revision)
+
+  // A refusal can come before the page has the step that it tells of.
+  task catch_up {
+    run while @last_told == details.too_late and @revision != details.summary.revision
+
+    (@revision, @last_told) = (details.summary.revision, "")
+  }
+
+  // Returns the refusal, to be shown.
+  pub fn told(refusal: CallError) -> CallError {
+    @last_told = refusal.message
+    refusal
+  }
+}
+
 pub view ActionDialog(choice: Action, details: Details, on.close) {
   live id = details.summary.id
-  live decision = calls.deciding_on(details.summary.revision)
+  live decision = deciding(details)
+
+  // A var keeps its first value, so these don't follow the request to another team.
+  var holder = Actor { id: details.holder_id, name: details.summary.holder }
+  var offered_to = offered_team(details)
 
   match choice {
-    :offer => <OfferDialog details={details} seen={@decision.seen} on.close={on.close()}/>
-    :assign => <AssignDialog details={details} seen={@decision.seen} on.close={on.close()}/>
-    :decline => <DeclineDialog id={@id} seen={@decision.seen} on.close={on.close()}/>
-    :resolve => <ResolveDialog id={@id} seen={@decision.seen} on.close={on.close()}/>
-    :reopen => <ReopenDialog id={@id} seen={@decision.seen} on.close={on.close()}/>
+    :offer => <OfferDialog id={@id} actor={@holder} decision={@decision} on.close={on.close()}/>
+    :assign => <AssignDialog id={@id} decision={@decision} on.close={on.close()}/>
+    :decline => if @offered_to is some(actor) {
+      <DeclineDialog id={@id} actor={actor} decision={@decision} on.close={on.close()}/>
+    }
+    :resolve => <ResolveDialog id={@id} actor={@holder} decision={@decision} on.close={on.close()}/>
+    :reopen => <ReopenDialog id={@id} decision={@decision} on.close={on.close()}/>
     :accept | :withdraw | :call_referee | :cancel => {}
   }
 }
 
-view OfferDialog(details: Details, seen: Seen<Int>, on.close) {
+fn offered_team(details: Details) -> Actor? {
+  Actor { id: try details.offered_to_id, name: try details.summary.offered_to }
+}
+
+view OfferDialog(id: Str, actor: Actor, decision: deciding, on.close) {
   var picked_id = ""
-  live choices = Server.directory.teams_for(details.summary.id)
-  live others = (@choices else []).filter(team => team.turn is not :holds).map(as_offer)
-  live repeated = @others.first_where(team => team.id == @picked_id and team.turn is not :untried)
+  live choices = Server.directory.teams_for(id)
+  live others = (@choices else []).filter(team => team.id != actor.id).map(as_offer)
+  live repeated =
+    @others.first_where(team => team.id == @picked_id and team.turn is not :untried | :holds)
 
   <FormDialog label="Offer this request" on.close={on.close()}>
     <form
       on.submit={
-        await Server.moves.offer(details.summary.id, seen, form)
+        await Server.moves.offer(id, decision.seen, form, for_team: actor.id) catch e {
+          fail decision.told(e)
+        }
         on.close()
       }
     >
       <hgroup>
-        <h2>"Offer this request"</h2>
-        <p>"It stays with {details.summary.holder} until they accept."</p>
+        <h2>"Offer on behalf of {actor.name}"</h2>
+        <p>"It stays with {actor.name} until they accept."</p>
       </hgroup>
       <TeamPicker legend="Whose job is it?" choices={@others} on.pick={@picked_id = value}>
         view note(team) { <TurnBadge turn={team.turn}/> }
@@ -61,13 +98,13 @@ fn as_offer(team: Choice) -> Choice {
   Choice { ..team, is_available: team.is_available or team.turn is not :untried }
 }
 
-view AssignDialog(details: Details, seen: Seen<Int>, on.close) {
-  live choices = Server.directory.teams_for(details.summary.id)
+view AssignDialog(id: Str, decision: deciding, on.close) {
+  live choices = Server.directory.teams_for(id)
 
   <FormDialog label="Settle this request" on.close={on.close()}>
     <form
       on.submit={
-        await Server.moves.assign(details.summary.id, seen, form)
+        await Server.moves.assign(id, decision.seen, form) catch e { fail decision.told(e) }
         on.close()
       }
     >
@@ -84,16 +121,18 @@ view AssignDialog(details: Details, seen: Seen<Int>, on.close) {
   </FormDialog>
 }
 
-view DeclineDialog(id: Str, seen: Seen<Int>, on.close) {
+view DeclineDialog(id: Str, actor: Actor, decision: deciding, on.close) {
   <FormDialog label="Decline this offer" on.close={on.close()}>
     <form
       on.submit={
-        await Server.moves.decline(id, seen, form)
+        await Server.moves.decline(id, decision.seen, form, for_team: actor.id) catch e {
+          fail decision.told(e)
+        }
         on.close()
       }
     >
       <hgroup>
-        <h2>"Decline this offer"</h2>
+        <h2>"Decline for {actor.name}"</h2>
         <p>"If it's offered to your team again, it goes to a referee."</p>
       </hgroup>
       <ReasonField/>
@@ -102,26 +141,30 @@ view DeclineDialog(id: Str, seen: Seen<Int>, on.close) {
   </FormDialog>
 }
 
-view ResolveDialog(id: Str, seen: Seen<Int>, on.close) {
+view ResolveDialog(id: Str, actor: Actor, decision: deciding, on.close) {
   <FormDialog label="Resolve this request" on.close={on.close()}>
     <form
       on.submit={
-        await Server.moves.resolve(id, seen, form)
+        await Server.moves.resolve(id, decision.seen, form, for_team: actor.id) catch e {
+          fail decision.told(e)
+        }
         on.close()
       }
     >
-      <hgroup><h2>"Resolve this request"</h2><p>"The asker will read what you write."</p></hgroup>
+      <hgroup>
+        <h2>"Resolve for {actor.name}"</h2><p>"The asker will read what you write."</p>
+      </hgroup>
       <LongField label="What was done?" name="text" autofocus/>
       <DialogButtons label="Mark as resolved" on.cancel={on.close()}/>
     </form>
   </FormDialog>
 }
 
-view ReopenDialog(id: Str, seen: Seen<Int>, on.close) {
+view ReopenDialog(id: Str, decision: deciding, on.close) {
   <FormDialog label="Reopen this request" on.close={on.close()}>
     <form
       on.submit={
-        await Server.moves.reopen(id, seen, form)
+        await Server.moves.reopen(id, decision.seen, form) catch e { fail decision.told(e) }
         on.close()
       }
     >

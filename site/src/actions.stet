@@ -1,5 +1,5 @@
 // The buttons that move a request. The server says which ones this person gets.
-import calls
+import calls { CallError }
 import icons { Icon }
 import widgets/dialog
 import ../../src/moves
@@ -23,9 +23,19 @@ pub view Actions(details: Details) {
     }
   }
 
+  // The decision's own words only say that something has changed. A refusal that has a status is
+  // the server's, which says what.
+  fn press(wanted: Action) {
+    await begin(wanted) catch e {
+      if e.code != "changed_elsewhere" or e.status is not none { fail e }
+      latest = await Server.requests.one(@id)  // A handler keeps the details that it began with.
+      fail CallError { ..e, message: latest.too_late }
+    }
+  }
+
   <div class="row actions">
     for choice in details.actions key choice {
-      <button class.primary={choice is :accept | :assign | :resolve} on.click={await begin(choice)}>
+      <button class.primary={choice is :accept | :assign | :resolve} on.click={await press(choice)}>
         <ActionLabel choice={choice}/>
       </button>
     }

@@ -2,6 +2,7 @@
 // import that file here.
 import calls { CallError }
 import site
+import ../../src/moves
 import ./layout { Entrance, Lobby }
 import ./account_screen
 import ./desk_screen
@@ -13,6 +14,11 @@ import ./request_screen
 import ./reset_screens
 import ./sign_in { SignInForm }
 import ./teams_screen
+
+// These moves are only ever made for a team that's named, which the server then holds them to.
+claim before Server.moves.offer(for_team: team) { team is not none }
+claim before Server.moves.decline(for_team: team) { team is not none }
+claim before Server.moves.resolve(for_team: team) { team is not none }
 
 // The page's settings, which an ordinary app leaves as they are.
 const config = site.Config {}
