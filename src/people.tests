@@ -8,10 +8,22 @@ import ./roles { Role }
 
 // Returns someone whom the admin has invited, and their account's id.
 pub fn invited(name: Str, role: Role = :member) -> (TestClient, Text) {
+  invitee = only_invited(name, role)
+  (invitee.accept(), invitee.id)
+}
+
+// Someone who has been mailed an invitation, and hasn't accepted it.
+pub data Invitee { id: Text, name: Text, code: Text }
+
+pub fn only_invited(name: Str, role: Role = :member) -> Invitee {
   (admin, since) = (signed_in("admin"), checkpoint())
   admin.send(Server.people.invite(name, "{name}@example.com", role))
-  anonymous().send(Server.reset.set_password(mailed_code(name, since), "a-password"))
-  (signed_in(name), id_of(admin, name))
+  Invitee { id: id_of(admin, name), name, code: mailed_code(name, since) }
+}
+
+pub fn Invitee.accept(self) -> TestClient {
+  anonymous().send(Server.reset.set_password(@code, "a-password"))
+  signed_in(@name)
 }
 
 pub fn id_of(admin: TestClient, name: Str) -> Text {

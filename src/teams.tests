@@ -1,9 +1,11 @@
-import test_tabs { css }
-import server/scenarios
+import test_tabs { css, role }
+import server/scenarios { becomes_true }
 import ./account { signed_in }
 import ./main { play }
+import ./moves
 import ./office { in_office }
-import ./people { invited }
+import ./people { invited, only_invited }
+import ./requests
 
 test "the admin of a new help desk is led to set up its teams" with scenarios, test_tabs {
   play(() => {
@@ -75,5 +77,62 @@ test "a team that loses its last agent keeps its requests, and the admin is warn
     expect here.shown(passed).status is :with_referee
     expect here.assign(passed, here.facilities) fails e
       and e.message == "Facilities has no agent who could take this request."
+  })
+}
+
+test "a team whose only agent hasn't accepted their invitation is given no request"
+    with scenarios, test_tabs {
+  in_office(here => {
+    (id, lee) = (here.ask(), only_invited("lee"))
+    legal = here.admin.send(Server.teams.add(TeamDetails { name: "Legal", remit: "" }))
+    here.admin.send(Server.teams.add_agent(legal, lee.id))
+    refusal = "Legal has no agent who could take this request."
+    expect here.ann.send(Server.requests.send(legal, "Contract", "Is it valid?", false)) fails e
+      and e.message == refusal
+    expect here.facilities.agent.send(Server.moves.offer(id, here.seen(id), legal, "Yours")) fails e
+      and e.message == refusal
+    here.dispute(id)
+    assigning = Server.moves.assign(id, here.seen(id), legal, "Yours")
+    expect here.rita.send(assigning) fails e and e.message == refusal
+
+    (teams_tab, new_tab) = (here.admin.open_tab("/teams"), here.ann.open_tab("/new"))
+    referee_tab = here.rita.open_tab("/requests/{id}")
+    referee_tab.click("Pick a team")
+    expect teams_tab.texts(css(".team .chip")) == ["fay", "pat", "cal", "lee invited"]
+    for tab in [new_tab, referee_tab] {
+      expect tab.is_disabled(role(:radio, "Legal")) and tab.is_visible("No agent available")
+    }
+
+    _ = lee.accept()
+    expect becomes_true(3s, () => teams_tab.texts(css(".team .chip")).last() == "lee")
+    for tab in [new_tab, referee_tab] {
+      expect becomes_true(3s, () => tab.is_enabled(role(:radio, "Legal")))
+    }
+
+    here.rita.send(assigning)
+    expect here.shown(id).holder == "Legal"
+  })
+}
+
+test "a team that's left with only an invited agent keeps what it has, and the admin is warned"
+    with scenarios, test_tabs {
+  in_office(here => {
+    (kept, passed) = (here.ask(), here.ask())
+    offered = here.ann.send(Server.requests.send(here.payroll.id, "Desk", "It wobbles.", false))
+    here.pass(passed, here.facilities, here.payroll)
+    here.offer(offered, here.payroll, here.facilities)
+    lee = only_invited("lee")
+    here.admin.send(Server.teams.add_agent(here.facilities.id, lee.id))
+    here.admin.send(Server.teams.remove_agent(here.facilities.id, here.facilities.agent_id))
+    expect here.shown(kept).holder == "Facilities"
+      and here.shown(offered).offered_to == "Facilities"
+    expect here.admin.open_tab("/teams").texts(css(".team .alert"))
+      == ["Add an agent. Nobody here can work on 1 open request."]
+
+    here.offer(passed, here.payroll, here.facilities)
+    expect here.shown(passed).status is :with_referee
+    lee.accept().send(Server.moves.accept(offered, here.seen(offered)))
+    expect here.shown(offered).holder == "Facilities"
+    expect here.admin.send(Server.teams.list()).all(team => team.stranded == 0)
   })
 }
