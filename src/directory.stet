@@ -1,6 +1,7 @@
 // The teams that a request can go to.
 import calls
 import server/backend { Now, User }
+import server/members { Members }
 import ./access
 import ./custody { Custody }
 import ./state { Request, State }
@@ -31,6 +32,17 @@ fn choices(db: State, asker_id: Str) -> List<Choice> {
     remit: team.remit,
     is_available: can_serve(db, id, asker_id),
   })
+}
+
+// Whether this is a team that has an agent, besides the asker, who can sign in.
+pub spec fn is_staffed(db: State, accounts: Members, team_id: Str, asker_id: Str) -> Bool {
+  db.teams.has(team_id) and any agent: Text {
+    db.agents.has((team_id, agent))
+      and agent != asker_id
+      and accounts.get(agent) is some(member)
+      and not member.invited
+      and not member.disabled
+  }
 }
 
 pub fn check_available(db: State, team_id: Str, asker_id: Str) {

@@ -10,7 +10,7 @@ import ./access
 import ./clocks
 import ./conversation
 import ./custody { Custody, Event, Move }
-import ./directory
+import ./directory { is_staffed }
 import ./notices
 import ./office_hours
 import ./roles { Role }
@@ -181,7 +181,7 @@ fn make(
   claim if (old db).requests.row(id) is some(saved)
       and standing(saved, (old tx).now) returns was
       and was.custody.steps.size == seen.value
-      and is_fair(old db, user, was, move, (old tx).now)
+      and is_fair(old db, old tx, user, was, move)
       and (if for_team is some(team) {
         if move is :accept | :decline {
           was.custody.stage == :offered(team)
@@ -192,9 +192,10 @@ fn make(
     succeeds
   }
 
-  // A request doesn't go to a team that's empty, or has only its asker.
+  // A request doesn't go to a team in which nobody but its asker can sign in.
   claim if succeeds and move is :offer(team) | :assign(team) and result.stage is not :with_referee {
-    (old db).requests.row(id) is some(was) and is_staffed(old db, team, was)
+    (old db).requests.row(id) is some(was)
+      and is_staffed(old db, (old tx).members, team, was.asker_id)
   }
 
   request = access.request(db, user, id).as_of(tx.now)
@@ -226,12 +227,12 @@ fn make(
 }
 
 // The moves that NOTES.md allows. This deliberately doesn't use access.stet or `Request.obstacle`.
-spec fn is_fair(db: State, user: User, request: Request, move: Move, now: Moment) -> Bool {
+spec fn is_fair(db: State, tx: Tx, user: User, request: Request, move: Move) -> Bool {
   (held, latest) = (request.custody, request.custody.steps.last()?.event)
   is_open = held.stage is not :resolved | :canceled
   if user.id == request.asker_id {
     may_call = request.owed?.due is some(due)
-      and due <= now
+      and due <= tx.now
       and held.stage is :working | :offered(_)
       and held.steps.all(step => step.event is not :assigned(_))
     return (move is :call_referee and may_call)
@@ -246,12 +247,12 @@ spec fn is_fair(db: State, user: User, request: Request, move: Move, now: Moment
     (:offer(team), :working) => holds_it
       and team != held.holder
       and held.steps.all(step => step.event is not :assigned(_))
-      and (is_staffed(db, team, request) or had_turn(held, team))
+      and (is_staffed(db, tx.members, team, request.asker_id) or had_turn(held, team))
     (:accept | :decline, :offered(team)) =>
       latest == :offered(team) and db.teams.has(team) and db.agents.has((team, user.id))
     (:assign(team), :with_referee) => user.role >= Role.referee.rank()
       and held.steps.any(step => step.event is :circled(_) | :called_referee)
-      and is_staffed(db, team, request)
+      and is_staffed(db, tx.members, team, request.asker_id)
     else => false
   }
 }
@@ -260,11 +261,6 @@ spec fn had_turn(held: Custody, team: Str) -> Bool {
   any step in held.steps {
     step.holder == team or step.event == :declined(team) or step.event == :expired(team)
   }
-}
-
-spec fn is_staffed(db: State, team: Str, request: Request) -> Bool {
-  db.teams.has(team)
-    and any agent: Text { db.agents.has((team, agent)) and agent != request.asker_id }
 }
 
 // Saves the private reason for the latest step.

@@ -50,7 +50,7 @@ export mutation send(
   is_urgent: Bool,
 ) -> Text {
   claim if succeeds {
-    any agent: Text { (old db).agents.has((team_id, agent)) and agent != user.id }
+    directory.is_staffed(old db, (old tx).members, team_id, user.id)
   }
 
   directory.check_available(db, team_id, user.id)
