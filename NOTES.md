@@ -21,6 +21,7 @@ None.
 15. A search finds each request on its list that has all of its words in the number, title, asker or team, whatever the messages say. A list with no search has all of its requests, and no excerpts.
 16. An excerpt is the true words of one of that request's messages, beside the name of whoever wrote it.
 17. A dialog never acts for any team but the one that it names.
+18. A request is only sent, put on offer or assigned to a team that has an agent, besides the asker, who can sign in. A circular offer goes to the referee either way.
 
 | Person | Sees | Does |
 |-|-|-|
@@ -31,7 +32,7 @@ None.
 
 ## Other rules
 - Anyone who can reach the app and confirm an email address may join. They get no team and no role. share/joining.stet can make it by invitation only.
-- Someone who has only been invited counts as an agent or a referee. So a request can be sent, or assigned for good, to a team in which nobody can sign in yet.
+- Someone who has only been invited can be made an agent or a referee, and is mailed as one. Until they accept, the Teams screen marks them "invited", and they don't count towards a team's being able to take a request or work on one.
 - A team can be renamed, but not deleted. No two teams share a name.
 - Someone can be an agent of several teams. Disabling their account takes them out of all of them.
 - On their own request, an agent or a referee is only the asker. So if an office has one referee and their own request reaches the referees, it waits, with its team, until that team resolves it or a second referee is named.
@@ -41,7 +42,7 @@ None.
 - The team that holds a request can resolve it at any time, which ends any offer or wait for the referee.
 - A reopened request goes back to the team that resolved it, with its trail. A canceled one can't be reopened.
 - If it was resolved while it waited for a referee, reopening puts it back before the referees, and mails them as well as its team. The trail gains only the reopening. One that an older build reopened stays free of the referees, even if it's resolved and reopened again, until it next circles or its asker calls them.
-- A request can only be sent, offered or assigned to a team that has an agent besides the asker. A circular offer goes to the referee either way.
+- A team that has no such agent as rule 18 needs is shown in the team pickers as "No agent available". It keeps what it holds or has been offered.
 - To retire a team, take out its agents. It keeps any requests that it holds, and the Teams screen warns of those.
 - Beyond the allowance, a request or a reply is refused with "You've reached today's limit of 200 requests and replies." Nothing is saved or mailed, and what was typed stays in the form.
 - A refused attempt uses none of the allowance, and a restart gives none back. Canceling, reopening, calling the referee and work on other people's requests are never counted or limited.

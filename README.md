@@ -15,7 +15,7 @@ A list's search looks in its requests' conversations too, and shows an excerpt o
 That needs Node 22.15 or later. Open http://127.0.0.1:8081 and sign in. Then:
 
 1. Under **People**, invite your colleagues, or let them join. Make one a referee. Until mail is set up, the server prints each invitation, code and notice.
-2. Under **Teams**, add each team and its agents, and set the office's time zone. It's UTC until you do.
+2. Under **Teams**, add each team and its agents, and set the office's time zone. It's UTC until you do. A team takes no requests while all its agents have only been invited.
 
 Nobody can handle their own request, so trying it takes at least two accounts. Admins are referees too, can put themselves in any team, and can demote or disable each other.
 
@@ -49,7 +49,7 @@ These are proved of today's mutations and job, but not of any that's added later
 - If an acceptance races the offer's expiry, it succeeds exactly when it's made before the deadline and the expiry hasn't been saved. The request ends up with the new team if so, and otherwise with the old.
 - The job that acts on deadlines changes no request's holder, and closes none.
 - The check that every move goes through (`moves.make`) never refuses an up-to-date move that NOTES.md allows.
-- A request is only sent, put on offer or assigned to a team that has an agent besides the asker. That agent may only have been invited.
+- A request is only sent, put on offer or assigned to a team that has an agent, besides the asker, whose account is neither disabled nor waiting for an invitation to be accepted. What the team pickers and the Teams screen show of that is only tested.
 - Offering, declining and assigning put nothing in the conversation, where the asker would read it.
 
 These are proved of what the server sends to a request's screen and to the lists (src/requests.stet, src/lists.stet, src/search.stet, src/access.stet). The claims go by src/visibility.stet, which says who may see what without using the code that they check.

@@ -213,10 +213,16 @@ fn make(
   moved = request.custody.after(move, user.id, tx.now, due)
 
   // A circular offer goes to the referee, so it doesn't matter if its team has no agents left.
-  if moved.stage is :offered(team_id) { directory.check_available(db, team_id, request.asker_id) }
-  if move is :accept | :assign(_) {
-    directory.check_available(db, moved.holder, request.asker_id)
+  if moved.stage is :offered(team_id) {
+    directory.check_available(db, tx.members, team_id, request.asker_id)
   }
+
+  if move is :assign(team_id) {
+    directory.check_available(db, tx.members, team_id, request.asker_id)
+  }
+
+  // Whoever accepts is an agent who has signed in, so their team only has to exist.
+  if move is :accept { _ = access.team(db, moved.holder) }
 
   clocks.catch_up(edit db, edit tx, id)
   owed = clocks.after_move(request.owed, move, moved.stage, due)

@@ -53,7 +53,7 @@ export mutation send(
     directory.is_staffed(old db, (old tx).members, team_id, user.id)
   }
 
-  directory.check_available(db, team_id, user.id)
+  directory.check_available(db, tx.members, team_id, user.id)
   allowance.spend(edit db, tx)
   id = tx.new_id()
   request = Request {

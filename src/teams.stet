@@ -1,30 +1,36 @@
 // The office's teams, which admins set up.
 import calls { Edit }
 import server/backend { Staff, Tx }
+import server/members { Members }
 import ./access
 import ./account
 import ./directory
 import ./shelves { Shelf }
-import ./state { Agent, Remit, State, Team, TeamName }
+import ./state { Agent, database, Remit, State, Team, TeamName }
 
 pub data TeamDetails { name: TeamName, remit: Remit }
-pub data NamedAgent { key id: Text, name: Text }
+pub data NamedAgent { key id: Text, name: Text, is_invited: Bool }
 
 // `stranded` counts the team's open requests that none of its agents can work on.
 pub data ManagedTeam { key id: Text, details: TeamDetails, agents: List<NamedAgent>, stranded: Int }
 
-export query list(_: Staff, db: State) -> List<ManagedTeam> {
+export query list(_: Staff) -> List<ManagedTeam> {
+  (db, accounts) = (database.state(), database.members())
   db.teams.all().to_list().map(((id, team)) => ManagedTeam {
     id,
     details: details_of(team),
-    agents: db.agents_of(id).map(it => NamedAgent { id: it, name: account.name_of(db, it) }),
-    stranded: count_stranded(db, id),
+    agents: db.agents_of(id).map(it => NamedAgent {
+      id: it,
+      name: account.name_of(db, it),
+      is_invited: accounts.get(it)?.invited == true,
+    }),
+    stranded: count_stranded(db, accounts, id),
   })
 }
 
-fn count_stranded(db: State, id: Str) -> Int {
+fn count_stranded(db: State, accounts: Members, id: Str) -> Int {
   held = db.requests.all_with_key(it => it.shelf, (Shelf.held.name, id)).values()
-  held.count(request => not directory.can_serve(db, id, request.asker_id))
+  held.count(request => not directory.can_serve(db, accounts, id, request.asker_id))
 }
 
 export mutation add(_: Staff, edit db: State, edit tx: Tx, details: TeamDetails) -> Text {

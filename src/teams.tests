@@ -98,13 +98,13 @@ test "a team whose only agent hasn't accepted their invitation is given no reque
     (teams_tab, new_tab) = (here.admin.open_tab("/teams"), here.ann.open_tab("/new"))
     referee_tab = here.rita.open_tab("/requests/{id}")
     referee_tab.click("Pick a team")
-    expect teams_tab.texts(css(".team .chip")) == ["fay", "pat", "cal", "lee invited"]
+    expect teams_tab.texts(css(".team .chip")) == ["fay ×", "pat ×", "cal ×", "lee invited ×"]
     for tab in [new_tab, referee_tab] {
       expect tab.is_disabled(role(:radio, "Legal")) and tab.is_visible("No agent available")
     }
 
     _ = lee.accept()
-    expect becomes_true(3s, () => teams_tab.texts(css(".team .chip")).last() == "lee")
+    expect becomes_true(3s, () => teams_tab.texts(css(".team .chip")).last() == "lee ×")
     for tab in [new_tab, referee_tab] {
       expect becomes_true(3s, () => tab.is_enabled(role(:radio, "Legal")))
     }

@@ -19,7 +19,9 @@ view TeamsScreen() at "/teams" in Shell {
 
   <title>"Teams"</title>
   <header>
-    <hgroup><h1>"Teams"</h1><p>"A team takes requests once it has an agent."</p></hgroup>
+    <hgroup>
+      <h1>"Teams"</h1><p>"A team takes requests once it has an agent who can sign in."</p>
+    </hgroup>
     <button class="primary" on.click={@is_adding = true}>
       <Icon name={icons.plus}/>"New team"
     </button>
@@ -98,7 +100,14 @@ view AgentPicker(team: ManagedTeam, everyone: [Person]) {
     options={@options[..min(@options.size, 50)]}
     on.search={@search = value}
     on.change={save(@chosen.map(it => it.value), value.map(it => it.value))}
-  />
+  >
+    view chip(option) {
+      {option.label}
+      if team.agents.any(agent => agent.id == option.value and agent.is_invited) {
+        " " <span class="badge warning">"invited"</span>
+      }
+    }
+  </MultiSelect>
 }
 
 view NewTeamDialog(on.close) {
