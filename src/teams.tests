@@ -45,7 +45,29 @@ test "an admin puts people in a team, and takes one out" with scenarios, test_ta
 
     expect admin.send(Server.teams.list())[0].agents.size == 2
     tab.click(css(".chip-remove[aria-label*=ann]"))
+    expect tab.has_text(css("dialog"), "Take ann out of Payroll?")
+    tab.click("Keep them")
+    expect tab.texts(css(".chip")) == ["ann ×", "bo ×"]
+    expect admin.send(Server.teams.list())[0].agents.size == 2
+    tab.click(css(".chip-remove[aria-label*=ann]"))
+    tab.click("Take them out")
     expect admin.send(Server.teams.list())[0].agents.map(it => it.name) == ["bo"]
+  })
+}
+
+test "a Backspace too many takes nobody out of a team" with scenarios, test_tabs {
+  in_office(here => {
+    tab = here.admin.open_tab("/teams")
+    tab.type("Agents of Facilities", "abcd")
+    for _ in 0..each(5, 8) { tab.press("backspace") }
+    expect here.admin.send(Server.teams.list())[0].agents.map(it => it.name) == ["fay"]
+    expect tab.has_text(css("dialog"), "Take fay out of Facilities?")
+
+    // Nor does typing on, without having looked up.
+    tab.press(each("escape", "enter", "space"))
+    expect tab.count(css("dialog")) == 0
+    tab.reload()
+    expect tab.texts(css(".chip")) == ["fay ×", "pat ×", "cal ×"]
   })
 }
 
@@ -123,10 +145,12 @@ test "a team that's left with only an invited agent keeps what it has, and the a
     here.offer(offered, here.payroll, here.facilities)
     lee = only_invited("lee")
     here.admin.send(Server.teams.add_agent(here.facilities.id, lee.id))
-    here.admin.send(Server.teams.remove_agent(here.facilities.id, here.facilities.agent_id))
+    tab = here.admin.open_tab("/teams")
+    tab.click(css(".chip-remove[aria-label*=fay]"))
+    tab.click("Take them out")
     expect here.shown(kept).holder == "Facilities"
       and here.shown(offered).offered_to == "Facilities"
-    expect here.admin.open_tab("/teams").texts(css(".team .alert"))
+    expect tab.texts(css(".team .alert"))
       == ["Add an agent. Nobody here can work on 1 open request."]
 
     here.offer(passed, here.payroll, here.facilities)
