@@ -2,7 +2,9 @@
 // import that file here.
 import calls { CallError }
 import site
+import widgets/dialog
 import ../../src/moves
+import ../../src/teams
 import ./layout { Entrance, Lobby }
 import ./account_screen
 import ./desk_screen
@@ -19,6 +21,9 @@ import ./teams_screen
 claim before Server.moves.offer(for_team: team) { team is not none }
 claim before Server.moves.decline(for_team: team) { team is not none }
 claim before Server.moves.resolve(for_team: team) { team is not none }
+
+// Nobody is taken out of a team until the admin has said yes.
+claim before Server.teams.remove_agent(_, _) { dialog.confirm returned true }
 
 // The page's settings, which an ordinary app leaves as they are.
 const config = site.Config {}
