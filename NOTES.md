@@ -22,6 +22,7 @@ None.
 16. An excerpt is the true words of one of that request's messages, beside the name of whoever wrote it.
 17. A dialog never acts for any team but the one that it names.
 18. A request is only sent, put on offer or assigned to a team that has an agent, besides the asker, who can sign in. A circular offer goes to the referee either way.
+19. Nobody is taken out of a team on the Teams screen until the admin has confirmed it.
 
 | Person | Sees | Does |
 |-|-|-|
@@ -43,6 +44,7 @@ None.
 - A reopened request goes back to the team that resolved it, with its trail. A canceled one can't be reopened.
 - If it was resolved while it waited for a referee, reopening puts it back before the referees, and mails them as well as its team. The trail gains only the reopening. One that an older build reopened stays free of the referees, even if it's resolved and reopened again, until it next circles or its asker calls them.
 - A team that has no such agent as rule 18 needs is shown in the team pickers as "No agent available". It keeps what it holds or has been offered.
+- Taking an agent out, by a key or by the ×, asks first, naming the agent and the team. Adding one asks nothing.
 - To retire a team, take out its agents. It keeps any requests that it holds, and the Teams screen warns of those.
 - Beyond the allowance, a request or a reply is refused with "You've reached today's limit of 200 requests and replies." Nothing is saved or mailed, and what was typed stays in the form.
 - A refused attempt uses none of the allowance, and a restart gives none back. Canceling, reopening, calling the referee and work on other people's requests are never counted or limited.

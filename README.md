@@ -65,6 +65,10 @@ These are proved of what the server sends to a request's screen and to the lists
 - A search's filter never drops a row that has all the words in its number, title, asker or team. Its look through a conversation misses no message, for someone who may read all of it.
 - An excerpt is an unbroken piece, of at most 120 characters, of one of that request's messages that the searcher may read. It comes with the current name of the account that wrote that message. A row only has one if its number, title, asker and team lack a word.
 
+This is proved of the page (site/src/app.stet).
+
+- It only asks the server to take an agent out of a team after a confirmation has been answered with yes. That the question names that agent and team is only tested. Disabling an account, or withdrawing an invitation, also takes someone out of their teams, and isn't covered.
+
 The compiler also checks these:
 
 - Saved messages and reasons are only opened by the store's rules and by `access.messages`, `access.find_message` and `access.reason`.

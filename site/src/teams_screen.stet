@@ -3,6 +3,7 @@ import editing { Draft }
 import icons { Icon }
 import text_search
 import widgets/combobox { MultiSelect, Option }
+import widgets/dialog
 import ../../src/people { Person }
 import ../../src/teams { ManagedTeam }
 import ../../src/time_zone
@@ -84,13 +85,11 @@ view AgentPicker(team: ManagedTeam, everyone: [Person]) {
     .filter(option => text_search.contains(option.label, @search))
 
   // This sends only the difference, so it can't undo what another admin has just done.
-  action save(shown: List<Text>, wanted: List<Text>) {
+  action save(shown: List<Option>, wanted: List<Option>) {
     queue if running
 
-    for id in wanted.filter(it => not shown.has(it)) { await Server.teams.add_agent(team.id, id) }
-    for id in shown.filter(it => not wanted.has(it)) {
-      await Server.teams.remove_agent(team.id, id)
-    }
+    for added in missing(wanted, shown) { await Server.teams.add_agent(team.id, added.value) }
+    for removed in missing(shown, wanted) { await take_out(team, removed) }
   }
 
   <MultiSelect
@@ -99,7 +98,7 @@ view AgentPicker(team: ManagedTeam, everyone: [Person]) {
     chosen={@chosen}
     options={@options[..min(@options.size, 50)]}
     on.search={@search = value}
-    on.change={save(@chosen.map(it => it.value), value.map(it => it.value))}
+    on.change={save(@chosen, value)}
   >
     view chip(option) {
       {option.label}
@@ -108,6 +107,22 @@ view AgentPicker(team: ManagedTeam, everyone: [Person]) {
       }
     }
   </MultiSelect>
+}
+
+fn missing(options: [Option], others: [Option]) -> List<Option> {
+  options.filter(option => not others.any(other => other.value == option.value))
+}
+
+fn take_out(team: ManagedTeam, agent: Option) {
+  if await dialog.confirm(
+    "Take {agent.label} out of {team.details.name}?",
+    detail: "They'll no longer be able to work on its requests.",
+    accept: "Take them out",
+    decline: "Keep them",
+    is_destructive: true,
+  ) {
+    await Server.teams.remove_agent(team.id, agent.value)
+  }
 }
 
 view NewTeamDialog(on.close) {
