@@ -1,13 +1,13 @@
-import test_tabs { css }
+import test_tabs { BoundingBox, BrowserTab, css }
 import server/backend { fake_user }
 import server/private_rows { Private }
 import server/scenarios { TestClient, becomes_true }
 import ./custody { played }
 import ./moves
-import ./office { in_office, new_desk, wait_until }
+import ./office { Desk, Office, in_office, wait_until, new_desk }
 import ./requests
 import ./state { Agent, Reason, Request, Team }
-import ./teams
+import ./teams { TeamDetails }
 
 with scenarios
 
@@ -136,5 +136,76 @@ test "whoever sees an offer sees its deadline, in the office's zone" with test_t
     here.decline(id, here.payroll)
     tab = here.payroll.agent.open_tab("/requests/{id}")
     expect tab.texts(css(".deadline")) == ["Deadline: Mon 1 Mar 2027, {due} {zone}"]
+  })
+}
+
+// ## The drawing, as Chromium lays it out
+
+// Fay is the agent of each of these teams.
+fn more_desks(here: Office, names: [Text]) -> List<Desk> {
+  names.map(name => {
+    id = here.admin.send(Server.teams.add(TeamDetails { name, remit: "" }))
+    here.admin.send(Server.teams.add_agent(id, here.facilities.agent_id))
+    Desk { ..here.facilities, id, name }
+  })
+}
+
+fn is_inside(inner: BoundingBox, outer: BoundingBox) -> Bool {
+  outer.x <= inner.x
+    and inner.x + inner.width <= outer.x + outer.width
+    and outer.y <= inner.y
+    and inner.y + inner.height <= outer.y + outer.height
+}
+
+fn expect_names_in_full(tab: BrowserTab, names: [Text]) {
+  expect tab.texts(css(".node .name")).join("").replace(" ", "") == names.join("").replace(" ", "")
+  for width in [1_280, 390] {
+    tab.resize(width, 800)
+    panel = tab.bounding_box(css(".trail-drawing"))
+    for line in tab.bounding_boxes(css(".node .name")) { expect is_inside(line, panel) }
+    expect not tab.overflows_horizontally(css("html"))
+  }
+}
+
+test "two long names that begin alike are both drawn in full" with test_tabs {
+  in_office(here => {
+    id = here.ask()
+    desks = more_desks(here, ["Gebäudemanagement-Nord", "Gebäudemanagement-Süd"])
+    here.pass(id, here.facilities, desks[0])
+    here.pass(id, desks[0], desks[1])
+    tab = here.ann.open_tab("/requests/{id}")
+    expect_names_in_full(tab, ["Facilities", "Gebäudemanagement-Nord", "Gebäudemanagement-Süd"])
+  })
+}
+
+test "among twelve teams, nothing covers an arrow's number" with test_tabs {
+  in_office(here => {
+    id = here.ask()
+    desks = [here.facilities, here.payroll, here.computing] + more_desks(here, [
+      "Legal", "Travel", "Security", "Library", "Catering", "Post", "Training", "Press", "Stores",
+    ])
+    var holder = copy here.facilities
+    for desk in desks[1..] {
+      if desk.name is "Travel" | "Library" | "Stores" {
+        here.pass(id, holder, desk)
+        holder = desk
+      } else {
+        here.offer(id, holder, desk)
+        here.decline(id, desk)
+      }
+    }
+
+    tab = here.ann.open_tab("/requests/{id}")
+    (numbers, shapes) = (
+      tab.bounding_boxes(css(".arrow circle")),
+      tab.bounding_boxes(css(".node circle, .node .name")),
+    )
+    expect numbers.size == 11
+    for i, number in numbers {
+      expect not shapes.any(it => it.overlaps(number))
+      expect not numbers[..i].any(it => it.overlaps(number))
+    }
+
+    expect_names_in_full(tab, desks.map(it => it.name))
   })
 }

@@ -51,3 +51,58 @@ test "each arrow points at its own team, and has its own path" (hops: List<(Team
     expect ahead.distance_to(drawn.nodes[arrow.link.to].center) < node_radius / 2.0
   }
 }
+
+// ## What's drawn over what
+// These go by an arrow's `path`, as a browser does, and by the sizes in style.css.
+
+const team_reach = 27.0  // with the holder's halo
+const number_reach = 11.0
+
+// Points along a path, a few pixels apart.
+fn points_on(path: Str) -> List<Point> {
+  numbers = path.words().list().filter_map(it => it.to_float())
+  start = Point { x: numbers[0], y: numbers[1] }
+  end = Point { x: numbers[numbers.size - 2], y: numbers[numbers.size - 1] }
+  shares = List.filled_by(101, i => F64(i) / 100.0)
+  if path.contains("L") { return shares.map(it => between(start, end, it)) }
+  if path.contains("Q") {
+    bend = Point { x: numbers[2], y: numbers[3] }
+    return shares.map(it => between(between(start, bend, it), between(bend, end, it), it))
+  }
+
+  half_chord = start.distance_to(end) / 2.0
+  (radius, turn) = (max(numbers[2], half_chord), if numbers[6] == 1.0 { 1.0 } else { -1.0 })
+  shortest = (half_chord / radius).asin()
+  half_sweep = if numbers[5] == 1.0 { half_turn - shortest } else { shortest }
+  center = between(start, end, 0.5)
+    .toward(start.angle_to(end) + turn * half_turn / 2.0, radius * half_sweep.cos())
+  shares.map(it => center.toward(center.angle_to(start) + turn * 2.0 * half_sweep * it, radius))
+}
+
+fn between(a: Point, b: Point, share: F64) -> Point {
+  Point { x: a.x + (b.x - a.x) * share, y: a.y + (b.y - a.y) * share }
+}
+
+fn gap(arrow: Arrow, center: Point) -> F64 {
+  points_on(arrow.path).map(it => it.distance_to(center)).min() else panic("it has points")
+}
+
+test "among twelve teams, a hand-over's arrow is clear of the team that declined" {
+  drawn = lay_out(trail_of([
+    ("Facilities", "Payroll", :declined),
+    ("Facilities", "Computing", :declined),
+    ("Facilities", "Legal", :declined),
+    ("Facilities", "Travel", :accepted),
+    ("Travel", "Security", :declined),
+    ("Travel", "Library", :accepted),
+    ("Library", "Catering", :declined),
+    ("Library", "Post", :declined),
+    ("Library", "Training", :declined),
+    ("Library", "Press", :declined),
+    ("Library", "Stores", :accepted),
+  ]))
+  (number, team) = each((2, "Payroll"), (6, "Security"), (8, "Catering"))
+  node = drawn.nodes.first_where(it => it.team == team) else panic("it's drawn")
+  expect gap(drawn.arrows[number - 1], node.center) > team_reach
+  expect drawn.arrows.all(it => it.label.distance_to(node.center) > team_reach + number_reach)
+}
