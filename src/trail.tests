@@ -209,3 +209,20 @@ test "among twelve teams, nothing covers an arrow's number" with test_tabs {
     expect_names_in_full(tab, desks.map(it => it.name))
   })
 }
+
+test "any name of 30 characters is drawn in full, wherever it stands" with test_tabs {
+  set_time_limit(2m)
+  in_office(here => {
+    filler = each("W", "i", "Щ", "語", "😀", "﷽", "e\u{301}", "w ", "WWWWWWW ", "Post-")
+    names = List.filled_by(each(2, 12), i => Text("{i} {filler.repeat(30)}".first_chars(30).trim()))
+    desks = more_desks(here, names)
+    id = here.ann.send(Server.requests.send(desks[0].id, "Help", "Please", false))
+    for i in 1..desks.size { here.pass(id, desks[i - 1], desks[i]) }
+
+    tab = here.ann.open_tab("/requests/{id}")
+    expect_names_in_full(tab, names)
+    numbers = tab.bounding_boxes(css(".arrow circle"))
+    lines = tab.bounding_boxes(css(".node .name"))
+    expect not lines.any(line => numbers.any(number => number.overlaps(line)))
+  })
+}

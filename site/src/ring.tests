@@ -106,3 +106,45 @@ test "among twelve teams, a hand-over's arrow is clear of the team that declined
   expect gap(drawn.arrows[number - 1], node.center) > team_reach
   expect drawn.arrows.all(it => it.label.distance_to(node.center) > team_reach + number_reach)
 }
+
+fn expect_clear(drawn: Ring) {
+  for arrow in drawn.arrows {
+    for i, node in drawn.nodes {
+      expect arrow.label.distance_to(node.center) > team_reach + number_reach
+      if i == arrow.link.from or i == arrow.link.to { continue }
+      expect gap(arrow, node.center) > team_reach + 1.5              // Half of the thickest line.
+      expect arrow.end.distance_to(node.center) > team_reach + 11.0  // Its head.
+    }
+  }
+}
+
+// Each team hands the request to the next, which gives them their places on the ring.
+fn round_of(count: Int) -> List<(Text, Text, Outcome)> {
+  List.filled_by(count - 1, i => (Text("{i}"), Text("{i + 1}"), Outcome.accepted))
+}
+
+const offer_outcomes = Outcome.all.filter(it => it is not :called | :assigned)
+
+test "with up to twelve teams, no arrow touches a third, and none covers a number" {
+  count = each(2..=12)
+  (from, to) = (Text("{each(0, count - 1)}"), Text("{each(0..count)}"))
+  var hops = round_of(count)
+  hops.extend([(copy to, copy to, :called), (copy from, copy to, :assigned)])
+  expect_clear(lay_out(trail_of(hops)))
+  if from == to { return }
+
+  // That's more arrows between two teams than any trail can have.
+  for outcome in offer_outcomes {
+    for hop in [(copy from, copy to, outcome), (copy to, copy from, outcome)] {
+      hops.push(hop)
+      expect_clear(lay_out(trail_of(hops)))
+    }
+  }
+}
+
+type Place = Int where 0 <= it < 12
+
+test "nor in any other trail of up to twelve teams" (hops: List<(Place, Place, Outcome)>) {
+  real = hops.filter(hop => hop.0 != hop.1 or hop.2 is :called | :assigned)
+  expect_clear(lay_out(trail_of(real.map(hop => (Text("{hop.0}"), Text("{hop.1}"), hop.2)))))
+}
