@@ -109,6 +109,10 @@ test "among twelve teams, a hand-over's arrow is clear of the team that declined
 
 fn expect_clear(drawn: Ring) {
   for arrow in drawn.arrows {
+    if arrow.link.outcome is not :called | :assigned {
+      expect gap(arrow, origin) > node_radius + number_reach
+    }
+
     for i, node in drawn.nodes {
       expect arrow.label.distance_to(node.center) > team_reach + number_reach
       if i == arrow.link.from or i == arrow.link.to { continue }

@@ -1,7 +1,7 @@
 // Draws the trail of referrals. The list under it says the same in words.
 import icons { Icon }
 import ../../src/trail { Referral }
-import ./ring { Arrow, Node, node_radius }
+import ./ring { Arrow, Node, label_radius, node_radius }
 
 pub view TrailDrawing(referrals: [Referral], holder: Str) {
   live drawn = ring.lay_out(referrals)
@@ -42,7 +42,7 @@ view ArrowShape(arrow: Arrow) {
       points="4,0 -9,-6 -9,6"
       transform="translate({arrow.end.text()}) rotate({arrow.heading})"
     />
-    <circle cx={arrow.label.x} cy={arrow.label.y} r="11"/>
+    <circle cx={arrow.label.x} cy={arrow.label.y} r={label_radius}/>
     <text x={arrow.label.x} y={arrow.label.y}>
       "{@numbers.first() else 0}"
       if @numbers.size > 1 { "+" }
