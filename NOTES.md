@@ -65,6 +65,7 @@ None.
 - A desk marks a request "Needs a reply" while its latest message is the asker's.
 - Email tells a team of new requests, offers and answers, the referees of each circle, and the asker of each reply, hand-over, circle and resolution. It has a number and a link, and never a title, a message or a reason.
 - The asker's reply is mailed to the team that holds the request, and also to the team that has the offer, or to the referees while it waits for them. Each person gets it once, and the asker never does.
+- The drawing breaks a team's name between words or after a hyphen, and inside a word only if that's too wide for a line. README.md gives its limits.
 - People can change their own name, and names needn't be unique. A trail shows people and teams by the names that they have now.
 - A request's screen shows the email address of the asker's account beside their name, to everyone who may open it. No other address is shown there.
 

@@ -6,6 +6,8 @@ Silence is timed. A team has 16 office hours, or 4 if the request is urgent, to 
 
 A list's search looks in its requests' conversations too, and shows an excerpt of the message that it found. It only looks in what the searcher may read.
 
+The drawing shows a name of up to 30 characters, which is the most that a team's can have, in full and inside its panel. With up to twelve teams on a trail, no arrow touches any team but its own two, and no team covers an arrow's number. A longer trail is drawn too, without that promise. The more teams there are, the smaller the drawing's text, and the list under it always says the same in words.
+
 [NOTES.md](NOTES.md) says who may see and do what.
 
 ## Starting it
@@ -110,7 +112,7 @@ Before it saves a change, the server checks that no two teams share a name.
 - That each list is in the right order, and is counted and paged rightly. That a row has its request's own number, title and asker.
 - That a screen is sent the right buttons, the right referrals, whether a referee's assignment is in force, and each page of the conversation whole and in order.
 - That a message or a reason is saved as it was typed, and is shown beside the right author or referral.
-- Everything on the page, including the drawing, the lists and the totals.
+- The rest of the page, including the drawing, the lists and the totals. The drawing's limits are tried on each size of ring up to twelve teams, on generated trails, and with the widest names in Chromium.
 - Who gets which email, that each expiry and missed deadline is mailed once, also after a restart, and that a mail has only a line of news and a link.
 
 test/largest_inputs.py, which needs Python 3.9, checks that the built server still answers after 10,000 of the longest replies, also for a team that has handed that request over, and to a search of those replies and the longest search of 5,000 requests. It also sends 1,000 requests from one account, 32 at a time, of which just 200 may be saved.
@@ -121,7 +123,7 @@ A list reads all of its requests to show one page, and the referees' totals read
 
 ## Reading the code
 
-Start at src/custody.stet, which says how a request moves. src/office_hours.stet works out deadlines, and src/clocks.stet acts on them. src/state.stet and src/rules.stet have the saved data and its rules, and src/access.stet says who may see and do what. src/search.stet says what a search finds, and src/excerpt.stet cuts its excerpts. src/visibility.stet, src/privacy.stet and src/race.stet are only for proofs. The other files in src/ export what the screens in site/src/ call. site/src/ring.stet lays out the drawing.
+Start at src/custody.stet, which says how a request moves. src/office_hours.stet works out deadlines, and src/clocks.stet acts on them. src/state.stet and src/rules.stet have the saved data and its rules, and src/access.stet says who may see and do what. src/search.stet says what a search finds, and src/excerpt.stet cuts its excerpts. src/visibility.stet, src/privacy.stet and src/race.stet are only for proofs. The other files in src/ export what the screens in site/src/ call. site/src/ring.stet lays out the drawing, and site/src/name_lines.stet breaks its names.
 
 The page uses Stet's look, data tables, dialogs, menus, tabs, toasts, multi-select, searchable select, avatars and icons. It leaves out these parts:
 

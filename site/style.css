@@ -74,7 +74,7 @@ small.deadline { display: flex; gap: 0.375rem; margin-top: 0.25rem; color: var(-
 :is(.arrow, .referral):is(.called, .assigned) { --line: var(--foreground) }
 :is(.arrow, .referral).in-circle { --line: var(--destructive) }
 
-.trail-drawing { width: 100%; height: auto; max-height: 24rem; overflow: visible; border-radius: var(--radius); background: var(--muted); direction: ltr }
+.trail-drawing { width: 100%; height: auto; max-height: 24rem; border-radius: var(--radius); background: var(--muted); direction: ltr }
 .trail-drawing text { dominant-baseline: central; fill: var(--foreground); font-size: 14px; font-weight: 600 }
 .arrow path { fill: none; stroke: var(--line); stroke-width: 2; stroke-dasharray: 6 5 }
 .arrow:is(.accepted, .assigned) path { stroke-width: 3; stroke-dasharray: none }

@@ -2,9 +2,11 @@
 // reached them, so a request that goes in a circle is drawn as one. The center is at (0, 0).
 // No arrow leaves the ring, so that none can run into a third team.
 import ../../src/trail { Outcome, Referral }
+import ./name_lines { lines_of, width_of }
 
 pub const node_radius = 22.0
 pub const label_radius = 11.0
+const line_height = 16.0
 const half_turn = 3.141592653589793
 const lane_width = 26.0      // between arrows that join the same two teams
 const clearance = 30.0       // between a team's center and the end of an arrow
@@ -13,14 +15,19 @@ const passing_room = 70.0    // between the ring and an arrow that cuts across i
 
 pub data Point { x: F64, y: F64 }
 
+// `x` and `y` are its top left corner.
+pub data Area { x: F64, y: F64, width: F64, height: F64 }
+
+pub data NameLine { text: Text, area: Area }
+
 // `angle` is where it stands on the ring, in radians.
-pub data Node { key team: Text, center: Point, angle: F64 }
+pub data Node { key team: Text, center: Point, angle: F64, name: List<NameLine> }
 
 // Referrals that repeat one another share an arrow, so it has several `numbers`.
 pub data Link { from: Size, to: Size, outcome: Outcome, numbers: List<Int>, is_in_circle: Bool }
 
 // `heading` is the way that the arrow points at its `end`, in degrees.
-pub data Arrow { link: Link, path: Text, end: Point, heading: F64, label: Point }
+pub data Arrow { link: Link, path: Text, middle: Point, end: Point, heading: F64, label: Point }
 
 pub data Ring { radius: F64, nodes: List<Node>, arrows: List<Arrow> = [] }
 
@@ -32,17 +39,34 @@ fn Point.distance_to(self, other: Point) -> F64 { (other.x - @x).hypot(other.y -
 fn Point.angle_to(self, other: Point) -> F64 { (other.y - @y).atan2(other.x - @x) }
 pub fn Point.text(self) -> Text { "{@x.to_fixed(1)} {@y.to_fixed(1)}" }
 
+fn Area.around(center: Point, reach: F64) -> Area {
+  Area { x: center.x - reach, y: center.y - reach, width: 2.0 * reach, height: 2.0 * reach }
+}
+
+// The smallest area that has both.
+fn Area.joined(self, other: Area) -> Area {
+  (x, y) = (min(@x, other.x), min(@y, other.y))
+  right = max(@x + @width, other.x + other.width)
+  bottom = max(@y + @height, other.y + other.height)
+  Area { x, y, width: right - x, height: bottom - y }
+}
+
 const origin = Point { x: 0.0, y: 0.0 }
 
 pub fn lay_out(referrals: [Referral]) -> Ring {
   teams = teams_in(referrals)
   links = links_in(referrals, teams)
-  radius = radius_for(teams.size, links)
+  radius = radius_for(teams, links)
   var drawn = Ring { radius, nodes: [] }
   for i, team in teams {
     // The first two teams stand on either side of the top.
     angle = half_turn * (F64(2 * i - 1) / F64(teams.size) - 0.5)
-    drawn.nodes.push(Node { team, center: origin.toward(angle, radius), angle })
+    drawn.nodes.push(Node {
+      team,
+      center: origin.toward(angle, radius),
+      angle,
+      name: place_name(team, angle, radius),
+    })
   }
 
   for link in links {
@@ -58,9 +82,10 @@ pub fn lay_out(referrals: [Referral]) -> Ring {
   drawn
 }
 
-// The ring grows with its teams, and with the lanes that have to fit inside it.
-fn radius_for(count: Int, links: [Link]) -> F64 {
-  var radius = max(115.0, 16.0 * F64(count))
+// The ring grows with its teams, with tall names, and with the lanes that have to fit inside it.
+fn radius_for(teams: [Text], links: [Link]) -> F64 {
+  (count, tallest) = (teams.size, teams.map(it => lines_of(it).size).max() else 0)
+  var radius = max(115.0, F64(count) * max(16.0, 5.5 * F64(tallest)))
   for link in links {
     if link.side(count) is none { continue }
     margin = if link.joins_neighbors(count) { 0.0 } else { passing_room }
@@ -70,15 +95,37 @@ fn radius_for(count: Int, links: [Link]) -> F64 {
   radius
 }
 
-// The highest and lowest y to show. The margins leave room for names, and for the bow of an arrow.
-pub fn Ring.vertical_extent(self) -> (F64, F64) {
-  var top = -44.0, bottom = 44.0  // A lone team leaves the referee at the edge.
-  for (y, margin) in @nodes.map(it => (it.center.y, 72.0)) + @arrows.map(it => (it.label.y, 44.0)) {
-    top = min(top, y - margin)
-    bottom = max(bottom, y + margin)
+// A name grows away from the ring, from a corner beside its team, so no arrow can reach it.
+fn place_name(name: Str, angle: F64, radius: F64) -> List<NameLine> {
+  lines = lines_of(name)
+  corner = origin.toward(angle, radius + node_radius + 10.0)
+  top = corner.y - line_height * F64(lines.size) * share_before(angle.sin())
+  List.filled_by(lines.size, i => {
+    width = width_of(lines[i])
+    x = corner.x - width * share_before(angle.cos())
+    NameLine {
+      text: lines[i],
+      area: Area { x, y: top + line_height * F64(i), width, height: line_height },
+    }
+  })
+}
+
+// How much of a name is left of its corner, or above it, if this is the way out of the ring.
+fn share_before(outward: F64) -> F64 {
+  if outward > 0.01 { 0.0 } else if outward < -0.01 { 1.0 } else { 0.5 }
+}
+
+// What to show. It has all that's drawn, and is never so narrow that a small trail looks huge.
+pub fn Ring.panel(self) -> Area {
+  var all = Area { x: -@radius, y: -node_radius, width: 2.0 * @radius, height: 2.0 * node_radius }
+  for arrow in @arrows { all = all.joined(Area.around(arrow.middle, label_radius)) }
+  for node in @nodes {
+    all = all.joined(Area.around(node.center, node_radius))
+    for line in node.name { all = all.joined(line.area) }
   }
 
-  (top, bottom)
+  (width, height) = (max(490.0, all.width + 24.0), all.height + 48.0)
+  Area { x: all.x - (width - all.width) / 2.0, y: all.y - 24.0, width, height }
 }
 
 fn teams_in(referrals: [Referral]) -> List<Text> {
@@ -110,7 +157,14 @@ fn Ring.spoke(self, link: Link) -> Arrow {
   angle = @nodes[link.to].angle
   (start, end) = (origin.toward(angle, node_radius), origin.toward(angle, @radius - clearance))
   label = @free_spot([0.45, 0.62, 0.32].map(share => origin.toward(angle, @radius * share)))
-  Arrow { link, path: "M {start.text()} L {end.text()}", end, heading: degrees(angle), label }
+  Arrow {
+    link,
+    path: "M {start.text()} L {end.text()}",
+    middle: label,
+    end,
+    heading: degrees(angle),
+    label,
+  }
 }
 
 // An arrow to the referee. It bends aside, to leave room for an assignment to the same team.
@@ -119,15 +173,18 @@ fn Ring.call(self, link: Link) -> Arrow {
   bend = origin.toward(angle, @radius / 2.0).toward(angle + half_turn / 2.0, 2.0 * lane_width)
   start = center.toward(center.angle_to(bend), clearance)
   end = origin.toward(origin.angle_to(bend), clearance)
+  middle = Point {
+    x: (start.x + end.x) / 4.0 + bend.x / 2.0,
+    y: (start.y + end.y) / 4.0 + bend.y / 2.0,
+  }
+
   Arrow {
     link,
     path: "M {start.text()} Q {bend.text()} {end.text()}",
+    middle,
     end,
     heading: degrees(bend.angle_to(end)),
-    label: Point {
-      x: (start.x + end.x) / 4.0 + bend.x / 2.0,
-      y: (start.y + end.y) / 4.0 + bend.y / 2.0,
-    },
+    label: middle,
   }
 }
 
@@ -150,11 +207,12 @@ fn Ring.arc(self, link: Link, links: [Link]) -> Arrow {
   Arrow {
     link,
     path: "M {start.text()} A {radius.to_fixed(1)} {radius.to_fixed(1)} 0 {flags} {end.text()}",
+    middle: center.toward(outward, radius),
     end,
     heading: degrees(outward + turn * (half_sweep + half_turn / 2.0)),
-    // Off center, so that the referee's arrow doesn't run through it.
+    // Past its middle, where the arrows from one team have fanned out.
     label: @free_spot(
-      [-0.3, 0.3, 0.0, -0.6, 0.6].map(
+      [0.3, -0.3, 0.0, 0.6, -0.6].map(
         share => center.toward(outward + turn * half_sweep * share, radius)
       )
     ),
@@ -177,12 +235,13 @@ fn Ring.bow(self, link: Link, distance: F64, links: [Link]) -> F64 {
   if bow.abs() < 1.0 { 1.0 } else { bow }  // No circle is quite straight.
 }
 
-// The first of these places for a number that no team or earlier number has taken, if there is one.
+// The first of these places for a number that's well clear of the earlier numbers, or else the
+// clearest. It's never one that a team would cover.
 fn Ring.free_spot(self, spots: [Point]) -> Point {
-  spots.first_where(spot => {
-    @arrows.all(it => it.label.distance_to(spot) > 2.0 * label_radius + 2.0)
-      and @nodes.all(it => it.center.distance_to(spot) > clearance + label_radius)
-  }) else spots[0]
+  open =
+    spots.filter(spot => @nodes.all(it => it.center.distance_to(spot) > clearance + label_radius))
+  open.min_by(spot => @arrows.sum(it => max(0.0, 3.0 * label_radius - it.label.distance_to(spot))))
+    else panic("an arrow's middle is clear of every team")
 }
 
 // In these, `count` is the number of teams.

@@ -26,7 +26,7 @@ test "a call points at the referee, clear of an assignment to the same team" {
   [call, assignment] = drawn.arrows else panic("each has an arrow")
   expect call.end.toward(call.heading * half_turn / 180.0, clearance).distance_to(origin) < 1.0
   expect call.label.distance_to(assignment.label) > 22.0  // Each label is that wide.
-  expect drawn.vertical_extent().0 < -node_radius
+  expect drawn.panel().y < -node_radius
 }
 
 test "offers that repeat one another share an arrow" {
@@ -107,8 +107,19 @@ test "among twelve teams, a hand-over's arrow is clear of the team that declined
   expect drawn.arrows.all(it => it.label.distance_to(node.center) > team_reach + number_reach)
 }
 
+fn touches(area: Area, point: Point, reach: F64) -> Bool {
+  area.x - reach <= point.x <= area.x + area.width + reach
+    and area.y - reach <= point.y <= area.y + area.height + reach
+}
+
 fn expect_clear(drawn: Ring) {
+  (panel, lines) = (drawn.panel(), drawn.nodes.flat_map(node => node.name.map(it => it.area)))
   for arrow in drawn.arrows {
+    for point in points_on(arrow.path) {
+      expect touches(panel, point, -number_reach)
+      expect not lines.any(line => touches(line, point, number_reach))
+    }
+
     if arrow.link.outcome is not :called | :assigned {
       expect gap(arrow, origin) > node_radius + number_reach
     }
@@ -151,4 +162,33 @@ type Place = Int where 0 <= it < 12
 test "nor in any other trail of up to twelve teams" (hops: List<(Place, Place, Outcome)>) {
   real = hops.filter(hop => hop.0 != hop.1 or hop.2 is :called | :assigned)
   expect_clear(lay_out(trail_of(real.map(hop => (Text("{hop.0}"), Text("{hop.1}"), hop.2)))))
+}
+
+test "however long the names, each is clear of the arrows and of every other" {
+  (count, filler) =
+    (each(2..=12), each("W", "i", "😀", "w ", "WWWW-", "😀😀😀😀 ", "WWWWWWWWWWWWW i "))
+  names = List.filled_by(count, i => Text("{i.hex(1)}{filler.repeat(30)}".first_chars(30)))
+  drawn = lay_out(
+    trail_of(
+      List.filled_by(count, i => (copy names[i], copy names[(i + 1) % count], Outcome.accepted))
+    )
+  )
+  expect_clear(drawn)
+  lines = drawn.nodes.flat_map(node => node.name.map(it => it.area))
+  for i, line in lines {
+    expect not drawn.nodes.any(node => touches(line, node.center, node_radius))
+    expect lines[..i].all(other => {
+      both = line.joined(other)
+      both.width > line.width + other.width or both.height > line.height + other.height - 0.01
+    })
+  }
+}
+
+test "a trail of far more teams is still drawn" {
+  var hops = round_of(100)
+  for to in 2..100 {
+    for outcome in [Outcome.withdrawn, Outcome.lapsed] { hops.push(("0", "{to}", outcome)) }
+  }
+
+  expect lay_out(trail_of(hops)).arrows.size == hops.size
 }

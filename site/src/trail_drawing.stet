@@ -7,12 +7,11 @@ pub view TrailDrawing(referrals: [Referral], holder: Str) {
   live drawn = ring.lay_out(referrals)
   live has_circled = referrals.any(referral => referral.outcome is :circled)
   live was_called = referrals.any(referral => referral.outcome is :called)
-  live half_width = @drawn.radius + 130.0  // This leaves room for the teams' names.
-  live extent = @drawn.vertical_extent()
+  live panel = @drawn.panel()
 
   <svg
     class="trail-drawing"
-    viewBox="{-@half_width} {@extent.0} {2.0 * @half_width} {@extent.1 - @extent.0}"
+    viewBox="{@panel.x} {@panel.y} {@panel.width} {@panel.height}"
     role="img"
     aria-label="The trail of referrals, with {holder} holding the request"
   >
@@ -51,46 +50,21 @@ view ArrowShape(arrow: Arrow) {
 }
 
 view TeamShape(node: Node, is_holder: Bool) {
-  live lines = wrapped(node.team)
-  live side = node.angle.cos()
-  live anchor = node.center.toward(node.angle, node_radius + 14.0)
-
-  // A name of several lines grows away from the ring.
-  live top = @anchor.y - line_height * F64(@lines.size - 1) * (1.0 - node.angle.sin()) / 2.0
-
   <g class="node" class.holds={is_holder}>
     <circle cx={node.center.x} cy={node.center.y} r={node_radius}/>
     <text class="initial" x={node.center.x} y={node.center.y}>
       {node.team.trim().first_chars(1)}
     </text>
-    for i, line in @lines key i {
+    for i, line in node.name key i {
       <text
         class="name"
-        x={@anchor.x}
-        y={@top + line_height * F64(i)}
-        text-anchor={if @side > 0.3 { "start" } else if @side < -0.3 { "end" } else { "middle" }}
+        x={line.area.x}
+        y={line.area.y + line.area.height / 2.0}
+        textLength={line.area.width}
+        lengthAdjust="spacingAndGlyphs"
       >
-        {line}
+        {line.text}
       </text>
     }
   </g>
-}
-
-const line_height = 16.0
-const line_length = 14
-
-// SVG doesn't wrap text, so this breaks a name between its words, and shortens any that's too long.
-fn wrapped(name: Str) -> List<Text> {
-  var lines = List<Text>()
-  for word in name.words() {
-    if lines.last() is some(last) and last.char_count() + word.char_count() < line_length {
-      lines[lines.size - 1].add(" {word}")
-    } else if word.char_count() > line_length {
-      lines.push("{word.first_chars(line_length - 1)}…")
-    } else {
-      lines.push(word)
-    }
-  }
-
-  lines
 }
