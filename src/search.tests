@@ -289,3 +289,25 @@ test "an excerpt is a short piece of the message, shown as it was typed" with te
     expect tab.count(css("tbody b")) == 0
   })
 }
+
+test "an excerpt of a letter takes one line, and the conversation keeps its blank lines"
+    with test_tabs {
+  in_office(here => {
+    letter = "Hello,\n\nThe VPN shows Error 809.\n\nThanks"
+    id = here.ann.send(Server.requests.send(here.facilities.id, vpn, letter, false))
+    here.reply(id, here.ann, "{"\n".repeat(100)}lonely{"\n".repeat(100)}")
+    tab = here.facilities.agent.open_tab("/desks/{here.facilities.id}")
+    tab.resize(1_280, 800)
+    for (search, shown) in [
+      ("809", "Hello, The VPN shows Error 809. Thanks"),
+      ("lonely", "lonely"),
+    ] {
+      tab.type(box, search)
+      expect becomes_true(5s, () => tab.texts(css(".excerpt q")) == [shown])
+      expect tab.bounding_box(css(".excerpt")).height < 30.0
+    }
+
+    tab.visit("/requests/{id}")
+    expect tab.bounding_boxes(css(".post p"))[0].height > 5.0 * 20.0
+  })
+}
