@@ -311,3 +311,33 @@ test "an excerpt of a letter takes one line, and the conversation keeps its blan
     expect tab.bounding_boxes(css(".post p"))[0].height > 5.0 * 20.0
   })
 }
+
+// A tab's `texts` would hide a run of spaces, so this measures it.
+test "in an excerpt, any run of line breaks and spaces takes the room of one space" with test_tabs {
+  in_office(here => {
+    blanks = [
+      "\n",
+      "\r",
+      "\r\n",
+      " ",
+      "\t",
+      " \n\t",
+      "\u{b}",
+      "\u{c}",
+      "\u{85}",
+      "\u{a0}",
+      "\u{2028}",
+      "\u{2029}",
+      "\u{3000}",
+    ]
+    for run in [Text(" ")] + blanks.map(it => it.repeat(8)) {
+      here.reply(here.ask(), here.ann, "{run}Out of{run}toner{run}")
+    }
+
+    tab = here.facilities.agent.open_tab("/desks/{here.facilities.id}")
+    tab.type(box, "toner")
+    expect becomes_true(5s, () => tab.count(css(".excerpt")) == 1 + blanks.size)
+    sizes = tab.bounding_boxes(css(".excerpt q")).map(it => (it.width, it.height))
+    expect sizes == List.filled(sizes.size, sizes[0])
+  })
+}
