@@ -74,7 +74,7 @@ None.
 - Only the messages that the searcher may read are searched, by rule 10. So a team doesn't find a request by what was written after its part last ended, even in its "Earlier" list.
 - Case and accents are ignored, and part of a word is enough. Only a search's first 500 bytes count, which is more than any title has. The names of messages' authors aren't searched, and nor are private reasons.
 - Finds are counted and paged together, in the order that the list has with no search.
-- If the number, title, asker and team lack some of the words, the row has an excerpt from the latest readable message that has any of those. That's its author's name, and up to 120 characters as they were typed.
+- If the number, title, asker and team lack some of the words, the row has an excerpt from the latest readable message that has any of those. That's its author's name, and up to 120 characters of the message. Each run of line breaks and spaces among those is shown as one space, though the conversation keeps them.
 - An excerpt is centered on the first of those words that its message has, or begins with that word if it's too long to fit. A "…" shows where the message goes on, and isn't one of the 120.
 
 ### Deadlines

@@ -65,7 +65,7 @@ These are proved of what the server sends to a request's screen and to the lists
 - The lists of cards miss no request. Those are an asker's open requests, the offers that a team has to answer, the requests that wait for a referee, and those that are assigned and overdue. **That the four lists with a search box miss none is only tested,** with a search or without. Those are "Held by us", "Earlier", "Closed" and "Settled".
 - A search only gives rows that have each of its words in the number, title, asker or team, or in a message that the searcher may read. So no hidden message finds a request. Splitting the search into words is only tested.
 - A search's filter never drops a row that has all the words in its number, title, asker or team. Its look through a conversation misses no message, for someone who may read all of it.
-- An excerpt is an unbroken piece, of at most 120 characters, of one of that request's messages that the searcher may read. It comes with the current name of the account that wrote that message. A row only has one if its number, title, asker and team lack a word.
+- An excerpt is an unbroken piece, of at most 120 characters, of one of that request's messages that the searcher may read. It comes with the current name of the account that wrote that message. A row only has one if its number, title, asker and team lack a word. That the page shows each run of line breaks and spaces as one space is only tested.
 
 This is proved of the page (site/src/app.stet).
 

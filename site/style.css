@@ -120,7 +120,7 @@ small.deadline { display: flex; gap: 0.375rem; margin-top: 0.25rem; color: var(-
 .searchable .row { --gap: 0.375rem }
 .excerpt { max-width: 36rem; margin: 0.375rem 0 0; padding-inline-start: 0.5rem; border-inline-start: 2px solid var(--border); font-size: 0.875rem; font-weight: 400 }
 .excerpt bdi { font-weight: 600 }
-.excerpt q { white-space: pre-wrap; quotes: none }
+.excerpt q { quotes: none }
 .excerpt .start-cut::before, .excerpt .end-cut::after { content: "…"; color: var(--muted-foreground) }
 table small { display: block; font-weight: 400 }
 .totals thead :is(th, button) { height: auto; padding-block: 0.125rem; white-space: normal; overflow-wrap: normal }

@@ -1,5 +1,6 @@
 // A shelf of requests as a table, which the server searches, sorts and pages.
 import calls
+import unicode
 import extra/data_table { Column, Query }
 import ../../src/excerpt { Excerpt }
 import ../../src/lists { Listed }
@@ -69,7 +70,21 @@ view ExcerptLine(excerpt: Excerpt) {
     <bdi>{excerpt.author}</bdi>
     ": "
     <q dir="auto" class.start-cut={excerpt.is_start_cut} class.end-cut={excerpt.is_end_cut}>
-      {excerpt.text}
+      {single_spaced(excerpt.text)}
     </q>
   </p>
 }
+
+// Makes each run of line breaks and spaces one space. CSS would leave some kinds as they are.
+fn single_spaced(text: Str) -> Text {
+  var spaced = "", is_in_run = false
+  for c in text.chars {
+    is_blank = unicode.trim("{c}").is_empty()
+    if not is_blank { spaced.push_char(c) } else if not is_in_run { spaced.push(' ') }
+    is_in_run = is_blank
+  }
+
+  spaced
+}
+
+expect single_spaced("\n\nHello,\r\n \u{a0}Zoë\n") == " Hello, Zoë "
