@@ -20,7 +20,7 @@ helper deciding(details: Details) {
 
   // A refusal can come before the page has the step that it tells of.
   task catch_up {
-    run while @last_told == details.too_late and @revision != details.summary.revision
+    run while @last_told == details.too_late
 
     (@revision, @last_told) = (details.summary.revision, "")
   }
