@@ -132,3 +132,22 @@ test "a resolved request leaves the desk, and the latest to be closed comes firs
     expect tab.texts(css("tbody time")) == ["10 minutes ago", "20 minutes ago", "30 minutes ago"]
   })
 }
+
+test "a desk's earlier requests can be sorted by their teams, either way" with test_tabs {
+  in_office(here => {
+    (badge, desk, lamp) = (here.ask("Broken badge"), here.ask("Desk"), here.ask("Lamp"))
+    here.pass(badge, here.facilities, here.payroll)
+    wait(1m)
+    here.pass(desk, here.facilities, here.computing)
+    wait(1m)
+    here.resolve(lamp, here.facilities)
+
+    tab = here.facilities.agent.open_tab("/desks/{here.facilities.id}")
+    tab.click("Earlier")
+    expect tab.texts(css(".row-link")) == ["Lamp", "Desk", "Broken badge"]
+    tab.click("Team")
+    expect tab.texts(css(".row-link")) == ["Desk", "Lamp", "Broken badge"]
+    tab.click("Team")
+    expect tab.texts(css(".row-link")) == ["Broken badge", "Lamp", "Desk"]
+  })
+}

@@ -1,8 +1,11 @@
-import server/scenarios { Checkpoint, checkpoint, wait }
+import calls { Seen }
+import server/scenarios { Checkpoint, checkpoint, set_peer, wait }
+import ./account { signed_in }
 import ./conversation
 import ./moves
 import ./office { in_office }
-import ./people
+import ./people { only_invited }
+import ./requests
 import ./teams
 
 with scenarios
@@ -17,7 +20,7 @@ pub fn mail_after(act: fn()) -> List<Text> {
 
 pub fn mail_since(since: Checkpoint) -> List<Text> {
   wait(10s)
-  ["admin", "ann", "cal", "fay", "pat", "rita"].flat_map(name => {
+  ["admin", "ann", "cal", "fay", "lee", "pat", "rita"].flat_map(name => {
     since.outgoing_calls("MAIL {name}@example.com").map(sent => "{name}: {news_in(sent.body)}")
   })
 }
@@ -141,5 +144,52 @@ test "the referees are told of a reopening only if it puts the request back befo
     here.assign(id, here.payroll)
     here.resolve(id, here.payroll)
     expect mail_after(() => here.reopen(id)) == ["pat: Request #1: this request was reopened"]
+  })
+}
+
+test "an agent who has only been invited is mailed, until the invitation is withdrawn" {
+  in_office(here => {
+    lee = only_invited("lee")
+    here.admin.send(Server.teams.add_agent(here.facilities.id, lee.id))
+    expect mail_after(() => { _ = here.ask() })
+      == ["fay", "lee"].map(it => "{it}: Request #1: new for Facilities")
+
+    here.admin.send(Server.people.withdraw(lee.id))
+    expect here.admin.send(Server.teams.list())[0].agents.map(it => it.name) == ["fay"]
+    expect mail_after(() => { _ = here.ask() }) == ["fay: Request #2: new for Facilities"]
+  })
+}
+
+test "a disabled asker is mailed nothing, and can reopen their request once they're enabled" {
+  in_office(here => {
+    id = here.ask()
+    here.admin.send(Server.people.set_disabled(here.ann_id, true))
+    fay = here.facilities.agent
+    expect mail_after(() => here.reply(id, fay)).is_empty()
+    expect mail_after(() => fay.send(Server.moves.resolve(id, Seen.of(0), "Done"))).is_empty()
+
+    here.admin.send(Server.people.set_disabled(here.ann_id, false))
+    ann = signed_in("ann")
+    expect mail_after(() => ann.send(Server.moves.reopen(id, Seen.of(1), "It isn't.")))
+      == ["fay: Request #1: this request was reopened"]
+    shown = ann.send(Server.requests.one(id))
+    expect shown.summary.holder == "Facilities" and shown.summary.status is :working
+    expect shown.posts.map(it => it.kind) == [:question, :reply, :resolution, :reopening]
+  })
+}
+
+test "a notice outlasts two days with no mail relay, but is given up after about three" {
+  set_time_limit(120s)
+  in_office(here => {
+    (outage, wanted): (Duration, List<Text>) =
+      each((48h, ["an answer from Facilities is overdue", "new for Facilities"]), (90h, []))
+    set_peer("smtp", :down)
+    since = checkpoint()
+    _ = here.ask(is_urgent: true)
+    wait(outage)
+    set_peer("smtp", :ok)
+    wait(20h)
+    expect mail_since(since).filter(it => it.starts_with("fay")).sorted()
+      == wanted.map(it => "fay: Urgent request #1: {it}")
   })
 }

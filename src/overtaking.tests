@@ -135,6 +135,66 @@ test "a button that has been overtaken says how too" {
   })
 }
 
+// This leaves the request as it was, but for two more steps on its trail.
+fn offer_again(here: Office, id: Str, after: Duration = 0s) {
+  here.facilities.agent.send(Server.moves.withdraw(id, here.seen(id)))
+  wait(after)
+  here.offer(id, here.facilities, here.payroll)
+}
+
+test "a dialog that's overtaken twice in the same way is refused twice, in the same words" {
+  in_office(here => {
+    (id, pause) = (here.ask(), each(0s, 3s))
+    here.offer(id, here.facilities, here.payroll)
+    tab = here.payroll.agent.open_tab("/requests/{id}")
+    tab.click("Decline")
+    tab.type("Private reason", "It isn't about pay.")
+    for _ in 0..2 {
+      offer_again(here, id)
+      wait(pause)
+      tab.click("Decline it")
+      expect tab.texts(css("dialog .form-error")) == [offered_to_payroll]
+      expect here.shown(id).offered_to == "Payroll"
+      expect tab.value("Private reason") == "It isn't about pay."
+    }
+
+    tab.click("Decline it")
+    expect tab.texts(css(".referral strong")).last() == "Payroll declined"
+    expect tab.texts(css(".arrow")) == ["1+", "3"]
+  })
+}
+
+test "Accept is refused once if its offer has been withdrawn and made again" {
+  in_office(here => {
+    id = here.ask()
+    here.offer(id, here.facilities, here.payroll)
+    tab = here.payroll.agent.open_tab("/requests/{id}")
+    offer_again(here, id, after: 3s)
+    wait(3s)
+    tab.click("Accept")
+    expect tab.has_text(css("[role=alert]"), offered_to_payroll)
+    expect here.shown(id).holder == "Facilities"
+    tab.click("Accept")
+    expect here.shown(id).holder == "Payroll"
+  })
+}
+
+test "an agent of both teams isn't overtaken by their own offer" {
+  in_office(here => {
+    here.admin.send(Server.teams.add_agent(here.payroll.id, here.facilities.agent_id))
+    id = here.ask()
+    tab = here.facilities.agent.open_tab("/requests/{id}")
+    tab.click("Offer to another team")
+    tab.click("Payroll")
+    tab.type("Private reason", "It's about pay.")
+    tab.click("Make the offer")
+    wait(each(0s, 3s))
+    expect tab.texts(css(".actions button")) == ["Accept", "Decline", "Resolve", "Withdraw offer"]
+    tab.click("Accept")
+    expect here.shown(id).holder == "Payroll" and not tab.screen().contains("Nothing was changed")
+  })
+}
+
 // ## Every dialog, overtaken in every way
 
 table Dialog | opener: Str             | field: Str {

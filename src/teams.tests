@@ -33,6 +33,30 @@ test "an admin adds a team and renames it, but no two share a name" with scenari
   })
 }
 
+test "a team that's renamed has its new name on old trails, and in searches"
+    with scenarios, test_tabs {
+  in_office(here => {
+    id = here.ask()
+    here.pass(id, here.facilities, here.payroll)
+    teams_tab = here.admin.open_tab("/teams")
+    teams_tab.click("Edit Payroll")
+    teams_tab.type("Name", "Salaries")
+    teams_tab.click("Save")
+
+    tab = here.ann.open_tab("/requests/{id}")
+    expect tab.is_visible("Salaries holds this request") and not tab.screen().contains("Payroll")
+    expect tab.texts(css(".referral strong"))
+      == ["Facilities offered it to Salaries", "Salaries accepted"]
+    expect tab.texts(css(".node .name")) == ["Facilities", "Salaries"]
+
+    earlier = here.facilities.agent.open_tab("/desks/{here.facilities.id}?show=handled")
+    earlier.type("Search requests and messages", "payroll")
+    expect becomes_true(2s, () => earlier.count(css(".row-link")) == 0)
+    earlier.type("Search requests and messages", "salaries")
+    expect becomes_true(2s, () => earlier.texts(css(".row-link")) == ["Broken badge"])
+  })
+}
+
 test "an admin puts people in a team, and takes one out" with scenarios, test_tabs {
   play(() => {
     (admin, _, _) = (signed_in("admin"), invited("ann"), invited("bo"))
