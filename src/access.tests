@@ -76,8 +76,8 @@ test "neither the asker nor a third team can tell what a private reason says" wi
       expect outsider.send(Server.lists.page(shelf, here.facilities.id, Query {})).total == 1
     }
 
-    pat.send(Server.moves.resolve(id, seen, "Done"))
-    here.ann.send(Server.moves.reopen(id, here.seen(id), "Again"))
+    here.resolve(id, here.payroll)
+    here.reopen(id)
 
     // Only this other request is overdue, since a call rightly shows the referee its reasons.
     ignored = here.ask(is_urgent: true)
@@ -154,7 +154,7 @@ test "only the referees and those involved can tell that a request has circled" 
 
     // In one world it's now disputed, and once it's resolved it's settled.
     for shelf in [Shelf.disputed, Shelf.settled] {
-      if shelf is :settled { fay.send(Server.moves.resolve(id, here.seen(id), "Done")) }
+      if shelf is :settled { here.resolve(id, here.facilities) }
       expect cal.send(Server.lists.all(shelf, "")) fails e and e.kind is :forbidden
       expect cal.send(Server.lists.page(shelf, "", Query {})) fails e and e.kind is :forbidden
       expect anonymous().send(Server.lists.all(shelf, "")) fails e and e.kind is :signed_out

@@ -2,7 +2,6 @@ import tasks
 import test_tabs
 import server/scenarios { TestClient, checkpoint, day, kill, move_clock, start, stored_rows, wait }
 import ./conversation
-import ./moves
 import ./office { Office, in_office }
 import ./requests
 
@@ -35,7 +34,7 @@ test "an account sends 200 requests and replies in a day, and no more" {
     start([])
     expect here.ask() fails e and e.message == refusal
 
-    here.ann.send(Server.moves.cancel(ids[1], here.seen(ids[1])))
+    here.cancel(ids[1])
     here.resolve(ids[2], here.facilities)
     here.reopen(ids[2])
     _ = use_up(here, here.rita, 2)
@@ -57,7 +56,7 @@ test "canceling, reopening and refused attempts use none of the allowance" {
     id = use_up(here, here.ann, 199)
     here.resolve(id, here.facilities)
     here.reopen(id)
-    here.ann.send(Server.moves.cancel(id, here.seen(id)))
+    here.cancel(id)
     expect here.ann.send(Server.conversation.reply(id, "Hello")) fails e
       and e.message.contains("has been closed")
     expect here.ann.send(Server.requests.send("nowhere", "Help", "Help", false)) fails e

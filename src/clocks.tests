@@ -209,7 +209,7 @@ test "a request is overdue from its deadline until its team replies" with test_t
     here.offer(id, here.facilities, here.payroll)
     here.reply(id, here.payroll.agent)
     wait_until(1, "12:00")
-    fay.send(Server.moves.withdraw(id, here.seen(id)))
+    here.withdraw(id, here.facilities)
     wait_until(1, "12:59:50")
     tabs = [
       here.ann.open_tab("/"),
@@ -260,7 +260,7 @@ test "a team that accepts gets a fresh clock, which the old team can't see" with
     (id, fay, pat) = (here.ask(is_urgent: true), here.facilities.agent, here.payroll.agent)
     here.offer(id, here.facilities, here.payroll)
     wait_until(1, "12:00")
-    pat.send(Server.moves.accept(id, here.seen(id)))
+    here.accept(id, here.payroll)
     wait_until(1, "13:00:05")
     expect here.due(id) == "Mon 1 Mar 2027, 16:00 UTC" and not here.shown(id).is_overdue
 
@@ -393,7 +393,7 @@ test "a call ends the offer and puts the request before the referees" {
     expect here.rita.send(Server.lists.all(:disputed, "")).map(it => it.summary.id) == [id]
     expect pat.send(Server.moves.accept(id, Seen.of(1))) fails e
       and e.message == "Nothing was changed, because the asker called the referee first."
-    expect pat.send(Server.moves.accept(id, here.seen(id))) fails e and e.kind is :forbidden
+    expect here.accept(id, here.payroll) fails e and e.kind is :forbidden
 
     for person in [here.ann, here.rita] { here.reply(id, person) }
     (anns, ritas) =

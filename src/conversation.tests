@@ -3,7 +3,6 @@ import extra/data_table { Query }
 import server/backend { fake_user }
 import server/scenarios { TestClient, becomes_true, move_clock }
 import ./custody { played }
-import ./moves
 import ./office { Office, in_office }
 import ./people { invited }
 import ./requests
@@ -49,7 +48,7 @@ test "only those who have a part to play can reply, and only while the request i
     expect here.ann.send(Server.requests.one(id)).posts.map(it => it.on_behalf_of else "asker")
       == ["asker", "Payroll", "Facilities", "Referee", "asker"]
 
-    here.ann.send(Server.moves.cancel(id, here.seen(id)))
+    here.cancel(id)
     expect here.ann.send(replying) fails e and e.message.contains("has been closed")
   })
 }
@@ -123,7 +122,7 @@ test "a team that has handed a request over reads nothing that's written later" 
     (id, fay, pat) = (send_one(here, here.facilities.id), here.facilities.agent, here.payroll.agent)
     here.offer(id, here.facilities, here.payroll)
     here.ann.send(Server.conversation.reply(id, "two"))
-    pat.send(Server.moves.accept(id, here.seen(id)))
+    here.accept(id, here.payroll)
     here.ann.send(Server.conversation.reply(id, "three"))
     expect read_by(fay, id) == ["one", "two", cut_off]
     expect fay.send(Server.requests.one(id)).summary.holder == "Payroll"
@@ -147,7 +146,7 @@ test "a team reads a request while it has the offer, and no further" with test_t
   in_office(here => {
     (id, fay, pat) = (send_one(here, here.payroll.id), here.facilities.agent, here.payroll.agent)
     here.offer(id, here.payroll, here.facilities)
-    pat.send(Server.moves.withdraw(id, here.seen(id)))
+    here.withdraw(id, here.payroll)
     expect read_by(fay, id) == ["one", cut_off]
     here.ann.send(Server.conversation.reply(id, "two"))
     expect read_by(fay, id) == ["one", cut_off]
@@ -195,7 +194,7 @@ test "what a team reads doesn't depend on the clock" with test_tabs {
     here.offer(id, here.facilities, here.payroll)
     here.ann.send(Server.conversation.reply(id, "two"))
     move_clock(0s - step_back)
-    here.payroll.agent.send(Server.moves.accept(id, here.seen(id)))
+    here.accept(id, here.payroll)
     move_clock(0s - step_back)
     here.ann.send(Server.conversation.reply(id, "three"))
     expect read_by(here.facilities.agent, id) == ["one", "two", cut_off]

@@ -1,7 +1,6 @@
 import test_tabs { css }
 import server/scenarios { becomes_true, wait }
 import ./conversation
-import ./moves
 import ./office { in_office }
 import ./requests
 
@@ -15,7 +14,7 @@ test "the asker's first screen says who holds each request, as it changes" with 
     _ = here.rita.send(Server.requests.send(here.facilities.id, "Rita's", "Not Ann's", false))
     here.pass(desk, here.facilities, here.computing)
     here.offer(leak, here.facilities, here.payroll)
-    here.facilities.agent.send(Server.moves.resolve(permit, here.seen(permit), "Done"))
+    here.resolve(permit, here.facilities)
     wait(2s)
     expect tab.texts(css(".request-card h3")) == ["Leak", "Desk"]
     expect tab.texts(css(".route > span"))
@@ -120,7 +119,7 @@ test "a resolved request leaves the desk, and the latest to be closed comes firs
     (fay, first, second, third) =
       (here.facilities.agent, here.ask("A"), here.ask("B"), here.ask("C"))
     for id in [second, third, first] {
-      fay.send(Server.moves.resolve(id, here.seen(id), "Done"))
+      here.resolve(id, here.facilities)
       wait(10m)
     }
 

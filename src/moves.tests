@@ -54,18 +54,17 @@ test "a circle goes to the referee, whose assignment outlasts a restart and a re
     (id, pat) = (here.ask(), here.payroll.agent)
     here.go_in_circle(id)
     expect here.shown(id).holder == "Computing" and here.shown(id).status is :with_referee
-    expect here.facilities.agent.send(Server.moves.accept(id, here.seen(id))) fails e
-      and e.kind is :forbidden
+    expect here.accept(id, here.facilities) fails e and e.kind is :forbidden
     expect pat.send(Server.moves.assign(id, here.seen(id), here.facilities.id, "Theirs")) fails e
       and e.message == "Only a referee can assign a request."
 
     here.assign(id, here.payroll)
     kill()
     start([])
-    pat.send(Server.moves.resolve(id, here.seen(id), "Done"))
+    here.resolve(id, here.payroll)
     expect pat.send(Server.moves.reopen(id, here.seen(id), "Again")) fails e
       and e.kind is :forbidden
-    here.ann.send(Server.moves.reopen(id, here.seen(id), "It isn't done."))
+    here.reopen(id)
     expect here.shown(id).holder == "Payroll" and here.shown(id).status is :assigned
     expect pat.send(Server.moves.offer(id, here.seen(id), here.computing.id, "Yours")) fails e
       and e.message == "A referee assigned this request, so it can't be passed on."
@@ -145,9 +144,8 @@ test "an agent who is taken out of their team can do no more" {
     id = here.ask()
     here.offer(id, here.facilities, here.payroll)
     here.admin.send(Server.teams.remove_agent(here.payroll.id, here.payroll.agent_id))
-    expect here.payroll.agent.send(Server.moves.accept(id, here.seen(id))) fails e
-      and e.kind is :not_found
-    here.facilities.agent.send(Server.moves.withdraw(id, here.seen(id)))
+    expect here.accept(id, here.payroll) fails e and e.kind is :not_found
+    here.withdraw(id, here.facilities)
     expect here.offer(id, here.facilities, here.payroll) fails e
       and e.message == "Payroll has no agent who could take this request."
   })
@@ -158,7 +156,7 @@ test "a late answer to a withdrawn offer isn't taken for an answer to the next" 
     id = here.ask()
     here.offer(id, here.facilities, here.payroll)
     first_offer = here.seen(id)
-    here.facilities.agent.send(Server.moves.withdraw(id, first_offer))
+    here.withdraw(id, here.facilities)
     expect here.payroll.agent.send(Server.moves.accept(id, first_offer)) fails e
       and e.message == "Nothing was changed, because Facilities withdrew the offer first."
     here.offer(id, here.facilities, here.payroll)
@@ -249,20 +247,19 @@ pub fn possible(model: Model) -> List<Attempt> {
 
 // Has the right person make a move that the model allows.
 pub fn carry_out(here: Office, id: Str, model: Model, attempt: Attempt) {
-  holder = desk_of(here, model.holder).agent
-  other = desk_of(here, model.offered_to else model.holder).agent
-  seen = here.seen(id)
+  holder = desk_of(here, model.holder)
+  other = desk_of(here, model.offered_to else model.holder)
   match attempt {
-    :offer(team) => holder.send(Server.moves.offer(id, seen, desk_of(here, team).id, "Yours"))
-    :withdraw => holder.send(Server.moves.withdraw(id, seen))
-    :accept => other.send(Server.moves.accept(id, seen))
-    :decline => other.send(Server.moves.decline(id, seen, "Not ours"))
+    :offer(team) => here.offer(id, holder, desk_of(here, team))
+    :withdraw => here.withdraw(id, holder)
+    :accept => here.accept(id, other)
+    :decline => here.decline(id, other)
     :let_expire => wait(day * 4)
     :call_referee => here.call_referee(id)
     :assign(team) => here.assign(id, desk_of(here, team))
-    :resolve => holder.send(Server.moves.resolve(id, seen, "Done"))
-    :cancel => here.ann.send(Server.moves.cancel(id, seen))
-    :reopen => here.ann.send(Server.moves.reopen(id, seen, "Again"))
+    :resolve => here.resolve(id, holder)
+    :cancel => here.cancel(id)
+    :reopen => here.reopen(id)
   }
 }
 

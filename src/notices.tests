@@ -52,9 +52,8 @@ test "each move is mailed to those who need to know, without its private reason"
     expect mail_after(() => here.assign(id, here.computing)) == ["ann", "cal", "fay"].map(
       it => "{it}: Request #1: a referee assigned this request to Computing"
     )
-    expect mail_after(
-      () => here.computing.agent.send(Server.moves.resolve(id, here.seen(id), "Done"))
-    ) == ["ann: Request #1: Computing resolved this request"]
+    expect mail_after(() => here.resolve(id, here.computing))
+      == ["ann: Request #1: Computing resolved this request"]
   })
 }
 
@@ -75,7 +74,7 @@ test "the asker's reply is also mailed to the team that has the offer" {
     here.offer(id, here.facilities, here.payroll)
     expect mail_after(() => here.ann.send(replying)) == told_of_reply(["fay", "pat"])
     expect mail_after(() => here.payroll.agent.send(replying)) == told_of_reply(["ann"])
-    here.payroll.agent.send(Server.moves.accept(id, here.seen(id)))
+    here.accept(id, here.payroll)
     expect mail_after(() => here.ann.send(replying)) == told_of_reply(["pat"])
   })
 }
@@ -116,7 +115,7 @@ test "a hand-over is mailed to the asker and the old team" {
   in_office(here => {
     id = here.ask()
     here.offer(id, here.facilities, here.payroll)
-    expect mail_after(() => here.payroll.agent.send(Server.moves.accept(id, here.seen(id))))
+    expect mail_after(() => here.accept(id, here.payroll))
       == ["ann", "fay"].map(it => "{it}: Request #1: Payroll accepted this request")
   })
 }
@@ -125,12 +124,10 @@ test "the team is told when the asker reopens or cancels, and nobody of a withdr
   in_office(here => {
     (id, fay) = (here.ask(), here.facilities.agent)
     here.offer(id, here.facilities, here.payroll)
-    expect mail_after(() => fay.send(Server.moves.withdraw(id, here.seen(id)))).is_empty()
-    fay.send(Server.moves.resolve(id, here.seen(id), "It's done."))
-    expect mail_after(() => here.ann.send(Server.moves.reopen(id, here.seen(id), "It isn't.")))
-      == ["fay: Request #1: this request was reopened"]
-    expect mail_after(() => here.ann.send(Server.moves.cancel(id, here.seen(id))))
-      == ["fay: Request #1: this request was canceled"]
+    expect mail_after(() => here.withdraw(id, here.facilities)).is_empty()
+    here.resolve(id, here.facilities)
+    expect mail_after(() => here.reopen(id)) == ["fay: Request #1: this request was reopened"]
+    expect mail_after(() => here.cancel(id)) == ["fay: Request #1: this request was canceled"]
   })
 }
 

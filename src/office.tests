@@ -63,8 +63,17 @@ pub fn Office.due(self, id: Str) -> Text? { @shown(id).answer_due?.words }
 
 pub fn Office.seen(self, id: Str) -> Seen<Int> { Seen.of(@shown(id).revision) }
 
+// Each of these moves is made from an up-to-date screen, by the asker or a desk's agent.
 pub fn Office.offer(self, id: Str, from: Desk, to: Desk, reason: Str = "It's yours.") {
   from.agent.send(Server.moves.offer(id, @seen(id), to.id, reason))
+}
+
+pub fn Office.withdraw(self, id: Str, desk: Desk) {
+  desk.agent.send(Server.moves.withdraw(id, @seen(id)))
+}
+
+pub fn Office.accept(self, id: Str, desk: Desk) {
+  desk.agent.send(Server.moves.accept(id, @seen(id)))
 }
 
 pub fn Office.decline(self, id: Str, desk: Desk, reason: Str = "It isn't ours.") {
@@ -74,7 +83,7 @@ pub fn Office.decline(self, id: Str, desk: Desk, reason: Str = "It isn't ours.")
 // One team offers the request, and the other accepts.
 pub fn Office.pass(self, id: Str, from: Desk, to: Desk, reason: Str = "It's yours.") {
   @offer(id, from, to, reason)
-  to.agent.send(Server.moves.accept(id, @seen(id)))
+  @accept(id, to)
 }
 
 // The request goes to Payroll and then to Computing, who offer it back to Facilities.
@@ -97,11 +106,15 @@ pub fn Office.assign(self, id: Str, to: Desk) {
   @rita.send(Server.moves.assign(id, @seen(id), to.id, "Finish it."))
 }
 
-pub fn Office.resolve(self, id: Str, desk: Desk) {
-  desk.agent.send(Server.moves.resolve(id, @seen(id), "done"))
+pub fn Office.resolve(self, id: Str, desk: Desk, text: Str = "done") {
+  desk.agent.send(Server.moves.resolve(id, @seen(id), text))
 }
 
-pub fn Office.reopen(self, id: Str) { @ann.send(Server.moves.reopen(id, @seen(id), "again")) }
+pub fn Office.reopen(self, id: Str, text: Str = "again") {
+  @ann.send(Server.moves.reopen(id, @seen(id), text))
+}
+
+pub fn Office.cancel(self, id: Str) { @ann.send(Server.moves.cancel(id, @seen(id))) }
 
 pub fn Office.reply(self, id: Str, person: TestClient, text: Str = "Hello") {
   person.send(Server.conversation.reply(id, text))

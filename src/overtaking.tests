@@ -21,7 +21,7 @@ test "a dialog for declining Payroll's offer never declines Computing's" {
     tab = here.payroll.agent.open_tab("/requests/{id}")
     tab.click("Decline")
     tab.type("Private reason", "It isn't about pay.")
-    here.facilities.agent.send(Server.moves.withdraw(id, here.seen(id)))
+    here.withdraw(id, here.facilities)
     here.offer(id, here.facilities, here.computing)
     wait(2s)
     for _ in 0..3 {
@@ -126,7 +126,7 @@ test "a button that has been overtaken says how too" {
     id = here.ask()
     here.offer(id, here.facilities, here.computing)
     tab = here.facilities.agent.open_tab("/requests/{id}")
-    here.facilities.agent.send(Server.moves.withdraw(id, here.seen(id)))
+    here.withdraw(id, here.facilities)
     here.offer(id, here.facilities, here.payroll)
     wait(2s)
     tab.click("Withdraw offer")
@@ -137,7 +137,7 @@ test "a button that has been overtaken says how too" {
 
 // This leaves the request as it was, but for two more steps on its trail.
 fn offer_again(here: Office, id: Str, after: Duration = 0s) {
-  here.facilities.agent.send(Server.moves.withdraw(id, here.seen(id)))
+  here.withdraw(id, here.facilities)
   wait(after)
   here.offer(id, here.facilities, here.payroll)
 }

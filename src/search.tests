@@ -4,7 +4,6 @@ import server/private_rows { Private }
 import server/scenarios { TestClient, becomes_true, wait }
 import ./custody { played }
 import ./lists { Listed }
-import ./moves
 import ./office { Office, in_office }
 import ./requests
 import ./rules { request_with }
@@ -35,7 +34,7 @@ fn resolved_vpn_request(here: Office) -> Text {
     Server.requests.send(here.computing.id, vpn, "The VPN shows Error 809.", false)
   )
   here.reply(id, cal, "Try the café's network.")
-  cal.send(Server.moves.resolve(id, here.seen(id), "Opened port 4500 on the router."))
+  here.resolve(id, here.computing, "Opened port 4500 on the router.")
   id
 }
 
@@ -63,7 +62,7 @@ test "a search looks in the question, the replies, the resolution and a reopenin
       }
     }
 
-    here.ann.send(Server.moves.reopen(id, here.seen(id), "Now it says 809 again."))
+    here.reopen(id, "Now it says 809 again.")
     held = Searcher { person: cal, shelf: :held, team_id: here.computing.id }
     expect held.search("809") == ["{vpn} | ann: Now it says 809 again."]
   })
@@ -112,7 +111,7 @@ test "a team finds nothing by what was written after its part ended" {
     (id, facilities, payroll) = (here.ask("Badge"), here.facilities, here.payroll)
     here.offer(id, facilities, payroll)
     here.reply(id, here.ann, "My salary is late too.")
-    payroll.agent.send(Server.moves.accept(id, here.seen(id)))
+    here.accept(id, payroll)
     here.reply(id, payroll.agent, "Your salary is 40,000.")
     earlier = Searcher { person: facilities.agent, shelf: :handled, team_id: facilities.id }
     expect earlier.search("salary") == ["Badge | ann: My salary is late too."]
@@ -132,7 +131,7 @@ test "a team whose offer has ended searches no further than it reads" {
     here.offer(id, here.facilities, payroll)
     match each("declined", "withdrawn", "expired", "resolved") {
       "declined" => here.decline(id, payroll)
-      "withdrawn" => here.facilities.agent.send(Server.moves.withdraw(id, here.seen(id)))
+      "withdrawn" => here.withdraw(id, here.facilities)
       "expired" => wait(5h)
       else => here.resolve(id, here.facilities)
     }

@@ -1,6 +1,5 @@
 import test_tabs { css }
 import server/scenarios
-import ./moves
 import ./office { in_office }
 
 test "a referee sees each team's totals, and an agent can't" with scenarios, test_tabs {
@@ -11,11 +10,11 @@ test "a referee sees each team's totals, and an agent can't" with scenarios, tes
     here.offer(declined, here.facilities, here.payroll)
     here.decline(declined, here.payroll)
     here.pass(done, here.facilities, here.computing)
-    here.computing.agent.send(Server.moves.resolve(done, here.seen(done), "Done"))
+    here.resolve(done, here.computing)
 
     // A request that's been reopened doesn't count as resolved.
-    here.facilities.agent.send(Server.moves.resolve(declined, here.seen(declined), "Done"))
-    here.ann.send(Server.moves.reopen(declined, here.seen(declined), "It isn't."))
+    here.resolve(declined, here.facilities)
+    here.reopen(declined)
 
     tab = here.rita.open_tab("/referee")
     tab.click("By team")

@@ -3,7 +3,6 @@ import server/backend { fake_user }
 import server/private_rows { Private }
 import server/scenarios { TestClient, becomes_true }
 import ./custody { played }
-import ./moves
 import ./office { Desk, Office, in_office, wait_until, new_desk }
 import ./requests
 import ./state { Agent, Reason, Request, Team }
@@ -58,8 +57,8 @@ test "an offer lapses if the request is resolved first" {
   in_office(here => {
     id = here.ask()
     here.offer(id, here.facilities, here.payroll)
-    here.facilities.agent.send(Server.moves.resolve(id, here.seen(id), "Done"))
-    here.ann.send(Server.moves.reopen(id, here.seen(id), "It isn't."))
+    here.resolve(id, here.facilities)
+    here.reopen(id)
     expect here.ann.send(Server.requests.one(id)).referrals.map(it => it.outcome) == [:lapsed]
   })
 }
