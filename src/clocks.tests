@@ -5,6 +5,7 @@ import extra/data_table { Query }
 import server/backend { fake_user }
 import server/saved_state
 import server/scenarios { TestClient, checkpoint, kill, move_clock, set_disk_fault, start, wait }
+import ./bare_state { request_with, state_with }
 import ./conversation
 import ./custody { played }
 import ./directory
@@ -15,8 +16,6 @@ import ./notices { mail_after, mail_since }
 import ./office { Office, in_office, wait_until }
 import ./office_hours { march }
 import ./requests
-import ./rules { request_with }
-import ./state { Agent, Team }
 import ./tally
 
 with scenarios
@@ -285,14 +284,9 @@ test "a team that accepts gets a fresh clock, which the old team can't see" with
 
 // An older build's rows are read with no `owed` and no `due`.
 test "nothing that an older build saved is timed until something starts a clock" {
-  var db = State {}, held = played([:offer("b")])
+  var held = played([:offer("b")])
   held.steps[0].due = none
-  for id in ["a", "b"] {
-    db.teams.insert(id, Team { name: id, remit: "" })
-    db.agents.insert((id, id), Agent { since: Moment.epoch() })
-  }
-
-  db.requests.insert("1", Request { ..request_with(held), owed: none })
+  var db = state_with(Request { ..request_with(held), owed: none })
   ann = fake_user("ann")
   shown = requests.one(ann, db, march(15, "10:00"), "1").summary
   expect shown.status is :offered and shown.offer_due is none and shown.answer_due is none

@@ -2,13 +2,12 @@ import test_tabs { css }
 import extra/data_table { Query }
 import server/backend { fake_user }
 import server/scenarios { TestClient, becomes_true, move_clock }
+import ./bare_state { message_by, request_with, save_message, state_with }
 import ./custody { played }
 import ./office { Office, in_office }
 import ./people { invited }
 import ./requests
 import ./lists
-import ./rules { request_with }
-import ./state { Agent }
 import ./teams
 
 with scenarios
@@ -204,10 +203,9 @@ test "what a team reads doesn't depend on the clock" with test_tabs {
 // Team "a" offers the request to "b" at minute 0, and resolves it at minute `ended`.
 test "messages that an older build saved are told apart by their times, and a tie is hidden" {
   (ended, readable): (Int, List<Text>) = each((2, ["0", "1"]), (1, ["0"]), (0, ["0"]))
-  var db = State {}, held = played([:offer("b"), :resolve, :reopen])
+  var held = played([:offer("b"), :resolve, :reopen])
   for edit step in held.steps[1..] { step.time += 1m * ended }
-  for id in ["a", "b"] { db.agents.insert((id, id), Agent { since: Moment.epoch() }) }
-  db.requests.insert("1", request_with(held))
+  var db = state_with(request_with(held))
 
   // The last is this build's, after the clock was set back.
   saved: List<(MessageKind, Int, Int?)> = [
@@ -216,8 +214,7 @@ test "messages that an older build saved are told apart by their times, and a ti
   ]
   for number, (kind, minute, revision) in saved {
     time = Moment.epoch() + 1m * minute
-    message = Message { kind, author_id: "ann", voice: :asker, text: "Hello", time, revision }
-    db.messages.insert(("1", "{number}"), Private("1", message))
+    save_message(edit db, "{number}", Message { ..message_by("ann", kind, :asker), time, revision })
   }
 
   expect posts(db, fake_user("b"), "1", none).map(it => it.id) == readable

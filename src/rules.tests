@@ -2,7 +2,7 @@
 // notice if one were weakened.
 import time
 import server/private_rows { Private }
-import server/saved_state
+import ./bare_state { broken_rule, message_by, request_with, save_message, save_reason, state_with }
 import ./custody { Event, Move, Step, friday_at_five, played, with_step }
 import ./roles { Role }
 import ./state { Agent, MessageKind, Owed, Reason, Team }
@@ -25,21 +25,8 @@ const today = time.date(Moment.epoch())
 // After these moves, "a" holds the request and it's waiting for the referee.
 const circle: List<Move> = [:offer("b"), :decline, :offer("b")]
 
-// Its holder's clock is running wherever one may.
-pub fn request_with(held: Custody) -> Request {
-  Request {
-    number: 1,
-    asker_id: "ann",
-    title: "Help",
-    is_urgent: false,
-    sent_at: Moment.epoch(),
-    custody: held,
-    owed: if held.stage is :working | :offered(_) { Owed { due: friday_at_five } } else { none },
-  }
-}
-
 // Returns the rule that's broken if `user_id` turns one request into the other.
-fn broken_rule(user_id: Str, from: Request?, to: Request?) -> Text? {
+fn broken_by_change(user_id: Str, from: Request?, to: Request?) -> Text? {
   broken_by_writing(user_id, from, to, db => {
     if to is some(request) { add_words(edit db, user_id, request.custody) }
   })
@@ -53,25 +40,20 @@ fn add_words(edit db: State, user_id: Str, held: Custody) {
       add_message(edit db, message_by(user_id, :reopening, :asker))
     some(:resolved) => add_message(edit db, message_by(user_id, :resolution, :team(held.holder)))
     some(:withdrawn | :accepted(_) | :expired(_) | :called_referee | :canceled) => {}
-    some(_) => add_reason(edit db, held.steps.size - 1)
+    some(_) => save_reason(edit db, held.steps.size - 1)
   }
 }
 
 fn add_message(edit db: State, message: Message) {
   revision = db.requests.get("1")?.custody.steps.size
-  db.messages.insert(("1", "new"), Private("1", Message { ..message, revision }))
+  save_message(edit db, "new", Message { ..message, revision })
   if message.voice is :asker and message.kind is :question | :reply {
     db.usage.put((message.author_id, today), 1)
   }
 }
 
-fn add_reason(edit db: State, position: Int, id: Str = "1", owner: Str = "1") {
-  db.reasons.insert((id, position), Private(owner, Reason { text: "Not ours" }))
-}
-
-// Like `broken_rule`, but `write` saves the change's words. The request's id is "1". The teams are
-// "a", "b" and "c", and each has an agent of the same name. Ann, who asked, is in all three and is
-// a referee.
+// Like `broken_by_change`, but `write` saves the change's words. Ann, who asked, is in all three
+// teams and is a referee.
 fn broken_by_writing(
   user_id: Str,
   from: Request?,
@@ -79,43 +61,38 @@ fn broken_by_writing(
   write: fn(edit State),
   now: Moment = Moment.epoch(),
 ) -> Text? {
-  var before = State {}
+  var before = state_with(from)
   for id in ["a", "b", "c"] {
-    before.teams.insert(id, Team { name: id, remit: "" })
-    before.agents.insert((id, id), Agent { since: Moment.epoch() })
     before.agents.insert((id, "ann"), Agent { since: Moment.epoch() })
   }
 
-  if from is some(request) { before.requests.insert("1", request) }
-  var after = copy before
-  if to is some(request) { after.requests.put("1", request) } else { after.requests.remove("1") }
-  write(edit after)
   role = if user_id is "referee" | "ann" { Role.referee } else { Role.member }
-  var tx = saved_state.fake_tx(user_id, now, role.rank())
-  saved_state.run_rules(before, after, edit tx)
-  tx.broken_rule.map(rule => "{rule.text()}")
+  broken_rule(before, user_id, role, now: now, db => {
+    if to is some(request) { db.requests.put("1", request) } else { db.requests.remove("1") }
+    write(edit db)
+  })
 }
 
 // Adds a step with none of the usual checks, and returns the rule that this breaks.
 fn forced(moves: [Move], user_id: Str, event: Event, holder: Str) -> Text? {
   before = played(moves)
   after = with_step(before, event, user_id, holder) else panic("Custody's own `where` forbids that")
-  broken_rule(user_id, request_with(before), request_with(after))
+  broken_by_change(user_id, request_with(before), request_with(after))
 }
 
 test "a request starts in its sender's name, with a real team and no trail" {
-  expect broken_rule("ann", none, request_with(played([]))) is none
-  expect broken_rule("a", none, request_with(played([]))) == in_own_name
-  expect broken_rule("ann", none, request_with(played([:offer("b"), :accept]))) == in_own_name
-  expect broken_rule("ann", none, request_with(Custody { holder: "nobody" }))
+  expect broken_by_change("ann", none, request_with(played([]))) is none
+  expect broken_by_change("a", none, request_with(played([]))) == in_own_name
+  expect broken_by_change("ann", none, request_with(played([:offer("b"), :accept]))) == in_own_name
+  expect broken_by_change("ann", none, request_with(Custody { holder: "nobody" }))
     == "every request is held by a team that exists"
 }
 
 test "a request is never removed or rewritten" {
   declined = request_with(played([:offer("b"), :decline]))
-  expect broken_rule("ann", declined, none) == recorded
-  expect broken_rule("ann", declined, Request { ..declined, title: "Other" }) == recorded
-  expect broken_rule("a", declined, request_with(played([:offer("b"), :withdraw]))) == recorded
+  expect broken_by_change("ann", declined, none) == recorded
+  expect broken_by_change("ann", declined, Request { ..declined, title: "Other" }) == recorded
+  expect broken_by_change("a", declined, request_with(played([:offer("b"), :withdraw]))) == recorded
 }
 
 test "a request only moves when a team accepts it or a referee assigns it" {
@@ -201,7 +178,7 @@ test "the trail can't say one thing while the request is left at another stage" 
   honest =
     with_step(played(moves), event, user_id, holder) else panic("each of these is a fair move")
   stage = each(Stage.working, Stage.offered("c"), Stage.resolved, Stage.canceled)
-  expect broken_rule(
+  expect broken_by_change(
     user_id,
     request_with(played(moves)),
     request_with(Custody { ..honest, stage }),
@@ -217,13 +194,13 @@ test "a step has its true author, team and time, and a request its true date" {
     Step { ..honest, time: later },
   )
   fresh = request_with(played([]))
-  expect broken_rule("a", fresh, request_with(Custody {
+  expect broken_by_change("a", fresh, request_with(Custody {
     holder: "a",
     stage: :resolved,
     steps: [step],
   })) == recorded
 
-  expect broken_rule("ann", none, Request { ..fresh, sent_at: later }) == in_own_name
+  expect broken_by_change("ann", none, Request { ..fresh, sent_at: later }) == in_own_name
 }
 
 test "every offer is to a team that exists" {
@@ -244,7 +221,7 @@ test "an offer is saved with its deadline" {
   due: Moment? =
     each(none, some(friday_at_five - 1ms), some(friday_at_five), some(friday_at_five + 1ms))
   offered.steps[0].due = due
-  expect broken_rule("a", request_with(played([])), request_with(offered))
+  expect broken_by_change("a", request_with(played([])), request_with(offered))
     == if due == friday_at_five { none } else { "an offer is saved with its deadline" }
 }
 
@@ -294,61 +271,67 @@ test "an offer whose deadline has come expires before anything else happens" {
 
 const clocked = "the holder's clock starts and stops just when it should"
 
-// No clock, one that's been running for a while, and one that starts at the epoch.
-const clocks: List<(Text, Owed?)> = [
-  ("none", none),
-  ("running", Owed { due: Moment.epoch() + 10h }),
-  ("fresh", Owed { due: friday_at_five }),
-]
+// One that's `running` started a while ago, and a `fresh` one starts with the change.
+table HolderClock | owed: Owed? {
+  stopped         | none
+  running         | Owed { due: Moment.epoch() + 10h }
+  fresh           | Owed { due: friday_at_five }
+}
 
 // Lists the clocks that the rules let a change leave a request with.
-fn allowed_clocks(user_id: Str, from: Request?, to: Custody, write: fn(edit State)) -> List<Text> {
-  clocks.filter_map(((name, owed)) => {
-    broken = broken_by_writing(user_id, from, Request { ..request_with(to), owed }, write)
+fn allowed_clocks(
+  user_id: Str,
+  from: Request?,
+  to: Custody,
+  write: fn(edit State),
+) -> List<HolderClock> {
+  HolderClock.all.filter(clock => {
+    broken =
+      broken_by_writing(user_id, from, Request { ..request_with(to), owed: clock.owed }, write)
     expect broken is none or broken == clocked
-    if broken is none { some(copy name) } else { none }
+    broken is none
   })
 }
 
 test "each move starts the holder's clock afresh, stops it or leaves it alone" {
-  (moves, user_id, move, wanted): (List<Move>, Str, Move, Str) = each(
-    ([], "a", :offer("b"), "running"),
-    ([:offer("b")], "a", :withdraw, "running"),
-    ([:offer("b")], "b", :decline, "running"),
-    ([:offer("b")], "b", :accept, "fresh"),
-    (circle, "referee", :assign("a"), "fresh"),
-    ([:resolve], "ann", :reopen, "fresh"),
-    ([:offer("b"), :decline], "a", :offer("b"), "none"),
-    (circle + [:resolve], "ann", :reopen, "none"),
-    ([], "a", :resolve, "none"),
-    ([], "ann", :cancel, "none"),
+  (moves, user_id, move, wanted): (List<Move>, Str, Move, HolderClock) = each(
+    ([], "a", :offer("b"), :running),
+    ([:offer("b")], "a", :withdraw, :running),
+    ([:offer("b")], "b", :decline, :running),
+    ([:offer("b")], "b", :accept, :fresh),
+    (circle, "referee", :assign("a"), :fresh),
+    ([:resolve], "ann", :reopen, :fresh),
+    ([:offer("b"), :decline], "a", :offer("b"), :stopped),
+    (circle + [:resolve], "ann", :reopen, :stopped),
+    ([], "a", :resolve, :stopped),
+    ([], "ann", :cancel, :stopped),
   )
   var from = request_with(played(moves))
-  if from.owed is not none { from.owed = clocks[1].1 }
+  if from.owed is not none { from.owed = HolderClock.running.owed }
   to = from.custody.after(move, user_id, Moment.epoch(), friday_at_five)
   expect allowed_clocks(user_id, from, to, db => add_words(edit db, user_id, to)) == [wanted]
 }
 
 test "a new request has a fresh clock, which nothing but a move or a reply changes" {
   held = played([])
-  expect allowed_clocks("ann", none, held, db => add_words(edit db, "ann", held)) == ["fresh"]
-  running = Request { ..request_with(held), owed: clocks[1].1 }
-  expect allowed_clocks(each("a", "ann", ""), running, held, _ => {}) == ["running"]
+  expect allowed_clocks("ann", none, held, db => add_words(edit db, "ann", held)) == [:fresh]
+  running = Request { ..request_with(held), owed: HolderClock.running.owed }
+  expect allowed_clocks(each("a", "ann", ""), running, held, _ => {}) == [:running]
 
   early = Request { ..running, owed: Owed { due: Moment.epoch() + 10h, is_missed: true } }
   expect broken_by_writing("", running, early, _ => {}) == clocked
 }
 
 test "the holder's reply stops its clock, and the asker's starts one if none is running" {
-  (moves, was, user_id, voice, wanted): (List<Move>, Size, Str, Voice, Str) = each(
-    ([], 1, "a", :team("a"), "none"),
-    ([], 0, "ann", :asker, "fresh"),
-    ([], 1, "ann", :asker, "running"),
-    ([:offer("b")], 1, "b", :team("b"), "running"),
-    ([:offer("b")], 0, "b", :team("b"), "none"),
-    (circle, 0, "ann", :asker, "none"),
+  (moves, was, user_id, voice, wanted): (List<Move>, HolderClock, Str, Voice, HolderClock) = each(
+    ([], :running, "a", :team("a"), :stopped),
+    ([], :stopped, "ann", :asker, :fresh),
+    ([], :running, "ann", :asker, :running),
+    ([:offer("b")], :running, "b", :team("b"), :running),
+    ([:offer("b")], :stopped, "b", :team("b"), :stopped),
+    (circle, :stopped, "ann", :asker, :stopped),
   )
-  from = Request { ..request_with(played(moves)), owed: clocks[was].1 }
+  from = Request { ..request_with(played(moves)), owed: was.owed }
   reply = message_by(user_id, :reply, voice)
   expect allowed_clocks(user_id, from, from.custody, db => add_message(edit db, reply)) == [wanted]
 }
@@ -358,7 +341,7 @@ test "the holder's reply stops its clock, and the asker's starts one if none is 
 fn broken_by_call(moves: [Move], user_id: Str, left: Duration?) -> Text? {
   owed = left.map(it => Owed { due: Moment.epoch() + it })
   called = with_step(played(moves), :called_referee, user_id, "a").map(request_with)
-  broken_rule(user_id, Request { ..request_with(played(moves)), owed }, called)
+  broken_by_change(user_id, Request { ..request_with(played(moves)), owed }, called)
 }
 
 test "only its asker calls the referee, and only while a request is overdue" {
@@ -373,14 +356,10 @@ test "only its asker calls the referee, and only while a request is overdue" {
 test "no clock runs on a request that's closed or waiting for a referee" {
   stopped = request_with(played(each(circle, [:resolve], [:cancel])))
   expect not is_timed_needlessly(stopped)
-  expect is_timed_needlessly(Request { ..stopped, owed: clocks[1].1 })
+  expect is_timed_needlessly(Request { ..stopped, owed: HolderClock.running.owed })
 }
 
 // ## Messages
-
-fn message_by(author_id: Str, kind: MessageKind, voice: Voice) -> Message {
-  Message { kind, author_id, voice, text: "Hello", time: Moment.epoch() }
-}
 
 // Returns the rule that's broken if a message's author saves it after these moves, while adding any
 // `step` to the trail.
@@ -472,17 +451,17 @@ test "a question, a resolution or a reopening only comes with what it announces"
 test "a reason is only saved with the step that it explains" {
   fresh = request_with(played([]))
   offered = with_step(played([]), :offered("b"), "a", "a").map(request_with)
-  expect broken_by_writing("a", fresh, offered, db => add_reason(edit db, 0)) is none
-  expect broken_by_writing("a", fresh, offered, db => add_reason(edit db, 1)) == own_reason
-  expect broken_by_writing("a", fresh, offered, db => add_reason(edit db, 0, owner: "2"))
+  expect broken_by_writing("a", fresh, offered, db => save_reason(edit db, 0)) is none
+  expect broken_by_writing("a", fresh, offered, db => save_reason(edit db, 1)) == own_reason
+  expect broken_by_writing("a", fresh, offered, db => save_reason(edit db, 0, owner: "2"))
     == own_reason
-  expect broken_by_writing("a", fresh, offered, db => add_reason(edit db, 0, "2", "2"))
+  expect broken_by_writing("a", fresh, offered, db => save_reason(edit db, 0, "2", "2"))
     == own_reason
-  expect broken_by_writing("b", offered, offered, db => add_reason(edit db, 0)) == own_reason
-  expect broken_by_writing("b", offered, offered, db => add_reason(edit db, 1)) == own_reason
+  expect broken_by_writing("b", offered, offered, db => save_reason(edit db, 0)) == own_reason
+  expect broken_by_writing("b", offered, offered, db => save_reason(edit db, 1)) == own_reason
 
   canceled = with_step(played([]), :canceled, "ann", "a").map(request_with)
-  expect broken_by_writing("ann", fresh, canceled, db => add_reason(edit db, 0)) == own_reason
+  expect broken_by_writing("ann", fresh, canceled, db => save_reason(edit db, 0)) == own_reason
 }
 
 test "whatever needs a reason or a message is saved with one" {
@@ -503,13 +482,9 @@ test "whatever needs a reason or a message is saved with one" {
 
 // Returns the rule that's broken if Ann, who has used `used` today, makes this edit.
 fn broken_after_using(used: Int, make_edit: fn(edit State)) -> Text? {
-  var before = State {}
-  before.requests.insert("1", request_with(played([])))
+  var before = state_with(request_with(played([])))
   before.usage.insert(("ann", today), used)
-  var after = copy before, tx = saved_state.fake_tx("ann", Moment.epoch())
-  make_edit(edit after)
-  saved_state.run_rules(before, after, edit tx)
-  tx.broken_rule.map(rule => "{rule.text()}")
+  broken_rule(before, "ann", :member, make_edit)
 }
 
 fn broken_by_reply(used: Int, then_used: Int) -> Text? {

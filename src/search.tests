@@ -1,12 +1,11 @@
 import test_tabs { css }
 import server/backend { fake_user }
-import server/private_rows { Private }
 import server/scenarios { TestClient, becomes_true, wait }
+import ./bare_state { message_by, request_with, save_message, state_with }
 import ./custody { played }
 import ./lists { Listed }
 import ./office { Office, in_office }
 import ./requests
-import ./rules { request_with }
 import ./shelves { Shelf }
 import ./state { Agent, Message, Request, Team }
 import ./teams
@@ -143,11 +142,9 @@ test "a team whose offer has ended searches no further than it reads" {
   })
 }
 
-// The previous version saved just what this one does. These are older still, with no `revision`.
+// These messages have no `revision`, like those that an older build saved.
 test "requests that were already saved are counted, paged and ordered with the rest" {
-  var db = State {}
-  db.teams.insert("a", Team { name: "Facilities", remit: "" })
-  db.agents.insert(("a", "fay"), Agent { since: Moment.epoch() })
+  var db = state_with(none)
   for number in 1..=30 {
     id: Text = "{number}"
     title: Text = if number == 12 { "Toner" } else { "Help" }
@@ -159,15 +156,7 @@ test "requests that were already saved are counted, paged and ordered with the r
       is_urgent: number % 7 == 0,
     })
 
-    question = Message {
-      kind: :question,
-      author_id: "ann",
-      voice: :asker,
-      text,
-      time: Moment.epoch(),
-    }
-
-    db.messages.insert((id, "1"), Private(id, question))
+    save_message(edit db, "1", Message { ..message_by("ann", :question, :asker), text }, id: id)
   }
 
   sort = each("", "title", "-sent_at")
@@ -175,7 +164,7 @@ test "requests that were already saved are counted, paged and ordered with the r
     Query { sort, page_size: 30 },
     Query { sort, search: "toner" },
     Query { sort, search: "toner", page: 2 },
-  ].map(query => lists.page(fake_user("fay"), db, Moment.epoch(), :held, "a", query))
+  ].map(query => lists.page(fake_user("a"), db, Moment.epoch(), :held, "a", query))
   expect pages.map(it => (it.total, it.rows.size)) == [(30, 30), (28, 25), (28, 3)]
   found = pages[1].rows + pages[2].rows
   expect found.map(it => Listed { ..it, excerpt: none })
@@ -201,12 +190,7 @@ data Saved { title: Word, early: List<Said>, late: List<Said> }
 fn spaced(words: [Word]) -> Text { "({words.map(it => it.name).join(" ")})" }
 
 test "a search agrees with a plain model" (requests: List<Saved>, typed: Words) {
-  var db = State {}
-  for id in ["a", "b"] {
-    db.teams.insert(id, Team { name: id.upper_ascii(), remit: "" })
-    db.agents.insert((id, id), Agent { since: Moment.epoch() })
-  }
-
+  var db = state_with(none)
   for (id, name) in [("ann", "Ann"), ("bo", "Red")] { db.names.insert(id, name) }
   for number, saved in requests {
     id = number.zero_pad(4)
@@ -214,15 +198,12 @@ test "a search agrees with a plain model" (requests: List<Saved>, typed: Words) 
     db.requests.insert(id, Request { ..request, number, title: saved.title.name })
     for position, said in saved.early + saved.late {
       message = Message {
-        kind: :reply,
-        author_id: if said.by_ann { "ann" } else { "bo" },
-        voice: :asker,
+        ..message_by(if said.by_ann { "ann" } else { "bo" }, :reply, :asker),
         text: spaced(said.words),
-        time: Moment.epoch(),
         revision: if position < saved.early.size { 1 } else { 2 },
       }
 
-      db.messages.insert((id, position.zero_pad(4)), Private(id, message))
+      save_message(edit db, position.zero_pad(4), message, id: id)
     }
   }
 

@@ -1,11 +1,10 @@
 import test_tabs { BoundingBox, BrowserTab, css }
 import server/backend { fake_user }
-import server/private_rows { Private }
 import server/scenarios { TestClient, becomes_true }
+import ./bare_state { request_with, save_reason, state_with }
 import ./custody { played }
 import ./office { Desk, Office, in_office, wait_until, new_desk }
 import ./requests
-import ./state { Agent, Reason, Request, Team }
 import ./teams { TeamDetails }
 
 with scenarios
@@ -91,24 +90,14 @@ test "the page draws a circle, lists it, and follows the referee's assignment" w
 // Nothing limits how often an offer is made and withdrawn.
 test "a very long trail is shown within the time that the server allows a call" {
   set_time_limit(30s)
-  var db = State {}, steps = List<Step>()
-  for id in ["a", "b"] { db.teams.insert(id, Team { name: id, remit: "" }) }
-  db.agents.insert(("a", "fay"), Agent { since: Moment.epoch() })
+  var db = state_with(none), steps = List<Step>()
   for _ in 0..15_000 {
-    db.reasons.insert(("1", steps.size), Private("1", Reason { text: "Yours" }))
+    save_reason(edit db, steps.size)
     steps.extend(played([:offer("b"), :withdraw]).steps)
   }
 
-  db.requests.insert("1", Request {
-    number: 1,
-    asker_id: "ann",
-    title: "Help",
-    is_urgent: false,
-    sent_at: Moment.epoch(),
-    custody: Custody { holder: "a", steps },
-  })
-
-  reader = each("ann", "fay")
+  db.requests.insert("1", request_with(Custody { holder: "a", steps }))
+  reader = each("ann", "a")
   shown = requests.one(fake_user(reader), db, Moment.epoch(), "1").referrals
   expect shown.size == 15_000
   expect shown.all(it => (it.made.reason is none) == (reader == "ann"))
