@@ -23,7 +23,7 @@ Nobody can handle their own request, so trying it takes at least two accounts. A
 
 ## What's proved
 
-`stet prove` shows that no mutation or job can break these, including one that's added later. The server also checks them before it saves any change (src/state.stet, src/rules.stet).
+`stet prove` shows that no mutation or job can break these, including one that's added later. The server also checks them before it saves any change (src/store_rules.stet, src/rules.stet).
 
 - Every request has exactly one owning team. That team exists, and so does any that it's on offer to.
 - A request only changes hands when an agent of the team that it's offered to accepts, or when a referee assigns one that's waiting for them.

@@ -1,4 +1,4 @@
-// The rules for a change to one request, which `State.rules` applies to every mutation. They
+// The rules for a change to one request, which store_rules.stet applies to every mutation. They
 // deliberately don't use access.stet or Custody's methods, so that a mistake there is caught here.
 import ./custody { Custody, Event, Stage, Step }
 import ./office_hours

@@ -5,7 +5,7 @@ import server/private_rows { Private }
 import ./bare_state { broken_rule, message_by, request_with, save_message, save_reason, state_with }
 import ./custody { Event, Move, Step, friday_at_five, played, with_step }
 import ./roles { Role }
-import ./state { Agent, MessageKind, Owed, Reason, Team }
+import ./state { Agent, Owed }
 
 const in_own_name = "a request starts afresh, in its sender's own name"
 const recorded = "a request is never removed or rewritten, and its trail records each move"

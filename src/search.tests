@@ -7,7 +7,7 @@ import ./lists { Listed }
 import ./office { Office, in_office }
 import ./requests
 import ./shelves { Shelf }
-import ./state { Agent, Message, Request, Team }
+import ./state { Message, Request }
 import ./teams
 
 with scenarios
