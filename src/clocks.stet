@@ -43,6 +43,6 @@ pub fn catch_up(edit db: State, edit tx: Tx, id: Str) {
   if tx.now < alarm { return }
   current = saved.as_of(tx.now)
   db.requests.put(id, current)
-  if saved.custody.has_run_out(tx.now) { notices.tell_of_move(db, edit tx, id, current) }
+  if saved.custody.has_run_out(tx.now) { notices.tell_of_step(db, edit tx, id, current) }
   if current.owed != saved.owed { notices.tell_of_silence(db, edit tx, id, current) }
 }

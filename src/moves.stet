@@ -16,6 +16,7 @@ import ./office_hours
 import ./roles { Role }
 import ./rules { standing }
 import ./state { MessageText, Reason, ReasonText, Request, State }
+import ./too_late
 
 // What a person added to a request's trail. It's none unless that was one step, which came straight
 // after those that the person had seen. So a claim that names it rules out an out-of-date screen.
@@ -201,9 +202,9 @@ fn make(
   request = access.request(db, user, id).as_of(tx.now)
 
   // This comes before the other refusals, since "you're too late" explains more than they would.
-  seen.check_unchanged(request.custody.steps.size, message: too_late(db, request.custody))
+  seen.check_unchanged(request.custody.steps.size, message: too_late.message(db, request.custody))
   if for_team is some(team) and not request.custody.is_move_of(team, move) {
-    fail calls.invalid(too_late(db, request.custody))
+    fail calls.invalid(too_late.message(db, request.custody))
   }
 
   if access.refusal(db, user, request, move) is some(why) { fail calls.forbidden(why) }
@@ -228,7 +229,7 @@ fn make(
   owed = clocks.after_move(request.owed, move, moved.stage, due)
   saved = Request { ..request, custody: moved, owed }
   db.requests.put(id, saved)
-  notices.tell_of_move(db, edit tx, id, saved)
+  notices.tell_of_step(db, edit tx, id, saved)
   moved
 }
 
@@ -272,9 +273,4 @@ spec fn had_turn(held: Custody, team: Str) -> Bool {
 // Saves the private reason for the latest step.
 fn explain(edit db: State, id: Str, moved: Custody, text: ReasonText) {
   db.reasons.insert((id, moved.steps.size - 1), Private(id, Reason { text }))
-}
-
-pub fn too_late(db: State, held: Custody) -> Text {
-  step = held.steps.last() else return "Your screen was out of date, so nothing was changed."
-  "Nothing was changed, because {notices.describe(db, step)} first."
 }

@@ -48,21 +48,19 @@ fn handlers(db: State, tx: Tx, held: Custody) -> List<Text> {
   db.agents_of(held.holder) + deciders
 }
 
+// This is news even to the person whose change happened to save it.
 pub fn tell_of_silence(db: State, edit tx: Tx, id: Str, request: Request) {
   holder = request.custody.holder
   news: Text = "an answer from {db.team_name(holder)} is overdue"
   tell_all(edit tx, db.agents_of(holder) + [copy request.asker_id], id, request, news)
 }
 
-pub fn tell_of_move(db: State, edit tx: Tx, id: Str, request: Request) {
+// Tells of the latest step, but not to whoever made it. Nobody makes an expiry, so that's news even
+// to the person whose change happened to save it.
+pub fn tell_of_step(db: State, edit tx: Tx, id: Str, request: Request) {
   step = request.custody.steps.last() else return
-  readers = audience(db, tx, request.asker_id, step)
-  if step.event is :expired(team) {
-    news: Text = "the offer expired, as {db.team_name(team)} didn't answer in time"
-    tell_all(edit tx, readers, id, request, news)
-  } else {
-    tell(edit tx, readers, id, request, describe(db, step))
-  }
+  readers = audience(db, tx, request.asker_id, step).filter(it => it != step.user_id)
+  tell_all(edit tx, readers, id, request, news_of(db, step))
 }
 
 fn audience(db: State, tx: Tx, asker_id: Text, step: Step) -> List<Text> {
@@ -83,7 +81,7 @@ fn referees(tx: Tx) -> List<Text> {
   tx.members.list().items.filter(it => it.role >= Role.referee.rank()).map(it => it.id)
 }
 
-pub fn describe(db: State, step: Step) -> Text {
+fn news_of(db: State, step: Step) -> Text {
   holder = db.team_name(step.holder)
   match step.event {
     :offered(team) => "{holder} offered this request to {db.team_name(team)}"
@@ -92,7 +90,7 @@ pub fn describe(db: State, step: Step) -> Text {
     :withdrawn => "{holder} withdrew the offer"
     :accepted(team) => "{db.team_name(team)} accepted this request"
     :declined(team) => "{db.team_name(team)} declined this request"
-    :expired(_) => "the offer expired"
+    :expired(team) => "the offer expired, as {db.team_name(team)} didn't answer in time"
     :assigned(team) => "a referee assigned this request to {db.team_name(team)}"
     :resolved => "{holder} resolved this request"
     :canceled => "this request was canceled"
@@ -105,7 +103,6 @@ fn tell(edit tx: Tx, user_ids: [Text], request_id: Str, request: Request, news: 
   tell_all(edit tx, user_ids.filter(id => id != tx.user_id), request_id, request, news)
 }
 
-// What a clock did is news even to the person whose change happened to save it.
 fn tell_all(edit tx: Tx, user_ids: [Text], request_id: Str, request: Request, news: Str) {
   subject: Text =
     "{if request.is_urgent { "Urgent request" } else { "Request" }} #{request.number}: {news}"

@@ -5,11 +5,11 @@ import ./allowance
 import ./conversation { Post }
 import ./custody { Custody, Move }
 import ./directory
-import ./moves
 import ./notices
 import ./office_hours
 import ./state { database, MessageText, Owed, Request, State, Title }
 import ./summary { Summary, summarize }
+import ./too_late
 import ./trail { Referral }
 import ./visibility { sees_every_message_at, sees_request }
 
@@ -95,7 +95,7 @@ export query one(user: User, db: State, now: Now, id: Text, before: Text? = none
     summary: summarize(db, user, now, id, request, office_hours.zone_named(db.zone)),
     holder_id: request.custody.holder,
     offered_to_id: if request.custody.stage is :offered(team) { team } else { none },
-    too_late: moves.too_late(db, request.custody),
+    too_late: too_late.message(db, request.custody),
     posts: conversation.posts(db, user, id, before),
     hides_later_posts: not access.reads_everything(db, user, request),
     referrals: trail.referrals(db, user, id, request.custody),
