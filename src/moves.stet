@@ -9,37 +9,14 @@ import server/private_rows { Private }
 import ./access
 import ./clocks
 import ./conversation
-import ./custody { Custody, Event, Move }
+import ./custody { Custody, Move }
 import ./directory { is_staffed }
+import ./move_specs { acted_for, added, is_made, must_go_through }
 import ./notices
 import ./office_hours
-import ./roles { Role }
 import ./rules { standing }
 import ./state { MessageText, Reason, ReasonText, Request, State }
 import ./too_late
-
-// What a person added to a request's trail. It's none unless that was one step, which came straight
-// after those that the person had seen. So a claim that names it rules out an out-of-date screen.
-spec fn added(before: State, after: State, tx: Tx, id: Str, seen: Seen<Int>) -> Event? {
-  (from, to) = ((try current(before, tx, id)).custody, (try after.requests.row(id)).custody)
-  if from.steps.size == seen.value and to.steps.size == seen.value + 1 {
-    to.steps.last()?.event
-  } else {
-    none
-  }
-}
-
-// The request as a change finds it, once any offer whose deadline has come has expired.
-spec fn current(db: State, tx: Tx, id: Str) -> Request? {
-  standing(try db.requests.row(id), tx.now)
-}
-
-// The team that a request's latest step was made for, if that was an offer, a decline or a
-// resolution.
-spec fn acted_for(db: State, id: Str) -> Text? {
-  step = try db.requests.row(id)?.custody.steps.last()
-  if step.event is :declined(team) { team } else { step.holder }
-}
 
 export mutation offer(
   user: User,
@@ -164,33 +141,11 @@ fn make(
   for_team: Text? = none,
 ) -> Custody {
   claim if fails { identical(db, old db) }
-  claim if succeeds {
-    current(old db, old tx, id) is some(was)
-      and was.custody.steps.size == seen.value
-      and was.obstacle(move, (old tx).now) is none
-      and result == was.custody.after(
-        move,
-        user.id,
-        (old tx).now,
-        office_hours.deadline((old db).zone, (old tx).now, was.is_urgent),
-      )
-      and db.requests.row(id) is some(saved)
-      and saved == Request { ..was, custody: result, owed: saved.owed }
-  }
+  claim if succeeds { is_made(old db, db, old tx, user, id, seen, move, result) }
 
   // A server that refused everything would keep every rule, so this says that it doesn't.
-  claim if (old db).requests.row(id) is some(saved)
-      and standing(saved, (old tx).now) returns was
-      and was.custody.steps.size == seen.value
-      and is_fair(old db, old tx, user, was, move)
-      and (if for_team is some(team) {
-        if move is :accept | :decline {
-          was.custody.stage == :offered(team)
-        } else {
-          was.custody.holder == team
-        }
-      }) {
-    succeeds
+  claim if (old db).requests.row(id) is some(saved) and standing(saved, (old tx).now) returns was {
+    if must_go_through(old db, old tx, user, was, seen, move, for_team) { succeeds }
   }
 
   // A request doesn't go to a team in which nobody but its asker can sign in.
@@ -202,72 +157,44 @@ fn make(
   request = access.request(db, user, id).as_of(tx.now)
 
   // This comes before the other refusals, since "you're too late" explains more than they would.
-  seen.check_unchanged(request.custody.steps.size, message: too_late.message(db, request.custody))
-  if for_team is some(team) and not request.custody.is_move_of(team, move) {
-    fail calls.invalid(too_late.message(db, request.custody))
-  }
-
-  if access.refusal(db, user, request, move) is some(why) { fail calls.forbidden(why) }
-  if request.obstacle(move, tx.now) is some(why) { fail calls.invalid(why) }
-
+  check_not_overtaken(db, request.custody, seen, move, for_team)
+  check_allowed(db, user, request, move, tx.now)
   due = office_hours.deadline(db.zone, tx.now, request.is_urgent)
   moved = request.custody.after(move, user.id, tx.now, due)
+  check_destination(db, tx, request.asker_id, move, moved)
 
-  // A circular offer goes to the referee, so it doesn't matter if its team has no agents left.
-  if moved.stage is :offered(team_id) {
-    directory.check_available(db, tx.members, team_id, request.asker_id)
-  }
-
-  if move is :assign(team_id) {
-    directory.check_available(db, tx.members, team_id, request.asker_id)
-  }
-
-  // Whoever accepts is an agent who has signed in, so their team only has to exist.
-  if move is :accept { _ = access.team(db, moved.holder) }
-
-  clocks.catch_up(edit db, edit tx, id)
   owed = clocks.after_move(request.owed, move, moved.stage, due)
-  saved = Request { ..request, custody: moved, owed }
-  db.requests.put(id, saved)
-  notices.tell_of_step(db, edit tx, id, saved)
+  save(edit db, edit tx, id, Request { ..request, custody: moved, owed })
   moved
 }
 
-// The moves that NOTES.md allows. This deliberately doesn't use access.stet or `Request.obstacle`.
-spec fn is_fair(db: State, tx: Tx, user: User, request: Request, move: Move) -> Bool {
-  (held, latest) = (request.custody, request.custody.steps.last()?.event)
-  is_open = held.stage is not :resolved | :canceled
-  if user.id == request.asker_id {
-    may_call = request.owed?.due is some(due)
-      and due <= tx.now
-      and held.stage is :working | :offered(_)
-      and held.steps.all(step => step.event is not :assigned(_))
-    return (move is :call_referee and may_call)
-      or (move is :cancel and is_open)
-      or (move is :reopen and held.stage is :resolved)
-  }
-
-  holds_it = db.agents.has((held.holder, user.id))
-  match (move, held.stage) {
-    (:resolve, _) => holds_it and is_open
-    (:withdraw, :offered(_)) => holds_it
-    (:offer(team), :working) => holds_it
-      and team != held.holder
-      and held.steps.all(step => step.event is not :assigned(_))
-      and (is_staffed(db, tx.members, team, request.asker_id) or had_turn(held, team))
-    (:accept | :decline, :offered(team)) =>
-      latest == :offered(team) and db.teams.has(team) and db.agents.has((team, user.id))
-    (:assign(team), :with_referee) => user.role >= Role.referee.rank()
-      and held.steps.any(step => step.event is :circled(_) | :called_referee)
-      and is_staffed(db, tx.members, team, request.asker_id)
-    else => false
-  }
+fn check_not_overtaken(db: State, held: Custody, seen: Seen<Int>, move: Move, for_team: Text?) {
+  message = too_late.message(db, held)
+  seen.check_unchanged(held.steps.size, message: message)
+  if for_team is some(team) and not held.is_move_of(team, move) { fail calls.invalid(message) }
 }
 
-spec fn had_turn(held: Custody, team: Str) -> Bool {
-  any step in held.steps {
-    step.holder == team or step.event == :declined(team) or step.event == :expired(team)
+fn check_allowed(db: State, user: User, request: Request, move: Move, now: Moment) {
+  if access.refusal(db, user, request, move) is some(why) { fail calls.forbidden(why) }
+  if request.obstacle(move, now) is some(why) { fail calls.invalid(why) }
+}
+
+// Checks that the team which a request is going to can work on it.
+fn check_destination(db: State, tx: Tx, asker_id: Str, move: Move, moved: Custody) {
+  // A circular offer goes to the referee, so it doesn't matter if its team has no agents left.
+  if move is :offer(team_id) | :assign(team_id) and moved.stage is not :with_referee {
+    directory.check_available(db, tx.members, team_id, asker_id)
   }
+
+  // Whoever accepts is an agent who has signed in, so their team is there. But a proof starts from
+  // any rows at all, and needs this to show that the new holder exists.
+  if move is :accept { _ = access.team(db, moved.holder) }
+}
+
+fn save(edit db: State, edit tx: Tx, id: Str, request: Request) {
+  clocks.catch_up(edit db, edit tx, id)  // so that a deadline which has just passed is mailed
+  db.requests.put(id, request)
+  notices.tell_of_step(db, edit tx, id, request)
 }
 
 // Saves the private reason for the latest step.
