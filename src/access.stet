@@ -89,45 +89,29 @@ pub fn shelf(
     }
   }
 
-  var rows = filed(db, shelf_key(db, user, wanted, team_id))
-  match wanted {
-    :overdue => rows.retain(row => row.1.is_overdue(now))
-
-    // An offer that has expired is still filed as an offer until that has been saved.
-    :offered => rows.retain(row => not row.1.custody.has_run_out(now))
-    :handled => rows.append(
-      filed(db, (Shelf.offered.name, team_id)).filter(row => row.1.custody.has_run_out(now))
-    )
-    :asked | :closed | :held | :disputed | :settled => {}
-  }
-
-  rows
-}
-
-fn filed(db: State, key: (Text, Text)) -> List<(Text, Request)> {
-  db.requests.all_with_key(it => it.shelf, key).to_list()
+  shelves.rows_on(db, wanted, shelf_owner(db, user, wanted, team_id), now)
 }
 
 pub fn shelf_size(db: State, user: User, wanted: Shelf, team_id: Str, now: Moment) -> Int {
   claim succeeds == sees_shelf(db, user, wanted, team_id)
 
-  if wanted is :offered | :handled | :overdue { return shelf(db, user, wanted, team_id, now).size }
-  db.requests.count_by(it => it.shelf, shelf_key(db, user, wanted, team_id))
+  shelves.size_of(db, wanted, shelf_owner(db, user, wanted, team_id), now)
 }
 
-fn shelf_key(db: State, user: User, wanted: Shelf, team_id: Str) -> (Text, Text) {
+// Whose shelf the user is asking for. It fails if they may not see that.
+fn shelf_owner(db: State, user: User, wanted: Shelf, team_id: Str) -> Text {
   match wanted {
-    :asked | :closed => (wanted.name, user.id)
+    :asked | :closed => user.id
     :offered | :held | :handled => {
       if not is_agent(db, user, team_id) {
         fail calls.forbidden("That desk is only for its team's agents.")
       }
 
-      (wanted.name, team_id)
+      team_id
     }
     :disputed | :settled | :overdue => {
       check_referee(user)
-      (wanted.name, shelves.referees)
+      shelves.referees
     }
   }
 }

@@ -21,6 +21,7 @@ import ./privacy
 import ./race
 import ./requests
 import ./routes
+import ./shelves
 import ./state { database }
 
 // Only these functions can look inside a private row. The first three each have a claim about whom
@@ -36,6 +37,10 @@ claim never uses private_rows.Private.read_for_index
 
 // privacy.stet has a proof for each of these, so write one there before adding another.
 claim never uses access.reason except [requests.one, lists.all, lists.page]
+
+// These read a shelf for anyone, so they're only reached through access.stet.
+claim never uses shelves.rows_on except [access.shelf, access.shelf_size]
+claim never uses shelves.size_of except [access.shelf_size]
 
 // So a mutation that's added later can't make a move without the check for an out-of-date screen.
 claim never uses custody.Custody.after except [moves.make]

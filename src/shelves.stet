@@ -1,6 +1,6 @@
 // The lists that a request appears in. They're an index, so they can't disagree with its custody.
 import server/store
-import ./state { Request }
+import ./state { Request, State }
 import ./custody { Custody }
 
 pub type Shelf =
@@ -68,4 +68,38 @@ spec fn is_on_desk(held: Custody, key: (Text, Text)) -> Bool {
   if not held.involves(team_id) { return false }
   if held.stage == :offered(team_id) { return shelf == "offered" }
   shelf == if held.is_open() and held.holder == team_id { "held" } else { "handled" }
+}
+
+// ## Reading a shelf
+// These don't ask who is looking, so a query goes through `access.shelf` or `access.shelf_size`.
+
+// The index only knows what has been saved, so this corrects it for deadlines that have come.
+pub fn rows_on(db: State, shelf: Shelf, owner: Str, now: Moment) -> List<(Text, Request)> {
+  var rows = filed(db, shelf, owner)
+  match shelf {
+    :overdue => rows.retain(row => row.1.is_overdue(now))
+
+    // An offer that has expired is still filed as an offer until that has been saved.
+    :offered => rows.retain(row => not row.1.custody.has_run_out(now))
+    :handled =>
+      rows.append(filed(db, :offered, owner).filter(row => row.1.custody.has_run_out(now)))
+    :asked | :closed | :held | :disputed | :settled => {}
+  }
+
+  rows
+}
+
+// Counting by the index saves reading the rows, but is only right for the shelves that `rows_on`
+// doesn't correct. The claim keeps the two in step.
+pub fn size_of(db: State, shelf: Shelf, owner: Str, now: Moment) -> Int {
+  claim if rows_on(db, shelf, owner, now) returns rows {
+    if rows.size <= 1 << 50 { result == rows.size }  // An index counts no further.
+  }
+
+  if shelf is :offered | :handled | :overdue { return rows_on(db, shelf, owner, now).size }
+  db.requests.count_by(it => it.shelf, (shelf.name, owner))
+}
+
+fn filed(db: State, shelf: Shelf, owner: Str) -> List<(Text, Request)> {
+  db.requests.all_with_key(it => it.shelf, (shelf.name, owner)).to_list()
 }
