@@ -73,7 +73,7 @@ This is proved of the page (site/src/app.stet).
 
 The compiler also checks these:
 
-- Saved messages and reasons are only opened by the store's rules and by `access.messages`, `access.find_message` and `access.reason`.
+- Saved messages and reasons are only opened by the store's rules and by `conversation.messages`, `search.find_message` and `access.reason`.
 - Only a request's screen and the lists ask for a private reason.
 - No change skips its proof.
 - Every dialog that uses Stet's Dialog goes through the layout, which asks before discarding what's been typed.

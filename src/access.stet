@@ -1,17 +1,16 @@
 // Who may see and do what. Queries and mutations get their rows from these functions, and don't
 // test the user themselves.
 import calls
-import text_search
 import server/backend { User }
 import server/members { Members }
 import server/private_rows { Private, Reader }
+import server/store
 import ./custody { Custody, Move }
 import ./roles { Role }
 import ./shelves { Shelf }
 import ./state { Message, Request, State, Team, Voice }
 import ./visibility {
-  had_part, is_due_on, is_said, readable, sees_every_message, sees_message, sees_reason,
-  sees_request, sees_shelf,
+  had_part, is_due_on, sees_every_message, sees_message, sees_reason, sees_request, sees_shelf,
 }
 
 // Everyone who is signed in may see every team.
@@ -116,119 +115,24 @@ fn shelf_owner(db: State, user: User, wanted: Shelf, team_id: Str) -> Text {
   }
 }
 
-pub const messages_per_page = 100
+pub type MessageRows = store.Iter<(Text, Text), Private<Message>>
 
-// Returns the latest `count` messages that the user may read, with their ids, newest first. If
-// `before` is a message's id, it starts from the one before that.
-pub fn messages(
-  db: State,
-  user: User,
-  id: Str,
-  count: Int,
-  before: Text? = none,
-) -> List<(Text, Message)> {
-  proved require count <= messages_per_page
+// A walk over a request's messages, which stops short of the first that the user may not read.
+// The caller brings the `reader`, so that main.stet's list has everyone who can look inside a row.
+pub fn message_rows(db: State, user: User, id: Str, reader: Reader) -> MessageRows {
+  from db
+
   claim succeeds == (db.requests.row(id) is some(saved) and sees_request(db, user, saved))
-
-  // Nothing limits how long a conversation gets, so no query gets all of one.
-  claim if succeeds { result.size <= messages_per_page }
-
-  // Nobody gets what was written after their part in the request last ended.
   claim if succeeds and db.requests.row(id) is some(saved) {
-    every found in result { sees_message(db, user, saved, found.1) }
-  }
-
-  // None of them is from another request.
-  claim if succeeds {
-    every found in result {
-      db.messages.row((id, found.0)) is some(row) and row.read(private_rows.read_as(id)) == found.1
+    every key: (Text, Text) {
+      if result.rows_left().has(key) { key.0 == id and not hides(db, user, saved, key, reader) }
     }
   }
 
-  opened = request(db, user, id)
-  reader = private_rows.read_as(id)
-  var end = first_hidden(db, user, id, opened, reader)
-  if before is some(message_id) { end = min(message_id, end else message_id) }
-  rows = latest_rows(db, id, count, end)
-  rows.filter_map(((key, stored)) => some((copy key.1, copy (try stored.read(reader)))))
-}
-
-fn latest_rows(
-  db: State,
-  id: Str,
-  count: Int,
-  end: Text?,
-) -> List<((Text, Text), Private<Message>)> {
-  claim result.size <= max(count, 0)
-  claim every (key, stored) in result {
-    key.0 == id
-      and identical(db.messages.row(key), some(stored))
-      and if end is some(message_id) { key.1 < message_id }
-  }
-
+  end = first_hidden(db, user, id, request(db, user, id), reader)
   var walk = db.messages.all().under(id)
   if end is some(message_id) { walk = walk.before((id, message_id)) }
-  walk.reversed().limit(count).to_list()
-}
-
-// If each of the folded `words` is in a message that the user may read, returns the latest such
-// message that has any of them.
-pub fn find_message(db: State, user: User, id: Str, words: [Text]) -> Message? {
-  claim succeeds == (db.requests.row(id) is some(saved) and sees_request(db, user, saved))
-  claim if succeeds and result is some(message) {
-    any message_id: Text { readable(db, user, (id, message_id)) == message }
-  }
-
-  // A hidden message supplies none of the words.
-  claim if succeeds and result is not none {
-    every word in words { is_said(db, user, id, word) }
-  }
-
-  // Whoever reads the whole conversation misses none of it.
-  claim if db.requests.row(id) is some(saved)
-      and sees_request(db, user, saved)
-      and sees_every_message(db, user, saved)
-      and not words.is_empty() {
-    if every word in words { is_said(db, user, id, word) } { succeeds and result is not none }
-  }
-
-  opened = request(db, user, id)
-  reader = private_rows.read_as(id)
-  var walk = db.messages.all().under(id)
-  if first_hidden(db, user, id, opened, reader) is some(end) { walk = walk.before((id, end)) }
-  var unfound = words.list(), latest: Message? = none
-  for row in walk.reversed() {
-    invariant every word in words { unfound.has(word) or is_said(db, user, id, word) }
-    invariant (words.is_empty() or not unfound.is_empty())
-      and (latest is not none or unfound.size == words.size)
-    invariant every word in unfound { words.has(word) }
-    invariant every key: (Text, Text) {
-      if sees_every_message(db, user, opened)
-          and key.0 == id
-          and not _rest.rows_left().has(key)
-          and readable(db, user, key) is some(done) {
-        every word in unfound { not text_search.fold(done.text).contains(word) }
-      }
-    }
-
-    invariant if latest is some(found) {
-      any message_id: Text { readable(db, user, (id, message_id)) == found }
-    }
-
-    stored = row.value()
-    message = stored.read(reader) else continue
-    prove row.key().0 == id and identical(db.messages.row(row.key()), some(stored))
-    prove not hides(db, user, opened, row.key(), reader)
-    prove sees_message(db, user, opened, message)
-    prove readable(db, user, (id, row.key().1)) == message
-    text = text_search.fold(message.text)
-    count = unfound.size
-    unfound.retain(word => not text.contains(word))
-    if latest is none and unfound.size < count { latest = copy message }
-    if unfound.is_empty() { return latest }
-  }
-
-  none
+  walk
 }
 
 // Returns the id of the first of a request's messages that the user may not read.
@@ -259,7 +163,14 @@ fn first_hidden(db: State, user: User, id: Str, saved: Request, reader: Reader) 
   none
 }
 
-spec fn hides(db: State, user: User, saved: Request, key: (Text, Text), reader: Reader) -> Bool {
+// Whether the row that has this key is a message that the user may not read.
+pub spec fn hides(
+  db: State,
+  user: User,
+  saved: Request,
+  key: (Text, Text),
+  reader: Reader,
+) -> Bool {
   db.messages.row(key) is some(stored)
     and stored.read(reader) is some(message)
     and not sees_message(db, user, saved, message)

@@ -4,6 +4,7 @@ import text_search
 import extra/data_table { Query, ServerPage }
 import server/backend { Now, User }
 import ./access
+import ./conversation
 import ./custody { Custody }
 import ./excerpt { Excerpt }
 import ./office_hours
@@ -178,7 +179,7 @@ fn listed(db: State, user: User, now: Moment, request: Summary, words: [Text]) -
   claim if succeeds and request.is_current(db, now) { result.route.last() == request.holder }
 
   held = access.request(db, user, request.id).custody.as_of(now)
-  latest = access.messages(db, user, request.id, 1)
+  latest = conversation.messages(db, user, request.id, 1)
   Listed {
     summary: request,
     route: holders(held).map(id => db.team_name(id)),

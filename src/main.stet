@@ -13,6 +13,7 @@ import server/http
 import server/private_rows
 import server/saved_state
 import ./access
+import ./conversation
 import ./custody
 import ./lists
 import ./moves
@@ -21,14 +22,15 @@ import ./privacy
 import ./race
 import ./requests
 import ./routes
+import ./search
 import ./shelves
 import ./state { database }
 
 // Only these functions can look inside a private row. The first three each have a claim about whom
 // they read for, and the rules return nothing.
 claim never uses private_rows.read_as except [
-  access.messages,
-  access.find_message,
+  conversation.messages,
+  search.find_message,
   access.reason,
   state.State.rules,
 ]

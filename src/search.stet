@@ -2,12 +2,13 @@
 import text_search
 import extra/data_table { Query }
 import server/backend { User }
+import server/private_rows
 import ./access
 import ./account
 import ./excerpt { Excerpt }
-import ./state { State }
+import ./state { Message, State }
 import ./summary { Summary }
-import ./visibility { is_said, readable, sees_request }
+import ./visibility { is_said, readable, sees_every_message, sees_message, sees_request }
 
 // Each word of a search is compared with every row and message. This has room for any title.
 const max_search_bytes = 500
@@ -43,7 +44,7 @@ fn finds(db: State, user: User, request: Summary, words: [Text]) -> Bool {
   claim if every word in words { names(request, word) } { succeeds and result }
 
   lacked = lacked_by(request, words)
-  lacked.is_empty() or access.find_message(db, user, request.id, lacked) is not none
+  lacked.is_empty() or find_message(db, user, request.id, lacked) is not none
 }
 
 // Returns none if it was found without its messages.
@@ -53,7 +54,7 @@ pub fn excerpt_for(db: State, user: User, request: Summary, words: [Text]) -> Ex
 
   lacked = lacked_by(request, words)
   if lacked.is_empty() { return none }
-  message = try access.find_message(db, user, request.id, lacked)
+  message = try find_message(db, user, request.id, lacked)
   excerpt.of(account.name_of(db, message.author_id), message.text, lacked)
 }
 
@@ -65,6 +66,65 @@ fn lacked_by(request: Summary, words: [Text]) -> List<Text> {
   if words.is_empty() { return [] }
   text = text_search.fold("#{request.number} {request.title} {request.asker} {request.holder}")
   words.filter(word => not text.contains(word))
+}
+
+// If each of the folded `words` is in a message that the user may read, returns the latest such
+// message that has any of them.
+fn find_message(db: State, user: User, id: Str, words: [Text]) -> Message? {
+  claim succeeds == (db.requests.row(id) is some(saved) and sees_request(db, user, saved))
+  claim if succeeds and result is some(message) {
+    any message_id: Text { readable(db, user, (id, message_id)) == message }
+  }
+
+  // A hidden message supplies none of the words.
+  claim if succeeds and result is not none {
+    every word in words { is_said(db, user, id, word) }
+  }
+
+  // Whoever reads the whole conversation misses none of it.
+  claim if db.requests.row(id) is some(saved)
+      and sees_request(db, user, saved)
+      and sees_every_message(db, user, saved)
+      and not words.is_empty() {
+    if every word in words { is_said(db, user, id, word) } { succeeds and result is not none }
+  }
+
+  reader = private_rows.read_as(id)
+  rows = access.message_rows(db, user, id, reader)
+  spec opened = access.request(db, user, id)
+  var unfound = words.list(), latest: Message? = none
+  for row in rows.reversed() {
+    invariant every word in words { unfound.has(word) or is_said(db, user, id, word) }
+    invariant (words.is_empty() or not unfound.is_empty())
+      and (latest is not none or unfound.size == words.size)
+    invariant every word in unfound { words.has(word) }
+    invariant every key: (Text, Text) {
+      if sees_every_message(db, user, opened)
+          and key.0 == id
+          and not _rest.rows_left().has(key)
+          and readable(db, user, key) is some(done) {
+        every word in unfound { not text_search.fold(done.text).contains(word) }
+      }
+    }
+
+    invariant if latest is some(found) {
+      any message_id: Text { readable(db, user, (id, message_id)) == found }
+    }
+
+    stored = row.value()
+    message = stored.read(reader) else continue
+    prove row.key().0 == id and identical(db.messages.row(row.key()), some(stored))
+    prove not access.hides(db, user, opened, row.key(), reader)
+    prove sees_message(db, user, opened, message)
+    prove readable(db, user, (id, row.key().1)) == message
+    text = text_search.fold(message.text)
+    count = unfound.size
+    unfound.retain(word => not text.contains(word))
+    if latest is none and unfound.size < count { latest = copy message }
+    if unfound.is_empty() { return latest }
+  }
+
+  none
 }
 
 spec fn may_open(db: State, user: User, request: Summary) -> Bool {
