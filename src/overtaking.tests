@@ -84,6 +84,27 @@ test "a press that's overtaken on its way is told so once, unless there's more t
   })
 }
 
+// This is why a dialog doesn't use `calls.deciding_on`.
+test "a step that the page gets along with a dialog's refusal is told of too" {
+  in_office(here => {
+    id = here.ask()
+    tab = here.facilities.agent.open_tab("/requests/{id}")
+    tab.click("Resolve")
+    tab.type("What was done?", "It's fixed.")
+    tab.set_network(:late_reply(5s))
+    here.offer(id, here.facilities, here.payroll)
+    tab.click("Mark as resolved")
+    here.decline(id, here.payroll)
+    wait(20s)
+    expect tab.texts(css("dialog .form-error")) == [offered_to_payroll]
+    tab.click("Mark as resolved")
+    expect tab.texts(css("dialog .form-error"))
+      == ["Nothing was changed, because Payroll declined this request first."]
+    tab.click("Mark as resolved")
+    expect here.shown(id).status is :resolved
+  })
+}
+
 test "a dialog for resolving Facilities' request never resolves it for Payroll" {
   in_office(here => {
     here.admin.send(Server.teams.add_agent(here.payroll.id, here.facilities.agent_id))
@@ -227,26 +248,47 @@ fn acting_team(model: Model, dialog: Dialog) -> Team? {
 // The offer's button changes its words if that would make a circle.
 fn submit(tab: BrowserTab) { tab.click(css("dialog button.primary")) }
 
+// Returns a tab that has the dialog open, with any team chosen, and how the request then stands.
 // Rita is in every team, so only the dialog stands between her and another team's move.
+fn open_dialog(here: Office, id: Str, dialog: Dialog) -> (BrowserTab, Model) {
+  for team in Team.all {
+    here.admin.send(Server.teams.add_agent(desk_of(here, team).id, id_of(here.admin, "rita")))
+  }
+
+  var model = Model {}
+  for attempt in moves_of(dialog).0 {
+    carry_out(here, id, model, attempt)
+    model.apply(attempt)
+  }
+
+  tab = (if dialog is :reopen { here.ann } else { here.rita }).open_tab("/requests/{id}")
+  tab.click(dialog.opener)
+  if dialog is :offer | :assign { tab.click("Payroll") }
+  (tab, model)
+}
+
+test "each dialog says what to write in its field if that's left empty" {
+  in_office(here => {
+    (id, dialog) = (here.ask(), Dialog.all[each(0..Dialog.all.size)])
+    tab = open_dialog(here, id, dialog).0
+    submit(tab)
+    expect tab.texts(css("dialog .field-error"))
+      == if dialog is :resolve | :reopen {
+        ["Write something, in up to 4,000 characters."]
+      } else {
+        ["Give a reason, in up to 1,000 characters."]
+      }
+  })
+}
+
 test "after any two moves, a dialog says what happened, and only acts for the team that it names" {
   set_time_limit(5m)
   in_office(here => {
-    for team in Team.all {
-      here.admin.send(Server.teams.add_agent(desk_of(here, team).id, id_of(here.admin, "rita")))
-    }
-
     (id, dialog) = (here.ask(), Dialog.all[each(0..Dialog.all.size)])
-    (lead_up, wanted) = moves_of(dialog)
-    var model = Model {}
-    for attempt in lead_up {
-      carry_out(here, id, model, attempt)
-      model.apply(attempt)
-    }
-
-    (named, opened_at) = (acting_team(model, dialog), here.seen(id))
-    tab = (if dialog is :reopen { here.ann } else { here.rita }).open_tab("/requests/{id}")
-    tab.click(dialog.opener)
-    if dialog is :offer | :assign { tab.click("Payroll") }
+    (tab, at_opening) = open_dialog(here, id, dialog)
+    (named, wanted, opened_at) =
+      (acting_team(at_opening, dialog), moves_of(dialog).1, here.seen(id))
+    var model = at_opening
     tab.type(dialog.field, "My words")
     for is_pressed in [each(false, true), true] {
       allowed = possible(model)

@@ -4,7 +4,7 @@ import ./custody { Custody, Step }
 import ./state { State }
 
 // Both a late move's refusal and `Details.too_late` have to be just this, since a dialog compares
-// the two (site/src/action_dialogs.stet).
+// the two (site/src/overtaking.stet).
 pub fn message(db: State, held: Custody) -> Text {
   step = held.steps.last() else return "Your screen was out of date, so nothing was changed."
   "Nothing was changed, because {what_happened(db, step)} first."

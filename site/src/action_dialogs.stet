@@ -2,95 +2,106 @@
 import calls { CallError, Seen }
 import ../../src/directory { Choice, Turn }
 import ../../src/moves
-import ../../src/requests { Action, Details }
+import ../../src/requests { Details }
+import ../../src/state { MessageText, ReasonText }
 import ./layout { DialogButtons, FormDialog, LongField }
+import ./overtaking { deciding_in_dialog }
 import ./team_picker { TeamPicker }
 
-// The team that a dialog names and acts for.
-data Actor { id: Text, name: Text }
-
-// A dialog goes by the request as it was when it opened, until it has said what happened since. A
-// change from before then is often what brought the button, and shouldn't stop anyone.
-helper deciding(details: Details) {
-  var revision = details.summary.revision
-  var last_told = ""
-
-  // allow(unchecked-edit): No refresh changes this until the person has been told what it brought.
-  pub live seen = Seen.of(@revision)
-
-  // A refusal can come before the page has the step that it tells of.
-  task catch_up {
-    run while @last_told == details.too_late
-
-    (@revision, @last_told) = (details.summary.revision, "")
-  }
-
-  // Returns the refusal, to be shown.
-  pub fn told(refusal: CallError) -> CallError {
-    @last_told = refusal.message
-    refusal
-  }
+pub table DialogMove | label: Str {
+  offer              | "Offer this request"
+  assign             | "Settle this request"
+  decline            | "Decline this offer"
+  resolve            | "Resolve this request"
+  reopen             | "Reopen this request"
 }
 
-pub view ActionDialog(choice: Action, details: Details, on.close) {
+pub view ActionDialog(move: DialogMove, details: Details, on.close) {
   live id = details.summary.id
-  live decision = deciding(details)
+  live decision = deciding_in_dialog(details)
 
-  // A var keeps its first value, so these don't follow the request to another team.
-  var holder = Actor { id: details.holder_id, name: details.summary.holder }
-  var offered_to = offered_team(details)
+  // A dialog names and acts for the team whose move it was when it opened. A var keeps its first
+  // value, so this doesn't follow the request to another team.
+  var at_opening = details
 
-  match choice {
-    :offer => <OfferDialog id={@id} actor={@holder} decision={@decision} on.close={on.close()}/>
-    :assign => <AssignDialog id={@id} decision={@decision} on.close={on.close()}/>
-    :decline => if @offered_to is some(actor) {
-      <DeclineDialog id={@id} actor={actor} decision={@decision} on.close={on.close()}/>
-    }
-    :resolve => <ResolveDialog id={@id} actor={@holder} decision={@decision} on.close={on.close()}/>
-    :reopen => <ReopenDialog id={@id} decision={@decision} on.close={on.close()}/>
-    :accept | :withdraw | :call_referee | :cancel => {}
+  // If the move is refused, the dialog stays open and its form says why.
+  fn submit(send: fn() fails CallError) {
+    await send() catch e { fail @decision.told(e) }
+    on.close()
   }
+
+  fn offer(seen: Seen<Int>, team_id: Text, reason: ReasonText) {
+    holder_id = @at_opening.holder_id
+    await submit(() => await Server.moves.offer(@id, seen, team_id, reason, for_team: holder_id))
+  }
+
+  fn assign(seen: Seen<Int>, team_id: Text, reason: ReasonText) {
+    await submit(() => await Server.moves.assign(@id, seen, team_id, reason))
+  }
+
+  fn decline(seen: Seen<Int>, reason: ReasonText) {
+    team_id = @at_opening.offered_to_id else panic("only an offer can be declined")
+    await submit(() => await Server.moves.decline(@id, seen, reason, for_team: team_id))
+  }
+
+  fn resolve(seen: Seen<Int>, text: MessageText) {
+    holder_id = @at_opening.holder_id
+    await submit(() => await Server.moves.resolve(@id, seen, text, for_team: holder_id))
+  }
+
+  fn reopen(seen: Seen<Int>, text: MessageText) {
+    await submit(() => await Server.moves.reopen(@id, seen, text))
+  }
+
+  // Each move has its own form. One that could make any of several calls would only say "This is
+  // required" of an empty field, and not the words that come with its type.
+  <FormDialog label={move.label} on.close={on.close()}>
+    match move {
+      :offer => <form on.submit={await offer(@decision.seen, form)}>
+        <OfferFields details={@at_opening} on.cancel={on.close()}/>
+      </form>
+      :assign => <form on.submit={await assign(@decision.seen, form)}>
+        <AssignFields id={@id} on.cancel={on.close()}/>
+      </form>
+      :decline => if @at_opening.summary.offered_to is some(team) {
+        <form on.submit={await decline(@decision.seen, form)}>
+          <DeclineFields team={team} on.cancel={on.close()}/>
+        </form>
+      }
+      :resolve => <form on.submit={await resolve(@decision.seen, form)}>
+        <ResolveFields team={@at_opening.summary.holder} on.cancel={on.close()}/>
+      </form>
+      :reopen => <form on.submit={await reopen(@decision.seen, form)}>
+        <ReopenFields on.cancel={on.close()}/>
+      </form>
+    }
+  </FormDialog>
 }
 
-fn offered_team(details: Details) -> Actor? {
-  Actor { id: try details.offered_to_id, name: try details.summary.offered_to }
-}
-
-view OfferDialog(id: Str, actor: Actor, decision: deciding, on.close) {
+view OfferFields(details: Details, on.cancel) {
   var picked_id = ""
-  live choices = Server.directory.teams_for(id)
-  live others = (@choices else []).filter(team => team.id != actor.id).map(as_offer)
+  live choices = Server.directory.teams_for(details.summary.id)
+  live others = (@choices else []).filter(team => team.id != details.holder_id).map(as_offer)
   live repeated =
     @others.first_where(team => team.id == @picked_id and team.turn is not :untried | :holds)
 
-  <FormDialog label="Offer this request" on.close={on.close()}>
-    <form
-      on.submit={
-        await Server.moves.offer(id, decision.seen, form, for_team: actor.id) catch e {
-          fail decision.told(e)
-        }
-        on.close()
-      }
-    >
-      <hgroup>
-        <h2>"Offer on behalf of {actor.name}"</h2>
-        <p>"It stays with {actor.name} until they accept."</p>
-      </hgroup>
-      <TeamPicker legend="Whose job is it?" choices={@others} on.pick={@picked_id = value}>
-        view note(team) { <TurnBadge turn={team.turn}/> }
-      </TeamPicker>
-      if @repeated is some(team) {
-        <p class="alert warning" role="status">
-          "That would be going in a circle. A referee will decide in place of {team.name}, and may pick your team."
-        </p>
-      }
-      <ReasonField/>
-      <DialogButtons
-        label={if @repeated is none { "Make the offer" } else { "Send to the referee" }}
-        on.cancel={on.close()}
-      />
-    </form>
-  </FormDialog>
+  <hgroup>
+    <h2>"Offer on behalf of {details.summary.holder}"</h2>
+    <p>"It stays with {details.summary.holder} until they accept."</p>
+  </hgroup>
+  <TeamPicker legend="Whose job is it?" choices={@others} on.pick={@picked_id = value}>
+    view note(team) { <TurnBadge turn={team.turn}/> }
+  </TeamPicker>
+  if @repeated is some(team) {
+    <p class="alert warning" role="status">
+      "That would be going in a circle. A referee will decide in place of {team.name}, and may pick your team."
+    </p>
+  }
+  <ReasonField/>
+  <DialogButtons
+    label={if @repeated is none { "Make the offer" } else { "Send to the referee" }}
+    on.cancel={on.cancel()}
+  />
 }
 
 // An offer that would make a circle goes to the referee, so its team needs no agent.
@@ -98,83 +109,41 @@ fn as_offer(team: Choice) -> Choice {
   Choice { ..team, is_available: team.is_available or team.turn is not :untried }
 }
 
-view AssignDialog(id: Str, decision: deciding, on.close) {
+view AssignFields(id: Str, on.cancel) {
   live choices = Server.directory.teams_for(id)
 
-  <FormDialog label="Settle this request" on.close={on.close()}>
-    <form
-      on.submit={
-        await Server.moves.assign(id, decision.seen, form) catch e { fail decision.told(e) }
-        on.close()
-      }
-    >
-      <hgroup>
-        <h2>"Settle this request"</h2>
-        <p>"This is final. The team can't decline it or pass it on, and you can't change it."</p>
-      </hgroup>
-      <TeamPicker legend="Who must finish it?" choices={@choices else []}>
-        view note(team) { <TurnBadge turn={team.turn}/> }
-      </TeamPicker>
-      <ReasonField/>
-      <DialogButtons label="Assign for good" on.cancel={on.close()}/>
-    </form>
-  </FormDialog>
+  <hgroup>
+    <h2>"Settle this request"</h2>
+    <p>"This is final. The team can't decline it or pass it on, and you can't change it."</p>
+  </hgroup>
+  <TeamPicker legend="Who must finish it?" choices={@choices else []}>
+    view note(team) { <TurnBadge turn={team.turn}/> }
+  </TeamPicker>
+  <ReasonField/>
+  <DialogButtons label="Assign for good" on.cancel={on.cancel()}/>
 }
 
-view DeclineDialog(id: Str, actor: Actor, decision: deciding, on.close) {
-  <FormDialog label="Decline this offer" on.close={on.close()}>
-    <form
-      on.submit={
-        await Server.moves.decline(id, decision.seen, form, for_team: actor.id) catch e {
-          fail decision.told(e)
-        }
-        on.close()
-      }
-    >
-      <hgroup>
-        <h2>"Decline for {actor.name}"</h2>
-        <p>"If it's offered to your team again, it goes to a referee."</p>
-      </hgroup>
-      <ReasonField/>
-      <DialogButtons label="Decline it" on.cancel={on.close()}/>
-    </form>
-  </FormDialog>
+view DeclineFields(team: Str, on.cancel) {
+  <hgroup>
+    <h2>"Decline for {team}"</h2>
+    <p>"If it's offered to your team again, it goes to a referee."</p>
+  </hgroup>
+  <ReasonField/>
+  <DialogButtons label="Decline it" on.cancel={on.cancel()}/>
 }
 
-view ResolveDialog(id: Str, actor: Actor, decision: deciding, on.close) {
-  <FormDialog label="Resolve this request" on.close={on.close()}>
-    <form
-      on.submit={
-        await Server.moves.resolve(id, decision.seen, form, for_team: actor.id) catch e {
-          fail decision.told(e)
-        }
-        on.close()
-      }
-    >
-      <hgroup>
-        <h2>"Resolve for {actor.name}"</h2><p>"The asker will read what you write."</p>
-      </hgroup>
-      <LongField label="What was done?" name="text" autofocus/>
-      <DialogButtons label="Mark as resolved" on.cancel={on.close()}/>
-    </form>
-  </FormDialog>
+view ResolveFields(team: Str, on.cancel) {
+  <hgroup><h2>"Resolve for {team}"</h2><p>"The asker will read what you write."</p></hgroup>
+  <LongField label="What was done?" name="text" autofocus/>
+  <DialogButtons label="Mark as resolved" on.cancel={on.cancel()}/>
 }
 
-view ReopenDialog(id: Str, decision: deciding, on.close) {
-  <FormDialog label="Reopen this request" on.close={on.close()}>
-    <form
-      on.submit={
-        await Server.moves.reopen(id, decision.seen, form) catch e { fail decision.told(e) }
-        on.close()
-      }
-    >
-      <hgroup>
-        <h2>"Reopen this request"</h2><p>"It goes back to the team that resolved it."</p>
-      </hgroup>
-      <LongField label="What's still wrong?" name="text" autofocus/>
-      <DialogButtons label="Reopen it" on.cancel={on.close()}/>
-    </form>
-  </FormDialog>
+view ReopenFields(on.cancel) {
+  <hgroup>
+    <h2>"Reopen this request"</h2><p>"It goes back to the team that resolved it."</p>
+  </hgroup>
+  <LongField label="What's still wrong?" name="text" autofocus/>
+  <DialogButtons label="Reopen it" on.cancel={on.cancel()}/>
 }
 
 view ReasonField() {

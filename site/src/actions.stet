@@ -1,15 +1,16 @@
 // The buttons that move a request. The server says which ones this person gets.
-import calls { CallError }
+import calls
 import icons { Icon }
 import widgets/dialog
 import ../../src/moves
 import ../../src/requests { Action, Details }
-import ./action_dialogs { ActionDialog }
+import ./action_dialogs { ActionDialog, DialogMove }
+import ./overtaking { with_latest_step }
 
 pub view Actions(details: Details) {
   live id = details.summary.id
   live decision = calls.deciding_on(details.summary.revision)
-  var opened: Action? = none
+  var opened: DialogMove? = none
 
   fn begin(wanted: Action) {
     match wanted {
@@ -19,18 +20,16 @@ pub view Actions(details: Details) {
         await Server.moves.call_referee(@id, @decision.seen)
       }
       :cancel => if await confirm_cancel() { await Server.moves.cancel(@id, @decision.seen) }
-      :offer | :decline | :assign | :resolve | :reopen => @opened = wanted
+      :offer => @opened = :offer
+      :decline => @opened = :decline
+      :assign => @opened = :assign
+      :resolve => @opened = :resolve
+      :reopen => @opened = :reopen
     }
   }
 
-  // The decision's own words only say that something has changed. A refusal that has a status is
-  // the server's, which says what.
   fn press(wanted: Action) {
-    await begin(wanted) catch e {
-      if e.code != "changed_elsewhere" or e.status is not none { fail e }
-      latest = await Server.requests.one(@id)  // A handler keeps the details that it began with.
-      fail CallError { ..e, message: latest.too_late }
-    }
+    await begin(wanted) catch e { fail await with_latest_step(@id, e) }
   }
 
   <div class="row actions">
@@ -40,8 +39,8 @@ pub view Actions(details: Details) {
       </button>
     }
   </div>
-  if @opened is some(choice) {
-    <ActionDialog choice={choice} details={details} on.close={@opened = none}/>
+  if @opened is some(move) {
+    <ActionDialog move={move} details={details} on.close={@opened = none}/>
   }
 }
 
