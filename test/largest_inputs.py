@@ -93,7 +93,7 @@ def check_long_handover(id, agent, team_id, next_agent, next_team_id):
     desk = agent.read("lists/page", shelf="handled", team_id=team_id, query=first_page())
     assert [row["reply"] for row in desk["rows"]] == ["😀" * 200]
 
-    # The first of these goes through 160 MB, so it has the server's own limit of 10 s.
+    # The first of these goes through 160 MB, so it has the server's own limit of 30 s.
     later = first_page("later")
     assert agent.call("lists/page", shelf="handled", team_id=team_id, query=later)["total"] == 0
     desk = next_agent.read("lists/page", shelf="held", team_id=next_team_id, query=later)

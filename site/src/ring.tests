@@ -1,4 +1,6 @@
-import ../../src/trail { Act }
+import ../../src/trail { Act, Outcome }
+
+const arrow_gap = 30.0  // from an arrow's end to its team's center
 
 fn trail_of(hops: [(Text, Text, Outcome)]) -> List<Referral> {
   made = Act { person: "", time: Moment.epoch(), reason: none }
@@ -24,7 +26,7 @@ test "there and back again is drawn as the two halves of the ring" {
 test "a call points at the referee, clear of an assignment to the same team" {
   drawn = lay_out(trail_of([("a", "a", :called), ("a", "a", :assigned)]))
   [call, assignment] = drawn.arrows else panic("each has an arrow")
-  expect call.end.toward(call.heading * half_turn / 180.0, clearance).distance_to(origin) < 1.0
+  expect call.end.toward(call.heading * half_turn / 180.0, arrow_gap).distance_to(origin) < 1.0
   expect call.label.distance_to(assignment.label) > 22.0  // Each label is that wide.
   expect drawn.panel().y < -node_radius
 }
@@ -47,7 +49,7 @@ test "each arrow points at its own team, and has its own path" (hops: List<(Team
   )
   expect Set.of(drawn.arrows.map(it => it.path)).size == drawn.arrows.size
   for arrow in drawn.arrows {
-    ahead = arrow.end.toward(arrow.heading * half_turn / 180.0, clearance)
+    ahead = arrow.end.toward(arrow.heading * half_turn / 180.0, arrow_gap)
     expect ahead.distance_to(drawn.nodes[arrow.link.to].center) < node_radius / 2.0
   }
 }

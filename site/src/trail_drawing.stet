@@ -1,7 +1,8 @@
 // Draws the trail of referrals. The list under it says the same in words.
 import icons { Icon }
 import ../../src/trail { Referral }
-import ./ring { Arrow, Node, label_radius, node_radius }
+import ./arrows { Arrow, label_radius }
+import ./ring { Node, node_radius }
 
 pub view TrailDrawing(referrals: [Referral], holder: Str) {
   live drawn = ring.lay_out(referrals)
