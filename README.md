@@ -48,7 +48,7 @@ These are proved too.
 - An offer doesn't expire before its deadline, and can't be answered or withdrawn from then on. The holder's clock starts and stops as NOTES.md says. No deadline changes who holds a request, or closes it.
 - Nobody sends more than 200 requests, and replies on their own requests, in one day in UTC.
 - A request opens only for its asker, the agents of the teams on its trail, and the referees once it has reached them. No list shows a request that its reader couldn't open.
-- A team isn't sent a message that was written after its part ended, and no such message finds a request or is quoted in an excerpt.
+- Someone who is only there for their teams is sent no message that was written after those teams last held the request or had the offer. No such message finds a request for them, or is quoted in an excerpt.
 - No request is missing from an asker's open requests, a team's offers, or the referees' waiting and overdue lists.
 
 Two things are proved of the page. It names a team with every offer, decline and resolution, and it only asks the server to take an agent out of a team after a yes.

@@ -1,8 +1,8 @@
 // Which teams and arrows a trail's drawing has, before any of them is given a place.
 import ../../src/trail { Outcome, Referral }
 
-// Referrals that repeat one another share an arrow, so it has several `numbers`. `from` and `to` are
-// positions in `teams_in`, which is also the teams' order around the ring.
+// Referrals that repeat one another share an arrow, so it has several `numbers`. `from` and `to`
+// are positions in `teams_in`, which is also the teams' order around the ring.
 pub data Link { from: Size, to: Size, outcome: Outcome, numbers: List<Int>, is_in_circle: Bool }
 
 pub fn teams_in(referrals: [Referral]) -> List<Text> {
