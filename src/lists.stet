@@ -74,6 +74,7 @@ export query page(
   words = search.words_of(query)
   matching = search.matching(db, user, summaries(db, user, now, shelf, team_id), words)
   found = in_chosen_order(matching, shelf, query)
+  prove every row in found { search.has_words(db, user, row, words) }
   ServerPage {
     rows: query.page_of(found).rows.map(it => listed(db, user, now, it, words)),
     total: found.size,

@@ -75,6 +75,14 @@ spec fn is_on_desk(held: Custody, key: (Text, Text)) -> Bool {
 
 // The index only knows what has been saved, so this corrects it for deadlines that have come.
 pub fn rows_on(db: State, shelf: Shelf, owner: Str, now: Moment) -> List<(Text, Request)> {
+  // These are the halves of `access.shelf`'s claim about who sees a row, which is slow without
+  // them.
+  claim every found in result { db.requests.row(found.0) == found.1 }
+  claim every found in result {
+    is_shelved(found.1, (Text(shelf.name), Text(owner)))
+      or (shelf is :handled and found.1.custody.involves(owner))
+  }
+
   var rows = filed(db, shelf, owner)
   match shelf {
     :overdue => rows.retain(row => row.1.is_overdue(now))
